@@ -1,0 +1,37 @@
+# Notes
+
+## Open questions
+The brief leaves these open. Each says what the app does today.
+
+- **Does a step hold up only the steps that cover it directly?** No. It holds up everything over it, through any number of layers, and each of those counts once. Among equals, the longest wait is inspected first.
+- **Who is "the mentor"?** Each job has one, and no other mentor or admin approves on it. If they're away, they or an admin hand the job over. An admin can hand it to themselves, and the job's record then shows that.
+- **Is a screen that has kept up with the rework still "opened before" it?** What counts is the work that the screen shows. An approval of the work as it was before is always refused. A screen that has caught up shows the new attempt, which can be approved.
+- **May an apprentice reopen approved work?** No, only the mentor may. The apprentice can take back a "done" until it's approved.
+
+## Rules that must always hold
+Who may see and do what:
+- An **apprentice** sees only the jobs that they're on. They mark those jobs' steps as done.
+- A **mentor** starts jobs, and sees only those that they're on. On their own jobs they list the steps, approve them, ask for rework and choose the apprentice.
+- An **admin** is a mentor who also gives out roles, sees every job, and can change who is on one.
+- Anyone may join, as an apprentice, and sees no job until a mentor puts them on one.
+
+The work:
+1. A step can't be marked done until everything beneath it is approved. That goes for every layer, and not just the nearest.
+2. Only the job's mentor approves, and only work that has been marked done.
+3. Nobody approves their own work, even after a change of roles.
+4. Only the job's apprentice marks a step as done.
+5. Reopening a step also reopens whatever covers it, through every layer, and nothing else.
+6. An approval from a screen opened before the rework is refused. So is any other decision on a step that has changed since it was shown.
+7. The apprentice is told to go ahead with exactly the steps that they could mark as done.
+8. A mentor's inspections are ordered by how many steps each is holding up.
+9. A step covers only steps that come before it, so no job can wait on itself.
+10. Only the job's mentor changes its steps, and never one that's done or approved.
+11. A job's record of who did what is never rewritten.
+
+## Other rules
+- A job has one mentor and at most one apprentice, who are different people.
+- A job has up to 100 steps. It's finished when it has some and all are approved, and reopening one makes it unfinished again.
+- Asking for rework takes a reason.
+- If a step is removed, whatever covered it now covers what it covered, so the work beneath stays protected.
+- A job can be deleted, with its record, only while none of its steps is done or approved.
+- A mentor who is made an apprentice loses the jobs that they mentored, which an admin then hands over.
