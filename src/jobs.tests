@@ -1,0 +1,52 @@
+import test_tabs { css }
+import server/scenarios { TestClient, anonymous }
+import ./account { joined, signed_in }
+import ./main { play }
+import ./people { invited }
+import ./workshop { details, workshop }
+
+with scenarios
+
+fn titles(person: TestClient) -> List<Text> {
+  person.send(Server.jobs.list()).map(job => job.title)
+}
+
+test "a mentor starts a job, and its apprentice sees it" with test_tabs {
+  play(() => {
+    shop = workshop()
+    (desk, bay) = (shop.mia.open_tab("/"), shop.abe.open_tab("/"))
+    expect bay.has_text(css("main"), "You aren't on a job yet.") and not bay.is_visible("New job")
+    desk.click("New job")
+    desk.type("Job", "New floor")
+    desk.type("Van", " ")
+    desk.type("Apprentice", "abe (abe@example.com)")
+    desk.click("Start job")
+    expect desk.is_visible("Say which van, in up to 120 characters.")
+    desk.type("Van", "Sienna 4KX")
+    desk.click("Start job")
+    expect test_tabs.becomes_true(5s, () => bay.is_visible("New floor"))
+  })
+}
+
+test "a job is listed only for its mentor, its apprentice and an admin" {
+  play(() => {
+    shop = workshop()
+    (_, _) = (shop.start_job("Floor"), shop.mia.send(Server.jobs.start(details("Ramp"), none)))
+    expect titles(shop.mia) == ["Ramp", "Floor"] and titles(signed_in("admin")) == ["Ramp", "Floor"]
+    expect titles(shop.abe) == ["Floor"]
+    expect titles(invited("max", :mentor).0).is_empty() and titles(joined("sam")).is_empty()
+    expect titles(anonymous()) fails e and e.kind is :signed_out
+  })
+}
+
+test "only a mentor starts a job, and for someone else who works here" {
+  play(() => {
+    shop = workshop()
+    expect shop.abe.send(Server.jobs.start(details("Floor"), none)) fails e and e.kind is :forbidden
+    expect shop.mia.send(Server.jobs.start(details("Floor"), shop.mia_id)) fails e
+      and e.message == "You can't be your own apprentice."
+    shop.mia.send(Server.people.set_disabled(shop.abe_id, true))
+    expect shop.mia.send(Server.jobs.start(details("Floor"), each(shop.abe_id, "nobody"))) fails e
+      and e.message == "That person no longer works here."
+  })
+}
