@@ -1,6 +1,7 @@
 // The people and the job that most scenes begin with.
 import server/scenarios { TestClient }
-import ./job { Details, Title }
+import ./job { Details }
+import ./step { Title }
 import ./jobs
 import ./people { invited }
 

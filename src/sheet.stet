@@ -1,0 +1,197 @@
+// A job's steps, and what may happen to them. This knows nothing of accounts or of the store.
+// A step's `position` is its index in the list, and its id stays the same if it's moved.
+must only panic explicitly
+
+import ./step { Mark, Progress, Reason, Step, Version }
+
+pub const max_steps = 100
+
+// No Sheet can break these, whether it's in memory or being read from the disk.
+pub data Sheet { steps: List<Step> = [], next_id: Int = 1 }
+  where steps.size <= max_steps
+    and has_distinct_ids(steps, next_id)
+    and covers_only_earlier(steps, next_id)
+    and hides_only_approved_work(steps)
+
+// An id is never used again, so a late approval can't land on another step.
+fn has_distinct_ids(steps: [Step], next_id: Int) -> Bool {
+  every i in 0..steps.size {
+    steps[i].id < next_id and every j in 0..i { steps[j].id != steps[i].id }
+  }
+}
+
+fn covers_only_earlier(steps: [Step], next_id: Int) -> Bool {
+  every i in 0..steps.size {
+    (steps[i].plan.covers.all(id => id < next_id))
+      and every j in i..steps.size { not steps[i].covers(steps[j]) }
+  }
+}
+
+fn hides_only_approved_work(steps: [Step]) -> Bool {
+  every i in 0..steps.size {
+    steps[i].is_open()
+      or every j in 0..i { steps[j].is_approved() or not steps[i].covers(steps[j]) }
+  }
+}
+
+pub type Refusal =
+  | no_such_step
+  | out_of_date
+  | held_back(by: Text)
+  | not_open
+  | not_waiting
+  | still_open
+  | own_work
+
+// ## What lies over what
+
+// Whether the step at `top` hides the one at `bottom`, directly or through any steps between.
+pub spec fn lies_over(steps: [Step], top: Int, bottom: Int) -> Bool {
+  decreases max(top, 0)
+
+  0 <= bottom < top < steps.size and any middle in 0..top {
+    steps[top].covers(steps[middle]) and (middle == bottom or lies_over(steps, middle, bottom))
+  }
+}
+
+// Says of each step whether it lies over the one at `bottom`.
+pub fn Sheet.over(self, bottom: Size) -> List<Bool> {
+  claim result.size == @steps.size
+  claim every top in 0..@steps.size { result[top] == lies_over(@steps, top, bottom) }
+
+  var is_over = List<Bool>()
+  for top, step in @steps {
+    invariant is_over.size == top
+    invariant every i in 0..top { is_over[i] == lies_over(@steps, i, bottom) }
+
+    is_over.push(any i in 0..top { step.covers(@steps[i]) and (i == bottom or is_over[i]) })
+  }
+
+  is_over
+}
+
+// The unapproved steps that this one covers directly.
+pub fn Sheet.holding_back(self, step: Step) -> List<Step> {
+  @steps.filter(below => step.covers(below) and not below.is_approved())
+}
+
+// However many layers down it is, hidden work has been approved.
+pub proof fn hidden_work_is_approved(sheet: Sheet, top: Int, bottom: Int) {
+  claim if lies_over(sheet.steps, top, bottom) and not sheet.steps[top].is_open() {
+    sheet.steps[bottom].is_approved()
+  }
+
+  prove every middle in 0..top {
+    if lies_over(sheet.steps, middle, bottom) and not sheet.steps[middle].is_open() {
+      sheet.steps[bottom].is_approved()
+    }
+  } by {
+    hidden_work_is_approved(sheet, middle, bottom)
+  }
+}
+
+// ## Finding a step
+
+pub fn Sheet.position_of(self, id: Int) -> Size {
+  claim succeeds == any step in @steps { step.id == id }
+  claim if succeeds { result < @steps.size and @steps[result].id == id }
+
+  @steps.find_where(step => step.id == id) else fail Refusal.no_such_step
+}
+
+// Every decision begins here, so none is made on a step that has changed since it was shown.
+pub fn Sheet.position_as_seen(self, seen: Version) -> Size {
+  claim succeeds == any step in @steps { step.version() == seen }
+  claim if succeeds { result < @steps.size and @steps[result].version() == seen }
+
+  position = @position_of(seen.step_id)
+  if @steps[position].revision != seen.revision { fail Refusal.out_of_date }
+  position
+}
+
+// ## Doing and inspecting
+// Each of these returns the sheet as it is afterward.
+
+pub fn Sheet.mark_done(self, position: Size, mark: Mark) -> Sheet {
+  proved require position < @steps.size
+  spec step = @steps[position]
+  claim succeeds
+    == (step.is_open() and every below in @steps {
+      if step.covers(below) { below.is_approved() }
+    })
+
+  claim if succeeds { result.changes_only(self, position, :done(mark)) }
+
+  if not @steps[position].is_open() { fail Refusal.not_open }
+  if @holding_back(@steps[position]).first() is some(below) {
+    fail Refusal.held_back(below.plan.title)
+  }
+
+  @replacing(position, @steps[position].moved_to(:done(mark)))
+}
+
+pub fn Sheet.take_back(self, position: Size) -> Sheet {
+  proved require position < @steps.size
+  claim succeeds == (@steps[position].progress is :done(_))
+  claim if succeeds { result.changes_only(self, position, :open) }
+
+  if @steps[position].progress is not :done(_) { fail Refusal.not_waiting }
+  @replacing(position, @steps[position].moved_to(:open))
+}
+
+pub fn Sheet.approve(self, position: Size, mark: Mark) -> Sheet {
+  proved require position < @steps.size
+  claim succeeds == (@steps[position].progress is :done(work) and work.by != mark.by)
+  claim if succeeds { result.changes_only(self, position, :approved(mark)) }
+
+  :done(work) = @steps[position].progress else fail Refusal.not_waiting
+  if work.by == mark.by { fail Refusal.own_work }
+  @replacing(position, Step { ..@steps[position].moved_to(:approved(mark)), setback: none })
+}
+
+pub fn Sheet.reopen(self, position: Size, reason: Reason) -> Sheet {
+  proved require position < @steps.size
+  claim succeeds == not @steps[position].is_open()
+  claim if succeeds {
+    result.steps.size == @steps.size and every i in 0..@steps.size {
+      if i == position or lies_over(@steps, i, position) {
+        result.steps[i].is_open() and result.steps[i].plan == @steps[i].plan
+      } else {
+        result.steps[i] == @steps[i]
+      }
+    }
+  }
+
+  if @steps[position].is_open() { fail Refusal.still_open }
+  is_over = @over(position)
+  steps = List.filled_by(@steps.size, i => {
+    if i == position {
+      @steps[i].reopened(:sent_back(reason))
+    } else if is_over[i] and not @steps[i].is_open() {
+      @steps[i].reopened(:uncovered)
+    } else {
+      copy @steps[i]
+    }
+  })
+
+  Sheet { ..self, steps }
+}
+
+spec fn Sheet.changes_only(self, earlier: Sheet, position: Int, progress: Progress) -> Bool {
+  @steps.size == earlier.steps.size and every i in 0..@steps.size {
+    if i == position { @steps[i].progress == progress } else { @steps[i] == earlier.steps[i] }
+  }
+}
+
+fn Sheet.replacing(self, position: Size, take step: Step) -> Sheet {
+  proved require position < @steps.size
+  spec was = @steps[position]
+  proved require step.id == was.id and step.plan == was.plan and not was.is_approved()
+  proved require step.is_open() or every below in @steps {
+    if was.covers(below) { below.is_approved() }
+  }
+
+  var steps = copy @steps
+  steps[position] = step
+  Sheet { ..self, steps }
+}
