@@ -10,4 +10,4 @@ pub data Details { title: Title, van: Van, notes: Note = "" }
 pub data Crew { mentor_id: Text, apprentice_id: Text? }
   where apprentice_id != mentor_id, "The mentor and the apprentice have to be different people."
 
-pub data Job { id: Text, details: Details, crew: Crew, started_at: Moment, sheet: Sheet = Sheet {} }
+pub data Job { id: Text, details: Details, crew: Crew, started_at: Moment, sheet: Sheet = Sheet() }

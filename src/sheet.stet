@@ -2,16 +2,23 @@
 // A step's `position` is its index in the list, and its id stays the same if it's moved.
 must only panic explicitly
 
-import ./step { Mark, Progress, Reason, Step, Version }
+part planning
+
+import server/store
+import ./step { Mark, Plan, Progress, Reason, Step, Version, next }
 
 pub const max_steps = 100
 
-// No Sheet can break these, whether it's in memory or being read from the disk.
-pub data Sheet { steps: List<Step> = [], next_id: Int = 1 }
+// All code that makes a Sheet has to prove these, and one that's read from the disk is tested.
+pub type Sheet { pub readonly steps: List<Step> = [], next_id: Int = 1 }
   where steps.size <= max_steps
-    and has_distinct_ids(steps, next_id)
-    and covers_only_earlier(steps, next_id)
-    and hides_only_approved_work(steps)
+  claim has_distinct_ids(@steps, @next_id)
+  claim covers_only_earlier(@steps, @next_id)
+  claim hides_only_approved_work(@steps)
+
+pub Sheet is store.Row
+
+pub fn Sheet.new() -> Sheet { Sheet {} }
 
 // An id is never used again, so a late approval can't land on another step.
 fn has_distinct_ids(steps: [Step], next_id: Int) -> Bool {
@@ -42,6 +49,10 @@ pub type Refusal =
   | not_waiting
   | still_open
   | own_work
+  | too_many_steps
+  | plan_is_fixed
+  | not_earlier
+  | out_of_order(top: Text, below: Text)
 
 // ## What lies over what
 

@@ -45,4 +45,8 @@ pub fn Step.reopened(self, setback: Setback) -> Step {
   Step { ..@moved_to(:open), setback, attempt: next(@attempt) }
 }
 
+pub fn Step.replanned(self, plan: Plan) -> Step {
+  if plan == @plan { self } else { Step { ..self, plan, revision: next(@revision) } }
+}
+
 pub fn next(count: Int) -> Int { count.checked_add(1) else panic("nobody counts that far") }

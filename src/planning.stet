@@ -1,0 +1,86 @@
+// How a mentor changes a sheet's steps. Each of these returns the sheet as it is afterward. A step
+// that's done or approved is left as it is, since its plan says what was inspected.
+part of sheet
+
+pub fn Sheet.add(self, plan: Plan) -> Sheet {
+  claim if succeeds {
+    result.steps.size == @steps.size + 1 and result.steps[..@steps.size] == @steps
+  }
+
+  if @steps.size >= max_steps { fail Refusal.too_many_steps }
+  var steps = copy @steps
+  steps.push(Step { id: @next_id, plan: checked(plan, @steps) })
+  Sheet { steps, next_id: next(@next_id) }
+}
+
+pub fn Sheet.revise(self, position: Size, plan: Plan) -> Sheet {
+  proved require position < @steps.size
+
+  step = @steps[position]
+  if not step.is_open() { fail Refusal.plan_is_fixed }
+  var steps = copy @steps
+  steps[position] = step.replanned(checked(plan, @steps[..position]))
+  Sheet { ..self, steps }
+}
+
+// Returns the plan with each step that it covers listed once, in order.
+fn checked(plan: Plan, earlier: [Step]) -> Plan {
+  claim succeeds == every id in plan.covers {
+    any step in earlier { step.id == id }
+  }
+
+  claim if succeeds {
+    every id: Int { result.covers.has(id) == plan.covers.has(id) }
+  }
+
+  if not plan.covers.all(id => earlier.any(step => step.id == id)) { fail Refusal.not_earlier }
+  Plan { ..plan, covers: earlier.map(step => step.id).filter(id => plan.covers.has(id)) }
+}
+
+// Carpet that was to go over plywood still hides the bolts if the plywood is left out. So whatever
+// covered the step now covers what it covered.
+pub fn Sheet.remove(self, position: Size) -> Sheet {
+  proved require position < @steps.size
+
+  removed = @steps[position]
+  if not removed.is_open() { fail Refusal.plan_is_fixed }
+  var steps = @steps.map(step => bridged(step, removed))
+  _ = steps.remove(position)
+  Sheet { ..self, steps }
+}
+
+fn bridged(step: Step, removed: Step) -> Step {
+  claim every id: Int {
+    result.plan.covers.has(id)
+      == if step.covers(removed) {
+        removed.plan.covers.has(id) or (step.plan.covers.has(id) and id != removed.id)
+      } else {
+        step.plan.covers.has(id)
+      }
+  }
+
+  if not step.covers(removed) { return step }
+  kept = step.plan.covers.filter(id => id != removed.id and not removed.plan.covers.has(id))
+  step.replanned(Plan { ..step.plan, covers: removed.plan.covers + kept })
+}
+
+// Puts a step just before the one whose id is `before`, or else last.
+pub fn Sheet.move(self, position: Size, before: Int?) -> Sheet {
+  proved require position < @steps.size
+
+  gap = if before is some(id) { @position_of(id) } else { @steps.size }
+  var steps = copy @steps
+  moved = steps.remove(position)
+  steps.insert(if gap > position { gap - 1 } else { gap }, moved)
+  for i, top in steps {
+    invariant every k in 0..i {
+      every j in k..steps.size { not steps[k].covers(steps[j]) }
+    }
+
+    if steps[i..].first_where(later => top.covers(later)) is some(below) {
+      fail Refusal.out_of_order(top.plan.title, below.plan.title)
+    }
+  }
+
+  Sheet { ..self, steps }
+}
