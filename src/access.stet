@@ -1,5 +1,6 @@
 // Who may see and do what. Queries and mutations get their rows from these functions, and don't
 // test the user themselves.
+import calls
 import server/backend { User }
 import server/private_rows { Private }
 import ./job { Job }
@@ -18,11 +19,54 @@ pub fn read_job(user: User, stored: Private<Job>) -> Job? {
   }
 
   job = try stored.read(private_rows.read_as(stored.owner))
-  if mentors(user, job) or works_on(user, job) or is_admin(user) { job } else { none }
+  if may(user, job, :read) { job } else { none }
 }
 
-fn mentors(user: User, job: Job) -> Bool { job.crew.mentor_id == user.id and is_mentor(user) }
-fn works_on(user: User, job: Job) -> Bool { job.crew.apprentice_id == user.id }
+pub type Action = read | work | inspect | plan | reassign
+
+// The first row that matches wins.
+table permits(
+  action: Action,
+  is_its_mentor: Bool,
+  is_its_apprentice: Bool,
+  is_an_admin: Bool,
+) -> Bool {
+  :read or :inspect or :plan or :reassign | true | _    | _    => true
+  :read or :work                          | _    | true | _    => true
+  :read or :reassign                      | _    | _    | true => true
+  _                                       | _    | _    | _    => false
+}
+
+table Action.refusal(self) -> Str {
+  :read     => "That job has been deleted, or you aren't on it."
+  :work     => "Only this job's apprentice can do that."
+  :inspect  => "Only this job's mentor can approve its steps or ask for rework."
+  :plan     => "Only this job's mentor can change it."
+  :reassign => "Only this job's mentor or an admin can change who is on it."
+}
+
+fn may(user: User, job: Job, action: Action) -> Bool {
+  permits(
+    action,
+    is_its_mentor: job.crew.mentor_id == user.id and is_mentor(user),
+    is_its_apprentice: job.crew.apprentice_id == user.id,
+    is_an_admin: is_admin(user),
+  )
+}
+
+// The page goes by this, so it offers only what the server would allow.
+pub fn allowed(user: User, job: Job) -> List<Action> {
+  Action.all.filter(action => may(user, job, action))
+}
+
+// Returns the job if the user may do `action` to it. A stranger can't tell whether it exists.
+pub fn job(db: State, user: User, id: Str, action: Action) -> Job {
+  stored = db.jobs.get(id) else fail calls.not_found(Action.read.refusal())
+  found = read_job(user, stored) else fail calls.not_found(Action.read.refusal())
+  if found.id != id { panic("a job is saved under its own id") }
+  if not may(user, found, action) { fail calls.forbidden(action.refusal()) }
+  found
+}
 
 // The jobs that the user is on, oldest first.
 pub fn own_jobs(db: State, user: User) -> List<Job> {

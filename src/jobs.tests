@@ -4,6 +4,7 @@ import ./account { joined, signed_in }
 import ./main { play }
 import ./people { invited }
 import ./workshop { details, workshop }
+import ./job_sheet
 
 with scenarios
 
@@ -48,5 +49,20 @@ test "only a mentor starts a job, and for someone else who works here" {
     shop.mia.send(Server.people.set_disabled(shop.abe_id, true))
     expect shop.mia.send(Server.jobs.start(details("Floor"), each(shop.abe_id, "nobody"))) fails e
       and e.message == "That person no longer works here."
+  })
+}
+
+test "a stranger can't tell someone else's job from one that doesn't exist" {
+  play(() => {
+    shop = workshop()
+    id = shop.start_job("Floor")
+    expect shop.mia.send(Server.job_sheet.get(id)).allowed == [:read, :inspect, :plan, :reassign]
+    expect shop.abe.send(Server.job_sheet.get(id)).allowed == [:read, :work]
+    expect signed_in("admin").send(Server.job_sheet.get(id)).allowed == [:read, :reassign]
+    for stranger in [joined("sam"), invited("max", :mentor).0] {
+      expect stranger.send(Server.job_sheet.get(each(id, "nothing"))) fails e
+        and e.kind is :not_found
+        and e.message == "That job has been deleted, or you aren't on it."
+    }
   })
 }

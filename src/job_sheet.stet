@@ -1,0 +1,88 @@
+// A job as its screen shows it. Steps are referred to by `number`, which counts from 1.
+import server/backend { User }
+import ./access { Action }
+import ./account
+import ./job { Details, Job }
+import ./outlook { Stage, Tally }
+import ./state { State }
+import ./step { Mark, Plan, Setback, Step, Version }
+
+// What a decision is made on. The page sends it back, and it's refused if the step has changed.
+pub data Target { job_id: Text, version: Version }
+
+pub data ShownMark { name: Text, at: Moment, note: Text }
+
+pub data ShownStep {
+  key id: Int,
+  number: Int,
+  target: Target,
+  plan: Plan,
+  stage: Stage,
+  mark: ShownMark?,
+  setback: Setback?,
+  attempt: Int,
+  covers: List<Int>,  // The steps directly beneath it.
+  over: List<Int>,    // The steps over it, through every layer.
+  frees: Int,
+}
+
+pub data JobSheet {
+  key id: Text,
+  details: Details,
+  mentor: Text,
+  apprentice: Text?,
+  steps: List<ShownStep>,
+  tally: Tally,
+  is_finished: Bool,
+  allowed: List<Action>,
+}
+
+export query get(user: User, db: State, job_id: Text) -> JobSheet {
+  shown(db, user, access.job(db, user, job_id, :read))
+}
+
+pub fn shown(db: State, user: User, job: Job) -> JobSheet {
+  JobSheet {
+    id: job.id,
+    details: job.details,
+    mentor: account.name_of(db, job.crew.mentor_id),
+    apprentice: job.crew.apprentice_id.map(id => account.name_of(db, id)),
+    steps: List.filled_by(job.sheet.steps.size, position => shown_step(db, job, position)),
+    tally: outlook.tally(job.sheet),
+    is_finished: outlook.is_finished(job.sheet),
+    allowed: access.allowed(user, job),
+  }
+}
+
+pub fn shown_step(db: State, job: Job, position: Size) -> ShownStep {
+  step = job.sheet.steps[position]
+  ShownStep {
+    id: step.id,
+    number: position + 1,
+    target: Target { job_id: job.id, version: step.version() },
+    plan: step.plan,
+    stage: outlook.stage(job.sheet, step),
+    mark: match step.progress {
+      :open => none
+      :done(mark) | :approved(mark) => shown_mark(db, mark)
+    },
+    setback: step.setback,
+    attempt: step.attempt,
+    covers: numbers_beneath(job.sheet.steps, step),
+    over: outlook.positions_over(job.sheet, position).map(top => top + 1),
+    frees: outlook.freed_by(job.sheet, step),
+  }
+}
+
+fn numbers_beneath(steps: [Step], top: Step) -> List<Int> {
+  var numbers = List<Int>()
+  for position, below in steps {
+    if top.covers(below) { numbers.push(position + 1) }
+  }
+
+  numbers
+}
+
+fn shown_mark(db: State, mark: Mark) -> ShownMark {
+  ShownMark { name: account.name_of(db, mark.by), at: mark.at, note: mark.note }
+}
