@@ -3,7 +3,8 @@
 import calls
 import server/backend { User }
 import server/private_rows { Private }
-import ./job { Job }
+import ./job { Job, Target }
+import ./refusals
 import ./roles { Role }
 import ./state { State }
 
@@ -66,6 +67,16 @@ pub fn job(db: State, user: User, id: Str, action: Action) -> Job {
   if found.id != id { panic("a job is saved under its own id") }
   if not may(user, found, action) { fail calls.forbidden(action.refusal()) }
   found
+}
+
+// Returns the job, and the position of a step that's still just as the user saw it.
+pub fn step(db: State, user: User, target: Target, action: Action) -> (Job, Size) {
+  found = job(db, user, target.job_id, action)
+  position = found.sheet.position_as_seen(target.version) catch refusal {
+    fail refusals.explain(refusal)
+  }
+
+  (found, position)
 }
 
 // The jobs that the user is on, oldest first.

@@ -3,17 +3,23 @@ import server/scenarios { anonymous }
 import server/two_worlds
 import ./account { joined, signed_in }
 import ./main { play }
-import ./people { id_of, invited }
-import ./workshop { details }
+import ./people { invited }
+import ./sheet { bolts, decal }
+import ./step { Plan }
+import ./steps
+import ./workshop { details, workshop }
 import ./jobs
 
-// This fails if a user can see or change what's another's, or use what's only for staff. It finds
-// each export by itself.
-test "each route keeps users apart" with scenarios {
+// This fails if a crew can see or change another's job, or someone can go beyond their role. It
+// finds each export by itself.
+test "each route keeps crews apart" with scenarios {
   set_time_limit(5m)
-  access_test.run(play, set_up_users, [
+  access_test.run(play, set_up_crew, [
     :shared("/_calls/account/join"),
     :shared("/_calls/reset/*"),
+    // Every mentor sees who works in the shop, and can take any of them on as an apprentice.
+    :shared("/_calls/people/*"),
+    :shared_input("/_calls/jobs/start", "apprentice_id"),
   ])
 }
 
@@ -39,20 +45,38 @@ const only_for_admins = """
   /_calls/people/set_disabled
   """
 
-// This is called for each of two users, on one server. If the test can't make an export work, it
-// prints a line to add here, and a release waits for that.
-fn set_up_users(name: Str) -> Customer {
-  (user, signed_out, admin) = (joined(name), joined("old-{name}"), signed_in("admin"))
+const not_for_apprentices = """
+  /_calls/* except /_calls/account/* /_calls/reset/* /_calls/session /_calls/sign_out
+  /_calls/jobs/list /_calls/job_sheet/get
+  """
+
+// This is called for each of two crews, on one server. A crew is a mentor and their apprentice.
+fn set_up_crew(name: Str) -> Customer {
+  (signed_out, admin) = (joined("old-{name}"), signed_in("admin"))
   expect signed_out.post("/_calls/sign_out", "").status() == 204
-  ((clerk, _), (leaver, leaver_id)) =
-    (invited("clerk-{name}", :mentor), invited("left-{name}", :mentor))
-  _ = clerk.send(Server.jobs.start(details("{name}'s ramp"), id_of(admin, name)))
-  _ = leaver.send(Server.jobs.start(details("{name}'s lift"), none))
+  shop = workshop(mentor: "mentor-{name}", apprentice: name)
+  id = shop.start_floor("{name}'s floor")
+  shop.mia.send(Server.steps.add(id, Plan { title: "{name}'s trim" }))
+  _ = shop.mia.send(
+    Server.steps.revise(
+      id,
+      decal,
+      calls.Edit.of(Plan { title: "Decal" }, Plan { title: "{name}'s decal" }),
+    )
+  )
+  shop.mia.send(Server.steps.move(id, decal, bolts))
+
+  (leaver, leaver_id) = invited("left-{name}", :mentor)
+  _ = leaver.send(Server.jobs.start(details("{name}'s lift"), shop.abe_id))
   Customer {
-    people: [user],
-    staff: [copy admin, copy clerk],  // They may see every user's data.
-    staff_only: ["/_calls/people/*", "/_calls/jobs/start"],
-    refused: [(signed_out, "/_calls/account/me"), (clerk, only_for_admins)],
+    people: [shop.mia, shop.abe],
+    staff: [copy admin],  // They may see every job.
+    staff_only: ["/_calls/people/set_role"],
+    refused: [
+      (signed_out, "/_calls/account/me"),
+      (shop.mia, only_for_admins),
+      (shop.abe, not_for_apprentices),
+    ],
     leavers: [(leaver, admin.new_call(Server.people.set_disabled(leaver_id, true)))],
   }
 }

@@ -1,6 +1,6 @@
 // A repair on one van, and the people who are on it.
 import ./sheet { Sheet }
-import ./step { Note, Title }
+import ./step { Note, Title, Version }
 
 pub type Van = Text
   where not it.is_blank() and it.char_count() <= 120, "Say which van, in up to 120 characters."
@@ -11,3 +11,6 @@ pub data Crew { mentor_id: Text, apprentice_id: Text? }
   where apprentice_id != mentor_id, "The mentor and the apprentice have to be different people."
 
 pub data Job { id: Text, details: Details, crew: Crew, started_at: Moment, sheet: Sheet = Sheet() }
+
+// What a decision is made on. The page sends it back, and it's refused if the step has changed.
+pub data Target { job_id: Text, version: Version }

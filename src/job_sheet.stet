@@ -2,13 +2,10 @@
 import server/backend { User }
 import ./access { Action }
 import ./account
-import ./job { Details, Job }
+import ./job { Details, Job, Target }
 import ./outlook { Stage, Tally }
 import ./state { State }
-import ./step { Mark, Plan, Setback, Step, Version }
-
-// What a decision is made on. The page sends it back, and it's refused if the step has changed.
-pub data Target { job_id: Text, version: Version }
+import ./step { Mark, Plan, Setback, Step }
 
 pub data ShownMark { name: Text, at: Moment, note: Text }
 

@@ -41,6 +41,11 @@ fn checked(plan: Plan, earlier: [Step]) -> Plan {
 // covered the step now covers what it covered.
 pub fn Sheet.remove(self, position: Size) -> Sheet {
   proved require position < @steps.size
+  claim if succeeds {
+    every i in 0..@steps.size {
+      @steps[i].is_open() or result.steps[if i < position { i } else { i - 1 }] == @steps[i]
+    }
+  }
 
   removed = @steps[position]
   if not removed.is_open() { fail Refusal.plan_is_fixed }
@@ -67,6 +72,7 @@ fn bridged(step: Step, removed: Step) -> Step {
 // Puts a step just before the one whose id is `before`, or else last.
 pub fn Sheet.move(self, position: Size, before: Int?) -> Sheet {
   proved require position < @steps.size
+  claim if succeeds { is_permutation(result.steps, @steps) }
 
   gap = if before is some(id) { @position_of(id) } else { @steps.size }
   var steps = copy @steps

@@ -3,6 +3,7 @@
 // both.
 import ./job { Job }
 import ./roles { Role }
+import ./step { Step }
 
 // Whoever is making the change.
 pub data Actor { id: Text, rank: Int }
@@ -20,3 +21,35 @@ pub fn crew_is_chosen_rightly(actor: Actor, was: Job?, now: Job?) -> Bool {
     (_, none) => true
   }
 }
+
+// Only the mentor changes what the job is, or deletes it.
+pub fn plan_is_the_mentors(actor: Actor, was: Job?, now: Job?) -> Bool {
+  earlier = was else return true
+  if actor.mentors(earlier) { return true }
+  job = now else return false
+  (old_steps, steps) = (earlier.sheet.steps[..], job.sheet.steps[..])
+  job.details == earlier.details and steps.size == old_steps.size and every i in 0..steps.size {
+    steps[i].id == old_steps[i].id and steps[i].plan == old_steps[i].plan
+  }
+}
+
+// A step that's done or approved isn't removed, and nor is it made to say something else.
+pub fn finished_steps_keep_their_plans(was: Job?, now: Job?) -> Bool {
+  steps = steps_of(now)
+  steps_of(was).all(earlier => {
+    earlier.progress is :open
+      or steps.any(step => step.id == earlier.id and step.plan == earlier.plan)
+  })
+}
+
+// An id and a revision never come round again, so a step that has them is the one that was seen.
+pub fn versions_are_never_reused(was: Job?, now: Job?) -> Bool {
+  (some(earlier), some(job)) = (was, now) else return true
+  job.sheet.next_id >= earlier.sheet.next_id and job.sheet.steps.all(step => {
+    step.id >= earlier.sheet.next_id or earlier.sheet.steps.any(old_step => {
+      old_step.id == step.id and (old_step == step or old_step.revision < step.revision)
+    })
+  })
+}
+
+fn steps_of(job: Job?) -> List<Step> { job?.sheet.steps else [] }

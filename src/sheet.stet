@@ -10,7 +10,7 @@ import ./step { Mark, Plan, Progress, Reason, Step, Version, next }
 pub const max_steps = 100
 
 // All code that makes a Sheet has to prove these, and one that's read from the disk is tested.
-pub type Sheet { pub readonly steps: List<Step> = [], next_id: Int = 1 }
+pub type Sheet { pub readonly steps: List<Step> = [], pub readonly next_id: Int = 1 }
   where steps.size <= max_steps
   claim has_distinct_ids(@steps, @next_id)
   claim covers_only_earlier(@steps, @next_id)

@@ -78,6 +78,27 @@ pub State is saved_state.Stored {
 
     kept_crews = tx.keeps_rule("only its mentor or an admin says who is on a job", crews_hold)
     proved require kept_crews
+
+    plans_hold = jobs.all_changes(before.jobs, (_, was, now) => {
+      rules.plan_is_the_mentors(actor, opened(was), opened(now))
+    })
+
+    kept_plans = tx.keeps_rule("only its mentor changes a job's steps", plans_hold)
+    proved require kept_plans
+
+    work_holds = jobs.all_changes(before.jobs, (_, was, now) => {
+      rules.finished_steps_keep_their_plans(opened(was), opened(now))
+    })
+
+    kept_work = tx.keeps_rule("a step that's done isn't rewritten or removed", work_holds)
+    proved require kept_work
+
+    versions_hold = jobs.all_changes(before.jobs, (_, was, now) => {
+      rules.versions_are_never_reused(opened(was), opened(now))
+    })
+
+    kept_versions = tx.keeps_rule("a step that changes gets a new version", versions_hold)
+    proved require kept_versions
   }
 }
 

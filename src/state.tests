@@ -1,6 +1,8 @@
 // These tests break each rule in `State.rules` on purpose. The mutations never do, so nothing else
 // would notice if a rule were weakened or removed.
 import ./job { Crew, Details }
+import ./sheet { Sheet, bolts, decal, done, floor }
+import ./step { Plan }
 
 const mia = rules.Actor { id: "mia", rank: Role.mentor.rank() }
 const abe = rules.Actor { id: "abe", rank: Role.apprentice.rank() }
@@ -8,23 +10,33 @@ const other_mentor = rules.Actor { id: "max", rank: Role.mentor.rank() }
 const admin = rules.Actor { id: "ada", rank: Role.admin.rank() }
 const demoted_mia = rules.Actor { id: "mia", rank: Role.apprentice.rank() }
 
-fn sample_job(id: Str = "1") -> Job {
+fn sample_job(id: Str = "1", sheet: Sheet = Sheet()) -> Job {
   Job {
     id,
     details: Details { title: "Floor", van: "Sienna" },
     crew: Crew { mentor_id: "mia", apprentice_id: "abe" },
     started_at: Moment.epoch(),
+    sheet,
   }
 }
 
 // Returns whether the rules let `actor` make this edit to a State that has the sample job.
 fn is_allowed(actor: rules.Actor, make_edit: fn(edit State)) -> Bool {
+  broken_rule(actor, Sheet(), make_edit) is none
+}
+
+// Returns the rule that stops `actor` from turning one sheet into the other, if any does.
+fn rule_against(actor: rules.Actor, was: Sheet, now: Sheet) -> Text? {
+  broken_rule(actor, was, db => db.save_job(sample_job(sheet: now)))
+}
+
+fn broken_rule(actor: rules.Actor, sheet: Sheet, make_edit: fn(edit State)) -> Text? {
   var before = State {}
-  before.save_job(sample_job())
+  before.save_job(sample_job(sheet: sheet))
   var after = copy before, tx = saved_state.fake_tx(actor.id, Moment.epoch(), actor.rank)
   make_edit(edit after)
   saved_state.run_rules(before, after, edit tx)
-  tx.broken_rule is none
+  tx.broken_rule.map(rule => "{rule.text()}")
 }
 
 test "only staff can set someone else's name" {
@@ -40,4 +52,32 @@ test "only its mentor or an admin says who is on a job" {
   handed_over = Job { ..sample_job(), crew: Crew { mentor_id: "max", apprentice_id: "abe" } }
   expect is_allowed(each(mia, admin), db => db.save_job(handed_over))
   expect not is_allowed(each(abe, other_mentor, demoted_mia), db => db.save_job(handed_over))
+}
+
+test "only its mentor changes a job's steps" {
+  trim = Plan { title: "Trim" }
+  changed =
+    each(floor().add(trim), floor().revise(2, trim), floor().remove(0), floor().move(4, bolts))
+  expect rule_against(mia, floor(), changed) is none
+  expect rule_against(each(abe, admin, other_mentor, demoted_mia), floor(), changed)
+    == "only its mentor changes a job's steps"
+}
+
+test "only its mentor renames or deletes a job" {
+  renamed = Job { ..sample_job(), details: Details { title: "Ramp", van: "Sienna" } }
+  expect is_allowed(mia, db => db.save_job(renamed)) and is_allowed(mia, db => db.jobs.remove("1"))
+  expect not is_allowed(each(abe, admin), db => db.save_job(renamed))
+  expect not is_allowed(each(abe, admin), db => db.jobs.remove("1"))
+}
+
+test "a step that's done isn't rewritten or removed" {
+  rule = "a step that's done isn't rewritten or removed"
+  changed = each(floor().remove(4), floor().revise(4, Plan { title: "Trim" }))
+  expect rule_against(mia, done(floor(), decal), changed) == rule
+  expect broken_rule(mia, done(floor(), decal), db => db.jobs.remove("1")) == rule
+}
+
+test "a step never goes back to an earlier version, and a removed one never comes back" {
+  changed = each(floor().revise(4, Plan { title: "Trim" }), floor().remove(4))
+  expect rule_against(mia, changed, floor()) == "a step that changes gets a new version"
 }

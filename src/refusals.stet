@@ -1,0 +1,22 @@
+// Puts a sheet's refusals in the words of whoever was refused.
+import calls { CallError }
+import ./sheet { Refusal, max_steps }
+
+pub fn explain(refusal: Refusal) -> CallError {
+  match refusal {
+    :no_such_step => calls.invalid("That step has been removed from the job.")
+    :out_of_date => calls.invalid(out_of_date).with_code("changed_elsewhere")
+    :held_back(title) => calls.invalid("Don't cover it yet: “{title}” hasn't been approved.")
+    :not_open => calls.invalid("That step is already done.")
+    :not_waiting => calls.invalid("That step isn't waiting to be inspected.")
+    :still_open => calls.invalid("That step hasn't been done yet, so there's nothing to redo.")
+    :own_work => calls.forbidden("You did this step yourself, so another mentor has to approve it.")
+    :too_many_steps => calls.invalid("A job can have up to {max_steps} steps.")
+    :plan_is_fixed => calls.invalid("That step has been done. To change it, ask for rework first.")
+    :not_earlier => calls.invalid("A step can only cover steps that come before it on the sheet.")
+    :out_of_order(top, below) => calls.invalid("“{top}” covers “{below}”, so it has to come later.")
+  }
+}
+
+const out_of_date =
+  "This step has changed since your screen showed it, so nothing was saved. Look at it again."

@@ -1,0 +1,65 @@
+import server/scenarios { TestClient }
+import ./account { joined, signed_in }
+import ./job_sheet
+import ./main { play }
+import ./people { invited }
+import ./sheet { bolts, decal, plywood, vinyl, wiring }
+import ./workshop { seen, step_of, workshop }
+
+with scenarios
+
+fn outline(person: TestClient, job_id: Str) -> List<Text> {
+  person.send(Server.job_sheet.get(job_id)).steps.map(step => {
+    "{step.number} {step.plan.title} [{step.covers.map(number => "{number}").join(" ")}]"
+  })
+}
+
+test "steps are numbered by their place, and keep what they cover when they're moved" {
+  play(() => {
+    shop = workshop()
+    id = shop.start_floor()
+    shop.mia.send(Server.steps.move(id, decal, bolts))
+    expect outline(shop.abe, id)
+      == ["1 Decal []", "2 Bolts []", "3 Wiring []", "4 Plywood [2 3]", "5 Vinyl [4]"]
+    expect shop.mia.send(Server.steps.move(id, vinyl, wiring)) fails e
+      and e.message == "“Vinyl” covers “Plywood”, so it has to come later."
+  })
+}
+
+test "only the job's mentor can change its steps" {
+  play(() => {
+    shop = workshop()
+    id = shop.start_floor()
+    (before, plan) = (outline(shop.mia, id), step_of(shop.mia, id, plywood).plan)
+    uncovering = Edit.of(plan, Plan { title: "Plywood" })
+    for i, other in [copy shop.abe, signed_in("admin"), invited("max", :mentor).0, joined("sam")] {
+      kind: calls.CallErrorKind = if i < 2 { :forbidden } else { :not_found }
+      expect other.send(Server.steps.add(id, plan)) fails e and e.kind == kind
+      expect other.send(Server.steps.revise(id, plywood, uncovering)) fails e and e.kind == kind
+      expect other.send(Server.steps.remove(seen(shop.mia, id, bolts))) fails e and e.kind == kind
+      expect other.send(Server.steps.move(id, decal, bolts)) fails e and e.kind == kind
+    }
+
+    expect outline(shop.mia, id) == before
+  })
+}
+
+test "a screen that's behind can't overwrite a step, remove it, or cover one that has gone" {
+  play(() => {
+    shop = workshop()
+    id = shop.start_floor()
+    (old_screen, plan) = (seen(shop.mia, id, decal), step_of(shop.mia, id, decal).plan)
+    _ = shop.mia.send(Server.steps.revise(id, decal, Edit.of(plan, Plan { title: "Label" })))
+    expect shop.mia.send(Server.steps.revise(id, decal, Edit.of(plan, Plan {
+      title: "Sign",
+    }))) fails e and e.code == "changed_elsewhere"
+
+    expect shop.mia.send(Server.steps.remove(old_screen)) fails e and e.code == "changed_elsewhere"
+
+    shop.mia.send(Server.steps.remove(seen(shop.mia, id, decal)))
+    expect shop.mia.send(Server.steps.remove(old_screen)) fails e
+      and e.message == "That step has been removed from the job."
+    expect shop.mia.send(Server.steps.add(id, Plan { title: "Trim", covers: [decal] })) fails e
+      and e.message == "A step can only cover steps that come before it on the sheet."
+  })
+}
