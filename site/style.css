@@ -18,3 +18,55 @@
 .sign-in-again > .row { order: -1 }
 .sign-in-again::backdrop { background: var(--background) }
 fieldset[name=code] { display: contents }
+
+/* What someone typed keeps its line breaks. */
+.typed { white-space: pre-wrap; overflow-wrap: anywhere }
+.field { display: grid; gap: .375rem }
+.facts { display: flex; flex-wrap: wrap; gap: .25rem 1.25rem }
+.facts span { display: inline-flex; align-items: center; gap: .375rem }
+.job-notes { max-width: 46rem }
+
+/* A list, with a narrower column beside it if there's room. */
+.beside { display: grid; grid-template-columns: minmax(0, 1fr); gap: 1.5rem; align-items: start }
+@media (min-width: 62rem) {
+  .beside { grid-template-columns: minmax(0, 3fr) minmax(0, 2fr) }
+}
+
+/* Each stage has an ink for text, a wash to put behind that, and a solid color for shapes. */
+[data-look=ready] { --ink: light-dark(#12488f, #a9cbff); --solid: #2f7be0 }
+[data-look=redo] { --ink: light-dark(#a3200f, #ffb4a6); --solid: #dc4a30 }
+[data-look=held] { --ink: light-dark(#4b5565, #b3bcc9); --solid: light-dark(#b6bfcc, #566070) }
+[data-look=to_inspect] { --ink: light-dark(#744a00, #ffd27a); --solid: #eda211 }
+[data-look=approved] { --ink: light-dark(#146135, #94dfb0); --solid: #27a05c }
+[data-look] { --wash: color-mix(in srgb, var(--solid) 15%, var(--card)) }
+
+.stage-badge, .step-chip {
+  display: inline-flex; align-items: center; gap: .3rem; padding: .125rem .5rem;
+  color: var(--ink); background: var(--wash); font-size: .8125rem;
+}
+.stage-badge { border-radius: 1rem; font-weight: 600; white-space: nowrap }
+.step-chip { max-width: 100%; border-radius: .375rem }
+.step-chip span { overflow: hidden; text-overflow: ellipsis; white-space: nowrap }
+.stage-badge svg, .step-chip svg { flex: none; width: .875rem; height: .875rem }
+.step-chips { display: flex; flex-wrap: wrap; align-items: center; gap: .25rem .375rem }
+.step-number {
+  display: grid; place-items: center; flex: none; width: 2rem; height: 2rem; border-radius: .5rem;
+  color: var(--ink); background: var(--wash); box-shadow: inset 0 0 0 1.5px var(--solid);
+  font-weight: 700; font-variant-numeric: tabular-nums;
+}
+
+.job-progress { display: grid; gap: .5rem }
+.progress-bar { display: flex; gap: 2px; height: .5rem; overflow: hidden; border-radius: 1rem }
+.progress-bar span { background: var(--solid) }
+.legend { display: flex; flex-wrap: wrap; gap: .125rem 1.25rem; margin: 0; padding: 0; list-style: none; font-size: .875rem }
+.legend li { margin: 0 }
+.legend li::before { content: ""; display: inline-block; width: .625rem; height: .625rem; margin-inline-end: .375rem; border-radius: .2rem; background: var(--solid) }
+
+.steps { margin: 0; padding: 0; list-style: none; border: 1px solid var(--border); border-radius: var(--radius); background: var(--card) }
+.steps > li { margin: 0; padding: .875rem 1rem }
+.steps > li + li { border-top: 1px solid var(--border) }
+.step-row { display: grid; grid-template-columns: auto minmax(0, 1fr) auto; gap: .5rem .875rem; align-items: start; flex: 1; min-width: 0 }
+.step-text { display: grid; grid-template-columns: minmax(0, 1fr); gap: .25rem; align-content: center; min-height: 2rem }
+.step-text p { margin: 0; font-size: .875rem }
+.step-title { color: inherit; font-weight: 600; text-decoration: none; overflow-wrap: anywhere }
+.step-side { display: flex; align-items: center; gap: .375rem; min-height: 2rem }

@@ -57,17 +57,14 @@ fn set_up_crew(name: Str) -> Customer {
   shop = workshop(mentor: "mentor-{name}", apprentice: name)
   id = shop.start_floor("{name}'s floor")
   shop.mia.send(Server.steps.add(id, Plan { title: "{name}'s trim" }))
-  _ = shop.mia.send(
-    Server.steps.revise(
-      id,
-      decal,
-      calls.Edit.of(Plan { title: "Decal" }, Plan { title: "{name}'s decal" }),
-    )
-  )
   shop.mia.send(Server.steps.move(id, decal, bolts))
 
   (leaver, leaver_id) = invited("left-{name}", :mentor)
   _ = leaver.send(Server.jobs.start(details("{name}'s lift"), shop.abe_id))
+
+  // This works only once, so it comes after everyone who should try it has been added.
+  renaming = calls.Edit.of(Plan { title: "Decal" }, Plan { title: "{name}'s decal" })
+  _ = shop.mia.send(Server.steps.revise(id, decal, renaming))
   Customer {
     people: [shop.mia, shop.abe],
     staff: [copy admin],  // They may see every job.

@@ -1,3 +1,4 @@
+import test_tabs { BrowserTab, css, role }
 import server/scenarios { TestClient }
 import ./account { joined, signed_in }
 import ./job_sheet
@@ -61,5 +62,57 @@ test "a screen that's behind can't overwrite a step, remove it, or cover one tha
       and e.message == "That step has been removed from the job."
     expect shop.mia.send(Server.steps.add(id, Plan { title: "Trim", covers: [decal] })) fails e
       and e.message == "A step can only cover steps that come before it on the sheet."
+  })
+}
+
+// ## Through the page
+
+fn add_by_form(tab: BrowserTab, title: Str, covers: [Str]) {
+  tab.type("Step", title)
+  for option in covers {
+    tab.type("Covers up", option)
+    tab.click(role(:option, option))
+  }
+
+  tab.click("Add step")
+}
+
+test "a mentor lists steps, and the sheet shows what each is waiting for" with test_tabs {
+  play(() => {
+    shop = workshop()
+    id = shop.start_job("Floor")
+    expect shop.abe.open_tab("/jobs/{id}").is_visible("mia hasn't listed any steps yet.")
+    desk = shop.mia.open_tab("/jobs/{id}")
+    desk.click("List the steps")
+    add_by_form(desk, "Bolts", [])
+    add_by_form(desk, "Wiring", [])
+    add_by_form(desk, "Plywood", ["2. Wiring", "1. Bolts"])
+    add_by_form(desk, "Decal", [])
+    expect outline(shop.mia, id) == ["1 Bolts []", "2 Wiring []", "3 Plywood [1 2]", "4 Decal []"]
+
+    bay = shop.abe.open_tab("/jobs/{id}?tab=plan")
+    expect not bay.is_visible("Edit steps") and not bay.is_visible("Add step")
+    expect bay.texts(css(".steps .step-chips")) == ["Waiting for 1. Bolts 2. Wiring"]
+    expect bay.texts(css(".legend li"))
+      == ["0 approved", "0 to inspect", "3 can go ahead", "1 held back"]
+  })
+}
+
+test "a mentor changes what a step covers, removes one and moves one" with test_tabs {
+  play(() => {
+    shop = workshop()
+    id = shop.start_floor()
+    desk = shop.mia.open_tab("/jobs/{id}?tab=plan")
+    desk.click("Edit Plywood")
+    desk.click(css("dialog .chip:first-of-type .chip-remove"))
+    desk.click("Save")
+    expect outline(shop.mia, id)[2] == "3 Plywood [2]"
+
+    desk.click("Remove Plywood")
+    desk.click("Remove")
+    desk.press_in("Move Decal", "space")
+    desk.press("up")
+    desk.press("space")
+    expect outline(shop.mia, id) == ["1 Bolts []", "2 Wiring []", "3 Decal []", "4 Vinyl [2]"]
   })
 }

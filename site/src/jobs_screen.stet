@@ -37,7 +37,7 @@ view JobsScreen() at "/" in Shell {
       view cell(job, field) {
         match field {
           "title" => <div class="job-name">
-            <strong>{job.title}</strong><small>{job.van}</small>
+            <a class="row-link" href="/jobs/{job.id}">{job.title}</a><small>{job.van}</small>
           </div>
           "started_at" => if locale.local_date(job.started_at) is some(day) { {locale.date(day)} }
           else => "{@table.cell_text(job, field)}"

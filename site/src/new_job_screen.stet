@@ -12,8 +12,8 @@ view NewJobScreen() at "/jobs/new" in Shell {
   <form
     class="card form-card"
     on.submit={
-      _ = await Server.jobs.start(form)
-      router.push("/")
+      id = await Server.jobs.start(form)
+      router.push("/jobs/{id}?tab=plan")
     }
   >
     <Field label="Job" name="title" placeholder="Replace the tie-down track" required autofocus/>

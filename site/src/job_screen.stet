@@ -1,0 +1,75 @@
+// One job's sheet.
+import icons { Icon }
+import widgets/tabs
+import ../../src/job_sheet { JobSheet }
+import ./layout { Shell }
+import ./plan_editor { PlanEditor }
+import ./stages { ProgressBar, ProgressLegend }
+import ./step_row { StepRow }
+
+table Tab | label: Str {
+  sheet   | "Job sheet"
+  plan    | "Edit steps"
+}
+
+view JobScreen(id: Text, edit tab: Tab = :sheet) at "/jobs/{id}" in Shell {
+  live job = await Server.job_sheet.get(id)
+  live offered = Tab.all.filter(it => it != :plan or @job.allowed.has(:plan))
+  live shown_tab = if @offered.has(@tab) { @tab } else { Tab.sheet }
+
+  <title>{@job.details.title}</title>
+  <JobHeader job={@job}/>
+  <tabs.Tabs
+    id="job"
+    aria-label="Parts of this job"
+    items={@offered}
+    selected={@shown_tab}
+    on.select={@tab = value}
+  >
+    view label(it) { {it.label} }
+  </tabs.Tabs>
+  <tabs.Panel id="job">
+    match @shown_tab {
+      :sheet => <Steps job={@job}/>
+      :plan => <PlanEditor job={@job}/>
+    }
+  </tabs.Panel>
+}
+
+view JobHeader(job: JobSheet) {
+  <header>
+    <hgroup>
+      <h1>{job.details.title}</h1>
+      <p class="facts">
+        <span><Icon name={icons.van}/>{job.details.van}</span>
+        <span><Icon name={icons.eye}/>"Mentor: {job.mentor}"</span>
+        <span><Icon name={icons.wrench}/>"Apprentice: {job.apprentice else "nobody yet"}"</span>
+      </p>
+    </hgroup>
+  </header>
+  if not job.details.notes.is_blank() { <p class="typed job-notes">{job.details.notes}</p> }
+  if job.is_finished {
+    <p class="alert success">
+      "This job is finished. Every step was approved before it was covered."
+    </p>
+  } else if not job.steps.is_empty() {
+    <div class="job-progress">
+      <ProgressBar tally={job.tally}/><ProgressLegend tally={job.tally}/>
+    </div>
+  }
+}
+
+view Steps(job: JobSheet) {
+  if job.steps.is_empty() {
+    <div class="empty">
+      <p>"{job.mentor} hasn't listed any steps yet."</p>
+      if job.allowed.has(:plan) {
+        <a class="button" href="/jobs/{job.id}?tab=plan">"List the steps"</a>
+      }
+    </div>
+  } else {
+    <ol class="steps">
+      for step in job.steps { <StepRow job={job} step={step}/> }
+    </ol>
+  }
+}
