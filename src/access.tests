@@ -1,13 +1,15 @@
 import server/access_test { Customer }
-import server/scenarios { anonymous }
+import server/scenarios { TestClient, anonymous }
 import server/two_worlds
 import ./account { joined, signed_in }
 import ./main { play }
 import ./people { invited }
-import ./sheet { bolts, decal }
-import ./step { Plan }
+import ./sheet { bolts, decal, vinyl }
+import ./job { Target }
+import ./step { Plan, Version }
 import ./steps
-import ./workshop { details, workshop }
+import ./work
+import ./workshop { Workshop, details, seen, workshop }
 import ./jobs
 
 // This fails if a crew can see or change another's job, or someone can go beyond their role. It
@@ -24,8 +26,7 @@ test "each route keeps crews apart" with scenarios {
 }
 
 // The test above lets a `:shared` route send anything. This one plays a scene twice, changing only
-// a secret, and fails if any route then sends an outsider something different. Copy it for each
-// thing that your app hides, such as a private title or a bid.
+// a secret, and fails if any route then sends an outsider something different.
 test "only staff can tell what a member's email address is" with scenarios {
   set_time_limit(5m)
   two_worlds.run(play, worlds => {
@@ -36,7 +37,38 @@ test "only staff can tell what a member's email address is" with scenarios {
       () => admin.post_call(Server.people.invite("Ann", "ann@example.com", :apprentice)),
       () => admin.post_call(Server.people.invite("Ann", "amy@example.com", :apprentice)),
     )
+    try_every_change(bo, "no-such-job")
   })
+}
+
+test "nobody outside a job can tell what its mentor thought of the work" with scenarios {
+  set_time_limit(5m)
+  two_worlds.run(play, worlds => {
+    (shop, (max, _), sam) = (workshop(), invited("max", :mentor), joined("sam"))
+    id = shop.start_floor()
+    shop.mark_done(id, bolts)
+    waiting = seen(shop.mia, id, bolts)
+    _ = worlds.secretly_either(
+      owner: shop.mia,
+      outsiders: [copy max, copy sam, anonymous()],
+      () => shop.mia.post_call(Server.work.approve(waiting, "Good.")),
+      () => shop.mia.post_call(Server.work.reopen(waiting, "Careless.")),
+    )
+    for outsider in [max, sam] { try_every_change(outsider, id) }
+  })
+}
+
+// two_worlds can't make up these calls, so an outsider sends them in the scene.
+fn try_every_change(outsider: TestClient, job_id: Str) {
+  guess = calls.Seen.of(Target { job_id, version: Version { step_id: bolts, revision: 3 } })
+  plan = Plan { title: "Bolts" }
+  _ = outsider.post_call(Server.steps.revise(job_id, bolts, calls.Edit.of(plan, plan)))
+  _ = outsider.post_call(Server.steps.move(job_id, bolts, none))
+  _ = outsider.post_call(Server.steps.remove(guess))
+  _ = outsider.post_call(Server.work.mark_done(guess))
+  _ = outsider.post_call(Server.work.take_back(guess))
+  _ = outsider.post_call(Server.work.approve(guess))
+  _ = outsider.post_call(Server.work.reopen(guess, "No."))
 }
 
 // List what a lower role may use after `except`, so that a route that's added later is refused too.
@@ -47,7 +79,7 @@ const only_for_admins = """
 
 const not_for_apprentices = """
   /_calls/* except /_calls/account/* /_calls/reset/* /_calls/session /_calls/sign_out
-  /_calls/jobs/list /_calls/job_sheet/get
+  /_calls/jobs/list /_calls/job_sheet/get /_calls/work/mark_done /_calls/work/take_back
   """
 
 // This is called for each of two crews, on one server. A crew is a mentor and their apprentice.
@@ -55,16 +87,9 @@ fn set_up_crew(name: Str) -> Customer {
   (signed_out, admin) = (joined("old-{name}"), signed_in("admin"))
   expect signed_out.post("/_calls/sign_out", "").status() == 204
   shop = workshop(mentor: "mentor-{name}", apprentice: name)
-  id = shop.start_floor("{name}'s floor")
-  shop.mia.send(Server.steps.add(id, Plan { title: "{name}'s trim" }))
-  shop.mia.send(Server.steps.move(id, decal, bolts))
-
   (leaver, leaver_id) = invited("left-{name}", :mentor)
   _ = leaver.send(Server.jobs.start(details("{name}'s lift"), shop.abe_id))
-
-  // This works only once, so it comes after everyone who should try it has been added.
-  renaming = calls.Edit.of(Plan { title: "Decal" }, Plan { title: "{name}'s decal" })
-  _ = shop.mia.send(Server.steps.revise(id, decal, renaming))
+  work_through_a_job(shop, name)
   Customer {
     people: [shop.mia, shop.abe],
     staff: [copy admin],  // They may see every job.
@@ -76,4 +101,19 @@ fn set_up_crew(name: Str) -> Customer {
     ],
     leavers: [(leaver, admin.new_call(Server.people.set_disabled(leaver_id, true)))],
   }
+}
+
+// Most of these calls work only once, so the test has everyone else try each of them first.
+fn work_through_a_job(shop: Workshop, name: Str) {
+  id = shop.start_floor("{name}'s floor")
+  shop.mia.send(Server.steps.add(id, Plan { title: "{name}'s trim" }))
+  shop.mia.send(Server.steps.move(id, decal, bolts))
+  renaming = calls.Edit.of(Plan { title: "Decal" }, Plan { title: "{name}'s decal" })
+  _ = shop.mia.send(Server.steps.revise(id, decal, renaming))
+  shop.mia.send(Server.steps.remove(seen(shop.mia, id, vinyl)))
+  shop.complete(id, [bolts])
+  shop.send_back(id, bolts)
+  shop.mark_done(id, bolts)
+  shop.abe.send(Server.work.take_back(seen(shop.abe, id, bolts)))
+  shop.mark_done(id, bolts)
 }

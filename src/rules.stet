@@ -52,4 +52,37 @@ pub fn versions_are_never_reused(was: Job?, now: Job?) -> Bool {
   })
 }
 
+// A step becomes approved only by its job's mentor, in their own name, once someone else has done
+// it.
+pub fn approvals_are_the_mentors(actor: Actor, was: Job?, now: Job?) -> Bool {
+  steps_of(now).all(step => {
+    :approved(approval) = step.progress else return true
+    job = was else return false
+    job.sheet.steps.any(earlier => {
+      earlier == step
+        or (earlier.id == step.id
+          and earlier.progress is :done(work)
+          and work.by != actor.id
+          and approval.by == actor.id
+          and actor.mentors(job))
+    })
+  })
+}
+
+// A step becomes done only by its job's apprentice, in their own name.
+pub fn work_is_the_apprentices(actor: Actor, was: Job?, now: Job?) -> Bool {
+  steps_of(now).all(step => {
+    :done(work) = step.progress else return true
+    job = was else return false
+    job.sheet.steps.has(step) or (work.by == actor.id and job.crew.apprentice_id == actor.id)
+  })
+}
+
+pub fn only_the_mentor_reopens(actor: Actor, was: Job?, now: Job?) -> Bool {
+  job = was else return true
+  steps = steps_of(now)
+  actor.mentors(job)
+    or job.sheet.steps.all(step => step.progress is not :approved(_) or steps.has(step))
+}
+
 fn steps_of(job: Job?) -> List<Step> { job?.sheet.steps else [] }

@@ -63,7 +63,7 @@ pub State is saved_state.Stored {
   // This runs after every change, whichever mutation or sign-up made it. If a rule is broken,
   // nothing is saved. Each `proved require` shows that no mutation ever does break its rule.
   fn rules(before: State, after: State, edit tx: saved_state.Tx) {
-    State { names, jobs } = after
+    State { names, jobs: _ } = after
     actor = rules.Actor { id: tx.user_id, rank: tx.role }
 
     only_own_name = names.all_changes(before.names, (member_id, _, _) => member_id == tx.user_id)
@@ -72,34 +72,46 @@ pub State is saved_state.Stored {
       only_own_name or tx.role >= Role.mentor.rank(),
     )
 
-    crews_hold = jobs.all_changes(before.jobs, (_, was, now) => {
-      rules.crew_is_chosen_rightly(actor, opened(was), opened(now))
-    })
-
+    crews_hold =
+      every_job(before, after, (was, now) => rules.crew_is_chosen_rightly(actor, was, now))
     kept_crews = tx.keeps_rule("only its mentor or an admin says who is on a job", crews_hold)
     proved require kept_crews
 
-    plans_hold = jobs.all_changes(before.jobs, (_, was, now) => {
-      rules.plan_is_the_mentors(actor, opened(was), opened(now))
-    })
-
+    plans_hold = every_job(before, after, (was, now) => rules.plan_is_the_mentors(actor, was, now))
     kept_plans = tx.keeps_rule("only its mentor changes a job's steps", plans_hold)
     proved require kept_plans
 
-    work_holds = jobs.all_changes(before.jobs, (_, was, now) => {
-      rules.finished_steps_keep_their_plans(opened(was), opened(now))
-    })
-
+    work_holds =
+      every_job(before, after, (was, now) => rules.finished_steps_keep_their_plans(was, now))
     kept_work = tx.keeps_rule("a step that's done isn't rewritten or removed", work_holds)
     proved require kept_work
 
-    versions_hold = jobs.all_changes(before.jobs, (_, was, now) => {
-      rules.versions_are_never_reused(opened(was), opened(now))
-    })
-
+    versions_hold =
+      every_job(before, after, (was, now) => rules.versions_are_never_reused(was, now))
     kept_versions = tx.keeps_rule("a step that changes gets a new version", versions_hold)
     proved require kept_versions
+
+    approvals_hold =
+      every_job(before, after, (was, now) => rules.approvals_are_the_mentors(actor, was, now))
+    kept_approvals =
+      tx.keeps_rule("only the mentor approves, and never their own work", approvals_hold)
+    proved require kept_approvals
+
+    marks_hold =
+      every_job(before, after, (was, now) => rules.work_is_the_apprentices(actor, was, now))
+    kept_marks = tx.keeps_rule("only the apprentice marks a step as done", marks_hold)
+    proved require kept_marks
+
+    reopenings_hold =
+      every_job(before, after, (was, now) => rules.only_the_mentor_reopens(actor, was, now))
+    kept_reopenings = tx.keeps_rule("only the mentor reopens approved work", reopenings_hold)
+    proved require kept_reopenings
   }
+}
+
+// Tests each job that was added, changed or deleted.
+fn every_job(before: State, after: State, rule: fn(Job?, Job?) -> Bool) -> Bool {
+  after.jobs.all_changes(before.jobs, (_, was, now) => rule(opened(was), opened(now)))
 }
 
 // Looks inside any job. main.stet lets only the rules call this.

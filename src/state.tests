@@ -1,7 +1,7 @@
 // These tests break each rule in `State.rules` on purpose. The mutations never do, so nothing else
 // would notice if a rule were weakened or removed.
 import ./job { Crew, Details }
-import ./sheet { Sheet, bolts, decal, done, floor }
+import ./sheet { Sheet, approved, bolts, decal, done, floor, mark_by, sent_back }
 import ./step { Plan }
 
 const mia = rules.Actor { id: "mia", rank: Role.mentor.rank() }
@@ -80,4 +80,35 @@ test "a step that's done isn't rewritten or removed" {
 test "a step never goes back to an earlier version, and a removed one never comes back" {
   changed = each(floor().revise(4, Plan { title: "Trim" }), floor().remove(4))
   expect rule_against(mia, changed, floor()) == "a step that changes gets a new version"
+}
+
+test "only the mentor approves, in their own name, and only work that's done" {
+  (rule, waiting) = ("only the mentor approves, and never their own work", done(floor(), bolts))
+  expect rule_against(mia, waiting, waiting.approve(0, mark_by("mia"))) is none
+  other = each(admin, other_mentor, demoted_mia)
+  expect rule_against(other, waiting, waiting.approve(0, mark_by(other.id))) == rule
+  expect rule_against(mia, waiting, waiting.approve(0, mark_by("max"))) == rule
+  expect rule_against(mia, floor(), approved(floor(), [bolts])) == rule
+  expect broken_rule(mia, Sheet(), db => db.add_job(sample_job("2", approved(floor(), [bolts]))))
+    == rule
+}
+
+test "a mentor can't approve what they did as an apprentice" {
+  expect rule_against(mia, floor().mark_done(0, mark_by("mia")), approved(floor(), [bolts]))
+    == "only the mentor approves, and never their own work"
+}
+
+test "only the apprentice marks a step as done, in their own name" {
+  rule = "only the apprentice marks a step as done"
+  expect rule_against(abe, floor(), done(floor(), bolts)) is none
+  other = each(mia, admin)
+  expect rule_against(other, floor(), floor().mark_done(0, mark_by(each(other.id, "abe")))) == rule
+  expect rule_against(abe, floor(), floor().mark_done(0, mark_by("sam"))) == rule
+}
+
+test "only the mentor reopens approved work" {
+  inspected = approved(floor(), [bolts])
+  expect rule_against(mia, inspected, sent_back(inspected, bolts)) is none
+  expect rule_against(each(abe, admin, other_mentor), inspected, sent_back(inspected, bolts))
+    == "only the mentor reopens approved work"
 }

@@ -3,8 +3,10 @@ import calls { Seen }
 import server/scenarios { TestClient }
 import ./job { Details, Target }
 import ./job_sheet { ShownStep }
+import ./outlook { Stage }
 import ./sheet { floor }
 import ./steps
+import ./work
 import ./step { Title }
 import ./jobs
 import ./people { invited }
@@ -39,4 +41,28 @@ pub fn step_of(person: TestClient, job_id: Str, step_id: Int) -> ShownStep {
 // The step as a screen that was opened just now would show it.
 pub fn seen(person: TestClient, job_id: Str, step_id: Int) -> Seen<Target> {
   Seen.of(step_of(person, job_id, step_id).target)
+}
+
+pub fn Workshop.mark_done(self, job_id: Str, step_id: Int) {
+  @abe.send(Server.work.mark_done(seen(@abe, job_id, step_id)))
+}
+
+pub fn Workshop.approve(self, job_id: Str, step_id: Int) {
+  @mia.send(Server.work.approve(seen(@mia, job_id, step_id)))
+}
+
+pub fn Workshop.send_back(self, job_id: Str, step_id: Int) {
+  @mia.send(Server.work.reopen(seen(@mia, job_id, step_id), "It's loose."))
+}
+
+// Has Abe do each of these steps, and Mia approve it.
+pub fn Workshop.complete(self, job_id: Str, step_ids: [Int]) {
+  for step_id in step_ids {
+    @mark_done(job_id, step_id)
+    @approve(job_id, step_id)
+  }
+}
+
+pub fn Workshop.stages(self, job_id: Str) -> List<Stage> {
+  @mia.send(Server.job_sheet.get(job_id)).steps.map(step => step.stage)
 }

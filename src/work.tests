@@ -1,0 +1,152 @@
+import tasks
+import server/scenarios { anonymous, kill, start }
+import ./account { joined, signed_in }
+import ./main { play }
+import ./people { invited }
+import ./sheet { bolts, decal, plywood, vinyl, wiring }
+import ./workshop { seen, step_of, workshop }
+
+with scenarios
+
+test "the server holds back a covering step until the work beneath is approved" {
+  play(() => {
+    shop = workshop()
+    id = shop.start_floor()
+    shop.complete(id, [bolts])
+    shop.mark_done(id, wiring)
+    expect shop.mark_done(id, plywood) fails e
+      and e.message == "Don't cover it yet: “Wiring” hasn't been approved."
+    shop.approve(id, wiring)
+    shop.mark_done(id, plywood)
+    expect shop.stages(id) == [:approved, :approved, :to_inspect, :held, :ready]
+  })
+}
+
+test "only the job's mentor inspects, and only its apprentice does the work" {
+  play(() => {
+    shop = workshop()
+    id = shop.start_floor()
+    shop.mark_done(id, bolts)
+    (waiting, ready) = (seen(shop.mia, id, bolts), seen(shop.mia, id, wiring))
+    outsiders = [signed_in("admin"), invited("max", :mentor).0, joined("sam"), anonymous()]
+    for other in outsiders[..] + [copy shop.abe] {
+      expect other.send(Server.work.approve(waiting)) fails _
+      expect other.send(Server.work.reopen(waiting, "No.")) fails _
+    }
+
+    for other in outsiders[..] + [copy shop.mia] {
+      expect other.send(Server.work.mark_done(ready)) fails _
+      expect other.send(Server.work.take_back(waiting)) fails _
+    }
+
+    expect shop.abe.send(Server.work.approve(waiting)) fails e
+      and e.message == "Only this job's mentor can approve its steps or ask for rework."
+    expect shop.stages(id) == [:to_inspect, :ready, :held, :held, :ready]
+  })
+}
+
+test "a mentor who is made an apprentice can no longer approve" {
+  play(() => {
+    shop = workshop()
+    id = shop.start_floor()
+    shop.mark_done(id, bolts)
+    waiting = seen(shop.mia, id, bolts)
+    signed_in("admin").send(Server.people.set_role(shop.mia_id, :apprentice))
+    expect shop.mia.send(Server.work.approve(waiting)) fails e and e.kind is :not_found
+  })
+}
+
+test "an approval from before the rework is refused, at every point after it and after a restart" {
+  play(() => {
+    shop = workshop()
+    id = shop.start_floor()
+    shop.mark_done(id, bolts)
+    late_approval = Server.work.approve(seen(shop.mia, id, bolts))
+    shop.send_back(id, bolts)
+    expect shop.mia.send(late_approval) fails e and e.code == "changed_elsewhere"
+    shop.mark_done(id, bolts)
+    kill()
+    start([])
+    expect shop.mia.send(late_approval) fails e
+      and e.message.starts_with("This step has changed since your screen showed it")
+    expect shop.stages(id)[0] is :to_inspect
+  })
+}
+
+test "so is an approval of a step that was reopened only because of the work beneath it" {
+  play(() => {
+    shop = workshop()
+    id = shop.start_floor()
+    shop.complete(id, [bolts, wiring, plywood, decal])
+    shop.mark_done(id, vinyl)
+    late_approval = Server.work.approve(seen(shop.mia, id, vinyl))
+    shop.send_back(id, wiring)
+    expect shop.stages(id) == [:approved, :ready, :held, :held, :approved]
+    shop.complete(id, [wiring, plywood])
+    shop.mark_done(id, vinyl)
+    expect shop.mia.send(late_approval) fails e and e.code == "changed_elsewhere"
+  })
+}
+
+test "so is an approval of work that the apprentice took back and did again" {
+  play(() => {
+    shop = workshop()
+    id = shop.start_floor()
+    shop.mark_done(id, bolts)
+    first_try = seen(shop.mia, id, bolts)
+    shop.abe.send(Server.work.take_back(first_try))
+    shop.mark_done(id, bolts)
+    expect shop.mia.send(Server.work.approve(first_try)) fails e and e.code == "changed_elsewhere"
+  })
+}
+
+test "if the floor goes down as the bolts are reopened, it ends up open whichever comes first" {
+  play(() => {
+    simulate(only: [], () => {
+      shop = workshop()
+      id = shop.start_floor()
+      shop.complete(id, [bolts, wiring])
+      racers = [
+        (copy shop.abe, Server.work.mark_done(seen(shop.abe, id, plywood))),
+        (copy shop.mia, Server.work.reopen(seen(shop.mia, id, bolts), "Wrong grade.")),
+      ]
+      replies = tasks.map_index(2, i => racers[i].0.post_call(racers[i].1))
+      expect shop.stages(id) == [:ready, :approved, :held, :held, :ready]
+      expect step_of(shop.mia, id, plywood).attempt
+        == if replies[0].status() == 200 { 2 } else { 1 }
+    })
+  })
+}
+
+test "of an approval, a request for rework and a take-back that race, just one goes through" {
+  play(() => {
+    simulate(only: [], () => {
+      shop = workshop()
+      id = shop.start_floor()
+      shop.mark_done(id, bolts)
+      waiting = seen(shop.mia, id, bolts)
+      racers = [
+        (copy shop.mia, Server.work.approve(waiting)),
+        (copy shop.mia, Server.work.reopen(waiting, "Wrong grade.")),
+        (copy shop.abe, Server.work.take_back(waiting)),
+      ]
+      statuses = tasks.map_index(3, i => racers[i].0.post_call(racers[i].1).status())
+      expect statuses.sorted() == [200, 400, 400]
+      expect (shop.stages(id)[0] is :approved) == (statuses[0] == 200)
+    })
+  })
+}
+
+test "rework reopens all the layers once, even if the server crashes or its disk fails" {
+  play(() => {
+    shop = workshop()
+    id = shop.start_floor()
+    shop.complete(id, [bolts, wiring, plywood, vinyl])
+    same_call = shop.mia.with_header("idempotency-key", "first-rework")
+    rework = Server.work.reopen(seen(shop.mia, id, bolts), "Wrong grade.")
+    _ = simulate(() => same_call.post_call(rework))
+    same_call.send(rework)
+    expect shop.stages(id) == [:ready, :approved, :held, :held, :ready]
+    expect step_of(shop.mia, id, vinyl).attempt == 2
+  })
+}
