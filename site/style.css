@@ -70,3 +70,31 @@ fieldset[name=code] { display: contents }
 .step-text p { margin: 0; font-size: .875rem }
 .step-title { color: inherit; font-weight: 600; text-decoration: none; overflow-wrap: anywhere }
 .step-side { display: flex; align-items: center; gap: .375rem; min-height: 2rem }
+.excerpt { display: -webkit-box; overflow: hidden; -webkit-box-orient: vertical; -webkit-line-clamp: 2 }
+
+/* A press anywhere on a row opens its step, unless it's on the row's own button. */
+.steps > li { position: relative }
+.steps > li:has(a.step-title):hover { background: color-mix(in srgb, var(--muted) 50%, transparent) }
+a.step-title::after { content: ""; position: absolute; inset: 0 }
+.step-side :is(button, a) { position: relative }
+@media (max-width: 36rem) {
+  .steps .step-row { grid-template-columns: auto minmax(0, 1fr) }
+  .steps .step-side { grid-column: 2; min-height: 0 }
+}
+
+.callout {
+  display: grid; grid-template-columns: minmax(0, 1fr); gap: .375rem; padding: .5rem .75rem;
+  border-inline-start: 3px solid var(--solid); border-radius: .25rem; background: var(--wash);
+}
+.callout strong { color: var(--ink) }
+
+.step-panel { width: min(34rem, 100vw); max-width: none }
+.step-panel[open] { display: flex; flex-direction: column; gap: 1.25rem }
+.step-panel > * { flex: none; margin: 0 }
+.step-panel > header { display: flex; flex-wrap: nowrap; align-items: start; gap: .75rem }
+.step-panel hgroup { flex: 1; min-width: 0; overflow-wrap: anywhere }
+.step-panel section { display: grid; grid-template-columns: minmax(0, 1fr); gap: .5rem }
+.step-panel section :is(p, h3, blockquote) { margin: 0 }
+.step-panel h3 { font-size: .875rem; color: var(--muted-foreground) }
+.step-form { display: grid; grid-template-columns: minmax(0, 1fr); gap: .75rem; padding: 1rem; border-radius: var(--radius); background: var(--muted) }
+.step-form p { margin: 0 }

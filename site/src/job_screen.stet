@@ -1,10 +1,12 @@
 // One job's sheet.
 import icons { Icon }
+import router
 import widgets/tabs
 import ../../src/job_sheet { JobSheet }
 import ./layout { Shell }
 import ./plan_editor { PlanEditor }
 import ./stages { ProgressBar, ProgressLegend }
+import ./step_panel { StepPanel }
 import ./step_row { StepRow }
 
 table Tab | label: Str {
@@ -12,7 +14,7 @@ table Tab | label: Str {
   plan    | "Edit steps"
 }
 
-view JobScreen(id: Text, edit tab: Tab = :sheet) at "/jobs/{id}" in Shell {
+view JobScreen(id: Text, edit tab: Tab = :sheet, step: Int? = none) at "/jobs/{id}" in Shell {
   live job = await Server.job_sheet.get(id)
   live offered = Tab.all.filter(it => it != :plan or @job.allowed.has(:plan))
   live shown_tab = if @offered.has(@tab) { @tab } else { Tab.sheet }
@@ -34,6 +36,9 @@ view JobScreen(id: Text, edit tab: Tab = :sheet) at "/jobs/{id}" in Shell {
       :plan => <PlanEditor job={@job}/>
     }
   </tabs.Panel>
+  if step is some(step_id) {
+    <StepPanel job={@job} step_id={step_id} on.close={router.return_to("/jobs/{id}")}/>
+  }
 }
 
 view JobHeader(job: JobSheet) {
@@ -69,7 +74,9 @@ view Steps(job: JobSheet) {
     </div>
   } else {
     <ol class="steps">
-      for step in job.steps { <StepRow job={job} step={step}/> }
+      for step in job.steps {
+        <StepRow job={job} step={step} href="/jobs/{job.id}?step={step.id}"/>
+      }
     </ol>
   }
 }

@@ -1,21 +1,52 @@
-// A step in a list, with the one thing about it that matters most at its stage.
+// A step in a list, with what matters most about it at its stage.
+import calls
+import icons { Icon }
 import widgets/relative_time { RelativeTime }
-import ../../src/job_sheet { JobSheet, ShownMark, ShownStep }
+import ../../src/job_sheet { JobSheet, ShownStep }
+import ../../src/work
 import ./stages { StageBadge, StepChips, StepNumber }
+import ./step_forms { announce_done }
 
-pub view StepRow(job: JobSheet, step: ShownStep) {
+// `href` opens the step's panel.
+pub view StepRow(job: JobSheet, step: ShownStep, href: Href) {
+  live decision = calls.deciding_on(step.target)
+  live title = step.plan.title
+
   <li class="step-row">
     <StepNumber step={step}/>
     <div class="step-text">
-      <strong class="step-title">{step.plan.title}</strong>
+      <a class="step-title" href={href}>{@title}</a>
       match step.stage {
-        :ready => <StepChips label="Covers" steps={job.steps} numbers={step.covers}/>
+        :ready => if not step.plan.instructions.is_blank() {
+          <p class="muted excerpt">{step.plan.instructions}</p>
+        }
         :held => <StepChips label="Waiting for" steps={job.steps} numbers={waiting_for(job, step)}/>
-        :to_inspect => <MarkLine verb="Done" mark={step.mark}/>
-        :approved => <MarkLine verb="Approved" mark={step.mark}/>
+        :to_inspect | :approved => <MarkLine step={step}/>
+      }
+      if step.mark is none { <SetbackNote job={job} step={step}/> }
+    </div>
+    <div class="step-side">
+      if step.stage is :ready and job.allowed.has(:work) {
+        <button
+          class="primary"
+          aria-label="Mark {@title} done"
+          on.click={
+            await Server.work.mark_done(@decision.seen)
+            announce_done(@title)
+          }
+        >
+          <Icon name={icons.check}/>
+          "Mark done"
+        </button>
+      } else if step.stage is :to_inspect and job.allowed.has(:inspect) {
+        <a class="button primary" href={href} aria-label="Inspect {@title}">
+          <Icon name={icons.eye}/>
+          "Inspect"
+        </a>
+      } else {
+        <StageBadge step={step}/>
       }
     </div>
-    <div class="step-side"><StageBadge step={step}/></div>
   </li>
 }
 
@@ -23,8 +54,27 @@ pub fn waiting_for(job: JobSheet, step: ShownStep) -> List<Int> {
   step.covers.filter(number => job.steps[number - 1].stage != :approved)
 }
 
-pub view MarkLine(verb: Str, mark: ShownMark?) {
-  made = mark else return
+pub view MarkLine(step: ShownStep) {
+  mark = step.mark else return
+  verb = if step.stage is :approved { "Approved" } else { "Done" }
 
-  <p class="muted">"{verb} by {made.name} "<RelativeTime at={made.at} is_past={true}/></p>
+  <p class="muted">"{verb} by {mark.name} "<RelativeTime at={mark.at} is_past={true}/></p>
+}
+
+pub view SetbackNote(job: JobSheet, step: ShownStep) {
+  match step.setback {
+    some(:sent_back(reason)) => <div class="callout" data-look="redo">
+      <p class="typed"><strong>"Rework: "</strong>{reason}</p>
+      if step.stage is :ready {
+        <StepChips label="First take off" steps={job.steps} numbers={in_the_way(job, step)}/>
+      }
+    </div>
+    some(:uncovered) => <p class="muted">"Reopened, to reach the work beneath it."</p>
+    none => {}
+  }
+}
+
+// The steps over this one that had been done before, from the top down.
+fn in_the_way(job: JobSheet, step: ShownStep) -> List<Int> {
+  step.over.filter(number => job.steps[number - 1].setback is not none).reversed()
 }

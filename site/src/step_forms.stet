@@ -1,0 +1,98 @@
+// What the apprentice and the mentor can do to a step.
+import calls { Seen }
+import icons { Icon }
+import widgets/toasts
+import ../../src/job { Target }
+import ../../src/job_sheet { JobSheet, ShownStep }
+import ../../src/work
+import ./layout { TextArea }
+import ./stages { StepChips }
+
+pub view DoneForm(step: ShownStep, seen: Seen<Target>, on.finish) {
+  <form
+    class="step-form"
+    on.submit={
+      await Server.work.mark_done(seen, form)
+      announce_done(step.plan.title)
+      await on.finish()
+    }
+  >
+    <TextArea
+      label="Note for your mentor"
+      name="note"
+      placeholder="Optional: readings, parts, doubts"
+    />
+    <button class="primary"><Icon name={icons.check}/>"Mark done"</button>
+  </form>
+}
+
+pub fn announce_done(title: Str) {
+  toasts.show("“{title}” is waiting to be inspected. Leave it uncovered.", kind: :success)
+}
+
+pub view TakeBackButton(seen: Seen<Target>) {
+  <div class="step-form">
+    <p class="muted">"Not finished after all? You can take it back until it's approved."</p>
+    <button on.click={await Server.work.take_back(seen)}>
+      <Icon name={icons.undo_2}/>
+      "Take it back"
+    </button>
+  </div>
+}
+
+pub view InspectForm(job: JobSheet, step: ShownStep, seen: Seen<Target>, on.finish) {
+  var is_sending_back = false
+
+  if @is_sending_back {
+    <ReworkForm
+      job={job}
+      step={step}
+      seen={seen}
+      on.cancel={@is_sending_back = false}
+      on.finish={on.finish()}
+    />
+  } else if step.stage is :approved {
+    <div class="step-form">
+      <p class="muted">"Found a problem since? Reopening it also reopens whatever covers it."</p>
+      <button on.click={@is_sending_back = true}><Icon name={icons.rotate_ccw}/>"Reopen…"</button>
+    </div>
+  } else {
+    <form
+      class="step-form"
+      on.submit={
+        await Server.work.approve(seen, form)
+        toasts.show("You approved “{step.plan.title}”.", kind: :success)
+        await on.finish()
+      }
+    >
+      <TextArea label="Note for the record" name="note" placeholder="Optional: what you checked"/>
+      <footer>
+        <button type="button" on.click={@is_sending_back = true}>
+          <Icon name={icons.rotate_ccw}/>
+          "Ask for rework…"
+        </button>
+        <button class="primary"><Icon name={icons.check}/>"Approve"</button>
+      </footer>
+    </form>
+  }
+}
+
+view ReworkForm(job: JobSheet, step: ShownStep, seen: Seen<Target>, on.cancel, on.finish) {
+  live also_reopened = step.over.filter(number => job.steps[number - 1].mark is not none)
+
+  <form
+    class="step-form"
+    on.submit={
+      await Server.work.reopen(seen, form)
+      toasts.show("“{step.plan.title}” has gone back for rework.")
+      await on.finish()
+    }
+  >
+    <TextArea label="What needs redoing?" name="reason" required autofocus/>
+    <StepChips label="This also reopens" steps={job.steps} numbers={@also_reopened}/>
+    <footer>
+      <button type="button" on.click={on.cancel()}>"Cancel"</button>
+      <button class="danger">"Send back"</button>
+    </footer>
+  </form>
+}

@@ -1,0 +1,149 @@
+// The job sheet and a step's panel, as the mentor and the apprentice use them side by side.
+import test_tabs { BrowserTab, becomes_true, css }
+import server/scenarios { wait }
+import ./account { signed_in }
+import ./main { play }
+import ./sheet { bolts, decal, plywood, vinyl, wiring }
+import ./workshop { step_of, workshop }
+
+with scenarios, test_tabs
+
+// What's at the end of each step's row, which is its button or else its stage.
+fn row_ends(tab: BrowserTab) -> List<Text> { tab.texts(css(".steps .step-side")) }
+
+test "a step is done, inspected and approved, and each person sees the other's part" {
+  play(() => {
+    shop = workshop()
+    id = shop.start_floor()
+    shop.complete(id, [wiring])
+    (desk, bay) = (shop.mia.open_tab("/jobs/{id}"), shop.abe.open_tab("/jobs/{id}"))
+    expect row_ends(desk) == ["Go ahead", "Approved", "Held back", "Held back", "Go ahead"]
+    expect bay.texts(css(".steps .step-chips"))
+      == ["Waiting for 1. Bolts", "Waiting for 3. Plywood"]
+
+    bay.click("Bolts")
+    bay.type("Note for your mentor", "Torqued twice.")
+    bay.click("Mark done")
+    expect row_ends(bay) == ["To inspect", "Approved", "Held back", "Held back", "Mark done"]
+    expect bay.texts(css(".legend li"))
+      == ["1 approved", "1 to inspect", "1 can go ahead", "2 held back"]
+
+    expect becomes_true(5s, () => desk.is_visible("Inspect Bolts"))
+    desk.click("Inspect Bolts")
+    expect desk.is_visible("Torqued twice.")
+    expect desk.texts(css(".neighbors .step-chips")) == ["Gets covered by 3. Plywood 4. Vinyl"]
+    desk.click("Approve")
+    expect desk.address() == "/jobs/{id}"
+    expect becomes_true(5s, () => bay.is_visible("Mark Plywood done"))
+    expect row_ends(bay) == ["Approved", "Approved", "Mark done", "Held back", "Mark done"]
+  })
+}
+
+test "reopening warns the mentor of what else reopens, and tells the apprentice what to take off" {
+  play(() => {
+    shop = workshop()
+    id = shop.start_floor()
+    shop.complete(id, [bolts, wiring, plywood, vinyl, decal])
+    desk = shop.mia.open_tab("/jobs/{id}")
+    expect desk.has_text(css("main"), "This job is finished.")
+    desk.click("Wiring")
+    desk.click("Reopen…")
+    expect desk.texts(css(".step-form .step-chips")) == ["This also reopens 3. Plywood 4. Vinyl"]
+    desk.type("What needs redoing?", " ")
+    desk.click("Send back")
+    expect desk.is_visible("Say what needs redoing, in up to 2,000 characters.")
+    desk.type("What needs redoing?", "It's chafing.")
+    desk.click("Send back")
+    expect row_ends(desk) == ["Approved", "Redo", "Held back", "Held back", "Approved"]
+    expect not desk.has_text(css("main"), "This job is finished.")
+
+    bay = shop.abe.open_tab("/jobs/{id}")
+    expect bay.texts(css(".callout p"))
+      == ["Rework: It's chafing.", "First take off 4. Vinyl 3. Plywood"]
+  })
+}
+
+test "a layer that was never laid isn't said to be reopened, or in the way" {
+  play(() => {
+    shop = workshop()
+    id = shop.start_floor()
+    shop.complete(id, [bolts, wiring, plywood])
+    desk = shop.mia.open_tab("/jobs/{id}?step={bolts}")
+    desk.click("Reopen…")
+    expect desk.texts(css(".step-form .step-chips")) == ["This also reopens 3. Plywood"]
+    shop.send_back(id, bolts)
+    expect shop.abe.open_tab("/jobs/{id}").texts(css(".callout .step-chips"))
+      == ["First take off 3. Plywood"]
+  })
+}
+
+test "a panel opened before the rework can't approve it unseen, whether or not it has kept up" {
+  play(() => {
+    shop = workshop()
+    id = shop.start_floor()
+    shop.mark_done(id, bolts)
+    tablet = shop.mia.open_tab("/jobs/{id}?step={bolts}")
+    keeps_up = each(true, false)
+    if not keeps_up { tablet.set_network(:offline) }
+    shop.send_back(id, bolts)
+    wait(5s)
+    shop.mark_done(id, bolts)
+    wait(5s)
+    expect tablet.is_visible("Attempt 2") == keeps_up
+
+    tablet.click("Approve")
+    tablet.set_network(:ok)
+    wait(20s)
+    expect tablet.has_text(css("dialog"), "has changed since") and tablet.is_visible("Attempt 2")
+    expect shop.stages(id)[0] is :to_inspect
+
+    tablet.click("Approve")
+    expect shop.stages(id)[0] is :approved
+  })
+}
+
+test "an apprentice whose press is overtaken by a reopening is told not to cover the work" {
+  play(() => {
+    shop = workshop()
+    id = shop.start_floor()
+    shop.complete(id, [bolts, wiring])
+    bay = shop.abe.open_tab("/jobs/{id}")
+    bay.set_network(:late_request(2s))
+    bay.click("Mark Plywood done")
+    shop.send_back(id, bolts)
+    expect becomes_true(
+      10s,
+      () => bay.is_visible("Don't cover it yet: “Bolts” hasn't been approved."),
+    )
+    expect shop.stages(id)[2] is :held
+  })
+}
+
+test "a step is marked done once, whatever the network does, and can be taken back" {
+  play(() => {
+    shop = workshop()
+    id = shop.start_floor()
+    bay = shop.abe.open_tab("/jobs/{id}")
+    bay.set_network(each(:lost_request(1), :lost_reply(1), :repeat(5s)))
+    bay.click("Mark Bolts done")
+    wait(45s)
+    bay.set_network(:ok)
+    expect step_of(shop.abe, id, bolts).target.version.revision == 2
+    expect not bay.has_text(css("body"), "has changed")
+    bay.click("Bolts")
+    bay.click("Take it back")
+    expect shop.stages(id)[0] is :ready
+  })
+}
+
+test "a panel offers nothing on a step that's held back, or to an admin who is looking on" {
+  play(() => {
+    shop = workshop()
+    id = shop.start_floor()
+    shop.mark_done(id, bolts)
+    bay = shop.abe.open_tab("/jobs/{id}?step={plywood}")
+    expect bay.is_visible("Don't start this yet.") and bay.count(css(".step-form")) == 0
+    office = signed_in("admin").open_tab("/jobs/{id}?step={bolts}")
+    expect office.count(css("dialog")) == 1 and office.count(css(".step-form")) == 0
+  })
+}
