@@ -106,6 +106,8 @@ fn set_up_crew(name: Str) -> Customer {
 // Most of these calls work only once, so the test has everyone else try each of them first.
 fn work_through_a_job(shop: Workshop, name: Str) {
   id = shop.start_floor("{name}'s floor")
+  shop.mia.send(Server.steps.copy_from(shop.start_job("{name}'s copy"), id))
+  shop.mia.send(Server.steps.use_standard_plan(shop.start_job("{name}'s ramp"), :ramp))
   shop.mia.send(Server.steps.add(id, Plan { title: "{name}'s trim" }))
   shop.mia.send(Server.steps.move(id, decal, bolts))
   renaming = calls.Edit.of(Plan { title: "Decal" }, Plan { title: "{name}'s decal" })

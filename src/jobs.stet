@@ -14,6 +14,7 @@ pub data ListedJob {
   mentor: Text,
   apprentice: Text,
   started_at: Moment,
+  step_count: Int,
 }
 
 pub ListedJob is fields.Fields
@@ -26,6 +27,7 @@ export query list(user: User, db: State) -> List<ListedJob> {
     mentor: account.name_of(db, job.crew.mentor_id),
     apprentice: account.name_of(db, job.crew.apprentice_id else ""),
     started_at: job.started_at,
+    step_count: job.sheet.steps.size,
   })
 }
 

@@ -13,6 +13,27 @@ pub fn Sheet.add(self, plan: Plan) -> Sheet {
   Sheet { steps, next_id: next(@next_id) }
 }
 
+// Gives an empty sheet the plans of some other steps, with none of their progress.
+pub fn Sheet.filled_from(self, source: [Step]) -> Sheet {
+  claim if succeeds { @steps.is_empty() and result.is_fresh_since(@next_id) }
+
+  if not @steps.is_empty() { fail Refusal.not_empty }
+  var sheet = copy self, new_ids = Map<Int, Int>()
+  for step in source {
+    invariant sheet.is_fresh_since(@next_id)
+
+    covers = step.plan.covers.map(id => new_ids.get(id) else panic("a step covers earlier ones"))
+    new_ids[step.id] = sheet.next_id
+    sheet = sheet.add(Plan { ..step.plan, covers })
+  }
+
+  sheet
+}
+
+spec fn Sheet.is_fresh_since(self, first_id: Int) -> Bool {
+  @next_id >= first_id and every step in @steps { step.is_open() and step.id >= first_id }
+}
+
 pub fn Sheet.revise(self, position: Size, plan: Plan) -> Sheet {
   proved require position < @steps.size
 

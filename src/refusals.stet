@@ -12,6 +12,7 @@ pub fn explain(refusal: Refusal) -> CallError {
     :still_open => calls.invalid("That step hasn't been done yet, so there's nothing to redo.")
     :own_work => calls.forbidden("You did this step yourself, so another mentor has to approve it.")
     :too_many_steps => calls.invalid("A job can have up to {max_steps} steps.")
+    :not_empty => calls.invalid("This job already has steps, so none were copied.")
     :plan_is_fixed => calls.invalid("That step has been done. To change it, ask for rework first.")
     :not_earlier => calls.invalid("A step can only cover steps that come before it on the sheet.")
     :out_of_order(top, below) => calls.invalid("“{top}” covers “{below}”, so it has to come later.")

@@ -50,6 +50,7 @@ pub type Refusal =
   | still_open
   | own_work
   | too_many_steps
+  | not_empty
   | plan_is_fixed
   | not_earlier
   | out_of_order(top: Text, below: Text)

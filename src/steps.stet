@@ -4,12 +4,28 @@ import server/backend { User }
 import ./access
 import ./job { Job, Target }
 import ./refusals { explain }
+import ./standard_plans { StandardPlan }
 import ./state { State }
-import ./step { Plan }
+import ./step { Plan, Step }
 
 export mutation add(user: User, edit db: State, job_id: Text, plan: Plan) {
   job = access.job(db, user, job_id, :plan)
   sheet = job.sheet.add(plan) catch refusal { fail explain(refusal) }
+  db.save_job(Job { ..job, sheet })
+}
+
+export mutation use_standard_plan(user: User, edit db: State, job_id: Text, plan: StandardPlan) {
+  fill(user, edit db, job_id, standard_plans.steps(plan))
+}
+
+export mutation copy_from(user: User, edit db: State, job_id: Text, source_id: Text) {
+  source = access.job(db, user, source_id, :read)
+  fill(user, edit db, job_id, source.sheet.steps)
+}
+
+fn fill(user: User, edit db: State, job_id: Str, source: [Step]) {
+  job = access.job(db, user, job_id, :plan)
+  sheet = job.sheet.filled_from(source) catch refusal { fail explain(refusal) }
   db.save_job(Job { ..job, sheet })
 }
 

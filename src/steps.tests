@@ -5,7 +5,8 @@ import ./job_sheet
 import ./main { play }
 import ./people { invited }
 import ./sheet { bolts, decal, plywood, vinyl, wiring }
-import ./workshop { seen, step_of, workshop }
+import ./workshop { details, seen, step_of, workshop }
+import ./jobs
 
 with scenarios
 
@@ -65,6 +66,27 @@ test "a screen that's behind can't overwrite a step, remove it, or cover one tha
   })
 }
 
+test "each standard plan fills an empty job, and only an empty one" {
+  play(() => {
+    shop = workshop()
+    (id, plan) = (shop.start_job("Floor"), StandardPlan.all[each(0..StandardPlan.all.size)])
+    expect shop.abe.send(Server.steps.use_standard_plan(id, plan)) fails e and e.kind is :forbidden
+    shop.mia.send(Server.steps.use_standard_plan(id, plan))
+    expect shop.mia.send(Server.job_sheet.get(id)).steps.map(step => step.plan)
+      == standard_plans.steps(plan).map(step => step.plan)
+    expect shop.mia.send(Server.steps.use_standard_plan(id, plan)) fails e
+      and e.message == "This job already has steps, so none were copied."
+  })
+}
+
+test "a mentor can't copy the steps of a job that they can't see" {
+  play(() => {
+    (source, max) = (workshop().start_floor(), invited("max", :mentor).0)
+    id = max.send(Server.jobs.start(details("Mine"), none))
+    expect max.send(Server.steps.copy_from(id, source)) fails e and e.kind is :not_found
+  })
+}
+
 // ## Through the page
 
 fn add_by_form(tab: BrowserTab, title: Str, covers: [Str]) {
@@ -114,5 +136,19 @@ test "a mentor changes what a step covers, removes one and moves one" with test_
     desk.press("up")
     desk.press("space")
     expect outline(shop.mia, id) == ["1 Bolts []", "2 Wiring []", "3 Decal []", "4 Vinyl [2]"]
+  })
+}
+
+test "a copied job has the same steps and layers, and none of the approvals" with test_tabs {
+  play(() => {
+    shop = workshop()
+    source = shop.start_floor()
+    shop.mia.send(Server.steps.move(source, decal, bolts))
+    shop.complete(source, [bolts, wiring, plywood])
+    id = shop.start_job("Second floor")
+    desk = shop.mia.open_tab("/jobs/{id}?tab=plan")
+    desk.click("Copy its steps")
+    expect outline(shop.mia, id) == outline(shop.mia, source)
+    expect shop.stages(id) == [:ready, :ready, :ready, :held, :held]
   })
 }

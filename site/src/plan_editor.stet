@@ -5,6 +5,7 @@ import extra/sortable { Sortable }
 import widgets/dialog
 import ../../src/job_sheet { JobSheet, ShownStep }
 import ../../src/steps
+import ./head_start { HeadStart }
 import ./plan_forms { NewStepForm, StepEditor }
 import ./stages { StageBadge, StepChips, StepNumber }
 
@@ -17,7 +18,7 @@ pub view PlanEditor(job: JobSheet) {
 
   <div class="beside">
     if job.steps.is_empty() {
-      <p class="empty">"Begin with the work that ends up deepest, such as bolts and wiring."</p>
+      <HeadStart job_id={job.id}/>
     } else {
       <Sortable
         items={@ordered}
