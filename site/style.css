@@ -98,3 +98,22 @@ a.step-title::after { content: ""; position: absolute; inset: 0 }
 .step-panel h3 { font-size: .875rem; color: var(--muted-foreground) }
 .step-form { display: grid; grid-template-columns: minmax(0, 1fr); gap: .75rem; padding: 1rem; border-radius: var(--radius); background: var(--muted) }
 .step-form p { margin: 0 }
+
+.holding-up {
+  display: grid; place-items: center; width: 4.25rem; margin: 0; padding: .375rem 0; border-radius: .5rem;
+  color: var(--ink); background: var(--wash); line-height: 1.15;
+}
+.holding-up strong { font-size: 1.625rem; font-variant-numeric: tabular-nums }
+.holding-up small { color: inherit; font-size: .6875rem }
+.step-chips:empty { display: none }
+.job-card { display: grid; gap: .75rem; overflow-wrap: anywhere }
+.job-card h2 { font-size: 1rem }
+.job-card p { margin: 0 }
+.job-card h2 a, .job-work h2 a { color: inherit; text-decoration-color: var(--border) }
+.job-work .stack { --gap: .5rem }
+.job-work h3 { margin: 0; font-size: .875rem; color: var(--muted-foreground) }
+.job-work .steps + h3 { margin-top: .75rem }
+
+/* These lists' headings already give the stage. */
+.waiting .step-side { display: none }
+.waiting .step-row { grid-template-columns: auto minmax(0, 1fr) }

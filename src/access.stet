@@ -46,7 +46,7 @@ table Action.refusal(self) -> Str {
   :reassign => "Only this job's mentor or an admin can change who is on it."
 }
 
-fn may(user: User, job: Job, action: Action) -> Bool {
+pub fn may(user: User, job: Job, action: Action) -> Bool {
   permits(
     action,
     is_its_mentor: job.crew.mentor_id == user.id and is_mentor(user),

@@ -15,7 +15,7 @@ fn titles(person: TestClient) -> List<Text> {
 test "a mentor starts a job, and its apprentice sees it" with test_tabs {
   play(() => {
     shop = workshop()
-    (desk, bay) = (shop.mia.open_tab("/"), shop.abe.open_tab("/"))
+    (desk, bay) = (shop.mia.open_tab("/jobs"), shop.abe.open_tab("/jobs"))
     expect bay.has_text(css("main"), "You aren't on a job yet.") and not bay.is_visible("New job")
     desk.click("New job")
     desk.type("Job", "New floor")

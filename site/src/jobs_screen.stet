@@ -6,7 +6,7 @@ import ../../src/account
 import ../../src/jobs
 import ./layout { Shell }
 
-view JobsScreen() at "/" in Shell {
+view JobsScreen() at "/jobs" in Shell {
   live me = await Server.account.me()
   live listed = await Server.jobs.list()
   live columns = [

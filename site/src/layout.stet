@@ -37,7 +37,17 @@ pub view Shell(children: view()) in Layout {
       <a class="brand" href="/"><Icon name={icons.layers}/>"Check Before You Cover"</a>
       <nav>
         <a href="/" aria-current={if @section == "" { "page" }}>
-          <Icon name={icons.van}/>"Jobs"
+          if @me.is_mentor {
+            <Icon name={icons.eye}/>
+            "Inspections"
+          } else {
+            <Icon name={icons.wrench}/>
+            "My work"
+          }
+        </a>
+        <a href="/jobs" aria-current={if @section == "jobs" { "page" }}>
+          <Icon name={icons.van}/>
+          "Jobs"
         </a>
         if @me.is_mentor {
           <a href="/people" aria-current={if @section == "people" { "page" }}>

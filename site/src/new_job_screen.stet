@@ -31,7 +31,7 @@ view NewJobScreen() at "/jobs/new" in Shell {
       </label>
     </div>
     <footer>
-      <button type="button" on.click={router.push("/")}>"Cancel"</button>
+      <button type="button" on.click={router.return_to("/jobs")}>"Cancel"</button>
       <button class="primary">"Start job"</button>
     </footer>
   </form>

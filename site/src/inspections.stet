@@ -1,0 +1,87 @@
+// A mentor's inspections, across all of their jobs.
+import icons { Icon }
+import ../../src/job_sheet { JobSheet, ShownStep }
+import ../../src/today { Today }
+import ./stages { ProgressBar, ProgressLegend }
+import ./step_row { MarkLine }
+
+pub view Inspections(agenda: Today) {
+  live mentored = agenda.jobs.filter(job => job.allowed.has(:inspect))
+
+  <header>
+    <hgroup>
+      <h1>"Inspections"</h1>
+      <p>"Whatever is holding up the most steps comes first."</p>
+    </hgroup>
+    <a class="button" href="/jobs/new"><Icon name={icons.plus}/>"New job"</a>
+  </header>
+  <div class="beside">
+    if @mentored.is_empty() {
+      <p class="empty">"You have no jobs under way. Start one, and list its steps."</p>
+    } else if agenda.inspections.is_empty() {
+      <p class="empty">"Nobody is waiting on you. Steps appear here as they're marked done."</p>
+    } else {
+      <ol class="steps queue">
+        for it in agenda.inspections key (it.job_id, it.position) {
+          job = agenda.jobs.first_where(job => job.id == it.job_id) else continue
+          <InspectionRow job={job} step={job.steps[it.position]} holding_up={it.holding_up}/>
+        }
+      </ol>
+    }
+    <div class="stack">
+      for job in @mentored { <JobCard job={job}/> }
+    </div>
+  </div>
+}
+
+view InspectionRow(job: JobSheet, step: ShownStep, holding_up: Int) {
+  live href: Href = "/?job={job.id}&step={step.id}"
+
+  <li class="step-row">
+    <p class="holding-up" data-look={if holding_up > 0 { "to_inspect" } else { "held" }}>
+      <small>"Holds up "</small>
+      <strong>"{holding_up}"</strong>
+      <small>
+        if holding_up == 1 { " step" } else { " steps" }
+      </small>
+    </p>
+    <div class="step-text">
+      <a class="step-title" href={@href}>{step.plan.title}</a>
+      <p class="muted">"{job.details.title} · {job.details.van}"</p>
+      <MarkLine step={step}/>
+      <p class="step-chips">
+        if step.frees > 0 {
+          <span class="badge primary">
+            "Frees {step.frees.with_noun("step", "steps")} right away"
+          </span>
+        }
+        if step.attempt > 1 { <span class="badge">"Attempt {step.attempt}"</span> }
+      </p>
+    </div>
+    <div class="step-side">
+      <a class="button primary" href={@href} aria-label="Inspect {step.plan.title}">
+        <Icon name={icons.eye}/>
+        "Inspect"
+      </a>
+    </div>
+  </li>
+}
+
+view JobCard(job: JobSheet) {
+  <article class="card job-card">
+    <hgroup>
+      <h2><a href="/jobs/{job.id}">{job.details.title}</a></h2>
+      <p>"{job.details.van} · {job.apprentice else "No apprentice yet"}"</p>
+    </hgroup>
+    if job.steps.is_empty() {
+      <a href="/jobs/{job.id}?tab=plan">"List its steps"</a>
+    } else {
+      <div class="job-progress">
+        <ProgressBar tally={job.tally}/><ProgressLegend tally={job.tally}/>
+      </div>
+      if job.tally.ready == 0 {
+        <p class="status warning">"Nothing can go ahead until you inspect."</p>
+      }
+    }
+  </article>
+}

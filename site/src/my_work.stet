@@ -1,0 +1,75 @@
+// What an apprentice can go ahead with, on each of their jobs, and what has to wait.
+import ../../src/job_sheet { JobSheet, ShownStep }
+import ./stages { ProgressBar, ProgressLegend, look_of }
+import ./step_row { StepRow }
+
+pub view MyWork(jobs: [JobSheet]) {
+  live ready = jobs.sum(job => job.tally.ready)
+
+  <header>
+    <hgroup>
+      <h1>"My work"</h1>
+      if @ready > 0 {
+        <p>"You can go ahead with {@ready.with_noun("step", "steps")}."</p>
+      }
+    </hgroup>
+  </header>
+  if jobs.is_empty() {
+    <p class="empty">"You have no jobs under way. Ask your mentor to put you on one."</p>
+  }
+  for job in jobs { <JobWork job={job}/> }
+}
+
+view JobWork(job: JobSheet) {
+  // Rework comes first, since the mentor is expecting it, and then whatever has most waiting on it.
+  live ready = job.steps
+    .filter(step => step.stage is :ready)
+    .sorted_by(step => (look_of(step) != :redo, -step.over.size))
+
+  <section class="job-work">
+    <header>
+      <hgroup>
+        <h2><a href="/jobs/{job.id}">{job.details.title}</a></h2>
+        <p>"{job.details.van} · Mentor: {job.mentor}"</p>
+      </hgroup>
+    </header>
+    if job.steps.is_empty() {
+      <p class="empty">"{job.mentor} hasn't listed any steps yet."</p>
+    } else {
+      <div class="job-progress">
+        <ProgressBar tally={job.tally}/><ProgressLegend tally={job.tally}/>
+      </div>
+      <div class="beside">
+        <div class="stack go-ahead">
+          <Group title="Go ahead" job={job} steps={@ready}/>
+          if @ready.is_empty() {
+            <p class="empty">"Nothing can go ahead until {job.mentor} has inspected your work."</p>
+          }
+        </div>
+        <div class="stack waiting">
+          <Group
+            title="Leave uncovered for {job.mentor}"
+            job={job}
+            steps={job.steps.filter(step => step.stage is :to_inspect)}
+          />
+          <Group
+            title="Don't start yet"
+            job={job}
+            steps={job.steps.filter(step => step.stage is :held)}
+          />
+        </div>
+      </div>
+    }
+  </section>
+}
+
+view Group(title: Str, job: JobSheet, steps: [ShownStep]) {
+  if not steps.is_empty() {
+    <h3>{title}</h3>
+    <ol class="steps" aria-label={title}>
+      for step in steps {
+        <StepRow job={job} step={step} href="/?job={job.id}&step={step.id}"/>
+      }
+    </ol>
+  }
+}

@@ -1,0 +1,40 @@
+// The order in which a mentor should inspect the work that's waiting.
+import ./job { Job }
+import ./outlook
+import ./sheet { lies_over }
+
+// `holding_up` counts the steps over this one, none of which can be done until it's approved.
+pub data Inspection { job_id: Text, position: Size, holding_up: Size, since: Moment }
+
+// Whatever holds up the most steps comes first, and then whatever has waited longest.
+pub fn in_order(jobs: [Job]) -> List<Inspection> {
+  claim is_permutation(result, jobs.flat_map(waiting_in))
+  claim every i in 1..result.size {
+    result[i - 1].holding_up > result[i].holding_up
+      or (result[i - 1].holding_up == result[i].holding_up
+        and result[i - 1].since <= result[i].since)
+  }
+
+  jobs.flat_map(waiting_in).sorted_by(it => (-it.holding_up, it.since))
+}
+
+fn waiting_in(job: Job) -> List<Inspection> {
+  spec steps = job.sheet.steps
+  claim every i in 0..steps.size {
+    (steps[i].progress is :done(_)) == any it in result { it.position == i }
+  }
+
+  claim every it in result {
+    it.holding_up
+      == range_list(0, steps.size).filter(top => lies_over(steps, top, it.position)).size
+  }
+
+  var waiting = List<Inspection>()
+  for position, step in job.sheet.steps {
+    :done(work) = step.progress else continue
+    holding_up = outlook.positions_over(job.sheet, position).size
+    waiting.push(Inspection { job_id: job.id, position, holding_up, since: work.at })
+  }
+
+  waiting
+}

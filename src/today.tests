@@ -1,0 +1,91 @@
+import test_tabs { BrowserTab, becomes_true, css }
+import server/scenarios { wait }
+import ./account { signed_in }
+import ./main { play }
+import ./people { invited }
+import ./sheet { bolts, decal, plywood, vinyl, wiring }
+import ./step { Plan }
+import ./steps
+import ./workshop { workshop }
+
+with scenarios, test_tabs
+
+fn titles_under(tab: BrowserTab, heading: Str) -> List<Text> {
+  tab.texts(css("[aria-label=\"{heading}\"] .step-title"))
+}
+
+test "inspections are ordered across jobs by all that each holds up, and then by the wait" {
+  play(() => {
+    shop = workshop()
+    (first, second) = (shop.start_floor("First"), shop.start_floor("Second"))
+
+    // The bolts now hold up three steps. The trim is reached in two ways, and counts once.
+    shop.mia.send(Server.steps.add(first, Plan { title: "Trim", covers: [bolts, vinyl] }))
+    shop.complete(second, [bolts, wiring])
+    for (job_id, step_id) in [(second, decal), (second, plywood), (first, wiring), (first, bolts)] {
+      shop.mark_done(job_id, step_id)
+      wait(1m)
+    }
+
+    desk = shop.mia.open_tab("/")
+    expect desk.texts(css(".queue .step-title")) == ["Wiring", "Bolts", "Plywood", "Decal"]
+    expect desk.texts(css(".holding-up strong")) == ["3", "3", "1", "0"]
+    expect desk.texts(css(".queue .badge")) == ["Frees 1 step right away"]
+    expect desk.texts(css(".job-card .status")) == ["Nothing can go ahead until you inspect."]
+
+    desk.click("Inspect Wiring")
+    desk.click("Approve")
+    expect desk.address() == "/"
+    expect desk.texts(css(".queue .step-title")) == ["Bolts", "Plywood", "Decal"]
+    expect desk.count(css(".queue .badge", text: "Frees 1 step right away")) == 2
+  })
+}
+
+test "a step is in its own mentor's inspections, and nobody else's" {
+  play(() => {
+    shop = workshop()
+    id = shop.start_floor()
+    expect shop.mia.open_tab("/").has_text(css("main"), "Nobody is waiting on you.")
+    shop.mark_done(id, bolts)
+    expect shop.mia.send(Server.today.get()).inspections.size == 1
+    for other in [copy shop.abe, signed_in("admin"), invited("max", :mentor).0] {
+      expect other.send(Server.today.get()).inspections.is_empty()
+    }
+  })
+}
+
+test "the apprentice is told what can go ahead in the meantime, with rework first" {
+  play(() => {
+    shop = workshop()
+    id = shop.start_floor()
+    shop.mark_done(id, decal)
+    shop.send_back(id, decal)
+    bay = shop.abe.open_tab("/")
+    expect titles_under(bay, "Go ahead") == ["Decal", "Bolts", "Wiring"]
+
+    bay.click("Mark Bolts done")
+    expect bay.is_visible("You can go ahead with 2 steps.")
+    expect titles_under(bay, "Go ahead") == ["Decal", "Wiring"]
+    expect titles_under(bay, "Leave uncovered for mia") == ["Bolts"]
+    expect titles_under(bay, "Don't start yet") == ["Plywood", "Vinyl"]
+
+    bay.click("Mark Wiring done")
+    bay.click("Mark Decal done")
+    expect bay.is_visible("Nothing can go ahead until mia has inspected your work.")
+    shop.approve(id, bolts)
+    shop.approve(id, wiring)
+    expect becomes_true(5s, () => titles_under(bay, "Go ahead") == ["Plywood"])
+  })
+}
+
+test "a finished job leaves both people's first screens, and comes back if it's reopened" {
+  play(() => {
+    shop = workshop()
+    id = shop.start_floor()
+    shop.complete(id, [bolts, wiring, plywood, vinyl, decal])
+    (desk, bay) = (shop.mia.open_tab("/"), shop.abe.open_tab("/"))
+    expect [desk, bay].all(tab => tab.has_text(css("main"), "You have no jobs under way."))
+    shop.send_back(id, vinyl)
+    expect becomes_true(5s, () => titles_under(bay, "Go ahead") == ["Vinyl"])
+  })
+}
