@@ -117,3 +117,14 @@ a.step-title::after { content: ""; position: absolute; inset: 0 }
 /* These lists' headings already give the stage. */
 .waiting .step-side { display: none }
 .waiting .step-row { grid-template-columns: auto minmax(0, 1fr) }
+
+.timeline { max-width: 46rem; margin-bottom: 0; padding: 0; list-style: none }
+.timeline li { position: relative; display: flex; gap: .75rem; margin: 0; padding-bottom: .875rem; break-inside: avoid }
+.timeline li:not(:last-child)::before { content: ""; position: absolute; inset: 1.75rem auto 0 calc(.875rem - 1px); width: 2px; background: var(--border) }
+.timeline p { margin: 0; overflow-wrap: anywhere }
+.timeline .what { padding-top: .125rem }
+.timeline .note { font-style: italic }
+.timeline-icon { display: grid; place-items: center; flex: none; width: 1.75rem; height: 1.75rem; border-radius: 50%; color: var(--ink); background: var(--wash) }
+@media print {
+  .screen-only, [role=tablist] { display: none }
+}

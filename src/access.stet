@@ -79,6 +79,21 @@ pub fn step(db: State, user: User, target: Target, action: Action) -> (Job, Size
   (found, position)
 }
 
+// Looks inside rows that belong to a job, such as its record's. Whoever may read the job may.
+pub fn read_rows<T: Copy + Owned>(
+  db: State,
+  user: User,
+  job_id: Str,
+  rows: [Private<T>],
+) -> List<T> {
+  claim if succeeds {
+    db.jobs.row(job_id) is some(stored) and read_job(user, stored) is not none
+  }
+
+  reader = private_rows.read_as(job(db, user, job_id, :read).id)
+  rows.map(row => copy (row.read(reader) else panic("these rows are the job's")))
+}
+
 // The jobs that the user is on, oldest first.
 pub fn own_jobs(db: State, user: User) -> List<Job> {
   db.jobs.all_with_key(it => it.person, user.id).values().filter_map(row => read_job(user, row))

@@ -80,7 +80,7 @@ const only_for_admins = """
 const not_for_apprentices = """
   /_calls/* except /_calls/account/* /_calls/reset/* /_calls/session /_calls/sign_out
   /_calls/jobs/list /_calls/job_sheet/get /_calls/work/mark_done /_calls/work/take_back
-  /_calls/today/get
+  /_calls/today/get /_calls/record/of_job
   """
 
 // This is called for each of two crews, on one server. A crew is a mentor and their apprentice.

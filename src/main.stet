@@ -17,8 +17,8 @@ import ./people
 import ./routes
 import ./state { database }
 
-// Only these can look inside a saved job. access.read_job claims whom it does that for.
-claim never uses private_rows.read_as except [access.read_job, state.State.rules]
+// Only these can look inside a saved job or its record. Those in access claim whom they do it for.
+claim never uses private_rows.read_as except [access.read_job, access.read_rows, state.State.rules]
 
 fn main() {
   system.private_file_modes()  // so that this machine's other users can't read what it saves

@@ -68,6 +68,12 @@ pub fn Sheet.remove(self, position: Size) -> Sheet {
     }
   }
 
+  claim if succeeds {
+    result.steps.size == @steps.size - 1 and every i in 0..result.steps.size {
+      is_bridged(@steps[if i < position { i } else { i + 1 }], result.steps[i], @steps[position])
+    }
+  }
+
   removed = @steps[position]
   if not removed.is_open() { fail Refusal.plan_is_fixed }
   var steps = @steps.map(step => bridged(step, removed))
@@ -75,16 +81,15 @@ pub fn Sheet.remove(self, position: Size) -> Sheet {
   Sheet { ..self, steps }
 }
 
-fn bridged(step: Step, removed: Step) -> Step {
-  claim every id: Int {
-    result.plan.covers.has(id)
-      == if step.covers(removed) {
-        removed.plan.covers.has(id) or (step.plan.covers.has(id) and id != removed.id)
-      } else {
-        step.plan.covers.has(id)
-      }
+spec fn is_bridged(was: Step, now: Step, removed: Step) -> Bool {
+  if not was.covers(removed) { return now == was }
+  now.id == was.id and now.is_open() and now.revision > was.revision and every id: Int {
+    now.plan.covers.has(id)
+      == (removed.plan.covers.has(id) or (was.plan.covers.has(id) and id != removed.id))
   }
+}
 
+fn bridged(step: Step, removed: Step) -> Step {
   if not step.covers(removed) { return step }
   kept = step.plan.covers.filter(id => id != removed.id and not removed.plan.covers.has(id))
   step.replanned(Plan { ..step.plan, covers: removed.plan.covers + kept })

@@ -6,6 +6,7 @@ import ./account_mail
 import ./job_sheet
 import ./jobs
 import ./people
+import ./record
 import ./reset
 import ./state { database }
 import ./steps
@@ -25,6 +26,7 @@ pub fn add(edit router: backend.Router) {
   job_sheet.add_routes(edit router)
   jobs.add_routes(edit router)
   people.add_routes(edit router)
+  record.add_routes(edit router)
   reset.add_routes(edit router)
   steps.add_routes(edit router)
   today.add_routes(edit router)

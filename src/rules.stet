@@ -85,4 +85,10 @@ pub fn only_the_mentor_reopens(actor: Actor, was: Job?, now: Job?) -> Bool {
     or job.sheet.steps.all(step => step.progress is not :approved(_) or steps.has(step))
 }
 
+pub fn needs_an_entry(was: Job?, now: Job) -> Bool {
+  steps_of(was).any(earlier => {
+    now.sheet.steps.any(step => step.id == earlier.id and step.progress != earlier.progress)
+  })
+}
+
 fn steps_of(job: Job?) -> List<Step> { job?.sheet.steps else [] }

@@ -191,7 +191,14 @@ pub fn Sheet.reopen(self, position: Size, reason: Reason) -> Sheet {
 
 spec fn Sheet.changes_only(self, earlier: Sheet, position: Int, progress: Progress) -> Bool {
   @steps.size == earlier.steps.size and every i in 0..@steps.size {
-    if i == position { @steps[i].progress == progress } else { @steps[i] == earlier.steps[i] }
+    if i == position {
+      @steps[i].progress == progress
+        and @steps[i].id == earlier.steps[i].id
+        and @steps[i].plan == earlier.steps[i].plan
+        and @steps[i].revision > earlier.steps[i].revision
+    } else {
+      @steps[i] == earlier.steps[i]
+    }
   }
 }
 

@@ -4,6 +4,7 @@ import server/members
 import server/private_rows { Private }
 import server/saved_state
 import server/store
+import ./entry { Entry }
 import ./job { Job }
 import ./roles { Role }
 import ./rules
@@ -12,6 +13,9 @@ import ./rules
 pub type UserName = Text
   where not it.is_blank() and it.char_count() <= 100, "Enter a name of up to 100 characters."
 
+// By job, and then in the order they were added. Each row's owner is its job's id.
+pub type RecordTable = store.Table<(Text, Int), Private<Entry>>
+
 pub type State {
   // By user id. Show these to others, and not email addresses.
   pub names: store.Table<Text, UserName> = store.Table(),
@@ -19,6 +23,8 @@ pub type State {
   // By id. A job names a customer's van and judges someone's work, so it's read through
   // access.stet.
   pub jobs: store.Table<Text, Private<Job>, store.InMemory, JobIndexes> = store.Table(),
+
+  pub record: RecordTable = store.Table(),
 }
 
 pub State is store.Tables
@@ -63,7 +69,7 @@ pub State is saved_state.Stored {
   // This runs after every change, whichever mutation or sign-up made it. If a rule is broken,
   // nothing is saved. Each `proved require` shows that no mutation ever does break its rule.
   fn rules(before: State, after: State, edit tx: saved_state.Tx) {
-    State { names, jobs: _ } = after
+    State { names, jobs, record } = after
     actor = rules.Actor { id: tx.user_id, rank: tx.role }
 
     only_own_name = names.all_changes(before.names, (member_id, _, _) => member_id == tx.user_id)
@@ -106,6 +112,17 @@ pub State is saved_state.Stored {
       every_job(before, after, (was, now) => rules.only_the_mentor_reopens(actor, was, now))
     kept_reopenings = tx.keeps_rule("only the mentor reopens approved work", reopenings_hold)
     proved require kept_reopenings
+
+    is_recorded = every_job(before, after, (was, now) => {
+      job = now else return true
+      not rules.needs_an_entry(was, job)
+        or record.count_under(job.id) > before.record.count_under(job.id)
+    })
+
+    tx.guard_rule("whatever is done, approved or reopened is recorded", is_recorded)
+
+    record_holds = record.all_old_rows(before.record, row => not jobs.has(row.owner))
+    tx.guard_rule("a job's record is never rewritten", record_holds)
   }
 }
 

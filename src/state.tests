@@ -1,5 +1,6 @@
 // These tests break each rule in `State.rules` on purpose. The mutations never do, so nothing else
 // would notice if a rule were weakened or removed.
+import ./entry { StepChange }
 import ./job { Crew, Details }
 import ./sheet { Sheet, approved, bolts, decal, done, floor, mark_by, sent_back }
 import ./step { Plan }
@@ -27,12 +28,21 @@ fn is_allowed(actor: rules.Actor, make_edit: fn(edit State)) -> Bool {
 
 // Returns the rule that stops `actor` from turning one sheet into the other, if any does.
 fn rule_against(actor: rules.Actor, was: Sheet, now: Sheet) -> Text? {
-  broken_rule(actor, was, db => db.save_job(sample_job(sheet: now)))
+  broken_rule(actor, was, db => {
+    db.save_job(sample_job(sheet: now))
+    db.record.put(("1", 1), sample_entry("abe"))
+  })
+}
+
+fn sample_entry(by: Str) -> Private<Entry> {
+  change = StepChange { step_id: bolts, title: "Bolts", event: :done }
+  Private("1", Entry { by, at: Moment.epoch(), change })
 }
 
 fn broken_rule(actor: rules.Actor, sheet: Sheet, make_edit: fn(edit State)) -> Text? {
   var before = State {}
   before.save_job(sample_job(sheet: sheet))
+  before.record.put(("1", 0), sample_entry("abe"))
   var after = copy before, tx = saved_state.fake_tx(actor.id, Moment.epoch(), actor.rank)
   make_edit(edit after)
   saved_state.run_rules(before, after, edit tx)
@@ -111,4 +121,11 @@ test "only the mentor reopens approved work" {
   expect rule_against(mia, inspected, sent_back(inspected, bolts)) is none
   expect rule_against(each(abe, admin, other_mentor), inspected, sent_back(inspected, bolts))
     == "only the mentor reopens approved work"
+}
+
+test "whatever is done is recorded, and the record is never rewritten" {
+  expect broken_rule(abe, floor(), db => db.save_job(sample_job(sheet: done(floor(), bolts))))
+    == "whatever is done, approved or reopened is recorded"
+  expect not is_allowed(each(mia, admin), db => db.record.remove(("1", 0)))
+  expect not is_allowed(each(mia, admin), db => db.record.put(("1", 0), sample_entry("sam")))
 }

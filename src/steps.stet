@@ -1,37 +1,45 @@
 // A mentor lists a job's steps, and says which earlier work each one covers.
 import calls { Edit, Seen }
-import server/backend { User }
+import server/backend { Tx, User }
 import ./access
-import ./job { Job, Target }
+import ./job { Target }
+import ./record
 import ./refusals { explain }
 import ./standard_plans { StandardPlan }
 import ./state { State }
 import ./step { Plan, Step }
 
-export mutation add(user: User, edit db: State, job_id: Text, plan: Plan) {
+export mutation add(user: User, edit db: State, edit tx: Tx, job_id: Text, plan: Plan) {
   job = access.job(db, user, job_id, :plan)
   sheet = job.sheet.add(plan) catch refusal { fail explain(refusal) }
-  db.save_job(Job { ..job, sheet })
+  record.save_sheet(edit db, tx, job, sheet)
 }
 
-export mutation use_standard_plan(user: User, edit db: State, job_id: Text, plan: StandardPlan) {
-  fill(user, edit db, job_id, standard_plans.steps(plan))
+export mutation use_standard_plan(
+  user: User,
+  edit db: State,
+  edit tx: Tx,
+  job_id: Text,
+  plan: StandardPlan,
+) {
+  fill(user, edit db, tx, job_id, standard_plans.steps(plan))
 }
 
-export mutation copy_from(user: User, edit db: State, job_id: Text, source_id: Text) {
+export mutation copy_from(user: User, edit db: State, edit tx: Tx, job_id: Text, source_id: Text) {
   source = access.job(db, user, source_id, :read)
-  fill(user, edit db, job_id, source.sheet.steps)
+  fill(user, edit db, tx, job_id, source.sheet.steps)
 }
 
-fn fill(user: User, edit db: State, job_id: Str, source: [Step]) {
+fn fill(user: User, edit db: State, tx: Tx, job_id: Str, source: [Step]) {
   job = access.job(db, user, job_id, :plan)
   sheet = job.sheet.filled_from(source) catch refusal { fail explain(refusal) }
-  db.save_job(Job { ..job, sheet })
+  record.save_sheet(edit db, tx, job, sheet)
 }
 
 export mutation revise(
   user: User,
   edit db: State,
+  edit tx: Tx,
   job_id: Text,
   step_id: Int,
   change: Edit<Plan>,
@@ -40,20 +48,27 @@ export mutation revise(
   position = job.sheet.position_of(step_id) catch refusal { fail explain(refusal) }
   plan = change.over(job.sheet.steps[position].plan)
   sheet = job.sheet.revise(position, plan) catch refusal { fail explain(refusal) }
-  db.save_job(Job { ..job, sheet })
+  record.save_sheet(edit db, tx, job, sheet)
   copy sheet.steps[position].plan
 }
 
-export mutation remove(user: User, edit db: State, seen: Seen<Target>) {
+export mutation remove(user: User, edit db: State, edit tx: Tx, seen: Seen<Target>) {
   (job, position) = access.step(db, user, seen.value, :plan)
   sheet = job.sheet.remove(position) catch refusal { fail explain(refusal) }
-  db.save_job(Job { ..job, sheet })
+  record.save_sheet(edit db, tx, job, sheet)
 }
 
 // Puts a step just before the one whose id is `before`, or else last.
-export mutation move(user: User, edit db: State, job_id: Text, step_id: Int, before: Int?) {
+export mutation move(
+  user: User,
+  edit db: State,
+  edit tx: Tx,
+  job_id: Text,
+  step_id: Int,
+  before: Int?,
+) {
   job = access.job(db, user, job_id, :plan)
   position = job.sheet.position_of(step_id) catch refusal { fail explain(refusal) }
   sheet = job.sheet.move(position, before) catch refusal { fail explain(refusal) }
-  db.save_job(Job { ..job, sheet })
+  record.save_sheet(edit db, tx, job, sheet)
 }

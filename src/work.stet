@@ -3,7 +3,8 @@
 import calls { Seen }
 import server/backend { Tx, User }
 import ./access
-import ./job { Job, Target }
+import ./job { Target }
+import ./record
 import ./refusals { explain }
 import ./state { State }
 import ./step { Mark, Note, Reason }
@@ -18,14 +19,14 @@ export mutation mark_done(
   (job, position) = access.step(db, user, seen.value, :work)
   mark = Mark { by: user.id, at: tx.now, note }
   sheet = job.sheet.mark_done(position, mark) catch refusal { fail explain(refusal) }
-  db.save_job(Job { ..job, sheet })
+  record.save_sheet(edit db, tx, job, sheet)
 }
 
 // For a step that was marked done by mistake, or too soon.
-export mutation take_back(user: User, edit db: State, seen: Seen<Target>) {
+export mutation take_back(user: User, edit db: State, edit tx: Tx, seen: Seen<Target>) {
   (job, position) = access.step(db, user, seen.value, :work)
   sheet = job.sheet.take_back(position) catch refusal { fail explain(refusal) }
-  db.save_job(Job { ..job, sheet })
+  record.save_sheet(edit db, tx, job, sheet)
 }
 
 export mutation approve(
@@ -35,19 +36,36 @@ export mutation approve(
   seen: Seen<Target>,
   note: Note = "",
 ) {
-  claim if succeeds { is_current(old db, user, seen.value) }
-
   (job, position) = access.step(db, user, seen.value, :inspect)
   mark = Mark { by: user.id, at: tx.now, note }
   sheet = job.sheet.approve(position, mark) catch refusal { fail explain(refusal) }
-  db.save_job(Job { ..job, sheet })
+  record.save_sheet(edit db, tx, job, sheet)
 }
 
 // Asks for rework on a step that's done or approved.
-export mutation reopen(user: User, edit db: State, seen: Seen<Target>, reason: Reason) {
+export mutation reopen(
+  user: User,
+  edit db: State,
+  edit tx: Tx,
+  seen: Seen<Target>,
+  reason: Reason,
+) {
   (job, position) = access.step(db, user, seen.value, :inspect)
   sheet = job.sheet.reopen(position, reason) catch refusal { fail explain(refusal) }
-  db.save_job(Job { ..job, sheet })
+  record.save_sheet(edit db, tx, job, sheet)
+}
+
+// Nothing calls this. It's here to prove that `approve` refuses any version but the current one.
+pub fn late_approval_is_refused(
+  user: User,
+  edit db: State,
+  edit tx: Tx,
+  seen: Seen<Target>,
+  note: Note,
+) {
+  claim if succeeds { is_current(old db, user, seen.value) }
+
+  approve(user, edit db, edit tx, seen, note)
 }
 
 spec fn is_current(db: State, user: User, target: Target) -> Bool {

@@ -3,6 +3,7 @@ import icons { Icon }
 import router
 import widgets/tabs
 import ../../src/job_sheet { JobSheet }
+import ./job_record { JobRecord }
 import ./layout { Shell }
 import ./plan_editor { PlanEditor }
 import ./stages { ProgressBar, ProgressLegend }
@@ -12,6 +13,7 @@ import ./step_row { StepRow }
 table Tab | label: Str {
   sheet   | "Job sheet"
   plan    | "Edit steps"
+  record  | "Record"
 }
 
 view JobScreen(id: Text, edit tab: Tab = :sheet, step: Int? = none) at "/jobs/{id}" in Shell {
@@ -34,6 +36,7 @@ view JobScreen(id: Text, edit tab: Tab = :sheet, step: Int? = none) at "/jobs/{i
     match @shown_tab {
       :sheet => <Steps job={@job}/>
       :plan => <PlanEditor job={@job}/>
+      :record => <JobRecord job={@job}/>
     }
   </tabs.Panel>
   if step is some(step_id) {

@@ -4,6 +4,7 @@ import calls
 import icons { Icon }
 import widgets/dialog
 import ../../src/job_sheet { JobSheet, ShownStep }
+import ./job_record { StepHistory }
 import ./stages { StageBadge, StepChips, StepNumber }
 import ./step_forms { DoneForm, InspectForm, TakeBackButton }
 import ./step_row { MarkLine, SetbackNote, waiting_for }
@@ -33,6 +34,7 @@ pub view StepPanel(job: JobSheet, step_id: Int, on.close) {
       </section>
     }
     <Actions job={job} step={step} key={step.id} on.finish={on.close()}/>
+    <StepHistory job_id={job.id} step_id={step.id}/>
   </dialog.Sheet>
 }
 

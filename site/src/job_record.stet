@@ -1,0 +1,69 @@
+// A job's record, and the part of it that's about one step.
+import icons { Icon }
+import locale
+import ../../src/entry { StepEvent }
+import ../../src/job_sheet { JobSheet }
+import ../../src/record { ShownEntry }
+import ./stages { Look, StageIcon }
+
+pub view JobRecord(job: JobSheet) {
+  live entries = Server.record.of_job(job.id)
+
+  all = @entries else return
+
+  if all.is_empty() {
+    <p class="empty">"Each step that's done, approved or sent back will be recorded here."</p>
+  } else {
+    <div class="row screen-only">
+      <p class="muted">"Who did what, in order. Nobody can edit this."</p>
+      <button class="end" on.click={Window.print()}><Icon name={icons.printer}/>"Print"</button>
+    </div>
+    <Timeline entries={all}/>
+  }
+}
+
+pub view StepHistory(job_id: Text, step_id: Int) {
+  live entries = Server.record.of_job(job_id)
+  live own = (@entries else []).filter(it => it.change.step_id == step_id)
+
+  if not @own.is_empty() {
+    <section><h3>"History"</h3><Timeline entries={@own}/></section>
+  }
+}
+
+view Timeline(entries: [ShownEntry]) {
+  <ol class="timeline">
+    for i, it in entries key i {
+      look = look_of(it.change.event)
+      <li data-look={look.name}>
+        <span class="timeline-icon"><StageIcon look={look}/></span>
+        <div>
+          <p class="what">
+            <strong>{it.name}</strong>" {sentence(it.change.event, it.change.title)}"
+          </p>
+          if not it.change.note.is_blank() { <p class="typed note">{it.change.note}</p> }
+          <small class="muted">{locale.date_time(it.at)}</small>
+        </div>
+      </li>
+    }
+  </ol>
+}
+
+fn sentence(event: StepEvent, title: Str) -> Text {
+  match event {
+    :done => "marked “{title}” done"
+    :taken_back => "took back “{title}”"
+    :approved => "approved “{title}”"
+    :sent_back => "asked for rework on “{title}”"
+    :uncovered => "reopened “{title}”, along with the work beneath it"
+    :replanned => "changed the plan for “{title}”"
+    :removed => "removed “{title}”"
+  }
+}
+
+table look_of(event: StepEvent) -> Look {
+  :done                    => :to_inspect
+  :approved                => :approved
+  :sent_back or :uncovered => :redo
+  else                     => :ready
+}

@@ -1,0 +1,74 @@
+import calls { Edit }
+import test_tabs { css }
+import server/scenarios { kill, start, wait }
+import ./account { joined }
+import ./main { play }
+import ./people { invited }
+import ./sheet { bolts, decal, plywood, vinyl, wiring }
+import ./step { Plan }
+import ./steps
+import ./work
+import ./workshop { seen, workshop }
+
+with scenarios
+
+test "the record says who did what, in order, and lasts through a restart" with test_tabs {
+  play(() => {
+    shop = workshop()
+    id = shop.start_floor()
+    shop.mia.send(Server.steps.remove(seen(shop.mia, id, wiring)))
+    shop.abe.send(Server.work.mark_done(seen(shop.abe, id, bolts), "Torqued."))
+    shop.mia.send(Server.work.approve(seen(shop.mia, id, bolts), "Checked all six."))
+    shop.mark_done(id, plywood)
+    shop.send_back(id, bolts)
+    shop.mark_done(id, bolts)
+    shop.abe.send(Server.work.take_back(seen(shop.abe, id, bolts)))
+    kill()
+    start([])
+
+    bay = shop.abe.open_tab("/jobs/{id}")
+    bay.click("Record")
+    expect bay.texts(css(".timeline .what")) == [
+      "mia removed “Wiring”",
+      "mia changed the plan for “Plywood”",
+      "abe marked “Bolts” done",
+      "mia approved “Bolts”",
+      "abe marked “Plywood” done",
+      "mia asked for rework on “Bolts”",
+      "mia reopened “Plywood”, along with the work beneath it",
+      "abe marked “Bolts” done",
+      "abe took back “Bolts”",
+    ]
+    expect bay.texts(css(".timeline .note")) == ["Torqued.", "Checked all six.", "It's loose."]
+
+    bay.visit("/jobs/{id}?step={plywood}")
+    expect bay.count(css("dialog .timeline li")) == 3
+  })
+}
+
+test "a refused call, a move and an edit that changes nothing leave no entry" {
+  play(() => {
+    shop = workshop()
+    (id, plan) = (shop.start_floor(), Plan { title: "Decal" })
+    expect shop.mark_done(id, vinyl) fails _
+    shop.mia.send(Server.steps.move(id, decal, bolts))
+    _ = shop.mia.send(Server.steps.revise(id, decal, Edit.of(plan, plan)))
+    expect shop.mia.send(Server.record.of_job(id)).is_empty()
+  })
+}
+
+test "a job's record has only its own entries, and only its own readers" {
+  play(() => {
+    shop = workshop()
+    (first, second) = (shop.start_floor(), shop.start_floor())
+    shop.complete(first, [bolts])
+    wait(3h)
+    shop.mark_done(second, decal)
+    entries = shop.abe.send(Server.record.of_job(second))
+    expect entries.size == 1
+      and entries[0].at > shop.abe.send(Server.record.of_job(first))[1].at + 2h
+    for stranger in [joined("sam"), invited("max", :mentor).0] {
+      expect stranger.send(Server.record.of_job(first)) fails e and e.kind is :not_found
+    }
+  })
+}
