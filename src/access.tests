@@ -5,12 +5,13 @@ import ./account { joined, signed_in }
 import ./main { play }
 import ./people { invited }
 import ./sheet { bolts, decal, vinyl }
-import ./job { Target }
+import ./crew
+import ./job { Crew, Target }
 import ./step { Plan, Version }
 import ./steps
 import ./work
 import ./workshop { Workshop, details, seen, workshop }
-import ./jobs
+import ./jobs { Heading }
 
 // This fails if a crew can see or change another's job, or someone can go beyond their role. It
 // finds each export by itself.
@@ -22,6 +23,8 @@ test "each route keeps crews apart" with scenarios {
     // Every mentor sees who works in the shop, and can take any of them on as an apprentice.
     :shared("/_calls/people/*"),
     :shared_input("/_calls/jobs/start", "apprentice_id"),
+    :shared_input("/_calls/crew/change", "apprentice_id"),
+    :shared_input("/_calls/crew/change", "mentor_id"),
   ])
 }
 
@@ -63,10 +66,21 @@ fn try_every_change(outsider: TestClient, job_id: Str) {
   guess = calls.Seen.of(Target { job_id, version: Version { step_id: bolts, revision: 3 } })
   plan = Plan { title: "Bolts" }
   _ = outsider.post_call(Server.steps.revise(job_id, bolts, calls.Edit.of(plan, plan)))
+  _ = outsider.post_call(Server.jobs.delete(calls.Seen.of(Heading {
+    id: job_id,
+    details: details("Floor"),
+  })))
+
+  _ = outsider.post_call(
+    Server.jobs.update(job_id, calls.Edit.of(details("Floor"), details("Mine")))
+  )
+  theirs = Crew { mentor_id: "someone", apprentice_id: none }
+  _ = outsider.post_call(Server.crew.change(job_id, calls.Edit.of(theirs, theirs)))
   _ = outsider.post_call(Server.steps.move(job_id, bolts, none))
   _ = outsider.post_call(Server.steps.remove(guess))
   _ = outsider.post_call(Server.work.mark_done(guess))
   _ = outsider.post_call(Server.work.take_back(guess))
+  _ = outsider.post_call(Server.people.withdraw("someone"))
   _ = outsider.post_call(Server.work.approve(guess))
   _ = outsider.post_call(Server.work.reopen(guess, "No."))
 }
@@ -109,6 +123,8 @@ fn work_through_a_job(shop: Workshop, name: Str) {
   id = shop.start_floor("{name}'s floor")
   shop.mia.send(Server.steps.copy_from(shop.start_job("{name}'s copy"), id))
   shop.mia.send(Server.steps.use_standard_plan(shop.start_job("{name}'s ramp"), :ramp))
+  spare = Heading { id: shop.start_job("{name}'s spare"), details: details("{name}'s spare") }
+  shop.mia.send(Server.jobs.delete(calls.Seen.of(spare)))
   shop.mia.send(Server.steps.add(id, Plan { title: "{name}'s trim" }))
   shop.mia.send(Server.steps.move(id, decal, bolts))
   renaming = calls.Edit.of(Plan { title: "Decal" }, Plan { title: "{name}'s decal" })

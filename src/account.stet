@@ -9,7 +9,9 @@ import ./state { database, State }
 
 pub type UserName = state.UserName
 
-pub fn name_of(db: State, user_id: Str) -> Text { db.names.get(user_id) else "" }
+pub fn name_of(db: State, user_id: Str) -> Text {
+  db.names.get(user_id) else "Someone who has left"
+}
 
 pub data Profile { name: Text, role: Role, is_mentor: Bool, is_admin: Bool }
 

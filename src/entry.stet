@@ -8,7 +8,13 @@ pub type StepEvent = done | taken_back | approved | sent_back | uncovered | repl
 // A step's entry keeps its title, so that it still makes sense if the step is changed or removed.
 pub data StepChange { step_id: Int, title: Text, event: StepEvent, note: Text = "" }
 
-pub data Entry { by: Text, at: Moment, change: StepChange }
+// These are people's names, and not their ids.
+pub data CrewChange { mentor: Text, apprentice: Text? }
+
+pub type Change = step(StepChange) | crew(CrewChange)
+
+// `name` is what the person was called at the time.
+pub data Entry { by: Text, name: Text, at: Moment, change: Change }
 
 // What happened to each step between two versions of a sheet. Adding and moving steps are left out.
 pub fn changes(was: Sheet, now: Sheet) -> List<StepChange> {

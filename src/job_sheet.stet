@@ -2,7 +2,7 @@
 import server/backend { User }
 import ./access { Action }
 import ./account
-import ./job { Details, Job, Target }
+import ./job { Crew, Details, Job, Target }
 import ./outlook { Stage, Tally }
 import ./state { State }
 import ./step { Mark, Plan, Setback, Step }
@@ -26,6 +26,7 @@ pub data ShownStep {
 pub data JobSheet {
   key id: Text,
   details: Details,
+  crew: Crew,
   mentor: Text,
   apprentice: Text?,
   steps: List<ShownStep>,
@@ -42,6 +43,7 @@ pub fn shown(db: State, user: User, job: Job) -> JobSheet {
   JobSheet {
     id: job.id,
     details: job.details,
+    crew: job.crew,
     mentor: account.name_of(db, job.crew.mentor_id),
     apprentice: job.crew.apprentice_id.map(id => account.name_of(db, id)),
     steps: List.filled_by(job.sheet.steps.size, position => shown_step(db, job, position)),

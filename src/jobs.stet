@@ -1,9 +1,10 @@
-// Starting jobs and listing them.
-import calls
+// Listing, starting, renaming and deleting jobs.
+import calls { Edit, Seen }
 import fields
 import server/backend { Staff, Tx, User }
 import ./access
 import ./account
+import ./crew { check_apprentice }
 import ./job { Crew, Details, Job }
 import ./state { State }
 
@@ -25,7 +26,7 @@ export query list(user: User, db: State) -> List<ListedJob> {
     title: job.details.title,
     van: job.details.van,
     mentor: account.name_of(db, job.crew.mentor_id),
-    apprentice: account.name_of(db, job.crew.apprentice_id else ""),
+    apprentice: job.crew.apprentice_id.map(id => account.name_of(db, id)) else "Nobody yet",
     started_at: job.started_at,
     step_count: job.sheet.steps.size,
   })
@@ -43,16 +44,28 @@ export mutation start(
     fail calls.invalid("You can't be your own apprentice.", field: "apprentice_id")
   }
 
+  check_apprentice(tx, apprentice_id)
   crew = Crew { mentor_id: tx.user_id, apprentice_id }
-  check_apprentice(tx, crew)
   id = tx.new_id()
   db.add_job(Job { id, details, crew, started_at: tx.now })
   id
 }
 
-fn check_apprentice(tx: Tx, crew: Crew) {
-  id = crew.apprentice_id else return
-  if tx.members.get(id)?.disabled != false {
-    fail calls.invalid("That person no longer works here.", field: "apprentice_id")
+export mutation update(user: User, edit db: State, job_id: Text, change: Edit<Details>) -> Details {
+  job = access.job(db, user, job_id, :plan)
+  details = change.over(job.details)
+  db.save_job(Job { ..job, details })
+  details
+}
+
+pub data Heading { id: Text, details: Details }
+
+export mutation delete(user: User, edit db: State, seen: Seen<Heading>) {
+  job = access.job(db, user, seen.value.id, :plan)
+  seen.check_unchanged(Heading { id: job.id, details: job.details })
+  if job.sheet.steps.any(step => not step.is_open()) {
+    fail calls.invalid("Some of this job's steps have been done, so it has to be kept.")
   }
+
+  db.remove_job(job.id)
 }

@@ -3,6 +3,8 @@ import server/scenarios { TestClient, anonymous }
 import ./account { joined, signed_in }
 import ./main { play }
 import ./people { invited }
+import ./record
+import ./sheet { bolts }
 import ./workshop { details, workshop }
 import ./job_sheet
 
@@ -64,5 +66,44 @@ test "a stranger can't tell someone else's job from one that doesn't exist" {
         and e.kind is :not_found
         and e.message == "That job has been deleted, or you aren't on it."
     }
+  })
+}
+
+test "a mentor corrects a job's details, and deletes it with its record" with test_tabs {
+  play(() => {
+    shop = workshop()
+    id = shop.start_floor()
+    shop.mark_done(id, bolts)
+    shop.send_back(id, bolts)
+    desk = shop.mia.open_tab("/jobs/{id}")
+    desk.click("Manage job")
+    desk.click("Edit details")
+    desk.type("Job", "Rear floor")
+    desk.click("Save")
+    expect titles(shop.abe) == ["Rear floor"]
+    expect not shop.abe.open_tab("/jobs/{id}").is_visible("Manage job")
+
+    desk.click("Manage job")
+    desk.click("Delete job")
+    desk.click("Delete")
+    expect desk.address() == "/jobs" and titles(shop.abe).is_empty()
+    expect shop.mia.send(Server.record.of_job(id)) fails e and e.kind is :not_found
+  })
+}
+
+test "only its mentor renames or deletes a job, and it's kept once work has been done" {
+  play(() => {
+    shop = workshop()
+    id = shop.start_floor()
+    deletion = Server.jobs.delete(Seen.of(Heading { id, details: details("Floor") }))
+    renaming = Server.jobs.update(id, Edit.of(details("Floor"), details("Mine")))
+    for other in [copy shop.abe, signed_in("admin")] {
+      expect other.send(deletion) fails e and e.kind is :forbidden
+      expect other.send(renaming) fails e and e.kind is :forbidden
+    }
+
+    shop.mark_done(id, bolts)
+    expect shop.mia.send(deletion) fails e
+      and e.message == "Some of this job's steps have been done, so it has to be kept."
   })
 }

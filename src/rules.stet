@@ -86,7 +86,8 @@ pub fn only_the_mentor_reopens(actor: Actor, was: Job?, now: Job?) -> Bool {
 }
 
 pub fn needs_an_entry(was: Job?, now: Job) -> Bool {
-  steps_of(was).any(earlier => {
+  job = was else return false
+  job.crew != now.crew or job.sheet.steps.any(earlier => {
     now.sheet.steps.any(step => step.id == earlier.id and step.progress != earlier.progress)
   })
 }

@@ -49,6 +49,11 @@ pub fn State.save_job(edit self, take job: Job) {
   @jobs.put(id, Private(id, job))
 }
 
+pub fn State.remove_job(edit self, id: Str) {
+  @jobs.remove(id)
+  _ = @record.remove_range(:under(id))
+}
+
 pub const database = saved_state.Database<State>.new()
 
 // Users sign in with an email address that they've shown is theirs. Their session is in a cookie.
@@ -119,7 +124,7 @@ pub State is saved_state.Stored {
         or record.count_under(job.id) > before.record.count_under(job.id)
     })
 
-    tx.guard_rule("whatever is done, approved or reopened is recorded", is_recorded)
+    tx.guard_rule("whatever is done, decided or handed over is recorded", is_recorded)
 
     record_holds = record.all_old_rows(before.record, row => not jobs.has(row.owner))
     tx.guard_rule("a job's record is never rewritten", record_holds)

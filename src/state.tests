@@ -28,15 +28,17 @@ fn is_allowed(actor: rules.Actor, make_edit: fn(edit State)) -> Bool {
 
 // Returns the rule that stops `actor` from turning one sheet into the other, if any does.
 fn rule_against(actor: rules.Actor, was: Sheet, now: Sheet) -> Text? {
-  broken_rule(actor, was, db => {
-    db.save_job(sample_job(sheet: now))
-    db.record.put(("1", 1), sample_entry("abe"))
-  })
+  broken_rule(actor, was, db => save_with_entry(edit db, sample_job(sheet: now)))
+}
+
+fn save_with_entry(edit db: State, job: Job) {
+  db.save_job(job)
+  db.record.put(("1", 1), sample_entry("abe"))
 }
 
 fn sample_entry(by: Str) -> Private<Entry> {
   change = StepChange { step_id: bolts, title: "Bolts", event: :done }
-  Private("1", Entry { by, at: Moment.epoch(), change })
+  Private("1", Entry { by, name: by, at: Moment.epoch(), change: :step(change) })
 }
 
 fn broken_rule(actor: rules.Actor, sheet: Sheet, make_edit: fn(edit State)) -> Text? {
@@ -60,8 +62,11 @@ test "only its mentor or an admin says who is on a job" {
   expect not is_allowed(each(abe, other_mentor, demoted_mia), db => db.save_job(sample_job("2")))
 
   handed_over = Job { ..sample_job(), crew: Crew { mentor_id: "max", apprentice_id: "abe" } }
-  expect is_allowed(each(mia, admin), db => db.save_job(handed_over))
-  expect not is_allowed(each(abe, other_mentor, demoted_mia), db => db.save_job(handed_over))
+  expect is_allowed(each(mia, admin), db => save_with_entry(edit db, handed_over))
+  expect not is_allowed(
+    each(abe, other_mentor, demoted_mia),
+    db => save_with_entry(edit db, handed_over),
+  )
 }
 
 test "only its mentor changes a job's steps" {
@@ -125,7 +130,7 @@ test "only the mentor reopens approved work" {
 
 test "whatever is done is recorded, and the record is never rewritten" {
   expect broken_rule(abe, floor(), db => db.save_job(sample_job(sheet: done(floor(), bolts))))
-    == "whatever is done, approved or reopened is recorded"
+    == "whatever is done, decided or handed over is recorded"
   expect not is_allowed(each(mia, admin), db => db.record.remove(("1", 0)))
   expect not is_allowed(each(mia, admin), db => db.record.put(("1", 0), sample_entry("sam")))
 }

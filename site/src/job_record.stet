@@ -24,7 +24,8 @@ pub view JobRecord(job: JobSheet) {
 
 pub view StepHistory(job_id: Text, step_id: Int) {
   live entries = Server.record.of_job(job_id)
-  live own = (@entries else []).filter(it => it.change.step_id == step_id)
+  live own =
+    (@entries else []).filter(it => it.change is :step(change) and change.step_id == step_id)
 
   if not @own.is_empty() {
     <section><h3>"History"</h3><Timeline entries={@own}/></section>
@@ -34,19 +35,32 @@ pub view StepHistory(job_id: Text, step_id: Int) {
 view Timeline(entries: [ShownEntry]) {
   <ol class="timeline">
     for i, it in entries key i {
-      look = look_of(it.change.event)
-      <li data-look={look.name}>
-        <span class="timeline-icon"><StageIcon look={look}/></span>
-        <div>
-          <p class="what">
-            <strong>{it.name}</strong>" {sentence(it.change.event, it.change.title)}"
-          </p>
-          if not it.change.note.is_blank() { <p class="typed note">{it.change.note}</p> }
-          <small class="muted">{locale.date_time(it.at)}</small>
-        </div>
-      </li>
+      match it.change {
+        :step(change) => <Line
+          entry={it}
+          look={look_of(change.event)}
+          what={sentence(change.event, change.title)}
+          note={change.note}
+        />
+        :crew(crew) => <Line
+          entry={it}
+          look={:ready}
+          what="made {crew.mentor} the mentor, and {crew.apprentice else "nobody"} the apprentice"
+        />
+      }
     }
   </ol>
+}
+
+view Line(entry: ShownEntry, look: Look, what: Str, note: Str = "") {
+  <li data-look={look.name}>
+    <span class="timeline-icon"><StageIcon look={look}/></span>
+    <div>
+      <p class="what"><strong>{entry.name}</strong>" {what}"</p>
+      if not note.is_blank() { <p class="typed note">{note}</p> }
+      <small class="muted">{locale.date_time(entry.at)}</small>
+    </div>
+  </li>
 }
 
 fn sentence(event: StepEvent, title: Str) -> Text {

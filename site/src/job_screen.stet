@@ -3,6 +3,7 @@ import icons { Icon }
 import router
 import widgets/tabs
 import ../../src/job_sheet { JobSheet }
+import ./job_menu { JobMenu }
 import ./job_record { JobRecord }
 import ./layout { Shell }
 import ./plan_editor { PlanEditor }
@@ -54,6 +55,7 @@ view JobHeader(job: JobSheet) {
         <span><Icon name={icons.wrench}/>"Apprentice: {job.apprentice else "nobody yet"}"</span>
       </p>
     </hgroup>
+    if job.allowed.has(:reassign) { <JobMenu job={job}/> }
   </header>
   if not job.details.notes.is_blank() { <p class="typed job-notes">{job.details.notes}</p> }
   if job.is_finished {

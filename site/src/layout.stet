@@ -75,3 +75,10 @@ pub view Field(label: Str, ...input) {<div><label>{label} <input .../></label></
 pub view TextArea(label: Str, ...textarea) {
   <div><label>{label} <textarea ...></textarea></label></div>
 }
+
+pub view SaveOrCancel(on.cancel) {
+  <footer>
+    <button type="button" on.click={on.cancel()}>"Cancel"</button>
+    <button class="primary">"Save"</button>
+  </footer>
+}

@@ -2,6 +2,7 @@
 import router
 import ../../src/jobs
 import ../../src/people
+import ./job_menu { PersonOptions }
 import ./layout { Field, Shell, TextArea }
 
 view NewJobScreen() at "/jobs/new" in Shell {
@@ -24,9 +25,9 @@ view NewJobScreen() at "/jobs/new" in Shell {
         "Apprentice"
         <select name="apprentice_id">
           <option value="">"Nobody yet"</option>
-          for person in @everyone if person.role is :apprentice and not person.is_disabled {
-            <option value={person.id}>"{person.name} ({person.email})"</option>
-          }
+          <PersonOptions
+            people={@everyone.filter(it => it.role == :apprentice and not it.is_disabled)}
+          />
         </select>
       </label>
     </div>

@@ -6,7 +6,7 @@ import widgets/dialog
 import ../../src/job_sheet { JobSheet, ShownStep }
 import ../../src/step { Plan }
 import ../../src/steps
-import ./layout { Field, TextArea }
+import ./layout { Field, SaveOrCancel, TextArea }
 
 pub view NewStepForm(job: JobSheet) {
   var draft = Draft<Plan>.blank()
@@ -41,10 +41,7 @@ pub view StepEditor(job: JobSheet, step: ShownStep, on.close) {
     >
       <h2>"Edit step {step.number}"</h2>
       <PlanFields id="edited-step" plan={edit @draft} earlier={job.steps[..step.number - 1]}/>
-      <footer>
-        <button type="button" on.click={on.close()}>"Cancel"</button>
-        <button class="primary">"Save"</button>
-      </footer>
+      <SaveOrCancel on.cancel={on.close()}/>
     </form>
   </dialog.Dialog>
 }

@@ -1,0 +1,75 @@
+import test_tabs { css }
+import server/scenarios { TestClient }
+import ./account { signed_in }
+import ./job_sheet
+import ./main { play }
+import ./people { invited }
+import ./sheet { bolts, wiring }
+import ./work
+import ./workshop { seen, workshop }
+import ./today
+
+with scenarios
+
+fn reassign(person: TestClient, job_id: Str, mentor_id: Str, apprentice_id: Text?) {
+  was = person.send(Server.job_sheet.get(job_id)).crew
+  _ = person.send(Server.crew.change(job_id, Edit.of(was, Crew { mentor_id, apprentice_id })))
+}
+
+test "once a job is handed over, the new mentor approves and the old one can't" with test_tabs {
+  play(() => {
+    (shop, (max, _)) = (workshop(), invited("max", :mentor))
+    id = shop.start_floor()
+    shop.complete(id, [wiring])
+    shop.mark_done(id, bolts)
+    approval = Server.work.approve(seen(shop.mia, id, bolts))
+    desk = shop.mia.open_tab("/jobs/{id}")
+    desk.click("Manage job")
+    desk.click("Change who is on it")
+    desk.type("Mentor", "max (max@example.com)")
+    desk.click("Save")
+    expect desk.address() == "/jobs"
+
+    expect shop.mia.send(approval) fails e and e.kind is :not_found
+    max.send(approval)
+    expect max.open_tab("/jobs/{id}?tab=record").texts(css(".what"))[3..]
+      == ["mia made max the mentor, and abe the apprentice", "max approved “Bolts”"]
+  })
+}
+
+test "an admin replaces an apprentice, who then loses the job" {
+  play(() => {
+    (shop, (bea, bea_id)) = (workshop(), invited("bea"))
+    id = shop.start_floor()
+    marking = Server.work.mark_done(seen(shop.abe, id, bolts))
+    expect reassign(shop.abe, id, shop.mia_id, bea_id) fails e and e.kind is :forbidden
+    reassign(signed_in("admin"), id, shop.mia_id, bea_id)
+    expect shop.abe.send(marking) fails e and e.kind is :not_found
+    bea.send(marking)
+  })
+}
+
+test "a job is handed only to a mentor who still works here" {
+  play(() => {
+    (shop, (_, max_id)) = (workshop(), invited("max", :mentor))
+    signed_in("admin").send(Server.people.set_disabled(max_id, true))
+    expect reassign(shop.mia, shop.start_floor(), each(shop.abe_id, max_id, "nobody"), none) fails e
+      and e.message == "That person isn't a mentor here."
+  })
+}
+
+test "an apprentice who is promoted and given the job can't approve their own work" {
+  play(() => {
+    shop = workshop()
+    id = shop.start_floor()
+    shop.mark_done(id, bolts)
+    signed_in("admin").send(Server.people.set_role(shop.abe_id, :mentor))
+    approval = Server.work.approve(seen(shop.abe, id, bolts))
+    expect shop.abe.send(approval) fails e and e.kind is :forbidden
+    expect shop.abe.send(Server.today.get()).inspections.is_empty()
+
+    reassign(shop.mia, id, shop.abe_id, none)
+    expect shop.abe.send(approval) fails e
+      and e.message == "You did this step yourself, so another mentor has to approve it."
+  })
+}
