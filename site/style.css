@@ -30,6 +30,7 @@ fieldset[name=code] { display: contents }
 .beside { display: grid; grid-template-columns: minmax(0, 1fr); gap: 1.5rem; align-items: start }
 @media (min-width: 62rem) {
   .beside { grid-template-columns: minmax(0, 3fr) minmax(0, 2fr) }
+  .beside.halves { grid-template-columns: repeat(2, minmax(0, 1fr)) }
 }
 
 /* Each stage has an ink for text, a wash to put behind that, and a solid color for shapes. */

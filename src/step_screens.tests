@@ -147,3 +147,23 @@ test "a panel offers nothing on a step that's held back, or to an admin who is l
     expect office.count(css("dialog")) == 1 and office.count(css(".step-form")) == 0
   })
 }
+
+test "the drawing shows each step in its layer and at its stage, and opens it" {
+  play(() => {
+    shop = workshop()
+    id = shop.start_floor()
+    shop.complete(id, [wiring])
+    shop.mark_done(id, bolts)
+    bay = shop.abe.open_tab("/jobs/{id}")
+    expect [0, 1, 2].map(layer => bay.texts(css(".tile[data-layer='{layer}'] span")))
+      == [["Bolts", "Wiring", "Decal"], ["Plywood"], ["Vinyl"]]
+    expect ["to_inspect", "approved", "held"].map(look => bay.count(css("path[data-look={look}]")))
+      == [1, 1, 1]
+
+    (top, bottom) =
+      (bay.bounding_box("4. Vinyl: Held back"), bay.bounding_box("1. Bolts: To inspect"))
+    expect top.y + top.height < bottom.y
+    bay.click("5. Decal: Go ahead")
+    expect bay.address() == "/jobs/{id}?step={decal}"
+  })
+}

@@ -5,6 +5,7 @@ import widgets/tabs
 import ../../src/job_sheet { JobSheet }
 import ./job_menu { JobMenu }
 import ./job_record { JobRecord }
+import ./layers { Layers }
 import ./layout { Shell }
 import ./plan_editor { PlanEditor }
 import ./stages { ProgressBar, ProgressLegend }
@@ -78,10 +79,13 @@ view Steps(job: JobSheet) {
       }
     </div>
   } else {
-    <ol class="steps">
-      for step in job.steps {
-        <StepRow job={job} step={step} href="/jobs/{job.id}?step={step.id}"/>
-      }
-    </ol>
+    <div class="beside halves">
+      <ol class="steps">
+        for step in job.steps {
+          <StepRow job={job} step={step} href="/jobs/{job.id}?step={step.id}"/>
+        }
+      </ol>
+      <Layers job={job}/>
+    </div>
   }
 }
