@@ -35,3 +35,4 @@ The work:
 - If a step is removed, whatever covered it now covers what it covered, so the work beneath stays protected.
 - A job can be deleted, with its record, only while none of its steps is done or approved.
 - A mentor who is made an apprentice loses the jobs that they mentored, which an admin then hands over.
+- The mentor and the apprentice can each add photos to a step until it's approved: up to 12 for each attempt, of 15 MB each. Whoever added one can remove it until that attempt is approved or reopened. A removed step's photos go with it.

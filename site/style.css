@@ -129,3 +129,11 @@ a.step-title::after { content: ""; position: absolute; inset: 0 }
 @media print {
   .screen-only, [role=tablist] { display: none }
 }
+
+.photos { display: grid; grid-template-columns: repeat(auto-fill, minmax(6.25rem, 1fr)); gap: .5rem }
+.photos > button { position: relative; height: auto; aspect-ratio: 4 / 3; padding: 0; overflow: hidden; border-radius: .5rem }
+.photos img { position: absolute; inset: 0; width: 100%; height: 100%; object-fit: cover }
+.photos .earlier { position: absolute; inset: auto 0 0; color: #fff; background: #a3200f; font-size: .75rem; text-align: center }
+.photos .add-photo { flex-direction: column; gap: .25rem; border: 1.5px dashed var(--input); background: none; font-size: .8125rem }
+.photo-viewer { width: min(64rem, 100vw - 1rem); max-width: none }
+.photo-frame { height: min(70dvh, 90vw); margin-bottom: .75rem }

@@ -6,7 +6,8 @@ import server/private_rows { Private }
 import ./job { Job, Target }
 import ./refusals
 import ./roles { Role }
-import ./state { State }
+import ./state { Photo, State }
+import ./step { Step }
 
 pub fn is_mentor(user: User) -> Bool { user.role >= Role.mentor.rank() }
 pub fn is_admin(user: User) -> Bool { user.role >= Role.admin.rank() }
@@ -23,7 +24,7 @@ pub fn read_job(user: User, stored: Private<Job>) -> Job? {
   if may(user, job, :read) { job } else { none }
 }
 
-pub type Action = read | work | inspect | plan | reassign
+pub type Action = read | work | photograph | inspect | plan | reassign
 
 // The first row that matches wins.
 table permits(
@@ -32,18 +33,21 @@ table permits(
   is_its_apprentice: Bool,
   is_an_admin: Bool,
 ) -> Bool {
-  :read or :inspect or :plan or :reassign | true | _    | _    => true
-  :read or :work                          | _    | true | _    => true
-  :read or :reassign                      | _    | _    | true => true
-  _                                       | _    | _    | _    => false
+  :work                             | _    | true | _    => true
+  :inspect or :plan                 | true | _    | _    => true
+  :read or :photograph or :reassign | true | _    | _    => true
+  :read or :photograph              | _    | true | _    => true
+  :read or :reassign                | _    | _    | true => true
+  _                                 | _    | _    | _    => false
 }
 
 table Action.refusal(self) -> Str {
-  :read     => "That job has been deleted, or you aren't on it."
-  :work     => "Only this job's apprentice can do that."
-  :inspect  => "Only this job's mentor can approve its steps or ask for rework."
-  :plan     => "Only this job's mentor can change it."
-  :reassign => "Only this job's mentor or an admin can change who is on it."
+  :read       => "That job has been deleted, or you aren't on it."
+  :work       => "Only this job's apprentice can do that."
+  :photograph => "Only this job's mentor and its apprentice can add or remove photos."
+  :inspect    => "Only this job's mentor can approve its steps or ask for rework."
+  :plan       => "Only this job's mentor can change it."
+  :reassign   => "Only this job's mentor or an admin can change who is on it."
 }
 
 pub fn may(user: User, job: Job, action: Action) -> Bool {
@@ -92,6 +96,16 @@ pub fn read_rows<T: Copy + Owned>(
 
   reader = private_rows.read_as(job(db, user, job_id, :read).id)
   rows.map(row => copy (row.read(reader) else panic("these rows are the job's")))
+}
+
+// Returns why the user may not remove this photo of a step, or none if they may.
+pub fn photo_refusal(user: User, of_step: Step, photo: Photo) -> Str? {
+  if photo.by != user.id { return "Only whoever added a photo can remove it." }
+  if of_step.is_approved() or of_step.attempt != photo.attempt {
+    return "That work has been inspected, so its photos are kept."
+  }
+
+  none
 }
 
 // The jobs that the user is on, oldest first.

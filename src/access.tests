@@ -4,6 +4,7 @@ import server/two_worlds
 import ./account { joined, signed_in }
 import ./main { play }
 import ./people { invited }
+import ./photos { add_photo, first_photo, upload }
 import ./sheet { bolts, decal, vinyl }
 import ./crew
 import ./job { Crew, Target }
@@ -80,6 +81,9 @@ fn try_every_change(outsider: TestClient, job_id: Str) {
   _ = outsider.post_call(Server.steps.remove(guess))
   _ = outsider.post_call(Server.work.mark_done(guess))
   _ = outsider.post_call(Server.work.take_back(guess))
+  _ = outsider.post_call(Server.photos.add(job_id, bolts, 1, upload()))
+  _ = outsider.post_call(Server.photos.remove(job_id, bolts, "a-photo"))
+  _ = outsider.get("/photos/{job_id}/{bolts}/a-photo")
   _ = outsider.post_call(Server.people.withdraw("someone"))
   _ = outsider.post_call(Server.work.approve(guess))
   _ = outsider.post_call(Server.work.reopen(guess, "No."))
@@ -94,7 +98,7 @@ const only_for_admins = """
 const not_for_apprentices = """
   /_calls/* except /_calls/account/* /_calls/reset/* /_calls/session /_calls/sign_out
   /_calls/jobs/list /_calls/job_sheet/get /_calls/work/mark_done /_calls/work/take_back
-  /_calls/today/get /_calls/record/of_job
+  /_calls/today/get /_calls/record/of_job /_calls/photos/*
   """
 
 // This is called for each of two crews, on one server. A crew is a mentor and their apprentice.
@@ -130,6 +134,11 @@ fn work_through_a_job(shop: Workshop, name: Str) {
   renaming = calls.Edit.of(Plan { title: "Decal" }, Plan { title: "{name}'s decal" })
   _ = shop.mia.send(Server.steps.revise(id, decal, renaming))
   shop.mia.send(Server.steps.remove(seen(shop.mia, id, vinyl)))
+  add_photo(shop.abe, id)
+  shop.abe.send(Server.photos.remove(id, bolts, first_photo(shop.abe, id)))
+  add_photo(shop.abe, id)
+  expect shop.abe.get("/photos/{id}/{bolts}/{first_photo(shop.abe, id)}").status() == 200
+  _ = shop.abe.send(Server.photos.of_step(id, bolts))
   shop.complete(id, [bolts])
   shop.send_back(id, bolts)
   shop.mark_done(id, bolts)

@@ -58,8 +58,9 @@ test "a stranger can't tell someone else's job from one that doesn't exist" {
   play(() => {
     shop = workshop()
     id = shop.start_job("Floor")
-    expect shop.mia.send(Server.job_sheet.get(id)).allowed == [:read, :inspect, :plan, :reassign]
-    expect shop.abe.send(Server.job_sheet.get(id)).allowed == [:read, :work]
+    expect shop.mia.send(Server.job_sheet.get(id)).allowed
+      == [:read, :photograph, :inspect, :plan, :reassign]
+    expect shop.abe.send(Server.job_sheet.get(id)).allowed == [:read, :work, :photograph]
     expect signed_in("admin").send(Server.job_sheet.get(id)).allowed == [:read, :reassign]
     for stranger in [joined("sam"), invited("max", :mentor).0] {
       expect stranger.send(Server.job_sheet.get(each(id, "nothing"))) fails e

@@ -1,12 +1,14 @@
 // The server's routes.
 import server/backend
 import server/http
+import server/verbs { Verbs }
 import ./account
 import ./account_mail
 import ./crew
 import ./job_sheet
 import ./jobs
 import ./people
+import ./photos
 import ./record
 import ./reset
 import ./state { database }
@@ -28,6 +30,8 @@ pub fn add(edit router: backend.Router) {
   job_sheet.add_routes(edit router)
   jobs.add_routes(edit router)
   people.add_routes(edit router)
+  photos.add_routes(edit router)
+  router.stream("GET /photos/:job_id/:step_id/:id", photos.send)
   record.add_routes(edit router)
   reset.add_routes(edit router)
   steps.add_routes(edit router)

@@ -92,4 +92,10 @@ pub fn needs_an_entry(was: Job?, now: Job) -> Bool {
   })
 }
 
+pub fn photos_may_change(actor: Actor, was: Job?, step_id: Int) -> Bool {
+  job = was else return false
+  (actor.mentors(job) or job.crew.apprentice_id == actor.id)
+    and job.sheet.steps.any(step => step.id == step_id and step.progress is not :approved(_))
+}
+
 fn steps_of(job: Job?) -> List<Step> { job?.sheet.steps else [] }

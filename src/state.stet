@@ -1,5 +1,6 @@
 // What the server saves, and the rules that every change has to follow. Rows are held in memory,
 // and each change is synced to a log on disk before the reply is sent.
+import server/backend_uploads { SavedFile }
 import server/members
 import server/private_rows { Private }
 import server/saved_state
@@ -16,6 +17,8 @@ pub type UserName = Text
 // By job, and then in the order they were added. Each row's owner is its job's id.
 pub type RecordTable = store.Table<(Text, Int), Private<Entry>>
 
+pub data Photo { id: Text, attempt: Int, by: Text, at: Moment, file: SavedFile }
+
 pub type State {
   // By user id. Show these to others, and not email addresses.
   pub names: store.Table<Text, UserName> = store.Table(),
@@ -25,6 +28,9 @@ pub type State {
   pub jobs: store.Table<Text, Private<Job>, store.InMemory, JobIndexes> = store.Table(),
 
   pub record: RecordTable = store.Table(),
+
+  // By job, step and id. Each row's owner is its job's id.
+  pub photos: store.Table<(Text, Int, Text), Private<Photo>> = store.Table(),
 }
 
 pub State is store.Tables
@@ -52,6 +58,7 @@ pub fn State.save_job(edit self, take job: Job) {
 pub fn State.remove_job(edit self, id: Str) {
   @jobs.remove(id)
   _ = @record.remove_range(:under(id))
+  _ = @photos.remove_range(:under(id))
 }
 
 pub const database = saved_state.Database<State>.new()
@@ -68,13 +75,14 @@ pub const store_options: saved_state.Options = saved_state.Options {
 
 pub State is saved_state.Stored {
   keeps_members = true
+  keeps_files = true
   keeps_jobs = true                // These are the server's background jobs, which send the mail.
   staff_role = Role.mentor.rank()  // The lowest rank for an export that takes `Staff`.
 
   // This runs after every change, whichever mutation or sign-up made it. If a rule is broken,
   // nothing is saved. Each `proved require` shows that no mutation ever does break its rule.
   fn rules(before: State, after: State, edit tx: saved_state.Tx) {
-    State { names, jobs, record } = after
+    State { names, jobs, record, photos } = after
     actor = rules.Actor { id: tx.user_id, rank: tx.role }
 
     only_own_name = names.all_changes(before.names, (member_id, _, _) => member_id == tx.user_id)
@@ -128,6 +136,12 @@ pub State is saved_state.Stored {
 
     record_holds = record.all_old_rows(before.record, row => not jobs.has(row.owner))
     tx.guard_rule("a job's record is never rewritten", record_holds)
+
+    photos_hold = photos.all_changes(before.photos, (key, _, _) => {
+      rules.photos_may_change(actor, opened(before.jobs.get(key.0)), key.1)
+    })
+
+    tx.guard_rule("only the crew change a step's photos, and not once it's approved", photos_hold)
   }
 }
 

@@ -134,3 +134,10 @@ test "whatever is done is recorded, and the record is never rewritten" {
   expect not is_allowed(each(mia, admin), db => db.record.remove(("1", 0)))
   expect not is_allowed(each(mia, admin), db => db.record.put(("1", 0), sample_entry("sam")))
 }
+
+test "only the crew change a step's photos, and not once it's approved" {
+  job = sample_job(sheet: approved(floor(), [bolts]))
+  expect rules.photos_may_change(each(mia, abe), job, decal)
+  expect not rules.photos_may_change(each(admin, other_mentor, demoted_mia), job, decal)
+  expect not rules.photos_may_change(each(mia, abe), job, bolts)
+}

@@ -19,7 +19,7 @@ pub view JobMenu(job: JobSheet) {
 
   fn delete() {
     question = "Delete “{job.details.title}”?"
-    detail = "Its steps and its record go with it, and can't be brought back."
+    detail = "Its steps, its photos and its record go with it, and can't be brought back."
     if await dialog.confirm(question, detail: detail, accept: "Delete", is_destructive: true) {
       await Server.jobs.delete(@decision.seen)
       router.replace("/jobs")

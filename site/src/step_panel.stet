@@ -7,6 +7,7 @@ import ../../src/job_sheet { JobSheet, ShownStep }
 import ./job_record { StepHistory }
 import ./stages { StageBadge, StepChips, StepNumber }
 import ./step_forms { DoneForm, InspectForm, TakeBackButton }
+import ./step_photos { StepPhotos }
 import ./step_row { MarkLine, SetbackNote, waiting_for }
 
 pub view StepPanel(job: JobSheet, step_id: Int, on.close) {
@@ -33,6 +34,7 @@ pub view StepPanel(job: JobSheet, step_id: Int, on.close) {
         <StepChips label="Gets covered by" steps={job.steps} numbers={step.over}/>
       </section>
     }
+    <StepPhotos job={job} step={step} key={step.id}/>
     <Actions job={job} step={step} key={step.id} on.finish={on.close()}/>
     <StepHistory job_id={job.id} step_id={step.id}/>
   </dialog.Sheet>

@@ -1,0 +1,116 @@
+// A step's photos, and the viewer that opens one.
+import icons { Icon }
+import locale
+import uploads
+import extra/zoomable { Zoomable }
+import widgets/dialog
+import ../../src/job_sheet { JobSheet, ShownStep }
+import ../../src/photos { ShownPhoto }
+
+pub view StepPhotos(job: JobSheet, step: ShownStep) {
+  live loaded = Server.photos.of_step(job.id, step.id)
+  live all = @loaded else []
+  live may_add = job.allowed.has(:photograph) and step.stage is :ready | :to_inspect
+  var open_id: Text? = none
+
+  fn add(files: List<File>) {
+    for file in files { attach(file, job.id, step.id, step.attempt) }
+  }
+
+  if @may_add or not @all.is_empty() {
+    <section>
+      <h3>"Photos"</h3>
+      <uploads.DropZone class="photos" on.files={add(value)}>
+        for i, photo in @all key photo.id {
+          <button class="plain" aria-label="Open photo {i + 1}" on.click={@open_id = photo.id}>
+            <img src={address(job.id, step.id, photo)} alt="" loading="lazy"/>
+            // Nobody should take a photo of rejected work for the work that's there now.
+            if photo.attempt < step.attempt { <span class="earlier">"Before rework"</span> }
+          </button>
+        }
+        if @may_add {
+          <uploads.FileButton
+            class="add-photo"
+            accept="image/jpeg,image/png,image/webp"
+            on.files={add(value)}
+          >
+            <Icon name={icons.camera}/>
+            "Add photos"
+          </uploads.FileButton>
+        }
+      </uploads.DropZone>
+      <uploads.UploadList group="{job.id}/{step.id}"/>
+    </section>
+  }
+  if @all.find_where(photo => photo.id == @open_id) is some(index) {
+    <Viewer
+      job_id={job.id}
+      step={step}
+      all={@all}
+      index={index}
+      on.show={@open_id = @all[value].id}
+      on.close={@open_id = none}
+    />
+  }
+}
+
+// This is outside the view, so that an upload goes on after the step's panel is closed.
+action attach(file: File, job_id: Text, step_id: Int, attempt: Int) {
+  overlap if running
+
+  _ = await uploads.send(
+    file,
+    () => await Server.photos.add(job_id, step_id, attempt, file),
+    group: "{job_id}/{step_id}",
+  )
+}
+
+fn address(job_id: Str, step_id: Int, photo: ShownPhoto) -> Url {
+  "/photos/{job_id}/{step_id}/{photo.id}"
+}
+
+view Viewer(
+  job_id: Text,
+  step: ShownStep,
+  all: [ShownPhoto],
+  index: Size,
+  on.show: Size,
+  on.close,
+) {
+  live photo = all[index]
+
+  fn remove(id: Text) {
+    if await dialog.confirm("Remove this photo?", accept: "Remove", is_destructive: true) {
+      await Server.photos.remove(job_id, step.id, id)
+    }
+  }
+
+  <dialog.Dialog
+    class="photo-viewer"
+    aria-label="Photo {index + 1} of {all.size}"
+    on.close={on.close()}
+  >
+    <div class="photo-frame">
+      <Zoomable
+        label="Photos"
+        fills={true}
+        index={index}
+        count={all.size}
+        on.swipe={on.show(value)}
+      >
+        <img src={address(job_id, step.id, @photo)} alt="{step.plan.title}, photo {index + 1}"/>
+      </Zoomable>
+    </div>
+    <div class="row">
+      <p class="muted">
+        "Attempt {@photo.attempt} · {@photo.name} · {locale.date_time(@photo.at)}"
+      </p>
+      <div class="row end">
+        if @photo.may_remove {
+          <button class="ghost" on.click={await remove(@photo.id)}>"Remove photo"</button>
+        }
+        <button on.click={on.close()}>"Done"</button>
+      </div>
+    </div>
+  </dialog.Dialog>
+}
