@@ -137,3 +137,5 @@ a.step-title::after { content: ""; position: absolute; inset: 0 }
 .photos .add-photo { flex-direction: column; gap: .25rem; border: 1.5px dashed var(--input); background: none; font-size: .8125rem }
 .photo-viewer { width: min(64rem, 100vw - 1rem); max-width: none }
 .photo-frame { height: min(70dvh, 90vw); margin-bottom: .75rem }
+
+.person { display: inline-flex; align-items: center; gap: .5rem }

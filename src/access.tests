@@ -84,6 +84,7 @@ fn try_every_change(outsider: TestClient, job_id: Str) {
   _ = outsider.post_call(Server.photos.add(job_id, bolts, 1, upload()))
   _ = outsider.post_call(Server.photos.remove(job_id, bolts, "a-photo"))
   _ = outsider.get("/photos/{job_id}/{bolts}/a-photo")
+  _ = outsider.post_call(Server.account.rename(calls.Edit.of("Someone", "Someone else")))
   _ = outsider.post_call(Server.people.withdraw("someone"))
   _ = outsider.post_call(Server.work.approve(guess))
   _ = outsider.post_call(Server.work.reopen(guess, "No."))

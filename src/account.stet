@@ -1,5 +1,5 @@
 // Joining, signing in, and a user's own account.
-import calls
+import calls { Edit }
 import server/backend { Password, Session, User }
 import ../share/joining { anyone_may_join }
 import ./access
@@ -9,11 +9,11 @@ import ./state { database, State }
 
 pub type UserName = state.UserName
 
-pub fn name_of(db: State, user_id: Str) -> Text {
+pub fn name_of(db: State, user_id: Str) -> UserName {
   db.names.get(user_id) else "Someone who has left"
 }
 
-pub data Profile { name: Text, role: Role, is_mentor: Bool, is_admin: Bool }
+pub data Profile { name: UserName, role: Role, is_mentor: Bool, is_admin: Bool }
 
 export query me(user: User, db: State) -> Profile {
   Profile {
@@ -22,6 +22,12 @@ export query me(user: User, db: State) -> Profile {
     is_mentor: access.is_mentor(user),
     is_admin: access.is_admin(user),
   }
+}
+
+export mutation rename(user: User, edit db: State, name: Edit<UserName>) -> UserName {
+  chosen = name.over(db.names.get(user.id) else panic("every account has a name"))
+  db.names.put(user.id, chosen)
+  chosen
 }
 
 // The page calls this twice: the first call mails a code, and the second brings it. Without that, a

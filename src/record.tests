@@ -72,3 +72,16 @@ test "a job's record has only its own entries, and only its own readers" {
     }
   })
 }
+
+test "the record keeps the name that someone had at the time" with test_tabs {
+  play(() => {
+    shop = workshop()
+    id = shop.start_floor()
+    shop.mark_done(id, bolts)
+    bay = shop.abe.open_tab("/account")
+    bay.type("Your name", "Abe Novak")
+    bay.click("Save name")
+    shop.mark_done(id, wiring)
+    expect shop.mia.send(Server.record.of_job(id)).map(it => it.name) == ["abe", "Abe Novak"]
+  })
+}
