@@ -139,3 +139,5 @@ a.step-title::after { content: ""; position: absolute; inset: 0 }
 .photo-frame { height: min(70dvh, 90vw); margin-bottom: .75rem }
 
 .person { display: inline-flex; align-items: center; gap: .5rem }
+.in-table { min-width: 8rem; gap: .125rem }
+.in-table small { color: var(--muted-foreground) }

@@ -6,7 +6,11 @@ import ./access
 import ./account
 import ./crew { check_apprentice }
 import ./job { Crew, Details, Job }
+import ./outlook { Tally }
+import ./sheet { Sheet }
 import ./state { State }
+
+pub type Status = planning | under_way | awaiting_inspection | finished
 
 pub data ListedJob {
   key id: Text,
@@ -15,6 +19,8 @@ pub data ListedJob {
   mentor: Text,
   apprentice: Text,
   started_at: Moment,
+  status: Status,
+  tally: Tally,
   step_count: Int,
 }
 
@@ -28,8 +34,16 @@ export query list(user: User, db: State) -> List<ListedJob> {
     mentor: account.name_of(db, job.crew.mentor_id),
     apprentice: job.crew.apprentice_id.map(id => account.name_of(db, id)) else "Nobody yet",
     started_at: job.started_at,
+    status: status(job.sheet),
+    tally: outlook.tally(job.sheet),
     step_count: job.sheet.steps.size,
   })
+}
+
+fn status(sheet: Sheet) -> Status {
+  if sheet.steps.is_empty() { return :planning }
+  if outlook.is_finished(sheet) { return :finished }
+  if sheet.steps.any(step => step.progress is :done(_)) { :awaiting_inspection } else { :under_way }
 }
 
 // Whoever starts a job is its mentor. Returns the job's id.

@@ -108,3 +108,23 @@ test "only its mentor renames or deletes a job, and it's kept once work has been
       and e.message == "Some of this job's steps have been done, so it has to be kept."
   })
 }
+
+test "the list shows where each job stands, and finds one by its van" with test_tabs {
+  play(() => {
+    shop = workshop()
+    shop.complete(shop.start_floor("First"), [1, 2, 3, 4, 5])
+    shop.complete(shop.start_floor("Second"), [1, 2])
+    third = shop.start_floor("Third")
+    shop.complete(third, [1])
+    shop.mark_done(third, 2)
+    _ = shop.mia.send(Server.jobs.start(Details { title: "Fourth", van: "Transit" }, none))
+
+    desk = shop.mia.open_tab("/jobs")
+    expect desk.texts(css("td .stage-badge"))
+      == ["No steps yet", "To inspect", "Under way", "Finished"]
+    expect desk.texts(css(".in-table small"))
+      == ["1 of 5 approved", "2 of 5 approved", "5 of 5 approved"]
+    desk.type(css("input[type=search]"), "transit")
+    expect test_tabs.becomes_true(2s, () => desk.texts(css(".row-link")) == ["Fourth"])
+  })
+}

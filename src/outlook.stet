@@ -1,4 +1,5 @@
 // What can go ahead on a sheet, and what's holding the rest up.
+import fields
 import ./sheet { Sheet, lies_over }
 import ./step { Step }
 
@@ -41,6 +42,8 @@ pub fn freed_by(sheet: Sheet, step: Step) -> Int {
 }
 
 pub data Tally { approved: Int, to_inspect: Int, ready: Int, held: Int }
+
+pub Tally is fields.Fields
 
 pub fn tally(sheet: Sheet) -> Tally {
   stages = sheet.steps.map(step => stage(sheet, step))
