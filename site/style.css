@@ -4,7 +4,7 @@
 @palette { color: #1558b0; gray: cool }
 
 /* A little roomier than usual, since it's used on a phone by someone who is kneeling in a van. */
-:root { --spacing: 4.25px }
+:root { --spacing: 4.25px; --font-size: .9375rem }
 
 .account-link { display: flex; align-items: center; gap: .5rem; color: inherit; text-decoration: none }
 .form-card { max-width: 42rem }
@@ -59,7 +59,7 @@ fieldset[name=code] { display: contents }
 .job-progress { display: grid; gap: .5rem }
 .progress-bar { display: flex; gap: 2px; height: .5rem; overflow: hidden; border-radius: 1rem }
 .progress-bar span { background: var(--solid) }
-.legend { display: flex; flex-wrap: wrap; gap: .125rem 1.25rem; margin: 0; padding: 0; list-style: none; font-size: .875rem }
+.legend { display: flex; flex-wrap: wrap; gap: .125rem .875rem; margin: 0; padding: 0; list-style: none; font-size: .8125rem }
 .legend li { margin: 0 }
 .legend li::before { content: ""; display: inline-block; width: .625rem; height: .625rem; margin-inline-end: .375rem; border-radius: .2rem; background: var(--solid) }
 
@@ -67,6 +67,7 @@ fieldset[name=code] { display: contents }
 .steps > li { margin: 0; padding: .875rem 1rem }
 .steps > li + li { border-top: 1px solid var(--border) }
 .step-row { display: grid; grid-template-columns: auto minmax(0, 1fr) auto; gap: .5rem .875rem; align-items: start; flex: 1; min-width: 0 }
+.plan .step-row { padding-block: .25rem }
 .step-text { display: grid; grid-template-columns: minmax(0, 1fr); gap: .25rem; align-content: center; min-height: 2rem }
 .step-text p { margin: 0; font-size: .875rem }
 .step-title { color: inherit; font-weight: 600; text-decoration: none; overflow-wrap: anywhere }
@@ -91,13 +92,13 @@ a.step-title::after { content: ""; position: absolute; inset: 0 }
 
 .step-panel { width: min(34rem, 100vw); max-width: none }
 .step-panel[open] { display: flex; flex-direction: column; gap: 1.25rem }
-.step-panel > * { flex: none; margin: 0 }
+.step-panel > :not(dialog) { flex: none; margin: 0 }
 .step-panel > header { display: flex; flex-wrap: nowrap; align-items: start; gap: .75rem }
 .step-panel hgroup { flex: 1; min-width: 0; overflow-wrap: anywhere }
 .step-panel section { display: grid; grid-template-columns: minmax(0, 1fr); gap: .5rem }
-.step-panel section :is(p, h3, blockquote) { margin: 0 }
+.step-panel section :is(p, h3) { margin: 0 }
 .step-panel h3 { font-size: .875rem; color: var(--muted-foreground) }
-.step-form { display: grid; grid-template-columns: minmax(0, 1fr); gap: .75rem; padding: 1rem; border-radius: var(--radius); background: var(--muted) }
+.step-form { display: grid; grid-template-columns: minmax(0, 1fr); gap: .75rem; padding: 1rem; border: 1px solid var(--border); border-radius: var(--radius); background: var(--background) }
 .step-form p { margin: 0 }
 
 .holding-up {
@@ -109,17 +110,18 @@ a.step-title::after { content: ""; position: absolute; inset: 0 }
 .step-chips:empty { display: none }
 .job-card { display: grid; gap: .75rem; overflow-wrap: anywhere }
 .job-card h2 { font-size: 1rem }
-.job-card p { margin: 0 }
+.job-card > *, .job-card p { margin: 0 }
 .job-card h2 a, .job-work h2 a { color: inherit; text-decoration-color: var(--border) }
 .job-work .stack { --gap: .5rem }
-.job-work h3 { margin: 0; font-size: .875rem; color: var(--muted-foreground) }
-.job-work .steps + h3 { margin-top: .75rem }
+.job-work h3, .job-work summary { margin: 0; font-weight: 600; font-size: .875rem; color: var(--muted-foreground) }
+.job-work details { border: 0 }
 
 /* These lists' headings already give the stage. */
 .waiting .step-side { display: none }
 .waiting .step-row { grid-template-columns: auto minmax(0, 1fr) }
 
-.timeline { max-width: 46rem; margin-bottom: 0; padding: 0; list-style: none }
+.row + .timeline { margin-top: 1rem }
+.timeline { max-width: 46rem; margin-block: 0; padding: 0; list-style: none }
 .timeline li { position: relative; display: flex; gap: .75rem; margin: 0; padding-bottom: .875rem; break-inside: avoid }
 .timeline li:not(:last-child)::before { content: ""; position: absolute; inset: 1.75rem auto 0 calc(.875rem - 1px); width: 2px; background: var(--border) }
 .timeline p { margin: 0; overflow-wrap: anywhere }
@@ -135,6 +137,7 @@ a.step-title::after { content: ""; position: absolute; inset: 0 }
 .photos img { position: absolute; inset: 0; width: 100%; height: 100%; object-fit: cover }
 .photos .earlier { position: absolute; inset: auto 0 0; color: #fff; background: #a3200f; font-size: .75rem; text-align: center }
 .photos .add-photo { flex-direction: column; gap: .25rem; border: 1.5px dashed var(--input); background: none; font-size: .8125rem }
+.uploads:empty { display: none }
 .photo-viewer { width: min(64rem, 100vw - 1rem); max-width: none }
 .photo-frame { height: min(70dvh, 90vw); margin-bottom: .75rem }
 

@@ -42,7 +42,8 @@ test "the mentor sees the apprentice's photos, and which are from before the rew
 
     desk = shop.mia.open_tab("/jobs/{id}?step={bolts}")
     expect desk.texts(css(".photos .plain")) == ["Before rework", ""]
-    desk.click("Open photo 2")
+    desk.click("Open photo 1")
+    desk.click("Next photo")
     expect desk.has_text(css(".photo-viewer"), "Attempt 2 · abe")
       and not desk.is_visible("Remove photo")
     expect shop.mia.send(Server.photos.of_step(id, wiring)).is_empty()

@@ -67,6 +67,7 @@ test "the apprentice is told what can go ahead in the meantime, with rework firs
     expect bay.is_visible("You can go ahead with 2 steps.")
     expect titles_under(bay, "Go ahead") == ["Decal", "Wiring"]
     expect titles_under(bay, "Leave uncovered for mia") == ["Bolts"]
+    bay.click("Don't start yet: 2 steps")
     expect titles_under(bay, "Don't start yet") == ["Plywood", "Vinyl"]
 
     bay.click("Mark Wiring done")

@@ -52,24 +52,34 @@ view JobWork(job: JobSheet) {
             job={job}
             steps={job.steps.filter(step => step.stage is :to_inspect)}
           />
-          <Group
-            title="Don't start yet"
-            job={job}
-            steps={job.steps.filter(step => step.stage is :held)}
-          />
+          <HeldBack job={job}/>
         </div>
       </div>
     }
   </section>
 }
 
+// This is folded away, so that the next job's work isn't pushed off a phone's screen.
+view HeldBack(job: JobSheet) {
+  live held = job.steps.filter(step => step.stage is :held)
+
+  if not @held.is_empty() {
+    <details>
+      <summary>"Don't start yet: {@held.size.with_noun("step", "steps")}"</summary>
+      <StepList label="Don't start yet" job={job} steps={@held}/>
+    </details>
+  }
+}
+
 view Group(title: Str, job: JobSheet, steps: [ShownStep]) {
   if not steps.is_empty() {
     <h3>{title}</h3>
-    <ol class="steps" aria-label={title}>
-      for step in steps {
-        <StepRow job={job} step={step} href="/?job={job.id}&step={step.id}"/>
-      }
-    </ol>
+    <StepList label={title} job={job} steps={steps}/>
   }
+}
+
+view StepList(label: Str, job: JobSheet, steps: [ShownStep]) {
+  <ol class="steps" aria-label={label}>
+    for step in steps { <StepRow job={job} step={step} href="/?job={job.id}&step={step.id}"/> }
+  </ol>
 }

@@ -5,7 +5,7 @@ import icons { Icon }
 import widgets/dialog
 import ../../src/job_sheet { JobSheet, ShownStep }
 import ./job_record { StepHistory }
-import ./stages { StageBadge, StepChips, StepNumber }
+import ./stages { StageBadge, StepChips, StepNumber, look_of }
 import ./step_forms { DoneForm, InspectForm, TakeBackButton }
 import ./step_photos { StepPhotos }
 import ./step_row { MarkLine, SetbackNote, waiting_for }
@@ -49,7 +49,7 @@ view Standing(job: JobSheet, step: ShownStep) {
       <MarkLine step={step}/>
     </div>
     if step.mark is some(mark) and not mark.note.is_blank() {
-      <blockquote class="typed">{mark.note}</blockquote>
+      <p class="callout typed" data-look={look_of(step).name}>{mark.note}</p>
     }
     <SetbackNote job={job} step={step}/>
     if step.stage is :held {

@@ -109,6 +109,9 @@ view Viewer(
         if @photo.may_remove {
           <button class="ghost" on.click={await remove(@photo.id)}>"Remove photo"</button>
         }
+        if all.size > 1 {
+          <button on.click={on.show((index + 1) % all.size)}>"Next photo"</button>
+        }
         <button on.click={on.close()}>"Done"</button>
       </div>
     </div>
