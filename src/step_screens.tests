@@ -4,7 +4,8 @@ import server/scenarios { wait }
 import ./account { signed_in }
 import ./main { play }
 import ./sheet { bolts, decal, plywood, vinyl, wiring }
-import ./workshop { step_of, workshop }
+import ./workshop { seen, step_of, workshop }
+import ./work
 
 with scenarios, test_tabs
 
@@ -77,28 +78,63 @@ test "a layer that was never laid isn't said to be reopened, or in the way" {
   })
 }
 
-test "a panel opened before the rework can't approve it unseen, whether or not it has kept up" {
+test "a panel that missed the rework has its approval refused" {
   play(() => {
     shop = workshop()
     id = shop.start_floor()
     shop.mark_done(id, bolts)
     tablet = shop.mia.open_tab("/jobs/{id}?step={bolts}")
-    keeps_up = each(true, false)
-    if not keeps_up { tablet.set_network(:offline) }
+    tablet.set_network(:offline)
     shop.send_back(id, bolts)
-    wait(5s)
     shop.mark_done(id, bolts)
-    wait(5s)
-    expect tablet.is_visible("Attempt 2") == keeps_up
+    wait(10s)
+    expect not tablet.is_visible("Attempt 2")
 
     tablet.click("Approve")
     tablet.set_network(:ok)
     wait(20s)
-    expect tablet.has_text(css("dialog"), "has changed since") and tablet.is_visible("Attempt 2")
+    expect tablet.has_text(css("body"), "has changed since") and tablet.is_visible("Attempt 2")
     expect shop.stages(id)[0] is :to_inspect
 
+    tablet.click("Inspect attempt 2")
     tablet.click("Approve")
     expect shop.stages(id)[0] is :approved
+  })
+}
+
+test "a panel that kept up with the rework offers no approval until the new attempt is opened" {
+  play(() => {
+    shop = workshop()
+    id = shop.start_floor()
+    shop.mark_done(id, bolts)
+    if each(false, true) { shop.approve(id, bolts) }
+    tablet = shop.mia.open_tab(each("/jobs/{id}?step={bolts}", "/?job={id}&step={bolts}"))
+    bay = shop.abe.open_tab("/jobs/{id}")
+    shop.send_back(id, bolts)
+    wait(5s)
+    bay.click("Mark Bolts done")
+    wait(5s)
+    expect tablet.has_text(css("dialog"), "reworked after you opened it")
+    expect not tablet.is_visible("Approve")
+
+    tablet.click("Inspect attempt 2")
+    tablet.click("Approve")
+    expect shop.stages(id)[0] is :approved
+  })
+}
+
+test "an open panel stops the first approval of work that was taken back and done again" {
+  play(() => {
+    shop = workshop()
+    id = shop.start_floor()
+    shop.mark_done(id, bolts)
+    tablet = shop.mia.open_tab("/jobs/{id}?step={bolts}")
+    shop.abe.send(Server.work.take_back(seen(shop.abe, id, bolts)))
+    wait(5s)
+    shop.mark_done(id, bolts)
+    wait(5s)
+    tablet.click("Approve")
+    expect tablet.has_text(css("dialog"), "has changed since") and shop.stages(id)[0] is :to_inspect
   })
 }
 

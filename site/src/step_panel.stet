@@ -61,9 +61,24 @@ view Standing(job: JobSheet, step: ShownStep) {
   </section>
 }
 
-// The decision outlasts the forms. So if the step is reworked while this is open, the next press
-// is stopped, even though the screen has kept up.
+// The server refuses an approval of any version but the latest. This panel keeps up with changes,
+// though, so it would send the latest for work that was redone while it lay open on a bench. It
+// has to be told to move on to the new attempt.
 view Actions(job: JobSheet, step: ShownStep, on.finish) {
+  var opened_at_attempt = step.attempt
+
+  if job.allowed.has(:inspect) and step.stage is :to_inspect and step.attempt != @opened_at_attempt {
+    <div class="step-form" role="alert">
+      <p>"This step was reworked after you opened it, so you can't approve it from here until you've looked again."</p>
+      <button on.click={@opened_at_attempt = step.attempt}>"Inspect attempt {step.attempt}"</button>
+    </div>
+  } else {
+    <Forms job={job} step={step} key={step.attempt} on.finish={on.finish()}/>
+  }
+}
+
+// The decision outlasts the forms, so it also notices a step that's taken back and done again.
+view Forms(job: JobSheet, step: ShownStep, on.finish) {
   live decision = calls.deciding_on(step.target)
 
   if job.allowed.has(:work) {
