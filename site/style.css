@@ -67,6 +67,7 @@ fieldset[name=code] { display: contents }
 .steps > li { margin: 0; padding: .875rem 1rem }
 .steps > li + li { border-top: 1px solid var(--border) }
 .step-row { display: grid; grid-template-columns: auto minmax(0, 1fr) auto; gap: .5rem .875rem; align-items: start; flex: 1; min-width: 0 }
+.plan-hint { margin-bottom: 1rem }
 .plan .step-row { padding-block: .25rem }
 .step-text { display: grid; grid-template-columns: minmax(0, 1fr); gap: .25rem; align-content: center; min-height: 2rem }
 .step-text p { margin: 0; font-size: .875rem }
@@ -138,7 +139,7 @@ a.step-title::after { content: ""; position: absolute; inset: 0 }
 .photos .earlier { position: absolute; inset: auto 0 0; color: #fff; background: #a3200f; font-size: .75rem; text-align: center }
 .photos .add-photo { flex-direction: column; gap: .25rem; border: 1.5px dashed var(--input); background: none; font-size: .8125rem }
 .uploads:empty { display: none }
-.photo-viewer { width: min(64rem, 100vw - 1rem); max-width: none }
+.photo-viewer { margin: auto; width: min(64rem, 100vw - 1rem); max-width: none }
 .photo-frame { height: min(70dvh, 90vw); margin-bottom: .75rem }
 
 .person { display: inline-flex; align-items: center; gap: .5rem }

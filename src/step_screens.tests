@@ -1,10 +1,13 @@
 // The job sheet and a step's panel, as the mentor and the apprentice use them side by side.
+import calls
 import test_tabs { BrowserTab, becomes_true, css }
 import server/scenarios { wait }
 import ./account { signed_in }
 import ./main { play }
 import ./sheet { bolts, decal, plywood, vinyl, wiring }
 import ./workshop { seen, step_of, workshop }
+import ./step { Plan }
+import ./steps
 import ./work
 
 with scenarios, test_tabs
@@ -190,6 +193,11 @@ test "the drawing shows each step in its layer and at its stage, and opens it" {
     id = shop.start_floor()
     shop.complete(id, [wiring])
     shop.mark_done(id, bolts)
+
+    // The vinyl reaches the bolts through the plywood already, so this adds no line.
+    covering_both = Plan { title: "Vinyl", covers: [bolts, plywood] }
+    change = calls.Edit.of(step_of(shop.mia, id, vinyl).plan, covering_both)
+    _ = shop.mia.send(Server.steps.revise(id, vinyl, change))
     bay = shop.abe.open_tab("/jobs/{id}")
     expect [0, 1, 2].map(layer => bay.texts(css(".tile[data-layer='{layer}'] span")))
       == [["Bolts", "Wiring", "Decal"], ["Plywood"], ["Vinyl"]]

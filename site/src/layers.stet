@@ -8,7 +8,7 @@ const band = 7
 const pitch = 11
 
 pub view Layers(job: JobSheet) {
-  live drawing = layering.draw(job.steps.map(step => copy step.covers))
+  live drawing = layering.draw(job.steps.map(step => nearest_beneath(job, step)))
   live tiles_across = F64(@drawing.width) / F64(tile_width)
   live height = @drawing.layers.size * pitch - (pitch - band)
 
@@ -55,6 +55,11 @@ pub view Layers(job: JobSheet) {
     </div>
     <p class="bare-van">"Bare van"</p>
   </figure>
+}
+
+// If the vinyl covers both the plywood and the bolts under that, one line to the plywood says so.
+fn nearest_beneath(job: JobSheet, step: ShownStep) -> List<Int> {
+  step.covers.filter(number => not job.steps[number - 1].over.any(it => step.covers.has(it)))
 }
 
 fn top_of(drawing: Drawing, level: Int) -> Int { (drawing.layers.size - 1 - level) * pitch }
