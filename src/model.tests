@@ -3,7 +3,6 @@
 import calls { Seen }
 import server/scenarios { wait }
 import ./job { Target }
-import ./job_sheet
 import ./main { play }
 import ./outlook { Stage }
 import ./step { Plan }

@@ -60,9 +60,7 @@ view JobHeader(job: JobSheet) {
   </header>
   if not job.details.notes.is_blank() { <p class="typed job-notes">{job.details.notes}</p> }
   if job.is_finished {
-    <p class="alert success">
-      "This job is finished. Every step has been approved."
-    </p>
+    <p class="alert success">"This job is finished. Every step has been approved."</p>
   } else if not job.steps.is_empty() {
     <div class="job-progress">
       <ProgressBar tally={job.tally}/><ProgressLegend tally={job.tally}/>
@@ -81,7 +79,8 @@ view Steps(job: JobSheet) {
   } else {
     <div class="beside halves">
       <ol class="steps">
-        // Each attempt gets a new row, so that its button isn't stopped for the rework that it shows.
+        // Each attempt gets a new row, so that its button isn't stopped for the rework that it
+        // shows.
         for step in job.steps key (step.id, step.attempt) {
           <StepRow job={job} step={step} href="/jobs/{job.id}?step={step.id}"/>
         }

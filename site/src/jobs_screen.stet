@@ -60,7 +60,9 @@ view JobsScreen() at "/jobs" in Shell {
           "title" => <div class="job-name">
             <a class="row-link" href="/jobs/{job.id}">{job.title}</a><small>{job.van}</small>
           </div>
-          "status" => <span class="stage-badge" data-look={look_of(job.status).name}>{words(job.status)}</span>
+          "status" => <span class="stage-badge" data-look={look_of(job.status).name}>
+            {words(job.status)}
+          </span>
           "progress" => if job.step_count > 0 {
             <div class="job-progress in-table">
               <ProgressBar tally={job.tally}/>

@@ -80,6 +80,8 @@ view Group(title: Str, job: JobSheet, steps: [ShownStep]) {
 
 view StepList(label: Str, job: JobSheet, steps: [ShownStep]) {
   <ol class="steps" aria-label={label}>
-    for step in steps { <StepRow job={job} step={step} href="/?job={job.id}&step={step.id}"/> }
+    for step in steps {
+      <StepRow job={job} step={step} href="/?job={job.id}&step={step.id}"/>
+    }
   </ol>
 }

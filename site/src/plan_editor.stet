@@ -17,7 +17,9 @@ pub view PlanEditor(job: JobSheet) {
     moved(job.steps, Server.steps.move.pending.map(it => (it.args.step_id, it.args.before)))
 
   if not job.steps.is_empty() {
-    <p class="muted plan-hint">"A step comes after all that it covers. To edit one that's done, ask for rework first."</p>
+    <p class="muted plan-hint">
+      "A step comes after all that it covers. To edit one that's done, ask for rework first."
+    </p>
   }
   <div class="beside">
     if job.steps.is_empty() {

@@ -67,9 +67,13 @@ view Standing(job: JobSheet, step: ShownStep) {
 view Actions(job: JobSheet, step: ShownStep, on.finish) {
   var opened_at_attempt = step.attempt
 
-  if job.allowed.has(:inspect) and step.stage is :to_inspect and step.attempt != @opened_at_attempt {
+  if job.allowed.has(:inspect)
+      and step.stage is :to_inspect
+      and step.attempt != @opened_at_attempt {
     <div class="step-form" role="alert">
-      <p>"This step was reworked after you opened it, so you can't approve it from here until you've looked again."</p>
+      <p>
+        "This step was reworked after you opened it, so you can't approve it from here until you've looked again."
+      </p>
       <button on.click={@opened_at_attempt = step.attempt}>"Inspect attempt {step.attempt}"</button>
     </div>
   } else {
