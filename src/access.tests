@@ -1,4 +1,5 @@
 import server/access_test { Customer }
+import server/request_search
 import server/scenarios { TestClient, anonymous }
 import server/two_worlds
 import ./account { joined, signed_in }
@@ -29,7 +30,13 @@ test "each route keeps crews apart" with scenarios {
   ])
 }
 
-// The test above lets a `:shared` route send anything. This one plays a scene twice, changing only
+// Each seed takes half a minute, so this tries four of the 128.
+test "no sequence of requests breaks a rule or gets a 500" with scenarios {
+  set_time_limit(10m)
+  request_search.run(play, each(0, 1, 2, 3), set_up_crew, requests: 300)
+}
+
+// The first test lets a `:shared` route send anything. This one plays a scene twice, changing only
 // a secret, and fails if any route then sends an outsider something different.
 test "only staff can tell what a member's email address is" with scenarios {
   set_time_limit(5m)

@@ -102,14 +102,14 @@ test "so is an approval of work that the apprentice took back and did again" {
 
 test "if the floor goes down as the bolts are reopened, it ends up open whichever comes first" {
   play(() => {
+    shop = workshop()
+    id = shop.start_floor()
+    shop.complete(id, [bolts, wiring])
+    racers = [
+      (copy shop.abe, Server.work.mark_done(seen(shop.abe, id, plywood))),
+      (copy shop.mia, Server.work.reopen(seen(shop.mia, id, bolts), "Wrong grade.")),
+    ]
     simulate(only: [], () => {
-      shop = workshop()
-      id = shop.start_floor()
-      shop.complete(id, [bolts, wiring])
-      racers = [
-        (copy shop.abe, Server.work.mark_done(seen(shop.abe, id, plywood))),
-        (copy shop.mia, Server.work.reopen(seen(shop.mia, id, bolts), "Wrong grade.")),
-      ]
       replies = tasks.map_index(2, i => racers[i].0.post_call(racers[i].1))
       expect shop.stages(id) == [:ready, :approved, :held, :held, :ready]
       expect step_of(shop.mia, id, plywood).attempt
@@ -120,16 +120,16 @@ test "if the floor goes down as the bolts are reopened, it ends up open whicheve
 
 test "of an approval, a request for rework and a take-back that race, just one goes through" {
   play(() => {
+    shop = workshop()
+    id = shop.start_floor()
+    shop.mark_done(id, bolts)
+    waiting = seen(shop.mia, id, bolts)
+    racers = [
+      (copy shop.mia, Server.work.approve(waiting)),
+      (copy shop.mia, Server.work.reopen(waiting, "Wrong grade.")),
+      (copy shop.abe, Server.work.take_back(waiting)),
+    ]
     simulate(only: [], () => {
-      shop = workshop()
-      id = shop.start_floor()
-      shop.mark_done(id, bolts)
-      waiting = seen(shop.mia, id, bolts)
-      racers = [
-        (copy shop.mia, Server.work.approve(waiting)),
-        (copy shop.mia, Server.work.reopen(waiting, "Wrong grade.")),
-        (copy shop.abe, Server.work.take_back(waiting)),
-      ]
       statuses = tasks.map_index(3, i => racers[i].0.post_call(racers[i].1).status())
       expect statuses.sorted() == [200, 400, 400]
       expect (shop.stages(id)[0] is :approved) == (statuses[0] == 200)
