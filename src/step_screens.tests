@@ -211,3 +211,23 @@ test "the drawing shows each step in its layer and at its stage, and opens it" {
     expect bay.address() == "/jobs/{id}?step={decal}"
   })
 }
+
+test "the sheet says who is on the job, who did each step and when, and how far along it is" {
+  play(() => {
+    shop = workshop()
+    id = shop.start_floor()
+    shop.complete(id, [bolts])
+    wait(2h)
+    shop.mark_done(id, wiring)
+    shop.mark_done(id, decal)
+    wait(5m)
+    desk = shop.mia.open_tab("/jobs/{id}")
+    expect desk.texts(css(".facts span")) == ["Sienna 4KX", "Mentor: mia", "Apprentice: abe"]
+    expect desk.texts(css(".steps p.muted"))
+      == ["Approved by mia 2 hours ago", "Done by abe 5 minutes ago", "Done by abe 5 minutes ago"]
+
+    widths = desk.bounding_boxes(css(".progress-bar span")).map(box => box.width)
+    expect widths.map(width => (width / widths[0]).round()) == [1.0, 2.0, 2.0]
+    expect desk.count(css(".progress-bar [data-look=ready]")) == 0
+  })
+}

@@ -125,6 +125,8 @@ test "a mentor changes what a step covers, removes one and moves one" with test_
     shop = workshop()
     id = shop.start_floor()
     desk = shop.mia.open_tab("/jobs/{id}?tab=plan")
+    expect desk.texts(css(".plan .step-chips"))
+      == ["Covers 1. Bolts 2. Wiring", "Covers 3. Plywood"]
     desk.click("Edit Plywood")
     desk.click(css("dialog .chip:first-of-type .chip-remove"))
     desk.click("Save")

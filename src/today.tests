@@ -79,6 +79,14 @@ test "the apprentice is told what can go ahead in the meantime, with rework firs
   })
 }
 
+test "of the steps that can go ahead, those with most waiting on them come first" {
+  play(() => {
+    shop = workshop()
+    shop.mia.send(Server.steps.add(shop.start_floor(), Plan { title: "Panel", covers: [wiring] }))
+    expect titles_under(shop.abe.open_tab("/"), "Go ahead") == ["Wiring", "Bolts", "Decal"]
+  })
+}
+
 test "a finished job leaves both people's first screens, and comes back if it's reopened" {
   play(() => {
     shop = workshop()
