@@ -21,7 +21,7 @@ The work:
 3. Nobody approves their own work, even after a change of roles.
 4. Only the job's apprentice marks a step as done.
 5. Reopening a step also reopens whatever covers it, through every layer, and nothing else.
-6. An approval from a screen opened before the rework is refused. So is any other decision on a step that has changed since it was shown.
+6. An approval from a screen opened before the rework is refused. So is marking, reopening or removing a step that has changed since it was shown.
 7. The apprentice is told to go ahead with exactly the steps that they could mark as done.
 8. A mentor's inspections are ordered by how many steps each is holding up.
 9. A step covers only steps that come before it, so no job can wait on itself.
@@ -34,5 +34,8 @@ The work:
 - Asking for rework takes a reason.
 - If a step is removed, whatever covered it now covers what it covered, so the work beneath stays protected.
 - A job can be deleted, with its record, only while none of its steps is done or approved.
+- A step that's added goes last, and can be moved anywhere that keeps it after what it covers. Steps can be copied only into a job that has none.
+- The apprentice's steps are listed with rework first, and then by how many steps are waiting on each.
+- The record has what was done, taken back, approved, reopened, replanned, removed and handed over, under the names that people had then. It leaves out adding and moving steps, and photos.
 - A mentor who is made an apprentice loses the jobs that they mentored, which an admin then hands over.
 - The mentor and the apprentice can each add photos to a step until it's approved: up to 12 for each attempt, of 15 MB each. Whoever added one can remove it until that attempt is approved or reopened. A removed step's photos go with it.
