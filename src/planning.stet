@@ -100,6 +100,11 @@ pub fn Sheet.move(self, position: Size, before: Int?) -> Sheet {
   proved require position < @steps.size
   claim if succeeds { is_permutation(result.steps, @steps) }
 
+  // This follows from the line above, but it's the form that the store's rules need.
+  claim if succeeds {
+    every step in result.steps { @steps.has(step) }
+  }
+
   gap = if before is some(id) { @position_of(id) } else { @steps.size }
   var steps = copy @steps
   moved = steps.remove(position)

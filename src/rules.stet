@@ -58,13 +58,9 @@ pub fn approvals_are_the_mentors(actor: Actor, was: Job?, now: Job?) -> Bool {
   steps_of(now).all(step => {
     :approved(approval) = step.progress else return true
     job = was else return false
-    job.sheet.steps.any(earlier => {
-      earlier == step
-        or (earlier.id == step.id
-          and earlier.progress is :done(work)
-          and work.by != actor.id
-          and approval.by == actor.id
-          and actor.mentors(job))
+    if job.sheet.steps.has(step) { return true }
+    actor.mentors(job) and approval.by == actor.id and job.sheet.steps.any(earlier => {
+      earlier.id == step.id and earlier.progress is :done(work) and work.by != actor.id
     })
   })
 }
