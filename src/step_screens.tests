@@ -141,6 +141,30 @@ test "an open panel stops the first approval of work that was taken back and don
   })
 }
 
+test "an apprentice who missed a change to a step's instructions has to look again" {
+  play(() => {
+    shop = workshop()
+    id = shop.start_floor()
+    is_in_panel = each(false, true)
+    bay = shop.abe.open_tab(if is_in_panel { "/jobs/{id}?step={bolts}" } else { "/" })
+    button = if is_in_panel { "Mark done" } else { "Mark Bolts done" }
+    bay.set_network(each(:ok, :offline))
+    stricter = Plan { title: "Bolts", instructions: "Grade 8." }
+    _ = shop.mia.send(
+      Server.steps.revise(id, bolts, calls.Edit.of(Plan { title: "Bolts" }, stricter))
+    )
+    wait(10s)
+    bay.click(button)
+    bay.set_network(:ok)
+    wait(20s)
+    expect bay.has_text(css("body"), "has changed since") and bay.is_visible("Grade 8.")
+    expect shop.stages(id)[0] is :ready
+
+    bay.click(button)
+    expect shop.stages(id)[0] is :to_inspect
+  })
+}
+
 test "an apprentice whose press is overtaken by a reopening is told not to cover the work" {
   play(() => {
     shop = workshop()

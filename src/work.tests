@@ -1,9 +1,12 @@
+import calls { Edit }
 import tasks
 import server/scenarios { anonymous, kill, start }
 import ./account { joined, signed_in }
 import ./main { play }
 import ./people { invited }
 import ./sheet { bolts, decal, plywood, vinyl, wiring }
+import ./step { Plan }
+import ./steps
 import ./workshop { seen, step_of, workshop }
 
 with scenarios
@@ -97,6 +100,45 @@ test "so is an approval of work that the apprentice took back and did again" {
     shop.abe.send(Server.work.take_back(first_try))
     shop.mark_done(id, bolts)
     expect shop.mia.send(Server.work.approve(first_try)) fails e and e.code == "changed_elsewhere"
+  })
+}
+
+test "a step isn't marked done from a screen that shows its old instructions" {
+  play(() => {
+    shop = workshop()
+    id = shop.start_floor()
+    late_mark = Server.work.mark_done(seen(shop.abe, id, bolts))
+    stricter = Edit.of(Plan { title: "Bolts" }, Plan { title: "Bolts", instructions: "Grade 8." })
+    _ = shop.mia.send(Server.steps.revise(id, bolts, stricter))
+    expect shop.abe.send(late_mark) fails e and e.code == "changed_elsewhere"
+    expect shop.stages(id)[0] is :ready
+  })
+}
+
+test "nor is it marked done from a screen that was opened before the rework" {
+  play(() => {
+    shop = workshop()
+    id = shop.start_floor()
+    late_mark = Server.work.mark_done(seen(shop.abe, id, bolts))
+    shop.mark_done(id, bolts)
+    shop.send_back(id, bolts)
+    expect shop.abe.send(late_mark) fails e and e.code == "changed_elsewhere"
+    expect shop.stages(id)[0] is :ready
+  })
+}
+
+test "a screen that shows the first attempt can't take back or reopen the second" {
+  play(() => {
+    shop = workshop()
+    id = shop.start_floor()
+    shop.mark_done(id, bolts)
+    first_try = seen(shop.abe, id, bolts)
+    shop.send_back(id, bolts)
+    shop.mark_done(id, bolts)
+    expect shop.abe.send(Server.work.take_back(first_try)) fails e and e.code == "changed_elsewhere"
+    expect shop.mia.send(Server.work.reopen(first_try, "It's loose.")) fails e
+      and e.code == "changed_elsewhere"
+    expect shop.stages(id)[0] is :to_inspect
   })
 }
 
