@@ -1,20 +1,28 @@
 // A job's record of who did what. Every change to its sheet or its crew is saved through here.
+import calls { Seen }
 import server/backend { Tx, User }
 import server/private_rows { Private }
 import ./access
 import ./account
 import ./entry { Change, CrewChange, Entry }
-import ./job { Crew, Job }
+import ./job { Crew, Job, Target }
+import ./rules
 import ./sheet { Sheet }
 import ./state { RecordTable, State }
 
-pub fn save_sheet(edit db: State, tx: Tx, job: Job, sheet: Sheet) {
+// Pass `seen` to save a decision on a step.
+pub fn save_sheet(edit db: State, tx: Tx, job: Job, sheet: Sheet, seen: Seen<Target>? = none) {
+  proved require db.has_job(job)
+  proved require rules.decides_only_what_was_seen(job, Job { ..job, sheet }, seen?.value)
+
   entries = entry.changes(job.sheet, sheet).map(change => new_entry(db, tx, :step(change)))
   append(edit db.record, job.id, entries)
-  db.save_job(Job { ..job, sheet })
+  db.save_job(Job { ..job, sheet }, seen: seen)
 }
 
 pub fn save_crew(edit db: State, tx: Tx, job: Job, crew: Crew) {
+  proved require db.has_job(job)
+
   change = CrewChange {
     mentor: account.name_of(db, crew.mentor_id),
     apprentice: crew.apprentice_id.map(id => account.name_of(db, id)),

@@ -1,9 +1,9 @@
-// How a saved job may change. `State.rules` tests each of these on every change, from the job as it
-// `was` to the job as it is `now`. They share no code with the mutations, so one slip can't be in
-// both.
-import ./job { Job }
+// How a saved job may change, from the job as it `was` to the job as it is `now`. state.stet holds
+// every change to these. They share no code with the mutations, so one slip can't be in both.
+import ./job { Job, Target }
 import ./roles { Role }
-import ./step { Step }
+import ./sheet { lies_over }
+import ./step { Progress, Step }
 
 // Whoever is making the change.
 pub data Actor { id: Text, rank: Int }
@@ -79,6 +79,28 @@ pub fn only_the_mentor_reopens(actor: Actor, was: Job?, now: Job?) -> Bool {
   steps = steps_of(now)
   actor.mentors(job)
     or job.sheet.steps.all(step => step.progress is not :approved(_) or steps.has(step))
+}
+
+// A step is marked, taken back, approved, reopened or removed only if it's the very version that
+// was `seen`. The exception is a step that's reopened along with that one, because it lies over it.
+pub spec fn decides_only_what_was_seen(was: Job, now: Job, seen: Target?) -> Bool {
+  (old_steps, steps) = (was.sheet.steps[..], now.sheet.steps[..])
+  every i in 0..old_steps.size {
+    has_progress(steps, old_steps[i].id, old_steps[i].progress) or any j in 0..old_steps.size {
+      seen is some(target)
+        and target.job_id == was.id
+        and target.version.step_id == old_steps[j].id
+        and target.version.revision == old_steps[j].revision
+        and (i == j
+          or (lies_over(old_steps, i, j)
+            and has_progress(steps, old_steps[i].id, :open)
+            and has_progress(steps, old_steps[j].id, :open)))
+    }
+  }
+}
+
+spec fn has_progress(steps: [Step], id: Int, progress: Progress) -> Bool {
+  any step in steps { step.id == id and step.progress == progress }
 }
 
 pub fn needs_an_entry(was: Job?, now: Job) -> Bool {

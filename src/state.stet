@@ -1,12 +1,13 @@
 // What the server saves, and the rules that every change has to follow. Rows are held in memory,
 // and each change is synced to a log on disk before the reply is sent.
+import calls { Seen }
 import server/backend_uploads { SavedFile }
 import server/members
 import server/private_rows { Private }
 import server/saved_state
 import server/store
 import ./entry { Entry }
-import ./job { Job }
+import ./job { Job, Target }
 import ./roles { Role }
 import ./rules
 
@@ -24,8 +25,8 @@ pub type State {
   pub names: store.Table<Text, UserName> = store.Table(),
 
   // By id. A job names a customer's van and judges someone's work, so it's read through
-  // access.stet.
-  pub jobs: store.Table<Text, Private<Job>, store.InMemory, JobIndexes> = store.Table(),
+  // access.stet. It's changed only by the methods below, so what they require always holds.
+  pub readonly jobs: store.Table<Text, Private<Job>, store.InMemory, JobIndexes> = store.Table(),
 
   pub record: RecordTable = store.Table(),
 
@@ -45,12 +46,22 @@ pub JobIndexes is store.Indexes<Text, Private<Job>> {
   }
 }
 
+// Whether this is the job just as it's saved.
+pub spec fn State.has_job(self, job: Job) -> Bool { opened(@jobs.row(job.id)) == some(job) }
+
 pub fn State.add_job(edit self, take job: Job) {
+  proved require job.sheet.steps.is_empty()
+
   id = copy job.id
   @jobs.insert(id, Private(id, job))
 }
 
-pub fn State.save_job(edit self, take job: Job) {
+// `seen` is the step that the caller's screen showed, if they're deciding on one. `State.rules`
+// can't see a request, so this is where every mutation proves that it makes no late decision.
+pub fn State.save_job(edit self, take job: Job, seen: Seen<Target>? = none) {
+  proved require opened(@jobs.row(job.id)) is some(was)
+    and rules.decides_only_what_was_seen(was, job, seen?.value)
+
   id = copy job.id
   @jobs.put(id, Private(id, job))
 }

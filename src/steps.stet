@@ -56,7 +56,7 @@ export mutation remove(user: User, edit db: State, edit tx: Tx, seen: Seen<Targe
   (job, position) = access.step(db, user, seen.value, :plan)
   sheet = job.sheet.remove(position) catch refusal { fail explain(refusal) }
   _ = db.photos.remove_range(:under((job.id, seen.value.version.step_id)))
-  record.save_sheet(edit db, tx, job, sheet)
+  record.save_sheet(edit db, tx, job, sheet, seen: seen)
 }
 
 // Puts a step just before the one whose id is `before`, or else last.

@@ -19,14 +19,14 @@ export mutation mark_done(
   (job, position) = access.step(db, user, seen.value, :work)
   mark = Mark { by: user.id, at: tx.now, note }
   sheet = job.sheet.mark_done(position, mark) catch refusal { fail explain(refusal) }
-  record.save_sheet(edit db, tx, job, sheet)
+  record.save_sheet(edit db, tx, job, sheet, seen: seen)
 }
 
 // For a step that was marked done by mistake, or too soon.
 export mutation take_back(user: User, edit db: State, edit tx: Tx, seen: Seen<Target>) {
   (job, position) = access.step(db, user, seen.value, :work)
   sheet = job.sheet.take_back(position) catch refusal { fail explain(refusal) }
-  record.save_sheet(edit db, tx, job, sheet)
+  record.save_sheet(edit db, tx, job, sheet, seen: seen)
 }
 
 export mutation approve(
@@ -39,7 +39,7 @@ export mutation approve(
   (job, position) = access.step(db, user, seen.value, :inspect)
   mark = Mark { by: user.id, at: tx.now, note }
   sheet = job.sheet.approve(position, mark) catch refusal { fail explain(refusal) }
-  record.save_sheet(edit db, tx, job, sheet)
+  record.save_sheet(edit db, tx, job, sheet, seen: seen)
 }
 
 // Asks for rework on a step that's done or approved.
@@ -52,7 +52,7 @@ export mutation reopen(
 ) {
   (job, position) = access.step(db, user, seen.value, :inspect)
   sheet = job.sheet.reopen(position, reason) catch refusal { fail explain(refusal) }
-  record.save_sheet(edit db, tx, job, sheet)
+  record.save_sheet(edit db, tx, job, sheet, seen: seen)
 }
 
 // Nothing calls this. It's here to prove that `approve` refuses any version but the current one.
