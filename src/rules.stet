@@ -3,14 +3,16 @@
 import ./job { Job, Target }
 import ./roles { Role }
 import ./sheet { lies_over }
-import ./step { Progress, Step }
+import ./step { Mark, Progress, Step }
 
-// Whoever is making the change.
-pub data Actor { id: Text, rank: Int }
+// Whoever is making the change, and when.
+pub data Actor { id: Text, rank: Int, at: Moment }
 
 fn Actor.mentors(self, job: Job) -> Bool {
   @id == job.crew.mentor_id and @rank >= Role.mentor.rank()
 }
+
+fn Actor.made(self, mark: Mark) -> Bool { mark.by == @id and mark.at == @at }
 
 // A mentor starts a job as its mentor. After that, they or an admin can change who is on it.
 pub fn crew_is_chosen_rightly(actor: Actor, was: Job?, now: Job?) -> Bool {
@@ -52,25 +54,29 @@ pub fn versions_are_never_reused(was: Job?, now: Job?) -> Bool {
   })
 }
 
-// A step becomes approved only by its job's mentor, in their own name, once someone else has done
-// it.
+// A step becomes approved only by its job's mentor, in their own name and at the true time, once
+// someone else has done it.
 pub fn approvals_are_the_mentors(actor: Actor, was: Job?, now: Job?) -> Bool {
   steps_of(now).all(step => {
     :approved(approval) = step.progress else return true
     job = was else return false
     if job.sheet.steps.has(step) { return true }
-    actor.mentors(job) and approval.by == actor.id and job.sheet.steps.any(earlier => {
+    actor.mentors(job) and actor.made(approval) and job.sheet.steps.any(earlier => {
       earlier.id == step.id and earlier.progress is :done(work) and work.by != actor.id
     })
   })
 }
 
-// A step becomes done only by its job's apprentice, in their own name.
+// A step becomes done only by its job's apprentice, in their own name and at the true time. It was
+// open until then, so nobody can put their name to work that's already waiting.
 pub fn work_is_the_apprentices(actor: Actor, was: Job?, now: Job?) -> Bool {
   steps_of(now).all(step => {
     :done(work) = step.progress else return true
     job = was else return false
-    job.sheet.steps.has(step) or (work.by == actor.id and job.crew.apprentice_id == actor.id)
+    if job.sheet.steps.has(step) { return true }
+    job.crew.apprentice_id == actor.id
+      and actor.made(work)
+      and job.sheet.steps.any(earlier => earlier.id == step.id and earlier.progress is :open)
   })
 }
 
@@ -79,6 +85,42 @@ pub fn only_the_mentor_reopens(actor: Actor, was: Job?, now: Job?) -> Bool {
   steps = steps_of(now)
   actor.mentors(job)
     or job.sheet.steps.all(step => step.progress is not :approved(_) or steps.has(step))
+}
+
+// Work that's done goes back to open only if its apprentice takes it back, or its mentor reopens it.
+pub fn only_the_crew_undo_work(actor: Actor, was: Job?, now: Job?) -> Bool {
+  job = was else return true
+  every_changed_step(was, now, (earlier, step) => {
+    not is_undone(earlier, step) or actor.mentors(job) or job.crew.apprentice_id == actor.id
+  })
+}
+
+// When the mentor reopens a step, it starts a new attempt and says why, and nothing else does either.
+// The page withholds Approve by the attempt, and photos are kept by it.
+pub fn rework_starts_an_attempt(actor: Actor, was: Job?, now: Job?) -> Bool {
+  job = was else return true
+  every_changed_step(was, now, (earlier, step) => {
+    if is_undone(earlier, step) and actor.mentors(job) {
+      step.attempt > earlier.attempt and step.setback is not none
+    } else {
+      step.attempt == earlier.attempt
+        and (step.setback == earlier.setback or step.progress is :approved(_))
+    }
+  })
+}
+
+fn is_undone(earlier: Step, step: Step) -> Bool {
+  earlier.progress is not :open and step.progress is :open
+}
+
+// Tests each step that has changed, apart from those that were added or removed.
+fn every_changed_step(was: Job?, now: Job?, rule: fn(Step, Step) -> Bool) -> Bool {
+  (some(earlier), some(job)) = (was, now) else return true
+  job.sheet.steps.all(step => {
+    step.id >= earlier.sheet.next_id
+      or earlier.sheet.steps.has(step)
+      or earlier.sheet.steps.any(old_step => old_step.id == step.id and rule(old_step, step))
+  })
 }
 
 // A step is marked, taken back, approved, reopened or removed only if it's the very version that

@@ -94,7 +94,7 @@ pub State is saved_state.Stored {
   // nothing is saved. Each `proved require` shows that no mutation ever does break its rule.
   fn rules(before: State, after: State, edit tx: saved_state.Tx) {
     State { names, jobs, record, photos } = after
-    actor = rules.Actor { id: tx.user_id, rank: tx.role }
+    actor = rules.Actor { id: tx.user_id, rank: tx.role, at: tx.now }
 
     only_own_name = names.all_changes(before.names, (member_id, _, _) => member_id == tx.user_id)
     tx.guard_rule(
@@ -136,6 +136,17 @@ pub State is saved_state.Stored {
       every_job(before, after, (was, now) => rules.only_the_mentor_reopens(actor, was, now))
     kept_reopenings = tx.keeps_rule("only the mentor reopens approved work", reopenings_hold)
     proved require kept_reopenings
+
+    undoings_hold =
+      every_job(before, after, (was, now) => rules.only_the_crew_undo_work(actor, was, now))
+    kept_undoings = tx.keeps_rule("only the crew turn a done step back to open", undoings_hold)
+    proved require kept_undoings
+
+    attempts_hold =
+      every_job(before, after, (was, now) => rules.rework_starts_an_attempt(actor, was, now))
+    kept_attempts =
+      tx.keeps_rule("rework starts a new attempt, and nothing else does", attempts_hold)
+    proved require kept_attempts
 
     is_recorded = every_job(before, after, (was, now) => {
       job = now else return true

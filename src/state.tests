@@ -5,11 +5,15 @@ import ./job { Crew, Details }
 import ./sheet { Sheet, approved, bolts, decal, done, floor, mark_by, sent_back }
 import ./step { Plan }
 
-const mia = rules.Actor { id: "mia", rank: Role.mentor.rank() }
-const abe = rules.Actor { id: "abe", rank: Role.apprentice.rank() }
-const other_mentor = rules.Actor { id: "max", rank: Role.mentor.rank() }
-const admin = rules.Actor { id: "ada", rank: Role.admin.rank() }
-const demoted_mia = rules.Actor { id: "mia", rank: Role.apprentice.rank() }
+const mia = acting("mia", :mentor)
+const abe = acting("abe", :apprentice)
+const other_mentor = acting("max", :mentor)
+const admin = acting("ada", :admin)
+const demoted_mia = acting("mia", :apprentice)
+
+fn acting(id: Str, role: Role) -> rules.Actor {
+  rules.Actor { id, rank: role.rank(), at: Moment.epoch() }
+}
 
 fn sample_job(id: Str = "1", sheet: Sheet = Sheet()) -> Job {
   Job {
@@ -45,7 +49,7 @@ fn broken_rule(actor: rules.Actor, sheet: Sheet, make_edit: fn(edit State)) -> T
   var before = State {}
   before.save_job(sample_job(sheet: sheet))
   before.record.put(("1", 0), sample_entry("abe"))
-  var after = copy before, tx = saved_state.fake_tx(actor.id, Moment.epoch(), actor.rank)
+  var after = copy before, tx = saved_state.fake_tx(actor.id, actor.at, actor.rank)
   make_edit(edit after)
   saved_state.run_rules(before, after, edit tx)
   tx.broken_rule.map(rule => "{rule.text()}")
@@ -126,6 +130,36 @@ test "only the mentor reopens approved work" {
   expect rule_against(mia, inspected, sent_back(inspected, bolts)) is none
   expect rule_against(each(abe, admin, other_mentor), inspected, sent_back(inspected, bolts))
     == "only the mentor reopens approved work"
+}
+
+test "a mark has the time at which it was made" {
+  waiting = done(floor(), bolts)
+  expect rule_against(rules.Actor { ..abe, at: abe.at + 1h }, floor(), waiting)
+    == "only the apprentice marks a step as done"
+  expect rule_against(rules.Actor { ..mia, at: mia.at + 1h }, waiting, approved(floor(), [bolts]))
+    == "only the mentor approves, and never their own work"
+}
+
+test "an apprentice can't put their name to work that someone else marked done" {
+  by_mia = floor().mark_done(0, mark_by("mia"))
+  expect rule_against(abe, by_mia, done(by_mia.take_back(0), bolts))
+    == "only the apprentice marks a step as done"
+}
+
+test "only the crew turn a done step back to open" {
+  waiting = done(floor(), bolts)
+  expect rule_against(abe, waiting, waiting.take_back(0)) is none
+  expect rule_against(mia, waiting, sent_back(waiting, bolts)) is none
+  undone = each(waiting.take_back(0), sent_back(waiting, bolts))
+  expect rule_against(each(admin, other_mentor, demoted_mia), waiting, undone)
+    == "only the crew turn a done step back to open"
+}
+
+test "the mentor's rework starts a new attempt, and nothing else does" {
+  (rule, waiting) = ("rework starts a new attempt, and nothing else does", done(floor(), bolts))
+  expect rule_against(mia, waiting, waiting.take_back(0)) == rule
+  expect rule_against(abe, waiting, sent_back(waiting, bolts)) == rule
+  expect rule_against(each(mia, abe, admin), floor(), sent_back(waiting, bolts)) == rule
 }
 
 test "whatever is done is recorded, and the record is never rewritten" {
