@@ -1,5 +1,6 @@
 // An entry in a job's record. Once the floor is down, the record is all that says who checked what
 // lies under it.
+import ./record_rules { needs_an_entry, tells_of }
 import ./sheet { Sheet }
 import ./step { Step }
 
@@ -18,14 +19,31 @@ pub data Entry { by: Text, name: Text, at: Moment, change: Change }
 
 // What happened to each step between two versions of a sheet. Adding and moving steps are left out.
 pub fn changes(was: Sheet, now: Sheet) -> List<StepChange> {
-  was.steps.filter_map(earlier => {
-    step = now.steps.first_where(it => it.id == earlier.id) else return change(earlier, :removed)
-    if step == earlier { none } else { change_between(earlier, step) }
-  })
+  claim every earlier in was.steps {
+    if needs_an_entry(earlier, now.steps) {
+      any it in result { tells_of(it, earlier, now.steps) }
+    }
+  }
+
+  claim every it in result {
+    any earlier in was.steps { tells_of(it, earlier, now.steps) }
+  }
+
+  was.steps.filter_map(earlier => change_to(earlier, now.steps))
 }
 
-fn change_between(earlier: Step, step: Step) -> StepChange {
-  if step.plan != earlier.plan { return change(step, :replanned) }
+fn change_to(earlier: Step, steps: [Step]) -> StepChange? {
+  claim if result is some(it) {
+    tells_of(it, earlier, steps)
+  } else {
+    not needs_an_entry(earlier, steps)
+  }
+
+  step = steps.first_where(it => it.id == earlier.id) else return change(earlier, :removed)
+  if step.progress == earlier.progress {
+    return if step.plan == earlier.plan { none } else { change(step, :replanned) }
+  }
+
   match step.progress {
     :done(mark) => change(step, :done, mark.note)
     :approved(mark) => change(step, :approved, mark.note)

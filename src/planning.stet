@@ -36,12 +36,23 @@ spec fn Sheet.is_fresh_since(self, first_id: Int) -> Bool {
 
 pub fn Sheet.revise(self, position: Size, plan: Plan) -> Sheet {
   proved require position < @steps.size
+  claim if succeeds {
+    result.next_id == @next_id and result.steps.size == @steps.size and every i in 0..@steps.size {
+      result.steps[i] == @steps[i] or (i == position and is_replanned(@steps[i], result.steps[i]))
+    }
+  }
 
   step = @steps[position]
   if not step.is_open() { fail Refusal.plan_is_fixed }
   var steps = copy @steps
   steps[position] = step.replanned(checked(plan, @steps[..position]))
   Sheet { ..self, steps }
+}
+
+spec fn is_replanned(was: Step, now: Step) -> Bool {
+  was.is_open()
+    and now.revision > was.revision
+    and now == Step { ..was, plan: now.plan, revision: now.revision }
 }
 
 // Returns the plan with each step that it covers listed once, in order.
@@ -100,9 +111,9 @@ pub fn Sheet.move(self, position: Size, before: Int?) -> Sheet {
   proved require position < @steps.size
   claim if succeeds { is_permutation(result.steps, @steps) }
 
-  // This follows from the line above, but it's the form that the store's rules need.
+  // Most of this follows from the line above, but it's the form that the store's rules need.
   claim if succeeds {
-    every step in result.steps { @steps.has(step) }
+    result.next_id == @next_id and every step in result.steps { @steps.has(step) }
   }
 
   gap = if before is some(id) { @position_of(id) } else { @steps.size }

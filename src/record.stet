@@ -6,7 +6,8 @@ import ./access
 import ./account
 import ./entry { Change, CrewChange, Entry }
 import ./job { Crew, Job, Target }
-import ./rules
+import ./record_rules { entry_at, is_true, misses_nothing, needs_an_entry, tells_of }
+import ./rules { Actor }
 import ./sheet { Sheet }
 import ./state { RecordTable, State }
 
@@ -15,9 +16,10 @@ pub fn save_sheet(edit db: State, tx: Tx, job: Job, sheet: Sheet, seen: Seen<Tar
   proved require db.has_job(job)
   proved require rules.decides_only_what_was_seen(job, Job { ..job, sheet }, seen?.value)
 
-  entries = entry.changes(job.sheet, sheet).map(change => new_entry(db, tx, :step(change)))
-  append(edit db.record, job.id, entries)
-  db.save_job(Job { ..job, sheet }, seen: seen)
+  changed = Job { ..job, sheet }
+  entries = step_entries(db, tx, job, changed)
+  append(edit db.record, job, changed, entries)
+  db.save_job(changed, seen: seen)
 }
 
 pub fn save_crew(edit db: State, tx: Tx, job: Job, crew: Crew) {
@@ -28,18 +30,61 @@ pub fn save_crew(edit db: State, tx: Tx, job: Job, crew: Crew) {
     apprentice: crew.apprentice_id.map(id => account.name_of(db, id)),
   }
 
-  added = new_entry(db, tx, :crew(change))
-  append(edit db.record, job.id, [added])
-  db.save_job(Job { ..job, crew })
+  (changed, added) = (Job { ..job, crew }, new_entry(db, tx, :crew(change)))
+  append(edit db.record, job, changed, [added])
+  db.save_job(changed)
+}
+
+fn step_entries(db: State, tx: Tx, was: Job, now: Job) -> List<Entry> {
+  spec actor = Actor { id: tx.user_id, rank: tx.role, at: tx.now }
+  claim tell_of_each_step(result, was, now)
+  claim every added in result { is_true(added, actor, db.names, was, now) }
+
+  entry.changes(was.sheet, now.sheet).map(change => new_entry(db, tx, :step(change)))
 }
 
 fn new_entry(db: State, tx: Tx, change: Change) -> Entry {
   Entry { by: tx.user_id, name: account.name_of(db, tx.user_id), at: tx.now, change }
 }
 
-fn append(edit rows: RecordTable, job_id: Str, entries: [Entry]) {
-  for added in entries {
-    rows.insert((job_id, rows.count_under(job_id)), Private(job_id, added))
+// Adds the entries that tell how a job has changed.
+fn append(edit rows: RecordTable, was: Job, now: Job, entries: [Entry]) {
+  proved require tell_of_each_step(entries, was, now)
+  proved require now.crew == was.crew or any added in entries { added.change is :crew(_) }
+  spec first = (old rows).count_in(:under(now.id))
+  claim is_appended(old rows, rows, now.id, entries)
+  claim misses_nothing(rows, first, first + entries.size, was, now)
+
+  count = rows.count_under(now.id)
+  for done, added in entries {
+    invariant is_appended(old rows, rows, now.id, entries[..done])
+
+    rows.insert((now.id, count + done), Private(now.id, added))
+  }
+
+  prove every i in 0..entries.size {
+    any n in first..first + entries.size { entry_at(rows, (now.id, n)) == some(entries[i]) }
+  } by {
+    prove entry_at(rows, (now.id, first + i)) == some(entries[i])
+  }
+}
+
+spec fn tell_of_each_step(entries: [Entry], was: Job, now: Job) -> Bool {
+  every earlier in was.sheet.steps {
+    not needs_an_entry(earlier, now.sheet.steps) or any added in entries {
+      added.change is :step(change) and tells_of(change, earlier, now.sheet.steps)
+    }
+  }
+}
+
+spec fn is_appended(was: RecordTable, now: RecordTable, job_id: Str, entries: [Entry]) -> Bool {
+  (first, end) = (was.count_in(:under(job_id)), now.count_in(:under(job_id)))
+  end == first + entries.size and every key: (Text, Int) {
+    if key.0 == job_id and first <= key.1 < end {
+      was.row(key) is none and now.row(key) == some(Private(job_id, entries[key.1 - first]))
+    } else {
+      now.row(key) == was.row(key)
+    }
   }
 }
 

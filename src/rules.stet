@@ -87,7 +87,8 @@ pub fn only_the_mentor_reopens(actor: Actor, was: Job?, now: Job?) -> Bool {
     or job.sheet.steps.all(step => step.progress is not :approved(_) or steps.has(step))
 }
 
-// Work that's done goes back to open only if its apprentice takes it back, or its mentor reopens it.
+// Work that's done goes back to open only if its apprentice takes it back, or its mentor reopens
+// it.
 pub fn only_the_crew_undo_work(actor: Actor, was: Job?, now: Job?) -> Bool {
   job = was else return true
   every_changed_step(was, now, (earlier, step) => {
@@ -95,8 +96,8 @@ pub fn only_the_crew_undo_work(actor: Actor, was: Job?, now: Job?) -> Bool {
   })
 }
 
-// When the mentor reopens a step, it starts a new attempt and says why, and nothing else does either.
-// The page withholds Approve by the attempt, and photos are kept by it.
+// When the mentor reopens a step, it starts a new attempt and says why, and nothing else does
+// either. The page withholds Approve by the attempt, and photos are kept by it.
 pub fn rework_starts_an_attempt(actor: Actor, was: Job?, now: Job?) -> Bool {
   job = was else return true
   every_changed_step(was, now, (earlier, step) => {
@@ -143,13 +144,6 @@ pub spec fn decides_only_what_was_seen(was: Job, now: Job, seen: Target?) -> Boo
 
 spec fn has_progress(steps: [Step], id: Int, progress: Progress) -> Bool {
   any step in steps { step.id == id and step.progress == progress }
-}
-
-pub fn needs_an_entry(was: Job?, now: Job) -> Bool {
-  job = was else return false
-  job.crew != now.crew or job.sheet.steps.any(earlier => {
-    now.sheet.steps.any(step => step.id == earlier.id and step.progress != earlier.progress)
-  })
 }
 
 pub fn photos_may_change(actor: Actor, was: Job?, step_id: Int) -> Bool {

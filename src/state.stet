@@ -8,6 +8,7 @@ import server/saved_state
 import server/store
 import ./entry { Entry }
 import ./job { Job, Target }
+import ./record_rules
 import ./roles { Role }
 import ./rules
 
@@ -148,16 +149,34 @@ pub State is saved_state.Stored {
       tx.keeps_rule("rework starts a new attempt, and nothing else does", attempts_hold)
     proved require kept_attempts
 
-    is_recorded = every_job(before, after, (was, now) => {
-      job = now else return true
-      not rules.needs_an_entry(was, job)
-        or record.count_under(job.id) > before.record.count_under(job.id)
+    record_holds = record.all_changes(before.record, (key, was, now) => {
+      was is none or (now is none and not jobs.has(key.0))
     })
 
-    tx.guard_rule("whatever is done, decided or handed over is recorded", is_recorded)
+    kept_record = tx.keeps_rule("a job's record is never rewritten", record_holds)
+    proved require kept_record
 
-    record_holds = record.all_old_rows(before.record, row => not jobs.has(row.owner))
-    tx.guard_rule("a job's record is never rewritten", record_holds)
+    is_recorded = every_job(before, after, (was, now) => {
+      (some(earlier), some(job)) = (was, now) else return true
+      (first, end) = (before.record.count_under(job.id), record.count_under(job.id))
+      record_rules.misses_nothing(record, first, end, earlier, job)
+    })
+
+    kept_recorded =
+      tx.keeps_rule("whatever is done, decided or handed over is recorded", is_recorded)
+    proved require kept_recorded
+
+    entries_hold = record.all_changes(before.record, (key, _, now) => {
+      now is none
+        or (record_rules.is_new(before.record, record, key)
+          and record_rules.entry_at(record, key) is some(added)
+          and opened(before.jobs.get(key.0)) is some(earlier)
+          and opened(jobs.get(key.0)) is some(job)
+          and record_rules.is_true(added, actor, before.names, earlier, job))
+    })
+
+    kept_entries = tx.keeps_rule("a new entry goes last, and says what happened", entries_hold)
+    proved require kept_entries
 
     photos_hold = photos.all_changes(before.photos, (key, _, _) => {
       rules.photos_may_change(actor, opened(before.jobs.get(key.0)), key.1)
@@ -172,8 +191,8 @@ fn every_job(before: State, after: State, rule: fn(Job?, Job?) -> Bool) -> Bool 
   after.jobs.all_changes(before.jobs, (_, was, now) => rule(opened(was), opened(now)))
 }
 
-// Looks inside any job. main.stet lets only the rules call this.
-fn opened(stored: Private<Job>?) -> Job? {
+// Looks inside any row. main.stet lets only the rules call this.
+fn opened<T: Copy + Owned>(stored: Private<T>?) -> T? {
   row = try stored
   row.read(private_rows.read_as(row.owner))
 }

@@ -1,8 +1,9 @@
 // These tests break each rule in `State.rules` on purpose. The mutations never do, so nothing else
 // would notice if a rule were weakened or removed.
-import ./entry { StepChange }
+import ./entry { Change, CrewChange, StepChange }
 import ./job { Crew, Details }
-import ./sheet { Sheet, approved, bolts, decal, done, floor, mark_by, sent_back }
+import ./record
+import ./sheet { Sheet, approved, bolts, decal, done, floor, mark_by, plywood, sent_back, wiring }
 import ./step { Plan }
 
 const mia = acting("mia", :mentor)
@@ -32,24 +33,29 @@ fn is_allowed(actor: rules.Actor, make_edit: fn(edit State)) -> Bool {
 
 // Returns the rule that stops `actor` from turning one sheet into the other, if any does.
 fn rule_against(actor: rules.Actor, was: Sheet, now: Sheet) -> Text? {
-  broken_rule(actor, was, db => save_with_entry(edit db, sample_job(sheet: now)))
+  broken_rule(
+    actor,
+    was,
+    db => record.save_sheet(edit db, tx_of(actor), sample_job(sheet: was), now),
+  )
 }
 
-fn save_with_entry(edit db: State, job: Job) {
-  db.save_job(job)
-  db.record.put(("1", 1), sample_entry("abe"))
+fn tx_of(actor: rules.Actor) -> saved_state.Tx {
+  saved_state.fake_tx(actor.id, actor.at, actor.rank)
 }
 
-fn sample_entry(by: Str) -> Private<Entry> {
-  change = StepChange { step_id: bolts, title: "Bolts", event: :done }
-  Private("1", Entry { by, name: by, at: Moment.epoch(), change: :step(change) })
+const bolts_done = StepChange { step_id: bolts, title: "Bolts", event: :done }
+
+fn entry_by(id: Str, change: Change = :step(bolts_done)) -> Entry {
+  Entry { by: id, name: id, at: Moment.epoch(), change }
 }
 
 fn broken_rule(actor: rules.Actor, sheet: Sheet, make_edit: fn(edit State)) -> Text? {
   var before = State {}
+  for id in ["mia", "abe", "max", "ada"] { before.names.put(id, id) }
   before.save_job(sample_job(sheet: sheet))
-  before.record.put(("1", 0), sample_entry("abe"))
-  var after = copy before, tx = saved_state.fake_tx(actor.id, actor.at, actor.rank)
+  before.record.put(("1", 0), Private("1", entry_by("abe")))
+  var after = copy before, tx = tx_of(actor)
   make_edit(edit after)
   saved_state.run_rules(before, after, edit tx)
   tx.broken_rule.map(rule => "{rule.text()}")
@@ -65,12 +71,15 @@ test "only its mentor or an admin says who is on a job" {
   expect is_allowed(mia, db => db.save_job(sample_job("2")))
   expect not is_allowed(each(abe, other_mentor, demoted_mia), db => db.save_job(sample_job("2")))
 
-  handed_over = Job { ..sample_job(), crew: Crew { mentor_id: "max", apprentice_id: "abe" } }
-  expect is_allowed(each(mia, admin), db => save_with_entry(edit db, handed_over))
-  expect not is_allowed(
-    each(abe, other_mentor, demoted_mia),
-    db => save_with_entry(edit db, handed_over),
-  )
+  expect rule_against_handover(each(mia, admin)) is none
+  expect rule_against_handover(each(abe, other_mentor, demoted_mia))
+    == "only its mentor or an admin says who is on a job"
+}
+
+const with_max = Crew { mentor_id: "max", apprentice_id: "abe" }
+
+fn rule_against_handover(actor: rules.Actor) -> Text? {
+  broken_rule(actor, Sheet(), db => record.save_crew(edit db, tx_of(actor), sample_job(), with_max))
 }
 
 test "only its mentor changes a job's steps" {
@@ -162,12 +171,108 @@ test "the mentor's rework starts a new attempt, and nothing else does" {
   expect rule_against(each(mia, abe, admin), floor(), sent_back(waiting, bolts)) == rule
 }
 
-test "whatever is done is recorded, and the record is never rewritten" {
-  expect broken_rule(abe, floor(), db => db.save_job(sample_job(sheet: done(floor(), bolts))))
-    == "whatever is done, decided or handed over is recorded"
-  expect not is_allowed(each(mia, admin), db => db.record.remove(("1", 0)))
-  expect not is_allowed(each(mia, admin), db => db.record.put(("1", 0), sample_entry("sam")))
+// ## The record
+
+const is_missing = "whatever is done, decided or handed over is recorded"
+const is_false = "a new entry goes last, and says what happened"
+
+// Returns the rule that stops `actor` from saving this job with just these new entries.
+fn rule_against_entries(actor: rules.Actor, was: Sheet, now: Job, entries: [Entry]) -> Text? {
+  broken_rule(actor, was, db => {
+    db.save_job(now)
+    for i, added in entries { db.record.put(("1", 1 + i), Private("1", added)) }
+  })
 }
+
+fn rule_against_marking(entries: [Entry]) -> Text? {
+  rule_against_entries(abe, floor(), sample_job(sheet: done(floor(), bolts)), entries)
+}
+
+test "the record is never rewritten, and goes only with its job" {
+  (rule, actor) = ("a job's record is never rewritten", each(mia, admin))
+  expect broken_rule(actor, Sheet(), db => db.record.remove(("1", 0))) == rule
+  expect broken_rule(actor, Sheet(), db => db.record.put(("1", 0), Private("1", entry_by("sam"))))
+    == rule
+  expect is_allowed(mia, db => db.remove_job("1"))
+}
+
+test "a decision's entry names the right step, event and note" {
+  expect rule_against_marking([entry_by("abe")]) is none
+  expect rule_against_marking([]) == is_missing
+  wrong = each(
+    StepChange { ..bolts_done, step_id: wiring },
+    StepChange { ..bolts_done, title: "Wiring" },
+    StepChange { ..bolts_done, note: "Torqued." },
+    StepChange { ..bolts_done, event: each(:approved, :taken_back, :replanned, :removed) },
+  )
+
+  expect rule_against_marking([entry_by("abe", :step(wrong))]) == is_missing
+  expect rule_against_marking([entry_by("abe"), entry_by("abe", :step(wrong))]) == is_false
+}
+
+test "an entry names whoever made the change, and when" {
+  right = entry_by("abe")
+  wrong = each(
+    Entry { ..right, by: "mia" },
+    Entry { ..right, name: "mia" },
+    Entry { ..right, at: right.at + 1h },
+  )
+  expect rule_against_marking([wrong]) == is_false
+}
+
+test "rework is recorded with its reason, and so is each layer that it reopens" {
+  covered = done(approved(floor(), [bolts, wiring]), plywood)
+  reopened = sample_job(sheet: sent_back(covered, bolts))
+  rework = StepChange { ..bolts_done, event: :sent_back, note: "Loose" }
+  layer =
+    entry_by("mia", :step(StepChange { step_id: plywood, title: "Plywood", event: :uncovered }))
+  expect rule_against_entries(mia, covered, reopened, [entry_by("mia", :step(rework)), layer])
+    is none
+  expect rule_against_entries(mia, covered, reopened, [entry_by("mia", :step(rework))])
+    == is_missing
+  wrong = each(
+    StepChange { ..rework, note: "Fine" },
+    StepChange { ..rework, event: each(:taken_back, :uncovered) },
+  )
+  expect rule_against_entries(mia, covered, reopened, [entry_by("mia", :step(wrong)), layer])
+    == is_missing
+}
+
+test "a change of plan, a removal and a handover are recorded too" {
+  changed = each(
+    sample_job(sheet: floor().revise(4, Plan { title: "Trim" })),
+    sample_job(sheet: floor().remove(4)),
+    Job { ..sample_job(sheet: floor()), crew: with_max },
+  )
+
+  expect rule_against_entries(mia, floor(), changed, []) == is_missing
+}
+
+test "a handover's entry names the new crew" {
+  wrong = each(
+    CrewChange { mentor: "mia", apprentice: "abe" },
+    CrewChange { mentor: "max", apprentice: each(none, "ada") },
+  )
+  handed_over = Job { ..sample_job(), crew: with_max }
+  expect rule_against_entries(mia, Sheet(), handed_over, [entry_by("mia", :crew(wrong))])
+    == is_false
+}
+
+test "an entry isn't made up, slipped in before the others, or kept for another job's readers" {
+  made_up = each(Change.step(bolts_done), :crew(CrewChange { mentor: "mia", apprentice: "abe" }))
+  expect rule_against_entries(abe, floor(), sample_job(sheet: floor()), [entry_by("abe", made_up)])
+    == is_false
+
+  (number, owner) = each((-1, "1"), (3, "1"), (2, "2"))
+  misfiled = broken_rule(abe, floor(), db => {
+    record.save_sheet(edit db, tx_of(abe), sample_job(sheet: floor()), done(floor(), bolts))
+    db.record.put(("1", number), Private(owner, entry_by("abe")))
+  })
+
+  expect misfiled == is_false
+}
+
+// ## Photos
 
 test "only the crew change a step's photos, and not once it's approved" {
   job = sample_job(sheet: approved(floor(), [bolts]))

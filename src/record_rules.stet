@@ -1,0 +1,101 @@
+// What a job's record has to say about a change, and what it may say. Like rules.stet, this shares
+// no code with the mutations.
+import server/private_rows
+import server/store
+import ./entry { Entry, StepChange }
+import ./job { Job }
+import ./rules { Actor }
+import ./state { RecordTable, UserName }
+import ./step { Step }
+
+type Names = store.Table<Text, UserName>
+
+// main.stet lets only the rules call this.
+pub fn entry_at(rows: RecordTable, key: (Text, Int)) -> Entry? {
+  row = try rows.get(key)
+  row.read(private_rows.read_as(key.0))
+}
+
+// Whether this key comes after all of its job's earlier entries, with no gap.
+pub fn is_new(before: RecordTable, after: RecordTable, key: (Text, Int)) -> Bool {
+  before.count_under(key.0) <= key.1 < after.count_under(key.0)
+}
+
+// Each step that changed has an entry in `first..end` that says how, and so does a change of crew.
+pub fn misses_nothing(rows: RecordTable, first: Int, end: Int, was: Job, now: Job) -> Bool {
+  (now.crew == was.crew or has_crew_entry(rows, first, end, now))
+    and was.sheet.steps.all(earlier => {
+      not needs_an_entry(earlier, now.sheet.steps) or has_step_entry(rows, first, end, earlier, now)
+    })
+}
+
+fn has_crew_entry(rows: RecordTable, first: Int, end: Int, now: Job) -> Bool {
+  any n in first..end {
+    entry_at(rows, (now.id, n)) is some(added) and added.change is :crew(_)
+  }
+}
+
+fn has_step_entry(rows: RecordTable, first: Int, end: Int, earlier: Step, now: Job) -> Bool {
+  any n in first..end {
+    entry_at(rows, (now.id, n)) is some(added)
+      and added.change is :step(change)
+      and tells_of(change, earlier, now.sheet.steps)
+  }
+}
+
+// Whether `steps` no longer has this step with the same plan and progress.
+pub fn needs_an_entry(earlier: Step, steps: [Step]) -> Bool {
+  not steps.any(step => {
+    step.id == earlier.id and step.plan == earlier.plan and step.progress == earlier.progress
+  })
+}
+
+// Whether `change` names this step, and says what became of it in `steps`.
+pub fn tells_of(change: StepChange, earlier: Step, steps: [Step]) -> Bool {
+  if change.step_id != earlier.id { return false }
+  if change.event is :removed {
+    return change.title == earlier.plan.title and steps.all(step => step.id != earlier.id)
+  }
+
+  steps.any(step => {
+    step.id == earlier.id and step.plan.title == change.title and did_happen(change, earlier, step)
+  })
+}
+
+fn did_happen(change: StepChange, earlier: Step, step: Step) -> Bool {
+  if step.progress == earlier.progress {
+    return change.event is :replanned and step.plan != earlier.plan
+  }
+
+  is_rework = step.attempt != earlier.attempt
+  match (change.event, step.progress, step.setback) {
+    (:done, :done(mark), _) | (:approved, :approved(mark), _) => change.note == mark.note
+    (:taken_back, :open, _) => not is_rework
+    (:sent_back, :open, some(:sent_back(reason))) => is_rework and change.note == reason
+    (:uncovered, :open, none | some(:uncovered)) => is_rework
+    else => false
+  }
+}
+
+// Whether a new entry says who made this change, when, and something that they did in it.
+pub fn is_true(added: Entry, actor: Actor, names: Names, was: Job, now: Job) -> Bool {
+  added.by == actor.id
+    and added.at == actor.at
+    and is_called(names, actor.id, added.name)
+    and match added.change {
+      :step(change) => was.sheet.steps.any(earlier => tells_of(change, earlier, now.sheet.steps))
+      :crew(change) => now.crew != was.crew
+        and is_called(names, now.crew.mentor_id, change.mentor)
+        and match (now.crew.apprentice_id, change.apprentice) {
+          (some(id), some(name)) => is_called(names, id, name)
+          (none, none) => true
+          else => false
+        }
+    }
+}
+
+// Someone whose invitation was withdrawn has no name.
+fn is_called(names: Names, id: Str, name: Str) -> Bool {
+  saved = names.get(id) else return true
+  saved == name
+}
