@@ -100,7 +100,12 @@ fn photos_of(db: State, user: User, job_id: Str, step_id: Int) -> List<Photo> {
 }
 
 fn find(db: State, user: User, job_id: Str, step_id: Int, id: Str) -> Photo {
-  photos = photos_of(db, user, job_id, step_id)
-  copy (photos.first_where(it => it.id == id)
+  rows: List<Private<Photo>> = if db.photos.get((job_id, step_id, id)) is some(row) {
+    [row]
+  } else {
+    []
+  }
+
+  copy (access.read_rows(db, user, job_id, rows).first()
     else fail calls.not_found("That photo has been removed."))
 }

@@ -85,6 +85,20 @@ pub fn Sheet.remove(self, position: Size) -> Sheet {
     }
   }
 
+  // These follow from the above, but they're in the form that the store's rules need.
+  claim if succeeds {
+    result.next_id == @next_id and every step in result.steps {
+      step.id != @steps[position].id
+        and any was in @steps { step == was or is_replanned(was, step) }
+    }
+  }
+
+  claim if succeeds {
+    every was in @steps {
+      was.id == @steps[position].id or any step in result.steps { step.id == was.id }
+    }
+  }
+
   removed = @steps[position]
   if not removed.is_open() { fail Refusal.plan_is_fixed }
   var steps = @steps.map(step => bridged(step, removed))

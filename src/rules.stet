@@ -3,6 +3,7 @@
 import ./job { Job, Target }
 import ./roles { Role }
 import ./sheet { lies_over }
+import ./state { Photo }
 import ./step { Mark, Progress, Step }
 
 // Whoever is making the change, and when.
@@ -146,10 +147,22 @@ spec fn has_progress(steps: [Step], id: Int, progress: Progress) -> Bool {
   any step in steps { step.id == id and step.progress == progress }
 }
 
-pub fn photos_may_change(actor: Actor, was: Job?, step_id: Int) -> Bool {
-  job = was else return false
+// The crew add and remove photos only in their own names, and only of the attempt that's under way.
+pub fn is_own_current_photo(actor: Actor, job: Job, step_id: Int, photo: Photo) -> Bool {
   (actor.mentors(job) or job.crew.apprentice_id == actor.id)
-    and job.sheet.steps.any(step => step.id == step_id and step.progress is not :approved(_))
+    and photo.by == actor.id
+    and job.sheet.steps.any(step => {
+      step.id == step_id and step.attempt == photo.attempt and step.progress is not :approved(_)
+    })
+}
+
+pub fn has_step(job: Job?, step_id: Int) -> Bool {
+  job is some(saved) and saved.sheet.steps.any(step => step.id == step_id)
+}
+
+// Anyone else's photo, or an earlier attempt's, goes only when the mentor removes its step or job.
+pub fn removes_step(actor: Actor, was: Job, now: Job?, step_id: Int) -> Bool {
+  actor.mentors(was) and not has_step(now, step_id)
 }
 
 fn steps_of(job: Job?) -> List<Step> { job?.sheet.steps else [] }

@@ -167,7 +167,9 @@ pub fn Sheet.reopen(self, position: Size, reason: Reason) -> Sheet {
   claim if succeeds {
     result.steps.size == @steps.size and every i in 0..@steps.size {
       if i == position or lies_over(@steps, i, position) {
-        result.steps[i].is_open() and result.steps[i].plan == @steps[i].plan
+        result.steps[i].is_open()
+          and result.steps[i].id == @steps[i].id
+          and result.steps[i].plan == @steps[i].plan
       } else {
         result.steps[i] == @steps[i]
       }

@@ -98,10 +98,11 @@ pub State is saved_state.Stored {
     actor = rules.Actor { id: tx.user_id, rank: tx.role, at: tx.now }
 
     only_own_name = names.all_changes(before.names, (member_id, _, _) => member_id == tx.user_id)
-    tx.guard_rule(
+    kept_names = tx.keeps_rule(
       "only staff can set someone else's name",
       only_own_name or tx.role >= Role.mentor.rank(),
     )
+    proved require kept_names
 
     crews_hold =
       every_job(before, after, (was, now) => rules.crew_is_chosen_rightly(actor, was, now))
@@ -178,11 +179,45 @@ pub State is saved_state.Stored {
     kept_entries = tx.keeps_rule("a new entry goes last, and says what happened", entries_hold)
     proved require kept_entries
 
-    photos_hold = photos.all_changes(before.photos, (key, _, _) => {
-      rules.photos_may_change(actor, opened(before.jobs.get(key.0)), key.1)
+    additions_hold = photos.all_changes(before.photos, (key, was, now) => {
+      row = now else return true
+      was is none
+        and row.owner == key.0
+        and opened(row) is some(photo)
+        and photo.at == actor.at
+        and opened(before.jobs.get(key.0)) is some(job)
+        and rules.is_own_current_photo(actor, job, key.1, photo)
     })
 
-    tx.guard_rule("only the crew change a step's photos, and not once it's approved", photos_hold)
+    kept_additions =
+      tx.keeps_rule("only the crew add photos, of the present attempt", additions_hold)
+    proved require kept_additions
+
+    removals_hold = photos.all_changes(before.photos, (key, was, now) => {
+      if now is not none { return true }
+      job = opened(before.jobs.get(key.0)) else return false
+      rules.removes_step(actor, job, opened(jobs.get(key.0)), key.1)
+        or (opened(was) is some(photo) and rules.is_own_current_photo(actor, job, key.1, photo))
+    })
+
+    kept_removals =
+      tx.keeps_rule("only whoever added a photo removes it, until it's inspected", removals_hold)
+    proved require kept_removals
+
+    leaves_nothing = every_job(before, after, (was, now) => {
+      job = was else return true
+      if now is none {
+        return record.count_under(job.id) == 0 and photos.count_under(job.id) == 0
+      }
+
+      job.sheet.steps.all(
+        step => rules.has_step(now, step.id) or photos.count_under((job.id, step.id)) == 0
+      )
+    })
+
+    kept_tidy =
+      tx.keeps_rule("what's removed takes its record and its photos with it", leaves_nothing)
+    proved require kept_tidy
   }
 }
 

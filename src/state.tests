@@ -1,5 +1,6 @@
 // These tests break each rule in `State.rules` on purpose. The mutations never do, so nothing else
 // would notice if a rule were weakened or removed.
+import server/attachments
 import ./entry { Change, CrewChange, StepChange }
 import ./job { Crew, Details }
 import ./record
@@ -51,10 +52,18 @@ fn entry_by(id: Str, change: Change = :step(bolts_done)) -> Entry {
 }
 
 fn broken_rule(actor: rules.Actor, sheet: Sheet, make_edit: fn(edit State)) -> Text? {
+  broken_rule_from(sample_state(sheet), actor, make_edit)
+}
+
+fn sample_state(sheet: Sheet) -> State {
   var before = State {}
   for id in ["mia", "abe", "max", "ada"] { before.names.put(id, id) }
   before.save_job(sample_job(sheet: sheet))
   before.record.put(("1", 0), Private("1", entry_by("abe")))
+  before
+}
+
+fn broken_rule_from(before: State, actor: rules.Actor, make_edit: fn(edit State)) -> Text? {
   var after = copy before, tx = tx_of(actor)
   make_edit(edit after)
   saved_state.run_rules(before, after, edit tx)
@@ -93,16 +102,16 @@ test "only its mentor changes a job's steps" {
 
 test "only its mentor renames or deletes a job" {
   renamed = Job { ..sample_job(), details: Details { title: "Ramp", van: "Sienna" } }
-  expect is_allowed(mia, db => db.save_job(renamed)) and is_allowed(mia, db => db.jobs.remove("1"))
+  expect is_allowed(mia, db => db.save_job(renamed)) and is_allowed(mia, db => db.remove_job("1"))
   expect not is_allowed(each(abe, admin), db => db.save_job(renamed))
-  expect not is_allowed(each(abe, admin), db => db.jobs.remove("1"))
+  expect not is_allowed(each(abe, admin), db => db.remove_job("1"))
 }
 
 test "a step that's done isn't rewritten or removed" {
   rule = "a step that's done isn't rewritten or removed"
   changed = each(floor().remove(4), floor().revise(4, Plan { title: "Trim" }))
   expect rule_against(mia, done(floor(), decal), changed) == rule
-  expect broken_rule(mia, done(floor(), decal), db => db.jobs.remove("1")) == rule
+  expect broken_rule(mia, done(floor(), decal), db => db.remove_job("1")) == rule
 }
 
 test "a step never goes back to an earlier version, and a removed one never comes back" {
@@ -274,9 +283,79 @@ test "an entry isn't made up, slipped in before the others, or kept for another 
 
 // ## Photos
 
-test "only the crew change a step's photos, and not once it's approved" {
-  job = sample_job(sheet: approved(floor(), [bolts]))
-  expect rules.photos_may_change(each(mia, abe), job, decal)
-  expect not rules.photos_may_change(each(admin, other_mentor, demoted_mia), job, decal)
-  expect not rules.photos_may_change(each(mia, abe), job, bolts)
+const is_wrongly_added = "only the crew add photos, of the present attempt"
+const is_wrongly_removed = "only whoever added a photo removes it, until it's inspected"
+const bolts_photo: (Text, Int, Text) = ("1", bolts, "p")
+
+fn photo_by(id: Str, attempt: Int = 1) -> Photo {
+  file = SavedFile { file: attachments.fake_file(), name: "bolts.png", media_type: "image/png" }
+  Photo { id: "p", attempt, by: id, at: Moment.epoch(), file }
+}
+
+fn rule_against_adding(actor: rules.Actor, sheet: Sheet, photo: Photo, owner: Str = "1") -> Text? {
+  broken_rule(actor, sheet, db => db.photos.put(bolts_photo, Private(owner, photo)))
+}
+
+// The bolts have a photo from `by`, of their first attempt.
+fn photographed(sheet: Sheet, by: Str = "abe") -> State {
+  var state = sample_state(sheet)
+  state.photos.put(bolts_photo, Private("1", photo_by(by)))
+  state
+}
+
+fn rule_against_removing(actor: rules.Actor, sheet: Sheet, by: Str) -> Text? {
+  broken_rule_from(photographed(sheet, by), actor, db => db.photos.remove(bolts_photo))
+}
+
+// The bolts have been approved, or else sent back.
+fn judged_sheet() -> Sheet {
+  each(approved(floor(), [bolts]), sent_back(done(floor(), bolts), bolts))
+}
+
+test "only the crew change a step's photos, and not once it's approved or reopened" {
+  (member, other) = (each(mia, abe), each(admin, other_mentor, demoted_mia))
+  (under_way, judged) = (each(floor(), done(floor(), bolts)), judged_sheet())
+  expect rule_against_adding(member, under_way, photo_by(member.id)) is none
+  expect rule_against_adding(other, under_way, photo_by(other.id)) == is_wrongly_added
+  expect rule_against_adding(member, judged, photo_by(member.id)) == is_wrongly_added
+
+  expect rule_against_removing(member, under_way, by: member.id) is none
+  expect rule_against_removing(other, under_way, by: other.id) == is_wrongly_removed
+  expect rule_against_removing(member, judged, by: member.id) == is_wrongly_removed
+}
+
+test "a new photo says who added it and when, and is of a step on the job" {
+  wrong =
+    each(photo_by("mia"), photo_by("abe", attempt: 2), Photo { ..photo_by("abe"), at: abe.at + 1h })
+  expect rule_against_adding(abe, floor(), wrong) == is_wrongly_added
+  expect rule_against_adding(abe, floor().remove(0), photo_by("abe")) == is_wrongly_added
+  expect rule_against_adding(abe, floor(), photo_by("abe"), owner: "2") == is_wrongly_added
+}
+
+test "nobody removes or replaces someone else's photo" {
+  expect rule_against_removing(mia, floor(), by: "abe") == is_wrongly_removed
+  expect rule_against_removing(abe, floor(), by: "mia") == is_wrongly_removed
+  expect broken_rule_from(
+    photographed(floor()),
+    mia,
+    db => db.photos.put(bolts_photo, Private("1", photo_by("mia"))),
+  ) == is_wrongly_added
+}
+
+test "a removed step takes its photos with it, and a deleted job takes its record too" {
+  (rule, before) = ("what's removed takes its record and its photos with it", photographed(floor()))
+  takes_photo = each(true, false)
+  after_removal = broken_rule_from(before, mia, db => {
+    record.save_sheet(edit db, tx_of(mia), sample_job(sheet: floor()), floor().remove(0))
+    if takes_photo { db.photos.remove(bolts_photo) }
+  })
+
+  expect after_removal == if takes_photo { none } else { some(rule) }
+  expect broken_rule_from(before, mia, db => db.remove_job("1")) is none
+  half_deleted = broken_rule_from(before, mia, db => {
+    db.jobs.remove("1")
+    if takes_photo { db.photos.remove(bolts_photo) } else { db.record.remove(("1", 0)) }
+  })
+
+  expect half_deleted == rule
 }
