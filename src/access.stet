@@ -110,10 +110,27 @@ pub fn photo_refusal(user: User, of_step: Step, photo: Photo) -> Str? {
 
 // The jobs that the user is on, oldest first.
 pub fn own_jobs(db: State, user: User) -> List<Job> {
+  claim every job in result { is_on(user, job) or user.role >= Role.admin.rank() }
+  claim every id: Text {
+    if db.saved_job(id) is some(job) and is_on(user, job) { result.has(job) }
+  }
+
   db.jobs.all_with_key(it => it.person, user.id).values().filter_map(row => read_job(user, row))
 }
 
 pub fn visible_jobs(db: State, user: User) -> List<Job> {
+  claim every job in result { is_on(user, job) or user.role >= Role.admin.rank() }
+  claim every id: Text {
+    if db.saved_job(id) is some(job) and (is_on(user, job) or user.role >= Role.admin.rank()) {
+      result.has(job)
+    }
+  }
+
   if not is_admin(user) { return own_jobs(db, user) }
   db.jobs.all().values().filter_map(row => read_job(user, row))
+}
+
+spec fn is_on(user: User, job: Job) -> Bool {
+  job.crew.apprentice_id == user.id
+    or (job.crew.mentor_id == user.id and user.role >= Role.mentor.rank())
 }

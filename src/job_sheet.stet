@@ -40,6 +40,14 @@ export query get(user: User, db: State, job_id: Text) -> JobSheet {
 }
 
 pub fn shown(db: State, user: User, job: Job) -> JobSheet {
+  // Each step is shown in its place, at its own stage, and as the version that's saved.
+  claim result.id == job.id and result.steps.size == job.sheet.steps.size
+  claim every i in 0..job.sheet.steps.size {
+    result.steps[i].plan == job.sheet.steps[i].plan
+      and result.steps[i].stage == outlook.stage(job.sheet, job.sheet.steps[i])
+      and result.steps[i].target == Target { job_id: job.id, version: job.sheet.steps[i].version() }
+  }
+
   JobSheet {
     id: job.id,
     details: job.details,

@@ -15,7 +15,21 @@ pub fn in_order(jobs: [Job]) -> List<Inspection> {
         and result[i - 1].since <= result[i].since)
   }
 
+  claim every it in result {
+    any job in jobs { job.id == it.job_id }
+  }
+
+  claim every job in jobs { has_all_waiting(result, job) }
+
   jobs.flat_map(waiting_in).sorted_by(it => (-it.holding_up, it.since))
+}
+
+pub spec fn has_all_waiting(inspections: [Inspection], job: Job) -> Bool {
+  every i in 0..job.sheet.steps.size {
+    if job.sheet.steps[i].progress is :done(_) {
+      any it in inspections { it.job_id == job.id and it.position == i }
+    }
+  }
 }
 
 fn waiting_in(job: Job) -> List<Inspection> {
@@ -27,6 +41,15 @@ fn waiting_in(job: Job) -> List<Inspection> {
   claim every it in result {
     it.holding_up
       == range_list(0, steps.size).filter(top => lies_over(steps, top, it.position)).size
+  }
+
+  // Each is listed once, under its own job, and has waited since it was marked done.
+  claim every i in 1..result.size { result[i - 1].position < result[i].position }
+  claim every it in result {
+    it.job_id == job.id
+      and it.position < steps.size
+      and steps[it.position].progress is :done(work)
+      and it.since == work.at
   }
 
   var waiting = List<Inspection>()

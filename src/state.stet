@@ -47,8 +47,10 @@ pub JobIndexes is store.Indexes<Text, Private<Job>> {
   }
 }
 
-// Whether this is the job just as it's saved.
-pub spec fn State.has_job(self, job: Job) -> Bool { opened(@jobs.row(job.id)) == some(job) }
+// Only claims can call this, so it needn't ask who is reading.
+pub spec fn State.saved_job(self, id: Str) -> Job? { opened(@jobs.row(id)) }
+
+pub spec fn State.has_job(self, job: Job) -> Bool { @saved_job(job.id) == some(job) }
 
 pub fn State.add_job(edit self, take job: Job) {
   proved require job.sheet.steps.is_empty()
@@ -60,7 +62,7 @@ pub fn State.add_job(edit self, take job: Job) {
 // `seen` is the step that the caller's screen showed, if they're deciding on one. `State.rules`
 // can't see a request, so this is where every mutation proves that it makes no late decision.
 pub fn State.save_job(edit self, take job: Job, seen: Seen<Target>? = none) {
-  proved require opened(@jobs.row(job.id)) is some(was)
+  proved require @saved_job(job.id) is some(was)
     and rules.decides_only_what_was_seen(was, job, seen?.value)
 
   id = copy job.id
