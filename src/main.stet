@@ -16,6 +16,7 @@ import ./access
 import ./people
 import ./routes
 import ./state { database }
+import ./work_proofs  // so that its claims are proved
 
 // Only these can look inside a saved job or its record. Those in access claim whom they do it for.
 claim never uses private_rows.read_as except [access.read_job, access.read_rows, state.State.rules]

@@ -54,24 +54,3 @@ export mutation reopen(
   sheet = job.sheet.reopen(position, reason) catch refusal { fail explain(refusal) }
   record.save_sheet(edit db, tx, job, sheet, seen: seen)
 }
-
-// Nothing calls this. It's here to prove that `approve` refuses any version but the current one.
-pub fn late_approval_is_refused(
-  user: User,
-  edit db: State,
-  edit tx: Tx,
-  seen: Seen<Target>,
-  note: Note,
-) {
-  claim if succeeds { is_current(old db, user, seen.value) }
-
-  approve(user, edit db, edit tx, seen, note)
-}
-
-spec fn is_current(db: State, user: User, target: Target) -> Bool {
-  db.jobs.row(target.job_id) is some(stored)
-    and access.read_job(user, stored) is some(job)
-    and any step in job.sheet.steps {
-      step.id == target.version.step_id and step.revision == target.version.revision
-    }
-}
