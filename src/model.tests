@@ -1,131 +1,201 @@
-// Plays generated days in the workshop against the server, and against a slow, plain model of the
-// brief. The model shares no code with the server, and has to stay that way.
-import calls { Seen }
-import server/scenarios { wait }
-import ./job { Target }
-import ./main { play }
-import ./outlook { Stage }
-import ./step { Plan }
-import ./steps
-import ./today
-import ./work
-import ./workshop { Workshop, seen, workshop }
+// A slow, plain model of the brief and of NOTES.md, which days.tests compares with the server. It
+// shares no code with the server, and has to stay that way.
 
-const step_count = 6
+pub type Person = mia | max | abe | bea | admin
+pub type Move = mark_done | take_back | approve | reopen | remove
+pub type Status = open | done(by: Person, turn: Int) | approved
 
-type Index = Int where 0 <= it < step_count
-type Move = mark_done | take_back | approve | reopen
-
-// `open_screen` leaves a screen open on a step, and `approve_there` presses Approve on it later.
-type Event = make(Move, Index) | finish_what_is_ready | open_screen(Index) | approve_there
-
-type Status = open | done | approved
-
-type Model {
-  covers: List<List<Int>>,
-  statuses: List<Status> = List.filled(step_count, Status.open),
-  done_order: List<Int> = [],  // The steps that are waiting, from the longest wait.
-  changes: List<Int> = List.filled(step_count, 0),
+pub table Outcome | http_status: Int {
+  accepted  | 200
+  refused   | 400
+  forbidden | 403
+  hidden    | 404
 }
 
-fn Model.hides(self, top: Int, bottom: Int) -> Bool {
-  @covers[top].any(below => below == bottom or @hides(below, bottom))
+// `covers` has ids, in ascending order. `changes` counts whatever puts a screen out of date.
+pub data ModelStep {
+  id: Int,
+  title: Text,
+  covers: List<Int>,
+  status: Status = :open,
+  attempt: Int = 1,
+  changes: Int = 0,
 }
 
-fn every_step() -> List<Int> { List.filled_by(step_count, i => i) }
-
-fn Model.is_held(self, top: Int) -> Bool {
-  every_step().any(bottom => @hides(top, bottom) and @statuses[bottom] != :approved)
+pub data ModelJob {
+  mentor: Person,
+  apprentice: Person?,
+  steps: List<ModelStep> = [],
+  steps_added: Int = 0,
+  record: List<Text> = [],
 }
 
-fn Model.holds_up(self, bottom: Int) -> Int { every_step().count(top => @hides(top, bottom)) }
+pub data Model { jobs: List<ModelJob>, mentors: List<Person>, turn: Int = 0 }
 
-fn Model.stage(self, index: Int) -> Stage {
-  match @statuses[index] {
-    :open => if @is_held(index) { :held } else { :ready }
-    :done => :to_inspect
-    :approved => :approved
+pub fn Person.shown_name(self) -> Str { if self is :admin { "Admin" } else { @name } }
+
+// ## Reading a job
+
+pub fn ModelJob.find(self, id: Int) -> Size? { @steps.find_where(step => step.id == id) }
+
+fn ModelJob.hides(self, top: ModelStep, bottom: ModelStep) -> Bool {
+  @steps.any(below => top.covers.has(below.id) and (below.id == bottom.id or @hides(below, bottom)))
+}
+
+pub fn ModelJob.holds_up(self, bottom: ModelStep) -> Int { @steps.count(top => @hides(top, bottom)) }
+
+pub fn ModelJob.stage(self, step: ModelStep) -> Str {
+  is_held = @steps.any(bottom => @hides(step, bottom) and bottom.status != :approved)
+  match step.status {
+    :open => if is_held { "held" } else { "ready" }
+    :done(_, _) => "to_inspect"
+    :approved => "approved"
   }
 }
 
-fn Model.set(edit self, index: Int, status: Status) {
-  if @statuses[index] == status { return }
-  @statuses[index] = status
-  @changes[index] += 1
-  @done_order.retain(other => other != index)
-  if status is :done { @done_order.push(index) }
+pub fn ModelJob.is_finished(self) -> Bool {
+  @steps.size > 0 and @steps.all(step => step.status is :approved)
 }
 
-// Returns whether the move is allowed.
-fn Model.make(edit self, move: Move, index: Int) -> Bool {
-  match (move, @stage(index)) {
-    (:mark_done, :ready) => @set(index, :done)
-    (:take_back, :to_inspect) => @set(index, :open)
-    (:approve, :to_inspect) => @set(index, :approved)
-    (:reopen, :to_inspect) | (:reopen, :approved) => for other in every_step() {
-      if other == index or @hides(other, index) { @set(other, :open) }
-    }
-    else => return false
+fn is_in_order(steps: [ModelStep]) -> Bool {
+  for i, step in steps {
+    if not step.covers.all(id => steps[..i].any(below => below.id == id)) { return false }
   }
 
   true
 }
 
-// Returns whether the server accepted the move.
-fn send(shop: Workshop, move: Move, screen: Seen<Target>) -> Bool {
-  reply = match move {
-    :mark_done => shop.abe.post_call(Server.work.mark_done(screen))
-    :take_back => shop.abe.post_call(Server.work.take_back(screen))
-    :approve => shop.mia.post_call(Server.work.approve(screen))
-    :reopen => shop.mia.post_call(Server.work.reopen(screen, "Again, please."))
+// ## Who is on what
+
+pub fn Model.mentors_job(self, who: Person, job: Int) -> Bool {
+  @jobs[job].mentor == who and @mentors.has(who)
+}
+
+pub fn Model.is_on(self, who: Person, job: Int) -> Bool {
+  @mentors_job(who, job) or @jobs[job].apprentice == who
+}
+
+fn Model.turn_away(self, who: Person, job: Int) -> Outcome {
+  if @is_on(who, job) or who is :admin { :forbidden } else { :hidden }
+}
+
+// Each is a job, a position in it, and how many steps that one holds up.
+pub fn Model.inspections(self, who: Person) -> List<(Int, Int, Int)> {
+  var waiting = List<(Int, Int, Int, Int)>()
+  for index, job in @jobs {
+    for position, step in job.steps {
+      if @mentors_job(who, index) and step.status is :done(_, turn) {
+        waiting.push((-job.holds_up(step), turn, index, position))
+      }
+    }
   }
 
-  expect reply.status() is 200 | 400
-  wait(1s)
-  reply.status() == 200
+  waiting.sorted().map(it => (it.2, it.3, -it.0))
 }
 
-fn compare(shop: Workshop, id: Str, model: Model) {
-  expect shop.stages(id) == every_step().map(index => model.stage(index))
-  expect shop.mia.send(Server.today.get()).inspections
-      .map(it => (Int(it.position), Int(it.holding_up)))
-    == model.done_order.map(it => (it, model.holds_up(it))).sorted_by(it => -it.1)
+// ## Changes
+
+fn ModelJob.note(edit self, who: Person, event: Str, position: Int) {
+  @steps[position].changes += 1
+  line = "{who.shown_name()} {event} {@steps[position].id} {@steps[position].title}"
+  @record.push(line)
 }
 
-test "the server agrees with the model" (links: List<(Index, Index)>, events: List<Event>)
-    with scenarios {
-  set_time_limit(3m)
-  covers = every_step().map(top => {
-    every_step()
-      .filter(below => below < top and (links.has((top, below)) or links.has((below, top))))
-  })
+fn ModelJob.set(edit self, who: Person, event: Str, position: Int, status: Status) {
+  @steps[position].status = status
+  if event is "sent_back" | "uncovered" { @steps[position].attempt += 1 }
+  @note(who, event, position)
+}
 
-  play(() => {
-    shop = workshop()
-    id = shop.start_job("Floor")
-    for indexes in covers {
-      shop.mia.send(Server.steps.add(id, Plan { title: "Step", covers: indexes.map(it => it + 1) }))
+fn ModelJob.reopen(edit self, who: Person, position: Int) {
+  @set(who, "sent_back", position, :open)
+  for top in 0..@steps.size {
+    if @hides(@steps[top], @steps[position]) and @steps[top].status != :open {
+      @set(who, "uncovered", top, :open)
     }
+  }
+}
 
-    var model = Model { covers }, old_screen = seen(shop.mia, id, 1), old_step = 0, old_changes = 0
-    for event in events {
-      match event {
-        :make(move, index) =>
-          expect send(shop, move, seen(shop.mia, id, index + 1)) == model.make(move, index)
-        // Without this, few days would get beyond the first layer.
-        :finish_what_is_ready => for index in every_step().reversed() {
-          move: Move = if model.statuses[index] is :done { :approve } else { :mark_done }
-          expect send(shop, move, seen(shop.mia, id, index + 1)) == model.make(move, index)
-        }
-        :open_screen(index) => (old_screen, old_step, old_changes) =
-          (seen(shop.mia, id, index + 1), index, model.changes[index])
-        :approve_there => {
-          is_allowed = model.changes[old_step] == old_changes and model.make(:approve, old_step)
-          expect send(shop, :approve, old_screen) == is_allowed
-        }
-      }
+fn ModelJob.remove(edit self, who: Person, position: Int) {
+  @note(who, "removed", position)
+  gone = @steps.remove(position)
+  for top in 0..@steps.size {
+    if not @steps[top].covers.has(gone.id) { continue }
+    both = @steps[top].covers + gone.covers
+    @steps[top].covers = @steps.map(step => step.id).filter(id => both.has(id)).sorted()
+    @note(who, "replanned", top)
+  }
+}
 
-      compare(shop, id, model)
-    }
-  })
+// `shown` is the step as it was when the person's screen was opened.
+pub fn Model.make(edit self, who: Person, index: Int, move: Move, shown: ModelStep) -> Outcome {
+  is_theirs = match move {
+    :mark_done | :take_back => @jobs[index].apprentice == who
+    :approve | :reopen | :remove => @mentors_job(who, index)
+  }
+
+  if not is_theirs { return @turn_away(who, index) }
+  @turn += 1
+  turn = copy @turn
+  edit job = @jobs[index]
+  position = job.find(shown.id) else return :refused
+  if job.steps[position].changes != shown.changes { return :refused }
+  stage = Text(job.stage(shown))
+  match (move, shown.status) {
+    (:mark_done, :open) if stage == "ready" => job.set(who, "done", position, :done(who, turn))
+    (:take_back, :done(_, _)) => job.set(who, "taken_back", position, :open)
+    (:approve, :done(by, _)) if by == who => return :forbidden
+    (:approve, :done(_, _)) => job.set(who, "approved", position, :approved)
+    (:reopen, :done(_, _) | :approved) => job.reopen(who, position)
+    (:remove, :open) => job.remove(who, position)
+    else => return :refused
+  }
+
+  :accepted
+}
+
+pub fn Model.add(edit self, who: Person, index: Int, title: Str, covers: [Int]) -> Outcome {
+  if not @mentors_job(who, index) { return @turn_away(who, index) }
+  edit job = @jobs[index]
+  if covers.any(id => job.find(id) is none) { return :refused }
+  job.steps_added += 1
+  job.steps.push(ModelStep { id: job.steps_added, title, covers: covers.sorted() })
+  :accepted
+}
+
+pub fn Model.revise(edit self, who: Person, index: Int, position: Int, title: Str, covers: [Int]) -> Outcome {
+  if not @mentors_job(who, index) { return @turn_away(who, index) }
+  edit job = @jobs[index]
+  var steps = copy job.steps
+  steps[position] = ModelStep { ..job.steps[position], title, covers: covers.sorted() }
+  if steps[position].status != :open or not is_in_order(steps) { return :refused }
+  if steps != job.steps {
+    job.steps = steps
+    job.note(who, "replanned", position)
+  }
+
+  :accepted
+}
+
+// Puts a step just before the one whose id is `before`, or else last.
+pub fn Model.move(edit self, who: Person, index: Int, position: Int, before: Int?) -> Outcome {
+  if not @mentors_job(who, index) { return @turn_away(who, index) }
+  var steps = copy @jobs[index].steps
+  moved = steps.remove(position)
+  if moved.id == before { return :accepted }
+  steps.insert(steps.find_where(step => step.id == before) else steps.size, moved)
+  if not is_in_order(steps) { return :refused }
+  @jobs[index].steps = steps
+  :accepted
+}
+
+pub fn Model.hand_over(edit self, who: Person, index: Int, mentor: Person, apprentice: Person?) -> Outcome {
+  if not @mentors_job(who, index) and who != :admin { return @turn_away(who, index) }
+  if mentor != @jobs[index].mentor and not @mentors.has(mentor) { return :refused }
+  edit job = @jobs[index]
+  if mentor == job.mentor and apprentice == job.apprentice { return :accepted }
+  job.mentor = mentor
+  job.apprentice = apprentice
+  job.record.push("{who.shown_name()} crew {mentor.shown_name()} {apprentice?.shown_name() else "nobody"}")
+  :accepted
 }

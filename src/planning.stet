@@ -42,10 +42,14 @@ pub fn Sheet.revise(self, position: Size, plan: Plan) -> Sheet {
     }
   }
 
+  claim if succeeds { result.steps[position].plan.means_the_same_as(plan) }
+
   step = @steps[position]
   if not step.is_open() { fail Refusal.plan_is_fixed }
+  chosen = checked(plan, @steps[..position])
+  if chosen.means_the_same_as(step.plan) { return self }
   var steps = copy @steps
-  steps[position] = step.replanned(checked(plan, @steps[..position]))
+  steps[position] = step.replanned(chosen)
   Sheet { ..self, steps }
 }
 
@@ -62,7 +66,9 @@ fn checked(plan: Plan, earlier: [Step]) -> Plan {
   }
 
   claim if succeeds {
-    every id: Int { result.covers.has(id) == plan.covers.has(id) }
+    result.title == plan.title
+      and result.instructions == plan.instructions
+      and every id: Int { result.covers.has(id) == plan.covers.has(id) }
   }
 
   if not plan.covers.all(id => earlier.any(step => step.id == id)) { fail Refusal.not_earlier }

@@ -30,6 +30,20 @@ test "a new plan makes a new version of the step, and the same plan doesn't" {
   expect floor().revise(0, floor().steps[0].plan) == floor()
 }
 
+test "nor does the same plan once the steps beneath have changed places" {
+  swapped = floor().move(1, bolts)
+  plan = swapped.steps[2].plan
+  expect swapped.revise(2, Plan { ..plan, covers: each([bolts, wiring], [wiring, bolts]) })
+    == swapped
+  changed = each(
+    Plan { ..plan, title: "Deck" },
+    Plan { ..plan, instructions: "Glue it." },
+    Plan { ..plan, covers: [bolts] },
+  )
+  expect swapped.revise(2, changed).steps[2].revision == 2
+  expect swapped.revise(4, Plan { title: "Decal", covers: [bolts] }).steps[4].revision == 2
+}
+
 test "a step that's done or approved can't be changed or removed" {
   worked_on = each(done(floor(), bolts), approved(floor(), [bolts]))
   expect worked_on.revise(0, covering([])) fails Refusal.plan_is_fixed

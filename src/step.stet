@@ -12,6 +12,14 @@ pub type Reason = Text
 // What the mentor wrote. `covers` has the ids of the steps whose work this one hides.
 pub data Plan { title: Title, instructions: Note = "", covers: List<Int> = [] }
 
+// The order of `covers` means nothing, and can differ from the sheet's once steps have been moved.
+pub fn Plan.means_the_same_as(self, other: Plan) -> Bool {
+  @title == other.title
+    and @instructions == other.instructions
+    and @covers.all(id => other.covers.has(id))
+    and other.covers.all(id => @covers.has(id))
+}
+
 // Who marked a step as done or approved it, and what they had to say.
 pub data Mark { by: Text, at: Moment, note: Note = "" }
 
