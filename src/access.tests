@@ -4,9 +4,9 @@ import server/scenarios { TestClient, anonymous }
 import server/two_worlds
 import ./account { joined, signed_in }
 import ./main { play }
-import ./people { invited }
+import ./people { id_of, invited }
 import ./photos { add_photo, first_photo, upload }
-import ./sheet { bolts, decal, vinyl }
+import ./sheet { bolts, decal, vinyl, wiring }
 import ./crew
 import ./job { Crew, Target }
 import ./step { Plan, Version }
@@ -69,6 +69,19 @@ test "nobody outside a job can tell what its mentor thought of the work" with sc
   })
 }
 
+test "nobody outside a job can tell that it exists" with scenarios {
+  set_time_limit(5m)
+  two_worlds.run(play, worlds => {
+    (shop, (max, _), sam) = (workshop(), invited("max", :mentor), joined("sam"))
+    _ = worlds.secretly(
+      owner: shop.mia,
+      outsiders: [copy max, copy sam, anonymous()],
+      () => shop.mia.post_call(Server.jobs.start(details("Floor"), shop.abe_id)),
+    )
+    for outsider in [max, sam] { try_every_change(outsider, "no-such-job") }
+  })
+}
+
 // two_worlds can't make up these calls, so an outsider sends them in the scene.
 fn try_every_change(outsider: TestClient, job_id: Str) {
   guess = calls.Seen.of(Target { job_id, version: Version { step_id: bolts, revision: 3 } })
@@ -116,6 +129,7 @@ fn set_up_crew(name: Str) -> Customer {
   shop = workshop(mentor: "mentor-{name}", apprentice: name)
   (leaver, leaver_id) = invited("left-{name}", :mentor)
   _ = leaver.send(Server.jobs.start(details("{name}'s lift"), shop.abe_id))
+  change_accounts(admin, name)
   work_through_a_job(shop, name)
   Customer {
     people: [shop.mia, shop.abe],
@@ -130,6 +144,15 @@ fn set_up_crew(name: Str) -> Customer {
   }
 }
 
+// The search for a request that breaks a rule needs one of each that has worked. The tests send
+// these again, so they're for people who have no other part to play.
+fn change_accounts(admin: TestClient, name: Str) {
+  (_, spare_id) = invited("spare-{name}")
+  admin.send(Server.people.set_role(spare_id, :mentor))
+  admin.send(Server.people.invite("late-{name}", "late-{name}@example.com", :apprentice))
+  admin.send(Server.people.withdraw(id_of(admin, "late-{name}")))
+}
+
 // Most of these calls work only once, so the test has everyone else try each of them first.
 fn work_through_a_job(shop: Workshop, name: Str) {
   id = shop.start_floor("{name}'s floor")
@@ -137,6 +160,8 @@ fn work_through_a_job(shop: Workshop, name: Str) {
   shop.mia.send(Server.steps.use_standard_plan(shop.start_job("{name}'s ramp"), :ramp))
   spare = Heading { id: shop.start_job("{name}'s spare"), details: details("{name}'s spare") }
   shop.mia.send(Server.jobs.delete(calls.Seen.of(spare)))
+  correction = calls.Edit.of(details("{name}'s floor"), details("{name}'s rear floor"))
+  _ = shop.mia.send(Server.jobs.update(id, correction))
   shop.mia.send(Server.steps.add(id, Plan { title: "{name}'s trim" }))
   shop.mia.send(Server.steps.move(id, decal, bolts))
   renaming = calls.Edit.of(Plan { title: "Decal" }, Plan { title: "{name}'s decal" })
@@ -152,4 +177,6 @@ fn work_through_a_job(shop: Workshop, name: Str) {
   shop.mark_done(id, bolts)
   shop.abe.send(Server.work.take_back(seen(shop.abe, id, bolts)))
   shop.mark_done(id, bolts)
+  shop.mark_done(id, wiring)
+  shop.send_back(id, wiring)
 }

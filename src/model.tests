@@ -6,10 +6,10 @@ pub type Move = mark_done | take_back | approve | reopen | remove
 pub type Status = open | done(by: Person, turn: Int) | approved
 
 pub table Outcome | http_status: Int {
-  accepted  | 200
-  refused   | 400
-  forbidden | 403
-  hidden    | 404
+  accepted        | 200
+  refused         | 400
+  forbidden       | 403
+  hidden          | 404
 }
 
 // `covers` has ids, in ascending order. `changes` counts whatever puts a screen out of date.
@@ -32,7 +32,9 @@ pub data ModelJob {
 
 pub data Model { jobs: List<ModelJob>, mentors: List<Person>, turn: Int = 0 }
 
-pub fn Person.shown_name(self) -> Str { if self is :admin { "Admin" } else { @name } }
+pub fn Person.shown_name(self) -> Str {
+  if self is :admin { "Admin" } else { @name }
+}
 
 // ## Reading a job
 
@@ -42,7 +44,9 @@ fn ModelJob.hides(self, top: ModelStep, bottom: ModelStep) -> Bool {
   @steps.any(below => top.covers.has(below.id) and (below.id == bottom.id or @hides(below, bottom)))
 }
 
-pub fn ModelJob.holds_up(self, bottom: ModelStep) -> Int { @steps.count(top => @hides(top, bottom)) }
+pub fn ModelJob.holds_up(self, bottom: ModelStep) -> Int {
+  @steps.count(top => @hides(top, bottom))
+}
 
 pub fn ModelJob.stage(self, step: ModelStep) -> Str {
   is_held = @steps.any(bottom => @hides(step, bottom) and bottom.status != :approved)
@@ -163,7 +167,14 @@ pub fn Model.add(edit self, who: Person, index: Int, title: Str, covers: [Int]) 
   :accepted
 }
 
-pub fn Model.revise(edit self, who: Person, index: Int, position: Int, title: Str, covers: [Int]) -> Outcome {
+pub fn Model.revise(
+  edit self,
+  who: Person,
+  index: Int,
+  position: Int,
+  title: Str,
+  covers: [Int],
+) -> Outcome {
   if not @mentors_job(who, index) { return @turn_away(who, index) }
   edit job = @jobs[index]
   var steps = copy job.steps
@@ -189,13 +200,21 @@ pub fn Model.move(edit self, who: Person, index: Int, position: Int, before: Int
   :accepted
 }
 
-pub fn Model.hand_over(edit self, who: Person, index: Int, mentor: Person, apprentice: Person?) -> Outcome {
+pub fn Model.hand_over(
+  edit self,
+  who: Person,
+  index: Int,
+  mentor: Person,
+  apprentice: Person?,
+) -> Outcome {
   if not @mentors_job(who, index) and who != :admin { return @turn_away(who, index) }
   if mentor != @jobs[index].mentor and not @mentors.has(mentor) { return :refused }
   edit job = @jobs[index]
   if mentor == job.mentor and apprentice == job.apprentice { return :accepted }
   job.mentor = mentor
   job.apprentice = apprentice
-  job.record.push("{who.shown_name()} crew {mentor.shown_name()} {apprentice?.shown_name() else "nobody"}")
+  job.record.push(
+    "{who.shown_name()} crew {mentor.shown_name()} {apprentice?.shown_name() else "nobody"}"
+  )
   :accepted
 }
