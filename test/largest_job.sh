@@ -55,4 +55,8 @@ with tempfile.TemporaryDirectory() as folder:
         sheet = call("job_sheet/get", job_id=job)
         assert sheet["tally"] == {"approved": 0, "to_inspect": 0, "ready": 1, "held": 99}
         assert [len(step["over"]) for step in sheet["steps"]] == list(range(99, -1, -1))
+
+        # Every other step covers this one, so the store's rules have 100 entries to check at once.
+        call("steps/remove", seen=sheet["steps"][0]["target"])
+        assert len(call("record/of_job", job_id=job)) == 100
 PYTHON
