@@ -9,6 +9,8 @@ limits src/main.stet
   may edit ($DATA or data) including $MORE_DATA
   // So a `Seen` always comes from the caller, and no mutation can make up the version that they saw.
   nobody may use calls.Seen.of
+  // So no mutation is let off the proofs of the store's rules.
+  nobody may use saved_state.Tx.skip_proof
 
 // The sites that the page may load from or send to. It checks each address against this as it runs (stet doc NEEDS, Pages).
 limits site
