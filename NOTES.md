@@ -7,6 +7,7 @@ The brief leaves these open. Each says what the app does today.
 - **Who is "the mentor"?** Each job has one, and no other mentor or admin approves on it. If they're away, they or an admin hand the job over. An admin can hand it to themselves, and the job's record then shows that.
 - **Is a screen that has kept up with the rework still "opened before" it?** Yes. A step's panel that was open during the rework offers no approval until the mentor chooses to inspect the new attempt. Lists have no Approve button, so they can stay open all day.
 - **May an apprentice reopen approved work?** No, only the mentor may. The apprentice can take back a "done" until it's approved.
+- **May a job be deleted once all of its work has been reopened?** Yes, and its record and photos go with it. So a mentor can erase the record of earlier approvals by reopening every step and then deleting the job. Should a job that has ever had work done be kept instead?
 
 ## Rules that must always hold
 Who may see and do what:
@@ -19,14 +20,14 @@ The work:
 1. A step can't be marked done until everything beneath it is approved. That goes for every layer, and not just the nearest.
 2. Only the job's mentor approves, and only work that has been marked done.
 3. Nobody approves their own work, even after a change of roles.
-4. Only the job's apprentice marks a step as done.
+4. Only the job's apprentice marks a step as done. It goes back to open only if the job's apprentice takes it back, or its mentor reopens it.
 5. Reopening a step also reopens whatever covers it, through every layer, and nothing else.
-6. An approval from a screen opened before the rework is refused. So is marking, reopening or removing a step that has changed since it was shown.
+6. An approval from a screen opened before the rework is refused. So is marking, taking back, reopening or removing a step that has changed since it was shown.
 7. The apprentice is told to go ahead with exactly the steps that they could mark as done.
 8. A mentor's inspections are ordered by how many steps each is holding up.
 9. A step covers only steps that come before it, so no job can wait on itself.
 10. Only the job's mentor changes its steps, and never one that's done or approved.
-11. A job's record of who did what is never rewritten.
+11. A job's record of who did what has every decision and handover, says only what happened, and is never rewritten.
 
 ## Other rules
 - A job has one mentor and at most one apprentice, who are different people.
@@ -35,7 +36,9 @@ The work:
 - If a step is removed, whatever covered it now covers what it covered, so the work beneath stays protected.
 - A job can be deleted, with its record, only while none of its steps is done or approved.
 - A step that's added goes last, and can be moved anywhere that keeps it after what it covers. Steps can be copied only into a job that has none.
+- Saving a step as it already is changes nothing, so it isn't recorded and puts no screen out of date.
 - The apprentice's steps are listed with rework first, and then by how many steps are waiting on each.
 - The record has what was done, taken back, approved, reopened, replanned, removed and handed over, under the names that people had then. It leaves out adding and moving steps, and photos.
+- An apprentice who takes over a job can take back what the last one marked done.
 - A mentor who is made an apprentice loses the jobs that they mentored, which an admin then hands over.
 - The mentor and the apprentice can each add photos to a step until it's approved: up to 12 for each attempt, of 15 MB each. Whoever added one can remove it until that attempt is approved or reopened. A removed step's photos go with it.

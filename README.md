@@ -12,30 +12,44 @@ That needs Node 22.15 or later. Open http://127.0.0.1:8081 and sign in as the ad
 The server also starts with no settings, but then has no admin to make anyone a mentor. Mentors can invite and disable apprentices. Admins give roles, and can demote or disable each other. Photos are kept as they came, so one may tell the job's other readers where it was taken.
 
 ## What's proved
-`stet prove` shows these for every mutation, including any that's added later:
+`stet prove` shows these for every mutation, including any that's added later. Most are in `State.rules`, which also checks them as each change is saved.
 - No step is done or approved unless all that's beneath it, through every layer, is approved. So if a step is reopened, whatever covers it is open too.
-- Only the job's mentor approves, only work that's marked done, and never work that they marked done themselves. Only they reopen approved work.
-- Only the job's apprentice marks a step done.
+- Only the job's mentor approves, only work that's marked done, and never work that they marked done themselves. Only the job's apprentice marks a step done. Each mark has their name and the true time.
+- Only the job's mentor or its apprentice turns a done step back to open, and only the mentor an approved one. The mentor's rework starts a new attempt, and nothing else does.
+- A step is marked, taken back, approved, reopened or removed only if the caller sent its current version, and a step that changes gets a version that it has never had. So an approval of the work as it was before a rework is refused. The only other steps that may be reopened with it are those over it.
 - Only the job's mentor changes its steps, and one that's done or approved isn't reworded or removed. Only they or an admin change who is on the job.
 - No step covers itself or a later one.
-- A step that changes gets a version that it has never had. `approve` refuses any version but the current one, so an approval of the work as it was before a rework is refused.
+- Each decision, change of plan and removal of a step adds an entry to the record that names that step and what happened to it, and each handover adds one that names the new crew. A new entry goes last, and has the person, the time and something that they did in that change. No entry is changed, or removed while its job is kept.
+- Only the crew add a step's photos, in their own names, until it's approved. A photo is never replaced. It's removed only by whoever added it, during that attempt, or else along with its step or its job.
+- Only mentors and admins set someone else's name.
 
-It shows these of the functions that decide them. That the server calls those with the right job and step, and that the page shows their answers, is only tested.
-- Reopening a step changes no step but that one and those over it.
-- A step is called ready just when it could be marked done.
-- A job's inspections are just its steps that are marked done. They're ordered by how many steps lie over each, and then by the wait.
+It shows these of today's queries and mutations. One that's added later needs claims of its own.
+- Marking, taking back, approving and reopening are accepted just when the right person sends the current version of a step that's at the right stage, and the step then has its new stage. So the apprentice can mark exactly the steps that their sheet calls ready.
+- A mentor's inspections have every step that's marked done on their jobs, and none from anyone else's. A job's sheet shows each step with its own plan, stage and version.
+- Someone who isn't on a job, and isn't an admin, gets one fixed refusal from each call that names it, whether or not it exists. The exceptions are adding and downloading a photo, which are only tested.
+
+It shows these of the functions that decide them. That the server calls those with the right jobs, and sends their answers on unchanged, is only tested.
+- A job's waiting steps are each listed once, under that job. They're ordered by how many steps lie over each, and then by when each was marked done.
 - If a step is removed, whatever covered it then covers what it covered.
-- A saved job is opened only for its mentor, its apprentice or an admin, and so are its record and its photos.
+- A saved job is opened only for its mentor, its apprentice or an admin, and so are its record and its photos. The list of someone's jobs has all that they may see, and no others.
+
+### Where the proofs stop
+- They take the word of Stet's store and its sign-in, and say nothing of a call that panics, which saves nothing. The store's rules are about changes, so they don't test rows that another release saved.
+- They know which version was sent, and not what the screen showed. No code may call `Seen.of`, so a mutation can't slip into using the saved version for the caller's. Code that set out to forge one, as by decoding JSON, isn't ruled out.
+- The proof about versions is required by `State.save_job`. Only src/state.stet can write a job any other way.
 
 ## What's only tested
-- These are checked on every change, but not proved: that each decision adds to the record, that the record is never rewritten, and that only the crew change a step's photos, until it's approved.
-- Everything on the page is only tested, including that it sends the version that it showed. So are what the record's entries say, copying steps, the drawing, "frees N steps", and accounts.
-- The tests have people act at once, lose replies, restart the server and call it as strangers. They also compare it with a plain model of the brief, in src/model.tests. Run them with `stet test`, and add `--scripts` to try the built server, which needs Python 3.
+- Everything on the page is only tested, including that it sends the version that it showed, and that a panel which was open during rework withholds Approve.
+- So are the order of one change's entries, that none comes twice, and how the record is sent. So are refusing a late edit of a step's plan, copying steps, the limit on photos, the drawing, "frees N steps", and accounts.
+- That the lists don't give away someone else's job, by a count or an order, is tested by playing a scene twice with different secrets.
+- The tests have people act at once, lose replies, restart the server and call it as strangers. src/state.tests breaks each of the store's rules on purpose. src/days.tests compares the server with a plain model of the brief, on three jobs whose plans, crews and people's roles change in the middle of the work. The model has no photos, and never copies or deletes a job.
+
+Run the tests with `stet test`, and add `--scripts` to try the built server, which needs Python 3.
 
 The app knows only what people tell it. It can't stop a floor from being laid, or know that a step covers something that the mentor didn't list.
 
 ## The code
-Begin with src/sheet.stet, which has the steps and what may happen to them. src/rules.stet says how a saved job may change, and src/access.stet says who may see and do what. The page is in site/, and starts in site/src/app.stet.
+Begin with src/sheet.stet, which has the steps and what may happen to them. src/rules.stet says how a saved job may change, src/record_rules.stet what its record has to say, and src/access.stet who may see and do what. src/work_proofs.stet and src/privacy_proofs.stet have the claims about whole calls. The page is in site/, and starts in site/src/app.stet.
 
 The page uses Stet's look, data tables, sortable list, zoomable picture, uploads, MultiSelect, dialogs, menus, tabs and toasts. Two parts that might have fitted were left. The lists of steps aren't extra/data_table, since their order is the point and mustn't be sorted away. The drawing of layers scrolls and isn't in extra/zoomable, which would begin by shrinking a wide job until its labels couldn't be read.
 
