@@ -149,6 +149,7 @@ fn set_up_crew(name: Str) -> Customer {
 fn change_accounts(admin: TestClient, name: Str) {
   (_, spare_id) = invited("spare-{name}")
   admin.send(Server.people.set_role(spare_id, :mentor))
+  admin.send(Server.people.set_disabled(spare_id, true))
   admin.send(Server.people.invite("late-{name}", "late-{name}@example.com", :apprentice))
   admin.send(Server.people.withdraw(id_of(admin, "late-{name}")))
 }
