@@ -126,6 +126,37 @@ test "a panel that kept up with the rework offers no approval until the new atte
   })
 }
 
+test "so does a panel that was opened while the step was being redone" {
+  play(() => {
+    shop = workshop()
+    id = shop.start_floor()
+    shop.mark_done(id, bolts)
+    shop.send_back(id, bolts)
+    tablet = shop.mia.open_tab("/jobs/{id}")
+    tablet.click("Bolts")
+    shop.mark_done(id, bolts)
+    wait(5s)
+    expect tablet.is_visible("Inspect attempt 2") and not tablet.is_visible("Approve")
+  })
+}
+
+test "so does a panel that went when its job was finished, and came back with the rework" {
+  play(() => {
+    shop = workshop()
+    id = shop.start_floor()
+    shop.complete(id, [bolts, wiring, plywood, vinyl])
+    shop.mark_done(id, decal)
+    tablet = shop.mia.open_tab("/")
+    tablet.click("Inspect Decal")
+    shop.approve(id, decal)
+    wait(5s)
+    shop.send_back(id, decal)
+    shop.mark_done(id, decal)
+    wait(5s)
+    expect tablet.is_visible("Inspect attempt 2") and not tablet.is_visible("Approve")
+  })
+}
+
 test "an open panel stops the first approval of work that was taken back and done again" {
   play(() => {
     shop = workshop()
