@@ -5,7 +5,7 @@ The brief leaves these open. Each says what the app does today.
 
 - **Does a step hold up only the steps that cover it directly?** No. It holds up everything over it, through any number of layers, and each of those counts once. Among equals, the longest wait is inspected first.
 - **Who is "the mentor"?** Each job has one, and no other mentor or admin approves on it. If they're away, they or an admin hand the job over. An admin can hand it to themselves, and the job's record then shows that.
-- **Is a screen that has kept up with the rework still "opened before" it?** Yes. A step's panel that was open during the rework offers no approval until the mentor chooses to inspect the new attempt. Lists have no Approve button, so they can stay open all day.
+- **Is a screen that has kept up with the rework still "opened before" it?** Yes. A step's panel that was opened before the redone work was marked done offers no approval until the mentor chooses to inspect the new attempt, even if it has been reloaded since. Lists have no Approve button, so they can stay open all day.
 - **May an apprentice reopen approved work?** No, only the mentor may. The apprentice can take back a "done" until it's approved.
 - **May a job be deleted once all of its work has been reopened?** Yes, and its record and photos go with it. So a mentor can erase the record of earlier approvals by reopening every step and then deleting the job. Should a job that has ever had work done be kept instead?
 

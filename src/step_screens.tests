@@ -157,6 +157,27 @@ test "so does a panel that went when its job was finished, and came back with th
   })
 }
 
+test "choosing one step's new attempt doesn't choose the next step's" {
+  play(() => {
+    shop = workshop()
+    id = shop.start_floor()
+    for step_id in [bolts, wiring] {
+      shop.mark_done(id, step_id)
+      shop.send_back(id, step_id)
+    }
+
+    tablet = shop.mia.open_tab("/jobs/{id}")
+    for (step_id, title) in [(bolts, "Bolts"), (wiring, "Wiring")] {
+      tablet.click(title)
+      shop.mark_done(id, step_id)
+      wait(5s)
+      tablet.click("Inspect attempt 2")
+      tablet.click("Approve")
+      expect tablet.address() == "/jobs/{id}"
+    }
+  })
+}
+
 test "an open panel stops the first approval of work that was taken back and done again" {
   play(() => {
     shop = workshop()

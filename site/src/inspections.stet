@@ -2,6 +2,7 @@
 import icons { Icon }
 import ../../src/job_sheet { JobSheet, ShownStep }
 import ../../src/today { Today }
+import ./panel_links
 import ./stages { ProgressBar, ProgressLegend }
 import ./step_row { MarkLine }
 
@@ -35,7 +36,7 @@ pub view Inspections(agenda: Today) {
 }
 
 view InspectionRow(job: JobSheet, step: ShownStep, holding_up: Int) {
-  live href: Href = "/?job={job.id}&step={step.id}"
+  live href = panel_links.on_today(step)
 
   <li class="step-row">
     <p class="holding-up" data-look={if holding_up > 0 { "to_inspect" } else { "held" }}>

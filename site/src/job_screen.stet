@@ -7,6 +7,7 @@ import ./job_menu { JobMenu }
 import ./job_record { JobRecord }
 import ./layers { Layers }
 import ./layout { Shell }
+import ./panel_links { first_attempt }
 import ./plan_editor { PlanEditor }
 import ./stages { ProgressBar, ProgressLegend }
 import ./step_panel { StepPanel }
@@ -18,7 +19,12 @@ table Tab | label: Str {
   record  | "Record"
 }
 
-view JobScreen(id: Text, edit tab: Tab = :sheet, step: Int? = none) at "/jobs/{id}" in Shell {
+view JobScreen(
+  id: Text,
+  edit tab: Tab = :sheet,
+  step: Int? = none,
+  edit attempt: Int = first_attempt,
+) at "/jobs/{id}" in Shell {
   live job = await Server.job_sheet.get(id)
   live offered = Tab.all.filter(it => it != :plan or @job.allowed.has(:plan))
   live shown_tab = if @offered.has(@tab) { @tab } else { Tab.sheet }
@@ -42,7 +48,12 @@ view JobScreen(id: Text, edit tab: Tab = :sheet, step: Int? = none) at "/jobs/{i
     }
   </tabs.Panel>
   if step is some(step_id) {
-    <StepPanel job={@job} step_id={step_id} on.close={router.return_to("/jobs/{id}")}/>
+    <StepPanel
+      job={@job}
+      step_id={step_id}
+      attempt={edit @attempt}
+      on.close={router.return_to("/jobs/{id}")}
+    />
   }
 }
 
@@ -82,7 +93,7 @@ view Steps(job: JobSheet) {
         // Each attempt gets a new row, so that its button isn't stopped for the rework that it
         // shows.
         for step in job.steps key (step.id, step.attempt) {
-          <StepRow job={job} step={step} href="/jobs/{job.id}?step={step.id}"/>
+          <StepRow job={job} step={step} href={panel_links.on_sheet(step)}/>
         }
       </ol>
       <Layers job={job}/>

@@ -1,6 +1,7 @@
 // A cross-section of a job, with each step drawn over the work that it hides.
 import ../../src/job_sheet { JobSheet, ShownStep }
 import ./layering { Drawing, Link, Place, tile_width }
+import ./panel_links
 import ./stages { StageIcon, look_of }
 
 // A layer is a band of tiles, and under that a gap for the lines to cross.
@@ -41,7 +42,6 @@ pub view Layers(job: JobSheet) {
         for level, layer in @drawing.layers key level {
           for place in layer if place.is_tile key place.number {
             <Tile
-              job_id={job.id}
               step={job.steps[place.number - 1]}
               data-layer="{level}"
               style.left="{percent(place.left, @drawing.width)}%"
@@ -75,11 +75,11 @@ view Line(place: Place, link: Link, top: Int, below: ShownStep) {
   />
 }
 
-view Tile(job_id: Str, step: ShownStep, ...div) {
+view Tile(step: ShownStep, ...div) {
   look = look_of(step)
   <div class="tile" ...>
     <a
-      href="/jobs/{job_id}?step={step.id}"
+      href={panel_links.on_sheet(step)}
       data-look={look.name}
       title={step.plan.title}
       aria-label="{step.number}. {step.plan.title}: {look.label}"

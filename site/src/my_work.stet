@@ -1,5 +1,6 @@
 // What an apprentice can go ahead with, on each of their jobs, and what has to wait.
 import ../../src/job_sheet { JobSheet, ShownStep }
+import ./panel_links
 import ./stages { ProgressBar, ProgressLegend, look_of }
 import ./step_row { StepRow }
 
@@ -81,7 +82,7 @@ view Group(title: Str, job: JobSheet, steps: [ShownStep]) {
 view StepList(label: Str, job: JobSheet, steps: [ShownStep]) {
   <ol class="steps" aria-label={label}>
     for step in steps {
-      <StepRow job={job} step={step} href="/?job={job.id}&step={step.id}"/>
+      <StepRow job={job} step={step} href={panel_links.on_today(step)}/>
     }
   </ol>
 }

@@ -10,7 +10,9 @@ import ./step_forms { DoneForm, InspectForm, TakeBackButton }
 import ./step_photos { StepPhotos }
 import ./step_row { MarkLine, SetbackNote, waiting_for }
 
-pub view StepPanel(job: JobSheet, step_id: Int, on.close) {
+// `attempt` is the one that the mentor chose to inspect, which panel_links.stet puts in the
+// address.
+pub view StepPanel(job: JobSheet, step_id: Int, edit attempt: Int, on.close) {
   step = job.steps.first_where(it => it.id == step_id) else return
 
   <dialog.Sheet side={:right} class="step-panel" aria-label={step.plan.title} on.close={on.close()}>
@@ -35,7 +37,7 @@ pub view StepPanel(job: JobSheet, step_id: Int, on.close) {
       </section>
     }
     <StepPhotos job={job} step={step} key={step.id}/>
-    <Actions job={job} step={step} key={step.id} on.finish={on.close()}/>
+    <Actions job={job} step={step} attempt={edit @attempt} key={step.id} on.finish={on.close()}/>
     <StepHistory job_id={job.id} step_id={step.id}/>
   </dialog.Sheet>
 }
@@ -64,17 +66,13 @@ view Standing(job: JobSheet, step: ShownStep) {
 // The server refuses an approval of any version but the latest. This panel keeps up with changes,
 // though, so it would send the latest for work that was redone while it lay open on a bench. It
 // has to be told to move on to the new attempt.
-view Actions(job: JobSheet, step: ShownStep, on.finish) {
-  var opened_at_attempt = step.attempt
-
-  if job.allowed.has(:inspect)
-      and step.stage is :to_inspect
-      and step.attempt != @opened_at_attempt {
+view Actions(job: JobSheet, step: ShownStep, edit attempt: Int, on.finish) {
+  if job.allowed.has(:inspect) and step.stage is :to_inspect and step.attempt != @attempt {
     <div class="step-form" role="alert">
       <p>
         "This step was reworked after you opened it, so you can't approve it from here until you've looked again."
       </p>
-      <button on.click={@opened_at_attempt = step.attempt}>"Inspect attempt {step.attempt}"</button>
+      <button on.click={@attempt = step.attempt}>"Inspect attempt {step.attempt}"</button>
     </div>
   } else {
     <Forms job={job} step={step} key={step.attempt} on.finish={on.finish()}/>

@@ -5,9 +5,14 @@ import ../../src/today
 import ./inspections { Inspections }
 import ./layout { Shell }
 import ./my_work { MyWork }
+import ./panel_links { first_attempt }
 import ./step_panel { StepPanel }
 
-view TodayScreen(job: Text? = none, step: Int? = none) at "/" in Shell {
+view TodayScreen(
+  job: Text? = none,
+  step: Int? = none,
+  edit attempt: Int = first_attempt,
+) at "/" in Shell {
   live me = await Server.account.me()
   live agenda = await Server.today.get()
   live to_work_on = @agenda.jobs.filter(it => it.allowed.has(:work))
@@ -20,6 +25,11 @@ view TodayScreen(job: Text? = none, step: Int? = none) at "/" in Shell {
   // A mentor can still be the apprentice on a job, as they are just after a promotion.
   if not @me.is_mentor or not @to_work_on.is_empty() { <MyWork jobs={@to_work_on}/> }
   if @agenda.jobs.first_where(it => it.id == job) is some(sheet) and step is some(step_id) {
-    <StepPanel job={sheet} step_id={step_id} on.close={router.return_to("/")}/>
+    <StepPanel
+      job={sheet}
+      step_id={step_id}
+      attempt={edit @attempt}
+      on.close={router.return_to("/")}
+    />
   }
 }
