@@ -5,7 +5,8 @@ import ./main { play }
 import ./people { invited }
 import ./record
 import ./sheet { bolts }
-import ./workshop { details, workshop }
+import ./steps
+import ./workshop { details, seen, workshop }
 import ./job_sheet
 
 with scenarios
@@ -106,6 +107,23 @@ test "only its mentor renames or deletes a job, and it's kept once work has been
     shop.mark_done(id, bolts)
     expect shop.mia.send(deletion) fails e
       and e.message == "Some of this job's steps have been done, so it has to be kept."
+  })
+}
+
+test "a mentor can't erase a job's record by reopening its work" {
+  play(() => {
+    shop = workshop()
+    id = shop.start_floor()
+    shop.complete(id, [bolts])
+    shop.send_back(id, bolts)
+    deletion = Server.jobs.delete(Seen.of(Heading { id, details: details("Floor") }))
+    if each(false, true) {
+      shop.mia.send(Server.steps.remove(seen(shop.mia, id, bolts)))
+    }
+
+    expect shop.mia.send(deletion) fails e
+      and e.message == "Some of this job's steps have been done, so it has to be kept."
+    expect shop.abe.send(Server.record.of_job(id))[1].change is :step(it) and it.event is :approved
   })
 }
 
