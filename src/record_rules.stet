@@ -16,6 +16,11 @@ pub fn entry_at(rows: RecordTable, key: (Text, Int)) -> Entry? {
   row.read(private_rows.read_as(key.0))
 }
 
+// Whether this entry shows that someone worked on the van, and not just on the plan or the crew.
+pub fn shows_work(saved: Entry) -> Bool {
+  saved.change is :step(change) and change.event is not :replanned | :removed
+}
+
 // Whether this key comes after all of its job's earlier entries, with no gap.
 pub fn is_new(before: RecordTable, after: RecordTable, key: (Text, Int)) -> Bool {
   before.count_under(key.0) <= key.1 < after.count_under(key.0)

@@ -159,6 +159,13 @@ pub State is saved_state.Stored {
     kept_record = tx.keeps_rule("a job's record is never rewritten", record_holds)
     proved require kept_record
 
+    history_holds = record.all_changes(before.record, (_, was, _) => {
+      not (opened(was) is some(earlier) and record_rules.shows_work(earlier))
+    })
+
+    kept_history = tx.keeps_rule("the record of work is kept for good", history_holds)
+    proved require kept_history
+
     is_recorded = every_job(before, after, (was, now) => {
       (some(earlier), some(job)) = (was, now) else return true
       (first, end) = (before.record.count_under(job.id), record.count_under(job.id))

@@ -1,7 +1,7 @@
 // These tests break each rule in `State.rules` on purpose. The mutations never do, so nothing else
 // would notice if a rule were weakened or removed.
 import server/attachments
-import ./entry { Change, CrewChange, StepChange }
+import ./entry { Change, CrewChange, StepChange, StepEvent }
 import ./job { Crew, Details }
 import ./record
 import ./sheet { Sheet, approved, bolts, decal, done, floor, mark_by, plywood, sent_back, wiring }
@@ -51,6 +51,10 @@ fn entry_by(id: Str, change: Change = :step(bolts_done)) -> Entry {
   Entry { by: id, name: id, at: Moment.epoch(), change }
 }
 
+fn bolts_entry(event: StepEvent) -> Entry {
+  entry_by("mia", :step(StepChange { ..bolts_done, event }))
+}
+
 fn broken_rule(actor: rules.Actor, sheet: Sheet, make_edit: fn(edit State)) -> Text? {
   broken_rule_from(sample_state(sheet), actor, make_edit)
 }
@@ -59,7 +63,7 @@ fn sample_state(sheet: Sheet) -> State {
   var before = State {}
   for id in ["mia", "abe", "max", "ada"] { before.names.put(id, id) }
   before.save_job(sample_job(sheet: sheet))
-  before.record.put(("1", 0), Private("1", entry_by("abe")))
+  before.record.put(("1", 0), Private("1", bolts_entry(:replanned)))
   before
 }
 
@@ -203,6 +207,14 @@ test "the record is never rewritten, and goes only with its job" {
   expect broken_rule(actor, Sheet(), db => db.record.put(("1", 0), Private("1", entry_by("sam"))))
     == rule
   expect is_allowed(mia, db => db.remove_job("1"))
+}
+
+test "the record of work outlasts even an attempt to delete its job" {
+  var before = sample_state(Sheet())
+  event = each(StepEvent.done, :taken_back, :approved, :sent_back, :uncovered)
+  before.record.put(("1", 1), Private("1", bolts_entry(event)))
+  expect broken_rule_from(before, mia, db => db.remove_job("1"))
+    == "the record of work is kept for good"
 }
 
 test "a decision's entry names the right step, event and note" {
