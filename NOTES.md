@@ -7,7 +7,7 @@ The brief leaves these open. Each says what the app does today.
 - **Who is "the mentor"?** Each job has one, and no other mentor or admin approves on it. If they're away, they or an admin hand the job over. An admin can hand it to themselves, and the job's record then shows that.
 - **Is a screen that has kept up with the rework still "opened before" it?** Yes. A step's panel that was opened before the redone work was marked done offers no approval until the mentor chooses to inspect the new attempt, even if it has been reloaded since. Lists have no Approve button, so they can stay open all day.
 - **May an apprentice reopen approved work?** No, only the mentor may. The apprentice can take back a "done" until it's approved.
-- **May a job be deleted once all of its work has been reopened?** Yes, and its record and photos go with it. So a mentor can erase the record of earlier approvals by reopening every step and then deleting the job. Should a job that has ever had work done be kept instead?
+- **May a job be deleted once all of its work has been reopened?** No. Once any step has been marked done, the job is kept for good, since its record is all that says who checked the hidden work. So a job that's abandoned stays on its mentor's first screen. Should there be a way to put one away?
 
 ## Rules that must always hold
 Who may see and do what:
@@ -27,14 +27,14 @@ The work:
 8. A mentor's inspections are ordered by how many steps each is holding up.
 9. A step covers only steps that come before it, so no job can wait on itself.
 10. Only the job's mentor changes its steps, and never one that's done or approved.
-11. A job's record of who did what has every decision and handover, says only what happened, and is never rewritten.
+11. A job's record of who did what has every decision and handover, says only what happened, and is never rewritten. Once it shows any work, it's never deleted.
 
 ## Other rules
 - A job has one mentor and at most one apprentice, who are different people.
 - A job has up to 100 steps. It's finished when it has some and all are approved, and reopening one makes it unfinished again.
 - Asking for rework takes a reason.
 - If a step is removed, whatever covered it now covers what it covered, so the work beneath stays protected.
-- A job can be deleted, with its record, only while none of its steps is done or approved.
+- A job can be deleted, with its record, only if none of its steps has ever been marked done.
 - A step that's added goes last, and can be moved anywhere that keeps it after what it covers. Steps can be copied only into a job that has none.
 - Saving a step as it already is changes nothing, so it isn't recorded and puts no screen out of date.
 - The apprentice's steps are listed with rework first, and then by how many steps are waiting on each.

@@ -160,6 +160,7 @@ fn work_through_a_job(shop: Workshop, name: Str) {
   shop.mia.send(Server.steps.copy_from(shop.start_job("{name}'s copy"), id))
   shop.mia.send(Server.steps.use_standard_plan(shop.start_job("{name}'s ramp"), :ramp))
   spare = Heading { id: shop.start_job("{name}'s spare"), details: details("{name}'s spare") }
+  expect shop.mia.send(Server.jobs.may_delete(spare.id))
   shop.mia.send(Server.jobs.delete(calls.Seen.of(spare)))
   correction = calls.Edit.of(details("{name}'s floor"), details("{name}'s rear floor"))
   _ = shop.mia.send(Server.jobs.update(id, correction))

@@ -17,6 +17,10 @@ pub type Change = step(StepChange) | crew(CrewChange)
 // `name` is what the person was called at the time.
 pub data Entry { by: Text, name: Text, at: Moment, change: Change }
 
+pub fn Entry.is_about_work(self) -> Bool {
+  @change is :step(it) and it.event is :done | :taken_back | :approved | :sent_back | :uncovered
+}
+
 // What happened to each step between two versions of a sheet. Adding and moving steps are left out.
 pub fn changes(was: Sheet, now: Sheet) -> List<StepChange> {
   claim every earlier in was.steps {

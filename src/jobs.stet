@@ -7,6 +7,7 @@ import ./account
 import ./crew { check_apprentice }
 import ./job { Crew, Details, Job }
 import ./outlook { Tally }
+import ./record
 import ./sheet { Sheet }
 import ./state { State }
 
@@ -77,9 +78,19 @@ pub data Heading { id: Text, details: Details }
 export mutation delete(user: User, edit db: State, seen: Seen<Heading>) {
   job = access.job(db, user, seen.value.id, :plan)
   seen.check_unchanged(Heading { id: job.id, details: job.details })
-  if job.sheet.steps.any(step => not step.is_open()) {
+  if has_had_work(db, user, job) {
     fail calls.invalid("Some of this job's steps have been done, so it has to be kept.")
   }
 
   db.remove_job(job.id)
+}
+
+export query may_delete(user: User, db: State, job_id: Text) -> Bool {
+  not has_had_work(db, user, access.job(db, user, job_id, :plan))
+}
+
+// A step that has been reopened or removed leaves no trace on the sheet, so this asks the record.
+fn has_had_work(db: State, user: User, job: Job) -> Bool {
+  job.sheet.steps.any(step => not step.is_open())
+    or record.entries_of(db, user, job.id).any(it => it.is_about_work())
 }

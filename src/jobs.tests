@@ -75,8 +75,7 @@ test "a mentor corrects a job's details, and deletes it with its record" with te
   play(() => {
     shop = workshop()
     id = shop.start_floor()
-    shop.mark_done(id, bolts)
-    shop.send_back(id, bolts)
+    shop.mia.send(Server.steps.remove(seen(shop.mia, id, bolts)))
     desk = shop.mia.open_tab("/jobs/{id}")
     desk.click("Manage job")
     desk.click("Edit details")
@@ -110,7 +109,7 @@ test "only its mentor renames or deletes a job, and it's kept once work has been
   })
 }
 
-test "a mentor can't erase a job's record by reopening its work" {
+test "a mentor can't erase a job's record by reopening its work" with test_tabs {
   play(() => {
     shop = workshop()
     id = shop.start_floor()
@@ -124,6 +123,9 @@ test "a mentor can't erase a job's record by reopening its work" {
     expect shop.mia.send(deletion) fails e
       and e.message == "Some of this job's steps have been done, so it has to be kept."
     expect shop.abe.send(Server.record.of_job(id))[1].change is :step(it) and it.event is :approved
+    desk = shop.mia.open_tab("/jobs/{id}")
+    desk.click("Manage job")
+    expect desk.is_visible("Edit details") and not desk.is_visible("Delete job")
   })
 }
 

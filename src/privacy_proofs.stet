@@ -23,6 +23,7 @@ pub type Call =
   | remove_photo(Int, Text)
   | update_job(Edit<Details>)
   | delete_job(Seen<Heading>)
+  | may_delete_job
   | change_crew(Edit<Crew>)
   | add_step(Plan)
   | use_standard_plan(StandardPlan)
@@ -43,6 +44,7 @@ fn send(user: User, edit db: State, edit tx: Tx, id: Text, call: Call) {
     :remove_photo(step_id, photo_id) => photos.remove(user, edit db, id, step_id, photo_id)
     :update_job(change) => _ = jobs.update(user, edit db, id, change)
     :delete_job(seen) => jobs.delete(user, edit db, seen)
+    :may_delete_job => _ = jobs.may_delete(user, db, id)
     :change_crew(change) => _ = crew.change(user, edit db, edit tx, id, change)
     :add_step(plan) => steps.add(user, edit db, edit tx, id, plan)
     :use_standard_plan(plan) => steps.use_standard_plan(user, edit db, edit tx, id, plan)

@@ -88,10 +88,13 @@ spec fn is_appended(was: RecordTable, now: RecordTable, job_id: Str, entries: [E
   }
 }
 
+// Gives the oldest entries first.
+pub fn entries_of(db: State, user: User, job_id: Str) -> List<Entry> {
+  access.read_rows(db, user, job_id, db.record.all().under(job_id).values())
+}
+
 pub data ShownEntry { name: Text, at: Moment, change: Change }
 
-// Gives the oldest entries first.
 export query of_job(user: User, db: State, job_id: Text) -> List<ShownEntry> {
-  entries = access.read_rows(db, user, job_id, db.record.all().under(job_id).values())
-  entries.map(it => ShownEntry { name: it.name, at: it.at, change: it.change })
+  entries_of(db, user, job_id).map(it => ShownEntry { name: it.name, at: it.at, change: it.change })
 }

@@ -31,15 +31,21 @@ pub view JobMenu(job: JobSheet) {
     <menus.MenuItem on.click={@editor = :crew}>"Change who is on it"</menus.MenuItem>
     if job.allowed.has(:plan) {
       <menus.MenuItem on.click={@editor = :details}>"Edit details"</menus.MenuItem>
-      if job.tally.approved + job.tally.to_inspect == 0 {
-        <menus.MenuItem class="danger" on.click={await delete()}>"Delete job"</menus.MenuItem>
-      }
+      <DeleteItem job_id={job.id} on.choose={await delete()}/>
     }
   </menus.Menu>
   match @editor {
     some(:details) => <DetailsEditor job={job} on.close={@editor = none}/>
     some(:crew) => <CrewEditor job={job} on.close={@editor = none}/>
     none => {}
+  }
+}
+
+view DeleteItem(job_id: Text, on.choose) {
+  live may_delete = Server.jobs.may_delete(job_id)
+
+  if @may_delete == true {
+    <menus.MenuItem class="danger" on.click={await on.choose()}>"Delete job"</menus.MenuItem>
   }
 }
 
