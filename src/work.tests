@@ -4,6 +4,7 @@ import server/scenarios { anonymous, kill, start }
 import ./account { joined, signed_in }
 import ./main { play }
 import ./people { invited }
+import ./record
 import ./sheet { bolts, decal, plywood, vinyl, wiring }
 import ./step { Plan }
 import ./steps
@@ -100,6 +101,22 @@ test "so is an approval of work that the apprentice took back and did again" {
     shop.abe.send(Server.work.take_back(first_try))
     shop.mark_done(id, bolts)
     expect shop.mia.send(Server.work.approve(first_try)) fails e and e.code == "changed_elsewhere"
+  })
+}
+
+test "a reason for rework lasts when the work beneath is reopened before it's inspected" {
+  play(() => {
+    shop = workshop()
+    id = shop.start_floor()
+    shop.complete(id, [bolts, wiring, plywood])
+    shop.mia.send(Server.work.reopen(seen(shop.mia, id, plywood), "A screw is in the wiring."))
+    shop.mark_done(id, plywood)
+    shop.send_back(id, bolts)
+    expect step_of(shop.abe, id, plywood).setback == some(:sent_back("A screw is in the wiring."))
+
+    // The mentor asked for nothing new on the plywood, and the record says so.
+    expect shop.abe.send(Server.record.of_job(id)).last()?.change is some(:step(it))
+      and (it.step_id, it.event, it.note) == (plywood, :uncovered, "")
   })
 }
 
