@@ -111,6 +111,16 @@ pub fn rework_starts_an_attempt(actor: Actor, was: Job?, now: Job?) -> Bool {
   })
 }
 
+// A step that was sent back says why until it's approved, or is sent back for another reason.
+pub fn reasons_stay_until_approved(was: Job?, now: Job?) -> Bool {
+  every_changed_step(was, now, (earlier, step) => {
+    earlier.setback is not some(:sent_back(_))
+      or step.setback == earlier.setback
+      or step.progress is :approved(_)
+      or (is_undone(earlier, step) and step.setback is some(:sent_back(_)))
+  })
+}
+
 fn is_undone(earlier: Step, step: Step) -> Bool {
   earlier.progress is not :open and step.progress is :open
 }

@@ -152,6 +152,11 @@ pub State is saved_state.Stored {
       tx.keeps_rule("rework starts a new attempt, and nothing else does", attempts_hold)
     proved require kept_attempts
 
+    reasons_hold =
+      every_job(before, after, (was, now) => rules.reasons_stay_until_approved(was, now))
+    kept_reasons = tx.keeps_rule("a reason for rework stays until it's approved", reasons_hold)
+    proved require kept_reasons
+
     record_holds = record.all_changes(before.record, (key, was, now) => {
       was is none or (now is none and not jobs.has(key.0))
     })

@@ -184,6 +184,17 @@ test "the mentor's rework starts a new attempt, and nothing else does" {
   expect rule_against(each(mia, abe, admin), floor(), sent_back(waiting, bolts)) == rule
 }
 
+test "a reason for rework stays until the step is approved, or gives way to a new one" {
+  covered = done(approved(floor(), [bolts, wiring]), plywood)
+  redone = done(sent_back(covered, plywood), plywood)
+  expect rule_against(mia, redone, redone.reopen(2, "Split")) is none
+  expect rule_against(mia, redone, redone.approve(2, mark_by("mia"))) is none
+
+  // This plywood has been reopened twice too, but only ever along with the bolts.
+  forgetful = sent_back(done(approved(sent_back(covered, bolts), [bolts]), plywood), bolts)
+  expect rule_against(mia, redone, forgetful) == "a reason for rework stays until it's approved"
+}
+
 // ## The record
 
 const is_missing = "whatever is done, decided or handed over is recorded"
