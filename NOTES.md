@@ -32,7 +32,7 @@ The work:
 ## Other rules
 - A job has one mentor and at most one apprentice, who are different people.
 - A job has up to 100 steps. It's finished when it has some and all are approved, and reopening one makes it unfinished again.
-- Asking for rework takes a reason.
+- Asking for rework takes a reason. The step shows it until it's approved or sent back for another, even if it's reopened meanwhile along with the work beneath it.
 - If a step is removed, whatever covered it now covers what it covered, so the work beneath stays protected.
 - A job can be deleted, with its record, only if none of its steps has ever been marked done.
 - A step that's added goes last, and can be moved anywhere that keeps it after what it covers. Steps can be copied only into a job that has none.

@@ -15,7 +15,7 @@ The server also starts with no settings, but then has no admin to make anyone a 
 `stet prove` shows these for every mutation, including any that's added later. Most are in `State.rules`, which also checks them as each change is saved.
 - No step is done or approved unless all that's beneath it, through every layer, is approved. So if a step is reopened, whatever covers it is open too.
 - Only the job's mentor approves, only work that's marked done, and never work that they marked done themselves. Only the job's apprentice marks a step done. Each mark has their name and the true time.
-- Only the job's mentor or its apprentice turns a done step back to open, and only the mentor an approved one. The mentor's rework starts a new attempt, and nothing else does.
+- Only the job's mentor or its apprentice turns a done step back to open, and only the mentor an approved one. The mentor's rework starts a new attempt, and nothing else does. Its reason stays on the step until that's approved or given another.
 - A step is marked, taken back, approved, reopened or removed only if the caller sent its current version, and a step that changes gets a version that it has never had. So an approval of the work as it was before a rework is refused. The only other steps that may be reopened with it are those over it.
 - Only the job's mentor changes its steps, and one that's done or approved isn't reworded or removed. Only they or an admin change who is on the job.
 - No step covers itself or a later one.

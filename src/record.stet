@@ -67,6 +67,12 @@ fn append(edit rows: RecordTable, was: Job, now: Job, entries: [Entry]) {
   } by {
     prove entry_at(rows, (now.id, first + i)) == some(entries[i])
   }
+
+  prove every earlier in was.sheet.steps {
+    if needs_an_entry(earlier, now.sheet.steps) {
+      record_rules.has_step_entry(rows, first, first + entries.size, earlier, now)
+    }
+  }
 }
 
 spec fn tell_of_each_step(entries: [Entry], was: Job, now: Job) -> Bool {

@@ -40,7 +40,7 @@ fn has_crew_entry(rows: RecordTable, first: Int, end: Int, now: Job) -> Bool {
   }
 }
 
-fn has_step_entry(rows: RecordTable, first: Int, end: Int, earlier: Step, now: Job) -> Bool {
+pub fn has_step_entry(rows: RecordTable, first: Int, end: Int, earlier: Step, now: Job) -> Bool {
   any n in first..end {
     entry_at(rows, (now.id, n)) is some(added)
       and added.change is :step(change)
@@ -63,11 +63,13 @@ pub fn tells_of(change: StepChange, earlier: Step, steps: [Step]) -> Bool {
   }
 
   steps.any(step => {
-    step.id == earlier.id and step.plan.title == change.title and did_happen(change, earlier, step)
+    step.id == earlier.id
+      and step.plan.title == change.title
+      and did_happen(change, earlier, step, is_on_open_work(step, steps))
   })
 }
 
-fn did_happen(change: StepChange, earlier: Step, step: Step) -> Bool {
+fn did_happen(change: StepChange, earlier: Step, step: Step, is_uncovered: Bool) -> Bool {
   if step.progress == earlier.progress {
     return change.event is :replanned and step.plan != earlier.plan
   }
@@ -76,10 +78,16 @@ fn did_happen(change: StepChange, earlier: Step, step: Step) -> Bool {
   match (change.event, step.progress, step.setback) {
     (:done, :done(mark), _) | (:approved, :approved(mark), _) => change.note == mark.note
     (:taken_back, :open, _) => not is_rework
-    (:sent_back, :open, some(:sent_back(reason))) => is_rework and change.note == reason
+    (:sent_back, :open, some(:sent_back(reason))) =>
+      is_rework and not is_uncovered and change.note == reason
+    (:uncovered, :open, some(:sent_back(_))) => is_rework and is_uncovered
     (:uncovered, :open, none | some(:uncovered)) => is_rework
     else => false
   }
+}
+
+fn is_on_open_work(step: Step, steps: [Step]) -> Bool {
+  steps.any(below => step.plan.covers.has(below.id) and below.progress is :open)
 }
 
 // Whether a new entry says who made this change, when, and something that they did in it.

@@ -182,7 +182,7 @@ pub fn Sheet.reopen(self, position: Size, reason: Reason) -> Sheet {
     if i == position {
       @steps[i].reopened(:sent_back(reason))
     } else if is_over[i] and not @steps[i].is_open() {
-      @steps[i].reopened(:uncovered)
+      @steps[i].reopened(@steps[i].setback else :uncovered)
     } else {
       copy @steps[i]
     }

@@ -270,6 +270,20 @@ test "rework is recorded with its reason, and so is each layer that it reopens" 
     == is_missing
 }
 
+test "a layer that keeps an earlier reason isn't recorded as sent back again" {
+  redone = done(sent_back(done(approved(floor(), [bolts, wiring]), plywood), plywood), plywood)
+  reopened = sample_job(sheet: sent_back(redone, bolts))
+  rework = StepChange { ..bolts_done, event: :sent_back, note: "Loose" }
+  layer = each(
+    StepChange { step_id: plywood, title: "Plywood", event: :uncovered },
+    StepChange { ..rework, step_id: plywood, title: "Plywood" },
+  )
+
+  entries = [rework, layer].map(it => entry_by("mia", :step(it)))
+  expect rule_against_entries(mia, redone, reopened, entries)
+    == if layer.event is :uncovered { none } else { some(is_missing) }
+}
+
 test "a change of plan, a removal and a handover are recorded too" {
   changed = each(
     sample_job(sheet: floor().revise(4, Plan { title: "Trim" })),
