@@ -36,6 +36,7 @@ The work:
 - If a step is removed, whatever covered it now covers what it covered, so the work beneath stays protected.
 - A job can be deleted, with its record, only if none of its steps has ever been marked done.
 - A step that's added goes last, and can be moved anywhere that keeps it after what it covers. Steps can be copied only into a job that has none.
+- A note, a reason, or an edit of a step or a job that hasn't been sent is kept on the device, for that account, until it's sent, canceled or discarded. Closing its panel or dialog doesn't lose it.
 - Saving a step as it already is changes nothing, so it isn't recorded and puts no screen out of date.
 - The apprentice's steps are listed with rework first, and then by how many steps are waiting on each.
 - The record has what was done, taken back, approved, reopened, replanned, removed and handed over, under the names that people had then. It leaves out adding and moving steps, and photos.

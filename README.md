@@ -51,7 +51,7 @@ The app knows only what people tell it. It can't stop a floor from being laid, o
 ## The code
 Begin with src/sheet.stet, which has the steps and what may happen to them. src/rules.stet says how a saved job may change, src/record_rules.stet what its record has to say, and src/access.stet who may see and do what. src/work_proofs.stet and src/privacy_proofs.stet have the claims about whole calls. The page is in site/, and starts in site/src/app.stet.
 
-The page uses Stet's look, data tables, sortable list, zoomable picture, uploads, MultiSelect, dialogs, menus, tabs and toasts. Two parts that might have fitted were left. The lists of steps aren't extra/data_table, since their order is the point and mustn't be sorted away. The drawing of layers scrolls and isn't in extra/zoomable, which would begin by shrinking a wide job until its labels couldn't be read.
+The page uses Stet's look, data tables, sortable list, zoomable picture, uploads, MultiSelect, drafts, dialogs, menus, tabs and toasts. Two parts that might have fitted were left. The lists of steps aren't extra/data_table, since their order is the point and mustn't be sorted away. The drawing of layers scrolls and isn't in extra/zoomable, which would begin by shrinking a wide job until its labels couldn't be read.
 
 ## Putting it online
 Stet's pages are experimental.

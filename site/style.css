@@ -116,6 +116,9 @@ a.step-title::after { content: ""; position: absolute; inset: 0 }
 }
 .callout strong { color: var(--ink) }
 
+/* Unsent text whose form isn't showing */
+main > .draft { padding: .75rem 1rem; border: 1px solid var(--border); border-radius: .5rem }
+
 /* A step's panel */
 .step-panel { width: min(34rem, 100vw); max-width: none }
 .step-panel[open] { display: flex; flex-direction: column; gap: 1.25rem }
@@ -173,7 +176,7 @@ a.step-title::after { content: ""; position: absolute; inset: 0 }
   border-radius: 50%; color: var(--ink); background: var(--wash);
 }
 @media print {
-  .screen-only, [role=tablist] { display: none }
+  .screen-only, .draft, [role=tablist] { display: none }
 }
 
 /* Photos */

@@ -1,5 +1,6 @@
 // The menu for changing a job as a whole, and the dialogs that it opens.
 import calls
+import drafts
 import editing { Draft }
 import icons { Icon }
 import router
@@ -65,7 +66,13 @@ view DetailsEditor(job: JobSheet, on.close) {
       <Field label="Job" value={edit @draft.title} required/>
       <Field label="Van" value={edit @draft.van} required/>
       <TextArea label="Notes" value={edit @draft.notes}/>
-      <SaveOrCancel on.cancel={on.close()}/>
+      <drafts.Autosave name="details"/>
+      <SaveOrCancel
+        on.click={
+          form.reset()
+          on.close()
+        }
+      />
     </form>
   </dialog.Dialog>
 }
@@ -120,7 +127,7 @@ view CrewEditor(job: JobSheet, on.close) {
           </select>
         </label>
       </div>
-      <SaveOrCancel on.cancel={on.close()}/>
+      <SaveOrCancel on.click={on.close()}/>
     </form>
   </dialog.Dialog>
 }

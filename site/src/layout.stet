@@ -1,5 +1,6 @@
 // What the screens share.
 import avatar { Avatar }
+import drafts
 import icons { Icon }
 import router
 import widgets/dialog
@@ -64,7 +65,7 @@ pub view Shell(children: view()) in Layout {
         <button class="ghost small wide-only" on.click={Server.sign_out("/")}>"Sign out"</button>
       </div>
     </header>
-    <main class="flow">children()</main>
+    <main class="flow"><drafts.UnsavedDrafts/>children()</main>
   </div>
 }
 
@@ -76,9 +77,10 @@ pub view TextArea(label: Str, ...textarea) {
   <div><label>{label} <textarea ...></textarea></label></div>
 }
 
-pub view SaveOrCancel(on.cancel) {
+// Its handlers go on the Cancel button, so that they can use `form`.
+pub view SaveOrCancel(...button) {
   <footer>
-    <button type="button" on.click={on.cancel()}>"Cancel"</button>
+    <button type="button" ...>"Cancel"</button>
     <button class="primary">"Save"</button>
   </footer>
 }

@@ -1,4 +1,5 @@
 // The forms that add a step and edit one.
+import drafts
 import editing { Draft }
 import text_search
 import widgets/combobox { MultiSelect, Option }
@@ -41,7 +42,13 @@ pub view StepEditor(job: JobSheet, step: ShownStep, on.close) {
     >
       <h2>"Edit step {step.number}"</h2>
       <PlanFields id="edited-step" plan={edit @draft} earlier={job.steps[..step.number - 1]}/>
-      <SaveOrCancel on.cancel={on.close()}/>
+      <drafts.Autosave name="step {step.id}"/>
+      <SaveOrCancel
+        on.click={
+          form.reset()
+          on.close()
+        }
+      />
     </form>
   </dialog.Dialog>
 }

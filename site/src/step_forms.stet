@@ -1,16 +1,29 @@
 // What the apprentice and the mentor can do to a step.
 import calls { Seen }
+import drafts
+import editing { Draft }
 import icons { Icon }
 import widgets/toasts
 import ../../src/job { Target }
 import ../../src/job_sheet { JobSheet, ShownStep }
+import ../../src/step { Note, Reason }
 import ../../src/work
 import ./layout { TextArea }
 import ./stages { StepChips }
 
+// A tap beside the panel closes it, so its forms keep drafts. A draft is about one attempt, and the
+// slash lets it follow the panel from one screen to another.
+fn draft_name(step: ShownStep, purpose: Str) -> Text {
+  "/{step.target.job_id}/{step.id}/{step.attempt}/{purpose}"
+}
+
 pub view DoneForm(step: ShownStep, seen: Seen<Target>, on.finish) {
+  var note = Draft<Note>.blank()
+
   <form
     class="step-form"
+    edits={edit @note}
+    key={draft_name(step, "done")}
     on.submit={
       await Server.work.mark_done(seen, form)
       announce_done(step.plan.title)
@@ -19,9 +32,10 @@ pub view DoneForm(step: ShownStep, seen: Seen<Target>, on.finish) {
   >
     <TextArea
       label="Note for your mentor"
-      name="note"
+      value={edit @note}
       placeholder="Optional: readings, parts, doubts"
     />
+    <drafts.Autosave name={draft_name(step, "done")}/>
     <button class="primary"><Icon name={icons.check}/>"Mark done"</button>
   </form>
 }
@@ -41,7 +55,7 @@ pub view TakeBackButton(seen: Seen<Target>) {
 }
 
 pub view InspectForm(job: JobSheet, step: ShownStep, seen: Seen<Target>, on.finish) {
-  var is_sending_back = false
+  var is_sending_back = drafts.exists(draft_name(step, "rework"))
 
   if @is_sending_back {
     <ReworkForm
@@ -57,41 +71,71 @@ pub view InspectForm(job: JobSheet, step: ShownStep, seen: Seen<Target>, on.fini
       <button on.click={@is_sending_back = true}><Icon name={icons.rotate_ccw}/>"Reopen…"</button>
     </div>
   } else {
-    <form
-      class="step-form"
-      on.submit={
-        await Server.work.approve(seen, form)
-        toasts.show("You approved “{step.plan.title}”.", kind: :success)
-        await on.finish()
-      }
-    >
-      <TextArea label="Note for the record" name="note" placeholder="Optional: what you checked"/>
-      <footer>
-        <button type="button" on.click={@is_sending_back = true}>
-          <Icon name={icons.rotate_ccw}/>
-          "Ask for rework…"
-        </button>
-        <button class="primary"><Icon name={icons.check}/>"Approve"</button>
-      </footer>
-    </form>
+    <ApproveForm
+      step={step}
+      seen={seen}
+      on.send_back={@is_sending_back = true}
+      on.finish={on.finish()}
+    />
   }
+}
+
+view ApproveForm(step: ShownStep, seen: Seen<Target>, on.send_back, on.finish) {
+  var note = Draft<Note>.blank()
+
+  <form
+    class="step-form"
+    edits={edit @note}
+    key={draft_name(step, "approval")}
+    on.submit={
+      await Server.work.approve(seen, form)
+      toasts.show("You approved “{step.plan.title}”.", kind: :success)
+      await on.finish()
+    }
+  >
+    <TextArea
+      label="Note for the record"
+      value={edit @note}
+      placeholder="Optional: what you checked"
+    />
+    <drafts.Autosave name={draft_name(step, "approval")}/>
+    <footer>
+      <button type="button" on.click={on.send_back()}>
+        <Icon name={icons.rotate_ccw}/>
+        "Ask for rework…"
+      </button>
+      <button class="primary"><Icon name={icons.check}/>"Approve"</button>
+    </footer>
+  </form>
 }
 
 view ReworkForm(job: JobSheet, step: ShownStep, seen: Seen<Target>, on.cancel, on.finish) {
   live also_reopened = step.over.filter(number => job.steps[number - 1].mark is not none)
+  var reason = Draft<Reason>.blank()
 
   <form
     class="step-form"
+    edits={edit @reason}
+    key={draft_name(step, "rework")}
     on.submit={
       await Server.work.reopen(seen, form)
       toasts.show("“{step.plan.title}” has gone back for rework.")
       await on.finish()
     }
   >
-    <TextArea label="What needs redoing?" name="reason" required autofocus/>
+    <TextArea label="What needs redoing?" value={edit @reason} required autofocus/>
+    <drafts.Autosave name={draft_name(step, "rework")}/>
     <StepChips label="This also reopens" steps={job.steps} numbers={@also_reopened}/>
     <footer>
-      <button type="button" on.click={on.cancel()}>"Cancel"</button>
+      <button
+        type="button"
+        on.click={
+          form.reset()
+          on.cancel()
+        }
+      >
+        "Cancel"
+      </button>
       <button class="danger">"Send back"</button>
     </footer>
   </form>
