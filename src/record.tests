@@ -85,3 +85,17 @@ test "the record keeps the name that someone had at the time" with test_tabs {
     expect shop.mia.send(Server.record.of_job(id)).map(it => it.name) == ["abe", "Abe Novak"]
   })
 }
+
+test "a mentor can't pass their approval off as a colleague's by borrowing their name"
+    with test_tabs {
+  play(() => {
+    (shop, _) = (workshop(), invited("max", :mentor))
+    id = shop.start_floor()
+    shop.mark_done(id, bolts)
+    _ = shop.mia.send(Server.account.rename(Edit.of("mia", "max")))
+    shop.approve(id, bolts)
+    _ = shop.mia.send(Server.account.rename(Edit.of("max", "mia")))
+    expect shop.abe.open_tab("/jobs/{id}?tab=record").texts(css(".timeline .what"))
+      == ["abe marked “Bolts” done", "max (now called mia) approved “Bolts”"]
+  })
+}
