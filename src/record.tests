@@ -99,3 +99,30 @@ test "a mentor can't pass their approval off as a colleague's by borrowing their
       == ["abe marked “Bolts” done", "max (now called mia) approved “Bolts”"]
   })
 }
+
+type Alias = mia | max | abe
+
+// Mia and Abe take turns at the bolts, and each takes a name just before their turn.
+test "whatever names people take, each line gives the one that its author has now" (
+  aliases: List<Alias>,
+) with test_tabs {
+  set_time_limit(2m)
+  play(() => {
+    shop = workshop()
+    (id, authors) = (shop.start_floor(), [copy shop.abe, copy shop.mia])
+    for turn, alias in aliases {
+      was = authors[turn % 2].send(Server.account.me()).name
+      _ = authors[turn % 2].send(Server.account.rename(Edit.of(was, alias.name)))
+      if turn % 2 == 0 { shop.mark_done(id, bolts) } else { shop.send_back(id, bolts) }
+    }
+
+    lines = shop.mia.open_tab("/jobs/{id}?tab=record").texts(css(".timeline .what"))
+    expect lines.size == aliases.size
+    for turn, alias in aliases {
+      now = authors[turn % 2].send(Server.account.me()).name
+      who = if alias.name == now { "{now}" } else { "{alias.name} (now called {now})" }
+      what = if turn % 2 == 0 { "marked “Bolts” done" } else { "asked for rework on “Bolts”" }
+      expect lines[turn] == "{who} {what}"
+    }
+  })
+}
