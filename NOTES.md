@@ -39,7 +39,7 @@ The work:
 - A note, a reason, or an edit of a step or a job that hasn't been sent is kept on the device, for that account, until it's sent, canceled or discarded. Closing its panel or dialog doesn't lose it.
 - Saving a step as it already is changes nothing, so it isn't recorded and puts no screen out of date.
 - The apprentice's steps are listed with rework first, and then by how many steps are waiting on each.
-- The record has what was done, taken back, approved, reopened, replanned, removed and handed over, under the names that people had then. It leaves out adding and moving steps, and photos.
+- The record has what was done, taken back, approved, reopened, replanned, removed and handed over, under the names that people had then. If whoever did it has changed their name since, it gives the new one too. It leaves out adding and moving steps, edits of the job's details, and photos.
 - An apprentice who takes over a job can take back what the last one marked done.
 - A mentor who is made an apprentice loses the jobs that they mentored, which an admin then hands over.
 - The mentor and the apprentice can each add photos to a step until it's approved: up to 12 for each attempt, of 15 MB each. Whoever added one can remove it until that attempt is approved or reopened. A removed step's photos go with it.

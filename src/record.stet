@@ -99,8 +99,14 @@ pub fn entries_of(db: State, user: User, job_id: Str) -> List<Entry> {
   access.read_rows(db, user, job_id, db.record.all().under(job_id).values())
 }
 
-pub data ShownEntry { name: Text, at: Moment, change: Change }
+// People choose their own names, so one that was borrowed for a moment mustn't be all that's shown.
+pub data ShownEntry { name: Text, name_now: Text, at: Moment, change: Change }
 
 export query of_job(user: User, db: State, job_id: Text) -> List<ShownEntry> {
-  entries_of(db, user, job_id).map(it => ShownEntry { name: it.name, at: it.at, change: it.change })
+  entries_of(db, user, job_id).map(it => ShownEntry {
+    name: it.name,
+    name_now: account.name_of(db, it.by),
+    at: it.at,
+    change: it.change,
+  })
 }

@@ -56,7 +56,11 @@ view Line(entry: ShownEntry, look: Look, what: Str, note: Str = "") {
   <li data-look={look.name}>
     <span class="timeline-icon"><StageIcon look={look}/></span>
     <div>
-      <p class="what"><strong>{entry.name}</strong>" {what}"</p>
+      <p class="what">
+        <strong>{entry.name}</strong>
+        if entry.name_now != entry.name { " (now called {entry.name_now})" }
+        " {what}"
+      </p>
       if not note.is_blank() { <p class="typed note">{note}</p> }
       <small class="muted">{locale.date_time(entry.at)}</small>
     </div>
