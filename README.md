@@ -30,7 +30,7 @@ It shows these of today's queries and mutations. One that's added later needs cl
 
 It shows these of the functions that decide them. That the server calls those with the right jobs, and sends their answers on unchanged, is only tested.
 - A job's waiting steps are each listed once, under that job. They're ordered by how many steps lie over each, and then by when each was marked done.
-- If a step is removed, whatever covered it then covers what it covered.
+- A step that's added or edited covers just what the mentor said. If a step is removed, whatever covered it then covers what it covered.
 - A saved job is opened only for its mentor, its apprentice or an admin, and so are its record and its photos. The list of someone's jobs has all that they may see, and no others.
 
 ### Where the proofs stop

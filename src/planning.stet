@@ -7,6 +7,9 @@ pub fn Sheet.add(self, plan: Plan) -> Sheet {
     result.steps.size == @steps.size + 1 and result.steps[..@steps.size] == @steps
   }
 
+  // A step that lost what it covers would never be held back.
+  claim if succeeds { says_just(result.steps[@steps.size].plan, plan) }
+
   if @steps.size >= max_steps { fail Refusal.too_many_steps }
   var steps = copy @steps
   steps.push(Step { id: @next_id, plan: checked(plan, @steps) })
@@ -42,7 +45,7 @@ pub fn Sheet.revise(self, position: Size, plan: Plan) -> Sheet {
     }
   }
 
-  claim if succeeds { result.steps[position].plan.means_the_same_as(plan) }
+  claim if succeeds { says_just(result.steps[position].plan, plan) }
 
   step = @steps[position]
   if not step.is_open() { fail Refusal.plan_is_fixed }
@@ -51,6 +54,13 @@ pub fn Sheet.revise(self, position: Size, plan: Plan) -> Sheet {
   var steps = copy @steps
   steps[position] = step.replanned(chosen)
   Sheet { ..self, steps }
+}
+
+// This doesn't use `means_the_same_as`, or a slip there would change the claim along with the code.
+spec fn says_just(saved: Plan, asked: Plan) -> Bool {
+  saved.title == asked.title
+    and saved.instructions == asked.instructions
+    and every id: Int { saved.covers.has(id) == asked.covers.has(id) }
 }
 
 spec fn is_replanned(was: Step, now: Step) -> Bool {
