@@ -61,11 +61,10 @@ view PlanRow(job: JobSheet, step: ShownStep, on.edit) {
   live title = step.plan.title
 
   fn remove() {
-    detail = if step.over.is_empty() {
-      ""
-    } else {
+    photos = "Any photos of it go too, even those of inspected work."
+    layers =
       "The steps that cover it will stop waiting for it, but still wait for anything beneath it."
-    }
+    detail = if step.over.is_empty() { photos } else { "{layers} {photos}" }
 
     if await dialog.confirm(
       "Remove “{@title}”?",
