@@ -8,6 +8,13 @@ The brief leaves these open. Each says what the app does today.
 - **Is a screen that has kept up with the rework still "opened before" it?** Yes. A step's panel that was opened before the redone work was marked done offers no approval until the mentor chooses to inspect the new attempt, even if it has been reloaded since. Lists have no Approve button, so they can stay open all day.
 - **May an apprentice reopen approved work?** No, only the mentor may. The apprentice can take back a "done" until it's approved.
 - **May a job be deleted once all of its work has been reopened?** No. Once any step has been marked done, the job is kept for good, since its record is all that says who checked the hidden work. So a job that's abandoned stays on its mentor's first screen. Should there be a way to put one away?
+- **May a mentor plan their way around work that they rejected?** Yes. They can remove a step that they've sent back, or stop the floor from covering it, and the floor can then go ahead. The record shows that, but a removed step's photos are lost, even those of approved work. Should a step that has been worked on be kept, or at least its photos?
+- **Is an approval also of the step's photos?** No. The apprentice can add or remove their photos after the mentor has looked and before they press Approve, so the ones that are kept may not be the ones that were seen. Should a change of photos refuse that approval?
+- **Whose work is a step?** It's whoever last marked it done. So a promoted apprentice can approve what they did, once a new apprentice has taken it back and marked it done again, and a mentor with a second account can approve anything. Should everyone who worked on a step be barred, and should only invited people join?
+- **May a job's van or title change once work is approved?** Yes, and that isn't recorded, so a printed record can name another van. Should they be fixed by then, or the change be recorded?
+- **May two people have the same name?** Yes. The record can't tell them apart while they do. Should it show email addresses, which apprentices can't see today?
+- **Do photos keep where they were taken?** Yes, they're kept as they came, for the job's readers. Should that be stripped?
+- **Is there a limit on what the crew can store?** Only on steps, and on photos for each attempt. A job's apprentice can add 18 GB of photos, or grow its record without end by marking a step done and taking it back, and each step's panel loads the whole record. Should there be a quota, and how large?
 
 ## Rules that must always hold
 Who may see and do what:

@@ -39,8 +39,8 @@ It shows these of the functions that decide them. That the server calls those wi
 - The proof about versions is required by `State.save_job`. Only src/state.stet can write a job any other way.
 
 ## What's only tested
-- Everything on the page is only tested, including that it sends the version that it showed, and that a panel which was open during rework withholds Approve.
-- So are the order of one change's entries, that none comes twice, and how the record is sent. So are refusing a late edit of a step's plan, copying steps, the limit on photos, the drawing, "frees N steps", and accounts.
+- Everything on the page is only tested, including that it sends the version that it showed, that a panel which was opened before the work was redone withholds Approve, and that unsent text is kept. src/open_panel.tests leaves a panel open through generated runs of rework, handovers and reloads.
+- So are the order of one change's entries, that none comes twice, and how the record is sent, with each author's present name. So are refusing a late edit of a step's plan, copying steps, the limit on photos, the drawing, "frees N steps", and accounts.
 - That the lists don't give away someone else's job, by a count or an order, is tested by playing a scene twice with different secrets.
 - The tests have people act at once, lose replies, restart the server and call it as strangers. src/state.tests breaks each of the store's rules on purpose. src/days.tests compares the server with a plain model of the brief, on three jobs whose plans, crews and people's roles change in the middle of the work. The model has no photos, and never copies or deletes a job.
 
