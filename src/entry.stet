@@ -53,7 +53,8 @@ fn change_to(earlier: Step, steps: [Step]) -> StepChange? {
     :approved(mark) => change(step, :approved, mark.note)
     :open if step.attempt == earlier.attempt => change(step, :taken_back)
     // A step that's reopened along with the work beneath it may still have an earlier reason.
-    :open if steps.any(below => step.covers(below) and below.is_open()) => change(step, :uncovered)
+    :open if steps.any(below => earlier.covers(below) and below.is_open()) =>
+      change(step, :uncovered)
     :open if step.setback is some(:sent_back(reason)) => change(step, :sent_back, reason)
     :open => change(step, :uncovered)
   }

@@ -58,6 +58,8 @@ pub fn Sheet.revise(self, position: Size, plan: Plan) -> Sheet {
 
 // This doesn't use `means_the_same_as`, or a slip there would change the claim along with the code.
 spec fn says_just(saved: Plan, asked: Plan) -> Bool {
+  opaque  // The store's proofs don't need it, and get lost inside it.
+
   saved.title == asked.title
     and saved.instructions == asked.instructions
     and every id: Int { saved.covers.has(id) == asked.covers.has(id) }

@@ -62,10 +62,11 @@ pub fn tells_of(change: StepChange, earlier: Step, steps: [Step]) -> Bool {
     return change.title == earlier.plan.title and steps.all(step => step.id != earlier.id)
   }
 
+  is_uncovered = is_on_open_work(earlier, steps)
   steps.any(step => {
     step.id == earlier.id
       and step.plan.title == change.title
-      and did_happen(change, earlier, step, is_on_open_work(step, steps))
+      and did_happen(change, earlier, step, is_uncovered)
   })
 }
 
