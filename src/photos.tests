@@ -13,7 +13,7 @@ with scenarios
 const one_pixel =
   "iVBORw0KGgoAAAANSUhEUgAAAAEAAAABCAYAAAAfFcSJAAAADUlEQVR42mNk+M9QDwADhgGAWjR9awAAAABJRU5ErkJggg=="
 
-fn png() -> List<u8> { codec.from_base64(one_pixel) else panic("that's base64") }
+pub fn png() -> List<u8> { codec.from_base64(one_pixel) else panic("that's base64") }
 
 pub fn upload(bytes: List<u8> = png()) -> Upload<15_000_000> {
   Upload { client_file_name: "bolts.png", client_content_type: "image/png", bytes }

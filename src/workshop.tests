@@ -4,10 +4,10 @@ import server/scenarios { TestClient }
 import ./job { Details, Target }
 import ./job_sheet { ShownStep }
 import ./outlook { Stage }
-import ./sheet { floor }
+import ./sheet { bolts, floor }
 import ./steps
 import ./work
-import ./step { Title }
+import ./step { Plan, Title }
 import ./jobs
 import ./people { invited }
 
@@ -65,4 +65,17 @@ pub fn Workshop.complete(self, job_id: Str, step_ids: [Int]) {
 
 pub fn Workshop.stages(self, job_id: Str) -> List<Stage> {
   @mia.send(Server.job_sheet.get(job_id)).steps.map(step => step.stage)
+}
+
+// The id of the second step in `start_short_job`. The first is `sheet.bolts`.
+pub const flooring = 2
+
+pub const sienna = Details { title: "New floor", van: "Sienna" }
+
+// Starts a job whose only steps are Bolts, and Floor, which covers them.
+pub fn Workshop.start_short_job(self) -> Text {
+  id = @mia.send(Server.jobs.start(sienna, @abe_id))
+  @mia.send(Server.steps.add(id, Plan { title: "Bolts" }))
+  @mia.send(Server.steps.add(id, Plan { title: "Floor", covers: [bolts] }))
+  id
 }

@@ -1,0 +1,93 @@
+// An approval makes a step's photos final, so the mentor has to have been shown them.
+import test_tabs { css }
+import server/scenarios { TestClient, wait }
+import ./main { play }
+import ./photos { add_photo, first_photo, png, upload }
+import ./record
+import ./sheet { bolts }
+import ./workshop { flooring, step_of, workshop }
+
+with scenarios, test_tabs
+
+fn photo_ids(person: TestClient, job_id: Str) -> List<Text> {
+  person.send(Server.photos.of_step(job_id, bolts)).map(it => copy it.id)
+}
+
+type Meddling = swap | add | remove | add_and_remove
+
+fn meddle(person: TestClient, job_id: Str, meddling: Meddling) {
+  if meddling is not :remove { add_photo(person, job_id) }
+  if meddling is :add { return }
+  ids = photo_ids(person, job_id)
+  person.send(
+    Server.photos.remove(job_id, bolts, ids[if meddling is :add_and_remove { 1 } else { 0 }])
+  )
+}
+
+test "a mentor has to look again before she approves a step whose photos have changed" {
+  set_time_limit(2m)
+  play(() => {
+    shop = workshop()
+    id = shop.start_short_job()
+    add_photo(shop.abe, id)
+    shop.mark_done(id, bolts)
+    desk = shop.mia.open_tab("/")
+    desk.click("Inspect Bolts")
+    desk.type("Note for the record", "Torque checked")
+
+    keeps_up = each(false, true)
+    if not keeps_up { desk.set_network(:offline) }
+    meddle(shop.abe, id, Meddling.all[each(0..Meddling.all.size)])
+    wait(5s)
+    if not keeps_up {
+      desk.click("Approve")
+      desk.set_network(:ok)
+      wait(20s)
+    }
+
+    expect shop.stages(id) == [:to_inspect, :held] and step_of(shop.mia, id, bolts).attempt == 1
+    expect shop.mia.send(Server.record.of_job(id)).size == 1
+    expect desk.has_text(css("dialog"), "photos have changed") and desk.is_disabled("Approve")
+
+    shown = photo_ids(shop.mia, id)
+    desk.click("Look again")
+    expect desk.count(css(".photos img")) == shown.size
+    desk.click("Approve")
+    expect shop.stages(id) == [:approved, :ready]
+    expect step_of(shop.mia, id, bolts).mark?.note == "Torque checked"
+    for photo_id in shown {
+      expect shop.abe.send(Server.photos.remove(id, bolts, photo_id)) fails e
+        and e.kind is :forbidden
+    }
+
+    expect photo_ids(shop.mia, id) == shown
+  })
+}
+
+test "one's own photos take no extra step, and nobody's get in the way of asking for rework" {
+  play(() => {
+    shop = workshop()
+    id = shop.start_short_job()
+    for (person, button) in [(copy shop.abe, "Mark done"), (copy shop.mia, "Approve")] {
+      tab = person.open_tab("/jobs/{id}?step={bolts}")
+      tab.add_file("bolts.png", "image/png", png())
+      tab.drop_files(css(".photos"), ["bolts.png"])
+      tab.click(button)
+    }
+
+    expect shop.stages(id) == [:approved, :ready]
+    for person in [copy shop.abe, copy shop.mia] {
+      expect person.send(Server.photos.of_step(id, bolts)).map(it => it.may_remove)
+        == [false, false]
+    }
+
+    shop.mark_done(id, flooring)
+    desk = shop.mia.open_tab("/jobs/{id}?step={flooring}")
+    shop.abe.send(Server.photos.add(id, flooring, 1, upload()))
+    wait(5s)
+    desk.click("Ask for rework…")
+    desk.type("What needs redoing?", "It creaks.")
+    desk.click("Send back")
+    expect shop.stages(id) == [:approved, :ready] and step_of(shop.mia, id, flooring).attempt == 2
+  })
+}
