@@ -8,6 +8,7 @@ import ./crew
 import ./job { Crew }
 import ./main { play }
 import ./people { invited }
+import ./photos { upload }
 import ./step { Plan }
 import ./steps
 import ./workshop { Workshop, workshop }
@@ -20,13 +21,25 @@ const plywood = 2
 
 type Event = finish | approve | send_back | send_back_beneath | hand_over | reload | open | inspect
 
-// `has_chosen` is whether the mentor asked to see the very work that's waiting now.
+// `has_chosen` is whether the mentor asked to see the very work that's waiting now, and
+// `has_missed_photos` whether the apprentice has added or removed one since she last chose to look.
 type Bench {
   shop: Workshop,
   job_id: Text,
   tablet: BrowserTab,
   reworks: Int = 0,
   has_chosen: Bool = false,
+  has_missed_photos: Bool = false,
+}
+
+fn new_bench() -> Bench {
+  shop = workshop()
+  job_id = shop.start_job("Floor")
+  shop.mia.send(Server.steps.add(job_id, Plan { title: "Bolts" }))
+  shop.mia.send(Server.steps.add(job_id, Plan { title: "Plywood", covers: [bolts] }))
+  var bench = Bench { shop, job_id, tablet: shop.mia.open_tab("/") }
+  bench.open()
+  bench
 }
 
 fn Bench.is_waiting(self) -> Bool { @shop.stages(@job_id)[1] is :to_inspect }
@@ -55,6 +68,7 @@ fn Bench.hand_over_and_back(self, other_mentor_id: Text) {
 // Follows any of the links that lead to the panel.
 fn Bench.open(edit self) {
   @has_chosen = @is_waiting()
+  @has_missed_photos = false
   if @has_chosen and Sim.below(2) == 0 {
     @tablet.visit(if Sim.below(2) == 0 { "/" } else { "/jobs/{@job_id}" })
     @tablet.click("Inspect Plywood")
@@ -70,34 +84,84 @@ fn Bench.open(edit self) {
   }
 }
 
-// The parameter only makes this run many times.
+fn Bench.is_unopened_rework(self) -> Bool { @is_waiting() and @reworks > 0 and not @has_chosen }
+
+fn Bench.look_again(edit self) {
+  if @is_unopened_rework() {
+    @tablet.click("Inspect attempt {@reworks + 1}")
+  } else if @is_waiting() and @has_missed_photos {
+    @tablet.click("Look again")
+  } else {
+    return
+  }
+
+  @has_chosen = true
+  @has_missed_photos = false
+}
+
+fn Bench.anything_happens(edit self, other_mentor_id: Text) {
+  match if Sim.below(3) == 0 { Event.finish } else { sim.one_of(Event.all) } {
+    :finish => @finish()
+    :approve => if @is_waiting() { @shop.approve(@job_id, plywood) }
+    :send_back => @send_back(plywood)
+    :send_back_beneath => @send_back(bolts)
+    :hand_over => @hand_over_and_back(other_mentor_id)
+    :reload => @tablet.reload()  // A tablet does this by itself to a tab that was idle.
+    :open => @open()
+    :inspect => @look_again()
+  }
+}
+
+// Either of the crew adds a photo or removes one, and the mentor does that on another device.
+fn Bench.change_photos(edit self) {
+  if @shop.stages(@job_id)[1] is :approved { return }
+  is_abe = Sim.below(3) > 0
+  person = if is_abe { copy @shop.abe } else { copy @shop.mia }
+  own = person.send(Server.photos.of_step(@job_id, plywood)).filter(it => it.may_remove)
+  if own.size > Sim.below(3) {
+    person.send(Server.photos.remove(@job_id, plywood, own[Sim.below(own.size)].id))
+  } else {
+    person.send(Server.photos.add(@job_id, plywood, @reworks + 1, upload()))
+  }
+
+  if is_abe { @has_missed_photos = true }
+}
+
+// In each of these, the parameter only makes it run many times.
 test "a panel offers to approve redone work just when the mentor has chosen to see it" (_day: u8) {
   set_time_limit(5m)
   play(() => {
-    (shop, (_, max_id)) = (workshop(), invited("max", :mentor))
-    job_id = shop.start_job("Floor")
-    shop.mia.send(Server.steps.add(job_id, Plan { title: "Bolts" }))
-    shop.mia.send(Server.steps.add(job_id, Plan { title: "Plywood", covers: [bolts] }))
-    var bench = Bench { shop, job_id, tablet: shop.mia.open_tab("/") }
-    bench.open()
+    var bench = new_bench()
+    (_, max_id) = invited("max", :mentor)
     for _ in 0..20 {
-      match if Sim.below(3) == 0 { Event.finish } else { sim.one_of(Event.all) } {
-        :finish => bench.finish()
-        :approve => if bench.is_waiting() { shop.approve(job_id, plywood) }
-        :send_back => bench.send_back(plywood)
-        :send_back_beneath => bench.send_back(bolts)
-        :hand_over => bench.hand_over_and_back(max_id)
-        :reload => bench.tablet.reload()  // A tablet does this by itself to a tab that was idle.
-        :open => bench.open()
-        :inspect => if bench.is_waiting() and bench.reworks > 0 and not bench.has_chosen {
-          bench.tablet.click("Inspect attempt {bench.reworks + 1}")
-          bench.has_chosen = true
-        }
-      }
-
+      bench.anything_happens(max_id)
       wait(5s)
       expect bench.tablet.is_visible("Approve")
         == (bench.is_waiting() and (bench.reworks == 0 or bench.has_chosen))
+    }
+  })
+}
+
+test "a panel approves just when nobody else has changed the photos since the mentor looked" (
+  _day: u8,
+) {
+  set_time_limit(5m)
+  play(() => {
+    var bench = new_bench()
+    (_, max_id) = invited("max", :mentor)
+    for _ in 0..24 {
+      if Sim.below(3) == 0 { bench.change_photos() } else { bench.anything_happens(max_id) }
+      wait(5s)
+      may_approve =
+        bench.is_waiting() and not bench.is_unopened_rework() and not bench.has_missed_photos
+      expect (bench.tablet.is_visible("Approve") and not bench.tablet.is_disabled("Approve"))
+        == may_approve
+
+      if may_approve and Sim.below(4) == 0 {
+        bench.tablet.click("Approve")
+        expect bench.shop.stages(bench.job_id)[1] is :approved
+        bench.open()
+      }
     }
   })
 }
