@@ -9,7 +9,6 @@ The brief leaves these open. Each says what the app does today.
 - **May an apprentice reopen approved work?** No, only the mentor may. The apprentice can take back a "done" until it's approved.
 - **May a job be deleted once all of its work has been reopened?** No. Once any step has been marked done, the job is kept for good, since its record is all that says who checked the hidden work. So a job that's abandoned stays on its mentor's first screen. Should there be a way to put one away?
 - **May a mentor plan their way around work that they rejected?** Yes. They can remove a step that they've sent back, or stop the floor from covering it, and the floor can then go ahead. The record shows that, but a removed step's photos are lost, even those of approved work. Should a step that has been worked on be kept, or at least its photos?
-- **Is an approval also of the step's photos?** No. The apprentice can add or remove their photos after the mentor has looked and before they press Approve, so the ones that are kept may not be the ones that were seen. Should a change of photos refuse that approval?
 - **Whose work is a step?** It's whoever last marked it done. So a promoted apprentice can approve what they did, once a new apprentice has taken it back and marked it done again, and a mentor with a second account can approve anything. Should everyone who worked on a step be barred, and should only invited people join?
 - **May a job's van or title change once work is approved?** Yes, and that isn't recorded, so a printed record can name another van. Should they be fixed by then, or the change be recorded?
 - **May two people have the same name?** Yes. The record can't tell them apart while they do. Should it show email addresses, which apprentices can't see today?
@@ -35,6 +34,7 @@ The work:
 9. A step covers only steps that come before it, so no job can wait on itself.
 10. Only the job's mentor changes its steps, and never one that's done or approved.
 11. A job's record of who did what has every decision and handover, says only what happened, and is never rewritten. Once it shows any work, it's never deleted.
+12. An approval makes final only photos that the mentor was shown or added.
 
 ## Other rules
 - A job has one mentor and at most one apprentice, who are different people.
@@ -49,4 +49,5 @@ The work:
 - The record has what was done, taken back, approved, reopened, replanned, removed and handed over, under the names that people had then. If whoever did it has changed their name since, it gives the new one too. It leaves out adding and moving steps, edits of the job's details, and photos.
 - An apprentice who takes over a job can take back what the last one marked done.
 - A mentor who is made an apprentice loses the jobs that they mentored, which an admin then hands over.
+- An approval is refused if anyone else has added or removed one of the step's photos since the mentor opened its panel, even if they then undid that, or the panel has kept up or been reloaded. The panel says so, and keeps the note, and the mentor can choose to look again and then approve. A change of photos affects nothing else: not the attempt, the order of inspections, marking done, taking back or asking for rework.
 - The mentor and the apprentice can each add photos to a step until it's approved: up to 12 for each attempt, of 15 MB each. Whoever added one can remove it until that attempt is approved or reopened. A removed step's photos go with it.

@@ -21,10 +21,11 @@ The server also starts with no settings, but then has no admin to make anyone a 
 - No step covers itself or a later one.
 - Each decision, change of plan and removal of a step adds an entry to the record that names that step and what happened to it, and each handover adds one that names the new crew. A new entry goes last, and has the person, the time and something that they did in that change. No entry is changed, or removed while its job is kept. One that says a step was done, taken back, approved or reopened is never removed at all.
 - Only the crew add a step's photos, in their own names, until it's approved. A photo is never replaced. It's removed only by whoever added it, during that attempt, or else along with its step or its job.
+- Each photo that's added or removed is counted against whoever did it, for as long as its step is kept. A step is approved only if the mentor sent the present count of other people's changes to its photos. So an approval from before such a change is refused.
 - Only mentors and admins set someone else's name.
 
 It shows these of today's queries and mutations. One that's added later needs claims of its own.
-- Marking, taking back, approving and reopening are accepted just when the right person sends the current version of a step that's at the right stage, and the step then has its new stage. So the apprentice can mark exactly the steps that their sheet calls ready.
+- Marking, taking back, approving and reopening are accepted just when the right person sends the current version of a step that's at the right stage, and the step then has its new stage. An approval also needs that count of changes to the photos. So the apprentice can mark exactly the steps that their sheet calls ready.
 - A mentor's inspections have every step that's marked done on their jobs, and none from anyone else's. A job's sheet shows each step with its own plan, stage and version.
 - Someone who isn't on a job, and isn't an admin, gets one fixed refusal from each call that names it, whether or not it exists. The exceptions are adding and downloading a photo, which are only tested.
 
@@ -35,11 +36,11 @@ It shows these of the functions that decide them. That the server calls those wi
 
 ### Where the proofs stop
 - They take the word of Stet's store and its sign-in, and say nothing of a call that panics, which saves nothing. The store's rules are about changes, so they don't test rows that another release saved.
-- They know which version was sent, and not what the screen showed. No code may call `Seen.of`, so a mutation can't slip into using the saved version for the caller's. Code that set out to forge one, as by decoding JSON, isn't ruled out.
-- The proof about versions is required by `State.save_job`. Only src/state.stet can write a job any other way.
+- They know which version and which count of changes to the photos were sent, and not what the screen showed. No code may call `Seen.of`, so a mutation can't slip into using the saved version for the caller's. Code that set out to forge one, as by decoding JSON, isn't ruled out.
+- The proofs about what was sent are required by `State.save_job`. Only src/state.stet can write a job any other way.
 
 ## What's only tested
-- Everything on the page is only tested, including that it sends the version that it showed, that a panel which was opened before the work was redone withholds Approve, and that unsent text is kept. src/open_panel.tests leaves a panel open through generated runs of rework, handovers and reloads.
+- Everything on the page is only tested, including that it sends the version that it showed, that a panel which was opened before the work was redone withholds Approve, that the count which it sends goes with the photos that the mentor chose to look at, and that unsent text is kept. src/open_panel.tests leaves a panel open through generated runs of rework, changes of photos, handovers and reloads.
 - So are the order of one change's entries, that none comes twice, and how the record is sent, with each author's present name. So are refusing a late edit of a step's plan, copying steps, the limit on photos, the drawing, "frees N steps", and accounts.
 - That the lists don't give away someone else's job, by a count or an order, is tested by playing a scene twice with different secrets.
 - The tests have people act at once, lose replies, restart the server and call it as strangers. src/state.tests breaks each of the store's rules on purpose. src/days.tests compares the server with a plain model of the brief, on three jobs whose plans, crews and people's roles change in the middle of the work. The model has no photos, and never copies or deletes a job.

@@ -12,7 +12,7 @@ import ./job { Crew, Target }
 import ./step { Plan, Version }
 import ./steps
 import ./work
-import ./workshop { Workshop, details, seen, workshop }
+import ./workshop { Workshop, details, no_photos, seen, workshop }
 import ./jobs { Heading }
 
 // This fails if a crew can see or change another's job, or someone can go beyond their role. It
@@ -62,7 +62,7 @@ test "nobody outside a job can tell what its mentor thought of the work" with sc
     _ = worlds.secretly_either(
       owner: shop.mia,
       outsiders: [copy max, copy sam, anonymous()],
-      () => shop.mia.post_call(Server.work.approve(waiting, "Good.")),
+      () => shop.mia.post_call(Server.work.approve(waiting, no_photos(), "Good.")),
       () => shop.mia.post_call(Server.work.reopen(waiting, "Careless.")),
     )
     for outsider in [max, sam] { try_every_change(outsider, id) }
@@ -106,7 +106,7 @@ fn try_every_change(outsider: TestClient, job_id: Str) {
   _ = outsider.get("/photos/{job_id}/{bolts}/a-photo")
   _ = outsider.post_call(Server.account.rename(calls.Edit.of("Someone", "Someone else")))
   _ = outsider.post_call(Server.people.withdraw("someone"))
-  _ = outsider.post_call(Server.work.approve(guess))
+  _ = outsider.post_call(Server.work.approve(guess, no_photos()))
   _ = outsider.post_call(Server.work.reopen(guess, "No."))
 }
 

@@ -6,7 +6,7 @@ import ./main { play }
 import ./people { invited }
 import ./sheet { bolts, wiring }
 import ./work
-import ./workshop { seen, workshop }
+import ./workshop { no_photos, seen, workshop }
 import ./today
 
 with scenarios
@@ -22,7 +22,7 @@ test "once a job is handed over, the new mentor approves and the old one can't" 
     id = shop.start_floor()
     shop.complete(id, [wiring])
     shop.mark_done(id, bolts)
-    approval = Server.work.approve(seen(shop.mia, id, bolts))
+    approval = Server.work.approve(seen(shop.mia, id, bolts), no_photos())
     desk = shop.mia.open_tab("/jobs/{id}")
     desk.click("Manage job")
     desk.click("Change who is on it")
@@ -64,7 +64,7 @@ test "an apprentice who is promoted and given the job can't approve their own wo
     id = shop.start_floor()
     shop.mark_done(id, bolts)
     signed_in("admin").send(Server.people.set_role(shop.abe_id, :mentor))
-    approval = Server.work.approve(seen(shop.abe, id, bolts))
+    approval = Server.work.approve(seen(shop.abe, id, bolts), no_photos())
     expect shop.abe.send(approval) fails e and e.kind is :forbidden
     expect shop.abe.send(Server.today.get()).inspections.is_empty()
 

@@ -16,7 +16,7 @@ import ./step { Plan, Title }
 import ./steps
 import ./today
 import ./work
-import ./workshop { details, seen }
+import ./workshop { details, no_photos, seen }
 
 with scenarios
 
@@ -83,7 +83,7 @@ fn Day.press(edit self, screen: Screen, move: Move, by: Person? = none) {
   reply = @client(who).post_call(match move {
     :mark_done => Server.work.mark_done(screen.seen)
     :take_back => Server.work.take_back(screen.seen)
-    :approve => Server.work.approve(screen.seen)
+    :approve => Server.work.approve(screen.seen, no_photos())
     :reopen => Server.work.reopen(screen.seen, "Again, please.")
     :remove => Server.steps.remove(screen.seen)
   })

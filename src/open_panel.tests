@@ -117,7 +117,7 @@ fn Bench.change_photos(edit self) {
   if @shop.stages(@job_id)[1] is :approved { return }
   is_abe = Sim.below(3) > 0
   person = if is_abe { copy @shop.abe } else { copy @shop.mia }
-  own = person.send(Server.photos.of_step(@job_id, plywood)).filter(it => it.may_remove)
+  own = person.send(Server.photos.of_step(@job_id, plywood)).photos.filter(it => it.may_remove)
   if own.size > Sim.below(3) {
     person.send(Server.photos.remove(@job_id, plywood, own[Sim.below(own.size)].id))
   } else {

@@ -15,11 +15,14 @@ const max_per_attempt = 12
 
 pub data ShownPhoto { key id: Text, attempt: Int, name: Text, at: Moment, may_remove: Bool }
 
-// Gives the oldest photos first.
-export query of_step(user: User, db: State, job_id: Text, step_id: Int) -> List<ShownPhoto> {
+// The oldest photos are first. An approval sends `changes_by_others` back, which is how often
+// anyone but the reader had added or removed one.
+pub data Album { photos: List<ShownPhoto> = [], changes_by_others: Int = 0 }
+
+export query of_step(user: User, db: State, job_id: Text, step_id: Int) -> Album {
   job = access.job(db, user, job_id, :read)
-  step = job.sheet.steps.first_where(it => it.id == step_id) else return []
-  photos_of(db, user, job_id, step_id).map(photo => ShownPhoto {
+  step = job.sheet.steps.first_where(it => it.id == step_id) else return Album {}
+  photos = photos_of(db, user, job_id, step_id).map(photo => ShownPhoto {
     id: photo.id,
     attempt: photo.attempt,
     name: account.name_of(db, photo.by),
@@ -27,6 +30,8 @@ export query of_step(user: User, db: State, job_id: Text, step_id: Int) -> List<
     may_remove: access.may(user, job, :photograph)
       and access.photo_refusal(user, step, photo) is none,
   })
+
+  Album { photos, changes_by_others: db.photo_changes_by_others(job_id, step_id, user.id) }
 }
 
 data NewPhoto { job_id: Text, step_id: Int, attempt: Int, photo: Upload<15_000_000> }
@@ -64,16 +69,30 @@ NewPhoto is backend_uploads.Change {
 
     photo = Photo { id: tx.new_id(), attempt: @attempt, by: user.id, at: tx.now, file }
     db.photos.insert((@job_id, @step_id, photo.id), Private(@job_id, photo))
+    count_change(edit db, edit tx, @job_id, @step_id)
   }
 }
 
-export mutation remove(user: User, edit db: State, job_id: Text, step_id: Int, id: Text) {
+export mutation remove(
+  user: User,
+  edit db: State,
+  edit tx: Tx,
+  job_id: Text,
+  step_id: Int,
+  id: Text,
+) {
   step = step_in(access.job(db, user, job_id, :photograph), step_id)
   if access.photo_refusal(user, step, find(db, user, job_id, step_id, id)) is some(reason) {
     fail calls.forbidden(reason)
   }
 
   db.photos.remove((job_id, step_id, id))
+  count_change(edit db, edit tx, job_id, step_id)
+}
+
+fn count_change(edit db: State, edit tx: Tx, job_id: Str, step_id: Int) {
+  id = tx.new_id()
+  db.photo_changes.insert((job_id, step_id, tx.user_id, id), tx.now)
 }
 
 pub fn send(

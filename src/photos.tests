@@ -24,7 +24,7 @@ pub fn add_photo(person: TestClient, job_id: Str, attempt: Int = 1, bytes: List<
 }
 
 pub fn first_photo(person: TestClient, job_id: Str) -> Text {
-  copy person.send(Server.photos.of_step(job_id, bolts))[0].id
+  copy person.send(Server.photos.of_step(job_id, bolts)).photos[0].id
 }
 
 test "the mentor sees the apprentice's photos, and which are from before the rework"
@@ -46,7 +46,7 @@ test "the mentor sees the apprentice's photos, and which are from before the rew
     desk.click("Next photo")
     expect desk.has_text(css(".photo-viewer"), "Attempt 2 · abe")
       and not desk.is_visible("Remove photo")
-    expect shop.mia.send(Server.photos.of_step(id, wiring)).is_empty()
+    expect shop.mia.send(Server.photos.of_step(id, wiring)).photos.is_empty()
 
     bay.click("Bolts")
     bay.click("Open photo 2")

@@ -33,7 +33,7 @@ pub type Call =
   | remove_step(Seen<Target>)
   | mark_done(Seen<Target>, Note)
   | take_back(Seen<Target>)
-  | approve(Seen<Target>, Note)
+  | approve(Seen<Target>, Seen<Int>, Note)
   | reopen(Seen<Target>, Reason)
 
 fn send(user: User, edit db: State, edit tx: Tx, id: Text, call: Call) {
@@ -41,7 +41,7 @@ fn send(user: User, edit db: State, edit tx: Tx, id: Text, call: Call) {
     :get_sheet => _ = job_sheet.get(user, db, id)
     :get_record => _ = record.of_job(user, db, id)
     :get_photos(step_id) => _ = photos.of_step(user, db, id, step_id)
-    :remove_photo(step_id, photo_id) => photos.remove(user, edit db, id, step_id, photo_id)
+    :remove_photo(step_id, photo_id) => photos.remove(user, edit db, edit tx, id, step_id, photo_id)
     :update_job(change) => _ = jobs.update(user, edit db, id, change)
     :delete_job(seen) => jobs.delete(user, edit db, seen)
     :may_delete_job => _ = jobs.may_delete(user, db, id)
@@ -54,7 +54,8 @@ fn send(user: User, edit db: State, edit tx: Tx, id: Text, call: Call) {
     :remove_step(seen) => steps.remove(user, edit db, edit tx, seen)
     :mark_done(seen, note) => work.mark_done(user, edit db, edit tx, seen, note)
     :take_back(seen) => work.take_back(user, edit db, edit tx, seen)
-    :approve(seen, note) => work.approve(user, edit db, edit tx, seen, note)
+    :approve(seen, photos_seen, note) =>
+      work.approve(user, edit db, edit tx, seen, photos_seen, note)
     :reopen(seen, reason) => work.reopen(user, edit db, edit tx, seen, reason)
   }
 }
@@ -66,7 +67,7 @@ spec fn is_about(call: Call, job_id: Str) -> Bool {
     :remove_step(seen)
       | :mark_done(seen, _)
       | :take_back(seen)
-      | :approve(seen, _)
+      | :approve(seen, _, _)
       | :reopen(seen, _) => seen.value.job_id == job_id
     else => true
   }

@@ -11,15 +11,23 @@ import ./rules { Actor }
 import ./sheet { Sheet }
 import ./state { RecordTable, State }
 
-// Pass `seen` to save a decision on a step.
-pub fn save_sheet(edit db: State, tx: Tx, job: Job, sheet: Sheet, seen: Seen<Target>? = none) {
+// Pass `seen` to save a decision on a step, and `photos_seen` too if that's an approval.
+pub fn save_sheet(
+  edit db: State,
+  tx: Tx,
+  job: Job,
+  sheet: Sheet,
+  seen: Seen<Target>? = none,
+  photos_seen: Seen<Int>? = none,
+) {
   proved require db.has_job(job)
   proved require rules.decides_only_what_was_seen(job, Job { ..job, sheet }, seen?.value)
+  proved require rules.approves_only_photos_seen(db, job, Job { ..job, sheet }, photos_seen?.value)
 
   changed = Job { ..job, sheet }
   entries = step_entries(db, tx, job, changed)
   append(edit db.record, job, changed, entries)
-  db.save_job(changed, seen: seen)
+  db.save_job(changed, seen: seen, photos_seen: photos_seen)
 }
 
 pub fn save_crew(edit db: State, tx: Tx, job: Job, crew: Crew) {

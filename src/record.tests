@@ -8,7 +8,7 @@ import ./sheet { bolts, decal, plywood, vinyl, wiring }
 import ./step { Plan }
 import ./steps
 import ./work
-import ./workshop { seen, workshop }
+import ./workshop { no_photos, seen, workshop }
 
 with scenarios
 
@@ -18,7 +18,7 @@ test "the record says who did what, in order, and lasts through a restart" with 
     id = shop.start_floor()
     shop.mia.send(Server.steps.remove(seen(shop.mia, id, wiring)))
     shop.abe.send(Server.work.mark_done(seen(shop.abe, id, bolts), "Torqued."))
-    shop.mia.send(Server.work.approve(seen(shop.mia, id, bolts), "Checked all six."))
+    shop.mia.send(Server.work.approve(seen(shop.mia, id, bolts), no_photos(), "Checked all six."))
     shop.mark_done(id, plywood)
     shop.send_back(id, bolts)
     shop.mark_done(id, bolts)

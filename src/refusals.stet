@@ -6,6 +6,7 @@ pub fn explain(refusal: Refusal) -> CallError {
   match refusal {
     :no_such_step => calls.invalid("That step has been removed from the job.")
     :out_of_date => calls.invalid(out_of_date).with_code("changed_elsewhere")
+    :photos_changed => calls.invalid(photos_changed).with_code("changed_elsewhere")
     :held_back(title) => calls.invalid("Don't cover it yet: “{title}” hasn't been approved.")
     :not_open => calls.invalid("That step is already done.")
     :not_waiting => calls.invalid("That step isn't waiting to be inspected.")
@@ -21,3 +22,5 @@ pub fn explain(refusal: Refusal) -> CallError {
 
 const out_of_date =
   "This step has changed since your screen showed it, so nothing was saved. Look at it again."
+
+const photos_changed = "This step's photos have changed since you looked, so nothing was saved."

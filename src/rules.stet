@@ -3,7 +3,7 @@
 import ./job { Job, Target }
 import ./roles { Role }
 import ./sheet { lies_over }
-import ./state { Photo }
+import ./state { Photo, State }
 import ./step { Mark, Progress, Step }
 
 // Whoever is making the change, and when.
@@ -151,6 +151,27 @@ pub spec fn decides_only_what_was_seen(was: Job, now: Job, seen: Target?) -> Boo
             and has_progress(steps, old_steps[j].id, :open)))
     }
   }
+}
+
+// A step becomes approved only if nobody else has added or removed a photo of it since its mentor
+// looked. `seen` is how often that had happened by then.
+pub spec fn approves_only_photos_seen(db: State, was: Job, now: Job, seen: Int?) -> Bool {
+  every step in now.sheet.steps {
+    if step.progress is :approved(approval) and not was.sheet.steps.has(step) {
+      seen is some(count) and has_seen_photos(db, now.id, step.id, approval.by, count)
+    }
+  }
+}
+
+pub spec fn has_seen_photos(
+  db: State,
+  job_id: Str,
+  step_id: Int,
+  person_id: Str,
+  seen: Int,
+) -> Bool {
+  seen + db.photo_changes.count_in(:under((job_id, step_id, person_id)))
+    == db.photo_changes.count_in(:under((job_id, step_id)))
 }
 
 spec fn has_progress(steps: [Step], id: Int, progress: Progress) -> Bool {

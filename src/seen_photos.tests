@@ -1,16 +1,19 @@
 // An approval makes a step's photos final, so the mentor has to have been shown them.
+import tasks
 import test_tabs { css }
-import server/scenarios { TestClient, wait }
+import server/scenarios { TestClient, kill, start, wait }
 import ./main { play }
 import ./photos { add_photo, first_photo, png, upload }
 import ./record
-import ./sheet { bolts }
-import ./workshop { flooring, step_of, workshop }
+import ./sheet { bolts, wiring }
+import ./today
+import ./work
+import ./workshop { flooring, photos_seen, seen, step_of, workshop }
 
 with scenarios, test_tabs
 
 fn photo_ids(person: TestClient, job_id: Str) -> List<Text> {
-  person.send(Server.photos.of_step(job_id, bolts)).map(it => copy it.id)
+  person.send(Server.photos.of_step(job_id, bolts)).photos.map(it => copy it.id)
 }
 
 type Meddling = swap | add | remove | add_and_remove
@@ -77,7 +80,7 @@ test "one's own photos take no extra step, and nobody's get in the way of asking
 
     expect shop.stages(id) == [:approved, :ready]
     for person in [copy shop.abe, copy shop.mia] {
-      expect person.send(Server.photos.of_step(id, bolts)).map(it => it.may_remove)
+      expect person.send(Server.photos.of_step(id, bolts)).photos.map(it => it.may_remove)
         == [false, false]
     }
 
@@ -89,5 +92,73 @@ test "one's own photos take no extra step, and nobody's get in the way of asking
     desk.type("What needs redoing?", "It creaks.")
     desk.click("Send back")
     expect shop.stages(id) == [:approved, :ready] and step_of(shop.mia, id, flooring).attempt == 2
+  })
+}
+
+test "a panel offers no approval until it has the photos to show" {
+  play(() => {
+    shop = workshop()
+    id = shop.start_short_job()
+    add_photo(shop.abe, id)
+    shop.mark_done(id, bolts)
+    desk = shop.mia.open_tab("/")
+    desk.set_network(:offline)
+    desk.click("Inspect Bolts")
+    expect desk.count(css("dialog")) == 1 and not desk.is_visible("Approve")
+    desk.set_network(:ok)
+    wait(10s)
+    expect desk.count(css(".photos img")) == 1 and not desk.is_disabled("Approve")
+  })
+}
+
+test "a change of photos refuses only an approval, even after a restart, and the step keeps its place" {
+  play(() => {
+    shop = workshop()
+    id = shop.start_floor()
+    add_photo(shop.abe, id)
+    for step_id in [bolts, wiring] {
+      shop.mark_done(id, step_id)
+      wait(1m)
+    }
+
+    (waiting, queue) = (seen(shop.mia, id, bolts), shop.mia.send(Server.today.get()).inspections)
+    late_approval = Server.work.approve(waiting, photos_seen(shop.mia, id, bolts))
+    other_approval =
+      Server.work.approve(seen(shop.mia, id, wiring), photos_seen(shop.mia, id, wiring))
+    meddle(shop.abe, id, Meddling.all[each(0..Meddling.all.size)])
+    kill()
+    start([])
+    expect shop.mia.send(late_approval) fails e
+      and e.message == "This step's photos have changed since you looked, so nothing was saved."
+    expect shop.mia.send(Server.today.get()).inspections == queue
+    shop.mia.send(other_approval)
+    shop.abe.send(Server.work.take_back(waiting))
+  })
+}
+
+test "of an approval and a change of photos that race, just one goes through" {
+  play(() => {
+    shop = workshop()
+    id = shop.start_short_job()
+    add_photo(shop.abe, id)
+    shop.mark_done(id, bolts)
+    (shown, adds) = (photo_ids(shop.mia, id), each(false, true))
+    approval = Server.work.approve(seen(shop.mia, id, bolts), photos_seen(shop.mia, id, bolts))
+    simulate(only: [], () => {
+      statuses = tasks.map_index(2, i => {
+        if i == 0 { return shop.mia.post_call(approval).status() }
+        if adds {
+          return shop.abe.post_call(Server.photos.add(id, bolts, 1, upload())).status()
+        }
+
+        shop.abe.post_call(Server.photos.remove(id, bolts, shown[0])).status()
+      })
+
+      if shop.stages(id)[0] is :approved {
+        expect statuses == [200, if adds { 400 } else { 403 }] and photo_ids(shop.mia, id) == shown
+      } else {
+        expect statuses == [400, 200]
+      }
+    })
   })
 }

@@ -44,6 +44,7 @@ fn hides_only_approved_work(steps: [Step]) -> Bool {
 pub type Refusal =
   | no_such_step
   | out_of_date
+  | photos_changed
   | held_back(by: Text)
   | not_open
   | not_waiting

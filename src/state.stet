@@ -33,6 +33,9 @@ pub type State {
 
   // By job, step and id. Each row's owner is its job's id.
   pub photos: store.Table<(Text, Int, Text), Private<Photo>> = store.Table(),
+
+  // When each photo was added or removed. By job, step, whoever did it, and an id of its own.
+  pub photo_changes: store.Table<(Text, Int, Text, Text), Moment> = store.Table(),
 }
 
 pub State is store.Tables
@@ -52,6 +55,13 @@ pub spec fn State.saved_job(self, id: Str) -> Job? { opened(@jobs.row(id)) }
 
 pub spec fn State.has_job(self, job: Job) -> Bool { @saved_job(job.id) == some(job) }
 
+// How often anyone but this person has added or removed a photo of a step. It never goes down, so
+// while it stays the same, so do the photos that aren't their own.
+pub fn State.photo_changes_by_others(self, job_id: Str, step_id: Int, person_id: Str) -> Int {
+  @photo_changes.count_under((job_id, step_id))
+    - @photo_changes.count_under((job_id, step_id, person_id))
+}
+
 pub fn State.add_job(edit self, take job: Job) {
   proved require job.sheet.steps.is_empty()
 
@@ -59,11 +69,18 @@ pub fn State.add_job(edit self, take job: Job) {
   @jobs.insert(id, Private(id, job))
 }
 
-// `seen` is the step that the caller's screen showed, if they're deciding on one. `State.rules`
-// can't see a request, so this is where every mutation proves that it makes no late decision.
-pub fn State.save_job(edit self, take job: Job, seen: Seen<Target>? = none) {
+// `seen` is the step that the caller's screen showed, if they're deciding on one, and `photos_seen`
+// is what `photo_changes_by_others` was when they looked. `State.rules` can't see a request, so
+// this is where every mutation proves that it makes no late decision.
+pub fn State.save_job(
+  edit self,
+  take job: Job,
+  seen: Seen<Target>? = none,
+  photos_seen: Seen<Int>? = none,
+) {
   proved require @saved_job(job.id) is some(was)
     and rules.decides_only_what_was_seen(was, job, seen?.value)
+    and rules.approves_only_photos_seen(self, was, job, photos_seen?.value)
 
   id = copy job.id
   @jobs.put(id, Private(id, job))
@@ -73,6 +90,7 @@ pub fn State.remove_job(edit self, id: Str) {
   @jobs.remove(id)
   _ = @record.remove_range(:under(id))
   _ = @photos.remove_range(:under(id))
+  _ = @photo_changes.remove_range(:under(id))
 }
 
 pub const database = saved_state.Database<State>.new()
@@ -96,7 +114,7 @@ pub State is saved_state.Stored {
   // This runs after every change, whichever mutation or sign-up made it. If a rule is broken,
   // nothing is saved. Each `proved require` shows that no mutation ever does break its rule.
   fn rules(before: State, after: State, edit tx: saved_state.Tx) {
-    State { names, jobs, record, photos } = after
+    State { names, jobs, record, photos, photo_changes } = after
     actor = rules.Actor { id: tx.user_id, rank: tx.role, at: tx.now }
 
     only_own_name = names.all_changes(before.names, (member_id, _, _) => member_id == tx.user_id)
@@ -217,6 +235,27 @@ pub State is saved_state.Stored {
     kept_removals =
       tx.keeps_rule("only whoever added a photo removes it, until it's inspected", removals_hold)
     proved require kept_removals
+
+    is_counted = photos.all_changes(before.photos, (key, _, _) => {
+      not rules.has_step(opened(jobs.get(key.0)), key.1)
+        or photo_changes.count_under((key.0, key.1, actor.id))
+          > before.photo_changes.count_under((key.0, key.1, actor.id))
+    })
+
+    kept_counted = tx.keeps_rule("each photo that's added or removed is counted", is_counted)
+    proved require kept_counted
+
+    counts_hold = photo_changes.all_changes(before.photo_changes, (key, was, _) => {
+      if was is none {
+        key.2 == actor.id
+      } else {
+        not rules.has_step(opened(jobs.get(key.0)), key.1)
+      }
+    })
+
+    kept_counts =
+      tx.keeps_rule("a change of photos stays counted, against whoever made it", counts_hold)
+    proved require kept_counts
 
     leaves_nothing = every_job(before, after, (was, now) => {
       job = was else return true

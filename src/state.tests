@@ -330,7 +330,14 @@ fn photo_by(id: Str, attempt: Int = 1) -> Photo {
 }
 
 fn rule_against_adding(actor: rules.Actor, sheet: Sheet, photo: Photo, owner: Str = "1") -> Text? {
-  broken_rule(actor, sheet, db => db.photos.put(bolts_photo, Private(owner, photo)))
+  broken_rule(actor, sheet, db => {
+    db.photos.put(bolts_photo, Private(owner, photo))
+    count_change(edit db, actor.id)
+  })
+}
+
+fn count_change(edit db: State, by: Str, step_id: Int = bolts) {
+  db.photo_changes.put(("1", step_id, by, "c"), Moment.epoch())
 }
 
 // The bolts have a photo from `by`, of their first attempt.
@@ -341,7 +348,10 @@ fn photographed(sheet: Sheet, by: Str = "abe") -> State {
 }
 
 fn rule_against_removing(actor: rules.Actor, sheet: Sheet, by: Str) -> Text? {
-  broken_rule_from(photographed(sheet, by), actor, db => db.photos.remove(bolts_photo))
+  broken_rule_from(photographed(sheet, by), actor, db => {
+    db.photos.remove(bolts_photo)
+    count_change(edit db, actor.id)
+  })
 }
 
 // The bolts have been approved, or else sent back.
@@ -377,6 +387,30 @@ test "nobody removes or replaces someone else's photo" {
     mia,
     db => db.photos.put(bolts_photo, Private("1", photo_by("mia"))),
   ) == is_wrongly_added
+}
+
+test "each photo that's added or removed is counted, against its step and whoever did it" {
+  (adds, counted) = (each(true, false), each(none, some(("mia", bolts)), some(("abe", wiring))))
+  before = if adds { sample_state(floor()) } else { photographed(floor()) }
+  uncounted = broken_rule_from(before, abe, db => {
+    if adds {
+      db.photos.put(bolts_photo, Private("1", photo_by("abe")))
+    } else {
+      db.photos.remove(bolts_photo)
+    }
+
+    if counted is some((by, step_id)) { count_change(edit db, by, step_id: step_id) }
+  })
+
+  expect uncounted == "each photo that's added or removed is counted"
+}
+
+test "a change of photos stays counted, and isn't put down to someone else" {
+  rule = "a change of photos stays counted, against whoever made it"
+  var before = sample_state(floor())
+  count_change(edit before, "abe")
+  expect broken_rule_from(before, each(abe, mia), db => db.photo_changes.clear()) == rule
+  expect broken_rule_from(before, abe, db => count_change(edit db, "mia")) == rule
 }
 
 test "a removed step takes its photos with it, and a deleted job takes its record too" {

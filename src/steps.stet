@@ -55,7 +55,9 @@ export mutation revise(
 export mutation remove(user: User, edit db: State, edit tx: Tx, seen: Seen<Target>) {
   (job, position) = access.step(db, user, seen.value, :plan)
   sheet = job.sheet.remove(position) catch refusal { fail explain(refusal) }
-  _ = db.photos.remove_range(:under((job.id, seen.value.version.step_id)))
+  step_id = seen.value.version.step_id
+  _ = db.photos.remove_range(:under((job.id, step_id)))
+  _ = db.photo_changes.remove_range(:under((job.id, step_id)))
   record.save_sheet(edit db, tx, job, sheet, seen: seen)
 }
 

@@ -29,17 +29,25 @@ export mutation take_back(user: User, edit db: State, edit tx: Tx, seen: Seen<Ta
   record.save_sheet(edit db, tx, job, sheet, seen: seen)
 }
 
+// This makes the step's photos final. `photos_seen` is `changes_by_others` of the album that the
+// mentor looked at.
 export mutation approve(
   user: User,
   edit db: State,
   edit tx: Tx,
   seen: Seen<Target>,
+  photos_seen: Seen<Int>,
   note: Note = "",
 ) {
   (job, position) = access.step(db, user, seen.value, :inspect)
   mark = Mark { by: user.id, at: tx.now, note }
   sheet = job.sheet.approve(position, mark) catch refusal { fail explain(refusal) }
-  record.save_sheet(edit db, tx, job, sheet, seen: seen)
+  step_id = seen.value.version.step_id
+  if photos_seen.value != db.photo_changes_by_others(job.id, step_id, user.id) {
+    fail explain(:photos_changed)
+  }
+
+  record.save_sheet(edit db, tx, job, sheet, seen: seen, photos_seen: photos_seen)
 }
 
 // Asks for rework on a step that's done or approved.

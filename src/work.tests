@@ -8,7 +8,7 @@ import ./record
 import ./sheet { bolts, decal, plywood, vinyl, wiring }
 import ./step { Plan }
 import ./steps
-import ./workshop { seen, step_of, workshop }
+import ./workshop { no_photos, seen, step_of, workshop }
 
 with scenarios
 
@@ -34,7 +34,7 @@ test "only the job's mentor inspects, and only its apprentice does the work" {
     (waiting, ready) = (seen(shop.mia, id, bolts), seen(shop.mia, id, wiring))
     outsiders = [signed_in("admin"), invited("max", :mentor).0, joined("sam"), anonymous()]
     for other in outsiders[..] + [copy shop.abe] {
-      expect other.send(Server.work.approve(waiting)) fails _
+      expect other.send(Server.work.approve(waiting, no_photos())) fails _
       expect other.send(Server.work.reopen(waiting, "No.")) fails _
     }
 
@@ -43,7 +43,7 @@ test "only the job's mentor inspects, and only its apprentice does the work" {
       expect other.send(Server.work.take_back(waiting)) fails _
     }
 
-    expect shop.abe.send(Server.work.approve(waiting)) fails e
+    expect shop.abe.send(Server.work.approve(waiting, no_photos())) fails e
       and e.message == "Only this job's mentor can approve its steps or ask for rework."
     expect shop.stages(id) == [:to_inspect, :ready, :held, :held, :ready]
   })
@@ -56,7 +56,7 @@ test "a mentor who is made an apprentice can no longer approve" {
     shop.mark_done(id, bolts)
     waiting = seen(shop.mia, id, bolts)
     signed_in("admin").send(Server.people.set_role(shop.mia_id, :apprentice))
-    expect shop.mia.send(Server.work.approve(waiting)) fails e and e.kind is :not_found
+    expect shop.mia.send(Server.work.approve(waiting, no_photos())) fails e and e.kind is :not_found
   })
 }
 
@@ -65,7 +65,7 @@ test "an approval from before the rework is refused, at every point after it and
     shop = workshop()
     id = shop.start_floor()
     shop.mark_done(id, bolts)
-    late_approval = Server.work.approve(seen(shop.mia, id, bolts))
+    late_approval = Server.work.approve(seen(shop.mia, id, bolts), no_photos())
     shop.send_back(id, bolts)
     expect shop.mia.send(late_approval) fails e and e.code == "changed_elsewhere"
     shop.mark_done(id, bolts)
@@ -83,7 +83,7 @@ test "so is an approval of a step that was reopened only because of the work ben
     id = shop.start_floor()
     shop.complete(id, [bolts, wiring, plywood, decal])
     shop.mark_done(id, vinyl)
-    late_approval = Server.work.approve(seen(shop.mia, id, vinyl))
+    late_approval = Server.work.approve(seen(shop.mia, id, vinyl), no_photos())
     shop.send_back(id, wiring)
     expect shop.stages(id) == [:approved, :ready, :held, :held, :approved]
     shop.complete(id, [wiring, plywood])
@@ -100,7 +100,8 @@ test "so is an approval of work that the apprentice took back and did again" {
     first_try = seen(shop.mia, id, bolts)
     shop.abe.send(Server.work.take_back(first_try))
     shop.mark_done(id, bolts)
-    expect shop.mia.send(Server.work.approve(first_try)) fails e and e.code == "changed_elsewhere"
+    expect shop.mia.send(Server.work.approve(first_try, no_photos())) fails e
+      and e.code == "changed_elsewhere"
   })
 }
 
@@ -184,7 +185,7 @@ test "of an approval, a request for rework and a take-back that race, just one g
     shop.mark_done(id, bolts)
     waiting = seen(shop.mia, id, bolts)
     racers = [
-      (copy shop.mia, Server.work.approve(waiting)),
+      (copy shop.mia, Server.work.approve(waiting, no_photos())),
       (copy shop.mia, Server.work.reopen(waiting, "Wrong grade.")),
       (copy shop.abe, Server.work.take_back(waiting)),
     ]

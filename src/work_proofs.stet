@@ -6,6 +6,7 @@ import server/backend { Tx, User }
 import ./job { Job, Target }
 import ./outlook
 import ./roles { Role }
+import ./rules
 import ./state { State }
 import ./step { Mark, Note, Progress, Reason, Step }
 import ./work
@@ -33,16 +34,26 @@ pub fn taking_back(user: User, edit db: State, edit tx: Tx, seen: Seen<Target>) 
   work.take_back(user, edit db, edit tx, seen)
 }
 
-pub fn approving(user: User, edit db: State, edit tx: Tx, seen: Seen<Target>, note: Note) {
+pub fn approving(
+  user: User,
+  edit db: State,
+  edit tx: Tx,
+  seen: Seen<Target>,
+  photos_seen: Seen<Int>,
+  note: Note,
+) {
   claim succeeds == is_current(old db, seen.value, (job, step) => {
-    mentors(user, job) and step.progress is :done(mark) and mark.by != user.id
+    mentors(user, job)
+      and step.progress is :done(mark)
+      and mark.by != user.id
+      and rules.has_seen_photos(old db, job.id, step.id, user.id, photos_seen.value)
   })
 
   claim if succeeds {
     is_now(db, seen.value, :approved(Mark { by: user.id, at: tx.now, note }))
   }
 
-  work.approve(user, edit db, edit tx, seen, note)
+  work.approve(user, edit db, edit tx, seen, photos_seen, note)
 }
 
 pub fn reopening(user: User, edit db: State, edit tx: Tx, seen: Seen<Target>, reason: Reason) {

@@ -4,6 +4,7 @@ import server/scenarios { TestClient }
 import ./job { Details, Target }
 import ./job_sheet { ShownStep }
 import ./outlook { Stage }
+import ./photos
 import ./sheet { bolts, floor }
 import ./steps
 import ./work
@@ -43,12 +44,19 @@ pub fn seen(person: TestClient, job_id: Str, step_id: Int) -> Seen<Target> {
   Seen.of(step_of(person, job_id, step_id).target)
 }
 
+pub fn photos_seen(person: TestClient, job_id: Str, step_id: Int) -> Seen<Int> {
+  Seen.of(person.send(Server.photos.of_step(job_id, step_id)).changes_by_others)
+}
+
+// What an approval says of a step that has never had a photo.
+pub fn no_photos() -> Seen<Int> { Seen.of(0) }
+
 pub fn Workshop.mark_done(self, job_id: Str, step_id: Int) {
   @abe.send(Server.work.mark_done(seen(@abe, job_id, step_id)))
 }
 
 pub fn Workshop.approve(self, job_id: Str, step_id: Int) {
-  @mia.send(Server.work.approve(seen(@mia, job_id, step_id)))
+  @mia.send(Server.work.approve(seen(@mia, job_id, step_id), photos_seen(@mia, job_id, step_id)))
 }
 
 pub fn Workshop.send_back(self, job_id: Str, step_id: Int) {

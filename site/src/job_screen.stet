@@ -24,6 +24,7 @@ view JobScreen(
   edit tab: Tab = :sheet,
   step: Int? = none,
   edit attempt: Int = first_attempt,
+  edit photos: Int? = none,
 ) at "/jobs/{id}" in Shell {
   live job = await Server.job_sheet.get(id)
   live offered = Tab.all.filter(it => it != :plan or @job.allowed.has(:plan))
@@ -52,6 +53,7 @@ view JobScreen(
       job={@job}
       step_id={step_id}
       attempt={edit @attempt}
+      photos_seen={edit @photos}
       on.close={router.return_to("/jobs/{id}")}
     />
   }

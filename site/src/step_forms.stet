@@ -54,7 +54,16 @@ pub view TakeBackButton(seen: Seen<Target>) {
   </div>
 }
 
-pub view InspectForm(job: JobSheet, step: ShownStep, seen: Seen<Target>, on.finish) {
+// `photos_seen` is none until the panel has first shown the photos, and `has_seen_latest` says
+// whether they're still the ones that it shows.
+pub view InspectForm(
+  job: JobSheet,
+  step: ShownStep,
+  seen: Seen<Target>,
+  photos_seen: Int?,
+  has_seen_latest: Bool,
+  on.finish,
+) {
   var is_sending_back = drafts.exists(draft_name(step, "rework"))
 
   if @is_sending_back {
@@ -70,17 +79,29 @@ pub view InspectForm(job: JobSheet, step: ShownStep, seen: Seen<Target>, on.fini
       <p class="muted">"Found a problem since? Reopening it also reopens whatever covers it."</p>
       <button on.click={@is_sending_back = true}><Icon name={icons.rotate_ccw}/>"Reopen…"</button>
     </div>
-  } else {
+  } else if photos_seen is some(count) {
+    // Looking again starts a new decision, and the note comes back from its draft.
     <ApproveForm
+      key={count}
       step={step}
       seen={seen}
+      photos_seen={count}
+      has_seen_latest={has_seen_latest}
       on.send_back={@is_sending_back = true}
       on.finish={on.finish()}
     />
   }
 }
 
-view ApproveForm(step: ShownStep, seen: Seen<Target>, on.send_back, on.finish) {
+view ApproveForm(
+  step: ShownStep,
+  seen: Seen<Target>,
+  photos_seen: Int,
+  has_seen_latest: Bool,
+  on.send_back,
+  on.finish,
+) {
+  live photos = calls.deciding_on(photos_seen)
   var note = Draft<Note>.blank()
 
   <form
@@ -88,7 +109,7 @@ view ApproveForm(step: ShownStep, seen: Seen<Target>, on.send_back, on.finish) {
     edits={edit @note}
     key={draft_name(step, "approval")}
     on.submit={
-      await Server.work.approve(seen, form)
+      await Server.work.approve(seen, @photos.seen, form)
       toasts.show("You approved “{step.plan.title}”.", kind: :success)
       await on.finish()
     }
@@ -104,7 +125,9 @@ view ApproveForm(step: ShownStep, seen: Seen<Target>, on.send_back, on.finish) {
         <Icon name={icons.rotate_ccw}/>
         "Ask for rework…"
       </button>
-      <button class="primary"><Icon name={icons.check}/>"Approve"</button>
+      <button class="primary" disabled={not has_seen_latest}>
+        <Icon name={icons.check}/>"Approve"
+      </button>
     </footer>
   </form>
 }

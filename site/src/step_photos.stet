@@ -7,9 +7,7 @@ import widgets/dialog
 import ../../src/job_sheet { JobSheet, ShownStep }
 import ../../src/photos { ShownPhoto }
 
-pub view StepPhotos(job: JobSheet, step: ShownStep) {
-  live loaded = Server.photos.of_step(job.id, step.id)
-  live all = @loaded else []
+pub view StepPhotos(job: JobSheet, step: ShownStep, all: [ShownPhoto]) {
   live may_add = job.allowed.has(:photograph) and step.stage is :ready | :to_inspect
   var open_id: Text? = none
 
@@ -17,11 +15,11 @@ pub view StepPhotos(job: JobSheet, step: ShownStep) {
     for file in files { attach(file, job.id, step.id, step.attempt) }
   }
 
-  if @may_add or not @all.is_empty() {
+  if @may_add or not all.is_empty() {
     <section>
-      <h3>"Photos"</h3>
+      <h3 id="step-photos" tabindex="-1">"Photos"</h3>
       <uploads.DropZone class="photos" on.files={add(value)}>
-        for i, photo in @all key photo.id {
+        for i, photo in all key photo.id {
           <button class="plain" aria-label="Open photo {i + 1}" on.click={@open_id = photo.id}>
             <img src={address(job.id, step.id, photo)} alt="" loading="lazy"/>
             // Nobody should take a photo of rejected work for the work that's there now.
@@ -42,13 +40,13 @@ pub view StepPhotos(job: JobSheet, step: ShownStep) {
       <uploads.UploadList group="{job.id}/{step.id}"/>
     </section>
   }
-  if @all.find_where(photo => photo.id == @open_id) is some(index) {
+  if all.find_where(photo => photo.id == @open_id) is some(index) {
     <Viewer
       job_id={job.id}
       step={step}
-      all={@all}
+      all={all}
       index={index}
-      on.show={@open_id = @all[value].id}
+      on.show={@open_id = all[value].id}
       on.close={@open_id = none}
     />
   }

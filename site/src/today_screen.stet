@@ -12,6 +12,7 @@ view TodayScreen(
   job: Text? = none,
   step: Int? = none,
   edit attempt: Int = first_attempt,
+  edit photos: Int? = none,
 ) at "/" in Shell {
   live me = await Server.account.me()
   live agenda = await Server.today.get()
@@ -29,6 +30,7 @@ view TodayScreen(
       job={sheet}
       step_id={step_id}
       attempt={edit @attempt}
+      photos_seen={edit @photos}
       on.close={router.return_to("/")}
     />
   }
