@@ -174,11 +174,15 @@ fn work_through_a_job(shop: Workshop, name: Str) {
   add_photo(shop.abe, id)
   expect shop.abe.get("/photos/{id}/{bolts}/{first_photo(shop.abe, id)}").status() == 200
   _ = shop.abe.send(Server.photos.of_step(id, bolts))
-  shop.complete(id, [bolts])
+  shop.mark_done(id, bolts)
   shop.send_back(id, bolts)
   shop.mark_done(id, bolts)
   shop.abe.send(Server.work.take_back(seen(shop.abe, id, bolts)))
   shop.mark_done(id, bolts)
   shop.mark_done(id, wiring)
   shop.send_back(id, wiring)
+  shop.mark_done(id, decal)
+
+  // The test can't make up an approval, and tries this one as the apprentice only if it comes last.
+  shop.approve(id, bolts)
 }

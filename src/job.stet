@@ -14,3 +14,7 @@ pub data Job { id: Text, details: Details, crew: Crew, started_at: Moment, sheet
 
 // What a decision is made on. The page sends it back, and it's refused if the step has changed.
 pub data Target { job_id: Text, version: Version }
+
+// A step's photos as one person's screen showed them, which an approval sends back. It's how often
+// anyone else had added or removed one.
+pub data PhotoVersion { changes_by_others: Int }

@@ -6,7 +6,7 @@ import server/http
 import server/private_rows { Private }
 import ./access
 import ./account
-import ./job { Job }
+import ./job { Job, PhotoVersion }
 import ./refusals { explain }
 import ./state { database, Photo, State }
 import ./step { Step }
@@ -15,13 +15,14 @@ const max_per_attempt = 12
 
 pub data ShownPhoto { key id: Text, attempt: Int, name: Text, at: Moment, may_remove: Bool }
 
-// The oldest photos are first. An approval sends `changes_by_others` back, which is how often
-// anyone but the reader had added or removed one.
-pub data Album { photos: List<ShownPhoto> = [], changes_by_others: Int = 0 }
+// The oldest photos are first.
+pub data Album { photos: List<ShownPhoto>, version: PhotoVersion }
 
 export query of_step(user: User, db: State, job_id: Text, step_id: Int) -> Album {
   job = access.job(db, user, job_id, :read)
-  step = job.sheet.steps.first_where(it => it.id == step_id) else return Album {}
+  version = db.photo_version(job_id, step_id, user.id)
+  step = job.sheet.steps.first_where(it => it.id == step_id)
+    else return Album { photos: [], version }
   photos = photos_of(db, user, job_id, step_id).map(photo => ShownPhoto {
     id: photo.id,
     attempt: photo.attempt,
@@ -31,7 +32,7 @@ export query of_step(user: User, db: State, job_id: Text, step_id: Int) -> Album
       and access.photo_refusal(user, step, photo) is none,
   })
 
-  Album { photos, changes_by_others: db.photo_changes_by_others(job_id, step_id, user.id) }
+  Album { photos, version }
 }
 
 data NewPhoto { job_id: Text, step_id: Int, attempt: Int, photo: Upload<15_000_000> }

@@ -3,7 +3,7 @@
 import calls { CallError, Edit, Seen }
 import server/backend { Tx, User }
 import ./crew
-import ./job { Crew, Details, Target }
+import ./job { Crew, Details, PhotoVersion, Target }
 import ./job_sheet
 import ./jobs { Heading }
 import ./photos
@@ -33,7 +33,7 @@ pub type Call =
   | remove_step(Seen<Target>)
   | mark_done(Seen<Target>, Note)
   | take_back(Seen<Target>)
-  | approve(Seen<Target>, Seen<Int>, Note)
+  | approve(Seen<Target>, Seen<PhotoVersion>, Note)
   | reopen(Seen<Target>, Reason)
 
 fn send(user: User, edit db: State, edit tx: Tx, id: Text, call: Call) {

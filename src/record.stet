@@ -5,7 +5,7 @@ import server/private_rows { Private }
 import ./access
 import ./account
 import ./entry { Change, CrewChange, Entry }
-import ./job { Crew, Job, Target }
+import ./job { Crew, Job, PhotoVersion, Target }
 import ./record_rules { entry_at, is_true, misses_nothing, needs_an_entry, tells_of }
 import ./rules { Actor }
 import ./sheet { Sheet }
@@ -18,7 +18,7 @@ pub fn save_sheet(
   job: Job,
   sheet: Sheet,
   seen: Seen<Target>? = none,
-  photos_seen: Seen<Int>? = none,
+  photos_seen: Seen<PhotoVersion>? = none,
 ) {
   proved require db.has_job(job)
   proved require rules.decides_only_what_was_seen(job, Job { ..job, sheet }, seen?.value)

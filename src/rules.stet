@@ -1,6 +1,6 @@
 // How a saved job may change, from the job as it `was` to the job as it is `now`. state.stet holds
 // every change to these. They share no code with the mutations, so one slip can't be in both.
-import ./job { Job, Target }
+import ./job { Job, PhotoVersion, Target }
 import ./roles { Role }
 import ./sheet { lies_over }
 import ./state { Photo, State }
@@ -154,11 +154,11 @@ pub spec fn decides_only_what_was_seen(was: Job, now: Job, seen: Target?) -> Boo
 }
 
 // A step becomes approved only if nobody else has added or removed a photo of it since its mentor
-// looked. `seen` is how often that had happened by then.
-pub spec fn approves_only_photos_seen(db: State, was: Job, now: Job, seen: Int?) -> Bool {
+// looked.
+pub spec fn approves_only_photos_seen(db: State, was: Job, now: Job, seen: PhotoVersion?) -> Bool {
   every step in now.sheet.steps {
     if step.progress is :approved(approval) and not was.sheet.steps.has(step) {
-      seen is some(count) and has_seen_photos(db, now.id, step.id, approval.by, count)
+      seen is some(version) and has_seen_photos(db, now.id, step.id, approval.by, version)
     }
   }
 }
@@ -168,9 +168,9 @@ pub spec fn has_seen_photos(
   job_id: Str,
   step_id: Int,
   person_id: Str,
-  seen: Int,
+  seen: PhotoVersion,
 ) -> Bool {
-  seen + db.photo_changes.count_in(:under((job_id, step_id, person_id)))
+  seen.changes_by_others + db.photo_changes.count_in(:under((job_id, step_id, person_id)))
     == db.photo_changes.count_in(:under((job_id, step_id)))
 }
 

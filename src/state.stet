@@ -7,7 +7,7 @@ import server/private_rows { Private }
 import server/saved_state
 import server/store
 import ./entry { Entry }
-import ./job { Job, Target }
+import ./job { Job, PhotoVersion, Target }
 import ./record_rules
 import ./roles { Role }
 import ./rules
@@ -55,11 +55,11 @@ pub spec fn State.saved_job(self, id: Str) -> Job? { opened(@jobs.row(id)) }
 
 pub spec fn State.has_job(self, job: Job) -> Bool { @saved_job(job.id) == some(job) }
 
-// How often anyone but this person has added or removed a photo of a step. It never goes down, so
-// while it stays the same, so do the photos that aren't their own.
-pub fn State.photo_changes_by_others(self, job_id: Str, step_id: Int, person_id: Str) -> Int {
-  @photo_changes.count_under((job_id, step_id))
-    - @photo_changes.count_under((job_id, step_id, person_id))
+// This never comes round again, so while it stays the same, so do other people's photos of the
+// step.
+pub fn State.photo_version(self, job_id: Str, step_id: Int, viewer_id: Str) -> PhotoVersion {
+  own = @photo_changes.count_under((job_id, step_id, viewer_id))
+  PhotoVersion { changes_by_others: @photo_changes.count_under((job_id, step_id)) - own }
 }
 
 pub fn State.add_job(edit self, take job: Job) {
@@ -70,13 +70,13 @@ pub fn State.add_job(edit self, take job: Job) {
 }
 
 // `seen` is the step that the caller's screen showed, if they're deciding on one, and `photos_seen`
-// is what `photo_changes_by_others` was when they looked. `State.rules` can't see a request, so
-// this is where every mutation proves that it makes no late decision.
+// its photos, if they're approving it. `State.rules` can't see a request, so this is where every
+// mutation proves that it makes no late decision.
 pub fn State.save_job(
   edit self,
   take job: Job,
   seen: Seen<Target>? = none,
-  photos_seen: Seen<Int>? = none,
+  photos_seen: Seen<PhotoVersion>? = none,
 ) {
   proved require @saved_job(job.id) is some(was)
     and rules.decides_only_what_was_seen(was, job, seen?.value)

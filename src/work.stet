@@ -3,7 +3,7 @@
 import calls { Seen }
 import server/backend { Tx, User }
 import ./access
-import ./job { Target }
+import ./job { PhotoVersion, Target }
 import ./record
 import ./refusals { explain }
 import ./state { State }
@@ -29,21 +29,20 @@ export mutation take_back(user: User, edit db: State, edit tx: Tx, seen: Seen<Ta
   record.save_sheet(edit db, tx, job, sheet, seen: seen)
 }
 
-// This makes the step's photos final. `photos_seen` is `changes_by_others` of the album that the
-// mentor looked at.
+// This makes the step's photos final, so it's also refused if someone else has changed those.
 export mutation approve(
   user: User,
   edit db: State,
   edit tx: Tx,
   seen: Seen<Target>,
-  photos_seen: Seen<Int>,
+  photos_seen: Seen<PhotoVersion>,
   note: Note = "",
 ) {
   (job, position) = access.step(db, user, seen.value, :inspect)
   mark = Mark { by: user.id, at: tx.now, note }
   sheet = job.sheet.approve(position, mark) catch refusal { fail explain(refusal) }
   step_id = seen.value.version.step_id
-  if photos_seen.value != db.photo_changes_by_others(job.id, step_id, user.id) {
+  if photos_seen.value != db.photo_version(job.id, step_id, user.id) {
     fail explain(:photos_changed)
   }
 

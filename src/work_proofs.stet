@@ -3,7 +3,7 @@
 // The claims aren't on the mutations themselves, since the store's proofs have to see inside those.
 import calls { Seen }
 import server/backend { Tx, User }
-import ./job { Job, Target }
+import ./job { Job, PhotoVersion, Target }
 import ./outlook
 import ./roles { Role }
 import ./rules
@@ -39,7 +39,7 @@ pub fn approving(
   edit db: State,
   edit tx: Tx,
   seen: Seen<Target>,
-  photos_seen: Seen<Int>,
+  photos_seen: Seen<PhotoVersion>,
   note: Note,
 ) {
   claim succeeds == is_current(old db, seen.value, (job, step) => {

@@ -1,7 +1,7 @@
 // The people and the job that most scenes begin with.
 import calls { Seen }
 import server/scenarios { TestClient }
-import ./job { Details, Target }
+import ./job { Details, PhotoVersion, Target }
 import ./job_sheet { ShownStep }
 import ./outlook { Stage }
 import ./photos
@@ -44,12 +44,12 @@ pub fn seen(person: TestClient, job_id: Str, step_id: Int) -> Seen<Target> {
   Seen.of(step_of(person, job_id, step_id).target)
 }
 
-pub fn photos_seen(person: TestClient, job_id: Str, step_id: Int) -> Seen<Int> {
-  Seen.of(person.send(Server.photos.of_step(job_id, step_id)).changes_by_others)
+pub fn photos_seen(person: TestClient, job_id: Str, step_id: Int) -> Seen<PhotoVersion> {
+  Seen.of(person.send(Server.photos.of_step(job_id, step_id)).version)
 }
 
 // What an approval says of a step that has never had a photo.
-pub fn no_photos() -> Seen<Int> { Seen.of(0) }
+pub fn no_photos() -> Seen<PhotoVersion> { Seen.of(PhotoVersion { changes_by_others: 0 }) }
 
 pub fn Workshop.mark_done(self, job_id: Str, step_id: Int) {
   @abe.send(Server.work.mark_done(seen(@abe, job_id, step_id)))

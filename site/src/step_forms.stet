@@ -4,7 +4,7 @@ import drafts
 import editing { Draft }
 import icons { Icon }
 import widgets/toasts
-import ../../src/job { Target }
+import ../../src/job { PhotoVersion, Target }
 import ../../src/job_sheet { JobSheet, ShownStep }
 import ../../src/step { Note, Reason }
 import ../../src/work
@@ -101,7 +101,7 @@ view ApproveForm(
   on.send_back,
   on.finish,
 ) {
-  live photos = calls.deciding_on(photos_seen)
+  live photos = calls.deciding_on(PhotoVersion { changes_by_others: photos_seen })
   var note = Draft<Note>.blank()
 
   <form

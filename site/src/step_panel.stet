@@ -22,7 +22,7 @@ pub view StepPanel(
   on.close,
 ) {
   live album = Server.photos.of_step(job.id, step_id)
-  live photo_changes = @album?.changes_by_others
+  live photo_changes = @album?.version.changes_by_others
 
   task first_look {
     run while @photos_seen is none and @photo_changes is not none and not job.allowed.has(:work)
