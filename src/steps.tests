@@ -4,9 +4,11 @@ import ./account { joined, signed_in }
 import ./job_sheet
 import ./main { play }
 import ./people { invited }
+import ./photos { add_photo, first_photo }
 import ./sheet { bolts, decal, plywood, vinyl, wiring }
-import ./workshop { details, seen, step_of, workshop }
+import ./workshop { details, flooring, seen, step_of, workshop }
 import ./jobs
+import ./work
 
 with scenarios
 
@@ -63,6 +65,38 @@ test "a screen that's behind can't overwrite a step, remove it, or cover one tha
       and e.message == "That step has been removed from the job."
     expect shop.mia.send(Server.steps.add(id, Plan { title: "Trim", covers: [decal] })) fails e
       and e.message == "A step can only cover steps that come before it on the sheet."
+  })
+}
+
+const is_kept =
+  "This step has been reopened, so it can't be removed. If the work is no longer wanted, reword it."
+
+test "a step that has been sent back or reopened is kept with its photos, and can be reworded" {
+  play(() => {
+    shop = workshop()
+    id = shop.start_short_job()
+    add_photo(shop.abe, id)
+    shop.complete(id, [bolts, flooring])
+    shop.mia.send(Server.work.reopen(seen(shop.mia, id, bolts), "Loose"))
+    for step_id in [bolts, flooring] {
+      expect shop.mia.send(Server.steps.remove(seen(shop.mia, id, step_id))) fails e
+        and e.message == is_kept
+    }
+
+    expect shop.stages(id) == [:ready, :held]
+    expect shop.mia.get("/photos/{id}/{bolts}/{first_photo(shop.mia, id)}").status() == 200
+
+    for step_id in [bolts, flooring] {
+      plan = step_of(shop.mia, id, step_id).plan
+      _ = shop.mia.send(Server.steps.revise(id, step_id, Edit.of(plan, Plan {
+        ..plan,
+        title: "Leave it out",
+      })))
+    }
+
+    shop.complete(id, [bolts, flooring])
+    expect outline(shop.mia, id) == ["1 Leave it out []", "2 Leave it out [1]"]
+    expect shop.stages(id) == [:approved, :approved]
   })
 }
 
@@ -139,6 +173,27 @@ test "a mentor changes what a step covers, removes one and moves one" with test_
     desk.press("up")
     desk.press("space")
     expect outline(shop.mia, id) == ["1 Bolts []", "2 Wiring []", "3 Decal []", "4 Vinyl [2]"]
+  })
+}
+
+test "the mentor is told why a reopened step can't be removed, and can still edit it"
+    with test_tabs {
+  play(() => {
+    shop = workshop()
+    id = shop.start_floor()
+    shop.complete(id, [bolts, wiring, plywood])
+    shop.send_back(id, bolts)
+    shop.mark_done(id, decal)
+    shop.abe.send(Server.work.take_back(seen(shop.abe, id, decal)))
+    desk = shop.mia.open_tab("/jobs/{id}?tab=plan")
+    titles = ["Bolts", "Plywood", "Vinyl", "Decal"]
+    expect titles.map(title => desk.is_visible("Remove {title}")) == [false, false, true, true]
+    expect titles.all(title => desk.is_visible("Edit {title}"))
+    expect desk.texts(css(".plan .kept")) == [is_kept, is_kept]
+
+    desk.visit("/jobs/{id}?step={plywood}")
+    expect desk.texts(css("dialog .kept")) == [is_kept]
+    expect shop.abe.open_tab("/jobs/{id}?step={plywood}").count(css(".kept")) == 0
   })
 }
 
