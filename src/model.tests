@@ -151,7 +151,7 @@ pub fn Model.make(edit self, who: Person, index: Int, move: Move, shown: ModelSt
     (:approve, :done(by, _)) if by == who => return :forbidden
     (:approve, :done(_, _)) => job.set(who, "approved", position, :approved)
     (:reopen, :done(_, _) | :approved) => job.reopen(who, position)
-    (:remove, :open) => job.remove(who, position)
+    (:remove, :open) if shown.attempt == 1 => job.remove(who, position)
     else => return :refused
   }
 

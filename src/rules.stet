@@ -45,6 +45,11 @@ pub fn finished_steps_keep_their_plans(was: Job?, now: Job?) -> Bool {
   })
 }
 
+// A step that has ever been reopened isn't removed, by itself or with its job.
+pub fn reopened_steps_are_kept(was: Job?, now: Job?) -> Bool {
+  steps_of(was).all(earlier => earlier.attempt <= 1 or has_step(now, earlier.id))
+}
+
 // An id and a revision never come round again, so a step that has them is the one that was seen.
 pub fn versions_are_never_reused(was: Job?, now: Job?) -> Bool {
   (some(earlier), some(job)) = (was, now) else return true
@@ -187,11 +192,18 @@ pub fn is_own_current_photo(actor: Actor, job: Job, step_id: Int, photo: Photo) 
     })
 }
 
+// A photo is final once its attempt has been approved or reopened.
+pub fn is_final(job: Job?, step_id: Int, photo: Photo) -> Bool {
+  job is some(saved) and saved.sheet.steps.any(step => {
+    step.id == step_id and (step.progress is :approved(_) or (step.attempt > 1 and photo.attempt < step.attempt))
+  })
+}
+
 pub fn has_step(job: Job?, step_id: Int) -> Bool {
   job is some(saved) and saved.sheet.steps.any(step => step.id == step_id)
 }
 
-// Anyone else's photo, or an earlier attempt's, goes only when the mentor removes its step or job.
+// Anyone else's photo goes only when the mentor removes its step or job.
 pub fn removes_step(actor: Actor, was: Job, now: Job?, step_id: Int) -> Bool {
   actor.mentors(was) and not has_step(now, step_id)
 }

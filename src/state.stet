@@ -138,6 +138,10 @@ pub State is saved_state.Stored {
     kept_work = tx.keeps_rule("a step that's done isn't rewritten or removed", work_holds)
     proved require kept_work
 
+    rework_holds = every_job(before, after, (was, now) => rules.reopened_steps_are_kept(was, now))
+    kept_rework = tx.keeps_rule("a step that has been reopened is never removed", rework_holds)
+    proved require kept_rework
+
     versions_hold =
       every_job(before, after, (was, now) => rules.versions_are_never_reused(was, now))
     kept_versions = tx.keeps_rule("a step that changes gets a new version", versions_hold)
@@ -235,6 +239,14 @@ pub State is saved_state.Stored {
     kept_removals =
       tx.keeps_rule("only whoever added a photo removes it, until it's inspected", removals_hold)
     proved require kept_removals
+
+    finals_hold = photos.all_changes(before.photos, (key, was, _) => {
+      not (opened(was) is some(photo)
+        and rules.is_final(opened(before.jobs.get(key.0)), key.1, photo))
+    })
+
+    kept_finals = tx.keeps_rule("a photo that's final is never lost", finals_hold)
+    proved require kept_finals
 
     is_counted = photos.all_changes(before.photos, (key, _, _) => {
       not rules.has_step(opened(jobs.get(key.0)), key.1)

@@ -118,6 +118,14 @@ test "a step that's done isn't rewritten or removed" {
   expect broken_rule(mia, done(floor(), decal), db => db.remove_job("1")) == rule
 }
 
+test "a step that has been reopened isn't removed, even with its job" {
+  rule = "a step that has been reopened is never removed"
+  reopened = sent_back(done(floor(), decal), decal)
+  expect rule_against(mia, reopened, floor().remove(4)) == rule
+  expect broken_rule(mia, reopened, db => db.remove_job("1")) == rule
+  expect rule_against(mia, done(floor(), decal).take_back(4), floor().remove(4)) is none
+}
+
 test "a step never goes back to an earlier version, and a removed one never comes back" {
   changed = each(floor().revise(4, Plan { title: "Trim" }), floor().remove(4))
   expect rule_against(mia, changed, floor()) == "a step that changes gets a new version"
@@ -369,6 +377,18 @@ test "only the crew change a step's photos, and not once it's approved or reopen
   expect rule_against_removing(member, under_way, by: member.id) is none
   expect rule_against_removing(other, under_way, by: other.id) == is_wrongly_removed
   expect rule_against_removing(member, judged, by: member.id) == is_wrongly_removed
+}
+
+// Other rules stop each way of losing one first, so no change can be made to break just this one.
+test "a photo is final once its attempt has been approved or reopened" {
+  expect rules.is_final(sample_job(sheet: judged_sheet()), bolts, photo_by("abe"))
+  redone = done(sent_back(done(floor(), bolts), bolts), bolts)
+  expect not rules.is_final(sample_job(sheet: redone), bolts, photo_by("abe", attempt: 2))
+  expect not rules.is_final(
+    sample_job(sheet: each(floor(), done(floor(), bolts))),
+    bolts,
+    photo_by("abe"),
+  )
 }
 
 test "a new photo says who added it and when, and is of a step on the job" {
