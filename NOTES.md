@@ -8,7 +8,6 @@ The brief leaves these open. Each says what the app does today.
 - **Is a screen that has kept up with the rework still "opened before" it?** Yes. A step's panel that was opened before the redone work was marked done offers no approval until the mentor chooses to inspect the new attempt, even if it has been reloaded since. Lists have no Approve button, so they can stay open all day.
 - **May an apprentice reopen approved work?** No, only the mentor may. The apprentice can take back a "done" until it's approved.
 - **May a job be deleted once all of its work has been reopened?** No. Once any step has been marked done, the job is kept for good, since its record is all that says who checked the hidden work. So a job that's abandoned stays on its mentor's first screen. Should there be a way to put one away?
-- **May a mentor plan their way around work that they rejected?** Yes. They can remove a step that they've sent back, or stop the floor from covering it, and the floor can then go ahead. The record shows that, but a removed step's photos are lost, even those of approved work. Should a step that has been worked on be kept, or at least its photos?
 - **Whose work is a step?** It's whoever last marked it done. So a promoted apprentice can approve what they did, once a new apprentice has taken it back and marked it done again, and a mentor with a second account can approve anything. Should everyone who worked on a step be barred, and should only invited people join?
 - **May a job's van or title change once work is approved?** Yes, and that isn't recorded, so a printed record can name another van. Should they be fixed by then, or the change be recorded?
 - **May two people have the same name?** Yes. The record can't tell them apart while they do. Should it show email addresses, which apprentices can't see today?
@@ -34,12 +33,14 @@ The work:
 9. A step covers only steps that come before it, so no job can wait on itself.
 10. Only the job's mentor changes its steps, and never one that's done or approved.
 11. A job's record of who did what has every decision and handover, says only what happened, and is never rewritten. Once it shows any work, it's never deleted.
-12. An approval makes final only photos that the mentor was shown or added.
+12. An approval makes final only photos that the mentor was shown or added. A photo is final once its attempt is approved or reopened, and is then never lost.
+13. A step that has ever been sent back, or reopened along with the work beneath it, is never removed.
 
 ## Other rules
 - A job has one mentor and at most one apprentice, who are different people.
 - A job has up to 100 steps. It's finished when it has some and all are approved, and reopening one makes it unfinished again.
 - Asking for rework takes a reason. The step shows it until it's approved or sent back for another, even if it's reopened meanwhile along with the work beneath it.
+- While a reopened step is open, the mentor is told why it can't be removed, and that it can be reworded if the work is no longer wanted. It's then done and approved like any other. They may still change what any open step covers. A step that was only marked done and taken back can be removed.
 - If a step is removed, whatever covered it now covers what it covered, so the work beneath stays protected.
 - A job can be deleted, with its record, only if none of its steps has ever been marked done.
 - A step that's added goes last, and can be moved anywhere that keeps it after what it covers. Steps can be copied only into a job that has none.

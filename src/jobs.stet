@@ -89,8 +89,8 @@ export query may_delete(user: User, db: State, job_id: Text) -> Bool {
   not has_had_work(db, user, access.job(db, user, job_id, :plan))
 }
 
-// A step that has been reopened or removed leaves no trace on the sheet, so this asks the record.
+// A step that has been taken back leaves no trace on the sheet, so this asks the record too.
 fn has_had_work(db: State, user: User, job: Job) -> Bool {
-  job.sheet.steps.any(step => not step.is_open())
+  job.sheet.steps.any(step => not step.is_open() or step.was_ever_reopened())
     or record.entries_of(db, user, job.id).any(it => it.is_about_work())
 }

@@ -6,6 +6,7 @@ import ./people { invited }
 import ./record
 import ./sheet { bolts }
 import ./steps
+import ./work
 import ./workshop { details, seen, workshop }
 import ./job_sheet
 
@@ -117,7 +118,8 @@ test "a mentor can't erase a job's record by reopening its work" with test_tabs 
     shop.send_back(id, bolts)
     deletion = Server.jobs.delete(Seen.of(Heading { id, details: details("Floor") }))
     if each(false, true) {
-      shop.mia.send(Server.steps.remove(seen(shop.mia, id, bolts)))
+      expect shop.mia.send(Server.steps.remove(seen(shop.mia, id, bolts))) fails e
+        and e.kind is :invalid
     }
 
     expect shop.mia.send(deletion) fails e
@@ -126,6 +128,20 @@ test "a mentor can't erase a job's record by reopening its work" with test_tabs 
     desk = shop.mia.open_tab("/jobs/{id}")
     desk.click("Manage job")
     expect desk.is_visible("Edit details") and not desk.is_visible("Delete job")
+  })
+}
+
+test "nor by removing a step that was marked done and taken back" {
+  play(() => {
+    shop = workshop()
+    id = shop.start_floor()
+    shop.mark_done(id, bolts)
+    shop.abe.send(Server.work.take_back(seen(shop.abe, id, bolts)))
+    shop.mia.send(Server.steps.remove(seen(shop.mia, id, bolts)))
+    expect shop.mia.send(Server.jobs.delete(Seen.of(Heading {
+      id,
+      details: details("Floor"),
+    }))) fails e and e.message == "Some of this job's steps have been done, so it has to be kept."
   })
 }
 

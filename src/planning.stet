@@ -91,6 +91,7 @@ fn checked(plan: Plan, earlier: [Step]) -> Plan {
 // covered the step now covers what it covered.
 pub fn Sheet.remove(self, position: Size) -> Sheet {
   proved require position < @steps.size
+  claim succeeds == (@steps[position].is_open() and @steps[position].attempt <= 1)
   claim if succeeds {
     every i in 0..@steps.size {
       @steps[i].is_open() or result.steps[if i < position { i } else { i - 1 }] == @steps[i]
@@ -118,6 +119,7 @@ pub fn Sheet.remove(self, position: Size) -> Sheet {
   }
 
   removed = @steps[position]
+  if removed.was_ever_reopened() { fail Refusal.kept }
   if not removed.is_open() { fail Refusal.plan_is_fixed }
   var steps = @steps.map(step => bridged(step, removed))
   _ = steps.remove(position)

@@ -1,5 +1,6 @@
 // Puts a sheet's refusals in the words of whoever was refused.
 import calls { CallError }
+import ../share/wording
 import ./sheet { Refusal, max_steps }
 
 pub fn explain(refusal: Refusal) -> CallError {
@@ -15,6 +16,7 @@ pub fn explain(refusal: Refusal) -> CallError {
     :too_many_steps => calls.invalid("A job can have up to {max_steps} steps.")
     :not_empty => calls.invalid("This job already has steps, so none were copied.")
     :plan_is_fixed => calls.invalid("That step has been done. To change it, ask for rework first.")
+    :kept => calls.invalid(wording.step_is_kept)
     :not_earlier => calls.invalid("A step can only cover steps that come before it on the sheet.")
     :out_of_order(top, below) => calls.invalid("“{top}” covers “{below}”, so it has to come later.")
   }

@@ -195,7 +195,8 @@ pub fn is_own_current_photo(actor: Actor, job: Job, step_id: Int, photo: Photo) 
 // A photo is final once its attempt has been approved or reopened.
 pub fn is_final(job: Job?, step_id: Int, photo: Photo) -> Bool {
   job is some(saved) and saved.sheet.steps.any(step => {
-    step.id == step_id and (step.progress is :approved(_) or (step.attempt > 1 and photo.attempt < step.attempt))
+    step.id == step_id
+      and (step.progress is :approved(_) or (step.attempt > 1 and photo.attempt < step.attempt))
   })
 }
 

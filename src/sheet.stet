@@ -53,6 +53,7 @@ pub type Refusal =
   | too_many_steps
   | not_empty
   | plan_is_fixed
+  | kept
   | not_earlier
   | out_of_order(top: Text, below: Text)
 

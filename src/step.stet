@@ -44,6 +44,7 @@ pub fn Step.version(self) -> Version { Version { step_id: @id, revision: @revisi
 pub fn Step.covers(self, other: Step) -> Bool { @plan.covers.has(other.id) }
 pub fn Step.is_open(self) -> Bool { @progress is :open }
 pub fn Step.is_approved(self) -> Bool { @progress is :approved(_) }
+pub fn Step.was_ever_reopened(self) -> Bool { @attempt > 1 }
 
 pub fn Step.moved_to(self, progress: Progress) -> Step {
   Step { ..self, progress, revision: next(@revision) }

@@ -167,7 +167,7 @@ test "a mentor changes what a step covers, removes one and moves one" with test_
     expect outline(shop.mia, id)[2] == "3 Plywood [2]"
 
     desk.click("Remove Plywood")
-    expect desk.has_text(css("dialog"), "Any photos of it go too, even those of inspected work.")
+    expect desk.has_text(css("dialog"), "Any photos of it go too.")
     desk.click("Remove")
     desk.press_in("Move Decal", "space")
     desk.press("up")

@@ -8,6 +8,7 @@ import ../../src/steps
 import ./head_start { HeadStart }
 import ./plan_forms { NewStepForm, StepEditor }
 import ./stages { StageBadge, StepChips, StepNumber }
+import ./step_row { KeptNote }
 
 pub view PlanEditor(job: JobSheet) {
   var editing_id: Int? = none
@@ -61,7 +62,7 @@ view PlanRow(job: JobSheet, step: ShownStep, on.edit) {
   live title = step.plan.title
 
   fn remove() {
-    photos = "Any photos of it go too, even those of inspected work."
+    photos = "Any photos of it go too."
     layers =
       "The steps that cover it will stop waiting for it, but still wait for anything beneath it."
     detail = if step.over.is_empty() { photos } else { "{layers} {photos}" }
@@ -81,15 +82,18 @@ view PlanRow(job: JobSheet, step: ShownStep, on.edit) {
     <div class="step-text">
       <strong class="step-title">{@title}</strong>
       <StepChips label="Covers" steps={job.steps} numbers={step.covers}/>
+      <KeptNote step={step}/>
     </div>
     <div class="step-side">
       if step.stage is :ready | :held {
         <button class="ghost icon" aria-label="Edit {@title}" on.click={on.edit()}>
           <Icon name={icons.pencil}/>
         </button>
-        <button class="ghost icon" aria-label="Remove {@title}" on.click={await remove()}>
-          <Icon name={icons.trash_2}/>
-        </button>
+        if step.attempt == 1 {
+          <button class="ghost icon" aria-label="Remove {@title}" on.click={await remove()}>
+            <Icon name={icons.trash_2}/>
+          </button>
+        }
       } else {
         <StageBadge step={step}/>
       }

@@ -9,7 +9,7 @@ import ./job_record { StepHistory }
 import ./stages { StageBadge, StepChips, StepNumber, look_of }
 import ./step_forms { DoneForm, InspectForm, TakeBackButton }
 import ./step_photos { StepPhotos }
-import ./step_row { MarkLine, SetbackNote, waiting_for }
+import ./step_row { KeptNote, MarkLine, SetbackNote, waiting_for }
 
 // `attempt` is the one that the mentor chose to inspect, which panel_links.stet puts in the
 // address. `photos_seen` is kept there too, and is the album's `changes_by_others` as it was when
@@ -79,6 +79,7 @@ view Standing(job: JobSheet, step: ShownStep) {
       <p class="callout typed" data-look={look_of(step).name}>{mark.note}</p>
     }
     <SetbackNote job={job} step={step}/>
+    if job.allowed.has(:plan) { <KeptNote step={step}/> }
     if step.stage is :held {
       <div class="callout" data-look="held">
         <strong>"Don't start this yet."</strong>

@@ -2,6 +2,7 @@
 import calls
 import icons { Icon }
 import widgets/relative_time { RelativeTime }
+import ../../share/wording
 import ../../src/job_sheet { JobSheet, ShownStep }
 import ../../src/work
 import ./stages { StageBadge, StepChips, StepNumber }
@@ -71,6 +72,13 @@ pub view SetbackNote(job: JobSheet, step: ShownStep) {
     </div>
     some(:uncovered) => <p class="muted">"Reopened, to reach the work beneath it."</p>
     none => {}
+  }
+}
+
+// Tells the mentor why a step that they may edit has no button to remove it.
+pub view KeptNote(step: ShownStep) {
+  if step.attempt > 1 and step.stage is :ready | :held {
+    <p class="muted kept">{wording.step_is_kept}</p>
   }
 }
 

@@ -1,0 +1,3 @@
+// Words that the page shows ahead of time, and the server gives as its refusal.
+pub const step_is_kept =
+  "This step has been reopened, so it can't be removed. If the work is no longer wanted, reword it."
