@@ -1,5 +1,5 @@
 import calls { Edit }
-import test_tabs { css }
+import test_tabs { BrowserTab, css }
 import server/scenarios { kill, start, wait }
 import ./account { joined }
 import ./main { play }
@@ -8,7 +8,7 @@ import ./sheet { bolts, decal, plywood, vinyl, wiring }
 import ./step { Plan }
 import ./steps
 import ./work
-import ./workshop { no_photos, seen, workshop }
+import ./workshop { flooring, no_photos, seen, step_of, workshop }
 
 with scenarios
 
@@ -43,6 +43,53 @@ test "the record says who did what, in order, and lasts through a restart" with 
 
     bay.visit("/jobs/{id}?step={plywood}")
     expect bay.count(css("dialog .timeline li")) == 3
+  })
+}
+
+// What each entry says, apart from its note and its time.
+fn lines(tab: BrowserTab) -> List<Text> { tab.texts(css(".timeline :is(.what, .covers)")) }
+
+test "removing a step is recorded with what the steps over it now cover" with test_tabs {
+  play(() => {
+    shop = workshop()
+    id = shop.start_short_job()
+    shop.mia.send(Server.steps.add(id, Plan { title: "Carpet", covers: [flooring] }))
+    shop.complete(id, [bolts])
+    shop.mark_done(id, flooring)
+    shop.abe.send(Server.work.take_back(seen(shop.abe, id, flooring)))
+    shop.mia.send(Server.steps.remove(seen(shop.mia, id, flooring)))
+    expect lines(shop.abe.open_tab("/jobs/{id}?tab=record"))[4..] == [
+      "mia removed “Floor”",
+      "mia changed the plan for “Carpet”",
+      "No longer covers “Floor”",
+      "Now covers “Bolts”",
+    ]
+  })
+}
+
+test "a change of plan names what's no longer covered, by its title at the time" with test_tabs {
+  play(() => {
+    shop = workshop()
+    id = shop.start_short_job()
+    shop.mark_done(id, bolts)
+    shop.send_back(id, bolts)
+    for (step_id, plan) in [
+      (flooring, Plan { title: "Floor" }),
+      (bolts, Plan { title: "Anchors" }),
+    ] {
+      _ = shop.mia.send(
+        Server.steps.revise(id, step_id, Edit.of(step_of(shop.mia, id, step_id).plan, plan))
+      )
+      expect shop.stages(id) == [:ready, :ready]
+    }
+
+    expect lines(shop.abe.open_tab("/jobs/{id}?tab=record"))[2..] == [
+      "mia changed the plan for “Floor”",
+      "No longer covers “Bolts”",
+      "mia changed the plan for “Anchors”",
+    ]
+    expect lines(shop.abe.open_tab("/jobs/{id}?step={flooring}"))
+      == ["mia changed the plan for “Floor”", "No longer covers “Bolts”"]
   })
 }
 
