@@ -66,8 +66,9 @@ fn Day.start_job(edit self, mentor: Person, apprentice: Person, covers: [List<In
 }
 
 fn Day.add(edit self, who: Person, job: Int, covers: [Int]) {
-  reply = @client(who).post_call(Server.steps.add(@job_ids[job], Plan { title: "Step", covers }))
-  agree(reply, @model.add(who, job, "Step", covers))
+  title: Title = "Step {@model.jobs[job].steps_added + 1}"
+  reply = @client(who).post_call(Server.steps.add(@job_ids[job], Plan { title, covers }))
+  agree(reply, @model.add(who, job, title, covers))
 }
 
 fn Day.open_screen(self, job: Int, position: Int) -> Screen {
@@ -160,7 +161,11 @@ fn Day.compare(self, viewers: [Person]) {
 
 fn line_of(shown: ShownEntry) -> Text {
   match shown.change {
-    :step(it) => "{shown.name} {it.event.name} {it.step_id} {it.title}"
+    :step(it) => {
+      covers =
+        it.no_longer_covers.map(title => " -{title}") + it.now_covers.map(title => " +{title}")
+      "{shown.name} {it.event.name} {it.step_id} {it.title}{covers.join("")}"
+    }
     :crew(it) => "{shown.name} crew {it.mentor} {it.apprentice else "nobody"}"
   }
 }
@@ -235,10 +240,13 @@ fn Day.anything_happens(edit self, edit old_screen: Screen) {
       planner,
       job,
       position,
-      sim.one_of(["Step", "Panel"]),
+      if one_in(2) { "Panel" } else { @sheet(job).steps[position].plan.title },
       some_of(if one_in(4) { ids[..] } else { ids[..position] }),
     )
-    14 => @revise(planner, job, position, "Step", @sheet(job).steps[position].plan.covers)
+    14 => {
+      same = copy @sheet(job).steps[position].plan
+      @revise(planner, job, position, same.title, same.covers)
+    }
     15 | 16 => @move(planner, job, position, ids.get(Sim.below(ids.size + 1)))
     17 | 18 => {
       mentor = sim.one_of(if one_in(4) { Person.all[..] } else { @model.mentors[..] })

@@ -7,7 +7,15 @@ import ./step { Step }
 pub type StepEvent = done | taken_back | approved | sent_back | uncovered | replanned | removed
 
 // A step's entry keeps its title, so that it still makes sense if the step is changed or removed.
-pub data StepChange { step_id: Int, title: Text, event: StepEvent, note: Text = "" }
+// A change of plan likewise has the titles of the steps that it stopped or began covering.
+pub data StepChange {
+  step_id: Int,
+  title: Text,
+  event: StepEvent,
+  note: Text = "",
+  no_longer_covers: List<Text> = [],
+  now_covers: List<Text> = [],
+}
 
 // These are people's names, and not their ids.
 pub data CrewChange { mentor: Text, apprentice: Text? }

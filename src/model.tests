@@ -105,6 +105,23 @@ fn ModelJob.note(edit self, who: Person, event: Str, position: Int) {
   @record.push(line)
 }
 
+// Records a change of plan. `earlier` is the job's steps as they were.
+fn ModelJob.note_plan(edit self, who: Person, position: Int, earlier: [ModelStep]) {
+  @note(who, "replanned", position)
+  (id, now) = (copy @steps[position].id, copy @steps[position].covers)
+  was = copy (earlier.first_where(step => step.id == id) else panic("it was there")).covers
+  var line = @record.pop() else panic("it's just been added")
+  for below in earlier {
+    if was.has(below.id) and not now.has(below.id) { line.add(" -{below.title}") }
+  }
+
+  for below in @steps {
+    if now.has(below.id) and not was.has(below.id) { line.add(" +{below.title}") }
+  }
+
+  @record.push(line)
+}
+
 fn ModelJob.set(edit self, who: Person, event: Str, position: Int, status: Status) {
   @steps[position].status = status
   if event is "sent_back" | "uncovered" { @steps[position].attempt += 1 }
@@ -122,12 +139,13 @@ fn ModelJob.reopen(edit self, who: Person, position: Int) {
 
 fn ModelJob.remove(edit self, who: Person, position: Int) {
   @note(who, "removed", position)
+  earlier = copy @steps
   gone = @steps.remove(position)
   for top in 0..@steps.size {
     if not @steps[top].covers.has(gone.id) { continue }
     both = @steps[top].covers + gone.covers
     @steps[top].covers = @steps.map(step => step.id).filter(id => both.has(id)).sorted()
-    @note(who, "replanned", top)
+    @note_plan(who, top, earlier)
   }
 }
 
@@ -181,8 +199,8 @@ pub fn Model.revise(
   steps[position] = ModelStep { ..job.steps[position], title, covers: covers.sorted() }
   if steps[position].status != :open or not is_in_order(steps) { return :refused }
   if steps != job.steps {
-    job.steps = steps
-    job.note(who, "replanned", position)
+    earlier = replace(edit job.steps, steps)
+    job.note_plan(who, position, earlier)
   }
 
   :accepted

@@ -91,6 +91,29 @@ fn is_on_open_work(step: Step, steps: [Step]) -> Bool {
   steps.any(below => step.plan.covers.has(below.id) and below.progress is :open)
 }
 
+// Whether a change of plan names just the steps that it stopped covering, and those that it began
+// to. No other entry names any.
+pub fn names_covers(change: StepChange, was: [Step], now: [Step]) -> Bool {
+  if change.event is not :replanned {
+    return change.no_longer_covers.is_empty() and change.now_covers.is_empty()
+  }
+
+  was.any(
+    earlier => earlier.id == change.step_id and now.any(step => {
+      step.id == change.step_id
+        and names_just(change.no_longer_covers, was, earlier.plan.covers, step.plan.covers)
+        and names_just(change.now_covers, now, step.plan.covers, earlier.plan.covers)
+    })
+  )
+}
+
+// Whether these are the titles of the steps that are in `ids` and not in `other_ids`.
+fn names_just(titles: [Text], steps: [Step], ids: [Int], other_ids: [Int]) -> Bool {
+  named = steps.filter(step => ids.has(step.id) and not other_ids.has(step.id))
+  named.all(step => titles.has(step.plan.title))
+    and titles.all(title => named.any(step => step.plan.title == title))
+}
+
 // Whether a new entry says who made this change, when, and something that they did in it.
 pub fn is_true(added: Entry, actor: Actor, names: Names, was: Job, now: Job) -> Bool {
   added.by == actor.id
@@ -98,6 +121,7 @@ pub fn is_true(added: Entry, actor: Actor, names: Names, was: Job, now: Job) -> 
     and is_called(names, actor.id, added.name)
     and match added.change {
       :step(change) => was.sheet.steps.any(earlier => tells_of(change, earlier, now.sheet.steps))
+        and names_covers(change, was.sheet.steps, now.sheet.steps)
       :crew(change) => now.crew != was.crew
         and is_called(names, now.crew.mentor_id, change.mentor)
         and match (now.crew.apprentice_id, change.apprentice) {

@@ -4,7 +4,9 @@ import server/attachments
 import ./entry { Change, CrewChange, StepChange, StepEvent }
 import ./job { Crew, Details }
 import ./record
-import ./sheet { Sheet, approved, bolts, decal, done, floor, mark_by, plywood, sent_back, wiring }
+import ./sheet {
+  Sheet, approved, bolts, decal, done, floor, mark_by, plywood, sent_back, vinyl, wiring,
+}
 import ./step { Plan }
 
 const mia = acting("mia", :mentor)
@@ -300,6 +302,30 @@ test "a change of plan, a removal and a handover are recorded too" {
   )
 
   expect rule_against_entries(mia, floor(), changed, []) == is_missing
+}
+
+test "a change of plan's entry names just the steps that it stopped and began covering" {
+  replanned = sample_job(sheet: floor().revise(3, Plan { title: "Vinyl", covers: [bolts, wiring] }))
+  right = StepChange {
+    step_id: vinyl,
+    title: "Vinyl",
+    event: :replanned,
+    no_longer_covers: ["Plywood"],
+    now_covers: ["Bolts", "Wiring"],
+  }
+
+  expect rule_against_entries(mia, floor(), replanned, [entry_by("mia", :step(right))]) is none
+  wrong = each(
+    StepChange { ..right, no_longer_covers: [] },
+    StepChange { ..right, no_longer_covers: ["Plywood", "Decal"] },
+    StepChange { ..right, now_covers: ["Bolts"] },
+    StepChange { ..right, no_longer_covers: right.now_covers, now_covers: right.no_longer_covers },
+  )
+
+  expect rule_against_entries(mia, floor(), replanned, [entry_by("mia", :step(wrong))]) == is_false
+  expect rule_against_marking([
+    entry_by("abe", :step(StepChange { ..bolts_done, now_covers: ["Decal"] })),
+  ]) == is_false
 }
 
 test "a handover's entry names the new crew" {
