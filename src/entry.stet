@@ -1,6 +1,6 @@
 // An entry in a job's record. Once the floor is down, the record is all that says who checked what
 // lies under it.
-import ./record_rules { needs_an_entry, tells_of }
+import ./record_rules { names_covers, needs_an_entry, tells_of }
 import ./sheet { Sheet }
 import ./step { Step }
 
@@ -41,19 +41,28 @@ pub fn changes(was: Sheet, now: Sheet) -> List<StepChange> {
     any earlier in was.steps { tells_of(it, earlier, now.steps) }
   }
 
-  was.steps.filter_map(earlier => change_to(earlier, now.steps))
+  claim every it in result { names_covers(it, was.steps, now.steps) }
+
+  was.steps.filter_map(earlier => change_to(earlier, was.steps, now.steps))
 }
 
-fn change_to(earlier: Step, steps: [Step]) -> StepChange? {
+fn change_to(earlier: Step, old_steps: [Step], steps: [Step]) -> StepChange? {
   claim if result is some(it) {
     tells_of(it, earlier, steps)
   } else {
     not needs_an_entry(earlier, steps)
   }
 
+  claim if result is some(it) and old_steps.has(earlier) { names_covers(it, old_steps, steps) }
+
   step = steps.first_where(it => it.id == earlier.id) else return change(earlier, :removed)
   if step.progress == earlier.progress {
-    return if step.plan == earlier.plan { none } else { change(step, :replanned) }
+    if step.plan == earlier.plan { return none }
+    return StepChange {
+      ..change(step, :replanned),
+      no_longer_covers: titles_under(earlier, step, old_steps),
+      now_covers: titles_under(step, earlier, steps),
+    }
   }
 
   match step.progress {
@@ -66,6 +75,11 @@ fn change_to(earlier: Step, steps: [Step]) -> StepChange? {
     :open if step.setback is some(:sent_back(reason)) => change(step, :sent_back, reason)
     :open => change(step, :uncovered)
   }
+}
+
+// The titles of the steps that `top` covers and `other` doesn't.
+fn titles_under(top: Step, other: Step, steps: [Step]) -> List<Text> {
+  steps.filter(below => top.covers(below) and not other.covers(below)).map(below => Text(below.plan.title))
 }
 
 fn change(step: Step, event: StepEvent, note: Str = "") -> StepChange {

@@ -41,6 +41,8 @@ view Timeline(entries: [ShownEntry]) {
           look={look_of(change.event)}
           what={sentence(change.event, change.title)}
           note={change.note}
+          no_longer_covers={change.no_longer_covers}
+          now_covers={change.now_covers}
         />
         :crew(crew) => <Line
           entry={it}
@@ -52,7 +54,7 @@ view Timeline(entries: [ShownEntry]) {
   </ol>
 }
 
-view Line(entry: ShownEntry, look: Look, what: Str, note: Str = "") {
+view Line(entry: ShownEntry, look: Look, what: Str, note: Str = "", no_longer_covers: [Text] = [], now_covers: [Text] = []) {
   <li data-look={look.name}>
     <span class="timeline-icon"><StageIcon look={look}/></span>
     <div>
@@ -61,10 +63,17 @@ view Line(entry: ShownEntry, look: Look, what: Str, note: Str = "") {
         if entry.name_now != entry.name { " (now called {entry.name_now})" }
         " {what}"
       </p>
+      <Covers label="No longer covers" titles={no_longer_covers}/>
+      <Covers label="Now covers" titles={now_covers}/>
       if not note.is_blank() { <p class="typed note">{note}</p> }
       <small class="muted">{locale.date_time(entry.at)}</small>
     </div>
   </li>
+}
+
+view Covers(label: Str, titles: [Text]) {
+  quoted = titles.map(title => "“{title}”").join(", ")
+  if not titles.is_empty() { <p class="covers">"{label} {quoted}"</p> }
 }
 
 fn sentence(event: StepEvent, title: Str) -> Text {
