@@ -1,14 +1,16 @@
-import calls { Edit }
+import calls { Edit, Seen }
 import test_tabs { BrowserTab, css }
 import server/scenarios { kill, start, wait }
 import ./account { joined }
+import ./job { Details }
+import ./jobs { Heading }
 import ./main { play }
 import ./people { invited }
 import ./sheet { bolts, decal, plywood, vinyl, wiring }
 import ./step { Plan }
 import ./steps
 import ./work
-import ./workshop { flooring, no_photos, seen, step_of, workshop }
+import ./workshop { flooring, no_photos, seen, sienna, step_of, workshop }
 
 with scenarios
 
@@ -90,6 +92,46 @@ test "a change of plan names what's no longer covered, by its title at the time"
     ]
     expect lines(shop.abe.open_tab("/jobs/{id}?step={flooring}"))
       == ["mia changed the plan for “Floor”", "No longer covers “Bolts”"]
+  })
+}
+
+test "a change of van is recorded, and the same details or new notes aren't" with test_tabs {
+  play(() => {
+    shop = workshop()
+    id = shop.start_short_job()
+    shop.complete(id, [bolts, flooring])
+    wait(3h)
+    desk = shop.mia.open_tab("/jobs/{id}?tab=record")
+    desk.click("Manage job")
+    desk.click("Edit details")
+    desk.type("Van", "Odyssey")
+    desk.click("Save")
+    expect lines(desk)[4..] == ["mia changed the van from “Sienna” to “Odyssey”"]
+    entries = shop.abe.send(Server.record.of_job(id))
+    expect entries[3].at + 3h <= entries[4].at < entries[3].at + 3h + 1m
+    expect shop.stages(id) == [:approved, :approved]
+
+    odyssey = Details { ..sienna, van: "Odyssey" }
+    for saved in [copy odyssey, Details { ..odyssey, notes: "Blue." }] {
+      expect shop.mia.send(Server.jobs.update(id, Edit.of(odyssey, saved))) == saved
+    }
+
+    expect shop.abe.send(Server.record.of_job(id)) == entries
+  })
+}
+
+test "a change of title is recorded too, and doesn't stop the job from being deleted"
+    with test_tabs {
+  play(() => {
+    shop = workshop()
+    id = shop.start_short_job()
+    details = Details { ..sienna, title: "Rear floor" }
+    _ = shop.mia.send(Server.jobs.update(id, Edit.of(sienna, details)))
+    expect lines(shop.abe.open_tab("/jobs/{id}?tab=record"))
+      == ["mia changed the job's title from “New floor” to “Rear floor”"]
+    expect shop.mia.send(Server.jobs.may_delete(id))
+    shop.mia.send(Server.jobs.delete(Seen.of(Heading { id, details })))
+    expect shop.mia.send(Server.jobs.list()).is_empty()
   })
 }
 
