@@ -5,7 +5,7 @@ import sim
 import server/scenarios { Reply, TestClient, kill, start, wait }
 import ./account { signed_in }
 import ./crew
-import ./job { Crew, Target }
+import ./job { Crew, Details, Target }
 import ./job_sheet { JobSheet }
 import ./jobs
 import ./main { play }
@@ -120,6 +120,12 @@ fn Day.hand_over(edit self, who: Person, job: Int, mentor: Person, apprentice: P
   agree(reply, @model.hand_over(who, job, mentor, apprentice))
 }
 
+fn Day.edit_details(edit self, who: Person, job: Int, chosen: Details) {
+  reply =
+    @client(who).post_call(Server.jobs.update(@job_ids[job], Edit.of(@sheet(job).details, chosen)))
+  agree(reply, @model.edit_details(who, job, chosen.title, chosen.van))
+}
+
 fn Day.change_role(edit self, who: Person) {
   was_mentor = @model.mentors.has(who)
   @client(:admin)
@@ -167,6 +173,7 @@ fn line_of(shown: ShownEntry) -> Text {
       "{shown.name} {it.event.name} {it.step_id} {it.title}{covers.join("")}"
     }
     :crew(it) => "{shown.name} crew {it.mentor} {it.apprentice else "nobody"}"
+    :detail(it) => "{shown.name} {it.detail.name} {it.was} to {it.now}"
   }
 }
 
@@ -226,7 +233,7 @@ fn Day.anything_happens(edit self, edit old_screen: Screen) {
   ids = known.steps.map(step => step.id)
   if ids.is_empty() { return @add(planner, job, []) }
   position = Sim.below(ids.size)
-  match Sim.below(20) {
+  match Sim.below(22) {
     0..=3 => @finish_what_is_ready(job)
     4..=8 => @press(@open_screen(job, position), sim.one_of(Move.all), by: stranger)
     9 => old_screen = @open_screen(job, position)
@@ -258,6 +265,11 @@ fn Day.anything_happens(edit self, edit old_screen: Screen) {
 
       @hand_over(if one_in(2) { :admin } else { planner }, job, mentor, apprentice)
     }
+    19 | 20 => @edit_details(planner, job, Details {
+      title: sim.one_of(["Floor", "Ramp"]),
+      van: sim.one_of(["Sienna 4KX", "Odyssey"]),
+      notes: sim.one_of(["", "Blue."]),
+    })
     else => if one_in(4) {
       kill()
       start([])
@@ -281,7 +293,7 @@ test "the server agrees with the model on three jobs, as their plans and crews c
     }
 
     var old_screen = day.open_screen(0, 0)
-    for _ in 0..60 {
+    for _ in 0..66 {
       day.anything_happens(edit old_screen)
       day.compare(Person.all)
     }

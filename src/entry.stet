@@ -20,7 +20,11 @@ pub data StepChange {
 // These are people's names, and not their ids.
 pub data CrewChange { mentor: Text, apprentice: Text? }
 
-pub type Change = step(StepChange) | crew(CrewChange)
+pub type Detail = title | van
+
+pub data DetailChange { detail: Detail, was: Text, now: Text }
+
+pub type Change = step(StepChange) | crew(CrewChange) | detail(DetailChange)
 
 // `name` is what the person was called at the time.
 pub data Entry { by: Text, name: Text, at: Moment, change: Change }
@@ -79,7 +83,9 @@ fn change_to(earlier: Step, old_steps: [Step], steps: [Step]) -> StepChange? {
 
 // The titles of the steps that `top` covers and `other` doesn't.
 fn titles_under(top: Step, other: Step, steps: [Step]) -> List<Text> {
-  steps.filter(below => top.covers(below) and not other.covers(below)).map(below => Text(below.plan.title))
+  steps
+    .filter(below => top.covers(below) and not other.covers(below))
+    .map(below => Text(below.plan.title))
 }
 
 fn change(step: Step, event: StepEvent, note: Str = "") -> StepChange {

@@ -25,6 +25,8 @@ pub data ModelStep {
 pub data ModelJob {
   mentor: Person,
   apprentice: Person?,
+  title: Text = "Floor",
+  van: Text = "Sienna 4KX",
   steps: List<ModelStep> = [],
   steps_added: Int = 0,
   record: List<Text> = [],
@@ -215,6 +217,19 @@ pub fn Model.move(edit self, who: Person, index: Int, position: Int, before: Int
   steps.insert(steps.find_where(step => step.id == before) else steps.size, moved)
   if not is_in_order(steps) { return :refused }
   @jobs[index].steps = steps
+  :accepted
+}
+
+pub fn Model.edit_details(edit self, who: Person, index: Int, title: Str, van: Str) -> Outcome {
+  if not @mentors_job(who, index) { return @turn_away(who, index) }
+  edit job = @jobs[index]
+  if title != job.title {
+    job.record.push("{who.shown_name()} title {job.title} to {title}")
+  }
+
+  if van != job.van { job.record.push("{who.shown_name()} van {job.van} to {van}") }
+  job.title = title
+  job.van = van
   :accepted
 }
 

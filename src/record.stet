@@ -4,7 +4,7 @@ import server/backend { Tx, User }
 import server/private_rows { Private }
 import ./access
 import ./account
-import ./entry { Change, CrewChange, Entry }
+import ./entry { Change, CrewChange, Detail, Entry }
 import ./job { Crew, Job, PhotoVersion, Target }
 import ./record_rules { entry_at, is_true, misses_nothing, needs_an_entry, tells_of }
 import ./rules { Actor }
@@ -59,6 +59,8 @@ fn new_entry(db: State, tx: Tx, change: Change) -> Entry {
 fn append(edit rows: RecordTable, was: Job, now: Job, entries: [Entry]) {
   proved require tell_of_each_step(entries, was, now)
   proved require now.crew == was.crew or any added in entries { added.change is :crew(_) }
+  proved require now.details.title == was.details.title or tell_of_detail(entries, :title)
+  proved require now.details.van == was.details.van or tell_of_detail(entries, :van)
   spec first = (old rows).count_in(:under(now.id))
   claim is_appended(old rows, rows, now.id, entries)
   claim misses_nothing(rows, first, first + entries.size, was, now)
@@ -89,6 +91,10 @@ spec fn tell_of_each_step(entries: [Entry], was: Job, now: Job) -> Bool {
       added.change is :step(change) and tells_of(change, earlier, now.sheet.steps)
     }
   }
+}
+
+spec fn tell_of_detail(entries: [Entry], detail: Detail) -> Bool {
+  any added in entries { added.change is :detail(it) and it.detail == detail }
 }
 
 spec fn is_appended(was: RecordTable, now: RecordTable, job_id: Str, entries: [Entry]) -> Bool {

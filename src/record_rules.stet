@@ -2,7 +2,7 @@
 // no code with the mutations.
 import server/private_rows
 import server/store
-import ./entry { Entry, StepChange }
+import ./entry { Detail, Entry, StepChange }
 import ./job { Job }
 import ./rules { Actor }
 import ./state { RecordTable, UserName }
@@ -26,9 +26,12 @@ pub fn is_new(before: RecordTable, after: RecordTable, key: (Text, Int)) -> Bool
   before.count_under(key.0) <= key.1 < after.count_under(key.0)
 }
 
-// Each step that changed has an entry in `first..end` that says how, and so does a change of crew.
+// Each step that changed has an entry in `first..end` that says how, and so does a change of crew,
+// of title or of van.
 pub fn misses_nothing(rows: RecordTable, first: Int, end: Int, was: Job, now: Job) -> Bool {
   (now.crew == was.crew or has_crew_entry(rows, first, end, now))
+    and (now.details.title == was.details.title or has_detail_entry(rows, first, end, now, :title))
+    and (now.details.van == was.details.van or has_detail_entry(rows, first, end, now, :van))
     and was.sheet.steps.all(earlier => {
       not needs_an_entry(earlier, now.sheet.steps) or has_step_entry(rows, first, end, earlier, now)
     })
@@ -37,6 +40,14 @@ pub fn misses_nothing(rows: RecordTable, first: Int, end: Int, was: Job, now: Jo
 fn has_crew_entry(rows: RecordTable, first: Int, end: Int, now: Job) -> Bool {
   any n in first..end {
     entry_at(rows, (now.id, n)) is some(added) and added.change is :crew(_)
+  }
+}
+
+fn has_detail_entry(rows: RecordTable, first: Int, end: Int, now: Job, detail: Detail) -> Bool {
+  any n in first..end {
+    entry_at(rows, (now.id, n)) is some(added)
+      and added.change is :detail(it)
+      and it.detail == detail
   }
 }
 
@@ -129,6 +140,10 @@ pub fn is_true(added: Entry, actor: Actor, names: Names, was: Job, now: Job) -> 
           (none, none) => true
           else => false
         }
+      :detail(change) => change.was != change.now and match change.detail {
+        :title => change.was == was.details.title and change.now == now.details.title
+        :van => change.was == was.details.van and change.now == now.details.van
+      }
     }
 }
 

@@ -1,7 +1,7 @@
 // These tests break each rule in `State.rules` on purpose. The mutations never do, so nothing else
 // would notice if a rule were weakened or removed.
 import server/attachments
-import ./entry { Change, CrewChange, StepChange, StepEvent }
+import ./entry { Change, CrewChange, DetailChange, StepChange, StepEvent }
 import ./job { Crew, Details }
 import ./record
 import ./sheet {
@@ -108,9 +108,13 @@ test "only its mentor changes a job's steps" {
 
 test "only its mentor renames or deletes a job" {
   renamed = Job { ..sample_job(), details: Details { title: "Ramp", van: "Sienna" } }
-  expect is_allowed(mia, db => db.save_job(renamed)) and is_allowed(mia, db => db.remove_job("1"))
-  expect not is_allowed(each(abe, admin), db => db.save_job(renamed))
-  expect not is_allowed(each(abe, admin), db => db.remove_job("1"))
+  change = Change.detail(DetailChange { detail: :title, was: "Floor", now: "Ramp" })
+  other = each(abe, admin)
+  expect rule_against_entries(mia, Sheet(), renamed, [entry_by("mia", change)]) is none
+  expect rule_against_entries(other, Sheet(), renamed, [entry_by(other.id, change)])
+    == "only its mentor changes a job's steps"
+  expect is_allowed(mia, db => db.remove_job("1"))
+  expect not is_allowed(other, db => db.remove_job("1"))
 }
 
 test "a step that's done isn't rewritten or removed" {
@@ -326,6 +330,25 @@ test "a change of plan's entry names just the steps that it stopped and began co
   expect rule_against_marking([
     entry_by("abe", :step(StepChange { ..bolts_done, now_covers: ["Decal"] })),
   ]) == is_false
+}
+
+fn rule_against_details(details: Details, changes: [DetailChange]) -> Text? {
+  entries = changes.map(it => entry_by("mia", :detail(it)))
+  rule_against_entries(mia, Sheet(), Job { ..sample_job(), details }, entries)
+}
+
+test "each change of a job's title or van is recorded, with the old words and the new" {
+  both = Details { title: "Ramp", van: "Odyssey" }
+  title = DetailChange { detail: :title, was: "Floor", now: "Ramp" }
+  van = DetailChange { detail: :van, was: "Sienna", now: "Odyssey" }
+  expect rule_against_details(both, [title, van]) is none
+  expect rule_against_details(both, [each(title, van)]) == is_missing
+  wrong = each(DetailChange { ..van, was: "Transit" }, DetailChange { ..van, now: "Transit" })
+  expect rule_against_details(both, [title, wrong]) == is_false
+
+  noted = Details { ..sample_job().details, notes: "Blue." }
+  expect rule_against_details(noted, []) is none
+  expect rule_against_details(noted, [DetailChange { ..van, now: "Sienna" }]) == is_false
 }
 
 test "a handover's entry names the new crew" {

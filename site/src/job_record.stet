@@ -1,7 +1,7 @@
 // A job's record, and the part of it that's about one step.
 import icons { Icon }
 import locale
-import ../../src/entry { StepEvent }
+import ../../src/entry { Detail, StepEvent }
 import ../../src/job_sheet { JobSheet }
 import ../../src/record { ShownEntry }
 import ./stages { Look, StageIcon }
@@ -49,12 +49,24 @@ view Timeline(entries: [ShownEntry]) {
           look={:ready}
           what="made {crew.mentor} the mentor, and {crew.apprentice else "nobody"} the apprentice"
         />
+        :detail(change) => <Line
+          entry={it}
+          look={:ready}
+          what="changed {name_of(change.detail)} from “{change.was}” to “{change.now}”"
+        />
       }
     }
   </ol>
 }
 
-view Line(entry: ShownEntry, look: Look, what: Str, note: Str = "", no_longer_covers: [Text] = [], now_covers: [Text] = []) {
+view Line(
+  entry: ShownEntry,
+  look: Look,
+  what: Str,
+  note: Str = "",
+  no_longer_covers: [Text] = [],
+  now_covers: [Text] = [],
+) {
   <li data-look={look.name}>
     <span class="timeline-icon"><StageIcon look={look}/></span>
     <div>
@@ -73,6 +85,7 @@ view Line(entry: ShownEntry, look: Look, what: Str, note: Str = "", no_longer_co
 
 view Covers(label: Str, titles: [Text]) {
   quoted = titles.map(title => "“{title}”").join(", ")
+
   if not titles.is_empty() { <p class="covers">"{label} {quoted}"</p> }
 }
 
@@ -86,6 +99,11 @@ fn sentence(event: StepEvent, title: Str) -> Text {
     :replanned => "changed the plan for “{title}”"
     :removed => "removed “{title}”"
   }
+}
+
+table name_of(detail: Detail) -> Str {
+  :title => "the job's title"
+  :van   => "the van"
 }
 
 table look_of(event: StepEvent) -> Look {
