@@ -9,7 +9,6 @@ The brief leaves these open. Each says what the app does today.
 - **May an apprentice reopen approved work?** No, only the mentor may. The apprentice can take back a "done" until it's approved.
 - **May a job be deleted once all of its work has been reopened?** No. Once any step has been marked done, the job is kept for good, since its record is all that says who checked the hidden work. So a job that's abandoned stays on its mentor's first screen. Should there be a way to put one away?
 - **Whose work is a step?** It's whoever last marked it done. So a promoted apprentice can approve what they did, once a new apprentice has taken it back and marked it done again, and a mentor with a second account can approve anything. Should everyone who worked on a step be barred, and should only invited people join?
-- **May a job's van or title change once work is approved?** Yes, and that isn't recorded, so a printed record can name another van. Should they be fixed by then, or the change be recorded?
 - **May two people have the same name?** Yes. The record can't tell them apart while they do. Should it show email addresses, which apprentices can't see today?
 - **Do photos keep where they were taken?** Yes, they're kept as they came, for the job's readers. Should that be stripped?
 - **Is there a limit on what the crew can store?** Only on steps, and on photos for each attempt. A job's apprentice can add 18 GB of photos, or grow its record without end by marking a step done and taking it back, and each step's panel loads the whole record. Should there be a quota, and how large?
@@ -35,6 +34,7 @@ The work:
 11. A job's record of who did what has every decision and handover, says only what happened, and is never rewritten. Once it shows any work, it's never deleted.
 12. An approval makes final only photos that the mentor was shown or added. A photo is final once its attempt is approved or reopened, and is then never lost.
 13. A step that has ever been sent back, or reopened along with the work beneath it, is never removed.
+14. A job's van or title never changes without its record saying so.
 
 ## Other rules
 - A job has one mentor and at most one apprentice, who are different people.
@@ -47,7 +47,8 @@ The work:
 - A note, a reason, or an edit of a step or a job that hasn't been sent is kept on the device, for that account, until it's sent, canceled or discarded. Closing its panel or dialog doesn't lose it.
 - Saving a step as it already is changes nothing, so it isn't recorded and puts no screen out of date.
 - The apprentice's steps are listed with rework first, and then by how many steps are waiting on each.
-- The record has what was done, taken back, approved, reopened, replanned, removed and handed over, under the names that people had then. If whoever did it has changed their name since, it gives the new one too. It leaves out adding and moving steps, edits of the job's details, and photos.
+- The record has what was done, taken back, approved, reopened, replanned, removed and handed over, under the names that people had then. If whoever did it has changed their name since, it gives the new one too. It leaves out adding and moving steps, edits of the job's notes, and photos.
+- A job's van and title can be corrected at any time. Each that changes gets its own entry, with who, when, the old words and the new. Those entries aren't work, so they don't stop a job from being deleted.
 - An entry for a change of plan names the steps that it no longer covers directly, and those that it newly covers, by their titles at the time. That includes a change that comes of removing a step. Entries that were saved without those lists stay as they are.
 - An apprentice who takes over a job can take back what the last one marked done.
 - A mentor who is made an apprentice loses the jobs that they mentored, which an admin then hands over.

@@ -19,7 +19,7 @@ The server also starts with no settings, but then has no admin to make anyone a 
 - A step is marked, taken back, approved, reopened or removed only if the caller sent its current version, and a step that changes gets a version that it has never had. So an approval of the work as it was before a rework is refused. The only other steps that may be reopened with it are those over it.
 - Only the job's mentor changes its steps, and one that's done or approved isn't reworded or removed. One that's past its first attempt is never removed. Only they or an admin change who is on the job.
 - No step covers itself or a later one.
-- Each decision, change of plan and removal of a step adds an entry to the record that names that step and what happened to it, and each handover adds one that names the new crew. An entry for a change of plan has the titles of the steps that it stopped covering and of those that it began to, and no others. A new entry goes last, and has the person, the time and something that they did in that change. No entry is changed, or removed while its job is kept. One that says a step was done, taken back, approved or reopened is never removed at all.
+- Each decision, change of plan and removal of a step adds an entry to the record that names that step and what happened to it, and each handover adds one that names the new crew. An entry for a change of plan has the titles of the steps that it stopped covering and of those that it began to, and no others. Each change of a job's van or title adds one with the old words and the new. A new entry goes last, and has the person, the time and something that they did in that change. No entry is changed, or removed while its job is kept. One that says a step was done, taken back, approved or reopened is never removed at all.
 - Only the crew add a step's photos, in their own names, until it's approved. A photo is never replaced. It's removed only by whoever added it, during that attempt, or else along with its step or its job. A photo of an attempt that has been approved or reopened is never removed at all.
 - Each photo that's added or removed is counted against whoever did it, for as long as its step is kept. A step is approved only if the mentor sent the present count of other people's changes to its photos. So an approval from before such a change is refused.
 - Only mentors and admins set someone else's name.
@@ -43,7 +43,7 @@ It shows these of the functions that decide them. That the server calls those wi
 - Everything on the page is only tested, including that it sends the version that it showed, that a panel which was opened before the work was redone withholds Approve, that the count which it sends goes with the photos that the mentor chose to look at, and that unsent text is kept. src/open_panel.tests leaves a panel open through generated runs of rework, changes of photos, handovers and reloads.
 - So are the order of one change's entries, that none comes twice, and how the record is sent, with each author's present name. So are refusing a late edit of a step's plan, copying steps, the limit on photos, the drawing, "frees N steps", and accounts.
 - That the lists don't give away someone else's job, by a count or an order, is tested by playing a scene twice with different secrets.
-- The tests have people act at once, lose replies, restart the server and call it as strangers. src/state.tests breaks each of the store's rules on purpose. src/days.tests compares the server with a plain model of the brief, on three jobs whose plans, crews and people's roles change in the middle of the work. The model has no photos, and never copies or deletes a job.
+- The tests have people act at once, lose replies, restart the server and call it as strangers. src/state.tests breaks each of the store's rules on purpose. src/days.tests compares the server with a plain model of the brief, on three jobs whose plans, details, crews and people's roles change in the middle of the work. The model has no photos, and never copies or deletes a job.
 
 Run the tests with `stet test`, and add `--scripts` to try the built server, which needs Python 3.
 

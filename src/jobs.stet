@@ -66,10 +66,16 @@ export mutation start(
   id
 }
 
-export mutation update(user: User, edit db: State, job_id: Text, change: Edit<Details>) -> Details {
+export mutation update(
+  user: User,
+  edit db: State,
+  edit tx: Tx,
+  job_id: Text,
+  change: Edit<Details>,
+) -> Details {
   job = access.job(db, user, job_id, :plan)
   details = change.over(job.details)
-  db.save_job(Job { ..job, details })
+  record.save_details(edit db, tx, job, details)
   details
 }
 

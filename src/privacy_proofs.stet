@@ -42,7 +42,7 @@ fn send(user: User, edit db: State, edit tx: Tx, id: Text, call: Call) {
     :get_record => _ = record.of_job(user, db, id)
     :get_photos(step_id) => _ = photos.of_step(user, db, id, step_id)
     :remove_photo(step_id, photo_id) => photos.remove(user, edit db, edit tx, id, step_id, photo_id)
-    :update_job(change) => _ = jobs.update(user, edit db, id, change)
+    :update_job(change) => _ = jobs.update(user, edit db, edit tx, id, change)
     :delete_job(seen) => jobs.delete(user, edit db, seen)
     :may_delete_job => _ = jobs.may_delete(user, db, id)
     :change_crew(change) => _ = crew.change(user, edit db, edit tx, id, change)

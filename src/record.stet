@@ -1,11 +1,11 @@
-// A job's record of who did what. Every change to its sheet or its crew is saved through here.
+// A job's record of who did what. Every change to a job is saved through here.
 import calls { Seen }
 import server/backend { Tx, User }
 import server/private_rows { Private }
 import ./access
 import ./account
-import ./entry { Change, CrewChange, Detail, Entry }
-import ./job { Crew, Job, PhotoVersion, Target }
+import ./entry { Change, CrewChange, Detail, DetailChange, Entry }
+import ./job { Crew, Details, Job, PhotoVersion, Target }
 import ./record_rules { entry_at, is_true, misses_nothing, needs_an_entry, tells_of }
 import ./rules { Actor }
 import ./sheet { Sheet }
@@ -40,6 +40,21 @@ pub fn save_crew(edit db: State, tx: Tx, job: Job, crew: Crew) {
 
   (changed, added) = (Job { ..job, crew }, new_entry(db, tx, :crew(change)))
   append(edit db.record, job, changed, [added])
+  db.save_job(changed)
+}
+
+// The title and the van each get an entry if they've changed. The notes get none.
+pub fn save_details(edit db: State, tx: Tx, job: Job, details: Details) {
+  proved require db.has_job(job)
+
+  changes = [
+    DetailChange { detail: :title, was: job.details.title, now: details.title },
+    DetailChange { detail: :van, was: job.details.van, now: details.van },
+  ]
+
+  changed = Job { ..job, details }
+  entries = changes.filter(it => it.was != it.now).map(it => new_entry(db, tx, :detail(it)))
+  append(edit db.record, job, changed, entries)
   db.save_job(changed)
 }
 
