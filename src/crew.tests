@@ -1,12 +1,12 @@
 import test_tabs { css }
-import server/scenarios { TestClient }
+import server/scenarios { TestClient, kill, start }
 import ./account { signed_in }
 import ./job_sheet
 import ./main { play }
 import ./people { invited }
 import ./sheet { bolts, wiring }
 import ./work
-import ./workshop { no_photos, seen, workshop }
+import ./workshop { flooring, no_photos, seen, workshop }
 import ./today
 
 with scenarios
@@ -71,5 +71,36 @@ test "an apprentice who is promoted and given the job can't approve their own wo
     reassign(shop.mia, id, shop.abe_id, none)
     expect shop.abe.send(approval) fails e
       and e.message == "You did this step yourself, so another mentor has to approve it."
+  })
+}
+
+test "nor can they once someone else has marked it done again, in that attempt or a later one" {
+  play(() => {
+    (shop, (ada, ada_id)) = (workshop(), invited("ada"))
+    (id, abe, admin) = (shop.start_short_job(), copy shop.abe, signed_in("admin"))
+    refusal = "You did this step yourself, so another mentor has to approve it."
+    shop.mark_done(id, bolts)
+    admin.send(Server.people.set_role(shop.abe_id, :mentor))
+    reassign(admin, id, shop.abe_id, ada_id)
+    ada.send(Server.work.take_back(seen(ada, id, bolts)))
+    ada.send(Server.work.mark_done(seen(ada, id, bolts)))
+    expect abe.send(Server.work.approve(seen(abe, id, bolts), no_photos())) fails e
+      and e.kind is :forbidden
+      and e.message == refusal
+
+    abe.send(Server.work.reopen(seen(abe, id, bolts), "Loose"))
+    ada.send(Server.work.mark_done(seen(ada, id, bolts)))
+    approval = Server.work.approve(seen(abe, id, bolts), no_photos())
+    expect abe.send(approval) fails e and e.message == refusal
+    kill()
+    start([])
+    expect abe.send(approval) fails e and e.message == refusal
+
+    reassign(abe, id, shop.mia_id, ada_id)
+    shop.approve(id, bolts)
+    reassign(shop.mia, id, shop.abe_id, ada_id)
+    ada.send(Server.work.mark_done(seen(ada, id, flooring)))
+    abe.send(Server.work.approve(seen(abe, id, flooring), no_photos()))
+    expect abe.send(Server.job_sheet.get(id)).is_finished
   })
 }
