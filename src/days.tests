@@ -96,7 +96,7 @@ fn Day.press(edit self, screen: Screen, move: Move, by: Person? = none) {
 fn Day.finish_what_is_ready(edit self, job: Int) {
   for position in reverse 0..@model.jobs[job].steps.size {
     screen = @open_screen(job, position)
-    @press(screen, if screen.step.status is :done(_, _) { :approve } else { :mark_done })
+    @press(screen, if screen.step.status is :done(_) { :approve } else { :mark_done })
   }
 }
 

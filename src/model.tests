@@ -3,7 +3,7 @@
 
 pub type Person = mia | max | abe | bea | admin
 pub type Move = mark_done | take_back | approve | reopen | remove
-pub type Status = open | done(by: Person, turn: Int) | approved
+pub type Status = open | done(turn: Int) | approved
 
 pub table Outcome | http_status: Int {
   accepted        | 200
@@ -18,6 +18,7 @@ pub data ModelStep {
   title: Text,
   covers: List<Int>,
   status: Status = :open,
+  doers: List<Person> = [],  // Everyone who has ever marked it done.
   attempt: Int = 1,
   changes: Int = 0,
 }
@@ -54,7 +55,7 @@ pub fn ModelJob.stage(self, step: ModelStep) -> Str {
   is_held = @steps.any(bottom => @hides(step, bottom) and bottom.status != :approved)
   match step.status {
     :open => if is_held { "held" } else { "ready" }
-    :done(_, _) => "to_inspect"
+    :done(_) => "to_inspect"
     :approved => "approved"
   }
 }
@@ -90,7 +91,7 @@ pub fn Model.inspections(self, who: Person) -> List<(Int, Int, Int)> {
   var waiting = List<(Int, Int, Int, Int)>()
   for index, job in @jobs {
     for position, step in job.steps {
-      if @mentors_job(who, index) and step.status is :done(_, turn) {
+      if @mentors_job(who, index) and step.status is :done(turn) {
         waiting.push((-job.holds_up(step), turn, index, position))
       }
     }
@@ -166,11 +167,14 @@ pub fn Model.make(edit self, who: Person, index: Int, move: Move, shown: ModelSt
   if job.steps[position].changes != shown.changes { return :refused }
   stage = Text(job.stage(shown))
   match (move, shown.status) {
-    (:mark_done, :open) if stage == "ready" => job.set(who, "done", position, :done(who, turn))
-    (:take_back, :done(_, _)) => job.set(who, "taken_back", position, :open)
-    (:approve, :done(by, _)) if by == who => return :forbidden
-    (:approve, :done(_, _)) => job.set(who, "approved", position, :approved)
-    (:reopen, :done(_, _) | :approved) => job.reopen(who, position)
+    (:mark_done, :open) if stage == "ready" => {
+      job.set(who, "done", position, :done(turn))
+      job.steps[position].doers.push(who)
+    }
+    (:take_back, :done(_)) => job.set(who, "taken_back", position, :open)
+    (:approve, :done(_)) if shown.doers.has(who) => return :forbidden
+    (:approve, :done(_)) => job.set(who, "approved", position, :approved)
+    (:reopen, :done(_) | :approved) => job.reopen(who, position)
     (:remove, :open) if shown.attempt == 1 => job.remove(who, position)
     else => return :refused
   }

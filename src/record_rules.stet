@@ -21,6 +21,16 @@ pub fn shows_work(saved: Entry) -> Bool {
   saved.change is :step(change) and change.event is not :replanned | :removed
 }
 
+// Nobody approves a step that the record says they marked done, in any attempt.
+pub fn approves_no_own_work(rows: RecordTable, actor: Actor, was: Job?, now: Job?) -> Bool {
+  (some(earlier), some(job)) = (was, now) else return true
+  job.sheet.steps.all(step => {
+    step.progress is not :approved(_)
+      or earlier.sheet.steps.has(step)
+      or rows.count_by(it => it.marked_done, (job.id, step.id, actor.id)) == 0
+  })
+}
+
 // Whether this key comes after all of its job's earlier entries, with no gap.
 pub fn is_new(before: RecordTable, after: RecordTable, key: (Text, Int)) -> Bool {
   before.count_under(key.0) <= key.1 < after.count_under(key.0)
@@ -151,4 +161,16 @@ pub fn is_true(added: Entry, actor: Actor, names: Names, was: Job, now: Job) -> 
 fn is_called(names: Names, id: Str, name: Str) -> Bool {
   saved = names.get(id) else return true
   saved == name
+}
+
+// This reads the entries themselves, so a claim that uses it doesn't take the index's word.
+pub spec fn has_marked_done(rows: RecordTable, person_id: Str, job_id: Str, step_id: Int) -> Bool {
+  any n: Int {
+    rows.row((job_id, n)) is some(row)
+      and row.read(private_rows.read_as(row.owner)) is some(saved)
+      and saved.by == person_id
+      and saved.change is :step(it)
+      and it.step_id == step_id
+      and it.event is :done
+  }
 }

@@ -17,7 +17,7 @@ pub type UserName = Text
   where not it.is_blank() and it.char_count() <= 100, "Enter a name of up to 100 characters."
 
 // By job, and then in the order they were added. Each row's owner is its job's id.
-pub type RecordTable = store.Table<(Text, Int), Private<Entry>>
+pub type RecordTable = store.Table<(Text, Int), Private<Entry>, store.InMemory, RecordIndexes>
 
 pub data Photo { id: Text, attempt: Int, by: Text, at: Moment, file: SavedFile }
 
@@ -47,6 +47,18 @@ pub JobIndexes is store.Indexes<Text, Private<Job>> {
     job = stored.read_for_index(@person)
     @person.add(job.crew.mentor_id)
     if job.crew.apprentice_id is some(id) { @person.add(id) }
+  }
+}
+
+// `marked_done` is by job, step, and whoever marked it done.
+pub data RecordIndexes { marked_done: store.Index<(Text, Int, Text)> }
+
+pub RecordIndexes is store.Indexes<(Text, Int), Private<Entry>> {
+  fn add_keys(edit self, key: (Text, Int), stored: Private<Entry>) {
+    saved = stored.read_for_index(@marked_done)
+    if saved.change is :step(it) and it.event is :done {
+      @marked_done.add((key.0, it.step_id, saved.by))
+    }
   }
 }
 
@@ -152,6 +164,14 @@ pub State is saved_state.Stored {
     kept_approvals =
       tx.keeps_rule("only the mentor approves, and never their own work", approvals_hold)
     proved require kept_approvals
+
+    are_independent = every_job(before, after, (was, now) => {
+      record_rules.approves_no_own_work(before.record, actor, was, now)
+    })
+
+    kept_independent =
+      tx.keeps_rule("nobody approves a step that they've ever marked done", are_independent)
+    proved require kept_independent
 
     marks_hold =
       every_job(before, after, (was, now) => rules.work_is_the_apprentices(actor, was, now))

@@ -153,6 +153,27 @@ test "a mentor can't approve what they did as an apprentice" {
     == "only the mentor approves, and never their own work"
 }
 
+test "nor what the record says they marked done, whoever marked it last" {
+  waiting = done(floor(), bolts)
+  (job_id, by, change) = each(
+    ("1", "mia", bolts_done),
+    ("2", "mia", bolts_done),
+    ("1", "max", bolts_done),
+    ("1", "mia", StepChange { ..bolts_done, step_id: wiring }),
+    ("1", "mia", StepChange { ..bolts_done, event: :taken_back }),
+  )
+
+  var before = sample_state(waiting)
+  before.record.put((job_id, 1), Private(job_id, entry_by(by, :step(change))))
+  broken = broken_rule_from(before, mia, db => {
+    record.save_sheet(edit db, tx_of(mia), sample_job(sheet: waiting), approved(floor(), [bolts]))
+  })
+
+  is_her_own = (job_id, by, change) == ("1", "mia", bolts_done)
+  expect broken
+    == if is_her_own { some("nobody approves a step that they've ever marked done") } else { none }
+}
+
 test "only the apprentice marks a step as done, in their own name" {
   rule = "only the apprentice marks a step as done"
   expect rule_against(abe, floor(), done(floor(), bolts)) is none

@@ -5,6 +5,7 @@ import calls { Seen }
 import server/backend { Tx, User }
 import ./job { Job, PhotoVersion, Target }
 import ./outlook
+import ./record_rules
 import ./roles { Role }
 import ./rules
 import ./state { State }
@@ -46,6 +47,7 @@ pub fn approving(
     mentors(user, job)
       and step.progress is :done(mark)
       and mark.by != user.id
+      and not record_rules.has_marked_done((old db).record, user.id, job.id, step.id)
       and rules.has_seen_photos(old db, job.id, step.id, user.id, photos_seen.value)
   })
 
