@@ -8,7 +8,6 @@ The brief leaves these open. Each says what the app does today.
 - **Is a screen that has kept up with the rework still "opened before" it?** Yes. A step's panel that was opened before the redone work was marked done offers no approval until the mentor chooses to inspect the new attempt, even if it has been reloaded since. Lists have no Approve button, so they can stay open all day.
 - **May an apprentice reopen approved work?** No, only the mentor may. The apprentice can take back a "done" until it's approved.
 - **May a job be deleted once all of its work has been reopened?** No. Once any step has been marked done, the job is kept for good, since its record is all that says who checked the hidden work. So a job that's abandoned stays on its mentor's first screen. Should there be a way to put one away?
-- **Whose work is a step?** It's whoever last marked it done. So a promoted apprentice can approve what they did, once a new apprentice has taken it back and marked it done again, and a mentor with a second account can approve anything. Should everyone who worked on a step be barred, and should only invited people join?
 - **May two people have the same name?** Yes. The record can't tell them apart while they do. Should it show email addresses, which apprentices can't see today?
 - **Do photos keep where they were taken?** Yes, they're kept as they came, for the job's readers. Should that be stripped?
 - **Is there a limit on what the crew can store?** Only on steps, and on photos for each attempt. A job's apprentice can add 18 GB of photos, or grow its record without end by marking a step done and taking it back, and each step's panel loads the whole record. Should there be a quota, and how large?
@@ -23,7 +22,7 @@ Who may see and do what:
 The work:
 1. A step can't be marked done until everything beneath it is approved. That goes for every layer, and not just the nearest.
 2. Only the job's mentor approves, and only work that has been marked done.
-3. Nobody approves their own work, even after a change of roles.
+3. Nobody approves a step that they've ever marked done, in any attempt, even after a change of roles.
 4. Only the job's apprentice marks a step as done. It goes back to open only if the job's apprentice takes it back, or its mentor reopens it.
 5. Reopening a step also reopens whatever covers it, through every layer, and nothing else.
 6. An approval from a screen opened before the rework is refused. So is marking, taking back, reopening or removing a step that has changed since it was shown.
@@ -51,6 +50,7 @@ The work:
 - A job's van and title can be corrected at any time. Each that changes gets its own entry, with who, when, the old words and the new. Those entries aren't work, so they don't stop a job from being deleted.
 - An entry for a change of plan names the steps that it no longer covers directly, and those that it newly covers, by their titles at the time. That includes a change that comes of removing a step. Entries that were saved without those lists stay as they are.
 - An apprentice who takes over a job can take back what the last one marked done.
+- A mentor who once marked a step done can still ask for rework on it, and approve other steps. To have that one approved, the job is handed to another mentor.
 - A mentor who is made an apprentice loses the jobs that they mentored, which an admin then hands over.
 - An approval is refused if anyone else has added or removed one of the step's photos since the mentor opened its panel, even if they then undid that, or the panel has kept up or been reloaded. The panel says so, and keeps the note, and the mentor can choose to look again and then approve. A change of photos affects nothing else: not the attempt, the order of inspections, marking done, taking back or asking for rework.
 - The mentor and the apprentice can each add photos to a step until it's approved: up to 12 for each attempt, of 15 MB each. Whoever added one can remove it until that attempt is approved or reopened. A removed step's photos go with it.

@@ -14,7 +14,7 @@ The server also starts with no settings, but then has no admin to make anyone a 
 ## What's proved
 `stet prove` shows these for every mutation, including any that's added later. Most are in `State.rules`, which also checks them as each change is saved.
 - No step is done or approved unless all that's beneath it, through every layer, is approved. So if a step is reopened, whatever covers it is open too.
-- Only the job's mentor approves, only work that's marked done, and never work that they marked done themselves. Only the job's apprentice marks a step done. Each mark has their name and the true time.
+- Only the job's mentor approves, only work that's marked done, and never a step that they've ever marked done themselves, in any attempt. Only the job's apprentice marks a step done. Each mark has their name and the true time.
 - Only the job's mentor or its apprentice turns a done step back to open, and only the mentor an approved one. The mentor's rework starts a new attempt, and nothing else does. Its reason stays on the step until that's approved or given another.
 - A step is marked, taken back, approved, reopened or removed only if the caller sent its current version, and a step that changes gets a version that it has never had. So an approval of the work as it was before a rework is refused. The only other steps that may be reopened with it are those over it.
 - Only the job's mentor changes its steps, and one that's done or approved isn't reworded or removed. One that's past its first attempt is never removed. Only they or an admin change who is on the job.
@@ -25,7 +25,7 @@ The server also starts with no settings, but then has no admin to make anyone a 
 - Only mentors and admins set someone else's name.
 
 It shows these of today's queries and mutations. One that's added later needs claims of its own.
-- Marking, taking back, approving and reopening are accepted just when the right person sends the current version of a step that's at the right stage, and the step then has its new stage. An approval also needs that count of changes to the photos. So the apprentice can mark exactly the steps that their sheet calls ready.
+- Marking, taking back, approving and reopening are accepted just when the right person sends the current version of a step that's at the right stage, and the step then has its new stage. An approval also needs that count of changes to the photos, and a mentor who has never marked the step done. So the apprentice can mark exactly the steps that their sheet calls ready.
 - A mentor's inspections have every step that's marked done on their jobs, and none from anyone else's. A job's sheet shows each step with its own plan, stage and version.
 - Someone who isn't on a job, and isn't an admin, gets one fixed refusal from each call that names it, whether or not it exists. The exceptions are adding and downloading a photo, which are only tested.
 

@@ -98,6 +98,11 @@ pub fn read_rows<T: Copy + Owned>(
   rows.map(row => copy (row.read(reader) else panic("these rows are the job's")))
 }
 
+// A step only shows who marked it done last, so this asks the record about every attempt.
+pub fn has_marked_done(db: State, user: User, job_id: Str, step_id: Int) -> Bool {
+  db.record.count_by(it => it.marked_done, (job_id, step_id, user.id)) > 0
+}
+
 // Returns why the user may not remove this photo of a step, or none if they may.
 pub fn photo_refusal(user: User, of_step: Step, photo: Photo) -> Str? {
   if photo.by != user.id { return "Only whoever added a photo can remove it." }

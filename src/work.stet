@@ -42,6 +42,7 @@ export mutation approve(
   mark = Mark { by: user.id, at: tx.now, note }
   sheet = job.sheet.approve(position, mark) catch refusal { fail explain(refusal) }
   step_id = seen.value.version.step_id
+  if access.has_marked_done(db, user, job.id, step_id) { fail explain(:own_work) }
   if photos_seen.value != db.photo_version(job.id, step_id, user.id) {
     fail explain(:photos_changed)
   }
