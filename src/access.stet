@@ -4,6 +4,7 @@ import calls
 import server/backend { User }
 import server/private_rows { Private }
 import ./job { Job, Target }
+import ./record_rules
 import ./refusals
 import ./roles { Role }
 import ./state { Photo, State }
@@ -100,6 +101,11 @@ pub fn read_rows<T: Copy + Owned>(
 
 // A step only shows who marked it done last, so this asks the record about every attempt.
 pub fn has_marked_done(db: State, user: User, job_id: Str, step_id: Int) -> Bool {
+  claim result == record_rules.has_marked_done(db.record, user.id, job_id, step_id)
+
+  // The store's rule goes by the index.
+  claim result == (db.record.count_by(it => it.marked_done, (job_id, step_id, user.id)) != 0)
+
   db.record.count_by(it => it.marked_done, (job_id, step_id, user.id)) > 0
 }
 

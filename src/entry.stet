@@ -1,6 +1,6 @@
 // An entry in a job's record. Once the floor is down, the record is all that says who checked what
 // lies under it.
-import ./record_rules { names_covers, needs_an_entry, tells_of }
+import ./record_rules { names_covers, names_just, needs_an_entry, tells_of }
 import ./sheet { Sheet }
 import ./step { Step }
 
@@ -83,6 +83,8 @@ fn change_to(earlier: Step, old_steps: [Step], steps: [Step]) -> StepChange? {
 
 // The titles of the steps that `top` covers and `other` doesn't.
 fn titles_under(top: Step, other: Step, steps: [Step]) -> List<Text> {
+  claim names_just(result, steps, top.plan.covers, other.plan.covers)
+
   steps
     .filter(below => top.covers(below) and not other.covers(below))
     .map(below => Text(below.plan.title))

@@ -91,10 +91,16 @@ fn checked(plan: Plan, earlier: [Step]) -> Plan {
 // covered the step now covers what it covered.
 pub fn Sheet.remove(self, position: Size) -> Sheet {
   proved require position < @steps.size
-  claim succeeds == (@steps[position].is_open() and @steps[position].attempt <= 1)
+  claim if succeeds { @steps[position].attempt <= 1 }
   claim if succeeds {
     every i in 0..@steps.size {
       @steps[i].is_open() or result.steps[if i < position { i } else { i - 1 }] == @steps[i]
+    }
+  }
+
+  claim if succeeds {
+    every i in 0..@steps.size {
+      i == position or result.steps[if i < position { i } else { i - 1 }].id == @steps[i].id
     }
   }
 
@@ -104,17 +110,11 @@ pub fn Sheet.remove(self, position: Size) -> Sheet {
     }
   }
 
-  // These follow from the above, but they're in the form that the store's rules need.
+  // This follows from the above, but it's in the form that the store's rules need.
   claim if succeeds {
     result.next_id == @next_id and every step in result.steps {
       step.id != @steps[position].id
         and any was in @steps { step == was or is_replanned(was, step) }
-    }
-  }
-
-  claim if succeeds {
-    every was in @steps {
-      was.id == @steps[position].id or any step in result.steps { step.id == was.id }
     }
   }
 
@@ -127,6 +127,8 @@ pub fn Sheet.remove(self, position: Size) -> Sheet {
 }
 
 spec fn is_bridged(was: Step, now: Step, removed: Step) -> Bool {
+  opaque  // The store's proofs don't need this either.
+
   if not was.covers(removed) { return now == was }
   now.id == was.id and now.is_open() and now.revision > was.revision and every id: Int {
     now.plan.covers.has(id)

@@ -6,7 +6,7 @@ import ./access
 import ./account
 import ./entry { Change, CrewChange, Detail, DetailChange, Entry }
 import ./job { Crew, Details, Job, PhotoVersion, Target }
-import ./record_rules { entry_at, is_true, misses_nothing, needs_an_entry, tells_of }
+import ./record_rules { entry_at, is_true, misses_nothing, names_covers, needs_an_entry, tells_of }
 import ./rules { Actor }
 import ./sheet { Sheet }
 import ./state { RecordTable, State }
@@ -62,6 +62,9 @@ fn step_entries(db: State, tx: Tx, was: Job, now: Job) -> List<Entry> {
   spec actor = Actor { id: tx.user_id, rank: tx.role, at: tx.now }
   claim tell_of_each_step(result, was, now)
   claim every added in result { is_true(added, actor, db.names, was, now) }
+  claim every added in result {
+    if added.change is :step(change) { names_covers(change, was.sheet.steps, now.sheet.steps) }
+  }
 
   entry.changes(was.sheet, now.sheet).map(change => new_entry(db, tx, :step(change)))
 }

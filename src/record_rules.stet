@@ -129,7 +129,7 @@ pub fn names_covers(change: StepChange, was: [Step], now: [Step]) -> Bool {
 }
 
 // Whether these are the titles of the steps that are in `ids` and not in `other_ids`.
-fn names_just(titles: [Text], steps: [Step], ids: [Int], other_ids: [Int]) -> Bool {
+pub fn names_just(titles: [Text], steps: [Step], ids: [Int], other_ids: [Int]) -> Bool {
   named = steps.filter(step => ids.has(step.id) and not other_ids.has(step.id))
   named.all(step => titles.has(step.plan.title))
     and titles.all(title => named.any(step => step.plan.title == title))
@@ -142,7 +142,6 @@ pub fn is_true(added: Entry, actor: Actor, names: Names, was: Job, now: Job) -> 
     and is_called(names, actor.id, added.name)
     and match added.change {
       :step(change) => was.sheet.steps.any(earlier => tells_of(change, earlier, now.sheet.steps))
-        and names_covers(change, was.sheet.steps, now.sheet.steps)
       :crew(change) => now.crew != was.crew
         and is_called(names, now.crew.mentor_id, change.mentor)
         and match (now.crew.apprentice_id, change.apprentice) {
@@ -165,6 +164,8 @@ fn is_called(names: Names, id: Str, name: Str) -> Bool {
 
 // This reads the entries themselves, so a claim that uses it doesn't take the index's word.
 pub spec fn has_marked_done(rows: RecordTable, person_id: Str, job_id: Str, step_id: Int) -> Bool {
+  opaque  // The proof about approvals only passes this on.
+
   any n: Int {
     rows.row((job_id, n)) is some(row)
       and row.read(private_rows.read_as(row.owner)) is some(saved)

@@ -47,7 +47,8 @@ pub fn finished_steps_keep_their_plans(was: Job?, now: Job?) -> Bool {
 
 // A step that has ever been reopened isn't removed, by itself or with its job.
 pub fn reopened_steps_are_kept(was: Job?, now: Job?) -> Bool {
-  steps_of(was).all(earlier => earlier.attempt <= 1 or has_step(now, earlier.id))
+  steps = steps_of(now)
+  steps_of(was).all(earlier => earlier.attempt <= 1 or steps.any(step => step.id == earlier.id))
 }
 
 // An id and a revision never come round again, so a step that has them is the one that was seen.

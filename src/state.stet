@@ -235,6 +235,16 @@ pub State is saved_state.Stored {
     kept_entries = tx.keeps_rule("a new entry goes last, and says what happened", entries_hold)
     proved require kept_entries
 
+    covers_hold = record.all_changes(before.record, (key, _, _) => {
+      some(:step(change)) = record_rules.entry_at(record, key)?.change else return true
+      opened(before.jobs.get(key.0)) is some(earlier)
+        and opened(jobs.get(key.0)) is some(job)
+        and record_rules.names_covers(change, earlier.sheet.steps, job.sheet.steps)
+    })
+
+    kept_covers = tx.keeps_rule("a change of plan names what it covers differently", covers_hold)
+    proved require kept_covers
+
     additions_hold = photos.all_changes(before.photos, (key, was, now) => {
       row = now else return true
       was is none

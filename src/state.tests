@@ -330,6 +330,7 @@ test "a change of plan, a removal and a handover are recorded too" {
 }
 
 test "a change of plan's entry names just the steps that it stopped and began covering" {
+  rule = "a change of plan names what it covers differently"
   replanned = sample_job(sheet: floor().revise(3, Plan { title: "Vinyl", covers: [bolts, wiring] }))
   right = StepChange {
     step_id: vinyl,
@@ -347,10 +348,10 @@ test "a change of plan's entry names just the steps that it stopped and began co
     StepChange { ..right, no_longer_covers: right.now_covers, now_covers: right.no_longer_covers },
   )
 
-  expect rule_against_entries(mia, floor(), replanned, [entry_by("mia", :step(wrong))]) == is_false
+  expect rule_against_entries(mia, floor(), replanned, [entry_by("mia", :step(wrong))]) == rule
   expect rule_against_marking([
     entry_by("abe", :step(StepChange { ..bolts_done, now_covers: ["Decal"] })),
-  ]) == is_false
+  ]) == rule
 }
 
 fn rule_against_details(details: Details, changes: [DetailChange]) -> Text? {

@@ -43,6 +43,10 @@ pub fn approving(
   photos_seen: Seen<PhotoVersion>,
   note: Note,
 ) {
+  claim if succeeds {
+    is_now(db, seen.value, :approved(Mark { by: user.id, at: tx.now, note }))
+  }
+
   claim succeeds == is_current(old db, seen.value, (job, step) => {
     mentors(user, job)
       and step.progress is :done(mark)
@@ -50,10 +54,6 @@ pub fn approving(
       and not record_rules.has_marked_done((old db).record, user.id, job.id, step.id)
       and rules.has_seen_photos(old db, job.id, step.id, user.id, photos_seen.value)
   })
-
-  claim if succeeds {
-    is_now(db, seen.value, :approved(Mark { by: user.id, at: tx.now, note }))
-  }
 
   work.approve(user, edit db, edit tx, seen, photos_seen, note)
 }
