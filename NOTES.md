@@ -1,16 +1,7 @@
 # Notes
 
 ## Open questions
-The brief leaves these open. Each says what the app does today.
-
-- **Does a step hold up only the steps that cover it directly?** No. It holds up everything over it, through any number of layers, and each of those counts once. Among equals, the longest wait is inspected first.
-- **Who is "the mentor"?** Each job has one, and no other mentor or admin approves on it. If they're away, they or an admin hand the job over. An admin can hand it to themselves, and the job's record then shows that.
-- **Is a screen that has kept up with the rework still "opened before" it?** Yes. A step's panel that was opened before the redone work was marked done offers no approval until the mentor chooses to inspect the new attempt, even if it has been reloaded since. Lists have no Approve button, so they can stay open all day.
-- **May an apprentice reopen approved work?** No, only the mentor may. The apprentice can take back a "done" until it's approved.
-- **May a job be deleted once all of its work has been reopened?** No. Once any step has been marked done, the job is kept for good, since its record is all that says who checked the hidden work. So a job that's abandoned stays on its mentor's first screen. Should there be a way to put one away?
-- **May two people have the same name?** Yes. The record can't tell them apart while they do. Should it show email addresses, which apprentices can't see today?
-- **Do photos keep where they were taken?** Yes, they're kept as they came, for the job's readers. Should that be stripped?
-- **Is there a limit on what the crew can store?** Only on steps, and on photos for each attempt. A job's apprentice can add 18 GB of photos, or grow its record without end by marking a step done and taking it back, and each step's panel loads the whole record. Should there be a quota, and how large?
+None.
 
 ## Rules that must always hold
 Who may see and do what:
@@ -21,9 +12,9 @@ Who may see and do what:
 
 The work:
 1. A step can't be marked done until everything beneath it is approved. That goes for every layer, and not just the nearest.
-2. Only the job's mentor approves, and only work that has been marked done.
+2. Only the job's mentor approves, and only work that has been marked done. No other mentor or admin does.
 3. Nobody approves a step that they've ever marked done, in any attempt, even after a change of roles.
-4. Only the job's apprentice marks a step as done. It goes back to open only if the job's apprentice takes it back, or its mentor reopens it.
+4. Only the job's apprentice marks a step as done. It goes back to open only if the job's apprentice takes it back, or its mentor reopens it. Only the mentor reopens approved work.
 5. Reopening a step also reopens whatever covers it, through every layer, and nothing else.
 6. An approval from a screen opened before the rework is refused. So is marking, taking back, reopening or removing a step that has changed since it was shown.
 7. The apprentice is told to go ahead with exactly the steps that they could mark as done.
@@ -37,11 +28,15 @@ The work:
 
 ## Other rules
 - A job has one mentor and at most one apprentice, who are different people.
+- If a job's mentor is away, they or an admin hand it over. An admin can hand it to themselves, and its record then shows that.
+- A step holds up everything over it, through any number of layers, and each of those counts once. Among equals, the longest wait is inspected first.
+- A step's panel that was opened before redone work was marked done offers no approval until the mentor chooses to inspect the new attempt, even if it has kept up or been reloaded since. That choice also counts as looking again at its photos. Lists have no Approve button, so they can stay open all day.
+- The apprentice can take back a "done" until it's approved.
 - A job has up to 100 steps. It's finished when it has some and all are approved, and reopening one makes it unfinished again.
 - Asking for rework takes a reason. The step shows it until it's approved or sent back for another, even if it's reopened meanwhile along with the work beneath it.
 - While a reopened step is open, the mentor is told why it can't be removed, and that it can be reworded if the work is no longer wanted. It's then done and approved like any other. They may still change what any open step covers. A step that was only marked done and taken back can be removed.
 - If a step is removed, whatever covered it now covers what it covered, so the work beneath stays protected.
-- A job can be deleted, with its record, only if none of its steps has ever been marked done.
+- A job can be deleted, with its record, only if none of its steps has ever been marked done. Any other is kept for good, even if all of its work has been reopened, so one that's abandoned stays on its mentor's first screen.
 - A step that's added goes last, and can be moved anywhere that keeps it after what it covers. Steps can be copied only into a job that has none.
 - A note, a reason, or an edit of a step or a job that hasn't been sent is kept on the device, for that account, until it's sent, canceled or discarded. Closing its panel or dialog doesn't lose it.
 - Saving a step as it already is changes nothing, so it isn't recorded and puts no screen out of date.
@@ -49,8 +44,11 @@ The work:
 - The record has what was done, taken back, approved, reopened, replanned, removed and handed over, under the names that people had then. If whoever did it has changed their name since, it gives the new one too. It leaves out adding and moving steps, edits of the job's notes, and photos.
 - A job's van and title can be corrected at any time. Each that changes gets its own entry, with who, when, the old words and the new. Those entries aren't work, so they don't stop a job from being deleted.
 - An entry for a change of plan names the steps that it no longer covers directly, and those that it newly covers, by their titles at the time. That includes a change that comes of removing a step. Entries that were saved without those lists stay as they are.
+- Two people may have the same name, and the record can't tell them apart while they do. Apprentices aren't shown email addresses.
 - An apprentice who takes over a job can take back what the last one marked done.
 - A mentor who once marked a step done can still ask for rework on it, and approve other steps. To have that one approved, the job is handed to another mentor.
 - A mentor who is made an apprentice loses the jobs that they mentored, which an admin then hands over.
 - An approval is refused if anyone else has added or removed one of the step's photos since the mentor opened its panel, even if they then undid that, or the panel has kept up or been reloaded. The panel says so, and keeps the note, and the mentor can choose to look again and then approve. A change of photos affects nothing else: not the attempt, the order of inspections, marking done, taking back or asking for rework.
 - The mentor and the apprentice can each add photos to a step until it's approved: up to 12 for each attempt, of 15 MB each. Whoever added one can remove it until that attempt is approved or reopened. A removed step's photos go with it.
+- Photos are kept as they came, with any location in them, for the job's readers.
+- Only a job's steps and each attempt's photos are limited. There's no quota on what a crew stores.

@@ -2,7 +2,7 @@
 
 An apprentice's job sheet for wheelchair van repairs. New flooring and panels hide the bolts and wiring beneath them, so it holds back any step that would hide work that the mentor hasn't inspected.
 
-A mentor lists a job's steps and says what each one covers. The apprentice sees what can go ahead, and marks steps done, with notes and photos. The mentor's inspections are ordered by how many steps each is holding up, and they approve each one or send it back. Every job has a drawing of its layers, and a record to print. NOTES.md has the rules, and the questions that the brief leaves open.
+A mentor lists a job's steps and says what each one covers. The apprentice sees what can go ahead, and marks steps done, with notes and photos. The mentor's inspections are ordered by how many steps each is holding up, and they approve each one or send it back. Every job has a drawing of its layers, and a record to print. NOTES.md has the rules.
 
 ## Starting it
     ADMIN_EMAIL=you@example.com ADMIN_PASSWORD=a-long-password stet run --watch
@@ -47,7 +47,10 @@ It shows these of the functions that decide them. That the server calls those wi
 
 Run the tests with `stet test`, and add `--scripts` to try the built server, which needs Python 3.
 
-The app knows only what people tell it. It can't stop a floor from being laid, or know that a step covers something that the mentor didn't list.
+## Limits
+- The app knows only what people tell it. It can't stop a floor from being laid, or know that a step covers something that the mentor didn't list.
+- It can't tell that two accounts are one person, and anyone may join. So a mentor who marks work done from a second account can approve it.
+- There's no quota. A job's apprentice can add 18 GB of photos for each attempt at its steps, or grow its record without end by marking a step done and taking it back, and each step's panel loads the whole record. Each photo that's added or removed also leaves a small row, until its step is removed.
 
 ## The code
 Begin with src/sheet.stet, which has the steps and what may happen to them. src/rules.stet says how a saved job may change, src/record_rules.stet what its record has to say, and src/access.stet who may see and do what. src/work_proofs.stet and src/privacy_proofs.stet have the claims about whole calls. The page is in site/, and starts in site/src/app.stet.
