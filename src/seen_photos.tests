@@ -95,6 +95,22 @@ test "one's own photos take no extra step, and nobody's get in the way of asking
   })
 }
 
+test "looking again keeps the note, even on a device that can't store a draft" {
+  play(() => {
+    shop = workshop()
+    id = shop.start_short_job()
+    shop.mark_done(id, bolts)
+    desk = shop.mia.open_tab("/jobs/{id}")
+    desk.set_storage_full(true)
+    desk.click("Inspect Bolts")
+    add_photo(shop.abe, id)
+    wait(5s)
+    desk.type("Note for the record", "Torque checked")
+    desk.click("Look again")
+    expect desk.value("Note for the record") == "Torque checked"
+  })
+}
+
 test "a panel offers no approval until it has the photos to show" {
   play(() => {
     shop = workshop()

@@ -58,5 +58,12 @@ with tempfile.TemporaryDirectory() as folder:
 
         # Every other step covers this one, so the store's rules have 100 entries to check at once.
         call("steps/remove", seen=sheet["steps"][0]["target"])
-        assert len(call("record/of_job", job_id=job)) == 100
+        record = call("record/of_job", job_id=job)
+        assert len(record) == 100
+        assert all(it["change"]["step"]["no_longer_covers"] == ["t" * 120] for it in record[1:])
+
+        # The longest entry names all 98 steps beneath the last one.
+        plan = call("job_sheet/get", job_id=job)["steps"][-1]["plan"]
+        call("steps/revise", job_id=job, step_id=100, change={"was": plan, "now": {**plan, "covers": []}})
+        assert len(call("record/of_job", job_id=job)[-1]["change"]["step"]["no_longer_covers"]) == 98
 PYTHON
