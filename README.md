@@ -17,7 +17,7 @@ The server also starts with no settings, but then has no admin to make anyone a 
 - Only the job's mentor approves, only work that's marked done, and never a step that they've ever marked done themselves, in any attempt. Only the job's apprentice marks a step done. Each mark has their name and the true time.
 - Only the job's mentor or its apprentice turns a done step back to open, and only the mentor an approved one. The mentor's rework starts a new attempt, and nothing else does. Its reason stays on the step until that's approved or given another.
 - A step is marked, taken back, approved, reopened or removed only if the caller sent its current version, and a step that changes gets a version that it has never had. So an approval of the work as it was before a rework is refused. The only other steps that may be reopened with it are those over it.
-- Only the job's mentor changes its steps, and one that's done or approved isn't reworded or removed. One that's past its first attempt is never removed. Only they or an admin change who is on the job.
+- Only the job's mentor changes its steps, and one that's done or approved isn't reworded or removed. One that's past its first attempt is never removed. Only its mentor or an admin changes who is on the job.
 - No step covers itself or a later one.
 - Each decision, change of plan and removal of a step adds an entry to the record that names that step and what happened to it, and each handover adds one that names the new crew. An entry for a change of plan has the titles of the steps that it stopped covering and of those that it began to, and no others. Each change of a job's van or title adds one with the old words and the new. A new entry goes last, and has the person, the time and something that they did in that change. No entry is changed, or removed while its job is kept. One that says a step was done, taken back, approved or reopened is never removed at all.
 - Only the crew add a step's photos, in their own names, until it's approved. A photo is never replaced. It's removed only by whoever added it, during that attempt, or else along with its step or its job. A photo of an attempt that has been approved or reopened is never removed at all.
@@ -25,7 +25,7 @@ The server also starts with no settings, but then has no admin to make anyone a 
 - Only mentors and admins set someone else's name.
 
 It shows these of today's queries and mutations. One that's added later needs claims of its own.
-- Marking, taking back, approving and reopening are accepted just when the right person sends the current version of a step that's at the right stage, and the step then has its new stage. An approval also needs that count of changes to the photos, and a mentor who has never marked the step done. So the apprentice can mark exactly the steps that their sheet calls ready.
+- Marking, taking back, approving and reopening are accepted just when the right person sends the current version of a step that's at the right stage, and the step then has its new stage. So the apprentice can mark exactly the steps that their sheet calls ready. An approval also needs that count of changes to the photos, and a mentor who has never marked the step done.
 - A mentor's inspections have every step that's marked done on their jobs, and none from anyone else's. A job's sheet shows each step with its own plan, stage and version.
 - Someone who isn't on a job, and isn't an admin, gets one fixed refusal from each call that names it, whether or not it exists. The exceptions are adding and downloading a photo, which are only tested.
 
@@ -41,9 +41,9 @@ It shows these of the functions that decide them. That the server calls those wi
 
 ## What's only tested
 - Everything on the page is only tested, including that it sends the version that it showed, that a panel which was opened before the work was redone withholds Approve, that the count which it sends goes with the photos that the mentor chose to look at, and that unsent text is kept. src/open_panel.tests leaves a panel open through generated runs of rework, changes of photos, handovers and reloads.
-- So are the order of one change's entries, that none comes twice, and how the record is sent, with each author's present name. So are refusing a late edit of a step's plan, copying steps, the limit on photos, the drawing, "frees N steps", and accounts.
+- So are the order of one change's entries, that none comes twice, and how the record is sent, with each author's present name. So are refusing a late edit of a step's plan, that an open step which was never reopened can be removed, copying steps, the limit on photos, the drawing, "frees N steps", and accounts.
 - That the lists don't give away someone else's job, by a count or an order, is tested by playing a scene twice with different secrets.
-- The tests have people act at once, lose replies, restart the server and call it as strangers. src/state.tests breaks each of the store's rules on purpose. src/days.tests compares the server with a plain model of the brief, on three jobs whose plans, details, crews and people's roles change in the middle of the work. The model has no photos, and never copies or deletes a job.
+- The tests have people act at once, lose replies, restart the server and call it as strangers. src/state.tests breaks each of the store's rules on purpose, apart from the one on final photos, which other rules always get ahead of. src/days.tests compares the server with a plain model of the brief, on three jobs whose plans, details, crews and people's roles change in the middle of the work. The model has no photos, and never copies or deletes a job.
 
 Run the tests with `stet test`, and add `--scripts` to try the built server, which needs Python 3.
 
