@@ -5,8 +5,8 @@ None.
 
 ## Rules that must always hold
 Who may see and do what:
-- An **apprentice** sees only the jobs that they're on. They mark those jobs' steps as done.
-- A **mentor** starts jobs, and sees only those that they're on. On their own jobs they list the steps, approve them, ask for rework and choose the apprentice.
+- An **apprentice** sees only the jobs that they're on. They mark those jobs' steps as done, and report problems with them.
+- A **mentor** starts jobs, and sees only those that they're on. On their own jobs they list the steps, approve them, ask for rework, answer reports and choose the apprentice.
 - An **admin** is a mentor who also gives out roles, sees every job, and can change who is on one.
 - Anyone may join, as an apprentice, and sees no job until a mentor puts them on one.
 
@@ -18,13 +18,17 @@ The work:
 5. Reopening a step also reopens whatever covers it, through every layer, and nothing else.
 6. An approval from a screen opened before the rework is refused. So is marking, taking back, reopening or removing a step that has changed since it was shown.
 7. The apprentice is told to go ahead with exactly the steps that they could mark as done.
-8. A mentor's inspections are ordered by how many steps each is holding up.
+8. A mentor's inspections, with the unanswered reports among them, are ordered by how many steps each is holding up.
 9. A step covers only steps that come before it, so no job can wait on itself.
 10. Only the job's mentor changes its steps, and never one that's done or approved.
-11. A job's record of who did what has every decision and handover, says only what happened, and is never rewritten. Once it shows any work, it's never deleted.
+11. A job's record of who did what has every decision, report, answer and handover, says only what happened, and is never rewritten. Once it shows any work or any report, it's never deleted.
 12. An approval makes final only photos that the mentor was shown or added. A photo is final once its attempt is approved or reopened, and is then never lost.
 13. A step that has ever been sent back, or reopened along with the work beneath it, is never removed.
 14. A job's van or title never changes without its record saying so.
+15. No step is marked done or approved while it, or anything beneath it, has an unanswered report.
+16. Only the job's apprentice reports a problem. Only an answer from its present mentor lifts a report, and never from whoever made it.
+17. An answer happens whole or not at all, and lifts only its own report. It's refused if that's already answered, or its step has changed since it was shown.
+18. No report, photo of one or answer is ever changed or lost. Only the job's readers can open such a photo.
 
 ## Other rules
 - A job has one mentor and at most one apprentice, who are different people.
@@ -32,16 +36,16 @@ The work:
 - A step holds up everything over it, through any number of layers, and each of those counts once. Among equals, the longest wait is inspected first.
 - A step's panel that was opened before redone work was marked done offers no approval until the mentor chooses to inspect the new attempt, even if it has kept up or been reloaded since. That choice also counts as looking again at its photos. Lists have no Approve button, so they can stay open all day.
 - The apprentice can take back a "done" until it's approved.
-- A job has up to 100 steps. It's finished when it has some and all are approved, and reopening one makes it unfinished again.
+- A job has up to 100 steps. It's finished when it has some, all are approved and no report is unanswered. Reopening a step or reporting a problem makes it unfinished again.
 - Asking for rework takes a reason. The step shows it until it's approved or sent back for another, even if it's reopened meanwhile along with the work beneath it.
 - While a reopened step is open, the mentor is told why it can't be removed, and that it can be reworded if the work is no longer wanted. It's then done and approved like any other. They may still change what any open step covers. A step that was only marked done and taken back can be removed.
 - If a step is removed, whatever covered it now covers what it covered, so the work beneath stays protected.
-- A job can be deleted, with its record, only if none of its steps has ever been marked done. Any other is kept for good, even if all of its work has been reopened, so one that's abandoned stays on its mentor's first screen.
+- A job can be deleted, with its record, only if none of its steps has ever been marked done and it has never had a report. Any other is kept for good, even if all of its work has been reopened, so one that's abandoned stays on its mentor's first screen.
 - A step that's added goes last, and can be moved anywhere that keeps it after what it covers. Steps can be copied only into a job that has none.
-- A note, a reason, or an edit of a step or a job that hasn't been sent is kept on the device, for that account, until it's sent, canceled or discarded. Closing its panel or dialog doesn't lose it.
+- A note, a reason, a report's words, an answer, or an edit of a step or a job that hasn't been sent is kept on the device, for that account, until it's sent, canceled or discarded. Closing its panel or dialog doesn't lose it.
 - Saving a step as it already is changes nothing, so it isn't recorded and puts no screen out of date.
 - The apprentice's steps are listed with rework first, and then by how many steps are waiting on each.
-- The record has what was done, taken back, approved, reopened, replanned, removed and handed over, under the names that people had then. If whoever did it has changed their name since, it gives the new one too. It leaves out adding and moving steps, edits of the job's notes, and photos.
+- The record has what was done, taken back, approved, reopened, reported, answered, replanned, removed and handed over, under the names that people had then. If whoever did it has changed their name since, it gives the new one too. It leaves out adding and moving steps, edits of the job's notes, and steps' photos.
 - A job's van and title can be corrected at any time. Each that changes gets its own entry, with who, when, the old words and the new. Those entries aren't work, so they don't stop a job from being deleted.
 - An entry for a change of plan names the steps that it no longer covers directly, and those that it newly covers, by their titles at the time. That includes a change that comes of removing a step. Entries that were saved without those lists stay as they are.
 - Two people may have the same name, and the record can't tell them apart while they do. Apprentices aren't shown email addresses.
@@ -51,4 +55,14 @@ The work:
 - An approval is refused if anyone else has added or removed one of the step's photos since the mentor opened its panel, even if they then undid that, or the panel has kept up or been reloaded. The panel says so, and keeps the note, and the mentor can choose to look again and then approve. A change of photos affects nothing else: not the attempt, the order of inspections, marking done, taking back or asking for rework.
 - The mentor and the apprentice can each add photos to a step until it's approved: up to 12 for each attempt, of 15 MB each. Whoever added one can remove it until that attempt is approved or reopened. A removed step's photos go with it.
 - Photos are kept as they came, with any location in them, for the job's readers.
-- Only a job's steps and each attempt's photos are limited. There's no quota on what a crew stores.
+- Only a job's steps, its unanswered reports and each attempt's photos are limited. There's no quota on what a crew stores.
+
+Reports:
+- A report can be made on any step, at any stage, even on a finished job. It has words, which aren't blank and have up to 2,000 characters, and may have one picture of up to 15 MB, which isn't one of the step's photos. A step may have several, and a job up to 20 unanswered. They're numbered from 1 on each job.
+- Until it's answered, a report holds its step and everything over it, as the plan stands. So a step that's edited to cover the reported one is held, and one that's edited not to is free. An open step that's held isn't offered to go ahead, or counted in "frees N steps". Work that's done and held stays in the mentor's list, and says why she can't approve it.
+- A report changes no step. So it's accepted even if its step has changed since it was shown, and it puts no screen out of date for taking back, asking for rework or editing the plan. None of those answers it.
+- A report holds up each step that it holds and that isn't approved, counting its own. It has waited since it was made. In the list of jobs, one with an unanswered report is "To inspect".
+- Every answer has a reason, which is limited like a report's words. **Go ahead** leaves the steps as they are. **Rework** is for a step that's done or approved, and sends it back with that reason. **Repair first** is for an open step, on a job with fewer than 100. It adds an ordinary step directly before the reported one, which then covers it too. The new step covers nothing, and its instructions may be blank, like any step's.
+- An answer's entry in the record comes before those for its rework or its change of plan.
+- A step with an unanswered report can't be removed. Once it's removed, its reports, their photos and their answers stay in the record.
+- Reports outlast a handover, and aren't copied with steps. If the mentor made one, as an apprentice, the job is handed to another mentor to answer it.
