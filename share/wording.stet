@@ -1,3 +1,5 @@
 // Words that the page shows ahead of time, and the server gives as its refusal.
 pub const step_is_kept =
   "This step has been reopened, so it can't be removed. If the work is no longer wanted, reword it."
+
+pub const step_is_reported = "This step can't be removed while it has an unanswered report."

@@ -44,7 +44,7 @@ pub fn shown(db: State, user: User, job: Job) -> JobSheet {
   claim result.id == job.id and result.steps.size == job.sheet.steps.size
   claim every i in 0..job.sheet.steps.size {
     result.steps[i].plan == job.sheet.steps[i].plan
-      and result.steps[i].stage == outlook.stage(job.sheet, job.sheet.steps[i])
+      and result.steps[i].stage == outlook.stage(job.sheet, i)
       and result.steps[i].target == Target { job_id: job.id, version: job.sheet.steps[i].version() }
   }
 
@@ -62,13 +62,15 @@ pub fn shown(db: State, user: User, job: Job) -> JobSheet {
 }
 
 pub fn shown_step(db: State, job: Job, position: Size) -> ShownStep {
+  proved require position < job.sheet.steps.size
+
   step = job.sheet.steps[position]
   ShownStep {
     id: step.id,
     number: position + 1,
     target: Target { job_id: job.id, version: step.version() },
     plan: step.plan,
-    stage: outlook.stage(job.sheet, step),
+    stage: outlook.stage(job.sheet, position),
     mark: match step.progress {
       :open => none
       :done(mark) | :approved(mark) => shown_mark(db, mark)

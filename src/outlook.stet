@@ -6,17 +6,20 @@ import ./step { Step }
 pub type Stage = ready | held | to_inspect | approved
 
 // A step is ready just when `Sheet.mark_done` would accept it.
-pub fn stage(sheet: Sheet, step: Step) -> Stage {
+pub fn stage(sheet: Sheet, position: Size) -> Stage {
+  proved require position < sheet.steps.size
+  spec step = sheet.steps[position]
   claim (result is :ready)
-    == (step.is_open() and every below in sheet.steps {
+    == (step.is_open() and not sheet.has_hold_on(position) and every below in sheet.steps {
       if step.covers(below) { below.is_approved() }
     })
 
   claim (result is :to_inspect) == (step.progress is :done(_))
   claim (result is :approved) == step.is_approved()
 
-  match step.progress {
-    :open => if sheet.holding_back(step).is_empty() { :ready } else { :held }
+  match sheet.steps[position].progress {
+    :open if not sheet.holding_back(sheet.steps[position]).is_empty() => :held
+    :open => if sheet.is_on_hold(position) { :held } else { :ready }
     :done(_) => :to_inspect
     :approved(_) => :approved
   }
@@ -38,7 +41,14 @@ pub fn positions_over(sheet: Sheet, position: Size) -> List<Int> {
 
 // How many steps could go ahead at once if this one were approved.
 pub fn freed_by(sheet: Sheet, step: Step) -> Int {
-  sheet.steps.count(top => sheet.holding_back(top) is [only] and only.id == step.id)
+  var freed = 0
+  for position, top in sheet.steps {
+    if sheet.holding_back(top) is [only] and only.id == step.id and not sheet.is_on_hold(position) {
+      freed += 1
+    }
+  }
+
+  freed
 }
 
 pub data Tally { approved: Int, to_inspect: Int, ready: Int, held: Int }
@@ -46,7 +56,7 @@ pub data Tally { approved: Int, to_inspect: Int, ready: Int, held: Int }
 pub Tally is fields.Fields
 
 pub fn tally(sheet: Sheet) -> Tally {
-  stages = sheet.steps.map(step => stage(sheet, step))
+  stages = List.filled_by(sheet.steps.size, position => stage(sheet, position))
   Tally {
     approved: stages.count(it => it is :approved),
     to_inspect: stages.count(it => it is :to_inspect),
@@ -56,5 +66,7 @@ pub fn tally(sheet: Sheet) -> Tally {
 }
 
 pub fn is_finished(sheet: Sheet) -> Bool {
-  not sheet.steps.is_empty() and sheet.steps.all(step => step.is_approved())
+  not sheet.steps.is_empty()
+    and sheet.steps.all(step => step.is_approved())
+    and sheet.unanswered.is_empty()
 }

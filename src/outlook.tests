@@ -1,7 +1,7 @@
-import ./sheet { approved, bolts, decal, done, floor, plywood, sent_back, vinyl, wiring }
+import ./sheet { approved, bolts, decal, done, floor, plywood, reported, sent_back, vinyl, wiring }
 import ./step { Plan }
 
-fn stages(sheet: Sheet) -> List<Stage> { sheet.steps.map(step => stage(sheet, step)) }
+fn stages(sheet: Sheet) -> List<Stage> { List.filled_by(sheet.steps.size, i => stage(sheet, i)) }
 
 test "other work goes ahead while a step waits to be inspected" {
   expect stages(floor()) == [:ready, :ready, :held, :held, :ready]
@@ -26,4 +26,22 @@ test "a job is finished while it has steps and all of them are approved" {
   finished = approved(floor(), [bolts, wiring, plywood, vinyl, decal])
   expect is_finished(finished)
   expect not is_finished(each(Sheet(), floor(), sent_back(finished, decal)))
+}
+
+test "a report keeps its step, and every layer over it, from going ahead" {
+  inspected = approved(floor(), [bolts, wiring, plywood])
+  expect stages(reported(inspected, wiring)) == [:approved, :approved, :approved, :held, :ready]
+  expect stages(reported(inspected, decal)) == [:approved, :approved, :approved, :ready, :held]
+  expect stages(reported(done(floor(), bolts), bolts))
+    == [:to_inspect, :ready, :held, :held, :ready]
+}
+
+test "an approval doesn't free a step that a report holds" {
+  waiting = done(approved(floor(), [wiring]), bolts)
+  expect freed_by(reported(waiting, each(bolts, wiring, plywood)), waiting.steps[0]) == 0
+  expect freed_by(reported(waiting, each(vinyl, decal)), waiting.steps[0]) == 1
+}
+
+test "a job isn't finished while a report is unanswered" {
+  expect not is_finished(reported(approved(floor(), [bolts, wiring, plywood, vinyl, decal]), decal))
 }

@@ -13,7 +13,7 @@ pub fn Sheet.add(self, plan: Plan) -> Sheet {
   if @steps.size >= max_steps { fail Refusal.too_many_steps }
   var steps = copy @steps
   steps.push(Step { id: @next_id, plan: checked(plan, @steps) })
-  Sheet { steps, next_id: next(@next_id) }
+  Sheet { ..self, steps, next_id: next(@next_id) }
 }
 
 // Gives an empty sheet the plans of some other steps, with none of their progress.
@@ -121,6 +121,7 @@ pub fn Sheet.remove(self, position: Size) -> Sheet {
   removed = @steps[position]
   if removed.was_ever_reopened() { fail Refusal.kept }
   if not removed.is_open() { fail Refusal.plan_is_fixed }
+  if @is_reported(removed) { fail Refusal.reported }
   var steps = @steps.map(step => bridged(step, removed))
   _ = steps.remove(position)
   Sheet { ..self, steps }

@@ -1,7 +1,7 @@
 // Puts a sheet's refusals in the words of whoever was refused.
 import calls { CallError }
 import ../share/wording
-import ./sheet { Refusal, max_steps }
+import ./sheet { Refusal, max_steps, max_unanswered }
 
 pub fn explain(refusal: Refusal) -> CallError {
   match refusal {
@@ -19,6 +19,9 @@ pub fn explain(refusal: Refusal) -> CallError {
     :kept => calls.invalid(wording.step_is_kept)
     :not_earlier => calls.invalid("A step can only cover steps that come before it on the sheet.")
     :out_of_order(top, below) => calls.invalid("“{top}” covers “{below}”, so it has to come later.")
+    :too_many_reports => calls.invalid("A job can have up to {max_unanswered} unanswered reports.")
+    :on_hold => calls.invalid(on_hold)
+    :reported => calls.invalid(wording.step_is_reported)
   }
 }
 
@@ -26,3 +29,6 @@ const out_of_date =
   "This step has changed since your screen showed it, so nothing was saved. Look at it again."
 
 const photos_changed = "This step's photos have changed since you looked, so nothing was saved."
+
+const on_hold =
+  "A problem has been reported with this step, or with work beneath it. That needs an answer first."

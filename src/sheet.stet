@@ -3,18 +3,27 @@
 must only panic explicitly
 
 part planning
+part reporting
 
 import server/store
+import ./report { Report, Words }
 import ./step { Mark, Plan, Progress, Reason, Step, Version, next }
 
 pub const max_steps = 100
 
 // All code that makes a Sheet has to prove these, and one that's read from the disk is tested.
-pub type Sheet { pub readonly steps: List<Step> = [], pub readonly next_id: Int = 1 }
-  where steps.size <= max_steps
+pub type Sheet {
+  pub readonly steps: List<Step> = [],
+  pub readonly next_id: Int = 1,
+  pub readonly unanswered: List<Report> = [],  // The oldest is first. The record has all reports.
+  pub readonly next_report: Int = 1,
+} where steps.size <= max_steps
   claim has_distinct_ids(@steps, @next_id)
   claim covers_only_earlier(@steps, @next_id)
   claim hides_only_approved_work(@steps)
+  claim @unanswered.size <= max_unanswered
+  claim has_distinct_numbers(@unanswered, @next_report)
+  claim are_on_steps(@unanswered, @steps)
 
 pub Sheet is store.Row
 
@@ -56,6 +65,9 @@ pub type Refusal =
   | kept
   | not_earlier
   | out_of_order(top: Text, below: Text)
+  | too_many_reports
+  | on_hold
+  | reported
 
 // ## What lies over what
 
@@ -130,7 +142,7 @@ pub fn Sheet.mark_done(self, position: Size, mark: Mark) -> Sheet {
   proved require position < @steps.size
   spec step = @steps[position]
   claim succeeds
-    == (step.is_open() and every below in @steps {
+    == (step.is_open() and not @has_hold_on(position) and every below in @steps {
       if step.covers(below) { below.is_approved() }
     })
 
@@ -141,6 +153,7 @@ pub fn Sheet.mark_done(self, position: Size, mark: Mark) -> Sheet {
     fail Refusal.held_back(below.plan.title)
   }
 
+  if @is_on_hold(position) { fail Refusal.on_hold }
   @replacing(position, @steps[position].moved_to(:done(mark)))
 }
 
@@ -155,11 +168,15 @@ pub fn Sheet.take_back(self, position: Size) -> Sheet {
 
 pub fn Sheet.approve(self, position: Size, mark: Mark) -> Sheet {
   proved require position < @steps.size
-  claim succeeds == (@steps[position].progress is :done(work) and work.by != mark.by)
+  claim succeeds
+    == (@steps[position].progress is :done(work)
+      and work.by != mark.by
+      and not @has_hold_on(position))
   claim if succeeds { result.changes_only(self, position, :approved(mark)) }
 
   :done(work) = @steps[position].progress else fail Refusal.not_waiting
   if work.by == mark.by { fail Refusal.own_work }
+  if @is_on_hold(position) { fail Refusal.on_hold }
   @replacing(position, Step { ..@steps[position].moved_to(:approved(mark)), setback: none })
 }
 

@@ -42,6 +42,10 @@ pub fn approved(sheet: Sheet, ids: [Int]) -> Sheet {
 
 pub fn sent_back(sheet: Sheet, id: Int) -> Sheet { sheet.reopen(sheet.position_of(id), "Loose") }
 
+pub fn reported(sheet: Sheet, id: Int) -> Sheet {
+  sheet.report(sheet.position_of(id), "Rust", has_photo: false, by: "abe", at: Moment.epoch())
+}
+
 fn open_ids(sheet: Sheet) -> List<Int> { sheet.steps.filter(it => it.is_open()).map(it => it.id) }
 
 test "a covering step waits until all that's beneath it is approved, and not just done" {

@@ -14,8 +14,8 @@ import ./work
 
 // `outlook.stage` is what the apprentice is told to go ahead by.
 pub fn marking_done(user: User, edit db: State, edit tx: Tx, seen: Seen<Target>, note: Note) {
-  claim succeeds == is_current(old db, seen.value, (job, step) => {
-    job.crew.apprentice_id == user.id and outlook.stage(job.sheet, step) is :ready
+  claim succeeds == is_current(old db, seen.value, (job, _, position) => {
+    job.crew.apprentice_id == user.id and position < job.sheet.steps.size and outlook.stage(job.sheet, position) is :ready
   })
 
   claim if succeeds {
@@ -26,7 +26,7 @@ pub fn marking_done(user: User, edit db: State, edit tx: Tx, seen: Seen<Target>,
 }
 
 pub fn taking_back(user: User, edit db: State, edit tx: Tx, seen: Seen<Target>) {
-  claim succeeds == is_current(old db, seen.value, (job, step) => {
+  claim succeeds == is_current(old db, seen.value, (job, step, _) => {
     job.crew.apprentice_id == user.id and step.progress is :done(_)
   })
 
@@ -47,8 +47,9 @@ pub fn approving(
     is_now(db, seen.value, :approved(Mark { by: user.id, at: tx.now, note }))
   }
 
-  claim succeeds == is_current(old db, seen.value, (job, step) => {
+  claim succeeds == is_current(old db, seen.value, (job, step, position) => {
     mentors(user, job)
+      and not job.sheet.has_hold_on(position)
       and step.progress is :done(mark)
       and mark.by != user.id
       and not record_rules.has_marked_done((old db).record, user.id, job.id, step.id)
@@ -59,7 +60,7 @@ pub fn approving(
 }
 
 pub fn reopening(user: User, edit db: State, edit tx: Tx, seen: Seen<Target>, reason: Reason) {
-  claim succeeds == is_current(old db, seen.value, (job, step) => {
+  claim succeeds == is_current(old db, seen.value, (job, step, _) => {
     mentors(user, job) and step.progress is not :open
   })
 
@@ -69,11 +70,12 @@ pub fn reopening(user: User, edit db: State, edit tx: Tx, seen: Seen<Target>, re
 }
 
 // Whether the step is saved as just the version that was seen, and meets this condition.
-spec fn is_current(db: State, target: Target, passes: fn(Job, Step) -> Bool) -> Bool {
-  db.saved_job(target.job_id) is some(job) and any step in job.sheet.steps {
+spec fn is_current(db: State, target: Target, passes: fn(Job, Step, Size) -> Bool) -> Bool {
+  db.saved_job(target.job_id) is some(job) and any position in 0..job.sheet.steps.size {
+    step = job.sheet.steps[position]
     step.id == target.version.step_id
       and step.revision == target.version.revision
-      and passes(job, step)
+      and passes(job, step, position)
   }
 }
 

@@ -1,0 +1,69 @@
+// How a report holds a sheet's steps until it's answered.
+part of sheet
+
+pub const max_unanswered = 20
+
+// A number is never used again, so a late answer can't land on another report.
+fn has_distinct_numbers(reports: [Report], next_report: Int) -> Bool {
+  every i in 0..reports.size {
+    reports[i].number < next_report and every j in 0..i { reports[j].number != reports[i].number }
+  }
+}
+
+fn are_on_steps(reports: [Report], steps: [Step]) -> Bool {
+  reports.all(report => steps.any(step => step.id == report.step_id))
+}
+
+// Returns the sheet with one more unanswered report, which comes last.
+pub fn Sheet.report(
+  self,
+  position: Size,
+  words: Words,
+  has_photo: Bool,
+  by: Str,
+  at: Moment,
+) -> Sheet {
+  proved require position < @steps.size
+  claim succeeds == (@unanswered.size < max_unanswered)
+
+  if @unanswered.size >= max_unanswered { fail Refusal.too_many_reports }
+  var unanswered = copy @unanswered
+  step_id = @steps[position].id
+  unanswered.push(Report { number: @next_report, step_id, words, has_photo, by, at })
+  Sheet { ..self, unanswered, next_report: next(@next_report) }
+}
+
+// ## The hold
+
+// Whether the step at `top` is the one that was reported, or lies over it.
+pub spec fn holds(report: Report, steps: [Step], top: Int) -> Bool {
+  any bottom in 0..steps.size {
+    steps[bottom].id == report.step_id and (top == bottom or lies_over(steps, top, bottom))
+  }
+}
+
+pub spec fn Sheet.has_hold_on(self, position: Int) -> Bool {
+  any report in @unanswered { holds(report, @steps, position) }
+}
+
+pub fn Sheet.is_reported(self, step: Step) -> Bool {
+  @unanswered.any(report => report.step_id == step.id)
+}
+
+// Whether this step, or anything beneath it, has an unanswered report.
+pub fn Sheet.is_on_hold(self, position: Size) -> Bool {
+  proved require position < @steps.size
+  claim result == @has_hold_on(position)
+
+  if @unanswered.is_empty() { return false }
+  var is_held = List<Bool>()
+  for top in 0..=position {
+    invariant is_held.size == top
+    invariant every i in 0..top { is_held[i] == @has_hold_on(i) }
+
+    step = @steps[top]
+    is_held.push(@is_reported(step) or any i in 0..top { is_held[i] and step.covers(@steps[i]) })
+  }
+
+  is_held[position]
+}
