@@ -10,6 +10,7 @@ import ./sheet { bolts, decal, vinyl, wiring }
 import ./crew
 import ./job { Crew, Target }
 import ./step { Plan, Version }
+import ./reports
 import ./steps
 import ./work
 import ./workshop { Workshop, details, no_photos, seen, workshop }
@@ -104,6 +105,8 @@ fn try_every_change(outsider: TestClient, job_id: Str) {
   _ = outsider.post_call(Server.photos.add(job_id, bolts, 1, upload()))
   _ = outsider.post_call(Server.photos.remove(job_id, bolts, "a-photo"))
   _ = outsider.get("/photos/{job_id}/{bolts}/a-photo")
+  _ = outsider.post_call(Server.reports.add(job_id, bolts, "Rust", upload()))
+  _ = outsider.get("/report_photos/{job_id}/1")
   _ = outsider.post_call(Server.account.rename(calls.Edit.of("Someone", "Someone else")))
   _ = outsider.post_call(Server.people.withdraw("someone"))
   _ = outsider.post_call(Server.work.approve(guess, no_photos()))
@@ -119,7 +122,7 @@ const only_for_admins = """
 const not_for_apprentices = """
   /_calls/* except /_calls/account/* /_calls/reset/* /_calls/session /_calls/sign_out
   /_calls/jobs/list /_calls/job_sheet/get /_calls/work/mark_done /_calls/work/take_back
-  /_calls/today/get /_calls/record/of_job /_calls/photos/*
+  /_calls/today/get /_calls/record/of_job /_calls/photos/* /_calls/reports/add
   """
 
 // This is called for each of two crews, on one server. A crew is a mentor and their apprentice.
@@ -182,6 +185,8 @@ fn work_through_a_job(shop: Workshop, name: Str) {
   shop.mark_done(id, wiring)
   shop.send_back(id, wiring)
   shop.mark_done(id, decal)
+  shop.abe.send(Server.reports.add(id, wiring, "{name}'s nick", upload()))
+  expect shop.abe.get("/report_photos/{id}/1").status() == 200
 
   // The test can't make up an approval, and tries this one as the apprentice only if it comes last.
   shop.approve(id, bolts)

@@ -174,6 +174,7 @@ fn line_of(shown: ShownEntry) -> Text {
     }
     :crew(it) => "{shown.name} crew {it.mentor} {it.apprentice else "nobody"}"
     :detail(it) => "{shown.name} {it.detail.name} {it.was} to {it.now}"
+    :report(it) => "{shown.name} report {it.number} {it.step_id} {it.title}: {it.words}"
   }
 }
 

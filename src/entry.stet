@@ -1,5 +1,6 @@
 // An entry in a job's record. Once the floor is down, the record is all that says who checked what
 // lies under it.
+import server/backend_uploads { SavedFile }
 import ./record_rules { names_covers, names_just, needs_an_entry, tells_of }
 import ./sheet { Sheet }
 import ./step { Step }
@@ -24,10 +25,15 @@ pub type Detail = title | van
 
 pub data DetailChange { detail: Detail, was: Text, now: Text }
 
-pub type Change = step(StepChange) | crew(CrewChange) | detail(DetailChange)
+// `title` is the step's.
+pub data ReportChange { number: Int, step_id: Int, title: Text, words: Text }
 
-// `name` is what the person was called at the time.
-pub data Entry { by: Text, name: Text, at: Moment, change: Change }
+pub type Change = step(StepChange) | crew(CrewChange) | detail(DetailChange) | report(ReportChange)
+
+// `name` is what the person was called at the time. Only a report has a `photo`.
+pub data Entry { by: Text, name: Text, at: Moment, change: Change, photo: SavedFile? = none }
+
+pub fn Entry.is_about_a_report(self) -> Bool { @change is :report(_) }
 
 pub fn Entry.is_about_work(self) -> Bool {
   @change is :step(it) and it.event is :done | :taken_back | :approved | :sent_back | :uncovered

@@ -44,7 +44,8 @@ export query list(user: User, db: State) -> List<ListedJob> {
 fn status(sheet: Sheet) -> Status {
   if sheet.steps.is_empty() { return :planning }
   if outlook.is_finished(sheet) { return :finished }
-  if sheet.steps.any(step => step.progress is :done(_)) { :awaiting_inspection } else { :under_way }
+  is_waiting = sheet.steps.any(step => step.progress is :done(_)) or not sheet.unanswered.is_empty()
+  if is_waiting { :awaiting_inspection } else { :under_way }
 }
 
 // Whoever starts a job is its mentor. Returns the job's id.
@@ -88,15 +89,26 @@ export mutation delete(user: User, edit db: State, seen: Seen<Heading>) {
     fail calls.invalid("Some of this job's steps have been done, so it has to be kept.")
   }
 
+  if has_had_a_report(db, user, job) {
+    fail calls.invalid("A problem has been reported on this job, so it has to be kept.")
+  }
+
   db.remove_job(job.id)
 }
 
 export query may_delete(user: User, db: State, job_id: Text) -> Bool {
-  not has_had_work(db, user, access.job(db, user, job_id, :plan))
+  job = access.job(db, user, job_id, :plan)
+  not has_had_work(db, user, job) and not has_had_a_report(db, user, job)
 }
 
 // A step that has been taken back leaves no trace on the sheet, so this asks the record too.
 fn has_had_work(db: State, user: User, job: Job) -> Bool {
   job.sheet.steps.any(step => not step.is_open() or step.was_ever_reopened())
     or record.entries_of(db, user, job.id).any(it => it.is_about_work())
+}
+
+// A report that has been answered is only in the record.
+fn has_had_a_report(db: State, user: User, job: Job) -> Bool {
+  not job.sheet.unanswered.is_empty()
+    or record.entries_of(db, user, job.id).any(it => it.is_about_a_report())
 }

@@ -52,7 +52,7 @@ NewPhoto is backend_uploads.Change {
   fn save(self, user: User, edit db: State, edit tx: Tx, file: SavedFile) {
     step = step_in(access.job(db, user, @job_id, :photograph), @step_id)
     if not file.is_picture() {
-      fail calls.invalid("Choose a JPEG, PNG, GIF or WebP picture.")
+      fail calls.invalid(refusals.not_a_picture)
     }
 
     if step.is_approved() {

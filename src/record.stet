@@ -1,10 +1,11 @@
 // A job's record of who did what. Every change to a job is saved through here.
 import calls { Seen }
 import server/backend { Tx, User }
+import server/backend_uploads { SavedFile }
 import server/private_rows { Private }
 import ./access
 import ./account
-import ./entry { Change, CrewChange, Detail, DetailChange, Entry }
+import ./entry { Change, CrewChange, Detail, DetailChange, Entry, ReportChange }
 import ./job { Crew, Details, Job, PhotoVersion, Target }
 import ./record_rules { entry_at, is_true, misses_nothing, names_covers, needs_an_entry, tells_of }
 import ./rules { Actor }
@@ -28,6 +29,23 @@ pub fn save_sheet(
   entries = step_entries(db, tx, job, changed)
   append(edit db.record, job, changed, entries)
   db.save_job(changed, seen: seen, photos_seen: photos_seen)
+}
+
+// `sheet` has a new report, on the step at `position`.
+pub fn save_report(edit db: State, tx: Tx, job: Job, sheet: Sheet, position: Size, photo: SavedFile?) {
+  proved require db.has_job(job) and sheet.steps == job.sheet.steps and position < sheet.steps.size
+
+  report = sheet.unanswered.last() else panic("a new report comes last")
+  change = ReportChange {
+    number: report.number,
+    step_id: report.step_id,
+    title: sheet.steps[position].plan.title,
+    words: report.words,
+  }
+
+  (changed, added) = (Job { ..job, sheet }, Entry { ..new_entry(db, tx, :report(change)), photo })
+  append(edit db.record, job, changed, [added])
+  db.save_job(changed)
 }
 
 pub fn save_crew(edit db: State, tx: Tx, job: Job, crew: Crew) {
@@ -132,7 +150,7 @@ pub fn entries_of(db: State, user: User, job_id: Str) -> List<Entry> {
 }
 
 // People choose their own names, so one that was borrowed for a moment mustn't be all that's shown.
-pub data ShownEntry { name: Text, name_now: Text, at: Moment, change: Change }
+pub data ShownEntry { name: Text, name_now: Text, at: Moment, change: Change, has_photo: Bool }
 
 export query of_job(user: User, db: State, job_id: Text) -> List<ShownEntry> {
   entries_of(db, user, job_id).map(it => ShownEntry {
@@ -140,5 +158,6 @@ export query of_job(user: User, db: State, job_id: Text) -> List<ShownEntry> {
     name_now: account.name_of(db, it.by),
     at: it.at,
     change: it.change,
+    has_photo: it.photo is not none,
   })
 }

@@ -2,7 +2,7 @@
 // no code with the mutations.
 import server/private_rows
 import server/store
-import ./entry { Detail, Entry, StepChange }
+import ./entry { Detail, Entry, ReportChange, StepChange }
 import ./job { Job }
 import ./rules { Actor }
 import ./state { RecordTable, UserName }
@@ -153,7 +153,22 @@ pub fn is_true(added: Entry, actor: Actor, names: Names, was: Job, now: Job) -> 
         :title => change.was == was.details.title and change.now == now.details.title
         :van => change.was == was.details.van and change.now == now.details.van
       }
+      :report(change) => tells_of_report(change, added.photo is not none, was, now)
     }
+}
+
+fn tells_of_report(change: ReportChange, has_photo: Bool, was: Job, now: Job) -> Bool {
+  has_title(now.sheet.steps, change.step_id, change.title) and now.sheet.unanswered.any(report => {
+    report.number >= was.sheet.next_report
+      and report.number == change.number
+      and report.step_id == change.step_id
+      and report.words == change.words
+      and report.has_photo == has_photo
+  })
+}
+
+fn has_title(steps: [Step], id: Int, title: Str) -> Bool {
+  steps.any(step => step.id == id and step.plan.title == title)
 }
 
 // Someone whose invitation was withdrawn has no name.

@@ -25,6 +25,8 @@ pub fn explain(refusal: Refusal) -> CallError {
   }
 }
 
+pub const not_a_picture = "Choose a JPEG, PNG, GIF or WebP picture."
+
 const out_of_date =
   "This step has changed since your screen showed it, so nothing was saved. Look at it again."
 

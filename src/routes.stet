@@ -10,6 +10,7 @@ import ./jobs
 import ./people
 import ./photos
 import ./record
+import ./reports
 import ./reset
 import ./state { database }
 import ./steps
@@ -33,6 +34,8 @@ pub fn add(edit router: backend.Router) {
   photos.add_routes(edit router)
   router.stream("GET /photos/:job_id/:step_id/:id", photos.send)
   record.add_routes(edit router)
+  reports.add_routes(edit router)
+  router.stream("GET /report_photos/:job_id/:number", reports.send_photo)
   reset.add_routes(edit router)
   steps.add_routes(edit router)
   today.add_routes(edit router)

@@ -50,8 +50,8 @@ pub JobIndexes is store.Indexes<Text, Private<Job>> {
   }
 }
 
-// `marked_done` is by job, step, and whoever marked it done.
-pub data RecordIndexes { marked_done: store.Index<(Text, Int, Text)> }
+// `marked_done` is by job, step, and whoever marked it done. `report` is by job and number.
+pub data RecordIndexes { marked_done: store.Index<(Text, Int, Text)>, report: store.Index<(Text, Int)> }
 
 pub RecordIndexes is store.Indexes<(Text, Int), Private<Entry>> {
   fn add_keys(edit self, key: (Text, Int), stored: Private<Entry>) {
@@ -59,6 +59,8 @@ pub RecordIndexes is store.Indexes<(Text, Int), Private<Entry>> {
     if saved.change is :step(it) and it.event is :done {
       @marked_done.add((key.0, it.step_id, saved.by))
     }
+
+    if saved.change is :report(it) { @report.add((key.0, it.number)) }
   }
 }
 

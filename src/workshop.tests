@@ -5,7 +5,9 @@ import ./job { Details, PhotoVersion, Target }
 import ./job_sheet { ShownStep }
 import ./outlook { Stage }
 import ./photos
-import ./sheet { bolts, floor }
+import ./report { Words }
+import ./reports
+import ./sheet { bolts, floor, wiring }
 import ./steps
 import ./work
 import ./step { Plan, Title }
@@ -63,6 +65,10 @@ pub fn Workshop.send_back(self, job_id: Str, step_id: Int) {
   @mia.send(Server.work.reopen(seen(@mia, job_id, step_id), "It's loose."))
 }
 
+pub fn Workshop.report(self, job_id: Str, step_id: Int, words: Words = "Rust") {
+  @abe.send(Server.reports.add(job_id, step_id, words))
+}
+
 // Has Abe do each of these steps, and Mia approve it.
 pub fn Workshop.complete(self, job_id: Str, step_ids: [Int]) {
   for step_id in step_ids {
@@ -85,5 +91,25 @@ pub fn Workshop.start_short_job(self) -> Text {
   id = @mia.send(Server.jobs.start(sienna, @abe_id))
   @mia.send(Server.steps.add(id, Plan { title: "Bolts" }))
   @mia.send(Server.steps.add(id, Plan { title: "Floor", covers: [bolts] }))
+  id
+}
+
+// The ids of the last three steps in `start_carpeting`. The others are the bolts and the wiring.
+pub const floor_step = 3
+pub const carpet = 4
+pub const labels = 5
+
+// Starts a job in which Carpet covers Floor, which covers Bolts and Wiring. Labels stand alone.
+pub fn Workshop.start_carpeting(self) -> Text {
+  id = @start_job("Carpeting")
+  plans = [
+    Plan { title: "Bolts" },
+    Plan { title: "Wiring" },
+    Plan { title: "Floor", covers: [bolts, wiring] },
+    Plan { title: "Carpet", covers: [floor_step] },
+    Plan { title: "Labels" },
+  ]
+
+  for plan in plans { @mia.send(Server.steps.add(id, plan)) }
   id
 }

@@ -54,6 +54,12 @@ view Timeline(entries: [ShownEntry]) {
           look={:ready}
           what="changed {name_of(change.detail)} from “{change.was}” to “{change.now}”"
         />
+        :report(report) => <Line
+          entry={it}
+          look={:redo}
+          what="reported a problem with “{report.title}” (report {report.number})"
+          note={report.words}
+        />
       }
     }
   </ol>
