@@ -3,3 +3,5 @@ pub const step_is_kept =
   "This step has been reopened, so it can't be removed. If the work is no longer wanted, reword it."
 
 pub const step_is_reported = "This step can't be removed while it has an unanswered report."
+
+pub const report_is_own = "You made this report yourself, so another mentor has to answer it."

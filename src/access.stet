@@ -6,6 +6,7 @@ import server/private_rows { Private }
 import ./job { Job, Target }
 import ./record_rules
 import ./refusals
+import ./report { Report }
 import ./roles { Role }
 import ./state { Photo, State }
 import ./step { Step }
@@ -25,7 +26,7 @@ pub fn read_job(user: User, stored: Private<Job>) -> Job? {
   if may(user, job, :read) { job } else { none }
 }
 
-pub type Action = read | work | photograph | inspect | plan | reassign
+pub type Action = read | work | photograph | inspect | answer | plan | reassign
 
 // The first row that matches wins.
 table permits(
@@ -35,7 +36,7 @@ table permits(
   is_an_admin: Bool,
 ) -> Bool {
   :work                             | _    | true | _    => true
-  :inspect or :plan                 | true | _    | _    => true
+  :inspect or :answer or :plan      | true | _    | _    => true
   :read or :photograph or :reassign | true | _    | _    => true
   :read or :photograph              | _    | true | _    => true
   :read or :reassign                | _    | _    | true => true
@@ -47,6 +48,7 @@ table Action.refusal(self) -> Str {
   :work       => "Only this job's apprentice can do that."
   :photograph => "Only this job's mentor and its apprentice can add or remove photos."
   :inspect    => "Only this job's mentor can approve its steps or ask for rework."
+  :answer     => "Only this job's mentor can answer its reports."
   :plan       => "Only this job's mentor can change it."
   :reassign   => "Only this job's mentor or an admin can change who is on it."
 }
@@ -108,6 +110,9 @@ pub fn has_marked_done(db: State, user: User, job_id: Str, step_id: Int) -> Bool
 
   db.record.count_by(it => it.marked_done, (job_id, step_id, user.id)) > 0
 }
+
+// Nobody answers their own report, even after a change of roles.
+pub fn has_made(user: User, report: Report) -> Bool { report.by == user.id }
 
 // Returns why the user may not remove this photo of a step, or none if they may.
 pub fn photo_refusal(user: User, of_step: Step, photo: Photo) -> Str? {

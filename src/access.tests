@@ -13,7 +13,7 @@ import ./step { Plan, Version }
 import ./reports
 import ./steps
 import ./work
-import ./workshop { Workshop, details, no_photos, seen, workshop }
+import ./workshop { Workshop, details, go_ahead, no_photos, seen, workshop }
 import ./jobs { Heading }
 
 // This fails if a crew can see or change another's job, or someone can go beyond their role. It
@@ -106,6 +106,7 @@ fn try_every_change(outsider: TestClient, job_id: Str) {
   _ = outsider.post_call(Server.photos.remove(job_id, bolts, "a-photo"))
   _ = outsider.get("/photos/{job_id}/{bolts}/a-photo")
   _ = outsider.post_call(Server.reports.add(job_id, bolts, "Rust", upload()))
+  _ = outsider.post_call(Server.reports.answer(guess, 1, go_ahead))
   _ = outsider.get("/report_photos/{job_id}/1")
   _ = outsider.post_call(Server.account.rename(calls.Edit.of("Someone", "Someone else")))
   _ = outsider.post_call(Server.people.withdraw("someone"))
@@ -187,6 +188,8 @@ fn work_through_a_job(shop: Workshop, name: Str) {
   shop.mark_done(id, decal)
   shop.abe.send(Server.reports.add(id, wiring, "{name}'s nick", upload()))
   expect shop.abe.get("/report_photos/{id}/1").status() == 200
+  shop.answer(id, wiring, 1)
+  shop.report(id, wiring, "{name}'s rust")
 
   // The test can't make up an approval, and tries this one as the apprentice only if it comes last.
   shop.approve(id, bolts)

@@ -175,6 +175,15 @@ fn line_of(shown: ShownEntry) -> Text {
     :crew(it) => "{shown.name} crew {it.mentor} {it.apprentice else "nobody"}"
     :detail(it) => "{shown.name} {it.detail.name} {it.was} to {it.now}"
     :report(it) => "{shown.name} report {it.number} {it.step_id} {it.title}: {it.words}"
+    :answer(it) => {
+      remedy = match it.answer.remedy {
+        :go_ahead => "go_ahead"
+        :rework => "rework"
+        :repair_first(_) => "repair_first"
+      }
+
+      "{shown.name} {remedy} {it.number} {it.step_id} {it.title}: {it.answer.reason}"
+    }
   }
 }
 

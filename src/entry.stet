@@ -2,6 +2,7 @@
 // lies under it.
 import server/backend_uploads { SavedFile }
 import ./record_rules { names_covers, names_just, needs_an_entry, tells_of }
+import ./report { Answer }
 import ./sheet { Sheet }
 import ./step { Step }
 
@@ -28,12 +29,20 @@ pub data DetailChange { detail: Detail, was: Text, now: Text }
 // `title` is the step's.
 pub data ReportChange { number: Int, step_id: Int, title: Text, words: Text }
 
-pub type Change = step(StepChange) | crew(CrewChange) | detail(DetailChange) | report(ReportChange)
+// `number` is the report's.
+pub data AnswerChange { number: Int, step_id: Int, title: Text, answer: Answer }
+
+pub type Change =
+  | step(StepChange)
+  | crew(CrewChange)
+  | detail(DetailChange)
+  | report(ReportChange)
+  | answer(AnswerChange)
 
 // `name` is what the person was called at the time. Only a report has a `photo`.
 pub data Entry { by: Text, name: Text, at: Moment, change: Change, photo: SavedFile? = none }
 
-pub fn Entry.is_about_a_report(self) -> Bool { @change is :report(_) }
+pub fn Entry.is_about_a_report(self) -> Bool { @change is :report(_) | :answer(_) }
 
 pub fn Entry.is_about_work(self) -> Bool {
   @change is :step(it) and it.event is :done | :taken_back | :approved | :sent_back | :uncovered

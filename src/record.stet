@@ -5,7 +5,7 @@ import server/backend_uploads { SavedFile }
 import server/private_rows { Private }
 import ./access
 import ./account
-import ./entry { Change, CrewChange, Detail, DetailChange, Entry, ReportChange }
+import ./entry { AnswerChange, Change, CrewChange, Detail, DetailChange, Entry, ReportChange }
 import ./job { Crew, Details, Job, PhotoVersion, Target }
 import ./record_rules { entry_at, is_true, misses_nothing, names_covers, needs_an_entry, tells_of }
 import ./rules { Actor }
@@ -46,6 +46,19 @@ pub fn save_report(edit db: State, tx: Tx, job: Job, sheet: Sheet, position: Siz
   (changed, added) = (Job { ..job, sheet }, Entry { ..new_entry(db, tx, :report(change)), photo })
   append(edit db.record, job, changed, [added])
   db.save_job(changed)
+}
+
+// The answer's entry comes before those for the rework or the change of plan that it brings.
+pub fn save_answer(edit db: State, tx: Tx, job: Job, sheet: Sheet, change: AnswerChange, seen: Seen<Target>) {
+  proved require db.has_job(job)
+  proved require rules.decides_only_what_was_seen(job, Job { ..job, sheet }, seen.value)
+  proved require rules.approves_only_photos_seen(db, job, Job { ..job, sheet }, none)
+
+  changed = Job { ..job, sheet }
+  var entries = step_entries(db, tx, job, changed)
+  entries.insert(0, new_entry(db, tx, :answer(change)))
+  append(edit db.record, job, changed, entries)
+  db.save_job(changed, seen: seen)
 }
 
 pub fn save_crew(edit db: State, tx: Tx, job: Job, crew: Crew) {

@@ -2,7 +2,7 @@
 // no code with the mutations.
 import server/private_rows
 import server/store
-import ./entry { Detail, Entry, ReportChange, StepChange }
+import ./entry { AnswerChange, Detail, Entry, ReportChange, StepChange }
 import ./job { Job }
 import ./rules { Actor }
 import ./state { RecordTable, UserName }
@@ -154,6 +154,7 @@ pub fn is_true(added: Entry, actor: Actor, names: Names, was: Job, now: Job) -> 
         :van => change.was == was.details.van and change.now == now.details.van
       }
       :report(change) => tells_of_report(change, added.photo is not none, was, now)
+      :answer(change) => tells_of_answer(change, was, now)
     }
 }
 
@@ -165,6 +166,36 @@ fn tells_of_report(change: ReportChange, has_photo: Bool, was: Job, now: Job) ->
       and report.words == change.words
       and report.has_photo == has_photo
   })
+}
+
+fn tells_of_answer(change: AnswerChange, was: Job, now: Job) -> Bool {
+  has_title(was.sheet.steps, change.step_id, change.title)
+    and was.sheet.unanswered.any(it => it.number == change.number and it.step_id == change.step_id)
+    and now.sheet.unanswered.all(it => it.number != change.number)
+    and was_carried_out(change, was, now)
+}
+
+// Whether the steps are as the answer says that they should be.
+fn was_carried_out(change: AnswerChange, was: Job, now: Job) -> Bool {
+  (old_steps, steps) = (was.sheet.steps[..], now.sheet.steps[..])
+  match change.answer.remedy {
+    :go_ahead => steps == old_steps
+    :rework => old_steps.any(step => step.id == change.step_id and step.progress is not :open)
+      and steps.any(step => {
+        step.id == change.step_id
+          and step.progress is :open
+          and step.setback is some(:sent_back(reason))
+          and reason == change.answer.reason
+      })
+    :repair_first(repair) => any i in 1..steps.size {
+      steps[i].id == change.step_id
+        and steps[i].plan.covers.has(steps[i - 1].id)
+        and steps[i - 1].id >= was.sheet.next_id
+        and steps[i - 1].plan.title == repair.title
+        and steps[i - 1].plan.instructions == repair.instructions
+        and steps[i - 1].plan.covers.is_empty()
+    }
+  }
 }
 
 fn has_title(steps: [Step], id: Int, title: Str) -> Bool {

@@ -22,6 +22,9 @@ pub fn explain(refusal: Refusal) -> CallError {
     :too_many_reports => calls.invalid("A job can have up to {max_unanswered} unanswered reports.")
     :on_hold => calls.invalid(on_hold)
     :reported => calls.invalid(wording.step_is_reported)
+    :answered => calls.invalid("That report has already been answered.")
+    :own_report => calls.forbidden(wording.report_is_own)
+    :too_late_to_repair => calls.invalid("That step has been done. To repair it, ask for rework.")
   }
 }
 

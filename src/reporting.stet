@@ -33,6 +33,42 @@ pub fn Sheet.report(
   Sheet { ..self, unanswered, next_report: next(@next_report) }
 }
 
+// ## Answering
+
+// Finds an unanswered report on the step at `position`.
+pub fn Sheet.report_on(self, position: Size, number: Int) -> Report {
+  proved require position < @steps.size
+
+  copy (@unanswered.first_where(it => it.number == number and it.step_id == @steps[position].id)
+    else fail Refusal.answered)
+}
+
+// Returns the sheet without that report, and with the steps as the answer leaves them.
+pub fn Sheet.answer(self, position: Size, number: Int, answer: Answer) -> Sheet {
+  proved require position < @steps.size
+
+  remedied = match answer.remedy {
+    :go_ahead => copy self
+    :rework => @reopen(position, answer.reason)
+    :repair_first(repair) => @repair_first(position, repair)
+  }
+
+  Sheet { ..remedied, unanswered: @unanswered.filter(report => report.number != number) }
+}
+
+fn Sheet.repair_first(self, position: Size, repair: Repair) -> Sheet {
+  proved require position < @steps.size
+
+  step = @steps[position]
+  if not step.is_open() { fail Refusal.too_late_to_repair }
+  if @steps.size >= max_steps { fail Refusal.too_many_steps }
+  var steps = copy @steps
+  steps[position] = step.replanned(Plan { ..step.plan, covers: step.plan.covers + [@next_id] })
+  plan = Plan { title: repair.title, instructions: repair.instructions }
+  steps.insert(position, Step { id: @next_id, plan })
+  Sheet { ..self, steps, next_id: next(@next_id) }
+}
+
 // ## The hold
 
 // Whether the step at `top` is the one that was reported, or lies over it.

@@ -1,3 +1,4 @@
+import ./report { Answer, Remedy, Repair }
 import ./sheet {
   Refusal, Sheet, approved, bolts, decal, done, floor, mark_by, plywood, reported, sent_back, vinyl,
   wiring,
@@ -56,4 +57,43 @@ test "a sheet has up to 20 unanswered reports" {
   for _ in 0..20 { sheet = reported(sheet, bolts) }
   expect sheet.unanswered.map(report => report.number) == List.filled_by(20, i => i + 1)
   expect reported(sheet, each(bolts, decal)) fails Refusal.too_many_reports
+}
+
+// ## Answers
+
+const weld = Remedy.repair_first(Repair { title: "Weld", instructions: "16 gauge" })
+
+fn answered(sheet: Sheet, id: Int, number: Int, remedy: Remedy) -> Sheet {
+  sheet.answer(sheet.position_of(id), number, Answer { remedy, reason: "Loose" })
+}
+
+test "an answer lifts only its own report, whose number isn't used again" {
+  twice = reported(reported(floor(), plywood), plywood)
+  once = answered(twice, plywood, 1, each(:go_ahead, weld))
+  expect once.unanswered == twice.unanswered[1..] and held_ids(once) == [plywood, vinyl]
+  lifted = answered(once, plywood, 2, :go_ahead)
+  expect held_ids(lifted).is_empty() and lifted.steps == once.steps
+  expect reported(lifted, bolts).unanswered.map(report => report.number) == [3]
+}
+
+test "a report is found only on its own step, and only until it's answered" {
+  sheet = reported(floor(), plywood)
+  expect sheet.report_on(2, 1) == sheet.unanswered[0]
+  expect sheet.report_on(3, 1) fails Refusal.answered
+  expect answered(sheet, plywood, 1, :go_ahead).report_on(2, 1) fails Refusal.answered
+}
+
+test "Rework is the usual rework, of a step that's done or approved" {
+  sheet = each(done(floor(), bolts), done(approved(floor(), [bolts, wiring]), plywood))
+  expect answered(reported(sheet, bolts), bolts, 1, :rework).steps == sent_back(sheet, bolts).steps
+  expect answered(reported(floor(), bolts), bolts, 1, :rework) fails Refusal.still_open
+}
+
+test "Repair first puts a new step directly beneath one that's open" {
+  repaired = answered(reported(floor(), plywood), plywood, 1, weld)
+  expect repaired.steps.map(step => step.id) == [bolts, wiring, 6, plywood, vinyl, decal]
+  expect repaired.steps[2].plan == Plan { title: "Weld", instructions: "16 gauge" }
+  expect repaired.steps[3].plan.covers == [bolts, wiring, 6] and repaired.steps[3].revision == 2
+  worked_on = each(done(floor(), bolts), approved(floor(), [bolts]))
+  expect answered(reported(worked_on, bolts), bolts, 1, weld) fails Refusal.too_late_to_repair
 }

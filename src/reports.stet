@@ -1,12 +1,14 @@
 // The apprentice reports a problem with a step, which holds it until the mentor answers.
-import calls { Upload }
+import calls { Seen, Upload }
 import server/backend { After, Request, Tx, User }
 import server/backend_uploads { SavedFile }
 import server/http
 import ./access
+import ./entry { AnswerChange }
+import ./job { Target }
 import ./record
 import ./refusals { explain }
-import ./report { Words }
+import ./report { Answer, Words }
 import ./state { database, State }
 
 data NewReport { job_id: Text, step_id: Int, words: Words, photo: Upload<15_000_000>? }
@@ -49,6 +51,24 @@ pub fn make(
   }
 
   record.save_report(edit db, tx, job, sheet, position, photo)
+}
+
+// `seen` is the reported step, as the mentor's screen showed it.
+export mutation answer(
+  user: User,
+  edit db: State,
+  edit tx: Tx,
+  seen: Seen<Target>,
+  number: Int,
+  given: Answer,
+) {
+  (job, position) = access.step(db, user, seen.value, :answer)
+  report = job.sheet.report_on(position, number) catch refusal { fail explain(refusal) }
+  if access.has_made(user, report) { fail explain(:own_report) }
+  sheet = job.sheet.answer(position, number, given) catch refusal { fail explain(refusal) }
+  step = job.sheet.steps[position]
+  change = AnswerChange { number, step_id: step.id, title: step.plan.title, answer: given }
+  record.save_answer(edit db, tx, job, sheet, change, seen)
 }
 
 pub fn send_photo(

@@ -6,7 +6,7 @@ part planning
 part reporting
 
 import server/store
-import ./report { Report, Words }
+import ./report { Answer, Repair, Report, Words }
 import ./step { Mark, Plan, Progress, Reason, Step, Version, next }
 
 pub const max_steps = 100
@@ -68,6 +68,9 @@ pub type Refusal =
   | too_many_reports
   | on_hold
   | reported
+  | answered
+  | own_report
+  | too_late_to_repair
 
 // ## What lies over what
 

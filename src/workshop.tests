@@ -5,7 +5,7 @@ import ./job { Details, PhotoVersion, Target }
 import ./job_sheet { ShownStep }
 import ./outlook { Stage }
 import ./photos
-import ./report { Words }
+import ./report { Answer, Remedy, Repair, Words }
 import ./reports
 import ./sheet { bolts, floor, wiring }
 import ./steps
@@ -67,6 +67,18 @@ pub fn Workshop.send_back(self, job_id: Str, step_id: Int) {
 
 pub fn Workshop.report(self, job_id: Str, step_id: Int, words: Words = "Rust") {
   @abe.send(Server.reports.add(job_id, step_id, words))
+}
+
+pub const go_ahead = Answer { remedy: :go_ahead, reason: "Only the sleeve" }
+pub const rework = Answer { remedy: :rework, reason: "Fit a new nut" }
+
+pub const repair_first = Answer {
+  remedy: :repair_first(Repair { title: "Weld the pan", instructions: "Use 16 gauge." }),
+  reason: "Too thin to leave",
+}
+
+pub fn Workshop.answer(self, job_id: Str, step_id: Int, number: Int, answer: Answer = go_ahead) {
+  @mia.send(Server.reports.answer(seen(@mia, job_id, step_id), number, answer))
 }
 
 // Has Abe do each of these steps, and Mia approve it.

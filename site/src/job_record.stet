@@ -4,6 +4,7 @@ import locale
 import ../../src/entry { Detail, StepEvent }
 import ../../src/job_sheet { JobSheet }
 import ../../src/record { ShownEntry }
+import ../../src/report { Remedy }
 import ./stages { Look, StageIcon }
 
 pub view JobRecord(job: JobSheet) {
@@ -60,6 +61,12 @@ view Timeline(entries: [ShownEntry]) {
           what="reported a problem with “{report.title}” (report {report.number})"
           note={report.words}
         />
+        :answer(change) => <Line
+          entry={it}
+          look={if change.answer.remedy is :go_ahead { :ready } else { :redo }}
+          what="answered report {change.number} on “{change.title}”: {words_for(change.answer.remedy)}"
+          note={change.answer.reason}
+        />
       }
     }
   </ol>
@@ -105,6 +112,12 @@ fn sentence(event: StepEvent, title: Str) -> Text {
     :replanned => "changed the plan for “{title}”"
     :removed => "removed “{title}”"
   }
+}
+
+table words_for(remedy: Remedy) -> Str {
+  :go_ahead => "Go ahead"
+  :rework => "Rework"
+  :repair_first(_) => "Repair first"
 }
 
 table name_of(detail: Detail) -> Str {
