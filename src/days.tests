@@ -9,9 +9,11 @@ import ./job { Crew, Details, Target }
 import ./job_sheet { JobSheet }
 import ./jobs
 import ./main { play }
-import ./model { Model, ModelJob, ModelStep, Move, Outcome, Person }
+import ./model { Model, ModelJob, ModelStep, Move, Outcome, Person, Verdict }
 import ./people { invited }
 import ./record { ShownEntry }
+import ./report { Answer, Remedy, Repair }
+import ./reports
 import ./step { Plan, Title }
 import ./steps
 import ./today
@@ -92,6 +94,40 @@ fn Day.press(edit self, screen: Screen, move: Move, by: Person? = none) {
   agree(reply, @model.make(who, screen.job, move, screen.step))
 }
 
+fn Day.report(edit self, screen: Screen, by: Person? = none) {
+  who = by else @model.jobs[screen.job].apprentice else :abe
+  reply = @client(who).post_call(Server.reports.add(@job_ids[screen.job], screen.step.id, "Rust"))
+  agree(reply, @model.report(who, screen.job, screen.step.id, "Rust"))
+}
+
+fn Day.answer(edit self, screen: Screen, number: Int, verdict: Verdict, by: Person? = none) {
+  who = by else copy @model.jobs[screen.job].mentor
+  remedy: Remedy = match verdict {
+    :go_ahead => :go_ahead
+    :rework => :rework
+    :repair_first => :repair_first(Repair { title: "Repair" })
+  }
+
+  answer = Answer { remedy, reason: "I looked." }
+  reply = @client(who).post_call(Server.reports.answer(screen.seen, number, answer))
+  agree(reply, @model.answer(who, screen.job, number, screen.step, verdict, answer.reason))
+}
+
+// Opens one of the job's unanswered reports, if it has any, and answers it.
+fn Day.answer_one(edit self, job: Int, choice: Int, verdict: Verdict, by: Person? = none) {
+  unanswered = @model.jobs[job].unanswered()
+  if unanswered.is_empty() { return }
+  report = unanswered[choice % unanswered.size]
+  position = @model.jobs[job].find(report.step_id) else panic("a reported step is kept")
+  @answer(@open_screen(job, position), report.number, verdict, by: by)
+}
+
+// Answers the last report on this screen's step, whatever has become of either.
+fn Day.answer_there(edit self, screen: Screen, verdict: Verdict, by: Person? = none) {
+  last = @model.jobs[screen.job].reports.last_where(it => it.step_id == screen.step.id)?.number
+  @answer(screen, last else 1, verdict, by: by)
+}
+
 // Without this, few days would get beyond the first layer.
 fn Day.finish_what_is_ready(edit self, job: Int) {
   for position in reverse 0..@model.jobs[job].steps.size {
@@ -137,7 +173,8 @@ fn Day.change_role(edit self, who: Person) {
 
 fn Day.compare(self, viewers: [Person]) {
   for index, job in @model.jobs {
-    expect @sheet(index).steps.map(it => {
+    sheet = @sheet(index)
+    expect sheet.steps.map(it => {
       (
         it.id,
         Text(it.plan.title),
@@ -151,6 +188,14 @@ fn Day.compare(self, viewers: [Person]) {
         (it.id, copy it.title, copy it.covers, Text(job.stage(it)), it.attempt, job.holds_up(it))
       })
 
+    for position, step in sheet.steps {
+      known = job.steps[position]
+      waits_for = sheet.unanswered.filter(it => it.holding_up.has(step.number)).map(it => it.number)
+      expect waits_for == job.waits_for(known)
+      expect step.is_reported == job.unanswered().any(it => it.step_id == known.id)
+      if known.status is :done(_) { expect step.frees == job.frees(position) }
+    }
+
     expect @client(:admin).send(Server.record.of_job(@job_ids[index])).map(line_of) == job.record
   }
 
@@ -160,8 +205,9 @@ fn Day.compare(self, viewers: [Person]) {
       .filled_by(@job_ids.size, i => Int(i))
       .filter(i => @model.is_on(who, i) and not @model.jobs[i].is_finished())
     expect agenda.jobs.map(job => copy job.id) == under_way.map(i => copy @job_ids[i])
-    expect agenda.inspections.map(it => (copy it.job_id, Int(it.position), Int(it.holding_up)))
-      == @model.inspections(who).map(it => (copy @job_ids[it.0], it.1, it.2))
+    expect agenda.inspections.map(
+      it => (copy it.job_id, Int(it.position), Int(it.holding_up), it.report else 0)
+    ) == @model.inspections(who).map(it => (copy @job_ids[it.0], it.1, it.2, it.3))
   }
 }
 
@@ -187,7 +233,7 @@ fn line_of(shown: ShownEntry) -> Text {
   }
 }
 
-// ## One job, with a plan that stays as it is
+// ## One job, with a plan that changes only by repairs
 
 const step_count = 6
 
@@ -200,6 +246,9 @@ type Event =
   | finish_what_is_ready
   | open_screen(Index)
   | press_there(Decision)
+  | report(Index)
+  | answer(Index, Verdict)
+  | answer_there(Verdict)
 
 test "the server agrees with the model on one job" (
   links: List<(Index, Index)>,
@@ -223,6 +272,9 @@ test "the server agrees with the model on one job" (
         :finish_what_is_ready => day.finish_what_is_ready(0)
         :open_screen(index) => old_screen = day.open_screen(0, index)
         :press_there(move) => day.press(old_screen, move)
+        :report(index) => day.report(day.open_screen(0, index))
+        :answer(index, verdict) => day.answer_one(0, index, verdict)
+        :answer_there(verdict) => day.answer_there(old_screen, verdict)
       }
 
       day.compare([:mia])
@@ -243,7 +295,7 @@ fn Day.anything_happens(edit self, edit old_screen: Screen) {
   ids = known.steps.map(step => step.id)
   if ids.is_empty() { return @add(planner, job, []) }
   position = Sim.below(ids.size)
-  match Sim.below(22) {
+  match Sim.below(30) {
     0..=3 => @finish_what_is_ready(job)
     4..=8 => @press(@open_screen(job, position), sim.one_of(Move.all), by: stranger)
     9 => old_screen = @open_screen(job, position)
@@ -280,6 +332,10 @@ fn Day.anything_happens(edit self, edit old_screen: Screen) {
       van: sim.one_of(["Sienna 4KX", "Odyssey"]),
       notes: sim.one_of(["", "Blue."]),
     })
+    21 | 22 =>
+      @report(if one_in(3) { copy old_screen } else { @open_screen(job, position) }, by: stranger)
+    23..=27 => @answer_one(job, position, sim.one_of(Verdict.all), by: stranger)
+    28 => @answer_there(old_screen, sim.one_of(Verdict.all), by: stranger)
     else => if one_in(4) {
       kill()
       start([])
@@ -303,7 +359,7 @@ test "the server agrees with the model on three jobs, as their plans and crews c
     }
 
     var old_screen = day.open_screen(0, 0)
-    for _ in 0..66 {
+    for _ in 0..90 {
       day.anything_happens(edit old_screen)
       day.compare(Person.all)
     }

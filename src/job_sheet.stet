@@ -4,6 +4,7 @@ import ./access { Action }
 import ./account
 import ./job { Crew, Details, Job, Target }
 import ./outlook { Stage, Tally }
+import ./report { Report }
 import ./state { State }
 import ./step { Mark, Plan, Setback, Step }
 
@@ -21,6 +22,18 @@ pub data ShownStep {
   covers: List<Int>,  // The steps directly beneath it.
   over: List<Int>,    // The steps over it, through every layer.
   frees: Int,
+  is_reported: Bool,  // It has an unanswered report of its own.
+}
+
+pub data ShownReport {
+  key number: Int,
+  step_number: Int,
+  words: Text,
+  has_photo: Bool,
+  name: Text,
+  at: Moment,
+  holding_up: List<Int>,  // The steps that it holds and that aren't approved.
+  is_own: Bool,
 }
 
 pub data JobSheet {
@@ -30,6 +43,7 @@ pub data JobSheet {
   mentor: Text,
   apprentice: Text?,
   steps: List<ShownStep>,
+  unanswered: List<ShownReport>,
   tally: Tally,
   is_finished: Bool,
   allowed: List<Action>,
@@ -55,6 +69,7 @@ pub fn shown(db: State, user: User, job: Job) -> JobSheet {
     mentor: account.name_of(db, job.crew.mentor_id),
     apprentice: job.crew.apprentice_id.map(id => account.name_of(db, id)),
     steps: List.filled_by(job.sheet.steps.size, position => shown_step(db, job, position)),
+    unanswered: job.sheet.unanswered.map(report => shown_report(db, user, job, report)),
     tally: outlook.tally(job.sheet),
     is_finished: outlook.is_finished(job.sheet),
     allowed: access.allowed(user, job),
@@ -80,6 +95,20 @@ pub fn shown_step(db: State, job: Job, position: Size) -> ShownStep {
     covers: numbers_beneath(job.sheet.steps, step),
     over: outlook.positions_over(job.sheet, position).map(top => top + 1),
     frees: outlook.freed_by(job.sheet, step),
+    is_reported: job.sheet.is_reported(step),
+  }
+}
+
+fn shown_report(db: State, user: User, job: Job, report: Report) -> ShownReport {
+  ShownReport {
+    number: report.number,
+    step_number: job.sheet.position_reported(report) + 1,
+    words: report.words,
+    has_photo: report.has_photo,
+    name: account.name_of(db, report.by),
+    at: report.at,
+    holding_up: outlook.positions_held_up(job.sheet, report).map(position => position + 1),
+    is_own: access.has_made(user, report),
   }
 }
 

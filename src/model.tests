@@ -3,6 +3,7 @@
 
 pub type Person = mia | max | abe | bea | admin
 pub type Move = mark_done | take_back | approve | reopen | remove
+pub type Verdict = go_ahead | rework | repair_first
 pub type Status = open | done(turn: Int) | approved
 
 pub table Outcome | http_status: Int {
@@ -23,6 +24,8 @@ pub data ModelStep {
   changes: Int = 0,
 }
 
+pub data ModelReport { number: Int, step_id: Int, by: Person, turn: Int, is_answered: Bool = false }
+
 pub data ModelJob {
   mentor: Person,
   apprentice: Person?,
@@ -30,6 +33,7 @@ pub data ModelJob {
   van: Text = "Sienna 4KX",
   steps: List<ModelStep> = [],
   steps_added: Int = 0,
+  reports: List<ModelReport> = [],
   record: List<Text> = [],
 }
 
@@ -51,8 +55,27 @@ pub fn ModelJob.holds_up(self, bottom: ModelStep) -> Int {
   @steps.count(top => @hides(top, bottom))
 }
 
+pub fn ModelJob.unanswered(self) -> List<ModelReport> { @reports.filter(it => not it.is_answered) }
+
+fn ModelJob.holds(self, report: ModelReport, step: ModelStep) -> Bool {
+  step.id == report.step_id or @steps.any(it => it.id == report.step_id and @hides(step, it))
+}
+
+// The numbers of the reports that this step says it waits for.
+pub fn ModelJob.waits_for(self, step: ModelStep) -> List<Int> {
+  @unanswered().filter(it => @holds(it, step) and step.status != :approved).map(it => it.number)
+}
+
+// How many more steps could go ahead if this one were approved.
+pub fn ModelJob.frees(self, position: Int) -> Int {
+  var after = copy self
+  after.steps[position].status = :approved
+  @steps.count(step => @stage(step) == "held" and after.stage(step) == "ready")
+}
+
 pub fn ModelJob.stage(self, step: ModelStep) -> Str {
   is_held = @steps.any(bottom => @hides(step, bottom) and bottom.status != :approved)
+    or not @waits_for(step).is_empty()
   match step.status {
     :open => if is_held { "held" } else { "ready" }
     :done(_) => "to_inspect"
@@ -61,7 +84,7 @@ pub fn ModelJob.stage(self, step: ModelStep) -> Str {
 }
 
 pub fn ModelJob.is_finished(self) -> Bool {
-  @steps.size > 0 and @steps.all(step => step.status is :approved)
+  @steps.size > 0 and @steps.all(step => step.status is :approved) and @unanswered().is_empty()
 }
 
 fn is_in_order(steps: [ModelStep]) -> Bool {
@@ -86,18 +109,25 @@ fn Model.turn_away(self, who: Person, job: Int) -> Outcome {
   if @is_on(who, job) or who is :admin { :forbidden } else { :hidden }
 }
 
-// Each is a job, a position in it, and how many steps that one holds up.
-pub fn Model.inspections(self, who: Person) -> List<(Int, Int, Int)> {
-  var waiting = List<(Int, Int, Int, Int)>()
+// Each is a job, a position in it, how many steps are held up, and a report's number or else 0.
+pub fn Model.inspections(self, who: Person) -> List<(Int, Int, Int, Int)> {
+  var waiting = List<(Int, Int, Int, Int, Int)>()
   for index, job in @jobs {
     for position, step in job.steps {
       if @mentors_job(who, index) and step.status is :done(turn) {
-        waiting.push((-job.holds_up(step), turn, index, position))
+        waiting.push((-job.holds_up(step), turn, index, position, 0))
+      }
+
+      for report in job.unanswered() {
+        if @mentors_job(who, index) and report.step_id == step.id {
+          held_up = job.steps.count(it => job.waits_for(it).has(report.number))
+          waiting.push((-held_up, report.turn, index, position, report.number))
+        }
       }
     }
   }
 
-  waiting.sorted().map(it => (it.2, it.3, -it.0))
+  waiting.sorted().map(it => (it.2, it.3, -it.0, it.4))
 }
 
 // ## Changes
@@ -166,17 +196,73 @@ pub fn Model.make(edit self, who: Person, index: Int, move: Move, shown: ModelSt
   position = job.find(shown.id) else return :refused
   if job.steps[position].changes != shown.changes { return :refused }
   stage = Text(job.stage(shown))
+  is_held = not job.waits_for(shown).is_empty()
+  is_reported = job.unanswered().any(report => report.step_id == shown.id)
   match (move, shown.status) {
     (:mark_done, :open) if stage == "ready" => {
       job.set(who, "done", position, :done(turn))
       job.steps[position].doers.push(who)
     }
     (:take_back, :done(_)) => job.set(who, "taken_back", position, :open)
+    // Someone who has two reasons to be refused is told of the hold, unless the waiting work is theirs.
+    (:approve, :done(_)) if is_held and shown.doers.last() != who => return :refused
     (:approve, :done(_)) if shown.doers.has(who) => return :forbidden
     (:approve, :done(_)) => job.set(who, "approved", position, :approved)
     (:reopen, :done(_) | :approved) => job.reopen(who, position)
-    (:remove, :open) if shown.attempt == 1 => job.remove(who, position)
+    (:remove, :open) if shown.attempt == 1 and not is_reported => job.remove(who, position)
     else => return :refused
+  }
+
+  :accepted
+}
+
+pub fn Model.report(edit self, who: Person, index: Int, step_id: Int, words: Str) -> Outcome {
+  if @jobs[index].apprentice != who { return @turn_away(who, index) }
+  @turn += 1
+  turn = copy @turn
+  edit job = @jobs[index]
+  position = job.find(step_id) else return :refused
+  if job.unanswered().size == 20 { return :refused }
+  number = job.reports.size + 1
+  job.reports.push(ModelReport { number, step_id, by: who, turn })
+  line = "{who.shown_name()} report {number} {step_id} {job.steps[position].title}: {words}"
+  job.record.push(line)
+  :accepted
+}
+
+// `shown` is the step as it was when the person's screen was opened. A repair is called "Repair".
+pub fn Model.answer(
+  edit self,
+  who: Person,
+  index: Int,
+  number: Int,
+  shown: ModelStep,
+  verdict: Verdict,
+  reason: Str,
+) -> Outcome {
+  if not @mentors_job(who, index) { return @turn_away(who, index) }
+  edit job = @jobs[index]
+  position = job.find(shown.id) else return :refused
+  if job.steps[position].changes != shown.changes { return :refused }
+  report = copy (job.unanswered().first_where(it => it.number == number) else return :refused)
+  if report.step_id != shown.id { return :refused }
+  if report.by == who { return :forbidden }
+  if verdict is :rework and shown.status is :open { return :refused }
+  if verdict is :repair_first and (shown.status != :open or job.steps.size == 100) { return :refused }
+
+  job.reports[number - 1].is_answered = true
+  job.record.push("{who.shown_name()} {verdict.name} {number} {shown.id} {shown.title}: {reason}")
+  match verdict {
+    :go_ahead => {}
+    :rework => job.reopen(who, position)
+    :repair_first => {
+      earlier = copy job.steps
+      id = job.steps_added + 1
+      job.steps_added = id
+      job.steps[position].covers.push(id)
+      job.steps.insert(position, ModelStep { id, title: "Repair", covers: [] })
+      job.note_plan(who, position + 1, earlier)
+    }
   }
 
   :accepted

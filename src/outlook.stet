@@ -1,6 +1,7 @@
 // What can go ahead on a sheet, and what's holding the rest up.
 import fields
-import ./sheet { Sheet, lies_over }
+import ./report { Report }
+import ./sheet { Sheet, holds, lies_over }
 import ./step { Step }
 
 pub type Stage = ready | held | to_inspect | approved
@@ -34,6 +35,24 @@ pub fn positions_over(sheet: Sheet, position: Size) -> List<Int> {
   var positions = List<Int>()
   for top in 0..sheet.steps.size {
     if is_over[top] { positions.push(top) }
+  }
+
+  positions
+}
+
+// The positions of the steps that a report holds and that aren't approved, counting its own.
+pub fn positions_held_up(sheet: Sheet, report: Report) -> List<Int> {
+  claim result == range_list(0, sheet.steps.size).filter(top => {
+    holds(report, sheet.steps, top) and not sheet.steps[top].is_approved()
+  })
+
+  position = sheet.position_reported(report)
+  is_over = sheet.over(position)
+  var positions = List<Int>()
+  for top in 0..sheet.steps.size {
+    if (top == position or is_over[top]) and not sheet.steps[top].is_approved() {
+      positions.push(top)
+    }
   }
 
   positions

@@ -42,6 +42,17 @@ test "an approval doesn't free a step that a report holds" {
   expect freed_by(reported(waiting, each(vinyl, decal)), waiting.steps[0]) == 1
 }
 
+fn held_up(sheet: Sheet, id: Int) -> List<Int> {
+  with_report = reported(sheet, id)
+  positions_held_up(with_report, with_report.unanswered[0])
+}
+
+test "a report holds up the steps that it holds and that aren't approved, counting its own" {
+  expect held_up(each(floor(), done(floor(), bolts)), bolts) == [0, 2, 3]
+  expect held_up(done(approved(floor(), [bolts, wiring, plywood]), vinyl), bolts) == [3]
+  expect held_up(approved(floor(), [decal]), decal).is_empty()
+}
+
 test "a job isn't finished while a report is unanswered" {
   expect not is_finished(reported(approved(floor(), [bolts, wiring, plywood, vinyl, decal]), decal))
 }

@@ -82,6 +82,12 @@ pub spec fn Sheet.has_hold_on(self, position: Int) -> Bool {
   any report in @unanswered { holds(report, @steps, position) }
 }
 
+pub fn Sheet.position_reported(self, report: Report) -> Size {
+  claim result < @steps.size and @steps[result].id == report.step_id
+
+  @steps.find_where(step => step.id == report.step_id) else panic("a reported step is kept")
+}
+
 pub fn Sheet.is_reported(self, step: Step) -> Bool {
   @unanswered.any(report => report.step_id == step.id)
 }

@@ -19,7 +19,8 @@ export query get(user: User, db: State) -> Today {
     }
   }
 
-  // No work that's marked done is left out, to hold up the apprentice unnoticed.
+  // No work that's marked done is left out, and no unanswered report, to hold up the apprentice
+  // unnoticed.
   claim if succeeds {
     every job in access.own_jobs(db, user) {
       if mentors(user, job) { queue.has_all_waiting(result.inspections, job) }
