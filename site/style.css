@@ -42,6 +42,7 @@ fieldset[name=code] { display: contents }
 [data-look=held] { --ink: light-dark(#4b5565, #b3bcc9); --solid: light-dark(#b6bfcc, #566070) }
 [data-look=to_inspect] { --ink: light-dark(#744a00, #ffd27a); --solid: #eda211 }
 [data-look=approved] { --ink: light-dark(#146135, #94dfb0); --solid: #27a05c }
+[data-look=reported] { --ink: light-dark(#6b21a8, #dfbcff); --solid: #9a45dd }
 [data-look] { --wash: color-mix(in srgb, var(--solid) 15%, var(--card)) }
 
 /* Badges, chips and numbers */
@@ -115,6 +116,7 @@ a.step-title::after { content: ""; position: absolute; inset: 0 }
   border-inline-start: 3px solid var(--solid); border-radius: .25rem; background: var(--wash);
 }
 .callout strong { color: var(--ink) }
+.callout.report { padding: .75rem }
 
 /* Unsent text whose form isn't showing */
 main > .draft { padding: .75rem 1rem; border: 1px solid var(--border); border-radius: .5rem }
@@ -170,6 +172,8 @@ main > .draft { padding: .75rem 1rem; border: 1px solid var(--border); border-ra
 }
 .timeline p { margin: 0; overflow-wrap: anywhere }
 .timeline .what { padding-top: .125rem }
+.timeline li > div { flex: 1; min-width: 0 }
+.timeline .photos { margin-block: .25rem }
 .timeline .note { font-style: italic }
 .timeline-icon {
   display: grid; place-items: center; flex: none; width: 1.75rem; height: 1.75rem;

@@ -5,7 +5,6 @@ import server/scenarios { kill, start }
 import ./account { joined, signed_in }
 import ./crew
 import ./job { Crew }
-import ./job_sheet
 import ./jobs { Heading }
 import ./main { play }
 import ./people { invited }

@@ -204,7 +204,8 @@ pub fn Model.make(edit self, who: Person, index: Int, move: Move, shown: ModelSt
       job.steps[position].doers.push(who)
     }
     (:take_back, :done(_)) => job.set(who, "taken_back", position, :open)
-    // Someone who has two reasons to be refused is told of the hold, unless the waiting work is theirs.
+    // Someone who has two reasons to be refused is told of the hold, unless the waiting work is
+    // theirs.
     (:approve, :done(_)) if is_held and shown.doers.last() != who => return :refused
     (:approve, :done(_)) if shown.doers.has(who) => return :forbidden
     (:approve, :done(_)) => job.set(who, "approved", position, :approved)
@@ -248,7 +249,9 @@ pub fn Model.answer(
   if report.step_id != shown.id { return :refused }
   if report.by == who { return :forbidden }
   if verdict is :rework and shown.status is :open { return :refused }
-  if verdict is :repair_first and (shown.status != :open or job.steps.size == 100) { return :refused }
+  if verdict is :repair_first and (shown.status != :open or job.steps.size == 100) {
+    return :refused
+  }
 
   job.reports[number - 1].is_answered = true
   job.record.push("{who.shown_name()} {verdict.name} {number} {shown.id} {shown.title}: {reason}")

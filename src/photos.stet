@@ -51,9 +51,7 @@ export mutation add(
 NewPhoto is backend_uploads.Change {
   fn save(self, user: User, edit db: State, edit tx: Tx, file: SavedFile) {
     step = step_in(access.job(db, user, @job_id, :photograph), @step_id)
-    if not file.is_picture() {
-      fail calls.invalid(refusals.not_a_picture)
-    }
+    if not file.is_picture() { fail calls.invalid(refusals.not_a_picture) }
 
     if step.is_approved() {
       fail calls.invalid("That step has been approved, so its photos are final.")

@@ -34,11 +34,14 @@ pub fn in_order(jobs: [Job]) -> List<Inspection> {
 pub spec fn has_all_waiting(inspections: [Inspection], job: Job) -> Bool {
   every i in 0..job.sheet.steps.size {
     if job.sheet.steps[i].progress is :done(_) {
-      any it in inspections { it.job_id == job.id and it.position == i and it.report is none }
+      any it in inspections {
+        it.job_id == job.id and it.position == i and it.report is none
+      }
     }
-  } and every report in job.sheet.unanswered {
-    any it in inspections { it.job_id == job.id and it.report == report.number }
   }
+    and every report in job.sheet.unanswered {
+      any it in inspections { it.job_id == job.id and it.report == report.number }
+    }
 }
 
 fn waiting_in(job: Job) -> List<Inspection> { work_in(job) + reports_in(job) }
@@ -84,7 +87,9 @@ fn reports_in(job: Job) -> List<Inspection> {
       and it.position < steps.size
       and steps[it.position].id == report.step_id
       and it.since == report.at
-      and it.holding_up == range_list(0, steps.size).filter(top => holds(report, steps, top) and not steps[top].is_approved()).size
+      and it.holding_up
+        == range_list(0, steps.size)
+          .filter(top => holds(report, steps, top) and not steps[top].is_approved()).size
   }
 
   job.sheet.unanswered.map(report => Inspection {

@@ -32,7 +32,14 @@ pub fn save_sheet(
 }
 
 // `sheet` has a new report, on the step at `position`.
-pub fn save_report(edit db: State, tx: Tx, job: Job, sheet: Sheet, position: Size, photo: SavedFile?) {
+pub fn save_report(
+  edit db: State,
+  tx: Tx,
+  job: Job,
+  sheet: Sheet,
+  position: Size,
+  photo: SavedFile?,
+) {
   proved require db.has_job(job) and sheet.steps == job.sheet.steps and position < sheet.steps.size
 
   report = sheet.unanswered.last() else panic("a new report comes last")
@@ -49,7 +56,14 @@ pub fn save_report(edit db: State, tx: Tx, job: Job, sheet: Sheet, position: Siz
 }
 
 // The answer's entry comes before those for the rework or the change of plan that it brings.
-pub fn save_answer(edit db: State, tx: Tx, job: Job, sheet: Sheet, change: AnswerChange, seen: Seen<Target>) {
+pub fn save_answer(
+  edit db: State,
+  tx: Tx,
+  job: Job,
+  sheet: Sheet,
+  change: AnswerChange,
+  seen: Seen<Target>,
+) {
   proved require db.has_job(job)
   proved require rules.decides_only_what_was_seen(job, Job { ..job, sheet }, seen.value)
   proved require rules.approves_only_photos_seen(db, job, Job { ..job, sheet }, none)

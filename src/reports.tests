@@ -1,7 +1,6 @@
 import calls { Seen }
 import server/scenarios { TestClient, anonymous, kill, start, wait }
 import ./account { joined, signed_in }
-import ./job_sheet
 import ./jobs { Heading }
 import ./main { play }
 import ./people { invited }
@@ -9,7 +8,6 @@ import ./photos { png, upload }
 import ./record { ShownEntry }
 import ./sheet { bolts, wiring }
 import ./steps
-import ./today
 import ./work
 import ./workshop { Workshop, carpet, details, floor_step, labels, no_photos, seen, workshop }
 

@@ -51,7 +51,10 @@ pub JobIndexes is store.Indexes<Text, Private<Job>> {
 }
 
 // `marked_done` is by job, step, and whoever marked it done. `report` is by job and number.
-pub data RecordIndexes { marked_done: store.Index<(Text, Int, Text)>, report: store.Index<(Text, Int)> }
+pub data RecordIndexes {
+  marked_done: store.Index<(Text, Int, Text)>,
+  report: store.Index<(Text, Int)>,
+}
 
 pub RecordIndexes is store.Indexes<(Text, Int), Private<Entry>> {
   fn add_keys(edit self, key: (Text, Int), stored: Private<Entry>) {

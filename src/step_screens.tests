@@ -251,13 +251,14 @@ test "a step is marked done once, whatever the network does, and can be taken ba
   })
 }
 
-test "a panel offers nothing on a step that's held back, or to an admin who is looking on" {
+test "a panel offers only a report on a step that's held back, and nothing to an admin" {
   play(() => {
     shop = workshop()
     id = shop.start_floor()
     shop.mark_done(id, bolts)
     bay = shop.abe.open_tab("/jobs/{id}?step={plywood}")
-    expect bay.is_visible("Don't start this yet.") and bay.count(css(".step-form")) == 0
+    expect bay.is_visible("Don't start this yet.") and bay.count(css(".step-form")) == 1
+    expect bay.texts(css(".step-form button")) == ["Report a problem…"]
     office = signed_in("admin").open_tab("/jobs/{id}?step={bolts}")
     expect office.count(css("dialog")) == 1 and office.count(css(".step-form")) == 0
   })

@@ -15,7 +15,9 @@ import ./work
 // `outlook.stage` is what the apprentice is told to go ahead by.
 pub fn marking_done(user: User, edit db: State, edit tx: Tx, seen: Seen<Target>, note: Note) {
   claim succeeds == is_current(old db, seen.value, (job, _, position) => {
-    job.crew.apprentice_id == user.id and position < job.sheet.steps.size and outlook.stage(job.sheet, position) is :ready
+    job.crew.apprentice_id == user.id
+      and position < job.sheet.steps.size
+      and outlook.stage(job.sheet, position) is :ready
   })
 
   claim if succeeds {

@@ -1,10 +1,11 @@
 // A job's record, and the part of it that's about one step.
 import icons { Icon }
 import locale
-import ../../src/entry { Detail, StepEvent }
+import ../../src/entry { Change, Detail, StepEvent }
 import ../../src/job_sheet { JobSheet }
 import ../../src/record { ShownEntry }
 import ../../src/report { Remedy }
+import ./report_notes { ReportPhoto }
 import ./stages { Look, StageIcon }
 
 pub view JobRecord(job: JobSheet) {
@@ -19,25 +20,34 @@ pub view JobRecord(job: JobSheet) {
       <p class="muted">"Who did what, in order. Nobody can edit this."</p>
       <button class="end" on.click={Window.print()}><Icon name={icons.printer}/>"Print"</button>
     </div>
-    <Timeline entries={all}/>
+    <Timeline job_id={job.id} entries={all}/>
   }
 }
 
 pub view StepHistory(job_id: Text, step_id: Int) {
   live entries = Server.record.of_job(job_id)
-  live own =
-    (@entries else []).filter(it => it.change is :step(change) and change.step_id == step_id)
+  live own = (@entries else []).filter(it => step_of(it.change) == step_id)
 
   if not @own.is_empty() {
-    <section><h3>"History"</h3><Timeline entries={@own}/></section>
+    <section><h3>"History"</h3><Timeline job_id={job_id} entries={@own}/></section>
   }
 }
 
-view Timeline(entries: [ShownEntry]) {
+fn step_of(change: Change) -> Int? {
+  match change {
+    :step(it) => it.step_id
+    :report(it) => it.step_id
+    :answer(it) => it.step_id
+    :crew(_) | :detail(_) => none
+  }
+}
+
+view Timeline(job_id: Text, entries: [ShownEntry]) {
   <ol class="timeline">
     for i, it in entries key i {
       match it.change {
         :step(change) => <Line
+          job_id={job_id}
           entry={it}
           look={look_of(change.event)}
           what={sentence(change.event, change.title)}
@@ -46,22 +56,26 @@ view Timeline(entries: [ShownEntry]) {
           now_covers={change.now_covers}
         />
         :crew(crew) => <Line
+          job_id={job_id}
           entry={it}
           look={:ready}
           what="made {crew.mentor} the mentor, and {crew.apprentice else "nobody"} the apprentice"
         />
         :detail(change) => <Line
+          job_id={job_id}
           entry={it}
           look={:ready}
           what="changed {name_of(change.detail)} from “{change.was}” to “{change.now}”"
         />
         :report(report) => <Line
+          job_id={job_id}
           entry={it}
-          look={:redo}
+          look={:reported}
           what="reported a problem with “{report.title}” (report {report.number})"
           note={report.words}
         />
         :answer(change) => <Line
+          job_id={job_id}
           entry={it}
           look={if change.answer.remedy is :go_ahead { :ready } else { :redo }}
           what="answered report {change.number} on “{change.title}”: {words_for(change.answer.remedy)}"
@@ -73,6 +87,7 @@ view Timeline(entries: [ShownEntry]) {
 }
 
 view Line(
+  job_id: Text,
   entry: ShownEntry,
   look: Look,
   what: Str,
@@ -91,6 +106,9 @@ view Line(
       <Covers label="No longer covers" titles={no_longer_covers}/>
       <Covers label="Now covers" titles={now_covers}/>
       if not note.is_blank() { <p class="typed note">{note}</p> }
+      if entry.has_photo and entry.change is :report(report) {
+        <ReportPhoto job_id={job_id} number={report.number}/>
+      }
       <small class="muted">{locale.date_time(entry.at)}</small>
     </div>
   </li>
@@ -115,8 +133,8 @@ fn sentence(event: StepEvent, title: Str) -> Text {
 }
 
 table words_for(remedy: Remedy) -> Str {
-  :go_ahead => "Go ahead"
-  :rework => "Rework"
+  :go_ahead        => "Go ahead"
+  :rework          => "Rework"
   :repair_first(_) => "Repair first"
 }
 

@@ -21,6 +21,9 @@ path { fill: none; stroke: var(--solid); stroke-width: 2.5px; vector-effect: non
 .tile a[data-look=held] { border-style: dashed }
 .tile a:hover { box-shadow: 0 0 0 2px var(--solid) }
 .tile strong { display: flex; align-items: center; gap: .25rem; font-size: .8125rem }
+.tile .flag {
+  display: flex; margin-inline-start: auto; padding: .125rem; border-radius: .25rem; color: #fff; background: var(--solid);
+}
 .tile span { display: -webkit-box; overflow: hidden; -webkit-box-orient: vertical; -webkit-line-clamp: 3; overflow-wrap: anywhere }
 
 .bare-van {

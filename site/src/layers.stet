@@ -77,14 +77,21 @@ view Line(place: Place, link: Link, top: Int, below: ShownStep) {
 
 view Tile(step: ShownStep, ...div) {
   look = look_of(step)
+  flag = if step.is_reported { ", problem reported" } else { "" }
   <div class="tile" ...>
     <a
       href={panel_links.on_sheet(step)}
       data-look={look.name}
       title={step.plan.title}
-      aria-label="{step.number}. {step.plan.title}: {look.label}"
+      aria-label="{step.number}. {step.plan.title}: {look.label}{flag}"
     >
-      <strong><StageIcon look={look}/>"{step.number}"</strong>
+      <strong>
+        <StageIcon look={look}/>
+        "{step.number}"
+        if step.is_reported {
+          <i class="flag" data-look="reported"><StageIcon look={:reported}/></i>
+        }
+      </strong>
       <span>{step.plan.title}</span>
     </a>
   </div>

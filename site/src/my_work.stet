@@ -1,7 +1,8 @@
 // What an apprentice can go ahead with, on each of their jobs, and what has to wait.
 import ../../src/job_sheet { JobSheet, ShownStep }
 import ./panel_links
-import ./stages { ProgressBar, ProgressLegend, look_of }
+import ./report_notes { ReportBadge, ReportLine }
+import ./stages { ProgressBar, ProgressLegend, StepNumber, look_of }
 import ./step_row { StepRow }
 
 pub view MyWork(jobs: [JobSheet]) {
@@ -44,10 +45,12 @@ view JobWork(job: JobSheet) {
         <div class="stack go-ahead">
           <Group title="Go ahead" job={job} steps={@ready}/>
           if @ready.is_empty() {
-            <p class="empty">"Nothing can go ahead until {job.mentor} has inspected your work."</p>
+            awaited = if job.unanswered.is_empty() { "inspected your work" } else { "had a look" }
+            <p class="empty">"Nothing can go ahead until {job.mentor} has {awaited}."</p>
           }
         </div>
         <div class="stack waiting">
+          <Unanswered job={job}/>
           <Group
             title="Leave uncovered for {job.mentor}"
             job={job}
@@ -58,6 +61,28 @@ view JobWork(job: JobSheet) {
       </div>
     }
   </section>
+}
+
+view Unanswered(job: JobSheet) {
+  live title = "Reports for {job.mentor} to answer"
+
+  if not job.unanswered.is_empty() {
+    <h3>{@title}</h3>
+    <ol class="steps" aria-label={@title}>
+      for report in job.unanswered {
+        step = job.steps[report.step_number - 1]
+        <li class="step-row">
+          <StepNumber step={step}/>
+          <div class="step-text">
+            <a class="step-title" href={panel_links.on_today(step)}>{step.plan.title}</a>
+            <p><ReportBadge label="Report {report.number}"/></p>
+            <p class="typed excerpt">{report.words}</p>
+            <ReportLine report={report}/>
+          </div>
+        </li>
+      }
+    </ol>
+  }
 }
 
 // This is folded away, so that the next job's work isn't pushed off a phone's screen.

@@ -89,7 +89,7 @@ view PlanRow(job: JobSheet, step: ShownStep, on.edit) {
         <button class="ghost icon" aria-label="Edit {@title}" on.click={on.edit()}>
           <Icon name={icons.pencil}/>
         </button>
-        if step.attempt == 1 {
+        if step.attempt == 1 and not step.is_reported {
           <button class="ghost icon" aria-label="Remove {@title}" on.click={await remove()}>
             <Icon name={icons.trash_2}/>
           </button>

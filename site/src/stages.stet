@@ -9,6 +9,7 @@ pub table Look | label: Str {
   held         | "Held back"
   to_inspect   | "To inspect"
   approved     | "Approved"
+  reported     | "Problem reported"
 }
 
 pub fn look_of(step: ShownStep) -> Look {
@@ -27,6 +28,7 @@ pub view StageIcon(look: Look) {
     :held => <Icon name={icons.lock}/>
     :to_inspect => <Icon name={icons.eye}/>
     :approved => <Icon name={icons.check}/>
+    :reported => <Icon name={icons.flag}/>
   }
 }
 

@@ -9,6 +9,7 @@ import ../../src/job_sheet { JobSheet, ShownStep }
 import ../../src/step { Note, Reason }
 import ../../src/work
 import ./layout { TextArea }
+import ./report_notes { reports_holding_up }
 import ./stages { StepChips }
 
 // A tap beside the panel closes it, so its forms keep drafts. A draft is about one attempt, and the
@@ -86,7 +87,7 @@ pub view InspectForm(
       step={step}
       seen={seen}
       photos_seen={count}
-      has_seen_latest={has_seen_latest}
+      may_approve={has_seen_latest and reports_holding_up(job, step).is_empty()}
       on.send_back={@is_sending_back = true}
       on.finish={on.finish()}
     />
@@ -97,7 +98,7 @@ view ApproveForm(
   step: ShownStep,
   seen: Seen<Target>,
   photos_seen: Int,
-  has_seen_latest: Bool,
+  may_approve: Bool,
   on.send_back,
   on.finish,
 ) {
@@ -125,7 +126,7 @@ view ApproveForm(
         <Icon name={icons.rotate_ccw}/>
         "Ask for rework…"
       </button>
-      <button class="primary" disabled={not has_seen_latest}>
+      <button class="primary" disabled={not may_approve}>
         <Icon name={icons.check}/>"Approve"
       </button>
     </footer>

@@ -6,9 +6,11 @@ import widgets/dialog
 import ../../src/job_sheet { JobSheet, ShownStep }
 import ../../src/photos
 import ./job_record { StepHistory }
+import ./report_notes { HoldChips, reports_holding_up }
 import ./stages { StageBadge, StepChips, StepNumber, look_of }
 import ./step_forms { DoneForm, InspectForm, TakeBackButton }
 import ./step_photos { StepPhotos }
+import ./step_reports { ReportAProblem, StepReports }
 import ./step_row { KeptNote, MarkLine, SetbackNote, waiting_for }
 
 // `attempt` is the one that the mentor chose to inspect, which panel_links.stet puts in the
@@ -44,6 +46,7 @@ pub view StepPanel(
       </button>
     </header>
     <Standing job={job} step={step}/>
+    <StepReports job={job} step={step}/>
     if not step.plan.instructions.is_blank() {
       <section><h3>"Instructions"</h3><p class="typed">{step.plan.instructions}</p></section>
     }
@@ -63,6 +66,7 @@ pub view StepPanel(
       key={step.id}
       on.finish={on.close()}
     />
+    if job.allowed.has(:work) { <ReportAProblem job={job} step={step} key={step.id}/> }
     <StepHistory job_id={job.id} step_id={step.id}/>
   </dialog.Sheet>
 }
@@ -84,7 +88,10 @@ view Standing(job: JobSheet, step: ShownStep) {
       <div class="callout" data-look="held">
         <strong>"Don't start this yet."</strong>
         <StepChips label="Waiting for" steps={job.steps} numbers={waiting_for(job, step)}/>
+        <HoldChips job={job} step={step}/>
       </div>
+    } else if not reports_holding_up(job, step).is_empty() {
+      <div class="callout" data-look="held"><HoldChips job={job} step={step}/></div>
     }
   </section>
 }

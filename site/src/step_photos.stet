@@ -6,9 +6,12 @@ import extra/zoomable { Zoomable }
 import widgets/dialog
 import ../../src/job_sheet { JobSheet, ShownStep }
 import ../../src/photos { ShownPhoto }
+import ./step_row { waiting_for }
 
 pub view StepPhotos(job: JobSheet, step: ShownStep, all: [ShownPhoto]) {
-  live may_add = job.allowed.has(:photograph) and step.stage is :ready | :to_inspect
+  // A report holds back the work, and not its photos.
+  live may_add =
+    job.allowed.has(:photograph) and step.stage != :approved and waiting_for(job, step).is_empty()
   var open_id: Text? = none
 
   fn add(files: List<File>) {

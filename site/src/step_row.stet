@@ -5,7 +5,8 @@ import widgets/relative_time { RelativeTime }
 import ../../share/wording
 import ../../src/job_sheet { JobSheet, ShownStep }
 import ../../src/work
-import ./stages { StageBadge, StepChips, StepNumber }
+import ./report_notes { HoldChips, ReportBadge }
+import ./stages { Look, StageBadge, StepChips, StepNumber }
 import ./step_forms { announce_done }
 
 // `href` opens the step's panel.
@@ -17,6 +18,7 @@ pub view StepRow(job: JobSheet, step: ShownStep, href: Href) {
     <StepNumber step={step}/>
     <div class="step-text">
       <a class="step-title" href={href}>{@title}</a>
+      if step.is_reported { <p><ReportBadge label={Look.reported.label}/></p> }
       match step.stage {
         :ready => if not step.plan.instructions.is_blank() {
           <p class="muted excerpt">{step.plan.instructions}</p>
@@ -24,6 +26,7 @@ pub view StepRow(job: JobSheet, step: ShownStep, href: Href) {
         :held => <StepChips label="Waiting for" steps={job.steps} numbers={waiting_for(job, step)}/>
         :to_inspect | :approved => <MarkLine step={step}/>
       }
+      <HoldChips job={job} step={step}/>
       if step.mark is none { <SetbackNote job={job} step={step}/> }
     </div>
     <div class="step-side">
@@ -79,6 +82,8 @@ pub view SetbackNote(job: JobSheet, step: ShownStep) {
 pub view KeptNote(step: ShownStep) {
   if step.attempt > 1 and step.stage is :ready | :held {
     <p class="muted kept">{wording.step_is_kept}</p>
+  } else if step.is_reported and step.stage is :held {
+    <p class="muted kept">{wording.step_is_reported}</p>
   }
 }
 

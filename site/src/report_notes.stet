@@ -1,0 +1,64 @@
+// How an unanswered report shows, on its own step and on those that it holds.
+import extra/zoomable { Zoomable }
+import widgets/dialog
+import widgets/relative_time { RelativeTime }
+import ../../src/job_sheet { JobSheet, ShownReport, ShownStep }
+import ./stages { StageIcon }
+
+pub fn reports_holding_up(job: JobSheet, step: ShownStep) -> List<ShownReport> {
+  job.unanswered.filter(report => report.holding_up.has(step.number))
+}
+
+pub view ReportBadge(label: Str) {
+  <span class="stage-badge" data-look="reported"><StageIcon look={:reported}/>{label}</span>
+}
+
+pub view ReportLine(report: ShownReport) {
+  <p class="muted">"Reported by {report.name} "<RelativeTime at={report.at} is_past={true}/></p>
+}
+
+// Names the reports that a step waits for.
+pub view HoldChips(job: JobSheet, step: ShownStep) {
+  reports = reports_holding_up(job, step)
+
+  if not reports.is_empty() {
+    <p class="step-chips hold">
+      <span class="muted">
+        if step.stage is :to_inspect {
+          "Can't be approved until there's an answer to "
+        } else {
+          "Waiting for an answer to "
+        }
+      </span>
+      for report in reports {
+        <span class="step-chip" data-look="reported">
+          <StageIcon look={:reported}/>
+          <span>"Report {report.number} on {job.steps[report.step_number - 1].plan.title} "</span>
+        </span>
+      }
+    </p>
+  }
+}
+
+pub view ReportPhoto(job_id: Text, number: Int) {
+  var is_open = false
+  live label = "Photo of report {number}"
+
+  <div class="photos">
+    <button class="plain" aria-label="Open the photo of report {number}" on.click={@is_open = true}>
+      <img src={address(job_id, number)} alt="" loading="lazy"/>
+    </button>
+  </div>
+  if @is_open {
+    <dialog.Dialog class="photo-viewer" aria-label={@label} on.close={@is_open = false}>
+      <div class="photo-frame">
+        <Zoomable label={@label} fills={true}>
+          <img src={address(job_id, number)} alt={@label}/>
+        </Zoomable>
+      </div>
+      <div class="row"><button class="end" on.click={@is_open = false}>"Done"</button></div>
+    </dialog.Dialog>
+  }
+}
+
+fn address(job_id: Str, number: Int) -> Url { "/report_photos/{job_id}/{number}" }

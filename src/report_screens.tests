@@ -1,0 +1,107 @@
+// Reports as the apprentice makes them, and as the page then shows them.
+import test_tabs { BrowserTab, becomes_true, css }
+import server/scenarios { wait }
+import ./account { signed_in }
+import ./main { play }
+import ./sheet { bolts, wiring }
+import ./workshop { carpet, floor_step, labels, workshop }
+
+with scenarios, test_tabs
+
+pub fn titles_under(tab: BrowserTab, heading: Str) -> List<Text> {
+  tab.texts(css("[aria-label=\"{heading}\"] .step-title"))
+}
+
+test "the sheet and the drawing mark a reported step, and each held step names its reports" {
+  play(() => {
+    shop = workshop()
+    id = shop.start_carpeting()
+    shop.complete(id, [bolts, wiring])
+    shop.mark_done(id, floor_step)
+    shop.report(id, wiring)
+    shop.report(id, carpet)
+    tab = each(shop.abe, shop.mia, signed_in("admin")).open_tab("/jobs/{id}")
+    expect tab.texts(css(".step-row:has(.stage-badge[data-look=reported]) .step-title"))
+      == ["Wiring", "Carpet"]
+    expect tab.count(css(".tile .flag")) == 2
+      and tab.is_visible("2. Wiring: Approved, problem reported")
+      and tab.is_visible("4. Carpet: Held back, problem reported")
+    expect tab.texts(css(".hold")) == [
+      "Can't be approved until there's an answer to Report 1 on Wiring",
+      "Waiting for an answer to Report 1 on Wiring Report 2 on Carpet",
+    ]
+
+    tab.click("Carpet")
+    expect tab.texts(css("dialog .hold .step-chip")) == ["Report 1 on Wiring", "Report 2 on Carpet"]
+    expect tab.texts(css("dialog .report .typed")) == ["Rust"]
+  })
+}
+
+test "the apprentice alone is offered the form, at every stage and on a finished job" {
+  play(() => {
+    shop = workshop()
+    id = shop.start_carpeting()
+    if each(true, false) {
+      shop.complete(id, [bolts, wiring, floor_step, carpet, labels])
+    } else {
+      shop.mark_done(id, bolts)
+    }
+
+    address = "/jobs/{id}?step={each(bolts, wiring, floor_step)}"
+    for other in [copy shop.mia, signed_in("admin")] {
+      expect not other.open_tab(address).is_visible("Report a problem…")
+    }
+
+    bay = shop.abe.open_tab(address)
+    bay.click("Report a problem…")
+    bay.type("What's wrong?", "Rust hole")
+    bay.click("Send report")
+    expect bay.texts(css(".report .typed")) == ["Rust hole"]
+    expect not bay.has_text(css("dialog"), "Mark done")
+    bay.click("Report a problem…")
+    expect bay.value("What's wrong?") == ""
+  })
+}
+
+test "a report's words outlast a closed panel, a reload, rework and a refusal, until it's canceled" {
+  play(() => {
+    shop = workshop()
+    id = shop.start_carpeting()
+    shop.mark_done(id, bolts)
+    bay = shop.abe.open_tab("/jobs/{id}?step={bolts}")
+    bay.click("Report a problem…")
+    bay.type("What's wrong?", "One bolt spins")
+    bay.add_file("bolt.png", "image/png", "<html>".bytes)
+    bay.type("Photo (optional)", "bolt.png")
+    bay.click("Send report")
+    expect bay.has_text(css("dialog"), "Choose a JPEG, PNG, GIF or WebP picture.")
+    bay.press("escape")
+    shop.send_back(id, bolts)
+    bay.visit("/")
+    bay.reload()
+
+    bay.click(css(".step-title", text: "Wiring"))
+    expect bay.is_visible("Report a problem…")
+    bay.click("Close")
+    bay.click(css(".step-title", text: "Bolts"))
+    expect bay.value("What's wrong?") == "One bolt spins"
+    bay.click("Cancel")
+    bay.click("Report a problem…")
+    expect bay.value("What's wrong?") == ""
+  })
+}
+
+test "a held step still takes photos, and the mentor is told why it can't be removed" {
+  play(() => {
+    shop = workshop()
+    id = shop.start_carpeting()
+    shop.report(id, labels)
+    expect shop.abe.open_tab("/jobs/{id}?step={labels}").is_visible("Add photos")
+    desk = shop.mia.open_tab("/jobs/{id}?tab=plan")
+    expect desk.is_visible("Edit Labels") and not desk.is_visible("Remove Labels")
+    expect desk.texts(css(".kept"))
+      == ["This step can't be removed while it has an unanswered report."]
+    shop.answer(id, labels, 1)
+    expect becomes_true(5s, () => desk.is_visible("Remove Labels"))
+  })
+}
