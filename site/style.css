@@ -117,6 +117,7 @@ a.step-title::after { content: ""; position: absolute; inset: 0 }
 }
 .callout strong { color: var(--ink) }
 .callout.report { padding: .75rem }
+.callout.report > :not(dialog) { margin: 0 }
 
 /* Unsent text whose form isn't showing */
 main > .draft { padding: .75rem 1rem; border: 1px solid var(--border); border-radius: .5rem }
@@ -135,6 +136,8 @@ main > .draft { padding: .75rem 1rem; border: 1px solid var(--border); border-ra
   border: 1px solid var(--border); border-radius: var(--radius); background: var(--background);
 }
 .step-form p { margin: 0 }
+.remedies { display: grid; grid-template-columns: auto minmax(0, 1fr); gap: .5rem 1rem; align-items: center }
+.remedies > :is(label, small) { margin: 0 }
 
 /* Inspections, and My work */
 .holding-up {

@@ -1,9 +1,10 @@
 // A mentor's inspections, across all of their jobs.
 import icons { Icon }
-import ../../src/job_sheet { JobSheet, ShownStep }
+import ../../src/job_sheet { JobSheet, ShownReport, ShownStep }
 import ../../src/today { Today }
 import ./panel_links
-import ./stages { ProgressBar, ProgressLegend }
+import ./report_notes { HoldChips, ReportBadge, ReportLine }
+import ./stages { Look, ProgressBar, ProgressLegend }
 import ./step_row { MarkLine }
 
 pub view Inspections(agenda: Today) {
@@ -23,9 +24,14 @@ pub view Inspections(agenda: Today) {
       <p class="empty">"Nobody is waiting on you. Steps appear here as they're marked done."</p>
     } else {
       <ol class="steps queue">
-        for it in agenda.inspections key (it.job_id, it.position) {
+        for it in agenda.inspections key (it.job_id, it.position, it.report) {
           job = agenda.jobs.first_where(job => job.id == it.job_id) else continue
-          <InspectionRow job={job} step={job.steps[it.position]} holding_up={it.holding_up}/>
+          step = job.steps[it.position]
+          if job.unanswered.first_where(report => report.number == it.report) is some(report) {
+            <ReportRow job={job} step={step} report={report} holding_up={it.holding_up}/>
+          } else {
+            <InspectionRow job={job} step={step} holding_up={it.holding_up}/>
+          }
         }
       </ol>
     }
@@ -39,17 +45,12 @@ view InspectionRow(job: JobSheet, step: ShownStep, holding_up: Int) {
   live href = panel_links.on_today(step)
 
   <li class="step-row">
-    <p class="holding-up" data-look={if holding_up > 0 { "to_inspect" } else { "held" }}>
-      <small>"Holds up "</small>
-      <strong>"{holding_up}"</strong>
-      <small>
-        if holding_up == 1 { " step" } else { " steps" }
-      </small>
-    </p>
+    <HoldsUp count={holding_up} look={if holding_up > 0 { :to_inspect } else { :held }}/>
     <div class="step-text">
       <a class="step-title" href={@href}>{step.plan.title}</a>
       <p class="muted">"{job.details.title} · {job.details.van}"</p>
       <MarkLine step={step}/>
+      <HoldChips job={job} step={step}/>
       <p class="step-chips">
         if step.frees > 0 {
           <span class="badge primary">
@@ -66,6 +67,41 @@ view InspectionRow(job: JobSheet, step: ShownStep, holding_up: Int) {
       </a>
     </div>
   </li>
+}
+
+view ReportRow(job: JobSheet, step: ShownStep, report: ShownReport, holding_up: Int) {
+  live href = panel_links.on_today(step)
+
+  <li class="step-row">
+    <HoldsUp count={holding_up} look={:reported}/>
+    <div class="step-text">
+      <p><ReportBadge label="Report {report.number}"/></p>
+      <a class="step-title" href={@href}>{step.plan.title}</a>
+      <p class="muted">"{job.details.title} · {job.details.van}"</p>
+      <p class="typed excerpt">{report.words}</p>
+      <ReportLine report={report}/>
+    </div>
+    <div class="step-side">
+      <a
+        class="button primary"
+        href={@href}
+        aria-label="Answer report {report.number} on {step.plan.title}"
+      >
+        <Icon name={icons.flag}/>
+        "Answer"
+      </a>
+    </div>
+  </li>
+}
+
+view HoldsUp(count: Int, look: Look) {
+  <p class="holding-up" data-look={look.name}>
+    <small>"Holds up "</small>
+    <strong>"{count}"</strong>
+    <small>
+      if count == 1 { " step" } else { " steps" }
+    </small>
+  </p>
 }
 
 view JobCard(job: JobSheet) {

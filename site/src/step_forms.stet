@@ -11,6 +11,7 @@ import ../../src/work
 import ./layout { TextArea }
 import ./report_notes { reports_holding_up }
 import ./stages { StepChips }
+import ./step_row { also_reopened }
 
 // A tap beside the panel closes it, so its forms keep drafts. A draft is about one attempt, and the
 // slash lets it follow the panel from one screen to another.
@@ -134,7 +135,6 @@ view ApproveForm(
 }
 
 view ReworkForm(job: JobSheet, step: ShownStep, seen: Seen<Target>, on.cancel, on.finish) {
-  live also_reopened = step.over.filter(number => job.steps[number - 1].mark is not none)
   var reason = Draft<Reason>.blank()
 
   <form
@@ -149,7 +149,7 @@ view ReworkForm(job: JobSheet, step: ShownStep, seen: Seen<Target>, on.cancel, o
   >
     <TextArea label="What needs redoing?" value={edit @reason} required autofocus/>
     <drafts.Autosave name={draft_name(step, "rework")}/>
-    <StepChips label="This also reopens" steps={job.steps} numbers={@also_reopened}/>
+    <StepChips label="This also reopens" steps={job.steps} numbers={also_reopened(job, step)}/>
     <footer>
       <button
         type="button"

@@ -46,7 +46,7 @@ pub view StepPanel(
       </button>
     </header>
     <Standing job={job} step={step}/>
-    <StepReports job={job} step={step}/>
+    <StepReports job={job} step={step} on.answer={on.close()}/>
     if not step.plan.instructions.is_blank() {
       <section><h3>"Instructions"</h3><p class="typed">{step.plan.instructions}</p></section>
     }

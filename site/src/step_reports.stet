@@ -3,13 +3,15 @@ import drafts
 import editing { Draft }
 import icons { Icon }
 import widgets/toasts
+import ../../share/wording
 import ../../src/job_sheet { JobSheet, ShownReport, ShownStep }
 import ../../src/report { Words }
 import ../../src/reports
+import ./answer_form { AnswerForm }
 import ./layout { Field, TextArea }
 import ./report_notes { ReportBadge, ReportLine, ReportPhoto }
 
-pub view StepReports(job: JobSheet, step: ShownStep) {
+pub view StepReports(job: JobSheet, step: ShownStep, on.answer) {
   for report in job.unanswered if report.step_number == step.number {
     <section class="callout report" data-look="reported" aria-label="Report {report.number}">
       <div class="row">
@@ -17,6 +19,13 @@ pub view StepReports(job: JobSheet, step: ShownStep) {
       </div>
       <p class="typed">{report.words}</p>
       if report.has_photo { <ReportPhoto job_id={job.id} number={report.number}/> }
+      if job.allowed.has(:answer) {
+        if report.is_own {
+          <p class="muted">{wording.report_is_own}</p>
+        } else {
+          <AnswerForm job={job} step={step} number={report.number} on.finish={on.answer()}/>
+        }
+      }
     </section>
   }
 }

@@ -58,6 +58,11 @@ pub fn waiting_for(job: JobSheet, step: ShownStep) -> List<Int> {
   step.covers.filter(number => job.steps[number - 1].stage != :approved)
 }
 
+// The steps that rework on this one would reopen along with it.
+pub fn also_reopened(job: JobSheet, step: ShownStep) -> List<Int> {
+  step.over.filter(number => job.steps[number - 1].mark is not none)
+}
+
 pub view MarkLine(step: ShownStep) {
   mark = step.mark else return
   verb = if step.stage is :approved { "Approved" } else { "Done" }
