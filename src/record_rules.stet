@@ -21,6 +21,8 @@ pub fn shows_work(saved: Entry) -> Bool {
   saved.change is :step(change) and change.event is not :replanned | :removed
 }
 
+pub fn is_report_or_answer(saved: Entry) -> Bool { saved.change is :report(_) | :answer(_) }
+
 // Nobody approves a step that the record says they marked done, in any attempt.
 pub fn approves_no_own_work(rows: RecordTable, actor: Actor, was: Job?, now: Job?) -> Bool {
   (some(earlier), some(job)) = (was, now) else return true
@@ -44,6 +46,24 @@ pub fn misses_nothing(rows: RecordTable, first: Int, end: Int, was: Job, now: Jo
     and (now.details.van == was.details.van or has_detail_entry(rows, first, end, now, :van))
     and was.sheet.steps.all(earlier => {
       not needs_an_entry(earlier, now.sheet.steps) or has_step_entry(rows, first, end, earlier, now)
+    })
+}
+
+// Each new report has an entry in `first..end`, and so has the answer to each that was lifted.
+pub fn misses_no_report(rows: RecordTable, first: Int, end: Int, was: Job, now: Job) -> Bool {
+  now.sheet.unanswered.all(report => {
+    was.sheet.unanswered.has(report) or any n in first..end {
+      entry_at(rows, (now.id, n)) is some(added)
+        and added.change is :report(it)
+        and it.number == report.number
+    }
+  })
+    and was.sheet.unanswered.all(report => {
+      now.sheet.unanswered.has(report) or any n in first..end {
+        entry_at(rows, (now.id, n)) is some(added)
+          and added.change is :answer(it)
+          and it.number == report.number
+      }
     })
 }
 

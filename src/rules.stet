@@ -184,6 +184,60 @@ spec fn has_progress(steps: [Step], id: Int, progress: Progress) -> Bool {
   any step in steps { step.id == id and step.progress == progress }
 }
 
+// A report is made only by the job's apprentice, in their own name and at the true time, and under
+// a number that the job has never used. So one that's unanswered is never edited.
+pub fn reports_are_the_apprentices(actor: Actor, was: Job?, now: Job?) -> Bool {
+  job = now else return true
+  earlier = was else return job.sheet.unanswered.is_empty()
+  job.sheet.next_report >= earlier.sheet.next_report and job.sheet.unanswered.all(report => {
+    earlier.sheet.unanswered.has(report)
+      or (report.number >= earlier.sheet.next_report
+        and earlier.crew.apprentice_id == actor.id
+        and report.by == actor.id
+        and report.at == actor.at)
+  })
+}
+
+// A report is lifted only by its job's mentor, if they didn't make it, and never with its job.
+pub fn only_the_mentor_lifts_reports(actor: Actor, was: Job?, now: Job?) -> Bool {
+  earlier = was else return true
+  job = now else return earlier.sheet.unanswered.is_empty()
+  earlier.sheet.unanswered.all(report => {
+    job.sheet.unanswered.has(report) or (actor.mentors(earlier) and report.by != actor.id)
+  })
+}
+
+// A step isn't marked done or approved while it, or anything beneath it, has an unanswered report.
+pub spec fn marks_nothing_held(was: Job, now: Job) -> Bool {
+  old_steps = was.sheet.steps[..]
+  every top in 0..old_steps.size {
+    has_progress(now.sheet.steps, old_steps[top].id, old_steps[top].progress)
+      or (every step in now.sheet.steps { step.id != old_steps[top].id or step.progress is :open })
+      or every bottom in 0..old_steps.size {
+        if top == bottom or lies_over(old_steps, top, bottom) {
+          every report in was.sheet.unanswered { report.step_id != old_steps[bottom].id }
+        }
+      }
+  }
+}
+
+// A report is lifted only if its step is the very version that was `seen`, and no other is lifted
+// with it.
+pub spec fn answers_only_what_was_seen(was: Job, now: Job, seen: Target?) -> Bool {
+  every report in was.sheet.unanswered {
+    now.sheet.unanswered.has(report)
+      or (seen is some(target)
+        and target.job_id == was.id
+        and target.version.step_id == report.step_id
+        and (any step in was.sheet.steps {
+          step.id == report.step_id and step.revision == target.version.revision
+        })
+        and every other in was.sheet.unanswered {
+          other.number == report.number or now.sheet.unanswered.has(other)
+        })
+  }
+}
+
 // The crew add and remove photos only in their own names, and only of the attempt that's under way.
 pub fn is_own_current_photo(actor: Actor, job: Job, step_id: Int, photo: Photo) -> Bool {
   (actor.mentors(job) or job.crew.apprentice_id == actor.id)

@@ -1,11 +1,14 @@
 // These tests break each rule in `State.rules` on purpose. The mutations never do, so nothing else
 // would notice if a rule were weakened or removed.
 import server/attachments
-import ./entry { Change, CrewChange, DetailChange, StepChange, StepEvent }
+import ./entry {
+  AnswerChange, Change, CrewChange, DetailChange, ReportChange, StepChange, StepEvent,
+}
 import ./job { Crew, Details }
 import ./record
+import ./report { Answer, Remedy, Repair }
 import ./sheet {
-  Sheet, approved, bolts, decal, done, floor, mark_by, plywood, sent_back, vinyl, wiring,
+  Sheet, approved, bolts, decal, done, floor, mark_by, plywood, reported, sent_back, vinyl, wiring,
 }
 import ./step { Plan }
 
@@ -395,6 +398,113 @@ test "an entry isn't made up, slipped in before the others, or kept for another 
   })
 
   expect misfiled == is_false
+}
+
+// ## Reports
+
+const is_wrongly_reported = "only the apprentice reports, and never edits one"
+const is_wrongly_lifted = "only the mentor lifts a report, and not their own"
+const is_unrecorded = "each report is recorded, and only a recorded answer lifts it"
+
+const rust = ReportChange { number: 1, step_id: bolts, title: "Bolts", words: "Rust" }
+const weld = Remedy.repair_first(Repair { title: "Weld" })
+
+fn reported_by(id: Str, at: Moment = Moment.epoch()) -> Sheet {
+  floor().report(0, "Rust", has_photo: false, by: id, at: at)
+}
+
+fn answer_of(remedy: Remedy) -> AnswerChange {
+  AnswerChange {
+    number: 1,
+    step_id: bolts,
+    title: "Bolts",
+    answer: Answer { remedy, reason: "Loose" },
+  }
+}
+
+fn answered(sheet: Sheet, remedy: Remedy = :go_ahead) -> Sheet {
+  sheet.answer(0, 1, answer_of(remedy).answer)
+}
+
+fn rule_against_reporting(actor: rules.Actor, now: Sheet, entries: [Entry]) -> Text? {
+  rule_against_entries(actor, floor(), sample_job(sheet: now), entries)
+}
+
+fn rule_against_answering(actor: rules.Actor, was: Sheet, now: Sheet, told: AnswerChange) -> Text? {
+  broken_rule(actor, was, db => {
+    seen = Seen.of(Target { job_id: "1", version: was.steps[0].version() })
+    record.save_answer(edit db, tx_of(actor), sample_job(sheet: was), now, told, seen)
+  })
+}
+
+test "only the apprentice reports, in their own name and at the true time" {
+  expect rule_against_reporting(abe, reported_by("abe"), [entry_by("abe", :report(rust))]) is none
+  other = each(mia, admin)
+  expect rule_against_reporting(other, reported_by(other.id), [entry_by(other.id, :report(rust))])
+    == is_wrongly_reported
+  forged = each(reported_by("sam"), reported_by("abe", at: abe.at + 1h))
+  expect rule_against_reporting(abe, forged, [entry_by("abe", :report(rust))])
+    == is_wrongly_reported
+  expect broken_rule(mia, Sheet(), db => db.add_job(sample_job("2", reported_by("mia"))))
+    == is_wrongly_reported
+}
+
+test "a report isn't edited, and its number isn't used again" {
+  edited = floor().report(0, "Nothing", has_photo: false, by: "abe", at: Moment.epoch())
+  expect rule_against(each(abe, mia), reported_by("abe"), edited) == is_wrongly_reported
+  expect rule_against(each(abe, mia), answered(reported_by("abe")), each(floor(), edited))
+    == is_wrongly_reported
+}
+
+test "a report's entry has its number, its step, its words and its photo" {
+  expect rule_against_reporting(abe, reported_by("abe"), []) == is_unrecorded
+  wrong = each(
+    entry_by("abe", :report(ReportChange { ..rust, number: 2 })),
+    entry_by("abe", :report(ReportChange { ..rust, step_id: wiring, title: "Wiring" })),
+    entry_by("abe", :report(ReportChange { ..rust, title: "Wiring" })),
+    entry_by("abe", :report(ReportChange { ..rust, words: "Nothing" })),
+    Entry { ..entry_by("abe", :report(rust)), photo: photo_by("abe").file },
+  )
+
+  expect rule_against_reporting(abe, reported_by("abe"), [wrong]) == is_false
+  with_photo = floor().report(0, "Rust", has_photo: true, by: "abe", at: Moment.epoch())
+  expect rule_against_reporting(abe, with_photo, [entry_by("abe", :report(rust))]) == is_false
+}
+
+test "only the mentor's recorded answer lifts a report, and never their own" {
+  (sheet, own, told) = (reported_by("abe"), reported_by("mia"), answer_of(:go_ahead))
+  expect rule_against_answering(mia, sheet, answered(sheet), told) is none
+  other = each(abe, admin, other_mentor, demoted_mia)
+  expect rule_against_answering(other, sheet, answered(sheet), told) == is_wrongly_lifted
+  expect rule_against_answering(mia, own, answered(own), told) == is_wrongly_lifted
+  expect rule_against(mia, sheet, answered(sheet)) == is_unrecorded
+  expect broken_rule(mia, sheet, db => db.remove_job("1")) == is_wrongly_lifted
+}
+
+test "an answer's entry says what became of the steps, and of which report" {
+  (open, waiting) = (reported_by("abe"), reported(done(floor(), bolts), bolts))
+  (sheet, remedy) = each(
+    (open, Remedy.go_ahead),
+    (open, weld),
+    (waiting, Remedy.go_ahead),
+    (waiting, Remedy.rework),
+  )
+  told = each(Remedy.go_ahead, :rework, weld, :repair_first(Repair { title: "Patch" }))
+  expect rule_against_answering(mia, sheet, answered(sheet, remedy), answer_of(told))
+    == if told == remedy { none } else { some(is_false) }
+
+  right = answer_of(remedy)
+  wrong = each(AnswerChange { ..right, number: 2 }, AnswerChange { ..right, title: "Wiring" })
+  expect rule_against_answering(mia, sheet, answered(sheet, remedy), wrong) == is_false
+  expect rule_against_answering(mia, sheet, sheet, right) == is_false
+}
+
+test "reports and answers outlast even an attempt to delete their job" {
+  var before = sample_state(Sheet())
+  change = each(Change.report(rust), :answer(answer_of(:go_ahead)))
+  before.record.put(("1", 1), Private("1", entry_by("abe", change)))
+  expect broken_rule_from(before, mia, db => db.remove_job("1"))
+    == "reports and answers are kept for good"
 }
 
 // ## Photos
