@@ -19,11 +19,12 @@ pub fn Sheet.add(self, plan: Plan) -> Sheet {
 // Gives an empty sheet the plans of some other steps, with none of their progress.
 pub fn Sheet.filled_from(self, source: [Step]) -> Sheet {
   claim if succeeds { @steps.is_empty() and result.is_fresh_since(@next_id) }
+  claim if succeeds { result.has_the_reports_of(self) }
 
   if not @steps.is_empty() { fail Refusal.not_empty }
   var sheet = copy self, new_ids = Map<Int, Int>()
   for step in source {
-    invariant sheet.is_fresh_since(@next_id)
+    invariant sheet.is_fresh_since(@next_id) and sheet.has_the_reports_of(self)
 
     covers = step.plan.covers.map(id => new_ids.get(id) else panic("a step covers earlier ones"))
     new_ids[step.id] = sheet.next_id
@@ -91,7 +92,10 @@ fn checked(plan: Plan, earlier: [Step]) -> Plan {
 // covered the step now covers what it covered.
 pub fn Sheet.remove(self, position: Size) -> Sheet {
   proved require position < @steps.size
-  claim if succeeds { @steps[position].attempt <= 1 }
+  claim if succeeds {
+    @steps[position].attempt <= 1 and result.has_the_reports_of(self)
+  }
+
   claim if succeeds {
     every i in 0..@steps.size {
       @steps[i].is_open() or result.steps[if i < position { i } else { i - 1 }] == @steps[i]
@@ -146,7 +150,9 @@ fn bridged(step: Step, removed: Step) -> Step {
 // Puts a step just before the one whose id is `before`, or else last.
 pub fn Sheet.move(self, position: Size, before: Int?) -> Sheet {
   proved require position < @steps.size
-  claim if succeeds { is_permutation(result.steps, @steps) }
+  claim if succeeds {
+    is_permutation(result.steps, @steps) and result.has_the_reports_of(self)
+  }
 
   // Most of this follows from the line above, but it's the form that the store's rules need.
   claim if succeeds {

@@ -2,12 +2,15 @@
 // exists. Nothing calls this code.
 import calls { CallError, Edit, Seen }
 import server/backend { Tx, User }
+import server/backend_uploads { SavedFile }
 import ./crew
 import ./job { Crew, Details, PhotoVersion, Target }
 import ./job_sheet
 import ./jobs { Heading }
 import ./photos
 import ./record
+import ./report { Answer, Words }
+import ./reports
 import ./roles { Role }
 import ./standard_plans { StandardPlan }
 import ./state { State }
@@ -35,6 +38,9 @@ pub type Call =
   | take_back(Seen<Target>)
   | approve(Seen<Target>, Seen<PhotoVersion>, Note)
   | reopen(Seen<Target>, Reason)
+  | report(Int, Words, SavedFile?)
+  | answer(Seen<Target>, Int, Answer)
+  | get_report_photo(Int)
 
 fn send(user: User, edit db: State, edit tx: Tx, id: Text, call: Call) {
   match call {
@@ -57,6 +63,9 @@ fn send(user: User, edit db: State, edit tx: Tx, id: Text, call: Call) {
     :approve(seen, photos_seen, note) =>
       work.approve(user, edit db, edit tx, seen, photos_seen, note)
     :reopen(seen, reason) => work.reopen(user, edit db, edit tx, seen, reason)
+    :report(step_id, words, photo) => reports.make(user, edit db, tx, id, step_id, words, photo)
+    :answer(seen, number, given) => reports.answer(user, edit db, edit tx, seen, number, given)
+    :get_report_photo(number) => _ = reports.photo_of(db, user, id, number)
   }
 }
 
@@ -68,7 +77,8 @@ spec fn is_about(call: Call, job_id: Str) -> Bool {
       | :mark_done(seen, _)
       | :take_back(seen)
       | :approve(seen, _, _)
-      | :reopen(seen, _) => seen.value.job_id == job_id
+      | :reopen(seen, _)
+      | :answer(seen, _, _) => seen.value.job_id == job_id
     else => true
   }
 }

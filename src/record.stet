@@ -7,7 +7,9 @@ import ./access
 import ./account
 import ./entry { AnswerChange, Change, CrewChange, Detail, DetailChange, Entry, ReportChange }
 import ./job { Crew, Details, Job, PhotoVersion, Target }
-import ./record_rules { entry_at, is_true, misses_nothing, names_covers, needs_an_entry, tells_of }
+import ./record_rules {
+  entry_at, is_known_true, misses_nothing, names_covers, needs_an_entry, tells_of,
+}
 import ./rules { Actor }
 import ./sheet { Sheet }
 import ./state { RecordTable, State }
@@ -24,6 +26,8 @@ pub fn save_sheet(
   proved require db.has_job(job)
   proved require rules.decides_only_what_was_seen(job, Job { ..job, sheet }, seen?.value)
   proved require rules.approves_only_photos_seen(db, job, Job { ..job, sheet }, photos_seen?.value)
+  proved require rules.marks_nothing_held(job, Job { ..job, sheet })
+  proved require sheet.has_the_reports_of(job.sheet)
 
   changed = Job { ..job, sheet }
   entries = step_entries(db, tx, job, changed)
@@ -41,8 +45,10 @@ pub fn save_report(
   photo: SavedFile?,
 ) {
   proved require db.has_job(job) and sheet.steps == job.sheet.steps and position < sheet.steps.size
+  proved require sheet.unanswered.size == job.sheet.unanswered.size + 1
+    and sheet.unanswered[..job.sheet.unanswered.size] == job.sheet.unanswered
 
-  report = sheet.unanswered.last() else panic("a new report comes last")
+  report = sheet.unanswered[sheet.unanswered.size - 1]
   change = ReportChange {
     number: report.number,
     step_id: report.step_id,
@@ -55,7 +61,7 @@ pub fn save_report(
   db.save_job(changed)
 }
 
-// The answer's entry comes before those for the rework or the change of plan that it brings.
+// `sheet` is as the answer leaves it.
 pub fn save_answer(
   edit db: State,
   tx: Tx,
@@ -67,10 +73,12 @@ pub fn save_answer(
   proved require db.has_job(job)
   proved require rules.decides_only_what_was_seen(job, Job { ..job, sheet }, seen.value)
   proved require rules.approves_only_photos_seen(db, job, Job { ..job, sheet }, none)
+  proved require rules.marks_nothing_held(job, Job { ..job, sheet })
+  proved require rules.answers_only_what_was_seen(job, Job { ..job, sheet }, seen.value)
+  proved require is_true_answer(change, job, Job { ..job, sheet })
 
   changed = Job { ..job, sheet }
-  var entries = step_entries(db, tx, job, changed)
-  entries.insert(0, new_entry(db, tx, :answer(change)))
+  entries = answer_entries(db, tx, job, changed, change)
   append(edit db.record, job, changed, entries)
   db.save_job(changed, seen: seen)
 }
@@ -106,12 +114,34 @@ pub fn save_details(edit db: State, tx: Tx, job: Job, details: Details) {
 fn step_entries(db: State, tx: Tx, was: Job, now: Job) -> List<Entry> {
   spec actor = Actor { id: tx.user_id, rank: tx.role, at: tx.now }
   claim tell_of_each_step(result, was, now)
-  claim every added in result { is_true(added, actor, db.names, was, now) }
+  claim every added in result { is_known_true(added, actor, db.names, was, now) }
   claim every added in result {
     if added.change is :step(change) { names_covers(change, was.sheet.steps, now.sheet.steps) }
   }
 
   entry.changes(was.sheet, now.sheet).map(change => new_entry(db, tx, :step(change)))
+}
+
+// The answer's entry comes before those for the rework or the change of plan that it brings.
+fn answer_entries(db: State, tx: Tx, was: Job, now: Job, answer: AnswerChange) -> List<Entry> {
+  proved require is_true_answer(answer, was, now)
+  spec actor = Actor { id: tx.user_id, rank: tx.role, at: tx.now }
+  claim tell_of_each_step(result, was, now)
+  claim result.size > 0 and result[0].change is :answer(it) and it.number == answer.number
+  claim every added in result { is_known_true(added, actor, db.names, was, now) }
+  claim every added in result {
+    if added.change is :step(change) { names_covers(change, was.sheet.steps, now.sheet.steps) }
+  }
+
+  var entries = step_entries(db, tx, was, now)
+  entries.insert(0, new_entry(db, tx, :answer(answer)))
+  entries
+}
+
+spec fn is_true_answer(answer: AnswerChange, was: Job, now: Job) -> Bool {
+  opaque  // The store's proofs go by what `answer_entries` claims, and get lost inside this.
+
+  record_rules.tells_of_answer(answer, was, now)
 }
 
 fn new_entry(db: State, tx: Tx, change: Change) -> Entry {
@@ -149,6 +179,8 @@ fn append(edit rows: RecordTable, was: Job, now: Job, entries: [Entry]) {
 }
 
 spec fn tell_of_each_step(entries: [Entry], was: Job, now: Job) -> Bool {
+  opaque  // Only `append` needs to look inside this.
+
   every earlier in was.sheet.steps {
     not needs_an_entry(earlier, now.sheet.steps) or any added in entries {
       added.change is :step(change) and tells_of(change, earlier, now.sheet.steps)

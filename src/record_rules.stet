@@ -41,6 +41,9 @@ pub fn is_new(before: RecordTable, after: RecordTable, key: (Text, Int)) -> Bool
 // Each step that changed has an entry in `first..end` that says how, and so does a change of crew,
 // of title or of van.
 pub fn misses_nothing(rows: RecordTable, first: Int, end: Int, was: Job, now: Job) -> Bool {
+  // With a claim to go by, the store's proofs take `append`'s word for the rest.
+  claim if result and first >= end { now.crew == was.crew }
+
   (now.crew == was.crew or has_crew_entry(rows, first, end, now))
     and (now.details.title == was.details.title or has_detail_entry(rows, first, end, now, :title))
     and (now.details.van == was.details.van or has_detail_entry(rows, first, end, now, :van))
@@ -49,22 +52,19 @@ pub fn misses_nothing(rows: RecordTable, first: Int, end: Int, was: Job, now: Jo
     })
 }
 
-// Each new report has an entry in `first..end`, and so has the answer to each that was lifted.
+// If a report was made or lifted, the first entry in `first..end` is that report or its answer. So
+// no change makes or lifts more than one.
 pub fn misses_no_report(rows: RecordTable, first: Int, end: Int, was: Job, now: Job) -> Bool {
-  now.sheet.unanswered.all(report => {
-    was.sheet.unanswered.has(report) or any n in first..end {
-      entry_at(rows, (now.id, n)) is some(added)
-        and added.change is :report(it)
-        and it.number == report.number
-    }
-  })
-    and was.sheet.unanswered.all(report => {
-      now.sheet.unanswered.has(report) or any n in first..end {
-        entry_at(rows, (now.id, n)) is some(added)
-          and added.change is :answer(it)
-          and it.number == report.number
-      }
-    })
+  (earlier, reports) = (was.sheet.unanswered[..], now.sheet.unanswered[..])
+  if reports == earlier { return true }
+  added = entry_at(rows, (now.id, first)) else return false
+  first < end and match added.change {
+    :report(it) => reports.size == earlier.size + 1
+      and reports[..earlier.size] == earlier
+      and reports[earlier.size].number == it.number
+    :answer(it) => reports == earlier.filter(report => report.number != it.number)
+    else => false
+  }
 }
 
 fn has_crew_entry(rows: RecordTable, first: Int, end: Int, now: Job) -> Bool {
@@ -135,6 +135,9 @@ fn is_on_open_work(step: Step, steps: [Step]) -> Bool {
 // Whether a change of plan names just the steps that it stopped covering, and those that it began
 // to. No other entry names any.
 pub fn names_covers(change: StepChange, was: [Step], now: [Step]) -> Bool {
+  // With a claim to go by, the store's proofs take `step_entries`' word for the rest.
+  claim if result and change.event is not :replanned { change.now_covers.is_empty() }
+
   if change.event is not :replanned {
     return change.no_longer_covers.is_empty() and change.now_covers.is_empty()
   }
@@ -157,6 +160,19 @@ pub fn names_just(titles: [Text], steps: [Step], ids: [Int], other_ids: [Int]) -
 
 // Whether a new entry says who made this change, when, and something that they did in it.
 pub fn is_true(added: Entry, actor: Actor, names: Names, was: Job, now: Job) -> Bool {
+  claim result == is_known_true(added, actor, names, was, now)
+
+  says_what_happened(added, actor, names, was, now)
+}
+
+// record.stet proves this of its entries. The store's proofs pass it on, and get lost inside it.
+pub spec fn is_known_true(added: Entry, actor: Actor, names: Names, was: Job, now: Job) -> Bool {
+  opaque
+
+  says_what_happened(added, actor, names, was, now)
+}
+
+fn says_what_happened(added: Entry, actor: Actor, names: Names, was: Job, now: Job) -> Bool {
   added.by == actor.id
     and added.at == actor.at
     and is_called(names, actor.id, added.name)
@@ -188,7 +204,7 @@ fn tells_of_report(change: ReportChange, has_photo: Bool, was: Job, now: Job) ->
   })
 }
 
-fn tells_of_answer(change: AnswerChange, was: Job, now: Job) -> Bool {
+pub fn tells_of_answer(change: AnswerChange, was: Job, now: Job) -> Bool {
   has_title(was.sheet.steps, change.step_id, change.title)
     and was.sheet.unanswered.any(it => it.number == change.number and it.step_id == change.step_id)
     and now.sheet.unanswered.all(it => it.number != change.number)

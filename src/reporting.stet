@@ -14,6 +14,10 @@ fn are_on_steps(reports: [Report], steps: [Step]) -> Bool {
   reports.all(report => steps.any(step => step.id == report.step_id))
 }
 
+pub spec fn Sheet.has_the_reports_of(self, other: Sheet) -> Bool {
+  identical(@unanswered, other.unanswered) and @next_report == other.next_report
+}
+
 // Returns the sheet with one more unanswered report, which comes last.
 pub fn Sheet.report(
   self,
@@ -38,6 +42,12 @@ pub fn Sheet.report(
 // Finds an unanswered report on the step at `position`.
 pub fn Sheet.report_on(self, position: Size, number: Int) -> Report {
   proved require position < @steps.size
+  spec step_id = @steps[position].id
+  claim succeeds == any it in @unanswered { it.number == number and it.step_id == step_id }
+  claim if succeeds {
+    result.step_id == step_id
+      and every it in @unanswered { (it.number == number) == (it == result) }
+  }
 
   copy (@unanswered.first_where(it => it.number == number and it.step_id == @steps[position].id)
     else fail Refusal.answered)
@@ -46,6 +56,26 @@ pub fn Sheet.report_on(self, position: Size, number: Int) -> Report {
 // Returns the sheet without that report, and with the steps as the answer leaves them.
 pub fn Sheet.answer(self, position: Size, number: Int, answer: Answer) -> Sheet {
   proved require position < @steps.size
+  claim if succeeds {
+    result.next_report == @next_report
+      and result.unanswered == @unanswered.filter(report => report.number != number)
+  }
+
+  // Every step is kept, and one that changes is reopened or replanned. The store's rules need this.
+  claim if succeeds {
+    @steps.size <= result.steps.size and every i in 0..@steps.size {
+      step = result.steps[if i < position { i } else { i + result.steps.size - @steps.size }]
+      step.id == @steps[i].id and (@steps[i].is_open() or step.plan == @steps[i].plan)
+    }
+  }
+
+  claim if succeeds {
+    result.next_id >= @next_id and every step in result.steps {
+      (step.id >= @next_id and step.is_open()) or any was in @steps {
+        step == was or is_replanned(was, step) or is_reopened(was, step)
+      }
+    }
+  }
 
   remedied = match answer.remedy {
     :go_ahead => copy self
@@ -54,6 +84,16 @@ pub fn Sheet.answer(self, position: Size, number: Int, answer: Answer) -> Sheet 
   }
 
   Sheet { ..remedied, unanswered: @unanswered.filter(report => report.number != number) }
+}
+
+spec fn is_reopened(was: Step, now: Step) -> Bool {
+  now.id == was.id
+    and not was.is_open()
+    and now.is_open()
+    and now.revision > was.revision
+    and now.attempt > was.attempt
+    and now.setback is not none
+    and (now.setback is some(:sent_back(_)) or was.setback is not some(:sent_back(_)))
 }
 
 fn Sheet.repair_first(self, position: Size, repair: Repair) -> Sheet {
@@ -67,6 +107,19 @@ fn Sheet.repair_first(self, position: Size, repair: Repair) -> Sheet {
   plan = Plan { title: repair.title, instructions: repair.instructions }
   steps.insert(position, Step { id: @next_id, plan })
   Sheet { ..self, steps, next_id: next(@next_id) }
+}
+
+// A repair leaves nothing that was covered uncovered, and changes no other step.
+pub proof fn repair_uncovers_nothing(sheet: Sheet, position: Size, repair: Repair) {
+  require position < sheet.steps.size
+  claim if sheet.repair_first(position, repair) returns repaired {
+    repaired.steps.size == sheet.steps.size + 1
+      and repaired.steps[..position] == sheet.steps[..position]
+      and repaired.steps[position + 2..] == sheet.steps[position + 1..]
+      and every id in sheet.steps[position].plan.covers {
+        repaired.steps[position + 1].plan.covers.has(id)
+      }
+  }
 }
 
 // ## The hold

@@ -209,6 +209,8 @@ pub fn only_the_mentor_lifts_reports(actor: Actor, was: Job?, now: Job?) -> Bool
 
 // A step isn't marked done or approved while it, or anything beneath it, has an unanswered report.
 pub spec fn marks_nothing_held(was: Job, now: Job) -> Bool {
+  opaque  // The store's rules don't need this, and their proofs get lost inside it.
+
   old_steps = was.sheet.steps[..]
   every top in 0..old_steps.size {
     has_progress(now.sheet.steps, old_steps[top].id, old_steps[top].progress)
@@ -221,19 +223,17 @@ pub spec fn marks_nothing_held(was: Job, now: Job) -> Bool {
   }
 }
 
-// A report is lifted only if its step is the very version that was `seen`, and no other is lifted
-// with it.
+// A report is lifted only if its step is the very version that was `seen`.
 pub spec fn answers_only_what_was_seen(was: Job, now: Job, seen: Target?) -> Bool {
+  opaque  // The store's rules don't need this either.
+
   every report in was.sheet.unanswered {
     now.sheet.unanswered.has(report)
       or (seen is some(target)
         and target.job_id == was.id
         and target.version.step_id == report.step_id
-        and (any step in was.sheet.steps {
+        and any step in was.sheet.steps {
           step.id == report.step_id and step.revision == target.version.revision
-        })
-        and every other in was.sheet.unanswered {
-          other.number == report.number or now.sheet.unanswered.has(other)
         })
   }
 }

@@ -1,11 +1,16 @@
-// Proves just when each of work.stet's mutations is accepted, and what it then saves. A server that
-// refused everything would keep the store's rules, but not these claims. Nothing calls this code.
+// Proves just when each mutation in work.stet and reports.stet is accepted, and what it then saves.
+// A server that refused everything would keep the store's rules, but not these claims. Nothing
+// calls this code.
 // The claims aren't on the mutations themselves, since the store's proofs have to see inside those.
 import calls { Seen }
 import server/backend { Tx, User }
+import server/backend_uploads { SavedFile }
+import ./entry { Entry }
 import ./job { Job, PhotoVersion, Target }
 import ./outlook
 import ./record_rules
+import ./report { Answer, Words }
+import ./reports
 import ./roles { Role }
 import ./rules
 import ./state { State }
@@ -71,6 +76,76 @@ pub fn reopening(user: User, edit db: State, edit tx: Tx, seen: Seen<Target>, re
   work.reopen(user, edit db, edit tx, seen, reason)
 }
 
+pub fn reporting(
+  user: User,
+  edit db: State,
+  tx: Tx,
+  job_id: Str,
+  step_id: Int,
+  words: Words,
+  photo: SavedFile?,
+) {
+  claim succeeds
+    == ((old db).saved_job(job_id) is some(job)
+      and job.crew.apprentice_id == user.id
+      and (any step in job.sheet.steps { step.id == step_id })
+      and job.sheet.unanswered.size < 20
+      and (photo is none or (photo is some(file) and file.is_picture())))
+
+  claim if succeeds {
+    (old db).saved_job(job_id) is some(was)
+      and db.saved_job(job_id) is some(job)
+      and job.sheet.steps == was.sheet.steps
+      and any report in job.sheet.unanswered {
+        report.number == was.sheet.next_report
+          and report.step_id == step_id
+          and report.words == words
+          and report.has_photo == (photo is not none)
+      }
+  }
+
+  claim if succeeds {
+    first_new_entry(old db, db, job_id) is some(added) and identical(added.photo, photo)
+  }
+
+  reports.make(user, edit db, tx, job_id, step_id, words, photo)
+}
+
+pub fn answering(
+  user: User,
+  edit db: State,
+  edit tx: Tx,
+  seen: Seen<Target>,
+  number: Int,
+  given: Answer,
+) {
+  claim succeeds == is_current(old db, seen.value, (job, step, _) => {
+    mentors(user, job)
+      and (any report in job.sheet.unanswered {
+        report.number == number and report.step_id == step.id and report.by != user.id
+      })
+      and match given.remedy {
+        :go_ahead => true
+        :rework => step.progress is not :open
+        :repair_first(_) => step.progress is :open and job.sheet.steps.size < 100
+      }
+  })
+
+  claim if succeeds {
+    db.saved_job(seen.value.job_id) is some(job)
+      and every report in job.sheet.unanswered { report.number != number }
+  }
+
+  claim if succeeds {
+    first_new_entry(old db, db, seen.value.job_id) is some(added)
+      and added.change is :answer(it)
+      and it.number == number
+      and it.answer == given
+  }
+
+  reports.answer(user, edit db, edit tx, seen, number, given)
+}
+
 // Whether the step is saved as just the version that was seen, and meets this condition.
 spec fn is_current(db: State, target: Target, passes: fn(Job, Step, Size) -> Bool) -> Bool {
   db.saved_job(target.job_id) is some(job) and any position in 0..job.sheet.steps.size {
@@ -85,6 +160,10 @@ spec fn is_now(db: State, target: Target, progress: Progress) -> Bool {
   db.saved_job(target.job_id) is some(job) and any step in job.sheet.steps {
     step.id == target.version.step_id and step.progress == progress
   }
+}
+
+spec fn first_new_entry(before: State, after: State, job_id: Str) -> Entry? {
+  record_rules.entry_at(after.record, (job_id, before.record.count_in(:under(job_id))))
 }
 
 spec fn mentors(user: User, job: Job) -> Bool {
