@@ -2,7 +2,7 @@
 
 An apprentice's job sheet for wheelchair van repairs. New flooring and panels hide the bolts and wiring beneath them, so it holds back any step that would hide work that the mentor hasn't inspected.
 
-A mentor lists a job's steps and says what each one covers. The apprentice sees what can go ahead, and marks steps done, with notes and photos. The mentor's inspections are ordered by how many steps each is holding up, and they approve each one or send it back. Every job has a drawing of its layers, and a record to print. NOTES.md has the rules.
+A mentor lists a job's steps and says what each one covers. The apprentice sees what can go ahead, and marks steps done, with notes and photos. The mentor's inspections are ordered by how many steps each is holding up, and they approve each one or send it back. If the apprentice finds a problem, they report it, which holds that step and all that's over it until the mentor answers: go ahead, rework, or repair first. Every job has a drawing of its layers, and a record to print. NOTES.md has the rules.
 
 ## Starting it
     ADMIN_EMAIL=you@example.com ADMIN_PASSWORD=a-long-password stet run --watch
@@ -22,16 +22,21 @@ The server also starts with no settings, but then has no admin to make anyone a 
 - Each decision, change of plan and removal of a step adds an entry to the record that names that step and what happened to it, and each handover adds one that names the new crew. An entry for a change of plan has the titles of the steps that it stopped covering and of those that it began to, and no others. Each change of a job's van or title adds one with the old words and the new. A new entry goes last, and has the person, the time and something that they did in that change. No entry is changed, or removed while its job is kept. One that says a step was done, taken back, approved or reopened is never removed at all.
 - Only the crew add a step's photos, in their own names, until it's approved. A photo is never replaced. It's removed only by whoever added it, during that attempt, or else along with its step or its job. A photo of an attempt that has been approved or reopened is never removed at all.
 - Each photo that's added or removed is counted against whoever did it, for as long as its step is kept. A step is approved only if the mentor sent the present count of other people's changes to its photos. So an approval from before such a change is refused.
+- No step is marked done or approved while it, or anything beneath it, has an unanswered report. A step that has one isn't removed, and a job has at most 20.
+- Only the job's apprentice makes a report, in their own name and at the true time, and it's never edited. It's lifted only by the job's mentor, who didn't make it and who sent the current version of its step. No change lifts more than one.
+- Each report adds an entry with its number, its step's title and its words, and a photo if it has one. Lifting it adds an answer's entry, ahead of any others. If that says Go ahead, the steps are as they were. If it says Rework, the step was done or approved and is now sent back with that reason. If it says Repair first, the step now covers a new one, directly before it, which has the mentor's title and instructions and covers nothing. Those entries, with their photos, are never changed or removed, so their job is never deleted.
 - Only mentors and admins set someone else's name.
 
 It shows these of today's queries and mutations. One that's added later needs claims of its own.
-- Marking, taking back, approving and reopening are accepted just when the right person sends the current version of a step that's at the right stage, and the step then has its new stage. So the apprentice can mark exactly the steps that their sheet calls ready. An approval also needs that count of changes to the photos, and a mentor who has never marked the step done.
-- A mentor's inspections have every step that's marked done on their jobs, and none from anyone else's. A job's sheet shows each step with its own plan, stage and version.
-- Someone who isn't on a job, and isn't an admin, gets one fixed refusal from each call that names it, whether or not it exists. The exceptions are adding and downloading a photo, which are only tested.
+- Marking, taking back, approving and reopening are accepted just when the right person sends the current version of a step that's at the right stage, and the step then has its new stage. Marking and approving also need a step that no report holds. So the apprentice can mark exactly the steps that their sheet calls ready. An approval also needs that count of changes to the photos, and a mentor who has never marked the step done.
+- Once its photo has arrived, a report is accepted just when the job's apprentice names one of its steps, any photo is a picture, and fewer than 20 are unanswered. It's saved with their words and their photo, and changes no step.
+- An answer is accepted just when the job's mentor sends the current version of a step, the number of someone else's unanswered report on it, and an answer that fits: Rework if the step is done or approved, and Repair first if it's open and the job has fewer than 100 steps. That report is then lifted, and the record has the answer as it was sent.
+- A mentor's inspections have every step that's marked done and every unanswered report on their jobs, and none from anyone else's. A job's sheet shows each step with its own plan, stage and version.
+- Someone who isn't on a job, and isn't an admin, gets one fixed refusal from each call that names it, whether or not it exists. The exceptions are adding and downloading a step's photo, and the code that receives and sends a report's, which are only tested.
 
 It shows these of the functions that decide them. That the server calls those with the right jobs, and sends their answers on unchanged, is only tested.
-- A job's waiting steps are each listed once, under that job. They're ordered by how many steps lie over each, and then by when each was marked done.
-- A step that's added or edited covers just what the mentor said. If a step is removed, whatever covered it then covers what it covered.
+- A job's waiting steps are each listed once, under that job. So are its unanswered reports. They're in one order: by how many steps lie over the work, or how many unapproved steps the report holds, and then by when each was marked done or reported.
+- A step that's added or edited covers just what the mentor said. If a step is removed, whatever covered it then covers what it covered. After a repair is added, the reported step still covers all that it did, and no other has changed.
 - A saved job is opened only for its mentor, its apprentice or an admin, and so are its record and its photos. The list of someone's jobs has all that they may see, and no others.
 
 ### Where the proofs stop
@@ -40,22 +45,23 @@ It shows these of the functions that decide them. That the server calls those wi
 - The proofs about what was sent are required by `State.save_job`. Only src/state.stet can write a job any other way.
 
 ## What's only tested
-- Everything on the page is only tested, including that it sends the version that it showed, that a panel which was opened before the work was redone withholds Approve, that the count which it sends goes with the photos that the mentor chose to look at, and that unsent text is kept. src/open_panel.tests leaves a panel open through generated runs of rework, changes of photos, handovers and reloads.
-- So are the order of one change's entries, that none comes twice, and how the record is sent, with each author's present name. So are refusing a late edit of a step's plan, that an open step which was never reopened can be removed, copying steps, the limit on photos, the drawing, "frees N steps", and accounts.
+- Everything on the page is only tested, including that it sends the version that it showed, that a panel which was opened before the work was redone withholds Approve, that the count which it sends goes with the photos that the mentor chose to look at, that each held step names its reports, and that unsent text is kept. src/open_panel.tests leaves a panel open through generated runs of rework, changes of photos, handovers and reloads.
+- So are the order of one change's entries after the first, that none comes twice, and how the record is sent, with each author's present name. So are refusing a late edit of a step's plan, that an open step which was never reopened can be removed, copying steps, the limit on photos, the drawing, "frees N steps", when a job is finished, which photo a report's address opens, and accounts.
 - That the lists don't give away someone else's job, by a count or an order, is tested by playing a scene twice with different secrets.
-- The tests have people act at once, lose replies, restart the server and call it as strangers. src/state.tests breaks each of the store's rules on purpose, apart from the one on final photos, which other rules always get ahead of. src/days.tests compares the server with a plain model of the brief, on three jobs whose plans, details, crews and people's roles change in the middle of the work. The model has no photos, and never copies or deletes a job.
+- The tests have people act at once, lose replies, restart the server and call it as strangers. src/state.tests breaks each of the store's rules on purpose, apart from the one on final photos, which other rules always get ahead of. The rules about the hold and about what was sent are proved, and never run. src/days.tests compares the server with a plain model of the brief, on three jobs whose plans, details, crews and people's roles change in the middle of the work, and on which problems are reported and answered. The model has no photos, and never copies or deletes a job.
 
 Run the tests with `stet test`, and add `--scripts` to try the built server, which needs Python 3.
 
 ## Limits
 - The app knows only what people tell it. It can't stop a floor from being laid, or know that a step covers something that the mentor didn't list.
 - It can't tell that two accounts are one person, and anyone may join. So a mentor who marks work done from a second account can approve it.
-- There's no quota. A job's apprentice can add 18 GB of photos for each attempt at its steps, or grow its record without end by marking a step done and taking it back, and each step's panel loads the whole record. Each photo that's added or removed also leaves a small row, until its step is removed.
+- A report holds nothing until it reaches the server, which for one with a photo is when that has been uploaded. If its panel is closed before it's sent, its words are kept but the photo has to be chosen again.
+- There's no quota. A job's apprentice can add 18 GB of photos for each attempt at its steps, or grow its record without end by marking a step done and taking it back, and each step's panel loads the whole record. They can also add 300 MB of photos with each 20 reports, and those are kept for good. Each photo that's added or removed also leaves a small row, until its step is removed.
 
 ## The code
-Begin with src/sheet.stet, which has the steps and what may happen to them. src/rules.stet says how a saved job may change, src/record_rules.stet what its record has to say, and src/access.stet who may see and do what. src/work_proofs.stet and src/privacy_proofs.stet have the claims about whole calls. The page is in site/, and starts in site/src/app.stet.
+Begin with src/sheet.stet, which has the steps and what may happen to them, and its part src/reporting.stet, which has the hold. src/rules.stet says how a saved job may change, src/record_rules.stet what its record has to say, and src/access.stet who may see and do what. src/work_proofs.stet and src/privacy_proofs.stet have the claims about whole calls. The page is in site/, and starts in site/src/app.stet.
 
-The page uses Stet's look, data tables, sortable list, zoomable picture, uploads, MultiSelect, drafts, dialogs, menus, tabs and toasts. Two parts that might have fitted were left. The lists of steps aren't extra/data_table, since their order is the point and mustn't be sorted away. The drawing of layers scrolls and isn't in extra/zoomable, which would begin by shrinking a wide job until its labels couldn't be read.
+The page uses Stet's look, data tables, sortable list, zoomable picture, uploads, MultiSelect, drafts, dialogs, menus, tabs and toasts. Three parts that might have fitted were left. A report's photo is a plain file field and not in the queue of uploads, which sends each file as it's chosen, since it has to be saved with its words or not at all. The lists of steps aren't extra/data_table, since their order is the point and mustn't be sorted away. The drawing of layers scrolls and isn't in extra/zoomable, which would begin by shrinking a wide job until its labels couldn't be read.
 
 ## Putting it online
 Stet's pages are experimental.
