@@ -61,7 +61,7 @@ test "a stranger can't tell someone else's job from one that doesn't exist" {
     shop = workshop()
     id = shop.start_job("Floor")
     expect shop.mia.send(Server.job_sheet.get(id)).allowed
-      == [:read, :photograph, :inspect, :plan, :reassign]
+      == [:read, :photograph, :inspect, :answer, :plan, :reassign]
     expect shop.abe.send(Server.job_sheet.get(id)).allowed == [:read, :work, :photograph]
     expect signed_in("admin").send(Server.job_sheet.get(id)).allowed == [:read, :reassign]
     for stranger in [joined("sam"), invited("max", :mentor).0] {
