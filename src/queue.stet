@@ -44,7 +44,11 @@ pub spec fn has_all_waiting(inspections: [Inspection], job: Job) -> Bool {
     }
 }
 
-fn waiting_in(job: Job) -> List<Inspection> { work_in(job) + reports_in(job) }
+fn waiting_in(job: Job) -> List<Inspection> {
+  claim is_permutation(result, work_in(job) + reports_in(job))
+
+  work_in(job) + reports_in(job)
+}
 
 fn work_in(job: Job) -> List<Inspection> {
   spec steps = job.sheet.steps

@@ -132,6 +132,8 @@ pub spec fn holds(report: Report, steps: [Step], top: Int) -> Bool {
 }
 
 pub spec fn Sheet.has_hold_on(self, position: Int) -> Bool {
+  opaque  // The store's proofs don't need it, and get lost inside it.
+
   any report in @unanswered { holds(report, @steps, position) }
 }
 

@@ -143,13 +143,18 @@ pub fn Sheet.position_as_seen(self, seen: Version) -> Size {
 
 pub fn Sheet.mark_done(self, position: Size, mark: Mark) -> Sheet {
   proved require position < @steps.size
-  spec step = @steps[position]
-  claim succeeds
-    == (step.is_open() and not @has_hold_on(position) and every below in @steps {
-      if step.covers(below) { below.is_approved() }
-    })
-
+  claim succeeds == @is_ready(position)
   claim if succeeds { result.changes_only(self, position, :done(mark)) }
+
+  // The store's rules need to know that nothing else changes.
+  claim if succeeds {
+    was = @steps[position]
+    now = result.steps[position]
+    was.is_open()
+      and now == Step { ..was, progress: :done(mark), revision: now.revision }
+      and result.next_id == @next_id
+      and result.has_the_reports_of(self)
+  }
 
   if not @steps[position].is_open() { fail Refusal.not_open }
   if @holding_back(@steps[position]).first() is some(below) {
@@ -158,6 +163,15 @@ pub fn Sheet.mark_done(self, position: Size, mark: Mark) -> Sheet {
 
   if @is_on_hold(position) { fail Refusal.on_hold }
   @replacing(position, @steps[position].moved_to(:done(mark)))
+}
+
+spec fn Sheet.is_ready(self, position: Size) -> Bool {
+  opaque  // The store's proofs don't need it, and get lost inside it.
+
+  step = @steps.get(position) else return false
+  step.is_open() and not @has_hold_on(position) and every below in @steps {
+    if step.covers(below) { below.is_approved() }
+  }
 }
 
 pub fn Sheet.take_back(self, position: Size) -> Sheet {

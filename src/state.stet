@@ -253,35 +253,6 @@ pub State is saved_state.Stored {
     kept_covers = tx.keeps_rule("a change of plan names what it covers differently", covers_hold)
     proved require kept_covers
 
-    reports_hold =
-      every_job(before, after, (was, now) => rules.reports_are_the_apprentices(actor, was, now))
-    kept_reports = tx.keeps_rule("only the apprentice reports, and never edits one", reports_hold)
-    proved require kept_reports
-
-    answers_hold =
-      every_job(before, after, (was, now) => rules.only_the_mentor_lifts_reports(actor, was, now))
-    kept_answers = tx.keeps_rule("only the mentor lifts a report, and not their own", answers_hold)
-    proved require kept_answers
-
-    are_reports_recorded = every_job(before, after, (was, now) => {
-      (some(earlier), some(job)) = (was, now) else return true
-      (first, end) = (before.record.count_under(job.id), record.count_under(job.id))
-      record_rules.misses_no_report(record, first, end, earlier, job)
-    })
-
-    kept_reported = tx.keeps_rule(
-      "each report is recorded, and only a recorded answer lifts it",
-      are_reports_recorded,
-    )
-    proved require kept_reported
-
-    are_reports_kept = record.all_changes(before.record, (_, was, _) => {
-      not (opened(was) is some(earlier) and record_rules.is_report_or_answer(earlier))
-    })
-
-    kept_for_good = tx.keeps_rule("reports and answers are kept for good", are_reports_kept)
-    proved require kept_for_good
-
     additions_hold = photos.all_changes(before.photos, (key, was, now) => {
       row = now else return true
       was is none
@@ -350,6 +321,35 @@ pub State is saved_state.Stored {
     kept_tidy =
       tx.keeps_rule("what's removed takes its record and its photos with it", leaves_nothing)
     proved require kept_tidy
+
+    reports_hold =
+      every_job(before, after, (was, now) => rules.reports_are_the_apprentices(actor, was, now))
+    kept_reports = tx.keeps_rule("only the apprentice reports, and never edits one", reports_hold)
+    proved require kept_reports
+
+    answers_hold =
+      every_job(before, after, (was, now) => rules.only_the_mentor_lifts_reports(actor, was, now))
+    kept_answers = tx.keeps_rule("only the mentor lifts a report, and not their own", answers_hold)
+    proved require kept_answers
+
+    are_reports_recorded = every_job(before, after, (was, now) => {
+      (some(earlier), some(job)) = (was, now) else return true
+      (first, end) = (before.record.count_under(job.id), record.count_under(job.id))
+      record_rules.misses_no_report(record, first, end, earlier, job)
+    })
+
+    kept_reported = tx.keeps_rule(
+      "each report is recorded, and only a recorded answer lifts it",
+      are_reports_recorded,
+    )
+    proved require kept_reported
+
+    are_reports_kept = record.all_changes(before.record, (_, was, _) => {
+      not (opened(was) is some(earlier) and record_rules.is_report_or_answer(earlier))
+    })
+
+    kept_for_good = tx.keeps_rule("reports and answers are kept for good", are_reports_kept)
+    proved require kept_for_good
   }
 }
 

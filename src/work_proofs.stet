@@ -105,7 +105,7 @@ pub fn reporting(
   }
 
   claim if succeeds {
-    first_new_entry(old db, db, job_id) is some(added) and identical(added.photo, photo)
+    is_first_new_entry(old db, db, job_id, added => identical(added.photo, photo))
   }
 
   reports.make(user, edit db, tx, job_id, step_id, words, photo)
@@ -137,10 +137,9 @@ pub fn answering(
   }
 
   claim if succeeds {
-    first_new_entry(old db, db, seen.value.job_id) is some(added)
-      and added.change is :answer(it)
-      and it.number == number
-      and it.answer == given
+    is_first_new_entry(old db, db, seen.value.job_id, added => {
+      added.change is :answer(it) and it.number == number and it.answer == given
+    })
   }
 
   reports.answer(user, edit db, edit tx, seen, number, given)
@@ -162,8 +161,18 @@ spec fn is_now(db: State, target: Target, progress: Progress) -> Bool {
   }
 }
 
-spec fn first_new_entry(before: State, after: State, job_id: Str) -> Entry? {
-  record_rules.entry_at(after.record, (job_id, before.record.count_in(:under(job_id))))
+// Whether the job's record has gained an entry, and the first that it gained meets this condition.
+spec fn is_first_new_entry(
+  before: State,
+  after: State,
+  job_id: Str,
+  passes: fn(Entry) -> Bool,
+) -> Bool {
+  every key: (Text, Int) {
+    if key.0 == job_id and key.1 == before.record.count_in(:under(job_id)) {
+      record_rules.entry_at(after.record, key) is some(added) and passes(added)
+    }
+  }
 }
 
 spec fn mentors(user: User, job: Job) -> Bool {
