@@ -173,6 +173,9 @@ fn work_through_a_job(shop: Workshop, name: Str) {
   renaming = calls.Edit.of(Plan { title: "Decal" }, Plan { title: "{name}'s decal" })
   _ = shop.mia.send(Server.steps.revise(id, decal, renaming))
   shop.mia.send(Server.steps.remove(seen(shop.mia, id, vinyl)))
+  shop.abe.send(Server.reports.add(id, wiring, "{name}'s nick", upload()))
+  expect shop.abe.get("/report_photos/{id}/1").status() == 200
+  shop.answer(id, wiring, 1)
   add_photo(shop.abe, id)
   shop.abe.send(Server.photos.remove(id, bolts, first_photo(shop.abe, id)))
   add_photo(shop.abe, id)
@@ -186,10 +189,6 @@ fn work_through_a_job(shop: Workshop, name: Str) {
   shop.mark_done(id, wiring)
   shop.send_back(id, wiring)
   shop.mark_done(id, decal)
-  shop.abe.send(Server.reports.add(id, wiring, "{name}'s nick", upload()))
-  expect shop.abe.get("/report_photos/{id}/1").status() == 200
-  shop.answer(id, wiring, 1)
-  shop.report(id, wiring, "{name}'s rust")
 
   // The test can't make up an approval, and tries this one as the apprentice only if it comes last.
   shop.approve(id, bolts)
