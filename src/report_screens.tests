@@ -4,7 +4,7 @@ import server/scenarios { wait }
 import ./account { signed_in }
 import ./main { play }
 import ./sheet { bolts, wiring }
-import ./workshop { carpet, floor_step, labels, workshop }
+import ./workshop { carpet, floor_step, labels, mirrors, workshop }
 
 with scenarios, test_tabs
 
@@ -103,5 +103,21 @@ test "a held step still takes photos, and the mentor is told why it can't be rem
       == ["This step can't be removed while it has an unanswered report."]
     shop.answer(id, labels, 1)
     expect becomes_true(5s, () => desk.is_visible("Remove Labels"))
+  })
+}
+
+test "a reported step's panel says nothing about removing it" {
+  play(() => {
+    shop = workshop()
+    id = shop.start_mirrors()
+    shop.report(id, mirrors, "Cracked glass")
+    desk = shop.mia.open_tab(each("/", "/jobs/{id}"))
+    desk.click(css(".step-title", text: "Mirrors"))
+    expect desk.has_text(css("dialog .report"), "Cracked glass")
+    expect not desk.has_text(css("dialog"), "remove")
+
+    desk.visit("/jobs/{id}?tab=plan")
+    expect desk.texts(css(".kept"))
+      == ["This step can't be removed while it has an unanswered report."]
   })
 }

@@ -125,3 +125,15 @@ pub fn Workshop.start_carpeting(self) -> Text {
   for plan in plans { @mia.send(Server.steps.add(id, plan)) }
   id
 }
+
+// The ids of the steps that `start_mirrors` adds to the bolts and the flooring.
+pub const van_labels = 3
+pub const mirrors = 4
+
+// Starts a job in which Floor covers Bolts. Labels and Mirrors stand alone.
+pub fn Workshop.start_mirrors(self) -> Text {
+  id = @start_short_job()
+  @mia.send(Server.steps.add(id, Plan { title: "Labels" }))
+  @mia.send(Server.steps.add(id, Plan { title: "Mirrors" }))
+  id
+}

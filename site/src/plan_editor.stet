@@ -3,6 +3,7 @@ import calls
 import icons { Icon }
 import extra/sortable { Sortable }
 import widgets/dialog
+import ../../share/wording
 import ../../src/job_sheet { JobSheet, ShownStep }
 import ../../src/steps
 import ./head_start { HeadStart }
@@ -82,7 +83,7 @@ view PlanRow(job: JobSheet, step: ShownStep, on.edit) {
     <div class="step-text">
       <strong class="step-title">{@title}</strong>
       <StepChips label="Covers" steps={job.steps} numbers={step.covers}/>
-      <KeptNote step={step}/>
+      <WhyKept step={step}/>
     </div>
     <div class="step-side">
       if step.stage is :ready | :held {
@@ -99,4 +100,13 @@ view PlanRow(job: JobSheet, step: ShownStep, on.edit) {
       }
     </div>
   </div>
+}
+
+// Says why a step that can be edited has no button to remove it.
+view WhyKept(step: ShownStep) {
+  if step.attempt > 1 {
+    <KeptNote step={step}/>
+  } else if step.is_reported and step.stage is :held {
+    <p class="muted kept">{wording.step_is_reported}</p>
+  }
 }

@@ -83,12 +83,10 @@ pub view SetbackNote(job: JobSheet, step: ShownStep) {
   }
 }
 
-// Tells the mentor why a step that they may edit has no button to remove it.
+// Tells the mentor that a reopened step can be reworded, but not removed.
 pub view KeptNote(step: ShownStep) {
   if step.attempt > 1 and step.stage is :ready | :held {
     <p class="muted kept">{wording.step_is_kept}</p>
-  } else if step.is_reported and step.stage is :held {
-    <p class="muted kept">{wording.step_is_reported}</p>
   }
 }
 
