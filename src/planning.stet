@@ -125,6 +125,7 @@ pub fn Sheet.remove(self, position: Size) -> Sheet {
   removed = @steps[position]
   if removed.was_ever_reopened() { fail Refusal.kept }
   if not removed.is_open() { fail Refusal.plan_is_fixed }
+  if not removed.final_photos.is_empty() { fail Refusal.has_final_photos }
   if @is_reported(removed) { fail Refusal.reported }
   var steps = @steps.map(step => bridged(step, removed))
   _ = steps.remove(position)

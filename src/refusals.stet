@@ -25,6 +25,11 @@ pub fn explain(refusal: Refusal) -> CallError {
     :answered => calls.invalid("That report has already been answered.")
     :own_report => calls.forbidden(wording.report_is_own)
     :too_late_to_repair => calls.invalid("That step has been done. To repair it, ask for rework.")
+    :not_approved => calls.invalid("That step isn't approved, so there's nothing to undo.")
+    :others_approval => calls.forbidden(others_approval)
+    :too_late_to_undo => calls.invalid(too_late_to_undo)
+    :covered(title) => calls.invalid(wording.step_is_covered(title))
+    :has_final_photos => calls.invalid(wording.step_has_final_photos)
   }
 }
 
@@ -37,3 +42,8 @@ const photos_changed = "This step's photos have changed since you looked, so not
 
 const on_hold =
   "A problem has been reported with this step, or with work beneath it. That needs an answer first."
+
+const others_approval = "You can only undo an approval that you gave. You can still ask for rework."
+
+const too_late_to_undo =
+  "An approval can only be undone for ten minutes. You can still ask for rework."

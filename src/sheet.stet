@@ -10,6 +10,7 @@ import ./report { Answer, Repair, Report, Words }
 import ./step { Mark, Plan, Progress, Reason, Step, Version, next }
 
 pub const max_steps = 100
+const undo_window = 10m
 
 // All code that makes a Sheet has to prove these, and one that's read from the disk is tested.
 pub type Sheet {
@@ -71,6 +72,11 @@ pub type Refusal =
   | answered
   | own_report
   | too_late_to_repair
+  | not_approved
+  | others_approval
+  | too_late_to_undo
+  | covered(by: Text)
+  | has_final_photos
 
 // ## What lies over what
 
@@ -224,6 +230,35 @@ pub fn Sheet.reopen(self, position: Size, reason: Reason) -> Sheet {
     }
   })
 
+  Sheet { ..self, steps }
+}
+
+// How much longer `by` may undo this step's approval. It fails unless they still may.
+pub fn Sheet.time_to_undo(self, position: Size, by: Str, at: Moment) -> Duration {
+  proved require position < @steps.size
+
+  :approved(approval) = @steps[position].progress else fail Refusal.not_approved
+  if approval.by != by { fail Refusal.others_approval }
+  if at - approval.at >= undo_window { fail Refusal.too_late_to_undo }
+  undo_window - (at - approval.at)
+}
+
+// `work` is the mark that the approval replaced, and `photo_ids` has all of the step's photos.
+pub fn Sheet.undo_approval(self, position: Size, work: Mark, photo_ids: [Text]) -> Sheet {
+  proved require position < @steps.size and @steps[position].is_approved()
+  claim succeeds == every top in @steps {
+    if top.covers(@steps[position]) { top.is_open() }
+  }
+
+  claim if succeeds { result.changes_only(self, position, :done(work)) }
+
+  step = @steps[position]
+  if @steps.first_where(top => top.covers(step) and not top.is_open()) is some(top) {
+    fail Refusal.covered(top.plan.title)
+  }
+
+  var steps = copy @steps
+  steps[position] = Step { ..step.moved_to(:done(work)), final_photos: photo_ids }
   Sheet { ..self, steps }
 }
 

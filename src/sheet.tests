@@ -42,6 +42,10 @@ pub fn approved(sheet: Sheet, ids: [Int]) -> Sheet {
 
 pub fn sent_back(sheet: Sheet, id: Int) -> Sheet { sheet.reopen(sheet.position_of(id), "Loose") }
 
+pub fn undone(sheet: Sheet, id: Int, photo_ids: [Text] = []) -> Sheet {
+  sheet.undo_approval(sheet.position_of(id), mark_by("abe"), photo_ids)
+}
+
 pub fn reported(sheet: Sheet, id: Int) -> Sheet {
   sheet.report(sheet.position_of(id), "Rust", has_photo: false, by: "abe", at: Moment.epoch())
 }
@@ -82,6 +86,37 @@ test "the reason for rework stays until the step is approved" {
   expect reopened.steps[2].setback is none  // The plywood was never laid.
   expect done(reopened, bolts).steps[0].setback == some(:sent_back("Loose"))
   expect approved(reopened, [bolts]).steps[0].setback is none
+}
+
+test "an approval can be undone by whoever gave it, for less than ten minutes" {
+  (sheet, start) = (approved(floor(), [bolts]), Moment.epoch())
+  expect sheet.time_to_undo(0, "mia", start) == 10m
+  expect sheet.time_to_undo(0, "mia", start + 10m - 1ms) == 1ms
+  expect sheet.time_to_undo(0, "mia", start + each(10m, 24h)) fails Refusal.too_late_to_undo
+  expect sheet.time_to_undo(0, "max", start) fails Refusal.others_approval
+  expect each(floor(), done(floor(), bolts))
+    .time_to_undo(0, "mia", start) fails Refusal.not_approved
+}
+
+test "an undo leaves the step waiting, in the same attempt, and without its old reason" {
+  redone = approved(sent_back(done(floor(), bolts), bolts), [bolts, wiring])
+  step = undone(redone, bolts).steps[0]
+  expect (step.progress, step.attempt, step.setback) == (:done(mark_by("abe")), 2, none)
+  expect step.revision > redone.steps[0].revision
+  expect undone(redone, bolts).steps[1..] == redone.steps[1..]
+}
+
+test "an approval isn't undone while the work is covered" {
+  inspected = approved(floor(), [bolts, wiring])
+  covered = each(done(inspected, plywood), approved(inspected, [plywood, vinyl]))
+  expect undone(covered, bolts) fails Refusal.covered("Plywood")
+  expect done(undone(sent_back(covered, plywood), bolts), plywood) fails Refusal.held_back("Bolts")
+}
+
+test "a step whose approval was undone can be removed only if that made no photo final" {
+  inspected = approved(floor(), [decal])
+  expect undone(inspected, decal).take_back(4).remove(4).steps.size == 4
+  expect undone(inspected, decal, ["a"]).take_back(4).remove(4) fails Refusal.has_final_photos
 }
 
 test "a step that's done again isn't the one that was seen before the rework" {

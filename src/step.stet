@@ -35,6 +35,9 @@ pub data Step {
   setback: Setback? = none,  // This stays until the step is approved.
   attempt: Int = 1,
   revision: Int = 1,  // This goes up with every change.
+
+  // The ids of the photos that it had when an approval was last undone. They stay final.
+  final_photos: List<Text> = [],
 }
 
 // A step as someone's screen showed it.
