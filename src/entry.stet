@@ -6,7 +6,15 @@ import ./report { Answer }
 import ./sheet { Sheet }
 import ./step { Step }
 
-pub type StepEvent = done | taken_back | approved | sent_back | uncovered | replanned | removed
+pub type StepEvent =
+  | done
+  | taken_back
+  | approved
+  | sent_back
+  | uncovered
+  | replanned
+  | removed
+  | approval_undone
 
 // A step's entry keeps its title, so that it still makes sense if the step is changed or removed.
 // A change of plan likewise has the titles of the steps that it stopped or began covering.
@@ -45,7 +53,8 @@ pub data Entry { by: Text, name: Text, at: Moment, change: Change, photo: SavedF
 pub fn Entry.is_about_a_report(self) -> Bool { @change is :report(_) | :answer(_) }
 
 pub fn Entry.is_about_work(self) -> Bool {
-  @change is :step(it) and it.event is :done | :taken_back | :approved | :sent_back | :uncovered
+  @change is :step(it)
+    and it.event is :done | :taken_back | :approved | :approval_undone | :sent_back | :uncovered
 }
 
 // What happened to each step between two versions of a sheet. Adding and moving steps are left out.
@@ -85,6 +94,7 @@ fn change_to(earlier: Step, old_steps: [Step], steps: [Step]) -> StepChange? {
   }
 
   match step.progress {
+    :done(_) if earlier.is_approved() => change(step, :approval_undone)
     :done(mark) => change(step, :done, mark.note)
     :approved(mark) => change(step, :approved, mark.note)
     :open if step.attempt == earlier.attempt => change(step, :taken_back)

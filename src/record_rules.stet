@@ -6,7 +6,7 @@ import ./entry { AnswerChange, Detail, Entry, ReportChange, StepChange }
 import ./job { Job }
 import ./rules { Actor }
 import ./state { RecordTable, UserName }
-import ./step { Step }
+import ./step { Mark, Step }
 
 type Names = store.Table<Text, UserName>
 
@@ -30,6 +30,27 @@ pub fn approves_no_own_work(rows: RecordTable, actor: Actor, was: Job?, now: Job
     step.progress is not :approved(_)
       or earlier.sheet.steps.has(step)
       or rows.count_by(it => it.marked_done, (job.id, step.id, actor.id)) == 0
+  })
+}
+
+// A step whose approval is undone gets back the mark that the record has for it.
+pub fn undos_restore_the_work(rows: RecordTable, was: Job?, now: Job?) -> Bool {
+  job = now else return true
+  rules.every_changed_step(was, now, (earlier, step) => {
+    not rules.is_approval_undone(earlier, step)
+      or (step.progress is :done(work) and is_last_mark(rows, job.id, step.id, work))
+  })
+}
+
+// Whether this is the name, time and note from when the step was last marked done.
+pub fn is_last_mark(rows: RecordTable, job_id: Str, step_id: Int, work: Mark) -> Bool {
+  keys = rows.all_by(it => it.marked_done).under((job_id, step_id)).keys()
+  keys.any(key => {
+    entry_at(rows, key) is some(saved)
+      and saved.change is :step(change)
+      and (saved.by, saved.at) == (work.by, work.at)
+      and change.note == work.note
+      and keys.all(other => other.1 <= key.1)
   })
 }
 
@@ -117,6 +138,10 @@ fn did_happen(change: StepChange, earlier: Step, step: Step, is_uncovered: Bool)
   }
 
   is_rework = step.attempt != earlier.attempt
+  if rules.is_approval_undone(earlier, step) {
+    return change.event is :approval_undone and change.note.is_empty()
+  }
+
   match (change.event, step.progress, step.setback) {
     (:done, :done(mark), _) | (:approved, :approved(mark), _) => change.note == mark.note
     (:taken_back, :open, _) => not is_rework

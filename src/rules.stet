@@ -75,15 +75,33 @@ pub fn approvals_are_the_mentors(actor: Actor, was: Job?, now: Job?) -> Bool {
 }
 
 // A step becomes done only by its job's apprentice, in their own name and at the true time. It was
-// open until then, so nobody can put their name to work that's already waiting.
+// open until then, so nobody can put their name to work that's already waiting. The only other way
+// is for its approval to be undone, which has rules of its own.
 pub fn work_is_the_apprentices(actor: Actor, was: Job?, now: Job?) -> Bool {
   steps_of(now).all(step => {
     :done(work) = step.progress else return true
     job = was else return false
     if job.sheet.steps.has(step) { return true }
+    if job.sheet.steps.any(earlier => is_approval_undone(earlier, step)) { return true }
     job.crew.apprentice_id == actor.id
       and actor.made(work)
       and job.sheet.steps.any(earlier => earlier.id == step.id and earlier.progress is :open)
+  })
+}
+
+pub fn is_approval_undone(earlier: Step, step: Step) -> Bool {
+  earlier.id == step.id and earlier.progress is :approved(_) and step.progress is :done(_)
+}
+
+// Only the job's mentor undoes an approval, only their own, and only within ten minutes of it.
+pub fn undos_are_own_and_prompt(actor: Actor, was: Job?, now: Job?) -> Bool {
+  job = was else return true
+  every_changed_step(was, now, (earlier, step) => {
+    not is_approval_undone(earlier, step)
+      or (actor.mentors(job)
+        and earlier.progress is :approved(approval)
+        and approval.by == actor.id
+        and actor.at - approval.at < 10m)
   })
 }
 
@@ -99,7 +117,7 @@ pub fn only_the_mentor_reopens(actor: Actor, was: Job?, now: Job?) -> Bool {
 pub fn only_the_crew_undo_work(actor: Actor, was: Job?, now: Job?) -> Bool {
   job = was else return true
   every_changed_step(was, now, (earlier, step) => {
-    not is_undone(earlier, step) or actor.mentors(job) or job.crew.apprentice_id == actor.id
+    not is_back_to_open(earlier, step) or actor.mentors(job) or job.crew.apprentice_id == actor.id
   })
 }
 
@@ -108,7 +126,7 @@ pub fn only_the_crew_undo_work(actor: Actor, was: Job?, now: Job?) -> Bool {
 pub fn rework_starts_an_attempt(actor: Actor, was: Job?, now: Job?) -> Bool {
   job = was else return true
   every_changed_step(was, now, (earlier, step) => {
-    if is_undone(earlier, step) and actor.mentors(job) {
+    if is_back_to_open(earlier, step) and actor.mentors(job) {
       step.attempt > earlier.attempt and step.setback is not none
     } else {
       step.attempt == earlier.attempt
@@ -123,16 +141,16 @@ pub fn reasons_stay_until_approved(was: Job?, now: Job?) -> Bool {
     earlier.setback is not some(:sent_back(_))
       or step.setback == earlier.setback
       or step.progress is :approved(_)
-      or (is_undone(earlier, step) and step.setback is some(:sent_back(_)))
+      or (is_back_to_open(earlier, step) and step.setback is some(:sent_back(_)))
   })
 }
 
-fn is_undone(earlier: Step, step: Step) -> Bool {
+fn is_back_to_open(earlier: Step, step: Step) -> Bool {
   earlier.progress is not :open and step.progress is :open
 }
 
 // Tests each step that has changed, apart from those that were added or removed.
-fn every_changed_step(was: Job?, now: Job?, rule: fn(Step, Step) -> Bool) -> Bool {
+pub fn every_changed_step(was: Job?, now: Job?, rule: fn(Step, Step) -> Bool) -> Bool {
   (some(earlier), some(job)) = (was, now) else return true
   job.sheet.steps.all(step => {
     step.id >= earlier.sheet.next_id
@@ -141,8 +159,8 @@ fn every_changed_step(was: Job?, now: Job?, rule: fn(Step, Step) -> Bool) -> Boo
   })
 }
 
-// A step is marked, taken back, approved, reopened or removed only if it's the very version that
-// was `seen`. The exception is a step that's reopened along with that one, because it lies over it.
+// A step changes its progress, or is removed, only if it's the very version that was `seen`. The
+// exception is a step that's reopened along with that one, because it lies over it.
 pub spec fn decides_only_what_was_seen(was: Job, now: Job, seen: Target?) -> Bool {
   (old_steps, steps) = (was.sheet.steps[..], now.sheet.steps[..])
   every i in 0..old_steps.size {
@@ -252,6 +270,24 @@ pub fn is_final(job: Job?, step_id: Int, photo: Photo) -> Bool {
   job is some(saved) and saved.sheet.steps.any(step => {
     step.id == step_id
       and (step.progress is :approved(_) or (step.attempt > 1 and photo.attempt < step.attempt))
+  })
+}
+
+// Such a photo is also still final once its approval has been undone.
+pub fn is_still_final(job: Job?, step_id: Int, photo_id: Str) -> Bool {
+  job is some(saved)
+    and saved.sheet.steps.any(step => step.id == step_id and step.final_photos.has(photo_id))
+}
+
+// An undo lists all of its step's photos as final, and nothing else changes that list.
+pub fn undos_keep_photos_final(db: State, was: Job?, now: Job?) -> Bool {
+  job = now else return true
+  every_changed_step(was, now, (earlier, step) => {
+    if is_approval_undone(earlier, step) {
+      db.photos.keys_in(:under((job.id, step.id))).all(key => step.final_photos.has(key.2))
+    } else {
+      step.final_photos == earlier.final_photos
+    }
   })
 }
 

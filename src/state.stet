@@ -279,8 +279,9 @@ pub State is saved_state.Stored {
     proved require kept_removals
 
     finals_hold = photos.all_changes(before.photos, (key, was, _) => {
+      job = opened(before.jobs.get(key.0))
       not (opened(was) is some(photo)
-        and rules.is_final(opened(before.jobs.get(key.0)), key.1, photo))
+        and (rules.is_final(job, key.1, photo) or rules.is_still_final(job, key.1, key.2)))
     })
 
     kept_finals = tx.keeps_rule("a photo that's final is never lost", finals_hold)
@@ -350,6 +351,24 @@ pub State is saved_state.Stored {
 
     kept_for_good = tx.keeps_rule("reports and answers are kept for good", are_reports_kept)
     proved require kept_for_good
+
+    undos_hold =
+      every_job(before, after, (was, now) => rules.undos_are_own_and_prompt(actor, was, now))
+    kept_undos =
+      tx.keeps_rule("a mentor undoes only their own approval, within ten minutes", undos_hold)
+    proved require kept_undos
+
+    is_restored = every_job(before, after, (was, now) => {
+      record_rules.undos_restore_the_work(before.record, was, now)
+    })
+
+    kept_restored = tx.keeps_rule("an undo brings back the apprentice's mark", is_restored)
+    proved require kept_restored
+
+    stay_final =
+      every_job(before, after, (was, now) => rules.undos_keep_photos_final(before, was, now))
+    kept_final = tx.keeps_rule("photos stay final after an undo", stay_final)
+    proved require kept_final
   }
 }
 

@@ -8,9 +8,10 @@ import ./job { Crew, Details }
 import ./record
 import ./report { Answer, Remedy, Repair }
 import ./sheet {
-  Sheet, approved, bolts, decal, done, floor, mark_by, plywood, reported, sent_back, vinyl, wiring,
+  Sheet, approved, bolts, decal, done, floor, mark_by, plywood, reported, sent_back, undone, vinyl,
+  wiring,
 }
-import ./step { Plan }
+import ./step { Mark, Plan }
 
 const mia = acting("mia", :mentor)
 const abe = acting("abe", :apprentice)
@@ -210,8 +211,8 @@ test "only the crew turn a done step back to open" {
   waiting = done(floor(), bolts)
   expect rule_against(abe, waiting, waiting.take_back(0)) is none
   expect rule_against(mia, waiting, sent_back(waiting, bolts)) is none
-  undone = each(waiting.take_back(0), sent_back(waiting, bolts))
-  expect rule_against(each(admin, other_mentor, demoted_mia), waiting, undone)
+  opened_again = each(waiting.take_back(0), sent_back(waiting, bolts))
+  expect rule_against(each(admin, other_mentor, demoted_mia), waiting, opened_again)
     == "only the crew turn a done step back to open"
 }
 
@@ -260,7 +261,7 @@ test "the record is never rewritten, and goes only with its job" {
 
 test "the record of work outlasts even an attempt to delete its job" {
   var before = sample_state(Sheet())
-  event = each(StepEvent.done, :taken_back, :approved, :sent_back, :uncovered)
+  event = each(StepEvent.done, :taken_back, :approved, :approval_undone, :sent_back, :uncovered)
   before.record.put(("1", 1), Private("1", bolts_entry(event)))
   expect broken_rule_from(before, mia, db => db.remove_job("1"))
     == "the record of work is kept for good"
@@ -560,7 +561,7 @@ test "only the crew change a step's photos, and not once it's approved or reopen
   expect rule_against_removing(member, judged, by: member.id) == is_wrongly_removed
 }
 
-// Other rules stop each way of losing one first, so no change can be made to break just this one.
+// Until an approval is undone, other rules stop each way of losing one first.
 test "a photo is final once its attempt has been approved or reopened" {
   expect rules.is_final(sample_job(sheet: judged_sheet()), bolts, photo_by("abe"))
   redone = done(sent_back(done(floor(), bolts), bolts), bolts)
@@ -630,4 +631,70 @@ test "a removed step takes its photos with it, and a deleted job takes its recor
   })
 
   expect half_deleted == rule
+}
+
+// ## Undoing an approval
+
+const is_wrongly_undone = "a mentor undoes only their own approval, within ten minutes"
+
+// Abe marked the bolts done and added a photo, and `by` approved them.
+fn approved_by(by: Str) -> State {
+  var state = photographed(done(floor(), bolts).approve(0, mark_by(by)))
+  state.record.put(("1", 1), Private("1", entry_by("abe")))
+  state
+}
+
+fn rule_against_undoing(
+  actor: rules.Actor,
+  before: State,
+  work: Mark = mark_by("abe"),
+  photo_ids: [Text] = ["p"],
+) -> Text? {
+  job = opened(before.jobs.get("1")) else panic("that's the sample job")
+  broken_rule_from(before, actor, db => {
+    record.save_sheet(edit db, tx_of(actor), job, job.sheet.undo_approval(0, work, photo_ids))
+  })
+}
+
+test "only the job's mentor undoes an approval, only their own, and only for ten minutes" {
+  (in_time, late) = (mia.at + 10m - 1ms, mia.at + 10m)
+  expect rule_against_undoing(rules.Actor { ..mia, at: in_time }, approved_by("mia")) is none
+  expect rule_against_undoing(rules.Actor { ..mia, at: late }, approved_by("mia"))
+    == is_wrongly_undone
+  expect rule_against_undoing(mia, approved_by("max")) == is_wrongly_undone
+  other = each(admin, other_mentor, demoted_mia)
+  expect rule_against_undoing(other, approved_by(other.id))
+    == "only the mentor reopens approved work"
+}
+
+test "an undo brings back the last mark, with its name, its time and its note" {
+  (rule, right) = ("an undo brings back the apprentice's mark", mark_by("abe"))
+  wrong = each(mark_by("mia"), Mark { ..right, at: right.at + 1m }, Mark { ..right, note: "Fine" })
+  expect rule_against_undoing(mia, approved_by("mia"), work: wrong) == rule
+
+  var done_again = approved_by("mia")
+  done_again.record.put(("1", 2), Private("1", entry_by("ada")))
+  expect rule_against_undoing(mia, done_again, work: right) == rule
+  expect rule_against_undoing(mia, done_again, work: mark_by("ada")) is none
+}
+
+test "an undo is recorded as that, and not as rework or as new work" {
+  event = each(StepEvent.all)
+  broken = broken_rule_from(approved_by("mia"), mia, db => {
+    db.save_job(sample_job(sheet: undone(approved(floor(), [bolts]), bolts, ["p"])))
+    db.record.put(("1", 2), Private("1", bolts_entry(event)))
+  })
+
+  expect broken == if event is :approval_undone { none } else { some(is_missing) }
+}
+
+test "an approval's photos are still final once it's undone" {
+  rule = "photos stay final after an undo"
+  expect rule_against_undoing(mia, approved_by("mia"), photo_ids: []) == rule
+
+  inspected = approved(floor(), [bolts])
+  (listed, unlisted) = (undone(inspected, bolts, ["p"]), undone(inspected, bolts))
+  expect rule_against(abe, listed, unlisted.take_back(0)) == rule
+  expect rule_against_removing(abe, listed, by: "abe") == "a photo that's final is never lost"
+  expect rule_against_removing(abe, unlisted, by: "abe") is none
 }

@@ -125,6 +125,7 @@ fn sentence(event: StepEvent, title: Str) -> Text {
     :done => "marked “{title}” done"
     :taken_back => "took back “{title}”"
     :approved => "approved “{title}”"
+    :approval_undone => "undid the approval of “{title}”"
     :sent_back => "asked for rework on “{title}”"
     :uncovered => "reopened “{title}”, along with the work beneath it"
     :replanned => "changed the plan for “{title}”"
@@ -144,7 +145,7 @@ table name_of(detail: Detail) -> Str {
 }
 
 table look_of(event: StepEvent) -> Look {
-  :done                    => :to_inspect
+  :done or :approval_undone => :to_inspect
   :approved                => :approved
   :sent_back or :uncovered => :redo
   else                     => :ready
