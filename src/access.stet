@@ -121,6 +121,8 @@ pub fn photo_refusal(user: User, of_step: Step, photo: Photo) -> Str? {
     return "That work has been inspected, so its photos are kept."
   }
 
+  if of_step.final_photos.has(photo.id) { return "That photo was once approved, so it's kept." }
+
   none
 }
 

@@ -16,11 +16,17 @@ import ./work
 import ./workshop { Workshop, details, go_ahead, no_photos, seen, workshop }
 import ./jobs { Heading }
 
+type Decision = approve | undo | reopen
+
 // This fails if a crew can see or change another's job, or someone can go beyond their role. It
 // finds each export by itself.
 test "each route keeps crews apart" with scenarios {
   set_time_limit(5m)
-  access_test.run(play, set_up_crew, [
+
+  // It tries a decision as the apprentice only if that comes last, so each has a turn.
+  decisions: List<Decision> =
+    each([:reopen, :approve], [:reopen, :approve, :undo], [:approve, :undo, :reopen])
+  var exceptions: List<access_test.Exception> = [
     :shared("/_calls/account/join"),
     :shared("/_calls/reset/*"),
     // Every mentor sees who works in the shop, and can take any of them on as an apprentice.
@@ -28,13 +34,16 @@ test "each route keeps crews apart" with scenarios {
     :shared_input("/_calls/jobs/start", "apprentice_id"),
     :shared_input("/_calls/crew/change", "apprentice_id"),
     :shared_input("/_calls/crew/change", "mentor_id"),
-  ])
+  ]
+
+  if not decisions.has(:undo) { exceptions.push(:untested("/_calls/work/undo_approval")) }
+  access_test.run(play, name => set_up_crew(name, decisions), exceptions)
 }
 
 // Each seed takes half a minute, so this tries four of the 128.
 test "no sequence of requests breaks a rule or gets a 500" with scenarios {
   set_time_limit(10m)
-  request_search.run(play, each(0, 1, 2, 3), set_up_crew, requests: 300)
+  request_search.run(play, each(0, 1, 2, 3), name => set_up_crew(name, Decision.all), requests: 300)
 }
 
 // The first test lets a `:shared` route send anything. This one plays a scene twice, changing only
@@ -111,6 +120,7 @@ fn try_every_change(outsider: TestClient, job_id: Str) {
   _ = outsider.post_call(Server.account.rename(calls.Edit.of("Someone", "Someone else")))
   _ = outsider.post_call(Server.people.withdraw("someone"))
   _ = outsider.post_call(Server.work.approve(guess, no_photos()))
+  _ = outsider.post_call(Server.work.undo_approval(guess))
   _ = outsider.post_call(Server.work.reopen(guess, "No."))
 }
 
@@ -127,14 +137,14 @@ const not_for_apprentices = """
   """
 
 // This is called for each of two crews, on one server. A crew is a mentor and their apprentice.
-fn set_up_crew(name: Str) -> Customer {
+fn set_up_crew(name: Str, decisions: [Decision]) -> Customer {
   (signed_out, admin) = (joined("old-{name}"), signed_in("admin"))
   expect signed_out.post("/_calls/sign_out", "").status() == 204
   shop = workshop(mentor: "mentor-{name}", apprentice: name)
   (leaver, leaver_id) = invited("left-{name}", :mentor)
   _ = leaver.send(Server.jobs.start(details("{name}'s lift"), shop.abe_id))
   change_accounts(admin, name)
-  work_through_a_job(shop, name)
+  work_through_a_job(shop, name, decisions)
   Customer {
     people: [shop.mia, shop.abe],
     staff: [copy admin],  // They may see every job.
@@ -159,7 +169,7 @@ fn change_accounts(admin: TestClient, name: Str) {
 }
 
 // Most of these calls work only once, so the test has everyone else try each of them first.
-fn work_through_a_job(shop: Workshop, name: Str) {
+fn work_through_a_job(shop: Workshop, name: Str, decisions: [Decision]) {
   id = shop.start_floor("{name}'s floor")
   shop.mia.send(Server.steps.copy_from(shop.start_job("{name}'s copy"), id))
   shop.mia.send(Server.steps.use_standard_plan(shop.start_job("{name}'s ramp"), :ramp))
@@ -182,14 +192,13 @@ fn work_through_a_job(shop: Workshop, name: Str) {
   expect shop.abe.get("/photos/{id}/{bolts}/{first_photo(shop.abe, id)}").status() == 200
   _ = shop.abe.send(Server.photos.of_step(id, bolts))
   shop.mark_done(id, bolts)
-  shop.send_back(id, bolts)
-  shop.mark_done(id, bolts)
   shop.abe.send(Server.work.take_back(seen(shop.abe, id, bolts)))
-  shop.mark_done(id, bolts)
-  shop.mark_done(id, wiring)
-  shop.send_back(id, wiring)
-  shop.mark_done(id, decal)
-
-  // The test can't make up an approval, and tries this one as the apprentice only if it comes last.
-  shop.approve(id, bolts)
+  for step_id in [bolts, wiring, decal] { shop.mark_done(id, step_id) }
+  for decision in decisions {
+    match decision {
+      :approve => shop.approve(id, bolts)
+      :undo => shop.undo(id, bolts)
+      :reopen => shop.send_back(id, wiring)
+    }
+  }
 }

@@ -37,6 +37,7 @@ pub type Call =
   | mark_done(Seen<Target>, Note)
   | take_back(Seen<Target>)
   | approve(Seen<Target>, Seen<PhotoVersion>, Note)
+  | undo_approval(Seen<Target>)
   | reopen(Seen<Target>, Reason)
   | report(Int, Words, SavedFile?)
   | answer(Seen<Target>, Int, Answer)
@@ -62,6 +63,7 @@ fn send(user: User, edit db: State, edit tx: Tx, id: Text, call: Call) {
     :take_back(seen) => work.take_back(user, edit db, edit tx, seen)
     :approve(seen, photos_seen, note) =>
       work.approve(user, edit db, edit tx, seen, photos_seen, note)
+    :undo_approval(seen) => work.undo_approval(user, edit db, edit tx, seen)
     :reopen(seen, reason) => work.reopen(user, edit db, edit tx, seen, reason)
     :report(step_id, words, photo) => reports.make(user, edit db, tx, id, step_id, words, photo)
     :answer(seen, number, given) => reports.answer(user, edit db, edit tx, seen, number, given)
@@ -77,6 +79,7 @@ spec fn is_about(call: Call, job_id: Str) -> Bool {
       | :mark_done(seen, _)
       | :take_back(seen)
       | :approve(seen, _, _)
+      | :undo_approval(seen)
       | :reopen(seen, _)
       | :answer(seen, _, _) => seen.value.job_id == job_id
     else => true

@@ -13,6 +13,7 @@ import ./record_rules {
 import ./rules { Actor }
 import ./sheet { Sheet }
 import ./state { RecordTable, State }
+import ./step { Mark, Note }
 
 // Pass `seen` to save a decision on a step, and `photos_seen` too if that's an approval.
 pub fn save_sheet(
@@ -206,6 +207,18 @@ spec fn is_appended(was: RecordTable, now: RecordTable, job_id: Str, entries: [E
 // Gives the oldest entries first.
 pub fn entries_of(db: State, user: User, job_id: Str) -> List<Entry> {
   access.read_rows(db, user, job_id, db.record.all().under(job_id).values())
+}
+
+// An approval takes the place of the apprentice's mark on the step, so this reads it from the record.
+pub fn last_mark(db: State, user: User, job_id: Str, step_id: Int) -> Mark {
+  claim if succeeds { record_rules.is_last_mark(db.record, job_id, step_id, result) }
+
+  keys = db.record.all_by(it => it.marked_done).under((job_id, step_id)).keys()
+  last = keys.max_by(key => key.1) else panic("approved work was marked done")
+  row = db.record.get(last) else panic("an index has only saved rows")
+  saved = access.read_rows(db, user, job_id, [row])[0]
+  :step(change) = saved.change else panic("only a step is marked done")
+  Mark { by: saved.by, at: saved.at, note: Note.of(change.note) else panic("it was a Note") }
 }
 
 // People choose their own names, so one that was borrowed for a moment mustn't be all that's shown.

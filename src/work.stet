@@ -50,6 +50,17 @@ export mutation approve(
   record.save_sheet(edit db, tx, job, sheet, seen: seen, photos_seen: photos_seen)
 }
 
+// For an approval that was given by mistake. The step then waits to be inspected, as it did before.
+export mutation undo_approval(user: User, edit db: State, edit tx: Tx, seen: Seen<Target>) {
+  (job, position) = access.step(db, user, seen.value, :inspect)
+  _ = job.sheet.time_to_undo(position, user.id, tx.now) catch refusal { fail explain(refusal) }
+  step_id = job.sheet.steps[position].id
+  work = record.last_mark(db, user, job.id, step_id)
+  photo_ids = db.photos.keys_in(:under((job.id, step_id))).map(key => copy key.2)
+  sheet = job.sheet.undo_approval(position, work, photo_ids) catch refusal { fail explain(refusal) }
+  record.save_sheet(edit db, tx, job, sheet, seen: seen)
+}
+
 // Asks for rework on a step that's done or approved.
 export mutation reopen(
   user: User,

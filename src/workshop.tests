@@ -1,6 +1,6 @@
 // The people and the job that most scenes begin with.
 import calls { Seen }
-import server/scenarios { TestClient }
+import server/scenarios { TestClient, wait }
 import ./job { Details, PhotoVersion, Target }
 import ./job_sheet { ShownStep }
 import ./outlook { Stage }
@@ -61,6 +61,10 @@ pub fn Workshop.approve(self, job_id: Str, step_id: Int) {
   @mia.send(Server.work.approve(seen(@mia, job_id, step_id), photos_seen(@mia, job_id, step_id)))
 }
 
+pub fn Workshop.undo(self, job_id: Str, step_id: Int) {
+  @mia.send(Server.work.undo_approval(seen(@mia, job_id, step_id)))
+}
+
 pub fn Workshop.send_back(self, job_id: Str, step_id: Int) {
   @mia.send(Server.work.reopen(seen(@mia, job_id, step_id), "It's loose."))
 }
@@ -87,6 +91,12 @@ pub fn Workshop.complete(self, job_id: Str, step_ids: [Int]) {
     @mark_done(job_id, step_id)
     @approve(job_id, step_id)
   }
+}
+
+// Waits until this long after the step was marked done or approved.
+pub fn Workshop.wait_from_mark(self, job_id: Str, step_id: Int, time: Duration) {
+  mark = step_of(@mia, job_id, step_id).mark else panic("that step is open")
+  wait(mark.at + time - Clock.now())
 }
 
 pub fn Workshop.stages(self, job_id: Str) -> List<Stage> {

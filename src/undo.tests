@@ -1,0 +1,214 @@
+// Undoing an approval, as the server takes it.
+import calls { Edit, Seen }
+import tasks
+import server/scenarios { kill, start, wait }
+import ./account { signed_in }
+import ./crew
+import ./entry { StepEvent }
+import ./job { Crew }
+import ./main { play }
+import ./people { invited }
+import ./photos { add_photo, first_photo }
+import ./record
+import ./sheet { bolts }
+import ./steps
+import ./today
+import ./work
+import ./workshop { Workshop, flooring, mirrors, seen, step_of, van_labels, workshop }
+import ./job_sheet
+
+with scenarios
+
+fn Workshop.events(self, job_id: Str) -> List<StepEvent> {
+  @mia.send(Server.record.of_job(job_id)).filter_map(shown => {
+    if shown.change is :step(it) { some(it.event) } else { none }
+  })
+}
+
+fn Workshop.hand_over(self, job_id: Str, from: Text, to: Text) {
+  crew = Crew { mentor_id: from, apprentice_id: @abe_id }
+  change = Edit.of(crew, Crew { ..crew, mentor_id: to })
+  _ = signed_in("admin").send(Server.crew.change(job_id, change))
+}
+
+test "an undo leaves the step waiting as it was, and a new approval has its own ten minutes" {
+  play(() => {
+    shop = workshop()
+    id = shop.start_mirrors()
+    shop.abe.send(Server.work.mark_done(seen(shop.abe, id, bolts), "45 Nm"))
+    marked = step_of(shop.mia, id, bolts).mark
+    wait(20m)
+    shop.approve(id, bolts)
+    wait(2m)
+    shop.undo(id, bolts)
+    step = step_of(shop.abe, id, bolts)
+    expect step.attempt == 1 and step.mark == marked
+    expect marked is some(mark) and (mark.name, mark.note) == ("abe", "45 Nm")
+    expect shop.stages(id) == [:to_inspect, :held, :ready, :ready]
+    expect shop.events(id) == [:done, :approved, :approval_undone]
+
+    wait(18m)
+    shop.approve(id, bolts)
+    wait(5m)
+    shop.undo(id, bolts)
+    expect step_of(shop.abe, id, bolts).mark == marked
+  })
+}
+
+test "an undo is accepted until ten minutes are up, even after a restart" {
+  play(() => {
+    shop = workshop()
+    id = shop.start_mirrors()
+    shop.complete(id, [van_labels])
+    undo = Server.work.undo_approval(seen(shop.mia, id, van_labels))
+    kill()
+    start([])
+    if each(true, false) {
+      shop.wait_from_mark(id, van_labels, 10m - 1s)
+      shop.mia.send(undo)
+      expect shop.stages(id)[2] is :to_inspect
+    } else {
+      shop.wait_from_mark(id, van_labels, 10m)
+      expect shop.mia.send(undo) fails e
+        and e.message
+          == "An approval can only be undone for ten minutes. You can still ask for rework."
+      expect shop.events(id) == [:done, :approved]
+    }
+  })
+}
+
+test "the step returns to the mentor's list, having waited since it was marked done" {
+  play(() => {
+    shop = workshop()
+    id = shop.start_mirrors()
+    shop.mark_done(id, van_labels)
+    wait(5m)
+    shop.mark_done(id, mirrors)
+    wait(5m)
+    shop.approve(id, van_labels)
+    wait(1m)
+    shop.undo(id, van_labels)
+    listed = shop.mia.send(Server.today.get()).inspections
+    expect listed.map(it => (Int(it.position), Int(it.holding_up))) == [(2, 0), (3, 0)]
+  })
+}
+
+test "an undo makes a finished job unfinished, until the step is approved again" {
+  play(() => {
+    shop = workshop()
+    id = shop.start_mirrors()
+    shop.complete(id, [bolts, flooring, van_labels, mirrors])
+    wait(1m)
+    shop.undo(id, mirrors)
+    expect shop.stages(id) == [:approved, :approved, :approved, :to_inspect]
+    for person in [copy shop.mia, copy shop.abe] {
+      expect person.send(Server.today.get()).jobs is [job] and job.id == id and not job.is_finished
+    }
+
+    shop.approve(id, mirrors)
+    expect shop.mia.send(Server.job_sheet.get(id)).is_finished
+  })
+}
+
+test "only the job's present mentor undoes an approval, and only one that they gave" {
+  play(() => {
+    (shop, (max, max_id)) = (workshop(), invited("max", :mentor))
+    id = shop.start_mirrors()
+    shop.complete(id, [van_labels])
+    undo = Server.work.undo_approval(seen(shop.mia, id, van_labels))
+    for other in [copy shop.abe, signed_in("admin")] {
+      expect other.send(undo) fails e and e.kind is :forbidden
+    }
+
+    expect max.send(undo) fails e and e.kind is :not_found
+    wait(1m)
+    shop.hand_over(id, shop.mia_id, max_id)
+    expect shop.mia.send(undo) fails e and e.kind is :not_found
+    expect max.send(undo) fails e and e.message.starts_with("You can only undo an approval that")
+    expect step_of(max, id, van_labels).stage is :approved
+
+    shop.hand_over(id, max_id, shop.mia_id)
+    shop.mia.send(undo)
+  })
+}
+
+test "an undo is refused if the step has changed since it was shown, or isn't approved" {
+  play(() => {
+    shop = workshop()
+    id = shop.start_mirrors()
+    shop.complete(id, [van_labels])
+    from_desk = Server.work.undo_approval(seen(shop.mia, id, van_labels))
+    shop.undo(id, van_labels)
+    shop.approve(id, van_labels)
+    expect shop.mia.send(from_desk) fails e and e.code == "changed_elsewhere"
+    shop.mark_done(id, bolts)
+    expect shop.undo(id, each(mirrors, bolts)) fails e
+      and e.message == "That step isn't approved, so there's nothing to undo."
+    expect shop.stages(id) == [:to_inspect, :held, :approved, :ready]
+  })
+}
+
+test "an undo is refused while the work is covered, and accepted once it's clear" {
+  play(() => {
+    shop = workshop()
+    id = shop.start_mirrors()
+    shop.complete(id, [bolts, flooring])
+    refusal =
+      "This approval can't be undone while “Floor” covers the work. You can still ask for rework."
+    expect shop.undo(id, bolts) fails e and e.message == refusal
+    shop.undo(id, flooring)
+    expect shop.undo(id, bolts) fails e and e.message == refusal
+    shop.abe.send(Server.work.take_back(seen(shop.abe, id, flooring)))
+    shop.undo(id, bolts)
+    expect shop.stages(id) == [:to_inspect, :held, :ready, :ready]
+  })
+}
+
+test "if the floor goes down as the bolts' approval is undone, just one goes through" {
+  play(() => {
+    shop = workshop()
+    id = shop.start_short_job()
+    shop.complete(id, [bolts])
+    racers = [
+      (copy shop.abe, Server.work.mark_done(seen(shop.abe, id, flooring))),
+      (copy shop.mia, Server.work.undo_approval(seen(shop.mia, id, bolts))),
+    ]
+    simulate(only: [], () => {
+      statuses = tasks.map_index(2, i => racers[i].0.post_call(racers[i].1).status())
+      expect (statuses == [200, 400] and shop.stages(id) == [:approved, :to_inspect])
+        or (statuses == [400, 200] and shop.stages(id) == [:to_inspect, :held])
+    })
+  })
+}
+
+test "a report doesn't stop an undo, and then holds the step" {
+  play(() => {
+    shop = workshop()
+    id = shop.start_mirrors()
+    shop.complete(id, [bolts])
+    shop.report(id, bolts)
+    shop.undo(id, bolts)
+    expect shop.approve(id, bolts) fails e and e.message.starts_with("A problem has been reported")
+  })
+}
+
+test "the photos that an approval made final outlast its undo, and later ones aren't final" {
+  play(() => {
+    shop = workshop()
+    id = shop.start_mirrors()
+    add_photo(shop.abe, id)
+    shop.complete(id, [bolts])
+    shop.undo(id, bolts)
+    add_photo(shop.abe, id)
+    [first, later] = shop.abe.send(Server.photos.of_step(id, bolts)).photos else panic("two")
+    expect (first.may_remove, later.may_remove) == (false, true)
+    expect shop.abe.send(Server.photos.remove(id, bolts, first.id)) fails e
+      and e.message == "That photo was once approved, so it's kept."
+    shop.abe.send(Server.photos.remove(id, bolts, later.id))
+
+    shop.abe.send(Server.work.take_back(seen(shop.abe, id, bolts)))
+    expect shop.mia.send(Server.steps.remove(seen(shop.mia, id, bolts))) fails e
+      and e.message.starts_with("This step can't be removed, since its photos were once approved.")
+    expect shop.mia.get("/photos/{id}/{bolts}/{first_photo(shop.mia, id)}").status() == 200
+  })
+}
