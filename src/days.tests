@@ -82,16 +82,17 @@ fn Day.open_screen(self, job: Int, position: Int) -> Screen {
 fn Day.press(edit self, screen: Screen, move: Move, by: Person? = none) {
   job = copy @model.jobs[screen.job]
   usual = if move is :mark_done | :take_back { job.apprentice else :abe } else { job.mentor }
-  who = by else usual
+  (who, now) = (by else usual, Clock.now())
   reply = @client(who).post_call(match move {
     :mark_done => Server.work.mark_done(screen.seen)
     :take_back => Server.work.take_back(screen.seen)
     :approve => Server.work.approve(screen.seen, no_photos())
+    :undo => Server.work.undo_approval(screen.seen)
     :reopen => Server.work.reopen(screen.seen, "Again, please.")
     :remove => Server.steps.remove(screen.seen)
   })
 
-  agree(reply, @model.make(who, screen.job, move, screen.step))
+  agree(reply, @model.make(who, screen.job, move, screen.step, now))
 }
 
 fn Day.report(edit self, screen: Screen, by: Person? = none) {
@@ -249,6 +250,7 @@ type Event =
   | report(Index)
   | answer(Index, Verdict)
   | answer_there(Verdict)
+  | wait_five_minutes
 
 test "the server agrees with the model on one job" (
   links: List<(Index, Index)>,
@@ -275,6 +277,7 @@ test "the server agrees with the model on one job" (
         :report(index) => day.report(day.open_screen(0, index))
         :answer(index, verdict) => day.answer_one(0, index, verdict)
         :answer_there(verdict) => day.answer_there(old_screen, verdict)
+        :wait_five_minutes => wait(5m)
       }
 
       day.compare([:mia])
@@ -295,7 +298,7 @@ fn Day.anything_happens(edit self, edit old_screen: Screen) {
   ids = known.steps.map(step => step.id)
   if ids.is_empty() { return @add(planner, job, []) }
   position = Sim.below(ids.size)
-  match Sim.below(30) {
+  match Sim.below(34) {
     0..=3 => @finish_what_is_ready(job)
     4..=8 => @press(@open_screen(job, position), sim.one_of(Move.all), by: stranger)
     9 => old_screen = @open_screen(job, position)
@@ -336,6 +339,11 @@ fn Day.anything_happens(edit self, edit old_screen: Screen) {
       @report(if one_in(3) { copy old_screen } else { @open_screen(job, position) }, by: stranger)
     23..=27 => @answer_one(job, position, sim.one_of(Verdict.all), by: stranger)
     28 => @answer_there(old_screen, sim.one_of(Verdict.all), by: stranger)
+    29..=31 => {
+      approved = known.steps.find_last_where(step => step.status is :approved)
+      @press(@open_screen(job, approved else position), :undo, by: stranger)
+    }
+    32 => wait(5m)
     else => if one_in(4) {
       kill()
       start([])

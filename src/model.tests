@@ -2,9 +2,12 @@
 // shares no code with the server, and has to stay that way.
 
 pub type Person = mia | max | abe | bea | admin
-pub type Move = mark_done | take_back | approve | reopen | remove
+pub type Move = mark_done | take_back | approve | undo | reopen | remove
 pub type Verdict = go_ahead | rework | repair_first
 pub type Status = open | done(turn: Int) | approved
+
+// `turn` is when the work was marked done.
+pub data Approval { by: Person, at: Moment, turn: Int }
 
 pub table Outcome | http_status: Int {
   accepted        | 200
@@ -20,6 +23,7 @@ pub data ModelStep {
   covers: List<Int>,
   status: Status = :open,
   doers: List<Person> = [],  // Everyone who has ever marked it done.
+  approval: Approval? = none,  // The latest, whether or not it still stands.
   attempt: Int = 1,
   changes: Int = 0,
 }
@@ -183,10 +187,10 @@ fn ModelJob.remove(edit self, who: Person, position: Int) {
 }
 
 // `shown` is the step as it was when the person's screen was opened.
-pub fn Model.make(edit self, who: Person, index: Int, move: Move, shown: ModelStep) -> Outcome {
+pub fn Model.make(edit self, who: Person, index: Int, move: Move, shown: ModelStep, now: Moment) -> Outcome {
   is_theirs = match move {
     :mark_done | :take_back => @jobs[index].apprentice == who
-    :approve | :reopen | :remove => @mentors_job(who, index)
+    :approve | :undo | :reopen | :remove => @mentors_job(who, index)
   }
 
   if not is_theirs { return @turn_away(who, index) }
@@ -208,7 +212,16 @@ pub fn Model.make(edit self, who: Person, index: Int, move: Move, shown: ModelSt
     // theirs.
     (:approve, :done(_)) if is_held and shown.doers.last() != who => return :refused
     (:approve, :done(_)) if shown.doers.has(who) => return :forbidden
-    (:approve, :done(_)) => job.set(who, "approved", position, :approved)
+    (:approve, :done(done_at)) => {
+      job.set(who, "approved", position, :approved)
+      job.steps[position].approval = Approval { by: who, at: now, turn: done_at }
+    }
+    (:undo, :approved) if shown.approval is some(approval) => {
+      if approval.by != who { return :forbidden }
+      is_covered = job.steps.any(top => job.hides(top, shown) and top.status != :open)
+      if now >= approval.at + 600s or is_covered { return :refused }
+      job.set(who, "approval_undone", position, :done(approval.turn))
+    }
     (:reopen, :done(_) | :approved) => job.reopen(who, position)
     (:remove, :open) if shown.attempt == 1 and not is_reported => job.remove(who, position)
     else => return :refused
