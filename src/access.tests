@@ -194,6 +194,7 @@ fn work_through_a_job(shop: Workshop, name: Str, decisions: [Decision]) {
   shop.mark_done(id, bolts)
   shop.abe.send(Server.work.take_back(seen(shop.abe, id, bolts)))
   for step_id in [bolts, wiring, decal] { shop.mark_done(id, step_id) }
+  _ = shop.mia.send(Server.work.time_to_undo(id, bolts))
   for decision in decisions {
     match decision {
       :approve => shop.approve(id, bolts)

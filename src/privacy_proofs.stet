@@ -38,6 +38,7 @@ pub type Call =
   | take_back(Seen<Target>)
   | approve(Seen<Target>, Seen<PhotoVersion>, Note)
   | undo_approval(Seen<Target>)
+  | get_time_to_undo(Int)
   | reopen(Seen<Target>, Reason)
   | report(Int, Words, SavedFile?)
   | answer(Seen<Target>, Int, Answer)
@@ -64,6 +65,7 @@ fn send(user: User, edit db: State, edit tx: Tx, id: Text, call: Call) {
     :approve(seen, photos_seen, note) =>
       work.approve(user, edit db, edit tx, seen, photos_seen, note)
     :undo_approval(seen) => work.undo_approval(user, edit db, edit tx, seen)
+    :get_time_to_undo(step_id) => _ = work.time_to_undo(user, db, tx.now, id, step_id)
     :reopen(seen, reason) => work.reopen(user, edit db, edit tx, seen, reason)
     :report(step_id, words, photo) => reports.make(user, edit db, tx, id, step_id, words, photo)
     :answer(seen, number, given) => reports.answer(user, edit db, edit tx, seen, number, given)

@@ -1,7 +1,8 @@
 // The apprentice marks steps as done, and the mentor approves them or asks for rework. Each takes
 // the step as the person's screen showed it, and is refused if it has changed since.
 import calls { Seen }
-import server/backend { Tx, User }
+import time
+import server/backend { Now, Tx, User }
 import ./access
 import ./job { PhotoVersion, Target }
 import ./record
@@ -59,6 +60,13 @@ export mutation undo_approval(user: User, edit db: State, edit tx: Tx, seen: See
   photo_ids = db.photos.keys_in(:under((job.id, step_id))).map(key => copy key.2)
   sheet = job.sheet.undo_approval(position, work, photo_ids) catch refusal { fail explain(refusal) }
   record.save_sheet(edit db, tx, job, sheet, seen: seen)
+}
+
+// How much longer the user may undo this step's approval, if at all. The page counts this down,
+// since its own clock may be wrong.
+export query time_to_undo(user: User, db: State, now: Now, job_id: Text, step_id: Int) -> time.Milliseconds? {
+  job = access.job(db, user, job_id, :inspect)
+  job.sheet.time_to_undo(job.sheet.position_of(step_id), user.id, now) catch _ { return none }
 }
 
 // Asks for rework on a step that's done or approved.

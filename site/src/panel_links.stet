@@ -25,4 +25,7 @@ pub fn on_today(step: ShownStep) -> Href {
   }
 }
 
-fn is_redone(step: ShownStep) -> Bool { step.stage is :to_inspect and step.attempt > first_attempt }
+// Approved work counts, so that its panel doesn't take an undo for rework.
+fn is_redone(step: ShownStep) -> Bool {
+  step.stage is :to_inspect | :approved and step.attempt > first_attempt
+}

@@ -4,6 +4,7 @@ import drafts
 import editing { Draft }
 import icons { Icon }
 import widgets/toasts
+import ../../share/wording
 import ../../src/job { PhotoVersion, Target }
 import ../../src/job_sheet { JobSheet, ShownStep }
 import ../../src/step { Note, Reason }
@@ -53,6 +54,40 @@ pub view TakeBackButton(seen: Seen<Target>) {
       <Icon name={icons.undo_2}/>
       "Take it back"
     </button>
+  </div>
+}
+
+// This is about one approval, so give it the step's version as its key.
+pub view UndoApproval(job: JobSheet, step: ShownStep, seen: Seen<Target>, on.finish) {
+  live reply = Server.work.time_to_undo(job.id, step.id)
+  live time_left = @reply else none
+  var is_too_late = false
+
+  task count_down {
+    restart on @time_left
+
+    await sleep(@time_left else return)
+    @is_too_late = true
+  }
+
+  if @time_left is none or @is_too_late { return }
+
+  <div class="step-form">
+    if also_reopened(job, step).first() is some(number) {
+      <p class="muted">{wording.step_is_covered(job.steps[number - 1].plan.title)}</p>
+    } else {
+      <p class="muted">"Approved it by mistake? You have ten minutes to put it back on your list."</p>
+      <button
+        on.click={
+          await Server.work.undo_approval(seen)
+          toasts.show("“{step.plan.title}” is waiting to be inspected again.")
+          await on.finish()
+        }
+      >
+        <Icon name={icons.undo_2}/>
+        "Undo approval"
+      </button>
+    }
   </div>
 }
 

@@ -8,7 +8,7 @@ import ../../src/photos
 import ./job_record { StepHistory }
 import ./report_notes { HoldChips, reports_holding_up }
 import ./stages { StageBadge, StepChips, StepNumber, look_of }
-import ./step_forms { DoneForm, InspectForm, TakeBackButton }
+import ./step_forms { DoneForm, InspectForm, TakeBackButton, UndoApproval }
 import ./step_photos { StepPhotos }
 import ./step_reports { ReportAProblem, StepReports }
 import ./step_row { KeptNote, MarkLine, SetbackNote, waiting_for }
@@ -156,6 +156,15 @@ view Forms(job: JobSheet, step: ShownStep, photos_seen: Int?, has_seen_latest: B
       else => {}
     }
   } else if job.allowed.has(:inspect) and step.stage is :to_inspect | :approved {
+    if step.stage is :approved {
+      <UndoApproval
+        job={job}
+        step={step}
+        seen={@decision.seen}
+        key={step.target.version.revision}
+        on.finish={on.finish()}
+      />
+    }
     <InspectForm
       job={job}
       step={step}

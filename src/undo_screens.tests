@@ -1,0 +1,141 @@
+// Undoing an approval from a step's panel.
+import calls { Edit }
+import test_tabs { becomes_true, css }
+import server/scenarios { move_clock, wait }
+import ./account { signed_in }
+import ./crew
+import ./job { Crew }
+import ./main { play }
+import ./people { invited }
+import ./sheet { bolts }
+import ./work
+import ./workshop { flooring, seen, step_of, van_labels, workshop }
+
+with scenarios, test_tabs
+
+test "the mentor undoes an approval from its panel, and the record says so" {
+  play(() => {
+    shop = workshop()
+    id = shop.start_mirrors()
+    shop.abe.send(Server.work.mark_done(seen(shop.abe, id, bolts), "45 Nm"))
+    wait(20m)
+    (desk, bay) = (shop.mia.open_tab("/jobs/{id}"), shop.abe.open_tab("/jobs/{id}"))
+    desk.click("Inspect Bolts")
+    desk.click("Approve")
+    wait(2m)
+    desk.click("Bolts")
+    desk.click("Undo approval")
+    expect desk.address() == "/jobs/{id}"
+    wait(5s)
+    expect bay.texts(css(".steps .step-side"))
+      == ["To inspect", "Held back", "Mark done", "Mark done"]
+
+    desk.click("Inspect Bolts")
+    expect desk.has_text(css("dialog"), "Done by abe 22 minutes ago")
+    expect desk.texts(css("dialog .callout")) == ["45 Nm"] and not desk.is_visible("Undo approval")
+    expect desk.texts(css(".timeline .what"))
+      == ["abe marked “Bolts” done", "mia approved “Bolts”", "mia undid the approval of “Bolts”"]
+    expect desk.count(css("[data-look=redo]")) == 0
+
+    wait(18m)
+    desk.click("Approve")
+    wait(5m)
+    desk.click("Bolts")
+    expect desk.is_visible("Undo approval")
+  })
+}
+
+test "the offer ends after ten minutes by the server's clock, even in a panel that's left open" {
+  play(() => {
+    shop = workshop()
+    id = shop.start_mirrors()
+    move_clock(each(0s, 1h, -1h))  // The tabs keep their own time.
+    shop.complete(id, [van_labels])
+    sheet = shop.mia.open_tab("/jobs/{id}")
+    sheet.click("Labels")
+    sheet.click("Close")
+    wait(4m)
+    panel = shop.mia.open_tab("/jobs/{id}?step={van_labels}")
+    wait(5m + 50s)
+    expect panel.is_visible("Undo approval")
+    wait(10s)
+    expect not panel.is_visible("Undo approval") and panel.is_visible("Reopen…")
+    sheet.click("Labels")
+    expect not sheet.is_visible("Undo approval") and sheet.is_visible("Reopen…")
+
+    shop.send_back(id, van_labels)
+    shop.complete(id, [van_labels])
+    expect becomes_true(5s, () => panel.is_visible("Undo approval"))
+  })
+}
+
+test "nobody is offered an undo but the mentor who gave the approval" {
+  play(() => {
+    (shop, (max, max_id)) = (workshop(), invited("max", :mentor))
+    id = shop.start_mirrors()
+    shop.complete(id, [van_labels])
+    crew = Crew { mentor_id: shop.mia_id, apprentice_id: shop.abe_id }
+    _ = shop.mia.send(Server.crew.change(id, Edit.of(crew, Crew { ..crew, mentor_id: max_id })))
+    for person in [max, copy shop.abe, signed_in("admin")] {
+      tab = person.open_tab("/jobs/{id}?step={van_labels}")
+      expect tab.has_text(css("dialog"), "Approved by mia") and not tab.is_visible("Undo approval")
+    }
+  })
+}
+
+test "a panel that missed an undo and a new approval has its own undo refused" {
+  play(() => {
+    shop = workshop()
+    id = shop.start_mirrors()
+    shop.complete(id, [van_labels])
+    desk = shop.mia.open_tab("/jobs/{id}?step={van_labels}")
+    desk.set_network(:offline)
+    shop.undo(id, van_labels)
+    shop.approve(id, van_labels)
+    desk.click("Undo approval")
+    desk.set_network(:ok)
+    wait(20s)
+    expect desk.has_text(css("body"), "has changed since") and shop.stages(id)[2] is :approved
+  })
+}
+
+test "an undo of redone work isn't shown as rework, and its old reason stays in its history" {
+  play(() => {
+    shop = workshop()
+    id = shop.start_mirrors()
+    shop.mark_done(id, van_labels)
+    shop.mia.send(Server.work.reopen(seen(shop.mia, id, van_labels), "Crooked"))
+    shop.complete(id, [van_labels])
+    (desk, phone) = (shop.mia.open_tab("/jobs/{id}"), shop.mia.open_tab("/jobs/{id}"))
+    for tab in [copy desk, copy phone] { tab.click("Labels") }
+    phone.click("Undo approval")
+    wait(5s)
+    expect desk.is_visible("Attempt 2") and desk.is_visible("Approve")
+    expect not desk.has_text(css("dialog"), "reworked") and desk.count(css("dialog .callout")) == 0
+    expect desk.texts(css(".timeline .note")) == ["Crooked"]
+
+    phone.click("Inspect Labels")
+    phone.click("Ask for rework…")
+    phone.type("What needs redoing?", "Wrong label")
+    phone.click("Send back")
+    step = step_of(shop.abe, id, van_labels)
+    expect (step.stage, step.attempt, step.setback) == (:ready, 3, some(:sent_back("Wrong label")))
+  })
+}
+
+test "a covered step's panel says why its approval can't be undone, until it's clear" {
+  play(() => {
+    shop = workshop()
+    id = shop.start_mirrors()
+    shop.complete(id, [bolts])
+    desk = shop.mia.open_tab("/jobs/{id}?step={bolts}")
+    shop.mark_done(id, flooring)
+    wait(5s)
+    expect desk.has_text(css("dialog"), "can't be undone while “Floor” covers the work")
+    expect not desk.is_visible("Undo approval") and desk.is_visible("Reopen…")
+    shop.abe.send(Server.work.take_back(seen(shop.abe, id, flooring)))
+    wait(5s)
+    desk.click("Undo approval")
+    expect shop.stages(id)[0] is :to_inspect
+  })
+}
