@@ -23,6 +23,7 @@ pub data ShownStep {
   over: List<Int>,    // The steps over it, through every layer.
   frees: Int,
   is_reported: Bool,  // It has an unanswered report of its own.
+  has_final_photos: Bool,  // These are from an approval that was undone.
 }
 
 pub data ShownReport {
@@ -96,6 +97,7 @@ pub fn shown_step(db: State, job: Job, position: Size) -> ShownStep {
     over: outlook.positions_over(job.sheet, position).map(top => top + 1),
     frees: outlook.freed_by(job.sheet, step),
     is_reported: job.sheet.is_reported(step),
+    has_final_photos: not step.final_photos.is_empty(),
   }
 }
 

@@ -7,6 +7,7 @@ import ./crew
 import ./job { Crew }
 import ./main { play }
 import ./people { invited }
+import ./photos { add_photo }
 import ./sheet { bolts }
 import ./work
 import ./workshop { flooring, seen, step_of, van_labels, workshop }
@@ -137,5 +138,28 @@ test "a covered step's panel says why its approval can't be undone, until it's c
     wait(5s)
     desk.click("Undo approval")
     expect shop.stages(id)[0] is :to_inspect
+  })
+}
+
+test "Edit steps says why a step whose photos were once approved can't be removed" {
+  play(() => {
+    shop = workshop()
+    id = shop.start_mirrors()
+    add_photo(shop.abe, id)
+    for step_id in [bolts, van_labels] {
+      shop.complete(id, [step_id])
+      shop.undo(id, step_id)
+      shop.abe.send(Server.work.take_back(seen(shop.abe, id, step_id)))
+    }
+
+    desk = shop.mia.open_tab("/jobs/{id}?tab=plan")
+    expect desk.is_visible("Edit Bolts") and not desk.is_visible("Remove Bolts")
+    expect desk.texts(css(".kept")) == [
+      "This step can't be removed, since its photos were once approved. You can still reword it.",
+    ]
+
+    desk.click("Remove Labels")
+    desk.click("Remove")
+    expect shop.stages(id).size == 3
   })
 }

@@ -90,7 +90,7 @@ view PlanRow(job: JobSheet, step: ShownStep, on.edit) {
         <button class="ghost icon" aria-label="Edit {@title}" on.click={on.edit()}>
           <Icon name={icons.pencil}/>
         </button>
-        if step.attempt == 1 and not step.is_reported {
+        if step.attempt == 1 and not step.has_final_photos and not step.is_reported {
           <button class="ghost icon" aria-label="Remove {@title}" on.click={await remove()}>
             <Icon name={icons.trash_2}/>
           </button>
@@ -106,6 +106,8 @@ view PlanRow(job: JobSheet, step: ShownStep, on.edit) {
 view WhyKept(step: ShownStep) {
   if step.attempt > 1 {
     <KeptNote step={step}/>
+  } else if step.has_final_photos and step.stage is :ready | :held {
+    <p class="muted kept">{wording.step_has_final_photos}</p>
   } else if step.is_reported and step.stage is :held {
     <p class="muted kept">{wording.step_is_reported}</p>
   }
