@@ -22,7 +22,7 @@ pub data ShownStep {
   covers: List<Int>,  // The steps directly beneath it.
   over: List<Int>,    // The steps over it, through every layer.
   frees: Int,
-  is_reported: Bool,  // It has an unanswered report of its own.
+  is_reported: Bool,       // It has an unanswered report of its own.
   has_final_photos: Bool,  // These are from an approval that was undone.
 }
 

@@ -22,7 +22,7 @@ pub data ModelStep {
   title: Text,
   covers: List<Int>,
   status: Status = :open,
-  doers: List<Person> = [],  // Everyone who has ever marked it done.
+  doers: List<Person> = [],    // Everyone who has ever marked it done.
   approval: Approval? = none,  // The latest, whether or not it still stands.
   attempt: Int = 1,
   changes: Int = 0,
@@ -187,7 +187,14 @@ fn ModelJob.remove(edit self, who: Person, position: Int) {
 }
 
 // `shown` is the step as it was when the person's screen was opened.
-pub fn Model.make(edit self, who: Person, index: Int, move: Move, shown: ModelStep, now: Moment) -> Outcome {
+pub fn Model.make(
+  edit self,
+  who: Person,
+  index: Int,
+  move: Move,
+  shown: ModelStep,
+  now: Moment,
+) -> Outcome {
   is_theirs = match move {
     :mark_done | :take_back => @jobs[index].apprentice == who
     :approve | :undo | :reopen | :remove => @mentors_job(who, index)

@@ -209,9 +209,12 @@ pub fn entries_of(db: State, user: User, job_id: Str) -> List<Entry> {
   access.read_rows(db, user, job_id, db.record.all().under(job_id).values())
 }
 
-// An approval takes the place of the apprentice's mark on the step, so this reads it from the record.
+// An approval takes the place of the apprentice's mark on the step, so this reads it from the
+// record.
 pub fn last_mark(db: State, user: User, job_id: Str, step_id: Int) -> Mark {
-  claim if succeeds { record_rules.is_last_mark(db.record, job_id, step_id, result) }
+  claim if succeeds {
+    record_rules.is_last_mark(db.record, job_id, step_id, result)
+  }
 
   keys = db.record.all_by(it => it.marked_done).under((job_id, step_id)).keys()
   last = keys.max_by(key => key.1) else panic("approved work was marked done")

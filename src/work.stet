@@ -64,7 +64,13 @@ export mutation undo_approval(user: User, edit db: State, edit tx: Tx, seen: See
 
 // How much longer the user may undo this step's approval, if at all. The page counts this down,
 // since its own clock may be wrong.
-export query time_to_undo(user: User, db: State, now: Now, job_id: Text, step_id: Int) -> time.Milliseconds? {
+export query time_to_undo(
+  user: User,
+  db: State,
+  now: Now,
+  job_id: Text,
+  step_id: Int,
+) -> time.Milliseconds? {
   job = access.job(db, user, job_id, :inspect)
   job.sheet.time_to_undo(job.sheet.position_of(step_id), user.id, now) catch _ { return none }
 }

@@ -146,7 +146,7 @@ table name_of(detail: Detail) -> Str {
 
 table look_of(event: StepEvent) -> Look {
   :done or :approval_undone => :to_inspect
-  :approved                => :approved
-  :sent_back or :uncovered => :redo
-  else                     => :ready
+  :approved                 => :approved
+  :sent_back or :uncovered  => :redo
+  else                      => :ready
 }

@@ -76,7 +76,9 @@ pub view UndoApproval(job: JobSheet, step: ShownStep, seen: Seen<Target>, on.fin
     if also_reopened(job, step).first() is some(number) {
       <p class="muted">{wording.step_is_covered(job.steps[number - 1].plan.title)}</p>
     } else {
-      <p class="muted">"Approved it by mistake? You have ten minutes to put it back on your list."</p>
+      <p class="muted">
+        "Approved it by mistake? You can undo that within ten minutes of approving."
+      </p>
       <button
         on.click={
           await Server.work.undo_approval(seen)
