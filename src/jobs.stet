@@ -103,8 +103,9 @@ export query may_delete(user: User, db: State, job_id: Text) -> Bool {
 
 // A step that has been taken back leaves no trace on the sheet, so this asks the record too.
 fn has_had_work(db: State, user: User, job: Job) -> Bool {
-  job.sheet.steps.any(step => not step.is_open() or step.was_ever_reopened())
-    or record.entries_of(db, user, job.id).any(it => it.is_about_work())
+  job.sheet.steps.any(
+    step => not step.is_open() or step.was_ever_reopened() or not step.final_photos.is_empty()
+  ) or record.entries_of(db, user, job.id).any(it => it.is_about_work())
 }
 
 // A report that has been answered is only in the record.

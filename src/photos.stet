@@ -124,6 +124,8 @@ fn find(db: State, user: User, job_id: Str, step_id: Int, id: Str) -> Photo {
     []
   }
 
-  copy (access.read_rows(db, user, job_id, rows).first()
+  photo = copy (access.read_rows(db, user, job_id, rows).first()
     else fail calls.not_found("That photo has been removed."))
+  if photo.id != id { panic("a photo is saved under its own id") }
+  photo
 }

@@ -93,7 +93,9 @@ fn checked(plan: Plan, earlier: [Step]) -> Plan {
 pub fn Sheet.remove(self, position: Size) -> Sheet {
   proved require position < @steps.size
   claim if succeeds {
-    @steps[position].attempt <= 1 and result.has_the_reports_of(self)
+    @steps[position].attempt <= 1
+      and @steps[position].final_photos.is_empty()
+      and result.has_the_reports_of(self)
   }
 
   claim if succeeds {

@@ -92,6 +92,7 @@ spec fn is_reopened(was: Step, now: Step) -> Bool {
     and now.is_open()
     and now.revision > was.revision
     and now.attempt > was.attempt
+    and now.final_photos == was.final_photos
     and now.setback is not none
     and (now.setback is some(:sent_back(_)) or was.setback is not some(:sent_back(_)))
 }

@@ -226,13 +226,18 @@ pub fn only_the_mentor_lifts_reports(actor: Actor, was: Job?, now: Job?) -> Bool
 }
 
 // A step isn't marked done or approved while it, or anything beneath it, has an unanswered report.
+// Undoing an approval marks nothing, since the work was already done.
 pub spec fn marks_nothing_held(was: Job, now: Job) -> Bool {
   opaque  // The store's rules don't need this, and their proofs get lost inside it.
 
   old_steps = was.sheet.steps[..]
   every top in 0..old_steps.size {
     has_progress(now.sheet.steps, old_steps[top].id, old_steps[top].progress)
-      or (every step in now.sheet.steps { step.id != old_steps[top].id or step.progress is :open })
+      or (every step in now.sheet.steps {
+        step.id != old_steps[top].id
+          or step.progress is :open
+          or is_approval_undone(old_steps[top], step)
+      })
       or every bottom in 0..old_steps.size {
         if top == bottom or lies_over(old_steps, top, bottom) {
           every report in was.sheet.unanswered { report.step_id != old_steps[bottom].id }
@@ -284,11 +289,15 @@ pub fn undos_keep_photos_final(db: State, was: Job?, now: Job?) -> Bool {
   job = now else return true
   every_changed_step(was, now, (earlier, step) => {
     if is_approval_undone(earlier, step) {
-      db.photos.keys_in(:under((job.id, step.id))).all(key => step.final_photos.has(key.2))
+      lists_all_photos(db, job.id, step.id, step.final_photos)
     } else {
       step.final_photos == earlier.final_photos
     }
   })
+}
+
+pub fn lists_all_photos(db: State, job_id: Str, step_id: Int, ids: [Text]) -> Bool {
+  db.photos.keys_in(:under((job_id, step_id))).all(key => ids.has(key.2))
 }
 
 pub fn has_step(job: Job?, step_id: Int) -> Bool {

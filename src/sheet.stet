@@ -252,6 +252,17 @@ pub fn Sheet.undo_approval(self, position: Size, work: Mark, photo_ids: [Text]) 
 
   claim if succeeds { result.changes_only(self, position, :done(work)) }
 
+  // The store's rules need to know that nothing else changes.
+  claim if succeeds {
+    was = @steps[position]
+    now = result.steps[position]
+    now.attempt == was.attempt
+      and now.setback == was.setback
+      and now.final_photos == photo_ids
+      and result.next_id == @next_id
+      and result.has_the_reports_of(self)
+  }
+
   step = @steps[position]
   if @steps.first_where(top => top.covers(step) and not top.is_open()) is some(top) {
     fail Refusal.covered(top.plan.title)

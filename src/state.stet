@@ -79,6 +79,12 @@ pub fn State.photo_version(self, job_id: Str, step_id: Int, viewer_id: Str) -> P
   PhotoVersion { changes_by_others: @photo_changes.count_under((job_id, step_id)) - own }
 }
 
+pub fn State.photo_ids(self, job_id: Str, step_id: Int) -> List<Text> {
+  claim rules.lists_all_photos(self, job_id, step_id, result)
+
+  @photos.keys_in(:under((job_id, step_id))).map(key => copy key.2)
+}
+
 pub fn State.add_job(edit self, take job: Job) {
   proved require job.sheet.steps.is_empty()
 

@@ -57,7 +57,7 @@ export mutation undo_approval(user: User, edit db: State, edit tx: Tx, seen: See
   _ = job.sheet.time_to_undo(position, user.id, tx.now) catch refusal { fail explain(refusal) }
   step_id = job.sheet.steps[position].id
   work = record.last_mark(db, user, job.id, step_id)
-  photo_ids = db.photos.keys_in(:under((job.id, step_id))).map(key => copy key.2)
+  photo_ids = db.photo_ids(job.id, step_id)
   sheet = job.sheet.undo_approval(position, work, photo_ids) catch refusal { fail explain(refusal) }
   record.save_sheet(edit db, tx, job, sheet, seen: seen)
 }

@@ -66,6 +66,25 @@ pub fn approving(
   work.approve(user, edit db, edit tx, seen, photos_seen, note)
 }
 
+pub fn undoing(user: User, edit db: State, edit tx: Tx, seen: Seen<Target>) {
+  claim succeeds == is_current(old db, seen.value, (job, step, _) => {
+    mentors(user, job)
+      and step.progress is :approved(approval)
+      and approval.by == user.id
+      and tx.now - approval.at < 10m
+      and every top in job.sheet.steps { not top.covers(step) or top.progress is :open }
+  })
+
+  // The store's rules say whose mark that is, and that the attempt is the same.
+  claim if succeeds {
+    db.saved_job(seen.value.job_id) is some(job) and any step in job.sheet.steps {
+      step.id == seen.value.version.step_id and step.progress is :done(_)
+    }
+  }
+
+  work.undo_approval(user, edit db, edit tx, seen)
+}
+
 pub fn reopening(user: User, edit db: State, edit tx: Tx, seen: Seen<Target>, reason: Reason) {
   claim succeeds == is_current(old db, seen.value, (job, step, _) => {
     mentors(user, job) and step.progress is not :open
