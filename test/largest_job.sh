@@ -116,4 +116,20 @@ with tempfile.TemporaryDirectory() as folder:
         assert len(sheet["unanswered"]) == 19
         request = urllib.request.Request(f"{site}/report_photos/{job}/1", headers={"cookie": cookie})
         assert urllib.request.urlopen(request, timeout=30).read() == photo
+
+        # The repair lies beneath 98 steps, and has the longest note and the most photos.
+        cookie = apprentice
+        for _ in range(12):
+            call("photos/add", job_id=job, step_id=101, attempt=1, photo=photo)
+        call("work/mark_done", seen=target(job, 0), note=words)
+        cookie, done = mentor, call("job_sheet/get", job_id=job)["steps"][0]["mark"]
+        call("work/approve", seen=target(job, 0), photos_seen={"changes_by_others": 12})
+
+    with server(data, **admin):
+        assert 0 < call("work/time_to_undo", job_id=job, step_id=101) < 600_000
+        call("work/undo_approval", seen=target(job, 0))
+        assert call("job_sheet/get", job_id=job)["steps"][0]["mark"] == done
+        cookie = apprentice
+        album = call("photos/of_step", job_id=job, step_id=101)
+        assert [it["may_remove"] for it in album["photos"]] == [False] * 12
 PYTHON
