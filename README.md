@@ -12,43 +12,70 @@ That needs Node 22.15 or later. Open http://127.0.0.1:8081 and sign in as the ad
 The server also starts with no settings, but then has no admin to make anyone a mentor. Mentors can invite and disable apprentices. Admins give roles, and can demote or disable each other. Photos are kept as they came, so one may tell the job's other readers where it was taken.
 
 ## What's proved
-`stet prove` shows these for every mutation, including any that's added later. Most are in `State.rules`, which also checks them as each change is saved.
-- No step is done or approved unless all that's beneath it, through every layer, is approved. So if a step is reopened, whatever covers it is open too.
-- Only the job's mentor approves, only work that's marked done, and never a step that they've ever marked done themselves, in any attempt. Only the job's apprentice marks a step done. Each mark has their name and the true time.
-- Only the job's mentor undoes an approval, only one that they gave, and only less than ten minutes after it. The step gets back the name, time and note of the record's last entry for marking it done. It keeps its attempt and gains no reason for rework, and the entry says that the approval was undone.
-- Only the job's mentor or its apprentice turns a done step back to open, and only the mentor an approved one. The mentor's rework starts a new attempt, and nothing else does. Its reason stays on the step until that's approved or given another.
-- A step is marked, taken back, approved, reopened or removed, or its approval undone, only if the caller sent its current version, and a step that changes gets a version that it has never had. So an approval of the work as it was before a rework is refused. The only other steps that may be reopened with it are those over it.
-- Only the job's mentor changes its steps, and one that's done or approved isn't reworded or removed. One that's past its first attempt is never removed. Only its mentor or an admin changes who is on the job.
+`stet prove` shows what follows, which is all about the server. A step's *version* changes whenever the step does, and the page sends it back with each decision.
+
+### Of every change that's saved
+These also hold for code that's added later. Most are in `State.rules`, which checks them again as each change is saved.
+
+The work:
+- No step is done or approved unless all that's beneath it, through every layer, is approved. So if a step is reopened, whatever covers it is open too. No other step is reopened with it.
+- Only the job's apprentice marks a step done. Only its mentor approves, only work that's marked done, and never a step that they've ever marked done themselves. Each is saved with the person and the true time.
+- Only the job's mentor or its apprentice turns a done step back to open, and only the mentor an approved one.
+- The mentor's rework starts a new attempt, and nothing else does. A reason for rework stays on its step until that's approved or reopened again.
+- Only the job's mentor undoes an approval, only their own, and only less than ten minutes after it. The step gets back the name, time and note from when it was last marked done. It keeps its attempt and gains no reason for rework, and the record calls it an undo.
+- Marking, taking back, approving, undoing, reopening and removing each need the step's current version, and no version is used twice. So an approval of the work as it was before a rework is refused.
+
+The plan and the people:
+- Only the job's mentor changes its steps. A step that's done or approved isn't reworded or removed, and one that has ever been reopened is never removed.
 - No step covers itself or a later one.
-- Each decision, change of plan and removal of a step adds an entry to the record that names that step and what happened to it, and each handover adds one that names the new crew. An entry for a change of plan has the titles of the steps that it stopped covering and of those that it began to, and no others. Each change of a job's van or title adds one with the old words and the new. A new entry goes last, and has the person, the time and something that they did in that change. No entry is changed, or removed while its job is kept. One that says a step was done, taken back, approved or reopened, or that an approval was undone, is never removed at all.
-- Only the crew add a step's photos, in their own names, until it's approved. A photo is never replaced. It's removed only by whoever added it, during that attempt, or else along with its step or its job. A photo is never removed at all once its attempt has been approved or reopened, even if that approval is undone.
-- Each photo that's added or removed is counted against whoever did it, for as long as its step is kept. A step is approved only if the mentor sent the present count of other people's changes to its photos. So an approval from before such a change is refused.
-- No step is marked done or approved while it, or anything beneath it, has an unanswered report. An undo doesn't count as marking it. A step that has one isn't removed, and a job has at most 20.
-- Only the job's apprentice makes a report, in their own name and at the true time, and it's never edited. It's lifted only by the job's mentor, who didn't make it and who sent the current version of its step. No change lifts more than one.
-- Each report adds an entry with its number, its step's title and its words, and a photo if it has one. Lifting it adds an answer's entry, ahead of any others. If that says Go ahead, the steps are as they were. If it says Rework, the step was done or approved and is now sent back with that reason. If it says Repair first, the step now covers a new one, directly before it, which has the mentor's title and instructions and covers nothing. Those entries, with their photos, are never changed or removed, so their job is never deleted.
-- Only mentors and admins set someone else's name.
+- Only the job's mentor or an admin changes who is on it. Only mentors and admins set someone else's name.
 
-It shows these of today's queries and mutations. One that's added later needs claims of its own.
-- Marking, taking back, approving and reopening are accepted just when the right person sends the current version of a step that's at the right stage, and the step then has its new stage. Marking and approving also need a step that no report holds. So the apprentice can mark exactly the steps that their sheet calls ready. An approval also needs that count of changes to the photos, and a mentor who has never marked the step done.
-- An undo is accepted just when the job's mentor sends the current version of a step that they approved less than ten minutes ago, and all that covers it is open. The step is then waiting for inspection.
-- Once its photo has arrived, a report is accepted just when the job's apprentice names one of its steps, any photo is a picture, and fewer than 20 are unanswered. It's saved with their words and their photo, and changes no step.
-- An answer is accepted just when the job's mentor sends the current version of a step, the number of someone else's unanswered report on it, and an answer that fits: Rework if the step is done or approved, and Repair first if it's open and the job has fewer than 100 steps. That report is then lifted, and the record has the answer as it was sent.
-- A mentor's inspections have every step that's marked done and every unanswered report on their jobs, and none from anyone else's. A job's sheet shows each step with its own plan, stage and version.
-- Someone who isn't on a job, and isn't an admin, gets one fixed refusal from each call that names it, whether or not it exists. The exceptions are adding and downloading a step's photo, and the code that receives and sends a report's, which are only tested.
+Photos of a step:
+- Only the job's mentor and its apprentice add them, in their own names, and not while the step is approved.
+- A photo is never replaced. It's removed only by whoever added it, during that attempt, or else along with its step or its job.
+- Once its attempt has been approved or reopened, a photo is never removed, even if that approval is undone.
+- The server counts each photo that anyone adds or removes. An approval has to bring the present count of other people's changes, so one from before such a change is refused.
 
-It shows these of the functions that decide them. That the server calls those with the right jobs, and sends their answers on unchanged, is only tested.
-- A job's waiting steps are each listed once, under that job. So are its unanswered reports. They're in one order: by how many steps lie over the work, or how many unapproved steps the report holds, and then by when each was marked done or reported.
+Reports:
+- No step can be marked done or approved while it, or anything beneath it, has an unanswered report. An undo doesn't count as marking it.
+- A step with an unanswered report isn't removed, and a job has at most 20 unanswered.
+- Only the job's apprentice makes a report, in their own name and at the true time, and it's never edited.
+- Only an answer from the job's mentor lifts a report, and never one that they made. It needs the step's current version, and lifts just that report.
+- An answer does what the record says. Go ahead leaves the steps as they were. Rework sends back a done or approved step, with that reason. Repair first puts a new step directly before the reported one, which then covers it. The new step has the mentor's title and instructions, and covers nothing.
+
+The record:
+- It gains an entry whenever a step is marked done, taken back, approved, reopened, edited or removed, or its approval is undone. The entry names the step and what happened. For an edit, it names just the steps that it stopped or began covering. Adding and moving steps aren't recorded.
+- It also gains one for each handover, with the new crew; each change of van or title, with the old words and the new; each report, with its number, step, words and any photo; and each answer, ahead of the entries for what that changed.
+- A new entry goes last, and has the person, the time and something that they really did then.
+- No entry is changed, or removed while its job is kept. A job is never deleted once its record shows any work or any report.
+
+### Of today's calls
+A call that's added later needs claims of its own.
+- Marking, taking back, approving and reopening are accepted just when the right person sends the current version of a step that's at the right stage, and the step then has its new stage. Marking and approving also need a step that no report holds. Approving needs the present count of changes to the photos too, and a mentor who has never marked the step done.
+- An undo is refused just when the caller isn't the job's mentor, the version is out of date, they didn't approve the step less than ten minutes ago, or something that covers it is done or approved. One that's accepted leaves the step waiting for inspection. That it can always find the apprentice's mark in the record is only tested.
+- Once any photo has arrived, a report is accepted just when the job's apprentice names one of its steps, the photo is a picture, and fewer than 20 are unanswered. It's saved with their words and their photo, and changes no step.
+- An answer is accepted just when the job's mentor sends the current version of a step, the number of someone else's unanswered report on it, and an answer that fits. Rework fits a step that's done or approved, and Repair first an open one on a job with fewer than 100 steps. The report is then lifted, and the record has the answer as it was sent.
+- A mentor's inspections have every step that's marked done and every unanswered report on their jobs, and none from anyone else's.
+- Someone who isn't on a job, and isn't an admin, gets the same refusal from each call that names it, whether or not it exists. That isn't proved of uploading or downloading a photo, or of copying steps into the job.
+
+### Of the functions that work out the answers
+That the server calls these with the right jobs, and passes their answers on unchanged, is only tested.
+- A job's sheet has each step with its own plan, stage and version. The steps that it says can go ahead are exactly those that the apprentice can mark done.
+- The inspections list each waiting step and each unanswered report once, under its own job. Whatever holds up the most steps comes first, and then whatever has waited longest. Work holds up all the steps over it, and a report the unapproved steps that it holds.
 - A step that's added or edited covers just what the mentor said. If a step is removed, whatever covered it then covers what it covered. After a repair is added, the reported step still covers all that it did, and no other has changed.
 - A saved job is opened only for its mentor, its apprentice or an admin, and so are its record and its photos. The list of someone's jobs has all that they may see, and no others.
 
 ### Where the proofs stop
 - They take the word of Stet's store and its sign-in, and say nothing of a call that panics, which saves nothing. The store's rules are about changes, so they don't test rows that another release saved.
-- They know which version and which count of changes to the photos were sent, and not what the screen showed. No code may call `Seen.of`, so a mutation can't slip into using the saved version for the caller's. Code that set out to forge one, as by decoding JSON, isn't ruled out.
-- The proofs about what was sent are required by `State.save_job`. Only src/state.stet can write a job any other way.
+- They know which version and which count of changes to the photos were sent, and not what the screen showed.
+- New code can't put the saved version in place of the caller's by accident, since no code may call `Seen.of`. Code that set out to forge one, as by decoding JSON, isn't ruled out.
+- The rules about what was sent, and the hold of a report, are proved wherever `State.save_job` is called. New code in src/state.stet could get round them by writing a job another way. No other file can.
 
 ## What's only tested
 - Everything on the page is only tested, including that it sends the version that it showed, that a panel which was opened before the work was redone withholds Approve, that the count which it sends goes with the photos that the mentor chose to look at, that each held step names its reports, that Undo approval is offered for just its ten minutes and never looks like rework, and that unsent text is kept. src/open_panel.tests leaves a panel open through generated runs of rework, changes of photos, handovers and reloads.
 - So are the order of one change's entries after the first, that none comes twice, and how the record is sent, with each author's present name. So are refusing a late edit of a step's plan, that an open step which was never reopened and has no final photo can be removed, that a photo added after an undo can be removed, copying steps, the limit on photos, the drawing, "frees N steps", when a job is finished, which photo a report's address opens, and accounts.
+- Which reason for rework a step shows is only tested: that asking for rework saves the words that the mentor typed, that a step reopened with the work beneath it keeps its own reason, and that an approval clears the reason, so that an undo doesn't bring it back.
+- So is which jobs the first screen gets. The page shows an inspection, or a step that can go ahead, only if its job is among them.
 - That the lists don't give away someone else's job, by a count or an order, is tested by playing a scene twice with different secrets.
 - The tests have people act at once, lose replies, restart the server and call it as strangers. src/state.tests breaks each of the store's rules on purpose. The rules about the hold and about what was sent are proved, and never run. src/days.tests compares the server with a plain model of the brief, on three jobs whose plans, details, crews and people's roles change in the middle of the work, and on which approvals are undone and problems are reported and answered. The model has no photos, and never copies or deletes a job.
 
