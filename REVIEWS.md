@@ -30,3 +30,32 @@ I saw each of these, and each could be what's wanted. Most are named in README.m
 9. **Floor's panel has no Add photos until Bolts is approved,** for Abe or for Mia. NOTES.md says that they can add photos to a step until it's approved, and the server accepts one. Either the page or that line should change.
 10. **A mentor can enable an apprentice whom an admin has disabled,** and disable another mentor's apprentice.
 11. **Setting the server's clock back reopens the time for an undo.** With it set back an hour, an approval from 30 minutes before was undone.
+
+## 2027-01-09, a second look, at 8ce5638
+Two bugs, both on the page. The first lets unapproved work be covered. I found no panic, no loss of saved data, and no way to reach someone else's job. The code is as it was for the review above, whose findings still stand.
+
+### What I tried
+- **Planning, in Chromium:** the Covers up field by keyboard, mouse and touch, and with 99 earlier steps. Dragging steps, once while another was removed. Two people changing a job's crew at once, and a drawing with 2,500 lines.
+- **The rest of the page, in Chromium:** photos over a slow link, or failing to load. Double clicks at a desk, rows that move under a press, and nine tabs at once. A shared tablet, an apprentice taken off a job while writing a report, and two reports on one step. Report photos that were empty, too large or HEIC, searching and sorting the jobs, and odd addresses.
+- **In scenes:** old drafts against a changed plan, uploads that fail after their panel is closed, withdrawn invitations, a full or failing disk, a power cut, and opening photos 13 days later.
+- **The built server:** a journal cut short or with a bit changed, photos cut short or missing, and a second server on the same data. Each was refused, with the reason in the log. A call from another site was refused too, and removing copies of a final photo left it whole.
+- **Not tried:** backing up and restoring, since this toolchain doesn't make out/backup.
+
+### Bugs
+**1. A step is saved as covering nothing, though Covers up says "Bolts".** The apprentice is then told to go ahead, over work that nobody has inspected.
+- **Input:** a job has one step, Bolts. Under Edit steps, Mia types "Floor" in Step and "Bolts" in Covers up. She doesn't pick from the list that drops down, and presses Add step, by mouse, by touch, or by Tab and Enter. Once she has left the field it still says "Bolts", above "This step is held back until you've approved those."
+- **Right answer:** Floor covers Bolts, or else the form stops and asks her to pick a step. SPEC.md has the mentor say what each step covers, and she has. Every hold depends on this field.
+- **What it did:** it added Floor, covering nothing, with no message. Abe could go ahead with it, and marked it done while Bolts was still open. "Bolts" stayed in the field, so the next step's form looks filled in too. The same happens with Save in the Edit step dialog. Enter does pick a step that matches, but it saves with no cover if none does, as with "Bolts, Wiring" or the name of a later step.
+
+**2. On a slow link, Approve and Send report wait for the step's photos to download.** With the largest photos, the approval fails.
+- **Input:** the server is reached over plain HTTP, as README.md allows on a local network, through a link that I limited to 8 Mbit/s. Bolts is done, and has 12 photos of 3.5 MB, about a phone's size. Mia opens its panel, and presses Approve two seconds later. I didn't try a proxy with HTTP/2.
+- **Right answer:** it's saved at once, as it is on the same link with four photos, in 0.1 seconds. NOTES.md allows 12, of 15 MB each.
+- **What it did:** the approval took 41 seconds, and after 30 the page said "The server isn't answering". With five photos it took 16. A report from Abe's panel, with no photo of its own, took 39 seconds, and held nothing until then. With 12 photos of 15 MB, the page said after three minutes "That didn't get through, and wasn't saved", and Bolts wasn't approved.
+
+### For the owner to decide
+I saw each of these, and each could be what's wanted.
+1. **Mia can approve photos that never appeared.** If one fails to load, the panel shows a broken tile, with no words, and Approve still works. Rule 12 says that an approval makes final only photos that she was shown.
+2. **An old draft can drop a repair's hold.** Mia adds a cover to Carpet, and closes the dialog unsaved. She then answers a report on Carpet with Repair first. Her next Save of Carpet says "Covers: This changed while you were editing", but not how. After Keep mine, Carpet no longer waits for the repair.
+3. **Mark done in a list leaves out the note that Abe typed.** He writes "One bolt is stripped" in the panel, closes it, and presses the row's Mark done. Mia gets the work with no note. His page then says that the text wasn't saved, but not which step it was for.
+4. **An approval can put the covering step under Abe's finger.** He's about to press Mark done on Labels when Mia approves Bolts. Floor takes that row, and his press marks Floor done, even in the instant that it appears. He can take it back, but the record keeps both entries.
+5. **Any mentor can take an invited apprentice off someone else's job,** by withdrawing the invitation. The job then names "Someone who has left", its record says nothing, and inviting them again doesn't put them back. Inviting the same address before it's accepted also lets any mentor rename them.
