@@ -1,6 +1,7 @@
 // What's typed in Covers up only counts once a step has been picked from its list.
-import test_tabs { css, role }
-import server/scenarios
+import random
+import test_tabs { BrowserTab, css, role }
+import server/scenarios { wait }
 import ./main { play }
 import ./job_sheet
 import ./record
@@ -66,5 +67,55 @@ test "an edit isn't saved while Covers up has text that wasn't picked" {
     desk.type(field, "")
     desk.click("Save")
     expect step_of(shop.abe, id, mirrors).plan.covers == [bolts]
+  })
+}
+
+fn fumble(desk: BrowserTab, field: Str, choice: Size) {
+  texts = ["Bolts", "2. Floor", " lab", "Bolts, Floor", "Mirrors", " ", ""]
+  match choice {
+    0..=6 => desk.type(field, texts[choice])
+    7..=9 => desk.press_in(field, "enter")
+    10 => desk.press_in(field, "escape")
+    11 => desk.press_in(field, "backspace")
+    12 => desk.press_in(field, "tab")
+    else => desk.reload()
+  }
+}
+
+// This runs in Chromium, so it takes a few seeds in place of a generated parameter.
+test "either form saves just what Covers up shows, or else nothing" {
+  set_time_limit(5m)
+  play(() => {
+    var rng = random.new(each(1, 2, 3, 4, 5))
+    shop = workshop()
+    (id, is_new) = (shop.start_mirrors(), each(true, false))
+    desk = shop.mia.open_tab("/jobs/{id}?tab=plan")
+    (form, prefix) = if is_new { ("form.card", "#new-step") } else { ("dialog", "#edited-step") }
+    (title, field) = (css("{prefix}-title"), css("{prefix}-covers"))
+    for turn in 0..16 {
+      if desk.count(field) == 0 { desk.click(css(".plan li:nth-child(4) [aria-label^=Edit]")) }
+      desk.type(title, "Try {turn}")
+      (typed, chips) = (desk.value(field), desk.texts(css("{form} .chip")))
+      is_saving = rng.below(3) == 0
+      if is_saving {
+        desk.click(css("{form} .primary"))
+      } else {
+        fumble(desk, field, rng.below(14))
+      }
+
+      wait(1s)
+
+      steps = shop.mia.send(Server.job_sheet.get(id)).steps
+      if steps.first_where(it => it.plan.title == "Try {turn}") is some(saved) {
+        expect typed.is_blank()
+        expect saved.covers.map(number => "{number}. {steps[number - 1].plan.title} ×")
+          == chips.sorted()
+        expect not is_new or desk.value(field) == ""
+      } else if is_saving {
+        expect not typed.is_blank() and desk.texts(css("{form} .field-error")) == [pick_or_clear]
+        expect (desk.value(title), desk.value(field)) == ("Try {turn}", typed)
+        expect desk.texts(css("{form} .chip")) == chips
+      }
+    }
   })
 }
