@@ -32,6 +32,7 @@ The work:
 18. No report, photo of one or answer is ever changed or lost. Only the job's readers can open such a photo.
 19. Only the job's present mentor undoes an approval, only one that they gave, and only within ten minutes of it, by the server's clock. At exactly ten minutes it's too late.
 20. An undo is never shown or recorded as rework of that step.
+21. A step is never saved while Covers up shows something that it won't cover.
 
 ## Other rules
 - A job has one mentor and at most one apprentice, who are different people.
@@ -45,6 +46,7 @@ The work:
 - If a step is removed, whatever covered it now covers what it covered, so the work beneath stays protected.
 - A job can be deleted, with its record, only if none of its steps has ever been marked done and it has never had a report. Any other is kept for good, even if all of its work has been reopened, so one that's abandoned stays on its mentor's first screen.
 - A step that's added goes last, and can be moved anywhere that keeps it after what it covers. Steps can be copied only into a job that has none.
+- While Covers up holds text that wasn't picked, other than spaces, Add step and Save keep all that was entered, and say there to pick a step or clear the text. Enter picks a match.
 - A note, a reason, a report's words, an answer, or an edit of a step or a job that hasn't been sent is kept on the device, for that account, until it's sent, canceled or discarded. Closing its panel or dialog doesn't lose it.
 - Saving a step as it already is changes nothing, so it isn't recorded and puts no screen out of date.
 - The apprentice's steps are listed with rework first, and then by how many steps are waiting on each.

@@ -25,6 +25,7 @@ fieldset[name=code] { display: contents }
 /* What someone typed keeps its line breaks. */
 .typed { white-space: pre-wrap; overflow-wrap: anywhere }
 .field { display: grid; gap: .375rem }
+.field .field-error { flex-basis: 100%; padding-inline: .375rem }
 .facts { display: flex; flex-wrap: wrap; gap: .25rem 1.25rem }
 .facts span { display: inline-flex; align-items: center; gap: .375rem }
 .job-notes { max-width: 46rem }

@@ -54,15 +54,8 @@ pub view StepEditor(job: JobSheet, step: ShownStep, on.close) {
 }
 
 view PlanFields(id: Literal, edit plan: Draft<Plan>, earlier: [ShownStep]) {
-  var search = ""
-  live options =
-    earlier.map(step => Option { value: "{step.id}", label: "{step.number}. {step.plan.title}" })
-
-  // A step that has been moved or removed since it was chosen keeps a chip, so it can be taken off.
-  live chosen = (@plan.covers.value() else []).map(step_id => {
-    copy (@options.first_where(option => option.value == "{step_id}")
-      else Option { value: "{step_id}", label: "A step that's no longer earlier" })
-  })
+  // MultiSelect keeps its text through a reset, so each reset gets a new one.
+  var resets = 0
 
   <Field label="Step" id="{id}-title" value={edit @plan.title} required autocomplete="off"/>
   <TextArea
@@ -70,18 +63,42 @@ view PlanFields(id: Literal, edit plan: Draft<Plan>, earlier: [ShownStep]) {
     value={edit @plan.instructions}
     placeholder="What good work looks like"
   />
-  if not earlier.is_empty() or not @chosen.is_empty() {
-    <div class="field">
-      <label for="{id}-covers">"Covers up"</label>
-      <MultiSelect
-        id="{id}-covers"
-        placeholder="Choose earlier steps"
-        chosen={@chosen}
-        options={@options.filter(option => text_search.contains(option.label, @search))}
-        on.search={@search = value}
-        on.change={@plan.covers.set(value.filter_map(option => option.value.to_int()))}
-      />
-      <small class="muted">"This step is held back until you've approved those."</small>
-    </div>
+  if not earlier.is_empty() or not (@plan.covers.value() else []).is_empty() {
+    <CoversField
+      id={id}
+      covers={edit @plan.covers}
+      earlier={earlier}
+      key={@resets}
+      on.reset={@resets += 1}
+    />
   }
+}
+
+// Text that's left in this field looks like a cover and isn't one, so it stops the form.
+view CoversField(id: Literal, edit covers: Draft<List<Int>>, earlier: [ShownStep], on.reset) {
+  var search = ""
+  live options =
+    earlier.map(step => Option { value: "{step.id}", label: "{step.number}. {step.plan.title}" })
+
+  // A step that has been moved or removed since it was chosen keeps a chip, so it can be taken off.
+  live chosen = (@covers.value() else []).map(step_id => {
+    copy (@options.first_where(option => option.value == "{step_id}")
+      else Option { value: "{step_id}", label: "A step that's no longer earlier" })
+  })
+
+  <div class="field">
+    <label for="{id}-covers">"Covers up"</label>
+    <MultiSelect
+      id="{id}-covers"
+      placeholder="Choose earlier steps"
+      chosen={@chosen}
+      options={@options.filter(option => text_search.contains(option.label, @search))}
+      form-part={edit @covers}
+      form-problem={if not @search.is_blank() { "Pick a step from the list, or clear this text." }}
+      on.search={@search = value}
+      on.change={@covers.set(value.filter_map(option => option.value.to_int()))}
+      on.reset={on.reset()}
+    />
+    <small class="muted">"This step is held back until you've approved those."</small>
+  </div>
 }
