@@ -1,0 +1,238 @@
+#!/usr/bin/env python3
+# Opens the built server's page in Chromium, over plain HTTP at 8 Mbit/s. A browser has only six
+# connections to such a server, which no scene simulates, so this is where photos meet decisions.
+import contextlib, itertools, json, os, re, shutil, socket, struct, subprocess, sys, tempfile
+import threading, time, urllib.request, uuid, zlib
+
+chromium = os.environ.get("CHROME_PATH") or shutil.which("chromium")
+if not chromium:
+    open(os.environ["SKIP_FILE"], "w").write("Chromium isn't installed")
+    sys.exit()
+
+port = int(os.environ["PORT"])
+site = f"http://127.0.0.1:{port}"
+log = tempfile.NamedTemporaryFile("a")  # SMTP=log has the server print its mail here.
+
+
+def wait_for(what, condition, seconds=30):
+    deadline = time.monotonic() + seconds
+    while not (found := condition()):
+        assert time.monotonic() < deadline, f"waited {seconds} seconds for {what}"
+        time.sleep(0.05)
+    return found
+
+
+def in_background(work, *arguments):
+    def run():
+        with contextlib.suppress(OSError):
+            work(*arguments)
+    threading.Thread(target=run, daemon=True).start()
+
+
+class Link:
+    """One person's connection. `faults` has "slow" or "broken" for some photos' ids."""
+
+    def __init__(self):
+        self.bytes_a_second, self.faults, self.wire = 1_000_000, {}, threading.Lock()
+        self.listener = socket.create_server(("127.0.0.1", 0))
+        self.site = f"http://127.0.0.1:{self.listener.getsockname()[1]}"
+        in_background(self.accept)
+
+    def accept(self):
+        while True:
+            browser, server = self.listener.accept()[0], socket.create_connection(("127.0.0.1", port))
+            in_background(self.carry_requests, browser, server)
+            in_background(self.carry_replies, server, browser)
+
+    def carry_requests(self, browser, server):
+        with browser, server:
+            while data := browser.recv(65536):
+                fault = next((it for id, it in self.faults.items() if id.encode() in data), None)
+                if fault == "broken":
+                    return browser.sendall(b"HTTP/1.1 502 Bad Gateway\r\ncontent-length: 0\r\n\r\n")
+                while fault == "slow" and self.faults:
+                    time.sleep(0.1)
+                server.sendall(data)
+
+    def carry_replies(self, server, browser):
+        while data := server.recv(16384):
+            with self.wire:
+                time.sleep(len(data) / self.bytes_a_second)
+            time.sleep(0.0001)  # Another connection gets its turn.
+            browser.sendall(data)
+        browser.shutdown(socket.SHUT_RDWR)
+
+
+class Browser:
+    """Speaks Chromium's DevTools protocol, on its file descriptors 3 and 4."""
+
+    def __init__(self, profile):
+        command = ['exec "$@" 3<&0 4>&1 >&2', "sh", chromium, "--headless", "--no-sandbox",
+                   "--remote-debugging-pipe", f"--user-data-dir={profile}", "--no-proxy-server",
+                   "--host-resolver-rules=MAP * ~NOTFOUND, EXCLUDE 127.0.0.1"]
+        self.process = subprocess.Popen(["sh", "-c", *command], stdin=subprocess.PIPE,
+                                        stdout=subprocess.PIPE, stderr=subprocess.DEVNULL, bufsize=0)
+        self.ids, self.unread = itertools.count(1), b""
+
+    def ask(self, method, session={}, **params):
+        id = next(self.ids)
+        message = {"id": id, "method": method, "params": params, **session}
+        self.process.stdin.write(json.dumps(message).encode() + b"\0")
+        while True:
+            while b"\0" not in self.unread:
+                self.unread += self.process.stdout.read(65536) or sys.exit("Chromium has ended")
+            line, self.unread = self.unread.split(b"\0", 1)
+            if (reply := json.loads(line)).get("id") == id:
+                return reply.get("result", {})
+
+    def close(self):
+        self.ask("Browser.close")
+        self.process.wait()
+
+
+class Person:
+    def __init__(self):
+        self.cookie = ""
+
+    def call(self, name, /, photo=None, **arguments):
+        headers = {"content-type": "application/json", "origin": site, "cookie": self.cookie,
+                   "idempotency-key": str(uuid.uuid4())}
+        body = json.dumps({**arguments, "photo": 1} if photo else arguments).encode()
+        if photo:
+            headers["content-type"] = "multipart/form-data; boundary=part"
+            start = b"--part\r\ncontent-disposition: form-data; name="
+            body = (start + b'"arguments"\r\n\r\n' + body + b"\r\n"
+                    + start + b'"photo"; filename="a.png"\r\n\r\n' + photo + b"\r\n--part--\r\n")
+        request = urllib.request.Request(f"{site}/_calls/{name}", body, headers)
+        with urllib.request.urlopen(request, timeout=30) as reply:
+            given = reply.headers.get_all("set-cookie") or []
+            self.cookie = "; ".join(line.split(";")[0] for line in given) or self.cookie
+            return json.load(reply)
+
+    @contextlib.contextmanager
+    def device(self):
+        """Gives them a new link, and a browser with nothing in its cache."""
+        self.link, self.context = Link(), browser.ask("Target.createBrowserContext")
+        cookies = [dict(zip(["name", "value"], it.split("=", 1)), url=self.link.site)
+                   for it in self.cookie.split("; ")]
+        browser.ask("Storage.setCookies", cookies=cookies, **self.context)
+        yield
+        browser.ask("Target.disposeBrowserContext", **self.context)
+
+
+class Window:
+    def __init__(self, person, address):
+        target = browser.ask("Target.createTarget", url=person.link.site + address, newWindow=True,
+                             width=1280, height=1000, **person.context)
+        self.session = browser.ask("Target.attachToTarget", flatten=True, **target)
+
+    def run(self, script):
+        reply = browser.ask("Runtime.evaluate", self.session, expression=script, awaitPromise=True,
+                            returnByValue=True, userGesture=True)
+        return reply.get("result", {}).get("value")
+
+    def press(self, label):
+        wait_for(label, lambda: self.run(f"""{{
+            const control = [...document.querySelectorAll("a, button")].findLast(it =>
+                !it.disabled && (it.ariaLabel ?? it.innerText.trim()) == {json.dumps(label)})
+            control?.click()
+            !!control
+        }}"""))
+
+    def type(self, text):
+        wait_for("a field", lambda: self.run("document.activeElement.matches('textarea')"))
+        browser.ask("Input.insertText", self.session, text=text)
+
+    def widths(self, selector=".photos img"):
+        """How wide each photo is, or 0 unless all of it has arrived."""
+        return self.run(f"""[...document.querySelectorAll("{selector}")]
+            .map(it => it.complete ? it.naturalWidth : 0)""")
+
+
+def png(size):
+    """A picture that's 800 pixels wide, and padded to `size` bytes."""
+    def chunk(kind, body):
+        return struct.pack(">I", len(body)) + kind + body + struct.pack(">I", zlib.crc32(kind + body))
+    head = b"\x89PNG\r\n\x1a\n" + chunk(b"IHDR", struct.pack(">IIBBBBB", 800, 600, 8, 0, 0, 0, 0))
+    rest = chunk(b"IDAT", zlib.compress((b"\0" + bytes(range(200)) * 4) * 600)) + chunk(b"IEND", b"")
+    return head + chunk(b"paDd", os.urandom(size - len(head) - len(rest) - 12)) + rest
+
+
+def steps_of(job):
+    return mia.call("job_sheet/get", job_id=job)["steps"]
+
+
+def start_job(photo, titles):
+    """Each step is done, and has 12 photos."""
+    apprentice = next(it["id"] for it in mia.call("people/list") if it["name"] == "abe")
+    job = mia.call("jobs/start", details={"title": "Floor", "van": "Sienna"}, apprentice_id=apprentice)
+    for step_id, title in enumerate(titles, 1):
+        mia.call("steps/add", job_id=job, plan={"title": title})
+        for _ in range(12):
+            abe.call("photos/add", job_id=job, step_id=step_id, attempt=1, photo=photo)
+        abe.call("work/mark_done", seen=steps_of(job)[-1]["target"])
+    return job
+
+
+def decisions_do_not_wait_for_photos(size):
+    job = start_job(png(size), ["Bolts"])
+    with abe.device(), mia.device():
+        bay = Window(abe, f"/jobs/{job}?step=1")
+        wait_for("the panel", bay.widths)
+        bay.press("Report a problem…")
+        bay.type("Rust")
+        bay.press("Send report")
+        wait_for("the report", lambda: steps_of(job)[0]["is_reported"], 3)
+
+        answer = {"remedy": "go_ahead", "reason": "Only the sleeve"}
+        mia.call("reports/answer", seen=steps_of(job)[0]["target"], number=1, given=answer)
+        desk = Window(mia, f"/jobs/{job}?step=1")
+        assert wait_for("the panel", desk.widths) == [0] * 12
+        time.sleep(2)
+        desk.press("Approve")
+        wait_for("the approval", lambda: steps_of(job)[0]["stage"] == "approved", 3)
+    return job
+
+
+def every_photo_appears(job):
+    ids = [it["id"] for it in mia.call("photos/of_step", job_id=job, step_id=1)["photos"]]
+    with mia.device():
+        mia.link.bytes_a_second, mia.link.faults = 50_000_000, {ids[0]: "slow", ids[1]: "broken"}
+        desk = Window(mia, f"/jobs/{job}?step=1")
+        wait_for("the other photos", lambda: desk.widths() == [0, 0] + [800] * 10)
+        mia.link.faults = {}
+        wait_for("the slow photo", lambda: desk.widths() == [800, 0] + [800] * 10)
+
+    # One that's opened doesn't wait for those before it.
+    with mia.device():
+        mia.link.bytes_a_second, mia.link.faults = 50_000_000, {id: "slow" for id in ids[:4]}
+        desk = Window(mia, f"/jobs/{job}?step=1")
+        wait_for("the panel", desk.widths)
+        desk.press("Open photo 12")
+        wait_for("the open photo", lambda: desk.widths(".photo-viewer img") == [800])
+
+
+def is_up():
+    with contextlib.suppress(OSError), urllib.request.urlopen(f"{site}/healthz"):
+        return True
+
+
+with tempfile.TemporaryDirectory(ignore_cleanup_errors=True) as folder, contextlib.ExitStack() as ends:
+    admin = {"email": "mia@example.com", "password": "a-long-password"}
+    settings = {"PORT": str(port), "DATA": f"{folder}/data", "SMTP": "log",
+                "ADMIN_EMAIL": admin["email"], "ADMIN_PASSWORD": admin["password"]}
+    server = subprocess.Popen([os.environ["PROGRAM"]], env=settings, stdout=log, stderr=log)
+    ends.callback(lambda: (server.kill(), server.wait()))
+    browser = ends.enter_context(contextlib.closing(Browser(f"{folder}/profile")))
+    wait_for("the server", is_up)
+
+    mia, abe = Person(), Person()
+    mia.call("account/sign_in", **admin)
+    account = {"name": "abe", "email": "abe@example.com", "password": "a-long-password"}
+    with contextlib.suppress(urllib.error.HTTPError):
+        abe.call("account/join", **account)
+    code = wait_for("a code", lambda: re.search(r"Your code to join.*\n.* (\S+)\n", open(log.name).read()))
+    abe.call("account/join", **account, code=code[1])
+
+    every_photo_appears(decisions_do_not_wait_for_photos(3_500_000))
+    decisions_do_not_wait_for_photos(15_000_000)
