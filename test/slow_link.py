@@ -1,8 +1,8 @@
 #!/usr/bin/env python3
 # Opens the built server's page in Chromium, over plain HTTP at 8 Mbit/s. A browser has only six
 # connections to such a server, which no scene simulates, so this is where photos meet decisions.
-import contextlib, itertools, json, os, re, shutil, socket, struct, subprocess, sys, tempfile
-import threading, time, urllib.request, uuid, zlib
+import contextlib, itertools, json, os, random, re, shutil, socket, struct, subprocess, sys
+import tempfile, threading, time, urllib.request, uuid, zlib
 
 chromium = os.environ.get("CHROME_PATH") or shutil.which("chromium")
 if not chromium:
@@ -212,6 +212,42 @@ def every_photo_appears(job):
         wait_for("the open photo", lambda: desk.widths(".photo-viewer img") == [800])
 
 
+def a_call_gets_through_wherever_photos_are_loading():
+    photo = png(3_500_000)
+    job = start_job(photo, ["Bolts", "Wiring"])
+    for step_id in [1, 2] * 4:
+        abe.call("reports/add", job_id=job, step_id=step_id, words="Rust", photo=photo)
+
+    # Each of these begins and ends with nothing open over the job's screen.
+    trips = [
+        ["Job sheet", "Bolts", "Close"],
+        ["Job sheet", "Wiring", "Open photo 5", *["Next photo"] * 6, "Done", "Close"],
+        ["Job sheet", "Bolts", "Open the photo of report 7", "Done", "Close"],
+        ["Record", "Open the photo of report 2", "Done", "Job sheet"],
+    ]
+
+    def check(window, doing):
+        time.sleep(0.15)
+        is_prompt = window.run("fetch('/healthz', {signal: AbortSignal.timeout(3000)}).then(it => it.ok)")
+        assert is_prompt is True, f"a call waited 3 seconds after {doing}"
+
+    with mia.device():
+        desk, others, rng = Window(mia, f"/jobs/{job}"), [], random.Random(1)
+        for address in ["?tab=record", "?step=1", "?step=2", None]:
+            for label in itertools.chain(*rng.sample(trips, 3)):
+                desk.press(label)
+                check(desk, f"pressing {label}, with {len(others)} other windows")
+            if address:
+                others.append(Window(mia, f"/jobs/{job}{address}"))
+                wait_for("its photos", others[-1].widths)
+                for window in [desk, *others]:
+                    check(window, f"opening {address}")
+
+        mia.link.bytes_a_second = 50_000_000
+        for window in others:
+            wait_for("every window's photos", lambda: set(window.widths()) == {800}, 60)
+
+
 def is_up():
     with contextlib.suppress(OSError), urllib.request.urlopen(f"{site}/healthz"):
         return True
@@ -236,3 +272,4 @@ with tempfile.TemporaryDirectory(ignore_cleanup_errors=True) as folder, contextl
 
     every_photo_appears(decisions_do_not_wait_for_photos(3_500_000))
     decisions_do_not_wait_for_photos(15_000_000)
+    a_call_gets_through_wherever_photos_are_loading()
