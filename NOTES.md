@@ -59,6 +59,7 @@ The work:
 - A mentor who is made an apprentice loses the jobs that they mentored, which an admin then hands over.
 - An approval is refused if anyone else has added or removed one of the step's photos since the mentor opened its panel, even if they then undid that, or the panel has kept up or been reloaded. The panel says so, and keeps the note, and the mentor can choose to look again and then approve. A change of photos affects nothing else: not the attempt, the order of inspections, marking done, taking back or asking for rework.
 - The mentor and the apprentice can each add photos to a step until it's approved: up to 12 for each attempt, of 15 MB each. Whoever added one can remove it until that attempt is approved or reopened. A removed step's photos go with it.
+- Over plain HTTP at 8 Mbit/s, a decision or a report with no upload is saved within three seconds, however many photos are loading. Photos appear in order, two at a time and in one tab at a time, and one that's opened goes first. The record's Print button waits for its photos.
 - Photos are kept as they came, with any location in them, for the job's readers.
 - Only a job's steps, its unanswered reports and each attempt's photos are limited. There's no quota on what a crew stores.
 

@@ -196,6 +196,8 @@ main > .draft { padding: .75rem 1rem; border: 1px solid var(--border); border-ra
   border-radius: .5rem;
 }
 .photos img { position: absolute; inset: 0; width: 100%; height: 100%; object-fit: cover }
+.photos > .plain { background: var(--muted) }
+.photos img:not([src]) { opacity: 0 }
 .photos .earlier {
   position: absolute; inset: auto 0 0; color: #fff; background: #a3200f; font-size: .75rem;
   text-align: center;

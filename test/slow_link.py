@@ -243,9 +243,14 @@ def a_call_gets_through_wherever_photos_are_loading():
                 for window in [desk, *others]:
                     check(window, f"opening {address}")
 
+        # The record is printed only once it has all of its photos.
+        record = others[0]
+        record.run("print = () => printed = [...document.images].map(it => it.naturalWidth)")
+        record.press("Print")
         mia.link.bytes_a_second = 50_000_000
         for window in others:
             wait_for("every window's photos", lambda: set(window.widths()) == {800}, 60)
+        assert wait_for("the printing", lambda: record.run("window.printed")) == [800] * 8
 
 
 def is_up():

@@ -5,11 +5,21 @@ import ../../src/entry { Change, Detail, StepEvent }
 import ../../src/job_sheet { JobSheet }
 import ../../src/record { ShownEntry }
 import ../../src/report { Remedy }
+import ./photo_queue
 import ./report_notes { ReportPhoto }
 import ./stages { Look, StageIcon }
 
 pub view JobRecord(job: JobSheet) {
   live entries = Server.record.of_job(job.id)
+  var wants_to_print = false
+
+  // A photo that's still waiting its turn would be left off the paper.
+  task print {
+    run while @wants_to_print and not photo_queue.is_loading
+
+    Window.print()
+    @wants_to_print = false
+  }
 
   all = @entries else return
 
@@ -18,7 +28,10 @@ pub view JobRecord(job: JobSheet) {
   } else {
     <div class="row screen-only">
       <p class="muted">"Who did what, in order. Nobody can edit this."</p>
-      <button class="end" on.click={Window.print()}><Icon name={icons.printer}/>"Print"</button>
+      <button class="end" on.click={@wants_to_print = true}>
+        <Icon name={icons.printer}/>
+        if @wants_to_print and photo_queue.is_loading { "Waiting for photos…" } else { "Print" }
+      </button>
     </div>
     <Timeline job_id={job.id} entries={all}/>
   }

@@ -3,6 +3,7 @@ import extra/zoomable { Zoomable }
 import widgets/dialog
 import widgets/relative_time { RelativeTime }
 import ../../src/job_sheet { JobSheet, ShownReport, ShownStep }
+import ./photo_queue { Photo }
 import ./stages { StageIcon }
 
 pub fn reports_holding_up(job: JobSheet, step: ShownStep) -> List<ShownReport> {
@@ -46,14 +47,14 @@ pub view ReportPhoto(job_id: Text, number: Int) {
 
   <div class="photos">
     <button class="plain" aria-label="Open the photo of report {number}" on.click={@is_open = true}>
-      <img src={address(job_id, number)} alt="" loading="lazy"/>
+      <Photo address={address(job_id, number)}/>
     </button>
   </div>
   if @is_open {
     <dialog.Dialog class="photo-viewer" aria-label={@label} on.close={@is_open = false}>
       <div class="photo-frame">
         <Zoomable label={@label} fills={true}>
-          <img src={address(job_id, number)} alt={@label}/>
+          <Photo address={address(job_id, number)} alt={@label} is_urgent={true}/>
         </Zoomable>
       </div>
       <div class="row"><button class="end" on.click={@is_open = false}>"Done"</button></div>

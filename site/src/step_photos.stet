@@ -6,6 +6,7 @@ import extra/zoomable { Zoomable }
 import widgets/dialog
 import ../../src/job_sheet { JobSheet, ShownStep }
 import ../../src/photos { ShownPhoto }
+import ./photo_queue { Photo }
 import ./step_row { waiting_for }
 
 pub view StepPhotos(job: JobSheet, step: ShownStep, all: [ShownPhoto]) {
@@ -24,7 +25,7 @@ pub view StepPhotos(job: JobSheet, step: ShownStep, all: [ShownPhoto]) {
       <uploads.DropZone class="photos" on.files={add(value)}>
         for i, photo in all key photo.id {
           <button class="plain" aria-label="Open photo {i + 1}" on.click={@open_id = photo.id}>
-            <img src={address(job.id, step.id, photo)} alt="" loading="lazy"/>
+            <Photo address={address(job.id, step.id, photo)}/>
             // Nobody should take a photo of rejected work for the work that's there now.
             if photo.attempt < step.attempt { <span class="earlier">"Before rework"</span> }
           </button>
@@ -99,7 +100,11 @@ view Viewer(
         count={all.size}
         on.swipe={on.show(value)}
       >
-        <img src={address(job_id, step.id, @photo)} alt="{step.plan.title}, photo {index + 1}"/>
+        <Photo
+          address={address(job_id, step.id, @photo)}
+          alt="{step.plan.title}, photo {index + 1}"
+          is_urgent={true}
+        />
       </Zoomable>
     </div>
     <div class="row">
