@@ -33,6 +33,7 @@ The work:
 19. Only the job's present mentor undoes an approval, only one that they gave, and only within ten minutes of it, by the server's clock. At exactly ten minutes it's too late.
 20. An undo is never shown or recorded as rework of that step.
 21. A step is never saved while Covers up shows something that it won't cover.
+22. Work is never marked done without the note that the apprentice has typed for it on that device.
 
 ## Other rules
 - A job has one mentor and at most one apprentice, who are different people.
@@ -48,6 +49,7 @@ The work:
 - A step that's added goes last, and can be moved anywhere that keeps it after what it covers. Steps can be copied only into a job that has none.
 - While Covers up holds text that wasn't picked, other than spaces, Add step and Save keep all that was entered, and say there to pick a step or clear the text. Enter picks a match.
 - A note, a reason, a report's words, an answer, or an edit of a step or a job that hasn't been sent is kept on the device, for that account, until it's sent, canceled or discarded. Closing its panel or dialog doesn't lose it.
+- If the device has the apprentice's unsent note for that attempt, other than spaces, Mark done in a list opens the step's panel and marks nothing. Otherwise it takes one press. A panel marks nothing while it lists a note from another tab, until he continues with that note or discards it.
 - Saving a step as it already is changes nothing, so it isn't recorded and puts no screen out of date.
 - The apprentice's steps are listed with rework first, and then by how many steps are waiting on each.
 - The record has what was done, taken back, approved, undone, reopened, reported, answered, replanned, removed and handed over, under the names that people had then. If whoever did it has changed their name since, it gives the new one too. It leaves out adding and moving steps, edits of the job's notes, and steps' photos.

@@ -20,8 +20,19 @@ fn draft_name(step: ShownStep, purpose: Str) -> Text {
   "/{step.target.job_id}/{step.id}/{step.attempt}/{purpose}"
 }
 
+// Each of the device's tabs can have one.
+fn note_drafts(step: ShownStep) -> List<drafts.Summary> {
+  drafts.all.filter(draft => draft.place == draft_name(step, "done"))
+}
+
+// A draft that has no form and nothing to show is only spaces.
+pub fn has_unsent_note(step: ShownStep) -> Bool {
+  note_drafts(step).any(draft => draft.has_form or not draft.unshown.is_empty())
+}
+
 pub view DoneForm(step: ShownStep, seen: Seen<Target>, on.finish) {
   var note = Draft<Note>.blank()
+  live has_other_note = note_drafts(step).any(draft => not draft.unshown.is_empty())
 
   <form
     class="step-form"
@@ -37,6 +48,7 @@ pub view DoneForm(step: ShownStep, seen: Seen<Target>, on.finish) {
       label="Note for your mentor"
       value={edit @note}
       placeholder="Optional: readings, parts, doubts"
+      form-problem={if @has_other_note { "Continue with the note below, or discard it." }}
     />
     <drafts.Autosave name={draft_name(step, "done")}/>
     <button class="primary"><Icon name={icons.check}/>"Mark done"</button>

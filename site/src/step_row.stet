@@ -1,13 +1,14 @@
 // A step in a list, with what matters most about it at its stage.
 import calls
 import icons { Icon }
+import router
 import widgets/relative_time { RelativeTime }
 import ../../share/wording
 import ../../src/job_sheet { JobSheet, ShownStep }
 import ../../src/work
 import ./report_notes { HoldChips, ReportBadge }
 import ./stages { Look, StageBadge, StepChips, StepNumber }
-import ./step_forms { announce_done }
+import ./step_forms { announce_done, has_unsent_note }
 
 // `href` opens the step's panel.
 pub view StepRow(job: JobSheet, step: ShownStep, href: Href) {
@@ -35,6 +36,7 @@ pub view StepRow(job: JobSheet, step: ShownStep, href: Href) {
           class="primary"
           aria-label="Mark {@title} done"
           on.click={
+            if has_unsent_note(step) { return router.push(href) }
             await Server.work.mark_done(@decision.seen)
             announce_done(@title)
           }
