@@ -10,7 +10,7 @@ import ./sheet { bolts, decal, plywood, vinyl, wiring }
 import ./step { Plan }
 import ./steps
 import ./work
-import ./workshop { flooring, no_photos, seen, sienna, step_of, workshop }
+import ./workshop { flooring, mirrors, no_photos, seen, sienna, step_of, workshop }
 
 with scenarios
 
@@ -49,7 +49,9 @@ test "the record says who did what, in order, and lasts through a restart" with 
 }
 
 // What each entry says, apart from its note and its time.
-fn lines(tab: BrowserTab) -> List<Text> { tab.texts(css(".timeline :is(.what, .covers)")) }
+fn lines(tab: BrowserTab) -> List<Text> {
+  tab.texts(css(".timeline :is(.what, .renamed, .covers)"))
+}
 
 test "removing a step is recorded with what the steps over it now cover" with test_tabs {
   play(() => {
@@ -89,9 +91,46 @@ test "a change of plan names what's no longer covered, by its title at the time"
       "mia changed the plan for “Floor”",
       "No longer covers “Bolts”",
       "mia changed the plan for “Anchors”",
+      "Renamed from “Bolts” to “Anchors”",
     ]
     expect lines(shop.abe.open_tab("/jobs/{id}?step={flooring}"))
       == ["mia changed the plan for “Floor”", "No longer covers “Bolts”"]
+  })
+}
+
+test "a change of a step's title is recorded with the old one and the new" with test_tabs {
+  play(() => {
+    shop = workshop()
+    id = shop.start_mirrors()
+    shop.mark_done(id, bolts)
+    shop.send_back(id, bolts)
+    for (step_id, plan) in [
+      (bolts, Plan { title: "Labels" }),
+      (flooring, Plan { title: "Plywood" }),
+      (mirrors, Plan { title: "Mirrors", instructions: "Fold them in." }),
+    ] {
+      _ = shop.mia.send(
+        Server.steps.revise(id, step_id, Edit.of(step_of(shop.mia, id, step_id).plan, plan))
+      )
+    }
+
+    of_bolts: List<Text> = [
+      "abe marked “Bolts” done",
+      "mia asked for rework on “Bolts”",
+      "mia changed the plan for “Labels”",
+      "Renamed from “Bolts” to “Labels”",
+    ]
+
+    expect lines(shop.abe.open_tab("/jobs/{id}?step={bolts}")) == of_bolts
+    desk = shop.mia.open_tab("/jobs/{id}?tab=record")
+    desk.set_printing(each(false, true))
+    expect desk.count(css(".timeline li")) == 5 and lines(desk)[..4] == of_bolts
+    expect lines(desk)[4..] == [
+      "mia changed the plan for “Plywood”",
+      "Renamed from “Floor” to “Plywood”",
+      "No longer covers “Labels”",
+      "mia changed the plan for “Mirrors”",
+    ]
   })
 }
 
