@@ -217,7 +217,8 @@ fn line_of(shown: ShownEntry) -> Text {
     :step(it) => {
       covers =
         it.no_longer_covers.map(title => " -{title}") + it.now_covers.map(title => " +{title}")
-      "{shown.name} {it.event.name} {it.step_id} {it.title}{covers.join("")}"
+      renamed = it.old_title.map(title => " (was {title})") else ""
+      "{shown.name} {it.event.name} {it.step_id} {it.title}{renamed}{covers.join("")}"
     }
     :crew(it) => "{shown.name} crew {it.mentor} {it.apprentice else "nobody"}"
     :detail(it) => "{shown.name} {it.detail.name} {it.was} to {it.now}"

@@ -25,6 +25,7 @@ pub data StepChange {
   note: Text = "",
   no_longer_covers: List<Text> = [],
   now_covers: List<Text> = [],
+  old_title: Text? = none,  // It's there if the title changed, unless an older release saved this.
 }
 
 // These are people's names, and not their ids.

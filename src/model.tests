@@ -146,8 +146,10 @@ fn ModelJob.note(edit self, who: Person, event: Str, position: Int) {
 fn ModelJob.note_plan(edit self, who: Person, position: Int, earlier: [ModelStep]) {
   @note(who, "replanned", position)
   (id, now) = (copy @steps[position].id, copy @steps[position].covers)
-  was = copy (earlier.first_where(step => step.id == id) else panic("it was there")).covers
+  before = earlier.first_where(step => step.id == id) else panic("it was there")
+  was = before.covers
   var line = @record.pop() else panic("it's just been added")
+  if before.title != @steps[position].title { line.add(" (was {before.title})") }
   for below in earlier {
     if was.has(below.id) and not now.has(below.id) { line.add(" -{below.title}") }
   }

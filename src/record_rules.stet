@@ -117,17 +117,22 @@ pub fn needs_an_entry(earlier: Step, steps: [Step]) -> Bool {
   })
 }
 
-// Whether `change` names this step, and says what became of it in `steps`.
+// Whether `change` names this step, by its old title too if that has changed, and says what became
+// of it in `steps`.
 pub fn tells_of(change: StepChange, earlier: Step, steps: [Step]) -> Bool {
   if change.step_id != earlier.id { return false }
   if change.event is :removed {
-    return change.title == earlier.plan.title and steps.all(step => step.id != earlier.id)
+    return change.title == earlier.plan.title
+      and change.old_title is none
+      and steps.all(step => step.id != earlier.id)
   }
 
   is_uncovered = is_on_open_work(earlier, steps)
   steps.any(step => {
     step.id == earlier.id
       and step.plan.title == change.title
+      and (change.old_title else change.title) == earlier.plan.title
+      and change.old_title != change.title
       and did_happen(change, earlier, step, is_uncovered)
   })
 }

@@ -358,6 +358,22 @@ test "a change of plan's entry names just the steps that it stopped and began co
   ]) == rule
 }
 
+test "a step's title doesn't change without an entry that gives the old one and the new" {
+  renamed = sample_job(sheet: floor().revise(0, Plan { title: "Anchors" }))
+  right = StepChange { step_id: bolts, title: "Anchors", event: :replanned, old_title: "Bolts" }
+  expect rule_against_entries(mia, floor(), renamed, [entry_by("mia", :step(right))]) is none
+  wrong = each(
+    StepChange { ..right, old_title: none },
+    StepChange { ..right, old_title: "Wiring" },
+    StepChange { ..right, title: "Bolts", old_title: none },
+  )
+
+  expect rule_against_entries(mia, floor(), renamed, [entry_by("mia", :step(wrong))]) == is_missing
+  expect rule_against_marking([
+    entry_by("abe", :step(StepChange { ..bolts_done, old_title: each("Bolts", "Nuts") })),
+  ]) == is_missing
+}
+
 fn rule_against_details(details: Details, changes: [DetailChange]) -> Text? {
   entries = changes.map(it => entry_by("mia", :detail(it)))
   rule_against_entries(mia, Sheet(), Job { ..sample_job(), details }, entries)
