@@ -34,6 +34,7 @@ The work:
 20. An undo is never shown or recorded as rework of that step.
 21. A step is never saved while Covers up shows something that it won't cover.
 22. Work is never marked done without the note that the apprentice has typed for it on that device.
+23. A step's title never changes without the record giving the old and the new.
 
 ## Other rules
 - A job has one mentor and at most one apprentice, who are different people.
@@ -54,7 +55,7 @@ The work:
 - The apprentice's steps are listed with rework first, and then by how many steps are waiting on each.
 - The record has what was done, taken back, approved, undone, reopened, reported, answered, replanned, removed and handed over, under the names that people had then. If whoever did it has changed their name since, it gives the new one too. It leaves out adding and moving steps, edits of the job's notes, and steps' photos.
 - A job's van and title can be corrected at any time. Each that changes gets its own entry, with who, when, the old words and the new. Those entries aren't work, so they don't stop a job from being deleted.
-- An entry for a change of plan names the steps that it no longer covers directly, and those that it newly covers, by their titles at the time. That includes a change that comes of removing a step. Entries that were saved without those lists stay as they are.
+- An entry for a change of plan names the steps that it no longer covers directly, and those that it newly covers, by their titles at the time. That includes a change that comes of removing a step. If the title changed, the same entry gives the old one and the new. Entries that were saved without those stay as they are.
 - Two people may have the same name, and the record can't tell them apart while they do. Apprentices aren't shown email addresses.
 - An apprentice who takes over a job can take back what the last one marked done.
 - A mentor who once marked a step done can still ask for rework on it, and approve other steps. To have that one approved, the job is handed to another mentor.

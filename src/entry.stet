@@ -84,26 +84,26 @@ fn change_to(earlier: Step, old_steps: [Step], steps: [Step]) -> StepChange? {
 
   claim if result is some(it) and old_steps.has(earlier) { names_covers(it, old_steps, steps) }
 
-  step = steps.first_where(it => it.id == earlier.id) else return change(earlier, :removed)
+  step = steps.first_where(it => it.id == earlier.id) else return change(earlier, earlier, :removed)
   if step.progress == earlier.progress {
     if step.plan == earlier.plan { return none }
     return StepChange {
-      ..change(step, :replanned),
+      ..change(earlier, step, :replanned),
       no_longer_covers: titles_under(earlier, step, old_steps),
       now_covers: titles_under(step, earlier, steps),
     }
   }
 
   match step.progress {
-    :done(_) if earlier.is_approved() => change(step, :approval_undone)
-    :done(mark) => change(step, :done, mark.note)
-    :approved(mark) => change(step, :approved, mark.note)
-    :open if step.attempt == earlier.attempt => change(step, :taken_back)
+    :done(_) if earlier.is_approved() => change(earlier, step, :approval_undone)
+    :done(mark) => change(earlier, step, :done, mark.note)
+    :approved(mark) => change(earlier, step, :approved, mark.note)
+    :open if step.attempt == earlier.attempt => change(earlier, step, :taken_back)
     // A step that's reopened along with the work beneath it may still have an earlier reason.
     :open if steps.any(below => earlier.covers(below) and below.is_open()) =>
-      change(step, :uncovered)
-    :open if step.setback is some(:sent_back(reason)) => change(step, :sent_back, reason)
-    :open => change(step, :uncovered)
+      change(earlier, step, :uncovered)
+    :open if step.setback is some(:sent_back(reason)) => change(earlier, step, :sent_back, reason)
+    :open => change(earlier, step, :uncovered)
   }
 }
 
@@ -116,6 +116,7 @@ fn titles_under(top: Step, other: Step, steps: [Step]) -> List<Text> {
     .map(below => Text(below.plan.title))
 }
 
-fn change(step: Step, event: StepEvent, note: Str = "") -> StepChange {
-  StepChange { step_id: step.id, title: step.plan.title, event, note }
+fn change(earlier: Step, step: Step, event: StepEvent, note: Str = "") -> StepChange {
+  old_title: Text? = if earlier.plan.title != step.plan.title { Text(earlier.plan.title) } else { none }
+  StepChange { step_id: step.id, title: step.plan.title, event, note, old_title }
 }

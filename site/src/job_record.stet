@@ -116,6 +116,9 @@ view Line(
         if entry.name_now != entry.name { " (now called {entry.name_now})" }
         " {what}"
       </p>
+      if entry.change is :step(change) and change.old_title is some(old_title) {
+        <p class="renamed">"Renamed from “{old_title}” to “{change.title}”"</p>
+      }
       <Covers label="No longer covers" titles={no_longer_covers}/>
       <Covers label="Now covers" titles={now_covers}/>
       if not note.is_blank() { <p class="typed note">{note}</p> }
