@@ -124,6 +124,34 @@ test "an undo of redone work isn't shown as rework, and its old reason stays in 
   })
 }
 
+test "an undo isn't called rework by a panel whose address doesn't have the attempt" {
+  play(() => {
+    shop = workshop()
+    id = shop.start_mirrors()
+    shop.mark_done(id, van_labels)
+    (desk, old_tab) = (shop.mia.open_tab("/jobs/{id}"), shop.mia.open_tab("/jobs/{id}"))
+    for tab in [copy desk, copy old_tab] { tab.click("Inspect Labels") }
+    desk.click("Ask for rework…")
+    desk.type("What needs redoing?", "Crooked")
+    desk.click("Send back")
+    shop.complete(id, [van_labels])
+    wait(5s)
+    if each(true, false) { desk.forward() } else { desk.visit("/jobs/{id}?step={van_labels}") }
+    expect desk.texts(css("dialog :is(.stage-badge, .badge)")) == ["Approved", "Attempt 2"]
+
+    shop.undo(id, van_labels)
+    wait(5s)
+    expect desk.texts(css("dialog .stage-badge")) == ["To inspect"]
+    expect not desk.has_text(css("dialog"), "reworked")
+    old_tab.reload()
+    expect old_tab.is_visible("Inspect attempt 2") and not old_tab.is_visible("Approve")
+
+    desk.click("Inspect attempt 2")
+    desk.click("Approve")
+    expect shop.stages(id)[2] is :approved
+  })
+}
+
 test "a covered step's panel says why its approval can't be undone, until it's clear" {
   play(() => {
     shop = workshop()
