@@ -165,3 +165,44 @@ test "a panel approves just when nobody else has changed the photos since the me
     }
   })
 }
+
+// The panel is opened by a link, by Forward, or by an address that has no attempt.
+test "a panel says that a step was reworked after it was opened only if it was" (_day: u8) {
+  set_time_limit(5m)
+  play(() => {
+    var bench = new_bench(), reworks_when_opened = 0, was_linked = true, can_go_forward = false
+    for _ in 0..16 {
+      match Sim.below(6) {
+        0 => bench.send_back(sim.one_of([bolts, plywood]))
+        1 | 2 => bench.finish()
+        3 => match bench.shop.stages(bench.job_id)[1] {
+          :to_inspect => bench.shop.approve(bench.job_id, plywood)
+          :approved => bench.shop.undo(bench.job_id, plywood)
+          else => {}
+        }
+        4 if was_linked and not can_go_forward => {
+          bench.tablet.back()
+          can_go_forward = true
+        }
+        else => {
+          was_linked = can_go_forward or Sim.below(2) == 0
+          if can_go_forward {
+            bench.tablet.forward()
+          } else if was_linked {
+            bench.open()
+          } else {
+            bench.tablet.visit("/jobs/{bench.job_id}?step={plywood}")
+          }
+
+          can_go_forward = false
+          reworks_when_opened = bench.reworks
+        }
+      }
+
+      wait(5s)
+      if bench.reworks == reworks_when_opened {
+        expect not bench.tablet.has_text(css("body"), "reworked")
+      }
+    }
+  })
+}
