@@ -40,7 +40,7 @@ The work:
 - A job has one mentor and at most one apprentice, who are different people.
 - If a job's mentor is away, they or an admin hand it over. An admin can hand it to themselves, and its record then shows that.
 - A step holds up everything over it, through any number of layers, and each of those counts once. Among equals, the longest wait is inspected first.
-- A step's panel that was opened before redone work was marked done offers no approval until the mentor chooses to inspect the new attempt, even if it has kept up or been reloaded since. That choice also counts as looking again at its photos. Lists have no Approve button, so they can stay open all day.
+- A step's panel that was opened before redone work was marked done offers no approval until the mentor chooses to inspect the new attempt, even if it has kept up or been reloaded since. So does one whose address doesn't name the present attempt, which can happen after Forward. It says that the step was reworked after it was opened only if it saw that happen, and otherwise just gives the attempt. Her choice also counts as looking again at its photos. Lists have no Approve button, so they can stay open all day.
 - The apprentice can take back a "done" until it's approved.
 - A job has up to 100 steps. It's finished when it has some, all are approved and no report is unanswered. Reopening a step, undoing an approval or reporting a problem makes it unfinished again.
 - Asking for rework takes a reason. The step shows it until it's approved or sent back for another, even if it's reopened meanwhile along with the work beneath it.

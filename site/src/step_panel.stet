@@ -107,6 +107,8 @@ view Actions(
   photo_changes: Int?,
   on.finish,
 ) {
+  // An address can be older than its panel, so `attempt` doesn't say when that was opened.
+  var attempt_when_opened = step.attempt
   live is_inspecting = job.allowed.has(:inspect) and step.stage is :to_inspect
   live have_photos_changed =
     (@photos_seen, photo_changes) is (some(seen), some(now)) and seen != now
@@ -120,7 +122,12 @@ view Actions(
   if @is_inspecting and step.attempt != @attempt {
     <div class="step-form" role="alert">
       <p>
-        "This step was reworked after you opened it, so you can't approve it from here until you've looked again."
+        if step.attempt > @attempt_when_opened {
+          "This step was reworked after you opened it"
+        } else {
+          "This step is at attempt {step.attempt}"
+        }
+        ", so you can't approve it from here until you've looked again."
         if @have_photos_changed { " Its photos have changed too." }
       </p>
       <button on.click={look_again()}>"Inspect attempt {step.attempt}"</button>
