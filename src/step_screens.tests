@@ -5,7 +5,7 @@ import server/scenarios { wait }
 import ./account { signed_in }
 import ./main { play }
 import ./sheet { bolts, decal, plywood, vinyl, wiring }
-import ./workshop { seen, step_of, workshop }
+import ./workshop { carpet, floor_step, flooring, seen, step_of, workshop }
 import ./step { Plan }
 import ./steps
 import ./work
@@ -78,6 +78,44 @@ test "a layer that was never laid isn't said to be reopened, or in the way" {
     shop.send_back(id, bolts)
     expect shop.abe.open_tab("/jobs/{id}").texts(css(".callout .step-chips"))
       == ["First take off 3. Plywood"]
+  })
+}
+
+test "a layer that hasn't been laid again isn't said to be in the way" {
+  play(() => {
+    shop = workshop()
+    id = shop.start_mirrors()
+    shop.complete(id, [bolts, flooring])
+    shop.send_back(id, bolts)
+    bay = shop.abe.open_tab("/")
+    expect bay.texts(css(".callout p")) == ["Rework: It's loose.", "First take off 2. Floor"]
+
+    shop.mark_done(id, bolts)
+    shop.send_back(id, bolts)
+    wait(5s)
+    expect bay.texts(css(".callout p")) == ["Rework: It's loose."]
+
+    shop.complete(id, [bolts])
+    shop.mark_done(id, flooring)
+    shop.send_back(id, bolts)
+    wait(5s)
+    expect bay.texts(css(".callout p")) == ["Rework: It's loose.", "First take off 2. Floor"]
+  })
+}
+
+test "each step that's sent back has its own layers to take off" {
+  play(() => {
+    shop = workshop()
+    id = shop.start_carpeting()
+    shop.complete(id, [bolts, wiring, floor_step, carpet])
+    for step_id in [bolts, wiring] { shop.send_back(id, step_id) }
+    (bay, both) = (shop.abe.open_tab("/jobs/{id}"), "First take off 4. Carpet 3. Floor")
+    expect bay.texts(css(".callout .step-chips")) == [both, both]
+
+    shop.mark_done(id, bolts)
+    shop.send_back(id, bolts)
+    wait(5s)
+    expect bay.texts(css(".callout p")) == ["Rework: It's loose.", "Rework: It's loose.", both]
   })
 }
 
