@@ -194,6 +194,7 @@ fn Day.compare(self, viewers: [Person]) {
       waits_for = sheet.unanswered.filter(it => it.holding_up.has(step.number)).map(it => it.number)
       expect waits_for == job.waits_for(known)
       expect step.is_reported == job.unanswered().any(it => it.step_id == known.id)
+      expect step.in_the_way.map(number => sheet.steps[number - 1].id) == job.to_take_off(known)
       if known.status is :done(_) { expect step.frees == job.frees(position) }
     }
 

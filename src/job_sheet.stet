@@ -21,6 +21,7 @@ pub data ShownStep {
   attempt: Int,
   covers: List<Int>,  // The steps directly beneath it.
   over: List<Int>,    // The steps over it, through every layer.
+  in_the_way: List<Int>,  // Those to take off before it's redone, from the top down.
   frees: Int,
   is_reported: Bool,       // It has an unanswered report of its own.
   has_final_photos: Bool,  // These are from an approval that was undone.
@@ -95,10 +96,20 @@ pub fn shown_step(db: State, job: Job, position: Size) -> ShownStep {
     attempt: step.attempt,
     covers: numbers_beneath(job.sheet.steps, step),
     over: outlook.positions_over(job.sheet, position).map(top => top + 1),
+    in_the_way: in_the_way(job, position),
     frees: outlook.freed_by(job.sheet, step),
     is_reported: job.sheet.is_reported(step),
     has_final_photos: not step.final_photos.is_empty(),
   }
+}
+
+fn in_the_way(job: Job, position: Size) -> List<Int> {
+  steps = job.sheet.steps[..]
+  if not steps[position].is_open() or steps[position].setback is not some(:sent_back(_)) { return [] }
+  outlook.positions_over(job.sheet, position)
+    .filter(top => steps[top].setback is not none)
+    .map(top => top + 1)
+    .reversed()
 }
 
 fn shown_report(db: State, user: User, job: Job, report: Report) -> ShownReport {

@@ -24,6 +24,8 @@ pub data ModelStep {
   status: Status = :open,
   doers: List<Person> = [],    // Everyone who has ever marked it done.
   approval: Approval? = none,  // The latest, whether or not it still stands.
+  has_reason: Bool = false,    // It has been sent back, and not approved since.
+  reopened_since_done: List<Int> = [],  // The steps reopened since this one was last marked done.
   attempt: Int = 1,
   changes: Int = 0,
 }
@@ -85,6 +87,13 @@ pub fn ModelJob.stage(self, step: ModelStep) -> Str {
     :done(_) => "to_inspect"
     :approved => "approved"
   }
+}
+
+// The ids of the steps that the apprentice is told to take off before he redoes this one.
+pub fn ModelJob.to_take_off(self, step: ModelStep) -> List<Int> {
+  if step.status != :open or not step.has_reason { return [] }
+  layers = @steps.filter(top => @hides(top, step) and step.reopened_since_done.has(top.id))
+  layers.map(top => top.id).reversed()
 }
 
 pub fn ModelJob.is_finished(self) -> Bool {
@@ -163,7 +172,14 @@ fn ModelJob.note_plan(edit self, who: Person, position: Int, earlier: [ModelStep
 
 fn ModelJob.set(edit self, who: Person, event: Str, position: Int, status: Status) {
   @steps[position].status = status
-  if event is "sent_back" | "uncovered" { @steps[position].attempt += 1 }
+  if event is "sent_back" | "approved" { @steps[position].has_reason = event == "sent_back" }
+  if event == "done" { @steps[position].reopened_since_done = [] }
+  if event is "sent_back" | "uncovered" {
+    @steps[position].attempt += 1
+    id = copy @steps[position].id
+    for edit step in @steps { step.reopened_since_done.push(id) }
+  }
+
   @note(who, event, position)
 }
 

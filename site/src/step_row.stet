@@ -77,7 +77,7 @@ pub view SetbackNote(job: JobSheet, step: ShownStep) {
     some(:sent_back(reason)) => <div class="callout" data-look="redo">
       <p class="typed"><strong>"Rework: "</strong>{reason}</p>
       if step.stage is :ready {
-        <StepChips label="First take off" steps={job.steps} numbers={in_the_way(job, step)}/>
+        <StepChips label="First take off" steps={job.steps} numbers={step.in_the_way}/>
       }
     </div>
     some(:uncovered) => <p class="muted">"Reopened, to reach the work beneath it."</p>
@@ -90,9 +90,4 @@ pub view KeptNote(step: ShownStep) {
   if step.attempt > 1 and step.stage is :ready | :held {
     <p class="muted kept">{wording.step_is_kept}</p>
   }
-}
-
-// The steps over this one that had been done before, from the top down.
-fn in_the_way(job: JobSheet, step: ShownStep) -> List<Int> {
-  step.over.filter(number => job.steps[number - 1].setback is not none).reversed()
 }
