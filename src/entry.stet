@@ -117,6 +117,11 @@ fn titles_under(top: Step, other: Step, steps: [Step]) -> List<Text> {
 }
 
 fn change(earlier: Step, step: Step, event: StepEvent, note: Str = "") -> StepChange {
-  old_title: Text? = if earlier.plan.title != step.plan.title { Text(earlier.plan.title) } else { none }
+  old_title: Text? = if earlier.plan.title != step.plan.title {
+    Text(earlier.plan.title)
+  } else {
+    none
+  }
+
   StepChange { step_id: step.id, title: step.plan.title, event, note, old_title }
 }

@@ -4,6 +4,7 @@ import ./access { Action }
 import ./account
 import ./job { Crew, Details, Job, Target }
 import ./outlook { Stage, Tally }
+import ./record
 import ./report { Report }
 import ./state { State }
 import ./step { Mark, Plan, Setback, Step }
@@ -19,8 +20,8 @@ pub data ShownStep {
   mark: ShownMark?,
   setback: Setback?,
   attempt: Int,
-  covers: List<Int>,  // The steps directly beneath it.
-  over: List<Int>,    // The steps over it, through every layer.
+  covers: List<Int>,      // The steps directly beneath it.
+  over: List<Int>,        // The steps over it, through every layer.
   in_the_way: List<Int>,  // Those to take off before it's redone, from the top down.
   frees: Int,
   is_reported: Bool,       // It has an unanswered report of its own.
@@ -96,18 +97,24 @@ pub fn shown_step(db: State, job: Job, position: Size) -> ShownStep {
     attempt: step.attempt,
     covers: numbers_beneath(job.sheet.steps, step),
     over: outlook.positions_over(job.sheet, position).map(top => top + 1),
-    in_the_way: in_the_way(job, position),
+    in_the_way: in_the_way(db, job, position),
     frees: outlook.freed_by(job.sheet, step),
     is_reported: job.sheet.is_reported(step),
     has_final_photos: not step.final_photos.is_empty(),
   }
 }
 
-fn in_the_way(job: Job, position: Size) -> List<Int> {
+// Nobody tells the app when a layer comes off. It takes those that were reopened before the step
+// was last marked done to have been taken off for that.
+fn in_the_way(db: State, job: Job, position: Size) -> List<Int> {
   steps = job.sheet.steps[..]
-  if not steps[position].is_open() or steps[position].setback is not some(:sent_back(_)) { return [] }
+  if not steps[position].is_open() or steps[position].setback is not some(:sent_back(_)) {
+    return []
+  }
+
+  done = record.last_done(db, job.id, steps[position].id) else panic("it was done, to be sent back")
   outlook.positions_over(job.sheet, position)
-    .filter(top => steps[top].setback is not none)
+    .filter(top => record.last_reopened(db, job.id, steps[top].id) is some(it) and it > done)
     .map(top => top + 1)
     .reversed()
 }

@@ -22,9 +22,9 @@ pub data ModelStep {
   title: Text,
   covers: List<Int>,
   status: Status = :open,
-  doers: List<Person> = [],    // Everyone who has ever marked it done.
-  approval: Approval? = none,  // The latest, whether or not it still stands.
-  has_reason: Bool = false,    // It has been sent back, and not approved since.
+  doers: List<Person> = [],             // Everyone who has ever marked it done.
+  approval: Approval? = none,           // The latest, whether or not it still stands.
+  has_reason: Bool = false,             // It has been sent back, and not approved since.
   reopened_since_done: List<Int> = [],  // The steps reopened since this one was last marked done.
   attempt: Int = 1,
   changes: Int = 0,

@@ -224,6 +224,17 @@ pub fn last_mark(db: State, user: User, job_id: Str, step_id: Int) -> Mark {
   Mark { by: saved.by, at: saved.at, note: Note.of(change.note) else panic("it was a Note") }
 }
 
+// Where in its job's record the step was last marked done, if it ever was.
+pub fn last_done(db: State, job_id: Str, step_id: Int) -> Int? {
+  db.record.all_by(it => it.marked_done).under((job_id, step_id)).keys().map(key => key.1).max()
+}
+
+// Where it was last sent back, or reopened along with the work beneath it.
+pub fn last_reopened(db: State, job_id: Str, step_id: Int) -> Int? {
+  keys = db.record.all_with_key(it => it.reopened, (job_id, step_id)).reversed().limit(1).keys()
+  keys.first().map(key => key.1)
+}
+
 // People choose their own names, so one that was borrowed for a moment mustn't be all that's shown.
 pub data ShownEntry { name: Text, name_now: Text, at: Moment, change: Change, has_photo: Bool }
 

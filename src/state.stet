@@ -50,9 +50,11 @@ pub JobIndexes is store.Indexes<Text, Private<Job>> {
   }
 }
 
-// `marked_done` is by job, step, and whoever marked it done. `report` is by job and number.
+// `marked_done` is by job, step, and whoever marked it done. `reopened` is by job and step, and
+// `report` by job and number.
 pub data RecordIndexes {
   marked_done: store.Index<(Text, Int, Text)>,
+  reopened: store.Index<(Text, Int)>,
   report: store.Index<(Text, Int)>,
 }
 
@@ -61,6 +63,10 @@ pub RecordIndexes is store.Indexes<(Text, Int), Private<Entry>> {
     saved = stored.read_for_index(@marked_done)
     if saved.change is :step(it) and it.event is :done {
       @marked_done.add((key.0, it.step_id, saved.by))
+    }
+
+    if saved.change is :step(it) and it.event is :sent_back | :uncovered {
+      @reopened.add((key.0, it.step_id))
     }
 
     if saved.change is :report(it) { @report.add((key.0, it.number)) }
