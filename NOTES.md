@@ -1,8 +1,7 @@
 # Notes
 
 ## Open questions
-- **What should an undo do once the step has been covered?** The ticket doesn't say, and leaving Floor done over Bolts that aren't approved would break rule 1. For now the undo is refused, and the panel says why. It works again, within its ten minutes, once Floor is taken back or reopened. The other way is to reopen Floor with it, but that counts an attempt against the apprentice at one press, with no reason given.
-- **Should an undo release the photos that the approval made final?** The ticket doesn't say, and rule 12 says that they're never lost. For now they stay final, so a wrong photo can't be removed after an undo, and nor can its step.
+None.
 
 ## Rules that must always hold
 Who may see and do what:
@@ -41,7 +40,7 @@ The work:
 - If a job's mentor is away, they or an admin hand it over. An admin can hand it to themselves, and its record then shows that.
 - A step holds up everything over it, through any number of layers, and each of those counts once. Among equals, the longest wait is inspected first.
 - A step's panel that was opened before redone work was marked done offers no approval until the mentor chooses to inspect the new attempt, even if it has kept up or been reloaded since. So does one whose address doesn't name the present attempt, which can happen after Forward. It says that the step was reworked after it was opened only if it saw that happen, and otherwise just gives the attempt. Her choice also counts as looking again at its photos. Lists have no Approve button, so they can stay open all day.
-- The apprentice can take back a "done" until it's approved.
+- The apprentice can take back a "done" until it's approved. If he marks it done again, a panel that stayed open stops the first Approve, and one that has been reloaded doesn't.
 - A job has up to 100 steps. It's finished when it has some, all are approved and no report is unanswered. Reopening a step, undoing an approval or reporting a problem makes it unfinished again.
 - Asking for rework takes a reason. The step shows it until it's approved or sent back for another, even if it's reopened meanwhile along with the work beneath it.
 - With that reason, the apprentice is told to take off a step over the rework only if that has been sent back or reopened since the step to be reworked was last marked done. They're named from the top down. An undo isn't a marking.
@@ -50,7 +49,7 @@ The work:
 - A job can be deleted, with its record, only if none of its steps has ever been marked done and it has never had a report. Any other is kept for good, even if all of its work has been reopened, so one that's abandoned stays on its mentor's first screen.
 - A step that's added goes last, and can be moved anywhere that keeps it after what it covers. Steps can be copied only into a job that has none.
 - While Covers up holds text that wasn't picked, other than spaces, Add step and Save keep all that was entered, and say there to pick a step or clear the text. Enter picks a match.
-- A note, a reason, a report's words, an answer, or an edit of a step or a job that hasn't been sent is kept on the device, for that account, until it's sent, canceled or discarded. Closing its panel or dialog doesn't lose it.
+- A note, a reason, a report's words, an answer, or an edit of a step or a job that hasn't been sent is kept on the device, for that account, until it's sent, canceled or discarded. Closing its panel or dialog doesn't lose it. If what a step covers has changed under an unsent edit, Keep mine saves the edit's covers, even if that drops a repair.
 - If the device has the apprentice's unsent note for that attempt, other than spaces, Mark done in a list opens the step's panel and marks nothing. Otherwise it takes one press. A panel marks nothing while it lists a note from another tab, until he continues with that note or discards it.
 - Saving a step as it already is changes nothing, so it isn't recorded and puts no screen out of date.
 - The apprentice's steps are listed with rework first, and then by how many steps are waiting on each.
@@ -60,18 +59,21 @@ The work:
 - Two people may have the same name, and the record can't tell them apart while they do. Apprentices aren't shown email addresses.
 - An apprentice who takes over a job can take back what the last one marked done.
 - A mentor who once marked a step done can still ask for rework on it, and approve other steps. To have that one approved, the job is handed to another mentor.
+- Any mentor can disable or enable any apprentice, and withdraw or repeat any apprentice's invitation. Withdrawing one takes them off their jobs, with no entry in the record.
 - A mentor who is made an apprentice loses the jobs that they mentored, which an admin then hands over.
 - An approval is refused if anyone else has added or removed one of the step's photos since the mentor opened its panel, even if they then undid that, or the panel has kept up or been reloaded. The panel says so, and keeps the note, and the mentor can choose to look again and then approve. A change of photos affects nothing else: not the attempt, the order of inspections, marking done, taking back or asking for rework.
-- The mentor and the apprentice can each add photos to a step until it's approved: up to 12 for each attempt, of 15 MB each. Whoever added one can remove it until that attempt is approved or reopened. A removed step's photos go with it.
+- A photo counts as shown once the panel lists it, even if it hasn't loaded.
+- The mentor and the apprentice can each add photos to a step until it's approved: up to 12 for each attempt, of 15 MB each. Add photos is offered only once the work beneath is approved. Whoever added one can remove it until that attempt is approved or reopened. A removed step's photos go with it.
 - Over plain HTTP at 8 Mbit/s, a decision or a report with no upload is saved within three seconds, however many photos are loading. Photos appear in order, two at a time and in one tab at a time, and one that's opened goes first. The record's Print button waits for its photos.
 - Photos are kept as they came, with any location in them, for the job's readers.
 - Only a job's steps, its unanswered reports and each attempt's photos are limited. There's no quota on what a crew stores.
 
 Undoing an approval:
 - The step's panel offers it until the ten minutes are up, and it takes no reason. Each new approval has its own ten minutes. A late one is told that rework can still be asked for.
-- The step is then waiting for inspection, in the same attempt, with the name, time and note from when it was last marked done. It has waited since that time. An earlier reason for rework is only in its history. No other step changes.
+- It's refused while anything over the step is done or approved, and the panel says why. It works again, within its ten minutes, once that's taken back or reopened.
+- The step is then waiting for inspection, in the same attempt, with the name, time and note from when it was last marked done. It has waited since that time. An earlier reason for rework is only in its history. No other step changes, and the apprentice gets no notice.
 - The record keeps the approval, and gains an entry with who undid it, when, and the step's title.
-- The photos that the step had stay final. Others can be added, and removed until the next approval. If the step is then taken back, it can be removed only if it has no final photo, and Edit steps says so.
+- The photos that the step had stay final, and still count toward the 12. Others can be added, and removed until the next approval. If the step is then taken back, it can be removed only if it has no final photo, and Edit steps says so.
 - A report doesn't stop an undo, which marks nothing done. The step is then held like any other that's waiting.
 - A mentor who hands a job over and gets it back can still undo their own approval, within its ten minutes.
 

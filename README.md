@@ -44,7 +44,7 @@ Reports:
 - An answer does what the record says. Go ahead leaves the steps as they were. Rework sends back a done or approved step, with that reason. Repair first puts a new step directly before the reported one, which then covers it. The new step has the mentor's title and instructions, and covers nothing.
 
 The record:
-- It gains an entry whenever a step is marked done, taken back, approved, reopened, edited or removed, or its approval is undone. The entry names the step and what happened. For an edit, it names just the steps that it stopped or began covering. Adding and moving steps aren't recorded.
+- It gains an entry whenever a step is marked done, taken back, approved, reopened, edited or removed, or its approval is undone. The entry names the step and what happened. If the step's title changed, it gives the old one and the new. For an edit, it names just the steps that it stopped or began covering. Adding and moving steps aren't recorded.
 - It also gains one for each handover, with the new crew; each change of van or title, with the old words and the new; each report, with its number, step, words and any photo; and each answer, ahead of the entries for what that changed.
 - A new entry goes last, and has the person, the time and something that they really did then.
 - No entry is changed, or removed while its job is kept. A job is never deleted once its record shows any work or any report.
@@ -72,24 +72,28 @@ That the server calls these with the right jobs, and passes their answers on unc
 - The rules about what was sent, and the hold of a report, are proved wherever `State.save_job` is called. New code in src/state.stet could get round them by writing a job another way. No other file can.
 
 ## What's only tested
-- Everything on the page is only tested, including that it sends the version that it showed, that a panel which was opened before the work was redone withholds Approve, that the count which it sends goes with the photos that the mentor chose to look at, that each held step names its reports, that Undo approval is offered for just its ten minutes and never looks like rework, and that unsent text is kept. src/open_panel.tests leaves a panel open through generated runs of rework, changes of photos, handovers and reloads.
-- So are the order of one change's entries after the first, that none comes twice, and how the record is sent, with each author's present name. So are refusing a late edit of a step's plan, that an open step which was never reopened and has no final photo can be removed, that a photo added after an undo can be removed, copying steps, the limit on photos, the drawing, "frees N steps", when a job is finished, which photo a report's address opens, and accounts.
+- Everything on the page is only tested, including that it sends the version that it showed, that a panel which was opened before the work was redone withholds Approve, that the count which it sends goes with the photos that the mentor chose to look at, that each held step names its reports, that Undo approval is offered for just its ten minutes and never looks like rework, and that unsent text is kept. src/open_panel.tests leaves a panel open through generated runs of rework, undos, changes of photos, handovers and reloads.
+- So it's only tested that the record's screen shows a renaming, that a step isn't saved while Covers up has text that wasn't picked, and that work isn't marked done without a note that's on the device. src/covers_field.tests and src/unsent_note.tests try the last two with random presses.
+- That decisions don't wait for photos is tested by test/slow_link.py, in Chromium at 8 Mbit/s, on each screen that has photos and with up to four windows. No other browser has been tried.
+- Also only tested are the order of one change's entries after the first, that none comes twice, and how the record is sent, with each author's present name. So are refusing a late edit of a step's plan, that an open step which was never reopened and has no final photo can be removed, that a photo added after an undo can be removed, copying steps, the limit on photos, the drawing, "frees N steps", what the apprentice is told to take off, when a job is finished, which photo a report's address opens, and accounts.
 - Which reason for rework a step shows is only tested: that asking for rework saves the words that the mentor typed, that a step reopened with the work beneath it keeps its own reason, and that an approval clears the reason, so that an undo doesn't bring it back.
 - So is which jobs the first screen gets. The page shows an inspection, or a step that can go ahead, only if its job is among them.
 - That the lists don't give away someone else's job, by a count or an order, is tested by playing a scene twice with different secrets.
 - The tests have people act at once, lose replies, restart the server and call it as strangers. src/state.tests breaks each of the store's rules on purpose. The rules about the hold and about what was sent are proved, and never run. src/days.tests compares the server with a plain model of the brief, on three jobs whose plans, details, crews and people's roles change in the middle of the work, and on which approvals are undone and problems are reported and answered. The model has no photos, and never copies or deletes a job.
 
-Run the tests with `stet test`, and add `--scripts` to try the built server, which needs Python 3.
+Run the tests with `stet test`, and add `--scripts` to try the built server, which needs Python 3 and Chromium.
 
 ## Limits
 - The app knows only what people tell it. It can't stop a floor from being laid, or know that a step covers something that the mentor didn't list.
+- It can't see what's on the van. "First take off" names a step over the rework only if that has been sent back or reopened since the step to be reworked was last marked done. So it leaves out a layer that was still in place when he marked the step done, or that he laid and hasn't marked done, and may name one that he has already taken off.
+- Photos are sent whole, two at a time, so 12 of 3.5 MB take about 40 seconds to appear at 8 Mbit/s. The record's Print button waits for them, but the browser's own Print leaves out any that haven't loaded.
 - It can't tell that two accounts are one person, and anyone may join. So a mentor who marks work done from a second account can approve it.
 - A report holds nothing until it reaches the server, which for one with a photo is when that has been uploaded. If its panel is closed before it's sent, its words are kept but the photo has to be chosen again.
 - An undo's ten minutes go by the server's clock, so setting that back lengthens them.
 - There's no quota. A job's apprentice can add 18 GB of photos for each attempt at its steps, or grow its record without end by marking a step done and taking it back, and each step's panel loads the whole record. They can also add 300 MB of photos with each 20 reports, and those are kept for good. Each photo that's added or removed also leaves a small row, until its step is removed.
 
 ## The code
-Begin with src/sheet.stet, which has the steps and what may happen to them, and its part src/reporting.stet, which has the hold. src/rules.stet says how a saved job may change, src/record_rules.stet what its record has to say, and src/access.stet who may see and do what. src/work_proofs.stet and src/privacy_proofs.stet have the claims about whole calls. The page is in site/, and starts in site/src/app.stet.
+Begin with src/sheet.stet, which has the steps and what may happen to them, and its part src/reporting.stet, which has the hold. src/rules.stet says how a saved job may change, src/record_rules.stet what its record has to say, and src/access.stet who may see and do what. src/work_proofs.stet and src/privacy_proofs.stet have the claims about whole calls. The page is in site/, and starts in site/src/app.stet. Draw any saved photo with site/src/photo_queue.stet, or it can hold up decisions.
 
 The page uses Stet's look, data tables, sortable list, zoomable picture, uploads, MultiSelect, drafts, dialogs, menus, tabs and toasts. Three parts that might have fitted were left. A report's photo is a plain file field and not in the queue of uploads, which sends each file as it's chosen, since it has to be saved with its words or not at all. The lists of steps aren't extra/data_table, since their order is the point and mustn't be sorted away. The drawing of layers scrolls and isn't in extra/zoomable, which would begin by shrinking a wide job until its labels couldn't be read.
 
