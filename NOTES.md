@@ -39,11 +39,11 @@ The work:
 - A job has one mentor and at most one apprentice, who are different people.
 - If a job's mentor is away, they or an admin hand it over. An admin can hand it to themselves, and its record then shows that.
 - A step holds up everything over it, through any number of layers, and each of those counts once. Among equals, the longest wait is inspected first.
-- A step's panel that was opened before redone work was marked done offers no approval until the mentor chooses to inspect the new attempt, even if it has kept up or been reloaded since. So does one whose address doesn't name the present attempt, which can happen after Forward. It says that the step was reworked after it was opened only if it saw that happen, and otherwise just gives the attempt. Her choice also counts as looking again at its photos. Lists have no Approve button, so they can stay open all day.
+- A step's panel that was opened before redone work was marked done offers no approval until the mentor chooses to inspect the new attempt, even if it has kept up or been reloaded since. Nor does a panel for redone work whose address doesn't name the present attempt, as can happen after Forward. A panel says that the step was reworked after it was opened only if it saw that happen, and otherwise just gives the attempt. Her choice also counts as looking again at its photos. Lists have no Approve button, so they can stay open all day.
 - The apprentice can take back a "done" until it's approved. If he marks it done again, a panel that stayed open stops the first Approve, and one that has been reloaded doesn't.
 - A job has up to 100 steps. It's finished when it has some, all are approved and no report is unanswered. Reopening a step, undoing an approval or reporting a problem makes it unfinished again.
 - Asking for rework takes a reason. The step shows it until it's approved or sent back for another, even if it's reopened meanwhile along with the work beneath it.
-- With that reason, the apprentice is told to take off a step over the rework only if that has been sent back or reopened since the step to be reworked was last marked done. They're named from the top down. An undo isn't a marking.
+- The apprentice is told to take off a step over the rework only if that has been sent back or reopened since the step to be reworked was last marked done. They're named from the top down. An undo isn't a marking.
 - While a reopened step is open, the mentor is told why it can't be removed, and that it can be reworded if the work is no longer wanted. It's then done and approved like any other. They may still change what any open step covers. A step that was only marked done and taken back can be removed.
 - If a step is removed, whatever covered it now covers what it covered, so the work beneath stays protected.
 - A job can be deleted, with its record, only if none of its steps has ever been marked done and it has never had a report. Any other is kept for good, even if all of its work has been reopened, so one that's abandoned stays on its mentor's first screen.
