@@ -3,7 +3,7 @@ import server/scenarios { TestClient, kill, start }
 import ./account { signed_in }
 import ./job_sheet
 import ./main { play }
-import ./people { invited }
+import ./people { id_of, invited }
 import ./sheet { bolts, wiring }
 import ./work
 import ./workshop { flooring, no_photos, seen, workshop }
@@ -46,6 +46,39 @@ test "an admin replaces an apprentice, who then loses the job" {
     reassign(signed_in("admin"), id, shop.mia_id, bea_id)
     expect shop.abe.send(marking) fails e and e.kind is :not_found
     bea.send(marking)
+  })
+}
+
+test "a job left with no apprentice says so, and the handover isn't in a step's history"
+    with test_tabs {
+  play(() => {
+    shop = workshop()
+    id = shop.start_mirrors()
+    shop.mark_done(id, bolts)
+    reassign(shop.mia, id, shop.mia_id, none)
+    shop.approve(id, bolts)
+    desk = shop.mia.open_tab("/jobs/{id}?tab=record")
+    expect desk.is_visible("Apprentice: nobody yet")
+    (marking, approval) = ("abe marked “Bolts” done", "mia approved “Bolts”")
+    expect desk.texts(css(".timeline .what"))
+      == [marking, "mia made mia the mentor, and nobody the apprentice", approval]
+
+    desk.visit("/jobs/{id}?step={bolts}")
+    expect desk.texts(css("dialog .timeline .what")) == [marking, approval]
+  })
+}
+
+test "the record still names an apprentice whose invitation was withdrawn" with test_tabs {
+  play(() => {
+    shop = workshop()
+    id = shop.start_mirrors()
+    shop.mia.send(Server.people.invite("bea", "bea@example.com", :apprentice))
+    bea_id = id_of(shop.mia, "bea")
+    reassign(shop.mia, id, shop.mia_id, bea_id)
+    shop.mia.send(Server.people.withdraw(bea_id))
+    desk = shop.mia.open_tab("/jobs/{id}?tab=record")
+    expect desk.is_visible("Apprentice: Someone who has left")
+    expect desk.texts(css(".timeline .what")) == ["mia made mia the mentor, and bea the apprentice"]
   })
 }
 

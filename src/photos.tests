@@ -56,6 +56,25 @@ test "the mentor sees the apprentice's photos, and which are from before the rew
   })
 }
 
+test "the viewer goes round the photos, offers to remove only the new one, and leaves its panel"
+    with test_tabs {
+  play(() => {
+    shop = workshop()
+    id = shop.start_mirrors()
+    add_photo(shop.abe, id)
+    shop.mark_done(id, bolts)
+    shop.send_back(id, bolts)
+    add_photo(shop.abe, id, attempt: 2)
+    (bay, viewer) = (shop.abe.open_tab("/jobs/{id}?step={bolts}"), css(".photo-viewer"))
+    bay.click("Open photo 2")
+    expect bay.has_text(viewer, "Attempt 2") and bay.is_visible("Remove photo")
+    bay.click("Next photo")
+    expect bay.has_text(viewer, "Attempt 1") and not bay.is_visible("Remove photo")
+    bay.click("Done")
+    expect bay.count(viewer) == 0 and bay.count(css(".step-panel")) == 1
+  })
+}
+
 test "a photo is kept for the job's readers alone, until the job is deleted" {
   play(() => {
     shop = workshop()

@@ -67,6 +67,33 @@ test "a mentor has to look again before she approves a step whose photos have ch
   })
 }
 
+test "rework with a new photo gets one warning, which outlasts a reload and takes one press" {
+  play(() => {
+    shop = workshop()
+    id = shop.start_mirrors()
+    shop.mark_done(id, bolts)
+    desk = shop.mia.open_tab("/jobs/{id}")
+    desk.click("Inspect Bolts")
+    shop.send_back(id, bolts)
+    add_photo(shop.abe, id, attempt: 2)
+    shop.mark_done(id, bolts)
+    wait(5s)
+    warnings = css("dialog [role=alert] p")
+    ending =
+      "so you can't approve it from here until you've looked again. Its photos have changed too."
+    expect desk.texts(warnings) == ["This step was reworked after you opened it, {ending}"]
+    expect not desk.is_visible("Approve")
+
+    desk.reload()
+    expect desk.texts(warnings) == ["This step is at attempt 2, {ending}"]
+    expect not desk.is_visible("Approve")
+
+    desk.click("Inspect attempt 2")
+    desk.click("Approve")
+    expect shop.stages(id)[0] is :approved
+  })
+}
+
 test "one's own photos take no extra step, and nobody's get in the way of asking for rework" {
   play(() => {
     shop = workshop()

@@ -103,6 +103,22 @@ test "a layer that hasn't been laid again isn't said to be in the way" {
   })
 }
 
+test "nor is one that came off for work which was then marked done and taken back" {
+  play(() => {
+    shop = workshop()
+    id = shop.start_mirrors()
+    shop.complete(id, [bolts, flooring])
+    shop.send_back(id, bolts)
+    bay = shop.abe.open_tab("/")
+    expect bay.texts(css(".callout p")) == ["Rework: It's loose.", "First take off 2. Floor"]
+
+    shop.mark_done(id, bolts)
+    shop.abe.send(Server.work.take_back(seen(shop.abe, id, bolts)))
+    wait(5s)
+    expect bay.texts(css(".callout p")) == ["Rework: It's loose."]
+  })
+}
+
 test "each step that's sent back has its own layers to take off" {
   play(() => {
     shop = workshop()

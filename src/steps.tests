@@ -1,5 +1,5 @@
 import test_tabs { BrowserTab, css, role }
-import server/scenarios { TestClient }
+import server/scenarios { TestClient, wait }
 import ./account { joined, signed_in }
 import ./job_sheet
 import ./main { play }
@@ -194,6 +194,55 @@ test "the mentor is told why a reopened step can't be removed, and can still edi
     desk.visit("/jobs/{id}?step={plywood}")
     expect desk.texts(css("dialog .kept")) == [is_kept]
     expect shop.abe.open_tab("/jobs/{id}?step={plywood}").count(css(".kept")) == 0
+  })
+}
+
+test "Edit steps gives one reason at a time for keeping a step, in the server's words"
+    with test_tabs {
+  play(() => {
+    shop = workshop()
+    id = shop.start_mirrors()
+    add_photo(shop.abe, id)
+    shop.complete(id, [bolts])
+    shop.undo(id, bolts)
+    shop.abe.send(Server.work.take_back(seen(shop.abe, id, bolts)))
+    shop.report(id, bolts)
+    desk = shop.mia.open_tab("/jobs/{id}?tab=plan")
+    has_final_photos =
+      "This step can't be removed, since its photos were once approved. You can still reword it."
+    expect desk.texts(css(".kept")) == [has_final_photos] and not desk.is_visible("Remove Bolts")
+    expect shop.mia.send(Server.steps.remove(seen(shop.mia, id, bolts))) fails e
+      and e.message == has_final_photos
+
+    shop.answer(id, bolts, 1)
+    shop.mark_done(id, bolts)
+    wait(5s)
+    expect desk.count(css(".kept")) == 0 and not desk.is_visible("Remove Bolts")
+
+    shop.send_back(id, bolts)
+    shop.report(id, bolts)
+    wait(5s)
+    expect desk.texts(css(".kept")) == [is_kept] and not desk.is_visible("Remove Bolts")
+    expect shop.mia.send(Server.steps.remove(seen(shop.mia, id, bolts))) fails e
+      and e.message == is_kept
+  })
+}
+
+test "Remove asks first, and speaks of covering steps only if there are some" with test_tabs {
+  play(() => {
+    shop = workshop()
+    id = shop.start_mirrors()
+    desk = shop.mia.open_tab("/jobs/{id}?tab=plan")
+    desk.click("Remove Bolts")
+    expect desk.texts(css("dialog :is(h2, p)")) == [
+      "Remove “Bolts”?",
+      "The steps that cover it will stop waiting for it, but still wait for anything beneath it. Any photos of it go too.",
+    ]
+    desk.click("Cancel")
+    expect shop.stages(id).size == 4
+
+    desk.click("Remove Labels")
+    expect desk.texts(css("dialog :is(h2, p)")) == ["Remove “Labels”?", "Any photos of it go too."]
   })
 }
 
