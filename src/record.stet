@@ -7,13 +7,17 @@ import ./access
 import ./account
 import ./entry { AnswerChange, Change, CrewChange, Detail, DetailChange, Entry, ReportChange }
 import ./job { Crew, Details, Job, PhotoVersion, Target }
+import ./photo_rules
 import ./record_rules {
   entry_at, is_known_true, misses_nothing, names_covers, needs_an_entry, tells_of,
 }
+import ./report_rules
 import ./rules { Actor }
 import ./sheet { Sheet }
 import ./state { RecordTable, State }
 import ./step { Mark, Note }
+import ./undo_rules
+import ./work_rules
 
 // Pass `seen` to save a decision on a step, and `photos_seen` too if that's an approval.
 pub fn save_sheet(
@@ -25,9 +29,14 @@ pub fn save_sheet(
   photos_seen: Seen<PhotoVersion>? = none,
 ) {
   proved require db.has_job(job)
-  proved require rules.decides_only_what_was_seen(job, Job { ..job, sheet }, seen?.value)
-  proved require rules.approves_only_photos_seen(db, job, Job { ..job, sheet }, photos_seen?.value)
-  proved require rules.marks_nothing_held(job, Job { ..job, sheet })
+  proved require work_rules.decides_only_what_was_seen(job, Job { ..job, sheet }, seen?.value)
+  proved require photo_rules.approves_only_photos_seen(
+    db,
+    job,
+    Job { ..job, sheet },
+    photos_seen?.value,
+  )
+  proved require report_rules.marks_nothing_held(job, Job { ..job, sheet })
   proved require sheet.has_the_reports_of(job.sheet)
 
   changed = Job { ..job, sheet }
@@ -72,10 +81,10 @@ pub fn save_answer(
   seen: Seen<Target>,
 ) {
   proved require db.has_job(job)
-  proved require rules.decides_only_what_was_seen(job, Job { ..job, sheet }, seen.value)
-  proved require rules.approves_only_photos_seen(db, job, Job { ..job, sheet }, none)
-  proved require rules.marks_nothing_held(job, Job { ..job, sheet })
-  proved require rules.answers_only_what_was_seen(job, Job { ..job, sheet }, seen.value)
+  proved require work_rules.decides_only_what_was_seen(job, Job { ..job, sheet }, seen.value)
+  proved require photo_rules.approves_only_photos_seen(db, job, Job { ..job, sheet }, none)
+  proved require report_rules.marks_nothing_held(job, Job { ..job, sheet })
+  proved require report_rules.answers_only_what_was_seen(job, Job { ..job, sheet }, seen.value)
   proved require is_true_answer(change, job, Job { ..job, sheet })
 
   changed = Job { ..job, sheet }
@@ -212,9 +221,7 @@ pub fn entries_of(db: State, user: User, job_id: Str) -> List<Entry> {
 // An approval takes the place of the apprentice's mark on the step, so this reads it from the
 // record.
 pub fn last_mark(db: State, user: User, job_id: Str, step_id: Int) -> Mark {
-  claim if succeeds {
-    record_rules.is_last_mark(db.record, job_id, step_id, result)
-  }
+  claim if succeeds { undo_rules.is_last_mark(db.record, job_id, step_id, result) }
 
   keys = db.record.all_by(it => it.marked_done).under((job_id, step_id)).keys()
   last = keys.max_by(key => key.1) else panic("approved work was marked done")

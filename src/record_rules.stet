@@ -1,62 +1,95 @@
-// What a job's record has to say about a change, and what it may say. Like rules.stet, this shares
-// no code with the mutations.
+// The store's rules about what a job's record has to say of a change, and what it may say.
+// rules.stet says how to read them.
 import server/private_rows
+import server/saved_state { Tx }
 import server/store
 import ./entry { AnswerChange, Detail, Entry, ReportChange, StepChange }
 import ./job { Job }
-import ./rules { Actor }
-import ./state { RecordTable, UserName }
-import ./step { Mark, Step }
+import ./rules { Actor, every_job, is_approval_undone, opened }
+import ./state { RecordTable, State, UserName }
+import ./step { Step }
 
 type Names = store.Table<Text, UserName>
 
+// An entry's job, and its place in that job's record.
+type Key = (Text, Int)
+
+pub fn check(before: State, after: State, actor: Actor, edit tx: Tx) {
+  entries_stay = tx.keeps_rule(
+    "a job's record is never rewritten",
+    after.record.all_changes(before.record, (key, was, now) => {
+      was is none or (now is none and not after.jobs.has(key.0))
+    }),
+  )
+  proved require entries_stay
+
+  work_stays = tx.keeps_rule(
+    "the record of work is kept for good",
+    after.record.all_changes(before.record, (_, was, _) => not shows_work(opened(was))),
+  )
+  proved require work_stays
+
+  reports_stay = tx.keeps_rule(
+    "reports and answers are kept for good",
+    after.record.all_changes(before.record, (_, was, _) => not is_report_or_answer(opened(was))),
+  )
+  proved require reports_stay
+
+  no_change_is_missed = tx.keeps_rule(
+    "whatever is done, decided or handed over is recorded",
+    every_job(before, after, (was, now) => records_the_change(before, after, was, now)),
+  )
+  proved require no_change_is_missed
+
+  entries_are_true = tx.keeps_rule(
+    "a new entry goes last, and says what happened",
+    after.record.all_changes(before.record, (key, _, now) => {
+      now is none
+        or (is_new(before.record, after.record, key) and is_true_at(before, after, actor, key))
+    }),
+  )
+  proved require entries_are_true
+
+  covers_are_named = tx.keeps_rule(
+    "a change of plan names what it covers differently",
+    after.record.all_changes(before.record, (key, _, _) => names_covers_at(before, after, key)),
+  )
+  proved require covers_are_named
+
+  no_report_is_missed = tx.keeps_rule(
+    "each report is recorded, and only a recorded answer lifts it",
+    every_job(before, after, (was, now) => records_the_report(before, after, was, now)),
+  )
+  proved require no_report_is_missed
+}
+
 // main.stet lets only the rules call this.
-pub fn entry_at(rows: RecordTable, key: (Text, Int)) -> Entry? {
+pub fn entry_at(rows: RecordTable, key: Key) -> Entry? {
   row = try rows.get(key)
   row.read(private_rows.read_as(key.0))
 }
 
+// ## What's kept
+
 // Whether this entry shows that someone worked on the van, and not just on the plan or the crew.
-pub fn shows_work(saved: Entry) -> Bool {
-  saved.change is :step(change) and change.event is not :replanned | :removed
+fn shows_work(saved: Entry?) -> Bool {
+  saved?.change is some(:step(change)) and change.event is not :replanned | :removed
 }
 
-pub fn is_report_or_answer(saved: Entry) -> Bool { saved.change is :report(_) | :answer(_) }
+fn is_report_or_answer(saved: Entry?) -> Bool { saved?.change is some(:report(_) | :answer(_)) }
 
-// Nobody approves a step that the record says they marked done, in any attempt.
-pub fn approves_no_own_work(rows: RecordTable, actor: Actor, was: Job?, now: Job?) -> Bool {
+// ## What has to be said
+
+fn records_the_change(before: State, after: State, was: Job?, now: Job?) -> Bool {
   (some(earlier), some(job)) = (was, now) else return true
-  job.sheet.steps.all(step => {
-    step.progress is not :approved(_)
-      or earlier.sheet.steps.has(step)
-      or rows.count_by(it => it.marked_done, (job.id, step.id, actor.id)) == 0
-  })
+  (first, end) = (before.record.count_under(job.id), after.record.count_under(job.id))
+  misses_nothing(after.record, first, end, earlier, job)
 }
 
-// A step whose approval is undone gets back the mark that the record has for it.
-pub fn undos_restore_the_work(rows: RecordTable, was: Job?, now: Job?) -> Bool {
-  job = now else return true
-  rules.every_changed_step(was, now, (earlier, step) => {
-    not rules.is_approval_undone(earlier, step)
-      or (step.progress is :done(work) and is_last_mark(rows, job.id, step.id, work))
-  })
-}
-
-// Whether this is the name, time and note from when the step was last marked done.
-pub fn is_last_mark(rows: RecordTable, job_id: Str, step_id: Int, work: Mark) -> Bool {
-  keys = rows.all_by(it => it.marked_done).under((job_id, step_id)).keys()
-  keys.any(key => {
-    entry_at(rows, key) is some(saved)
-      and saved.change is :step(change)
-      and (saved.by, saved.at) == (work.by, work.at)
-      and change.note == work.note
-      and keys.all(other => other.1 <= key.1)
-  })
-}
-
-// Whether this key comes after all of its job's earlier entries, with no gap.
-pub fn is_new(before: RecordTable, after: RecordTable, key: (Text, Int)) -> Bool {
-  before.count_under(key.0) <= key.1 < after.count_under(key.0)
+fn records_the_report(before: State, after: State, was: Job?, now: Job?) -> Bool {
+  (some(earlier), some(job)) = (was, now) else return true
+  (first, end) = (before.record.count_under(job.id), after.record.count_under(job.id))
+  misses_no_report(after.record, first, end, earlier, job)
 }
 
 // Each step that changed has an entry in `first..end` that says how, and so does a change of crew,
@@ -75,7 +108,7 @@ pub fn misses_nothing(rows: RecordTable, first: Int, end: Int, was: Job, now: Jo
 
 // If a report was made or lifted, the first entry in `first..end` is that report or its answer. So
 // no change makes or lifts more than one.
-pub fn misses_no_report(rows: RecordTable, first: Int, end: Int, was: Job, now: Job) -> Bool {
+fn misses_no_report(rows: RecordTable, first: Int, end: Int, was: Job, now: Job) -> Bool {
   (earlier, reports) = (was.sheet.unanswered[..], now.sheet.unanswered[..])
   if reports == earlier { return true }
   added = entry_at(rows, (now.id, first)) else return false
@@ -143,7 +176,7 @@ fn did_happen(change: StepChange, earlier: Step, step: Step, is_uncovered: Bool)
   }
 
   is_rework = step.attempt != earlier.attempt
-  if rules.is_approval_undone(earlier, step) {
+  if is_approval_undone(earlier, step) {
     return change.event is :approval_undone and change.note.is_empty()
   }
 
@@ -160,6 +193,20 @@ fn did_happen(change: StepChange, earlier: Step, step: Step, is_uncovered: Bool)
 
 fn is_on_open_work(step: Step, steps: [Step]) -> Bool {
   steps.any(below => step.plan.covers.has(below.id) and below.progress is :open)
+}
+
+// ## What may be said
+
+// Whether this key comes after all of its job's earlier entries, with no gap.
+fn is_new(before: RecordTable, after: RecordTable, key: Key) -> Bool {
+  before.count_under(key.0) <= key.1 < after.count_under(key.0)
+}
+
+fn names_covers_at(before: State, after: State, key: Key) -> Bool {
+  some(:step(change)) = entry_at(after.record, key)?.change else return true
+  opened(before.jobs.get(key.0)) is some(earlier)
+    and opened(after.jobs.get(key.0)) is some(job)
+    and names_covers(change, earlier.sheet.steps, job.sheet.steps)
 }
 
 // Whether a change of plan names just the steps that it stopped covering, and those that it began
@@ -188,8 +235,15 @@ pub fn names_just(titles: [Text], steps: [Step], ids: [Int], other_ids: [Int]) -
     and titles.all(title => named.any(step => step.plan.title == title))
 }
 
+fn is_true_at(before: State, after: State, actor: Actor, key: Key) -> Bool {
+  entry_at(after.record, key) is some(added)
+    and opened(before.jobs.get(key.0)) is some(earlier)
+    and opened(after.jobs.get(key.0)) is some(job)
+    and is_true(added, actor, before.names, earlier, job)
+}
+
 // Whether a new entry says who made this change, when, and something that they did in it.
-pub fn is_true(added: Entry, actor: Actor, names: Names, was: Job, now: Job) -> Bool {
+fn is_true(added: Entry, actor: Actor, names: Names, was: Job, now: Job) -> Bool {
   claim result == is_known_true(added, actor, names, was, now)
 
   says_what_happened(added, actor, names, was, now)
@@ -273,6 +327,8 @@ fn is_called(names: Names, id: Str, name: Str) -> Bool {
   saved = names.get(id) else return true
   saved == name
 }
+
+// ## For claims about approving
 
 // This reads the entries themselves, so a claim that uses it doesn't take the index's word.
 pub spec fn has_marked_done(rows: RecordTable, person_id: Str, job_id: Str, step_id: Int) -> Bool {

@@ -579,10 +579,18 @@ test "only the crew change a step's photos, and not once it's approved or reopen
 
 // Until an approval is undone, other rules stop each way of losing one first.
 test "a photo is final once its attempt has been approved or reopened" {
-  expect rules.is_final(sample_job(sheet: judged_sheet()), bolts, photo_by("abe"))
+  expect photo_rules.is_of_an_inspected_attempt(
+    sample_job(sheet: judged_sheet()),
+    bolts,
+    photo_by("abe"),
+  )
   redone = done(sent_back(done(floor(), bolts), bolts), bolts)
-  expect not rules.is_final(sample_job(sheet: redone), bolts, photo_by("abe", attempt: 2))
-  expect not rules.is_final(
+  expect not photo_rules.is_of_an_inspected_attempt(
+    sample_job(sheet: redone),
+    bolts,
+    photo_by("abe", attempt: 2),
+  )
+  expect not photo_rules.is_of_an_inspected_attempt(
     sample_job(sheet: each(floor(), done(floor(), bolts))),
     bolts,
     photo_by("abe"),
@@ -666,7 +674,7 @@ fn rule_against_undoing(
   work: Mark = mark_by("abe"),
   photo_ids: [Text] = ["p"],
 ) -> Text? {
-  job = opened(before.jobs.get("1")) else panic("that's the sample job")
+  job = rules.opened(before.jobs.get("1")) else panic("that's the sample job")
   broken_rule_from(before, actor, db => {
     record.save_sheet(edit db, tx_of(actor), job, job.sheet.undo_approval(0, work, photo_ids))
   })

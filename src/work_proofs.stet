@@ -8,11 +8,11 @@ import server/backend_uploads { SavedFile }
 import ./entry { Entry }
 import ./job { Job, PhotoVersion, Target }
 import ./outlook
+import ./photo_rules
 import ./record_rules
 import ./report { Answer, Words }
 import ./reports
 import ./roles { Role }
-import ./rules
 import ./state { State }
 import ./step { Mark, Note, Progress, Reason, Step }
 import ./work
@@ -60,7 +60,7 @@ pub fn approving(
       and step.progress is :done(mark)
       and mark.by != user.id
       and not record_rules.has_marked_done((old db).record, user.id, job.id, step.id)
-      and rules.has_seen_photos(old db, job.id, step.id, user.id, photos_seen.value)
+      and photo_rules.has_seen_photos(old db, job.id, step.id, user.id, photos_seen.value)
   })
 
   work.approve(user, edit db, edit tx, seen, photos_seen, note)
