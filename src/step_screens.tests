@@ -211,6 +211,22 @@ test "so does a panel that went when its job was finished, and came back with th
   })
 }
 
+test "a link to a panel names the attempt only if the work has been redone" {
+  play(() => {
+    shop = workshop()
+    id = shop.start_mirrors()
+    shop.mark_done(id, bolts)
+    shop.send_back(id, bolts)
+    (screen, panel) =
+      each(("/", "/?job={id}&step={bolts}"), ("/jobs/{id}", "/jobs/{id}?step={bolts}"))
+    (bay, link) = (shop.abe.open_tab(screen), css(".step-title", text: "Bolts"))
+    expect bay.attribute(link, "href") == panel
+    shop.mark_done(id, bolts)
+    wait(5s)
+    expect bay.attribute(link, "href") == "{panel}&attempt=2"
+  })
+}
+
 test "choosing one step's new attempt doesn't choose the next step's" {
   play(() => {
     shop = workshop()

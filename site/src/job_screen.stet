@@ -52,7 +52,7 @@ view JobScreen(
     <StepPanel
       job={@job}
       step_id={step_id}
-      attempt={edit @attempt}
+      attempt_seen={edit @attempt}
       photos_seen={edit @photos}
       on.close={router.return_to("/jobs/{id}")}
     />

@@ -1,31 +1,22 @@
-// The addresses that open a step's panel. A link to redone work names the attempt that's waiting,
-// and the panel approves no other. That's kept in the address, and not in the panel, so that it
-// lasts through a reload, or a spell in which the panel isn't drawn.
+// The addresses that open a step's panel. A link to redone work, whether that's waiting or
+// approved, names its attempt, and the panel approves no other until the mentor looks again.
 import ../../src/job_sheet { ShownStep }
 
+// An address that names no attempt is taken to mean this one.
 pub const first_attempt = 1
 
 // Opens the panel over the job's sheet.
 pub fn on_sheet(step: ShownStep) -> Href {
-  job_id = step.target.job_id
-  if is_redone(step) {
-    "/jobs/{job_id}?step={step.id}&attempt={step.attempt}"
-  } else {
-    "/jobs/{job_id}?step={step.id}"
-  }
+  with_attempt("/jobs/{step.target.job_id}?step={step.id}", step)
 }
 
 // Opens the panel over the first screen.
 pub fn on_today(step: ShownStep) -> Href {
-  job_id = step.target.job_id
-  if is_redone(step) {
-    "/?job={job_id}&step={step.id}&attempt={step.attempt}"
-  } else {
-    "/?job={job_id}&step={step.id}"
-  }
+  with_attempt("/?job={step.target.job_id}&step={step.id}", step)
 }
 
-// Approved work counts, so that its panel doesn't take an undo for rework.
-fn is_redone(step: ShownStep) -> Bool {
-  step.stage is :to_inspect | :approved and step.attempt > first_attempt
+// Approved work counts as redone, so that its panel doesn't take an undo for rework.
+fn with_attempt(address: Href, step: ShownStep) -> Href {
+  is_redone = step.stage is :to_inspect | :approved and step.attempt > first_attempt
+  if is_redone { "{address}&attempt={step.attempt}" } else { address }
 }

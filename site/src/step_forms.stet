@@ -9,8 +9,8 @@ import ../../src/job { PhotoVersion, Target }
 import ../../src/job_sheet { JobSheet, ShownStep }
 import ../../src/step { Note, Reason }
 import ../../src/work
+import ./last_look { Approval }
 import ./layout { TextArea }
-import ./report_notes { reports_holding_up }
 import ./stages { StepChips }
 import ./step_row { also_reopened }
 
@@ -105,14 +105,11 @@ pub view UndoApproval(job: JobSheet, step: ShownStep, seen: Seen<Target>, on.fin
   </div>
 }
 
-// `photos_seen` is none until the panel has first shown the photos, and `has_seen_latest` says
-// whether they're still the ones that it shows.
 pub view InspectForm(
   job: JobSheet,
   step: ShownStep,
   seen: Seen<Target>,
-  photos_seen: Int?,
-  has_seen_latest: Bool,
+  approval: Approval,
   on.finish,
 ) {
   var is_sending_back = drafts.exists(draft_name(step, "rework"))
@@ -130,14 +127,14 @@ pub view InspectForm(
       <p class="muted">"Found a problem since? Reopening it also reopens whatever covers it."</p>
       <button on.click={@is_sending_back = true}><Icon name={icons.rotate_ccw}/>"Reopen…"</button>
     </div>
-  } else if photos_seen is some(count) {
+  } else if approval is :offered(photos_seen) | :waiting(photos_seen) | :other_photos(photos_seen) {
     // Looking again starts a new decision, and the note comes back from its draft.
     <ApproveForm
-      key={count}
+      key={photos_seen}
       step={step}
       seen={seen}
-      photos_seen={count}
-      may_approve={has_seen_latest and reports_holding_up(job, step).is_empty()}
+      photos_seen={photos_seen}
+      may_approve={approval is :offered(_)}
       on.send_back={@is_sending_back = true}
       on.finish={on.finish()}
     />

@@ -6,6 +6,7 @@ import widgets/dialog
 import ../../src/job_sheet { JobSheet, ShownStep }
 import ../../src/photos
 import ./job_record { StepHistory }
+import ./last_look { Approval, LookAgain, Sight, last_look }
 import ./report_notes { HoldChips, reports_holding_up }
 import ./stages { StageBadge, StepChips, StepNumber, look_of }
 import ./step_forms { DoneForm, InspectForm, TakeBackButton, UndoApproval }
@@ -13,26 +14,25 @@ import ./step_photos { StepPhotos }
 import ./step_reports { ReportAProblem, StepReports }
 import ./step_row { KeptNote, MarkLine, SetbackNote, waiting_for }
 
-// `attempt` is the one that the mentor chose to inspect, which panel_links.stet puts in the
-// address. `photos_seen` is kept there too, and is the album's `changes_by_others` as it was when
-// the panel first showed it, or when they last chose to look again.
+// `attempt_seen` and `photos_seen` are the two parts of a `Sight`, as the screen's address has
+// them.
 pub view StepPanel(
   job: JobSheet,
   step_id: Int,
-  edit attempt: Int,
+  edit attempt_seen: Int,
   edit photos_seen: Int?,
   on.close,
 ) {
   live album = Server.photos.of_step(job.id, step_id)
-  live photo_changes = @album?.version.changes_by_others
-
-  task first_look {
-    run while @photos_seen is none and @photo_changes is not none and not job.allowed.has(:work)
-
-    @photos_seen = @photo_changes
-  }
+  live look = last_look(
+    job,
+    @album,
+    Sight { attempt: @attempt_seen, photos: @photos_seen },
+    on.look: (@attempt_seen, @photos_seen) = (value.attempt, value.photos),
+  )
 
   step = job.steps.first_where(it => it.id == step_id) else return
+  approval = @look.approval(step)
 
   <dialog.Sheet side={:right} class="step-panel" aria-label={step.plan.title} on.close={on.close()}>
     <header>
@@ -57,15 +57,16 @@ pub view StepPanel(
       </section>
     }
     <StepPhotos job={job} step={step} all={@album?.photos else []} key={step.id}/>
-    <Actions
-      job={job}
-      step={step}
-      attempt={edit @attempt}
-      photos_seen={edit @photos_seen}
-      photo_changes={@photo_changes}
-      key={step.id}
-      on.finish={on.close()}
-    />
+    <LookAgain step={step} look={@look} key={step.id}/>
+    if approval is not :other_attempt {
+      <Forms
+        job={job}
+        step={step}
+        approval={approval}
+        key={(step.id, step.attempt)}
+        on.finish={on.close()}
+      />
+    }
     if job.allowed.has(:work) { <ReportAProblem job={job} step={step} key={step.id}/> }
     <StepHistory job_id={job.id} step_id={step.id}/>
   </dialog.Sheet>
@@ -96,64 +97,8 @@ view Standing(job: JobSheet, step: ShownStep) {
   </section>
 }
 
-// The server refuses an approval of any version but the latest. This panel keeps up with changes,
-// though, so it would send the latest for work that was redone while it lay open on a bench. It
-// has to be told to move on to the new attempt, and likewise to new photos.
-view Actions(
-  job: JobSheet,
-  step: ShownStep,
-  edit attempt: Int,
-  edit photos_seen: Int?,
-  photo_changes: Int?,
-  on.finish,
-) {
-  // An address can be older than its panel, so `attempt` doesn't say when that was opened.
-  var attempt_when_opened = step.attempt
-  live is_inspecting = job.allowed.has(:inspect) and step.stage is :to_inspect
-  live have_photos_changed =
-    (@photos_seen, photo_changes) is (some(seen), some(now)) and seen != now
-
-  fn look_again() {
-    @attempt = step.attempt
-    @photos_seen = photo_changes
-    Window.focus("step-photos")
-  }
-
-  if @is_inspecting and step.attempt != @attempt {
-    <div class="step-form" role="alert">
-      <p>
-        if step.attempt > @attempt_when_opened {
-          "This step was reworked after you opened it"
-        } else {
-          "This step is at attempt {step.attempt}"
-        }
-        ", so you can't approve it from here until you've looked again."
-        if @have_photos_changed { " Its photos have changed too." }
-      </p>
-      <button on.click={look_again()}>"Inspect attempt {step.attempt}"</button>
-    </div>
-  } else {
-    if @is_inspecting and @have_photos_changed {
-      <div class="step-form" role="alert">
-        <p>
-          "This step's photos have changed since you opened it, so you can't approve it until you've looked again."
-        </p>
-        <button on.click={look_again()}>"Look again"</button>
-      </div>
-    }
-    <Forms
-      job={job}
-      step={step}
-      photos_seen={@photos_seen}
-      has_seen_latest={@photos_seen == photo_changes}
-      key={step.attempt}
-      on.finish={on.finish()}
-    />
-  }
-}
-
 // The decision outlasts the forms, so it also notices a step that's taken back and done again.
-view Forms(job: JobSheet, step: ShownStep, photos_seen: Int?, has_seen_latest: Bool, on.finish) {
+view Forms(job: JobSheet, step: ShownStep, approval: Approval, on.finish) {
   live decision = calls.deciding_on(step.target)
 
   if job.allowed.has(:work) {
@@ -176,8 +121,7 @@ view Forms(job: JobSheet, step: ShownStep, photos_seen: Int?, has_seen_latest: B
       job={job}
       step={step}
       seen={@decision.seen}
-      photos_seen={photos_seen}
-      has_seen_latest={has_seen_latest}
+      approval={approval}
       on.finish={on.finish()}
     />
   }

@@ -29,7 +29,7 @@ view TodayScreen(
     <StepPanel
       job={sheet}
       step_id={step_id}
-      attempt={edit @attempt}
+      attempt_seen={edit @attempt}
       photos_seen={edit @photos}
       on.close={router.return_to("/")}
     />
