@@ -192,7 +192,7 @@ fn work_through_a_job(shop: Workshop, name: Str, decisions: [Decision]) {
   expect shop.abe.get("/photos/{id}/{bolts}/{first_photo(shop.abe, id)}").status() == 200
   _ = shop.abe.send(Server.photos.of_step(id, bolts))
   shop.mark_done(id, bolts)
-  shop.abe.send(Server.work.take_back(seen(shop.abe, id, bolts)))
+  shop.take_back(id, bolts)
   for step_id in [bolts, wiring, decal] { shop.mark_done(id, step_id) }
   _ = shop.mia.send(Server.work.time_to_undo(id, bolts))
   for decision in decisions {

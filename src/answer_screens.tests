@@ -3,15 +3,13 @@ import calls { Edit }
 import test_tabs { BrowserTab, becomes_true, css }
 import server/scenarios { kill, start, wait }
 import ./account { signed_in }
-import ./crew
-import ./job { Crew }
 import ./main { play }
 import ./photos { png }
-import ./report_screens { titles_under }
 import ./sheet { bolts, wiring }
 import ./work
 import ./workshop {
-  carpet, floor_step, labels, no_photos, rework, repair_first, seen, step_of, workshop,
+  carpet, floor_step, hand_over, labels, no_photos, repair_first, rework, seen, step_of,
+  titles_under, workshop,
 }
 import ./job_sheet
 import ./people
@@ -270,12 +268,7 @@ test "nothing is sent until an answer is chosen, and only the mentor who didn't 
     expect [shop.abe, admin].all(other => not other.open_tab(address).is_visible("Send answer"))
 
     admin.send(Server.people.set_role(shop.abe_id, :mentor))
-    was = Crew { mentor_id: shop.mia_id, apprentice_id: shop.abe_id }
-    _ = admin.send(Server.crew.change(id, Edit.of(was, Crew {
-      mentor_id: shop.abe_id,
-      apprentice_id: none,
-    })))
-
+    hand_over(admin, id, shop.abe_id, none)
     own = shop.abe.open_tab(address)
     expect not own.is_visible("Send answer")
       and own.is_visible("You made this report yourself, so another mentor has to answer it.")
@@ -292,7 +285,7 @@ test "an unsent answer that no longer fits its step is refused, and keeps its re
     desk.click("Answer report 1 on Bolts")
     choose(desk, "Rework", "Fit a new nut")
     desk.press("escape")
-    shop.abe.send(Server.work.take_back(seen(shop.abe, id, bolts)))
+    shop.take_back(id, bolts)
     wait(5s)
     desk.click("Answer report 1 on Bolts")
     desk.click("Send answer")

@@ -3,26 +3,21 @@ import calls { Edit, Seen }
 import tasks
 import server/scenarios { kill, start }
 import ./account { joined, signed_in }
-import ./crew
-import ./job { Crew }
 import ./jobs { Heading }
 import ./main { play }
 import ./people { invited }
 import ./photos { upload }
-import ./record
 import ./reports
 import ./sheet { bolts, wiring }
 import ./step { Plan }
 import ./steps
 import ./work
 import ./workshop {
-  Workshop, details, floor_step, go_ahead, labels, no_photos, repair_first, rework, seen, step_of,
-  workshop,
+  Workshop, details, floor_step, go_ahead, hand_over, labels, no_photos, record_of, repair_first,
+  rework, seen, step_of, workshop,
 }
 
 with scenarios
-
-fn Workshop.entry_count(self, job_id: Str) -> Int { @mia.send(Server.record.of_job(job_id)).size }
 
 test "Repair first is refused whole on a job with 100 steps, and accepted on one with 99" {
   set_time_limit(2m)
@@ -34,7 +29,7 @@ test "Repair first is refused whole on a job with 100 steps, and accepted on one
     shop.report(id, floor_step, "Rust hole")
     expect shop.answer(id, floor_step, 1, repair_first) fails e
       and e.message == "A job can have up to 100 steps."
-    expect shop.entry_count(id) == 5 and shop.stages(id)[2] is :held
+    expect record_of(shop.mia, id).size == 5 and shop.stages(id)[2] is :held
 
     shop.mia.send(Server.steps.remove(seen(shop.mia, id, labels)))
     shop.answer(id, floor_step, 1, repair_first)
@@ -59,7 +54,7 @@ test "each report needs its own answer, and both outlast their step" {
 
     shop.answer(id, floor_step, 2)
     shop.mia.send(removal)
-    told = shop.abe.send(Server.record.of_job(id)).filter_map(entry => match entry.change {
+    told = record_of(shop.abe, id).filter_map(entry => match entry.change {
       :report(it) => some("report {it.number} {it.title}: {it.words}")
       :answer(it) => some("answer {it.number} {it.title}: {it.answer.reason}")
       else => none
@@ -127,7 +122,7 @@ test "only the job's mentor answers, and always with a reason" {
       ("é".repeat(2_001), 400),
       ("é".repeat(2_000), 200),
     ] {
-      expect shop.entry_count(id) == 1
+      expect record_of(shop.mia, id).size == 1
       expect shop.mia.post("/_calls/reports/answer", body.replace(go_ahead.reason, reason)).status()
         == status
     }
@@ -140,9 +135,7 @@ test "a report outlasts a handover, and whoever made it can't answer it" {
     id = shop.start_carpeting()
     shop.report(id, bolts)
     admin.send(Server.people.set_role(shop.abe_id, :mentor))
-    first = Crew { mentor_id: shop.mia_id, apprentice_id: shop.abe_id }
-    second = Crew { mentor_id: shop.abe_id, apprentice_id: ada_id }
-    _ = admin.send(Server.crew.change(id, Edit.of(first, second)))
+    hand_over(admin, id, shop.abe_id, ada_id)
 
     shown = seen(ada, id, bolts)
     answer = Server.reports.answer(shown, 1, go_ahead)
@@ -151,8 +144,7 @@ test "a report outlasts a handover, and whoever made it can't answer it" {
     expect shop.mia.send(answer) fails e and e.kind is :not_found
     expect ada.send(Server.work.mark_done(shown)) fails e and e.message.contains("reported")
 
-    third = Crew { ..second, mentor_id: shop.mia_id }
-    _ = shop.abe.send(Server.crew.change(id, Edit.of(second, third)))
+    hand_over(shop.abe, id, shop.mia_id, ada_id)
     shop.mia.send(answer)
     ada.send(Server.work.mark_done(shown))
   })
@@ -168,7 +160,7 @@ test "of answers that race, just one goes through" {
     simulate(only: [], () => {
       statuses = tasks.map_index(3, i => shop.mia.post_call(racers[i]).status())
       expect statuses.sorted() == [200, 400, 400]
-      expect (shop.stages(id).size, shop.entry_count(id))
+      expect (shop.stages(id).size, record_of(shop.mia, id).size)
         == if statuses[0] == 200 { (5, 2) } else { (6, 3) }
     })
   })
@@ -188,7 +180,7 @@ test "if an approval races a report on the work beneath, it's never recorded aft
       statuses = tasks.map_index(2, i => racers[i].0.post_call(racers[i].1).status())
       expect statuses[1] == 200
       expect (shop.stages(id)[2] is :approved) == (statuses[0] == 200)
-      expect shop.mia.send(Server.record.of_job(id)).last()?.change is some(:report(_))
+      expect record_of(shop.mia, id).last()?.change is some(:report(_))
     })
   })
 }
@@ -217,7 +209,7 @@ test "a report and its answer are each saved whole and once, through crashes and
     }
 
     expect shop.stages(id) == [:ready, :approved, :held, :held, :ready]
-    expect step_of(shop.mia, id, floor_step).attempt == 2 and shop.entry_count(id) == 10
+    expect step_of(shop.mia, id, floor_step).attempt == 2 and record_of(shop.mia, id).size == 10
     expect shop.mia.get("/report_photos/{id}/1").status() == 200
   })
 }

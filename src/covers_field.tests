@@ -4,9 +4,8 @@ import test_tabs { BrowserTab, css, role }
 import server/scenarios { wait }
 import ./main { play }
 import ./job_sheet
-import ./record
 import ./sheet { bolts }
-import ./workshop { flooring, mirrors, step_of, workshop }
+import ./workshop { flooring, mirrors, record_of, step_of, workshop }
 
 with scenarios, test_tabs
 
@@ -57,9 +56,9 @@ test "an edit isn't saved while Covers up has text that wasn't picked" {
     desk.press("enter")
     desk.type(field, "Floor, Labels")
     desk.press("enter")
-    expect shop.mia.send(Server.record.of_job(id)).is_empty()
+    expect record_of(shop.mia, id).is_empty()
     desk.click("Save")
-    expect shop.mia.send(Server.record.of_job(id)).is_empty()
+    expect record_of(shop.mia, id).is_empty()
     expect desk.texts(css("dialog .chip")) == ["1. Bolts ×"]
       and desk.value(field) == "Floor, Labels"
     expect desk.texts(css("dialog .field .field-error")) == [pick_or_clear]

@@ -6,15 +6,10 @@ import ./main { play }
 import ./people { id_of, invited }
 import ./sheet { bolts, wiring }
 import ./work
-import ./workshop { flooring, no_photos, seen, workshop }
+import ./workshop { flooring, hand_over, no_photos, seen, workshop }
 import ./today
 
 with scenarios
-
-fn reassign(person: TestClient, job_id: Str, mentor_id: Str, apprentice_id: Text?) {
-  was = person.send(Server.job_sheet.get(job_id)).crew
-  _ = person.send(Server.crew.change(job_id, Edit.of(was, Crew { mentor_id, apprentice_id })))
-}
 
 test "once a job is handed over, the new mentor approves and the old one can't" with test_tabs {
   play(() => {
@@ -42,8 +37,8 @@ test "an admin replaces an apprentice, who then loses the job" {
     (shop, (bea, bea_id)) = (workshop(), invited("bea"))
     id = shop.start_floor()
     marking = Server.work.mark_done(seen(shop.abe, id, bolts))
-    expect reassign(shop.abe, id, shop.mia_id, bea_id) fails e and e.kind is :forbidden
-    reassign(signed_in("admin"), id, shop.mia_id, bea_id)
+    expect hand_over(shop.abe, id, shop.mia_id, bea_id) fails e and e.kind is :forbidden
+    hand_over(signed_in("admin"), id, shop.mia_id, bea_id)
     expect shop.abe.send(marking) fails e and e.kind is :not_found
     bea.send(marking)
   })
@@ -55,7 +50,7 @@ test "a job left with no apprentice says so, and the handover isn't in a step's 
     shop = workshop()
     id = shop.start_mirrors()
     shop.mark_done(id, bolts)
-    reassign(shop.mia, id, shop.mia_id, none)
+    hand_over(shop.mia, id, shop.mia_id, none)
     shop.approve(id, bolts)
     desk = shop.mia.open_tab("/jobs/{id}?tab=record")
     expect desk.is_visible("Apprentice: nobody yet")
@@ -74,7 +69,7 @@ test "the record still names an apprentice whose invitation was withdrawn" with 
     id = shop.start_mirrors()
     shop.mia.send(Server.people.invite("bea", "bea@example.com", :apprentice))
     bea_id = id_of(shop.mia, "bea")
-    reassign(shop.mia, id, shop.mia_id, bea_id)
+    hand_over(shop.mia, id, shop.mia_id, bea_id)
     shop.mia.send(Server.people.withdraw(bea_id))
     desk = shop.mia.open_tab("/jobs/{id}?tab=record")
     expect desk.is_visible("Apprentice: Someone who has left")
@@ -86,8 +81,12 @@ test "a job is handed only to a mentor who still works here" {
   play(() => {
     (shop, (_, max_id)) = (workshop(), invited("max", :mentor))
     signed_in("admin").send(Server.people.set_disabled(max_id, true))
-    expect reassign(shop.mia, shop.start_floor(), each(shop.abe_id, max_id, "nobody"), none) fails e
-      and e.message == "That person isn't a mentor here."
+    expect hand_over(
+      shop.mia,
+      shop.start_floor(),
+      each(shop.abe_id, max_id, "nobody"),
+      none,
+    ) fails e and e.message == "That person isn't a mentor here."
   })
 }
 
@@ -101,7 +100,7 @@ test "an apprentice who is promoted and given the job can't approve their own wo
     expect shop.abe.send(approval) fails e and e.kind is :forbidden
     expect shop.abe.send(Server.today.get()).inspections.is_empty()
 
-    reassign(shop.mia, id, shop.abe_id, none)
+    hand_over(shop.mia, id, shop.abe_id, none)
     expect shop.abe.send(approval) fails e
       and e.message == "You did this step yourself, so another mentor has to approve it."
   })
@@ -114,7 +113,7 @@ test "nor can they once someone else has marked it done again, in that attempt o
     refusal = "You did this step yourself, so another mentor has to approve it."
     shop.mark_done(id, bolts)
     admin.send(Server.people.set_role(shop.abe_id, :mentor))
-    reassign(admin, id, shop.abe_id, ada_id)
+    hand_over(admin, id, shop.abe_id, ada_id)
     ada.send(Server.work.take_back(seen(ada, id, bolts)))
     ada.send(Server.work.mark_done(seen(ada, id, bolts)))
     expect abe.send(Server.work.approve(seen(abe, id, bolts), no_photos())) fails e
@@ -129,9 +128,9 @@ test "nor can they once someone else has marked it done again, in that attempt o
     start([])
     expect abe.send(approval) fails e and e.message == refusal
 
-    reassign(abe, id, shop.mia_id, ada_id)
+    hand_over(abe, id, shop.mia_id, ada_id)
     shop.approve(id, bolts)
-    reassign(shop.mia, id, shop.abe_id, ada_id)
+    hand_over(shop.mia, id, shop.abe_id, ada_id)
     ada.send(Server.work.mark_done(seen(ada, id, flooring)))
     abe.send(Server.work.approve(seen(abe, id, flooring), no_photos()))
     expect abe.send(Server.job_sheet.get(id)).is_finished

@@ -18,7 +18,7 @@ import ./step { Plan, Title }
 import ./steps
 import ./today
 import ./work
-import ./workshop { details, no_photos, seen }
+import ./workshop { details, no_photos, record_of, seen }
 
 with scenarios
 
@@ -198,7 +198,7 @@ fn Day.compare(self, viewers: [Person]) {
       if known.status is :done(_) { expect step.frees == job.frees(position) }
     }
 
-    expect @client(:admin).send(Server.record.of_job(@job_ids[index])).map(line_of) == job.record
+    expect record_of(@client(:admin), @job_ids[index]).map(line_of) == job.record
   }
 
   for who in viewers {

@@ -3,11 +3,9 @@ import server/scenarios { TestClient, anonymous }
 import ./account { joined, signed_in }
 import ./main { play }
 import ./people { invited }
-import ./record
 import ./sheet { bolts }
 import ./steps
-import ./work
-import ./workshop { details, seen, workshop }
+import ./workshop { details, record_of, seen, workshop }
 import ./job_sheet
 
 with scenarios
@@ -89,7 +87,7 @@ test "a mentor corrects a job's details, and deletes it with its record" with te
     desk.click("Delete job")
     desk.click("Delete")
     expect desk.address() == "/jobs" and titles(shop.abe).is_empty()
-    expect shop.mia.send(Server.record.of_job(id)) fails e and e.kind is :not_found
+    expect record_of(shop.mia, id) fails e and e.kind is :not_found
   })
 }
 
@@ -124,7 +122,7 @@ test "a mentor can't erase a job's record by reopening its work" with test_tabs 
 
     expect shop.mia.send(deletion) fails e
       and e.message == "Some of this job's steps have been done, so it has to be kept."
-    expect shop.abe.send(Server.record.of_job(id))[1].change is :step(it) and it.event is :approved
+    expect record_of(shop.abe, id)[1].change is :step(it) and it.event is :approved
     desk = shop.mia.open_tab("/jobs/{id}")
     desk.click("Manage job")
     expect desk.is_visible("Edit details") and not desk.is_visible("Delete job")
@@ -136,7 +134,7 @@ test "nor by removing a step that was marked done and taken back" {
     shop = workshop()
     id = shop.start_floor()
     shop.mark_done(id, bolts)
-    shop.abe.send(Server.work.take_back(seen(shop.abe, id, bolts)))
+    shop.take_back(id, bolts)
     shop.mia.send(Server.steps.remove(seen(shop.mia, id, bolts)))
     expect shop.mia.send(Server.jobs.delete(Seen.of(Heading {
       id,

@@ -4,14 +4,12 @@ import sim
 import test_tabs { BrowserTab, css }
 import server/scenarios { wait }
 import ./account { signed_in }
-import ./crew
-import ./job { Crew }
 import ./main { play }
 import ./people { invited }
 import ./photos { upload }
 import ./step { Plan }
 import ./steps
-import ./workshop { Workshop, workshop }
+import ./workshop { Workshop, hand_over, workshop }
 
 with scenarios, test_tabs
 
@@ -58,11 +56,10 @@ fn Bench.send_back(edit self, step_id: Int) {
 
 // The screen loses the job for a while, and then has it back.
 fn Bench.hand_over_and_back(self, other_mentor_id: Text) {
-  own = Crew { mentor_id: @shop.mia_id, apprentice_id: @shop.abe_id }
-  (other, admin) = (Crew { ..own, mentor_id: other_mentor_id }, signed_in("admin"))
-  _ = admin.send(Server.crew.change(@job_id, Edit.of(own, other)))
+  admin = signed_in("admin")
+  hand_over(admin, @job_id, other_mentor_id, @shop.abe_id)
   wait(5s)
-  _ = admin.send(Server.crew.change(@job_id, Edit.of(other, own)))
+  hand_over(admin, @job_id, @shop.mia_id, @shop.abe_id)
 }
 
 // Follows any of the links that lead to the panel.

@@ -10,7 +10,7 @@ import ./sheet { bolts, decal, plywood, vinyl, wiring }
 import ./step { Plan }
 import ./steps
 import ./work
-import ./workshop { flooring, mirrors, no_photos, seen, sienna, step_of, workshop }
+import ./workshop { flooring, mirrors, no_photos, record_of, seen, sienna, step_of, workshop }
 
 with scenarios
 
@@ -24,7 +24,7 @@ test "the record says who did what, in order, and lasts through a restart" with 
     shop.mark_done(id, plywood)
     shop.send_back(id, bolts)
     shop.mark_done(id, bolts)
-    shop.abe.send(Server.work.take_back(seen(shop.abe, id, bolts)))
+    shop.take_back(id, bolts)
     kill()
     start([])
 
@@ -60,7 +60,7 @@ test "removing a step is recorded with what the steps over it now cover" with te
     shop.mia.send(Server.steps.add(id, Plan { title: "Carpet", covers: [flooring] }))
     shop.complete(id, [bolts])
     shop.mark_done(id, flooring)
-    shop.abe.send(Server.work.take_back(seen(shop.abe, id, flooring)))
+    shop.take_back(id, flooring)
     shop.mia.send(Server.steps.remove(seen(shop.mia, id, flooring)))
     expect lines(shop.abe.open_tab("/jobs/{id}?tab=record"))[4..] == [
       "mia removed “Floor”",
@@ -146,7 +146,7 @@ test "a change of van is recorded, and the same details or new notes aren't" wit
     desk.type("Van", "Odyssey")
     desk.click("Save")
     expect lines(desk)[4..] == ["mia changed the van from “Sienna” to “Odyssey”"]
-    entries = shop.abe.send(Server.record.of_job(id))
+    entries = record_of(shop.abe, id)
     expect entries[3].at + 3h <= entries[4].at < entries[3].at + 3h + 1m
     expect shop.stages(id) == [:approved, :approved]
 
@@ -155,7 +155,7 @@ test "a change of van is recorded, and the same details or new notes aren't" wit
       expect shop.mia.send(Server.jobs.update(id, Edit.of(odyssey, saved))) == saved
     }
 
-    expect shop.abe.send(Server.record.of_job(id)) == entries
+    expect record_of(shop.abe, id) == entries
   })
 }
 
@@ -181,7 +181,7 @@ test "a refused call, a move and an edit that changes nothing leave no entry" {
     expect shop.mark_done(id, vinyl) fails _
     shop.mia.send(Server.steps.move(id, decal, bolts))
     _ = shop.mia.send(Server.steps.revise(id, decal, Edit.of(plan, plan)))
-    expect shop.mia.send(Server.record.of_job(id)).is_empty()
+    expect record_of(shop.mia, id).is_empty()
   })
 }
 
@@ -192,11 +192,10 @@ test "a job's record has only its own entries, and only its own readers" {
     shop.complete(first, [bolts])
     wait(3h)
     shop.mark_done(second, decal)
-    entries = shop.abe.send(Server.record.of_job(second))
-    expect entries.size == 1
-      and entries[0].at > shop.abe.send(Server.record.of_job(first))[1].at + 2h
+    entries = record_of(shop.abe, second)
+    expect entries.size == 1 and entries[0].at > record_of(shop.abe, first)[1].at + 2h
     for stranger in [joined("sam"), invited("max", :mentor).0] {
-      expect stranger.send(Server.record.of_job(first)) fails e and e.kind is :not_found
+      expect record_of(stranger, first) fails e and e.kind is :not_found
     }
   })
 }
@@ -210,7 +209,7 @@ test "the record keeps the name that someone had at the time" with test_tabs {
     bay.type("Your name", "Abe Novak")
     bay.click("Save name")
     shop.mark_done(id, wiring)
-    expect shop.mia.send(Server.record.of_job(id)).map(it => it.name) == ["abe", "Abe Novak"]
+    expect record_of(shop.mia, id).map(it => it.name) == ["abe", "Abe Novak"]
   })
 }
 

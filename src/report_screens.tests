@@ -8,10 +8,6 @@ import ./workshop { carpet, floor_step, labels, mirrors, workshop }
 
 with scenarios, test_tabs
 
-pub fn titles_under(tab: BrowserTab, heading: Str) -> List<Text> {
-  tab.texts(css("[aria-label=\"{heading}\"] .step-title"))
-}
-
 test "the sheet and the drawing mark a reported step, and each held step names its reports" {
   play(() => {
     shop = workshop()

@@ -5,20 +5,17 @@ import ./jobs { Heading }
 import ./main { play }
 import ./people { invited }
 import ./photos { png, upload }
-import ./record { ShownEntry }
 import ./sheet { bolts, wiring }
 import ./steps
 import ./work
-import ./workshop { Workshop, carpet, details, floor_step, labels, no_photos, seen, workshop }
+import ./workshop {
+  Workshop, carpet, details, floor_step, labels, no_photos, record_of, seen, workshop,
+}
 
 with scenarios
 
 const on_hold =
   "A problem has been reported with this step, or with work beneath it. That needs an answer first."
-
-fn Workshop.record(self, job_id: Str) -> List<ShownEntry> {
-  @mia.send(Server.record.of_job(job_id))
-}
 
 test "a report holds back marking and approving, even from a screen that was opened earlier" {
   play(() => {
@@ -49,7 +46,7 @@ test "a report's photo is kept for the job's readers alone, and isn't one of the
     kill()
     start([])
     expect shop.mia.send(Server.photos.of_step(id, wiring)).photos.is_empty()
-    expect shop.record(id).map(it => it.has_photo) == [false, true]
+    expect record_of(shop.mia, id).map(it => it.has_photo) == [false, true]
     for reader in [copy shop.abe, copy shop.mia, signed_in("admin")] {
       // A reply is read as text.
       expect reader.get("/report_photos/{id}/2").bytes() == png()
@@ -87,7 +84,7 @@ test "only the apprentice reports, with words, any photo a picture, and up to 20
     expect shop.abe.send(Server.reports.add(id, bolts, "Rust", upload("<html>".bytes))) fails e
       and e.message == "Choose a JPEG, PNG, GIF or WebP picture."
     expect shop.report(id, 6) fails e and e.message == "That step has been removed from the job."
-    expect shop.record(id).is_empty()
+    expect record_of(shop.mia, id).is_empty()
 
     for _ in 0..20 {
       expect status_of_report(shop.abe, id, "é".repeat(2_000)) == 200
@@ -95,7 +92,7 @@ test "only the apprentice reports, with words, any photo a picture, and up to 20
 
     expect shop.report(id, labels) fails e
       and e.message == "A job can have up to 20 unanswered reports."
-    expect shop.record(id).size == 20
+    expect record_of(shop.mia, id).size == 20
   })
 }
 

@@ -4,11 +4,10 @@ import test_tabs { css }
 import server/scenarios { TestClient, kill, start, wait }
 import ./main { play }
 import ./photos { add_photo, first_photo, png, upload }
-import ./record
 import ./sheet { bolts, wiring }
 import ./today
 import ./work
-import ./workshop { flooring, photos_seen, seen, step_of, workshop }
+import ./workshop { flooring, photos_seen, record_of, seen, step_of, workshop }
 
 with scenarios, test_tabs
 
@@ -49,7 +48,7 @@ test "a mentor has to look again before she approves a step whose photos have ch
     }
 
     expect shop.stages(id) == [:to_inspect, :held] and step_of(shop.mia, id, bolts).attempt == 1
-    expect shop.mia.send(Server.record.of_job(id)).size == 1
+    expect record_of(shop.mia, id).size == 1
     expect desk.has_text(css("dialog"), "photos have changed") and desk.is_disabled("Approve")
 
     shown = photo_ids(shop.mia, id)

@@ -8,7 +8,6 @@ import ./sheet { bolts, decal, plywood, vinyl, wiring }
 import ./workshop { carpet, floor_step, flooring, seen, step_of, workshop }
 import ./step { Plan }
 import ./steps
-import ./work
 
 with scenarios, test_tabs
 
@@ -113,7 +112,7 @@ test "nor is one that came off for work which was then marked done and taken bac
     expect bay.texts(css(".callout p")) == ["Rework: It's loose.", "First take off 2. Floor"]
 
     shop.mark_done(id, bolts)
-    shop.abe.send(Server.work.take_back(seen(shop.abe, id, bolts)))
+    shop.take_back(id, bolts)
     wait(5s)
     expect bay.texts(css(".callout p")) == ["Rework: It's loose."]
   })
@@ -254,7 +253,7 @@ test "an open panel stops the first approval of work that was taken back and don
     id = shop.start_floor()
     shop.mark_done(id, bolts)
     tablet = shop.mia.open_tab("/jobs/{id}?step={bolts}")
-    shop.abe.send(Server.work.take_back(seen(shop.abe, id, bolts)))
+    shop.take_back(id, bolts)
     wait(5s)
     shop.mark_done(id, bolts)
     wait(5s)

@@ -184,7 +184,7 @@ test "the mentor is told why a reopened step can't be removed, and can still edi
     shop.complete(id, [bolts, wiring, plywood])
     shop.send_back(id, bolts)
     shop.mark_done(id, decal)
-    shop.abe.send(Server.work.take_back(seen(shop.abe, id, decal)))
+    shop.take_back(id, decal)
     desk = shop.mia.open_tab("/jobs/{id}?tab=plan")
     titles = ["Bolts", "Plywood", "Vinyl", "Decal"]
     expect titles.map(title => desk.is_visible("Remove {title}")) == [false, false, true, true]
@@ -205,7 +205,7 @@ test "Edit steps gives one reason at a time for keeping a step, in the server's 
     add_photo(shop.abe, id)
     shop.complete(id, [bolts])
     shop.undo(id, bolts)
-    shop.abe.send(Server.work.take_back(seen(shop.abe, id, bolts)))
+    shop.take_back(id, bolts)
     shop.report(id, bolts)
     desk = shop.mia.open_tab("/jobs/{id}?tab=plan")
     has_final_photos =

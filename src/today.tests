@@ -6,13 +6,9 @@ import ./people { invited }
 import ./sheet { bolts, decal, plywood, vinyl, wiring }
 import ./step { Plan }
 import ./steps
-import ./workshop { workshop }
+import ./workshop { titles_under, workshop }
 
 with scenarios, test_tabs
-
-fn titles_under(tab: BrowserTab, heading: Str) -> List<Text> {
-  tab.texts(css("[aria-label=\"{heading}\"] .step-title"))
-}
 
 test "inspections are ordered across jobs by all that each holds up, and then by the wait" {
   play(() => {

@@ -3,8 +3,7 @@ import test_tabs { BrowserTab, css }
 import server/scenarios { wait }
 import ./main { play }
 import ./sheet { bolts, wiring }
-import ./workshop { workshop }
-import ./record
+import ./workshop { record_of, workshop }
 
 with scenarios, test_tabs
 
@@ -74,7 +73,7 @@ test "each form's text outlasts any interruption, stays with its step, and goes 
     open(tab, form, "Bolts")
     expect tab.value(form.label) == "All six."
     tab.click(form.button)
-    expect shop.abe.send(Server.record.of_job(id)).last()?.change is some(:step(it))
+    expect record_of(shop.abe, id).last()?.change is some(:step(it))
       and (it.step_id, it.note) == (bolts, "All six.")
 
     // The same form comes round again for the next attempt.

@@ -3,32 +3,24 @@ import calls { Edit, Seen }
 import tasks
 import server/scenarios { kill, start, wait }
 import ./account { signed_in }
-import ./crew
 import ./entry { StepEvent }
-import ./job { Crew }
 import ./main { play }
 import ./people { invited }
 import ./photos { add_photo, first_photo }
-import ./record
+import ./record { ShownEntry }
 import ./sheet { bolts }
 import ./steps
 import ./today
 import ./work
-import ./workshop { Workshop, flooring, mirrors, seen, step_of, van_labels, workshop }
+import ./workshop {
+  Workshop, flooring, hand_over, mirrors, record_of, seen, step_of, van_labels, workshop,
+}
 import ./job_sheet
 
 with scenarios
 
-fn Workshop.events(self, job_id: Str) -> List<StepEvent> {
-  @mia.send(Server.record.of_job(job_id)).filter_map(shown => {
-    if shown.change is :step(it) { some(it.event) } else { none }
-  })
-}
-
-fn Workshop.hand_over(self, job_id: Str, from: Text, to: Text) {
-  crew = Crew { mentor_id: from, apprentice_id: @abe_id }
-  change = Edit.of(crew, Crew { ..crew, mentor_id: to })
-  _ = signed_in("admin").send(Server.crew.change(job_id, change))
+fn events(entries: [ShownEntry]) -> List<StepEvent> {
+  entries.filter_map(shown => if shown.change is :step(it) { some(it.event) } else { none })
 }
 
 test "an undo leaves the step waiting as it was, and a new approval has its own ten minutes" {
@@ -45,7 +37,7 @@ test "an undo leaves the step waiting as it was, and a new approval has its own 
     expect step.attempt == 1 and step.mark == marked
     expect marked is some(mark) and (mark.name, mark.note) == ("abe", "45 Nm")
     expect shop.stages(id) == [:to_inspect, :held, :ready, :ready]
-    expect shop.events(id) == [:done, :approved, :approval_undone]
+    expect events(record_of(shop.mia, id)) == [:done, :approved, :approval_undone]
 
     wait(18m)
     shop.approve(id, bolts)
@@ -72,7 +64,7 @@ test "an undo is accepted until ten minutes are up, even after a restart" {
       expect shop.mia.send(undo) fails e
         and e.message
           == "An approval can only be undone for ten minutes. You can still ask for rework."
-      expect shop.events(id) == [:done, :approved]
+      expect events(record_of(shop.mia, id)) == [:done, :approved]
     }
   })
 }
@@ -122,12 +114,12 @@ test "only the job's present mentor undoes an approval, and only one that they g
 
     expect max.send(undo) fails e and e.kind is :not_found
     wait(1m)
-    shop.hand_over(id, shop.mia_id, max_id)
+    hand_over(signed_in("admin"), id, max_id, shop.abe_id)
     expect shop.mia.send(undo) fails e and e.kind is :not_found
     expect max.send(undo) fails e and e.message.starts_with("You can only undo an approval that")
     expect step_of(max, id, van_labels).stage is :approved
 
-    shop.hand_over(id, max_id, shop.mia_id)
+    hand_over(signed_in("admin"), id, shop.mia_id, shop.abe_id)
     shop.mia.send(undo)
   })
 }
@@ -158,7 +150,7 @@ test "an undo is refused while the work is covered, and accepted once it's clear
     expect shop.undo(id, bolts) fails e and e.message == refusal
     shop.undo(id, flooring)
     expect shop.undo(id, bolts) fails e and e.message == refusal
-    shop.abe.send(Server.work.take_back(seen(shop.abe, id, flooring)))
+    shop.take_back(id, flooring)
     shop.undo(id, bolts)
     expect shop.stages(id) == [:to_inspect, :held, :ready, :ready]
   })
@@ -206,7 +198,7 @@ test "the photos that an approval made final outlast its undo, and later ones ar
       and e.message == "That photo was once approved, so it's kept."
     shop.abe.send(Server.photos.remove(id, bolts, later.id))
 
-    shop.abe.send(Server.work.take_back(seen(shop.abe, id, bolts)))
+    shop.take_back(id, bolts)
     expect shop.mia.send(Server.steps.remove(seen(shop.mia, id, bolts))) fails e
       and e.message.starts_with("This step can't be removed, since its photos were once approved.")
     expect shop.mia.get("/photos/{id}/{bolts}/{first_photo(shop.mia, id)}").status() == 200

@@ -3,14 +3,12 @@ import calls { Edit }
 import test_tabs { becomes_true, css }
 import server/scenarios { move_clock, wait }
 import ./account { signed_in }
-import ./crew
-import ./job { Crew }
 import ./main { play }
 import ./people { invited }
 import ./photos { add_photo }
 import ./sheet { bolts }
 import ./work
-import ./workshop { flooring, seen, step_of, van_labels, workshop }
+import ./workshop { flooring, hand_over, seen, step_of, van_labels, workshop }
 
 with scenarios, test_tabs
 
@@ -75,8 +73,7 @@ test "nobody is offered an undo but the mentor who gave the approval" {
     (shop, (max, max_id)) = (workshop(), invited("max", :mentor))
     id = shop.start_mirrors()
     shop.complete(id, [van_labels])
-    crew = Crew { mentor_id: shop.mia_id, apprentice_id: shop.abe_id }
-    _ = shop.mia.send(Server.crew.change(id, Edit.of(crew, Crew { ..crew, mentor_id: max_id })))
+    hand_over(shop.mia, id, max_id, shop.abe_id)
     for person in [max, copy shop.abe, signed_in("admin")] {
       tab = person.open_tab("/jobs/{id}?step={van_labels}")
       expect tab.has_text(css("dialog"), "Approved by mia") and not tab.is_visible("Undo approval")
@@ -162,7 +159,7 @@ test "a covered step's panel says why its approval can't be undone, until it's c
     wait(5s)
     expect desk.has_text(css("dialog"), "can't be undone while “Floor” covers the work")
     expect not desk.is_visible("Undo approval") and desk.is_visible("Reopen…")
-    shop.abe.send(Server.work.take_back(seen(shop.abe, id, flooring)))
+    shop.take_back(id, flooring)
     wait(5s)
     desk.click("Undo approval")
     expect shop.stages(id)[0] is :to_inspect
@@ -177,7 +174,7 @@ test "Edit steps says why a step whose photos were once approved can't be remove
     for step_id in [bolts, van_labels] {
       shop.complete(id, [step_id])
       shop.undo(id, step_id)
-      shop.abe.send(Server.work.take_back(seen(shop.abe, id, step_id)))
+      shop.take_back(id, step_id)
     }
 
     desk = shop.mia.open_tab("/jobs/{id}?tab=plan")

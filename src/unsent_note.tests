@@ -4,7 +4,6 @@ import test_tabs { BrowserTab, css }
 import server/scenarios { wait }
 import ./main { play }
 import ./sheet { bolts }
-import ./work
 import ./workshop { seen, step_of, workshop }
 
 with scenarios, test_tabs
@@ -109,11 +108,7 @@ test "whichever Mark done is pressed, the work has the note that's on the device
           if mark is some(work) {
             expect work.note.trim() == note.trim()
             note = ""
-            if rng.below(2) == 0 {
-              shop.send_back(id, bolts)
-            } else {
-              shop.abe.send(Server.work.take_back(seen(shop.abe, id, bolts)))
-            }
+            if rng.below(2) == 0 { shop.send_back(id, bolts) } else { shop.take_back(id, bolts) }
 
             for each_tab in tabs { each_tab.reload() }
           } else {

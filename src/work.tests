@@ -4,11 +4,10 @@ import server/scenarios { anonymous, kill, start }
 import ./account { joined, signed_in }
 import ./main { play }
 import ./people { invited }
-import ./record
 import ./sheet { bolts, decal, plywood, vinyl, wiring }
 import ./step { Plan }
 import ./steps
-import ./workshop { no_photos, seen, step_of, workshop }
+import ./workshop { no_photos, record_of, seen, step_of, workshop }
 
 with scenarios
 
@@ -116,7 +115,7 @@ test "a reason for rework lasts when the work beneath is reopened before it's in
     expect step_of(shop.abe, id, plywood).setback == some(:sent_back("A screw is in the wiring."))
 
     // The mentor asked for nothing new on the plywood, and the record says so.
-    expect shop.abe.send(Server.record.of_job(id)).last()?.change is some(:step(it))
+    expect record_of(shop.abe, id).last()?.change is some(:step(it))
       and (it.step_id, it.event, it.note) == (plywood, :uncovered, "")
   })
 }

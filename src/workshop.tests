@@ -1,10 +1,13 @@
 // The people and the job that most scenes begin with.
-import calls { Seen }
+import calls { Edit, Seen }
+import test_tabs { BrowserTab, css }
 import server/scenarios { TestClient, wait }
-import ./job { Details, PhotoVersion, Target }
+import ./crew
+import ./job { Crew, Details, PhotoVersion, Target }
 import ./job_sheet { ShownStep }
 import ./outlook { Stage }
 import ./photos
+import ./record { ShownEntry }
 import ./report { Answer, Remedy, Repair, Words }
 import ./reports
 import ./sheet { bolts, floor, wiring }
@@ -41,6 +44,20 @@ pub fn step_of(person: TestClient, job_id: Str, step_id: Int) -> ShownStep {
   copy (steps.first_where(step => step.id == step_id) else panic("there's no such step"))
 }
 
+pub fn record_of(person: TestClient, job_id: Str) -> List<ShownEntry> {
+  person.send(Server.record.of_job(job_id))
+}
+
+// The steps that the first screen lists under this heading.
+pub fn titles_under(tab: BrowserTab, heading: Str) -> List<Text> {
+  tab.texts(css("[aria-label=\"{heading}\"] .step-title"))
+}
+
+pub fn hand_over(by: TestClient, job_id: Str, mentor_id: Str, apprentice_id: Text?) {
+  was = by.send(Server.job_sheet.get(job_id)).crew
+  _ = by.send(Server.crew.change(job_id, Edit.of(was, Crew { mentor_id, apprentice_id })))
+}
+
 // The step as a screen that was opened just now would show it.
 pub fn seen(person: TestClient, job_id: Str, step_id: Int) -> Seen<Target> {
   Seen.of(step_of(person, job_id, step_id).target)
@@ -55,6 +72,10 @@ pub fn no_photos() -> Seen<PhotoVersion> { Seen.of(PhotoVersion { changes_by_oth
 
 pub fn Workshop.mark_done(self, job_id: Str, step_id: Int) {
   @abe.send(Server.work.mark_done(seen(@abe, job_id, step_id)))
+}
+
+pub fn Workshop.take_back(self, job_id: Str, step_id: Int) {
+  @abe.send(Server.work.take_back(seen(@abe, job_id, step_id)))
 }
 
 pub fn Workshop.approve(self, job_id: Str, step_id: Int) {
