@@ -13,7 +13,7 @@ import ./step { Plan, Version }
 import ./reports
 import ./steps
 import ./work
-import ./workshop { Workshop, details, go_ahead, no_photos, seen, workshop }
+import ./old_workshop { Workshop, details, go_ahead, no_photos, seen, workshop }
 import ./jobs { Heading }
 
 type Decision = approve | undo | reopen

@@ -7,7 +7,7 @@ import ./main { play }
 import ./photos { png }
 import ./sheet { bolts, wiring }
 import ./work
-import ./workshop {
+import ./old_workshop {
   carpet, floor_step, hand_over, labels, no_photos, repair_first, rework, seen, step_of,
   titles_under, workshop,
 }

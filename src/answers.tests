@@ -12,7 +12,7 @@ import ./sheet { bolts, wiring }
 import ./step { Plan }
 import ./steps
 import ./work
-import ./workshop {
+import ./old_workshop {
   Workshop, details, floor_step, go_ahead, hand_over, labels, no_photos, record_of, repair_first,
   rework, seen, step_of, workshop,
 }

@@ -5,7 +5,7 @@ import server/scenarios { wait }
 import ./main { play }
 import ./job_sheet
 import ./sheet { bolts }
-import ./workshop { flooring, mirrors, record_of, step_of, workshop }
+import ./old_workshop { flooring, mirrors, record_of, step_of, workshop }
 
 with scenarios, test_tabs
 

@@ -6,7 +6,7 @@ import ./main { play }
 import ./people { id_of, invited }
 import ./sheet { bolts, wiring }
 import ./work
-import ./workshop { flooring, hand_over, no_photos, seen, workshop }
+import ./old_workshop { flooring, hand_over, no_photos, seen, workshop }
 import ./today
 
 with scenarios

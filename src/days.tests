@@ -18,7 +18,7 @@ import ./step { Plan, Title }
 import ./steps
 import ./today
 import ./work
-import ./workshop { details, no_photos, record_of, seen }
+import ./old_workshop { details, no_photos, record_of, seen }
 
 with scenarios
 

@@ -5,7 +5,7 @@ import ./main { play }
 import ./people { invited }
 import ./sheet { bolts }
 import ./steps
-import ./workshop { details, record_of, seen, workshop }
+import ./old_workshop { details, record_of, seen, workshop }
 import ./job_sheet
 
 with scenarios

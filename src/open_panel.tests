@@ -9,7 +9,7 @@ import ./people { invited }
 import ./photos { upload }
 import ./step { Plan }
 import ./steps
-import ./workshop { Workshop, hand_over, workshop }
+import ./old_workshop { Workshop, hand_over, workshop }
 
 with scenarios, test_tabs
 

@@ -6,7 +6,7 @@ import ./jobs { Heading }
 import ./main { play }
 import ./people { invited }
 import ./sheet { bolts, wiring }
-import ./workshop { details, workshop }
+import ./old_workshop { details, workshop }
 
 with scenarios
 

@@ -10,7 +10,7 @@ import ./sheet { bolts, decal, plywood, vinyl, wiring }
 import ./step { Plan }
 import ./steps
 import ./work
-import ./workshop { flooring, mirrors, no_photos, record_of, seen, sienna, step_of, workshop }
+import ./old_workshop { flooring, mirrors, no_photos, record_of, seen, sienna, step_of, workshop }
 
 with scenarios
 

@@ -4,7 +4,7 @@ import server/scenarios { wait }
 import ./account { signed_in }
 import ./main { play }
 import ./sheet { bolts, wiring }
-import ./workshop { carpet, floor_step, labels, mirrors, workshop }
+import ./old_workshop { carpet, floor_step, labels, mirrors, workshop }
 
 with scenarios, test_tabs
 

@@ -8,7 +8,7 @@ import ./photos { png, upload }
 import ./sheet { bolts, wiring }
 import ./steps
 import ./work
-import ./workshop {
+import ./old_workshop {
   Workshop, carpet, details, floor_step, labels, no_photos, record_of, seen, workshop,
 }
 

@@ -7,7 +7,7 @@ import ./photos { add_photo, first_photo, png, upload }
 import ./sheet { bolts, wiring }
 import ./today
 import ./work
-import ./workshop { flooring, photos_seen, record_of, seen, step_of, workshop }
+import ./old_workshop { flooring, photos_seen, record_of, seen, step_of, workshop }
 
 with scenarios, test_tabs
 

@@ -5,7 +5,7 @@ import server/scenarios { wait }
 import ./account { signed_in }
 import ./main { play }
 import ./sheet { bolts, decal, plywood, vinyl, wiring }
-import ./workshop { carpet, floor_step, flooring, seen, step_of, workshop }
+import ./old_workshop { carpet, floor_step, flooring, seen, step_of, workshop }
 import ./step { Plan }
 import ./steps
 

@@ -6,7 +6,7 @@ import ./main { play }
 import ./people { invited }
 import ./photos { add_photo, first_photo }
 import ./sheet { bolts, decal, plywood, vinyl, wiring }
-import ./workshop { details, flooring, seen, step_of, workshop }
+import ./old_workshop { details, flooring, seen, step_of, workshop }
 import ./jobs
 import ./work
 

@@ -6,7 +6,7 @@ import ./people { invited }
 import ./sheet { bolts, decal, plywood, vinyl, wiring }
 import ./step { Plan }
 import ./steps
-import ./workshop { titles_under, workshop }
+import ./old_workshop { titles_under, workshop }
 
 with scenarios, test_tabs
 

@@ -3,7 +3,7 @@ import test_tabs { BrowserTab, css }
 import server/scenarios { wait }
 import ./main { play }
 import ./sheet { bolts, wiring }
-import ./workshop { record_of, workshop }
+import ./old_workshop { record_of, workshop }
 
 with scenarios, test_tabs
 

@@ -8,7 +8,7 @@ import ./people { invited }
 import ./photos { add_photo }
 import ./sheet { bolts }
 import ./work
-import ./workshop { flooring, hand_over, seen, step_of, van_labels, workshop }
+import ./old_workshop { flooring, hand_over, seen, step_of, van_labels, workshop }
 
 with scenarios, test_tabs
 

@@ -4,7 +4,7 @@ import test_tabs { BrowserTab, css }
 import server/scenarios { wait }
 import ./main { play }
 import ./sheet { bolts }
-import ./workshop { seen, step_of, workshop }
+import ./old_workshop { seen, step_of, workshop }
 
 with scenarios, test_tabs
 

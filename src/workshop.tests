@@ -1,21 +1,20 @@
-// The people and the job that most scenes begin with.
+// The people and the jobs that most scenes begin with, and what the people usually do.
 import calls { Edit, Seen }
 import test_tabs { BrowserTab, css }
 import server/scenarios { TestClient, wait }
 import ./crew
 import ./job { Crew, Details, PhotoVersion, Target }
 import ./job_sheet { ShownStep }
+import ./jobs
 import ./outlook { Stage }
-import ./photos
+import ./people { invited }
+import ./photos { png, upload }
 import ./record { ShownEntry }
-import ./report { Answer, Remedy, Repair, Words }
+import ./report { Answer, Repair, Words }
 import ./reports
-import ./sheet { bolts, floor, wiring }
+import ./step { Note, Plan, Reason, Title }
 import ./steps
 import ./work
-import ./step { Plan, Title }
-import ./jobs
-import ./people { invited }
 
 // Mia is a mentor, and Abe is her apprentice.
 pub data Workshop { mia: TestClient, mia_id: Text, abe: TestClient, abe_id: Text }
@@ -25,6 +24,11 @@ pub fn workshop(mentor: Str = "mia", apprentice: Str = "abe") -> Workshop {
   Workshop { mia, mia_id, abe, abe_id }
 }
 
+// ## Sample jobs
+// A scene gets its steps from the job that it started, so it can't name another job's.
+
+pub data JobStep { job_id: Text, id: Int }
+
 pub fn details(title: Title) -> Details { Details { title, van: "Sienna 4KX" } }
 
 // Starts a job for Abe that has no steps, and returns its id.
@@ -32,67 +36,150 @@ pub fn Workshop.start_job(self, title: Title) -> Text {
   @mia.send(Server.jobs.start(details(title), @abe_id))
 }
 
-// Starts a job with the same five steps as `sheet.floor`, and returns its id.
-pub fn Workshop.start_floor(self, title: Title = "Floor") -> Text {
-  id = @start_job(title)
-  for step in floor().steps { @mia.send(Server.steps.add(id, step.plan)) }
-  id
+// A job gives its steps their ids in turn, from 1. Reading each one back would lengthen every
+// scene, and a simulation tries fewer orders of a longer one.
+fn Workshop.add_step(self, job_id: Str, id: Int, title: Title, covers: [JobStep] = []) -> JobStep {
+  @mia.send(Server.steps.add(job_id, Plan { title, covers: covers.map(step => step.id) }))
+  JobStep { job_id, id }
 }
 
-pub fn step_of(person: TestClient, job_id: Str, step_id: Int) -> ShownStep {
-  steps = person.send(Server.job_sheet.get(job_id)).steps
-  copy (steps.first_where(step => step.id == step_id) else panic("there's no such step"))
+// Finds a step that a scene has added.
+pub fn Workshop.step_titled(self, job_id: Str, title: Str) -> JobStep {
+  steps = @mia.send(Server.job_sheet.get(job_id)).steps
+  [step] = steps.filter(it => it.plan.title == title) else panic("just one step has that title")
+  JobStep { job_id, id: step.id }
+}
+
+// Floor covers Bolts.
+pub data ShortJob { id: Text, bolts: JobStep, floor: JobStep }
+
+pub const sienna = Details { title: "New floor", van: "Sienna" }
+
+pub fn Workshop.start_short_job(self) -> ShortJob {
+  id = @mia.send(Server.jobs.start(sienna, @abe_id))
+  bolts = @add_step(id, 1, "Bolts")
+  ShortJob { id, bolts, floor: @add_step(id, 2, "Floor", covers: [bolts]) }
+}
+
+// The short job, and then two steps that stand alone.
+pub data MirrorsJob { id: Text, bolts: JobStep, floor: JobStep, labels: JobStep, mirrors: JobStep }
+
+pub fn Workshop.start_mirrors(self) -> MirrorsJob {
+  ShortJob { id, bolts, floor } = @start_short_job()
+  labels = @add_step(id, 3, "Labels")
+  MirrorsJob { id, bolts, floor, labels, mirrors: @add_step(id, 4, "Mirrors") }
+}
+
+// Vinyl covers Plywood, which covers Bolts and Wiring. Decal stands alone.
+pub data FloorJob {
+  id: Text,
+  bolts: JobStep,
+  wiring: JobStep,
+  plywood: JobStep,
+  vinyl: JobStep,
+  decal: JobStep,
+}
+
+pub fn Workshop.start_floor(self, title: Title = "Floor") -> FloorJob {
+  id = @start_job(title)
+  (bolts, wiring) = (@add_step(id, 1, "Bolts"), @add_step(id, 2, "Wiring"))
+  plywood = @add_step(id, 3, "Plywood", covers: [bolts, wiring])
+  vinyl = @add_step(id, 4, "Vinyl", covers: [plywood])
+  FloorJob { id, bolts, wiring, plywood, vinyl, decal: @add_step(id, 5, "Decal") }
+}
+
+// Carpet covers Floor, which covers Bolts and Wiring. Labels stands alone.
+pub data CarpetJob {
+  id: Text,
+  bolts: JobStep,
+  wiring: JobStep,
+  floor: JobStep,
+  carpet: JobStep,
+  labels: JobStep,
+}
+
+pub fn Workshop.start_carpeting(self) -> CarpetJob {
+  id = @start_job("Carpeting")
+  (bolts, wiring) = (@add_step(id, 1, "Bolts"), @add_step(id, 2, "Wiring"))
+  floor = @add_step(id, 3, "Floor", covers: [bolts, wiring])
+  carpet = @add_step(id, 4, "Carpet", covers: [floor])
+  CarpetJob { id, bolts, wiring, floor, carpet, labels: @add_step(id, 5, "Labels") }
+}
+
+// ## Looking
+
+pub fn step_of(person: TestClient, step: JobStep) -> ShownStep {
+  steps = person.send(Server.job_sheet.get(step.job_id)).steps
+  copy (steps.first_where(it => it.id == step.id) else panic("there's no such step"))
+}
+
+// The step as a screen that was opened just now would show it.
+pub fn seen(person: TestClient, step: JobStep) -> Seen<Target> {
+  Seen.of(step_of(person, step).target)
+}
+
+pub fn photos_seen(person: TestClient, step: JobStep) -> Seen<PhotoVersion> {
+  Seen.of(album_of(person, step).version)
+}
+
+// What an approval says of a step that has never had a photo.
+pub fn no_photos() -> Seen<PhotoVersion> { Seen.of(PhotoVersion { changes_by_others: 0 }) }
+
+pub fn album_of(person: TestClient, step: JobStep) -> photos.Album {
+  person.send(Server.photos.of_step(step.job_id, step.id))
+}
+
+pub fn photo_ids(person: TestClient, step: JobStep) -> List<Text> {
+  album_of(person, step).photos.map(photo => copy photo.id)
+}
+
+pub fn first_photo_address(person: TestClient, step: JobStep) -> Text {
+  "/photos/{step.job_id}/{step.id}/{photo_ids(person, step)[0]}"
 }
 
 pub fn record_of(person: TestClient, job_id: Str) -> List<ShownEntry> {
   person.send(Server.record.of_job(job_id))
 }
 
+pub fn Workshop.stages(self, job_id: Str) -> List<Stage> {
+  @mia.send(Server.job_sheet.get(job_id)).steps.map(step => step.stage)
+}
+
+// The address of the step's panel, over its job's sheet.
+pub fn panel_of(step: JobStep) -> Text { "/jobs/{step.job_id}?step={step.id}" }
+
 // The steps that the first screen lists under this heading.
 pub fn titles_under(tab: BrowserTab, heading: Str) -> List<Text> {
   tab.texts(css("[aria-label=\"{heading}\"] .step-title"))
 }
 
-pub fn hand_over(by: TestClient, job_id: Str, mentor_id: Str, apprentice_id: Text?) {
-  was = by.send(Server.job_sheet.get(job_id)).crew
-  _ = by.send(Server.crew.change(job_id, Edit.of(was, Crew { mentor_id, apprentice_id })))
+// ## What Abe does
+
+pub fn Workshop.mark_done(self, step: JobStep, note: Note = "") {
+  @abe.send(Server.work.mark_done(seen(@abe, step), note))
 }
 
-// The step as a screen that was opened just now would show it.
-pub fn seen(person: TestClient, job_id: Str, step_id: Int) -> Seen<Target> {
-  Seen.of(step_of(person, job_id, step_id).target)
+pub fn Workshop.take_back(self, step: JobStep) {
+  @abe.send(Server.work.take_back(seen(@abe, step)))
 }
 
-pub fn photos_seen(person: TestClient, job_id: Str, step_id: Int) -> Seen<PhotoVersion> {
-  Seen.of(person.send(Server.photos.of_step(job_id, step_id)).version)
+pub fn Workshop.report(self, step: JobStep, words: Words = "Rust") {
+  @abe.send(Server.reports.add(step.job_id, step.id, words))
 }
 
-// What an approval says of a step that has never had a photo.
-pub fn no_photos() -> Seen<PhotoVersion> { Seen.of(PhotoVersion { changes_by_others: 0 }) }
+// ## What Mia does
 
-pub fn Workshop.mark_done(self, job_id: Str, step_id: Int) {
-  @abe.send(Server.work.mark_done(seen(@abe, job_id, step_id)))
+pub fn Workshop.approve(self, step: JobStep) {
+  @mia.send(Server.work.approve(seen(@mia, step), photos_seen(@mia, step)))
 }
 
-pub fn Workshop.take_back(self, job_id: Str, step_id: Int) {
-  @abe.send(Server.work.take_back(seen(@abe, job_id, step_id)))
+pub fn Workshop.undo(self, step: JobStep) { @mia.send(Server.work.undo_approval(seen(@mia, step))) }
+
+pub fn Workshop.send_back(self, step: JobStep, reason: Reason = "It's loose.") {
+  @mia.send(Server.work.reopen(seen(@mia, step), reason))
 }
 
-pub fn Workshop.approve(self, job_id: Str, step_id: Int) {
-  @mia.send(Server.work.approve(seen(@mia, job_id, step_id), photos_seen(@mia, job_id, step_id)))
-}
-
-pub fn Workshop.undo(self, job_id: Str, step_id: Int) {
-  @mia.send(Server.work.undo_approval(seen(@mia, job_id, step_id)))
-}
-
-pub fn Workshop.send_back(self, job_id: Str, step_id: Int) {
-  @mia.send(Server.work.reopen(seen(@mia, job_id, step_id), "It's loose."))
-}
-
-pub fn Workshop.report(self, job_id: Str, step_id: Int, words: Words = "Rust") {
-  @abe.send(Server.reports.add(job_id, step_id, words))
-}
+pub fn Workshop.remove(self, step: JobStep) { @mia.send(Server.steps.remove(seen(@mia, step))) }
 
 pub const go_ahead = Answer { remedy: :go_ahead, reason: "Only the sleeve" }
 pub const rework = Answer { remedy: :rework, reason: "Fit a new nut" }
@@ -102,69 +189,31 @@ pub const repair_first = Answer {
   reason: "Too thin to leave",
 }
 
-pub fn Workshop.answer(self, job_id: Str, step_id: Int, number: Int, answer: Answer = go_ahead) {
-  @mia.send(Server.reports.answer(seen(@mia, job_id, step_id), number, answer))
+pub fn Workshop.answer(self, step: JobStep, number: Int, answer: Answer = go_ahead) {
+  @mia.send(Server.reports.answer(seen(@mia, step), number, answer))
 }
 
+// ## What either does, or both
+
 // Has Abe do each of these steps, and Mia approve it.
-pub fn Workshop.complete(self, job_id: Str, step_ids: [Int]) {
-  for step_id in step_ids {
-    @mark_done(job_id, step_id)
-    @approve(job_id, step_id)
+pub fn Workshop.complete(self, steps: [JobStep]) {
+  for step in steps {
+    @mark_done(step)
+    @approve(step)
   }
 }
 
+pub fn add_photo(by: TestClient, step: JobStep, attempt: Int = 1, bytes: List<u8> = png()) {
+  by.send(Server.photos.add(step.job_id, step.id, attempt, upload(bytes)))
+}
+
+pub fn hand_over(by: TestClient, job_id: Str, mentor_id: Str, apprentice_id: Text?) {
+  was = by.send(Server.job_sheet.get(job_id)).crew
+  _ = by.send(Server.crew.change(job_id, Edit.of(was, Crew { mentor_id, apprentice_id })))
+}
+
 // Waits until this long after the step was marked done or approved.
-pub fn Workshop.wait_from_mark(self, job_id: Str, step_id: Int, time: Duration) {
-  mark = step_of(@mia, job_id, step_id).mark else panic("that step is open")
+pub fn Workshop.wait_from_mark(self, step: JobStep, time: Duration) {
+  mark = step_of(@mia, step).mark else panic("that step is open")
   wait(mark.at + time - Clock.now())
-}
-
-pub fn Workshop.stages(self, job_id: Str) -> List<Stage> {
-  @mia.send(Server.job_sheet.get(job_id)).steps.map(step => step.stage)
-}
-
-// The id of the second step in `start_short_job`. The first is `sheet.bolts`.
-pub const flooring = 2
-
-pub const sienna = Details { title: "New floor", van: "Sienna" }
-
-// Starts a job whose only steps are Bolts, and Floor, which covers them.
-pub fn Workshop.start_short_job(self) -> Text {
-  id = @mia.send(Server.jobs.start(sienna, @abe_id))
-  @mia.send(Server.steps.add(id, Plan { title: "Bolts" }))
-  @mia.send(Server.steps.add(id, Plan { title: "Floor", covers: [bolts] }))
-  id
-}
-
-// The ids of the last three steps in `start_carpeting`. The others are the bolts and the wiring.
-pub const floor_step = 3
-pub const carpet = 4
-pub const labels = 5
-
-// Starts a job in which Carpet covers Floor, which covers Bolts and Wiring. Labels stand alone.
-pub fn Workshop.start_carpeting(self) -> Text {
-  id = @start_job("Carpeting")
-  plans = [
-    Plan { title: "Bolts" },
-    Plan { title: "Wiring" },
-    Plan { title: "Floor", covers: [bolts, wiring] },
-    Plan { title: "Carpet", covers: [floor_step] },
-    Plan { title: "Labels" },
-  ]
-
-  for plan in plans { @mia.send(Server.steps.add(id, plan)) }
-  id
-}
-
-// The ids of the steps that `start_mirrors` adds to the bolts and the flooring.
-pub const van_labels = 3
-pub const mirrors = 4
-
-// Starts a job in which Floor covers Bolts. Labels and Mirrors stand alone.
-pub fn Workshop.start_mirrors(self) -> Text {
-  id = @start_short_job()
-  @mia.send(Server.steps.add(id, Plan { title: "Labels" }))
-  @mia.send(Server.steps.add(id, Plan { title: "Mirrors" }))
-  id
 }
