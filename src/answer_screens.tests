@@ -5,11 +5,9 @@ import server/scenarios { kill, start, wait }
 import ./account { signed_in }
 import ./main { play }
 import ./photos { png }
-import ./sheet { bolts, wiring }
 import ./work
-import ./old_workshop {
-  carpet, floor_step, hand_over, labels, no_photos, repair_first, rework, seen, step_of,
-  titles_under, workshop,
+import ./workshop {
+  album_of, hand_over, panel_of, repair_first, rework, seen, step_of, titles_under, workshop,
 }
 import ./job_sheet
 import ./people
@@ -44,17 +42,16 @@ fn answer(desk: BrowserTab, remedy: Str, reason: Str) {
 test "a nick in approved wiring holds the floor until the mentor says to go ahead" {
   play(() => {
     shop = workshop()
-    id = shop.start_carpeting()
-    shop.complete(id, [bolts, wiring])
-    earlier = seen(shop.abe, id, floor_step)
-    bay = shop.abe.open_tab("/jobs/{id}?step={wiring}")
+    job = shop.start_carpeting()
+    shop.complete([job.bolts, job.wiring])
+    earlier = seen(shop.abe, job.floor)
+    bay = shop.abe.open_tab(panel_of(job.wiring))
     bay.click("Report a problem…")
     bay.type("What's wrong?", "Nicked the insulation")
     bay.add_file("nick.png", "image/png", png())
     bay.type("Photo (optional)", "nick.png")
     bay.click("Send report")
-    expect shop.stages(id)[1] is :approved
-      and shop.abe.send(Server.photos.of_step(id, wiring)).photos.is_empty()
+    expect shop.stages(job.id)[1] is :approved and album_of(shop.abe, job.wiring).photos.is_empty()
     bay.visit("/")
     expect going_ahead(bay) == ["Labels"]
     expect titles_under(bay, "Reports for mia to answer") == ["Wiring"]
@@ -70,11 +67,11 @@ test "a nick in approved wiring holds the floor until the mentor says to go ahea
       and desk.count(css(".report img")) == 1
     answer(desk, "Go ahead", "Only the sleeve")
     bay.reload()
-    expect going_ahead(bay) == ["Floor", "Labels"] and step_of(shop.abe, id, wiring).attempt == 1
+    expect going_ahead(bay) == ["Floor", "Labels"] and step_of(shop.abe, job.wiring).attempt == 1
 
-    bay.visit("/jobs/{id}?step={wiring}")
+    bay.visit(panel_of(job.wiring))
     expect bay.texts(css("dialog .note")) == ["Nicked the insulation", "Only the sleeve"]
-    bay.visit("/jobs/{id}?tab=record")
+    bay.visit("/jobs/{job.id}?tab=record")
     expect bay.texts(css(".timeline .what"))[4..] == [
       "abe reported a problem with “Wiring” (report 1)",
       "mia answered report 1 on “Wiring”: Go ahead",
@@ -88,16 +85,16 @@ test "a nick in approved wiring holds the floor until the mentor says to go ahea
 test "a loose bolt stops the carpet's approval, and Rework reopens every layer over it" {
   play(() => {
     shop = workshop()
-    id = shop.start_carpeting()
-    shop.complete(id, [bolts, wiring, floor_step])
-    shop.mark_done(id, carpet)
+    job = shop.start_carpeting()
+    shop.complete([job.bolts, job.wiring, job.floor])
+    shop.mark_done(job.carpet)
     desk = shop.mia.open_tab("/")
     desk.click("Inspect Carpet")
-    shop.report(id, bolts, "One bolt spins")
+    shop.report(job.bolts, "One bolt spins")
     why = "Can't be approved until there's an answer to Report 1 on Bolts"
     expect becomes_true(5s, () => desk.is_disabled("Approve"))
     expect desk.texts(css("dialog .hold")) == [why] and not desk.is_disabled("Ask for rework…")
-    expect shop.approve(id, carpet) fails e and e.message.contains("reported")
+    expect shop.approve(job.carpet) fails e and e.message.contains("reported")
 
     desk.click("Close")
     expect queue(desk) == ["report on Bolts 1", "Carpet 0"]
@@ -106,13 +103,13 @@ test "a loose bolt stops the carpet's approval, and Rework reopens every layer o
     choose(desk, "Rework", "Fit a new nut")
     expect desk.texts(css(".report .step-chip")) == ["3. Floor", "4. Carpet"]
     desk.click("Send answer")
-    expect shop.stages(id) == [:ready, :approved, :held, :held, :ready]
-    expect [bolts, wiring, floor_step, carpet].map(it => step_of(shop.mia, id, it).attempt)
+    expect shop.stages(job.id) == [:ready, :approved, :held, :held, :ready]
+    expect [job.bolts, job.wiring, job.floor, job.carpet].map(it => step_of(shop.mia, it).attempt)
       == [2, 1, 2, 2]
     bay = shop.abe.open_tab("/")
     expect going_ahead(bay) == ["Bolts", "Labels"] and bay.is_visible("Rework: Fit a new nut")
     expect queue(desk).is_empty()
-    desk.visit("/jobs/{id}?tab=record")
+    desk.visit("/jobs/{job.id}?tab=record")
     expect desk.texts(css(".timeline .what"))[8..] == [
       "mia answered report 1 on “Bolts”: Rework",
       "mia asked for rework on “Bolts”",
@@ -125,11 +122,11 @@ test "a loose bolt stops the carpet's approval, and Rework reopens every layer o
 test "rust where the floor will go is repaired first" {
   play(() => {
     shop = workshop()
-    id = shop.start_carpeting()
-    shop.complete(id, [bolts, wiring])
-    shop.report(id, floor_step, "Rust hole")
-    expect shop.answer(id, floor_step, 1, rework) fails e and e.message.contains("nothing to redo")
-    desk = shop.mia.open_tab("/jobs/{id}?step={floor_step}")
+    job = shop.start_carpeting()
+    shop.complete([job.bolts, job.wiring])
+    shop.report(job.floor, "Rust hole")
+    expect shop.answer(job.floor, 1, rework) fails e and e.message.contains("nothing to redo")
+    desk = shop.mia.open_tab(panel_of(job.floor))
     expect not desk.is_visible("Rework")
     choose(desk, "Repair first", "Too thin to leave")
     desk.type("New step", "Weld the pan")
@@ -144,7 +141,7 @@ test "rust where the floor will go is repaired first" {
 
     bay = shop.abe.open_tab("/")
     expect going_ahead(bay) == ["Weld the pan", "Labels"] and bay.is_visible("Use 16 gauge.")
-    shop.complete(id, [6])
+    shop.complete([shop.step_titled(job.id, "Weld the pan")])
     expect going_ahead(bay) == ["Floor", "Labels"]
   })
 }
@@ -152,28 +149,27 @@ test "rust where the floor will go is repaired first" {
 test "a report brings a finished job back, and reopening its step doesn't answer it" {
   play(() => {
     shop = workshop()
-    id = shop.start_carpeting()
-    shop.complete(id, [bolts, wiring, floor_step, carpet, labels])
+    job = shop.start_carpeting()
+    shop.complete([job.bolts, job.wiring, job.floor, job.carpet, job.labels])
     (desk, bay) = (shop.mia.open_tab("/"), shop.abe.open_tab("/"))
-    shop.report(id, floor_step, "Damp under the floor")
+    shop.report(job.floor, "Damp under the floor")
     expect queue(desk) == ["report on Floor 0"]
     expect [desk, bay].all(tab => tab.is_visible("Carpeting"))
-    expect not shop.mia.send(Server.job_sheet.get(id)).is_finished
-    expect shop.answer(id, floor_step, 1, repair_first) fails e
-      and e.message.contains("has been done")
+    expect not shop.mia.send(Server.job_sheet.get(job.id)).is_finished
+    expect shop.answer(job.floor, 1, repair_first) fails e and e.message.contains("has been done")
 
     if each(true, false) {
       desk.click("Answer report 1 on Floor")
       expect not desk.is_visible("Repair first")
       answer(desk, "Go ahead", "It's only spilled tea")
       wait(5s)
-      expect shop.mia.send(Server.job_sheet.get(id)).is_finished and desk.address() == "/"
+      expect shop.mia.send(Server.job_sheet.get(job.id)).is_finished and desk.address() == "/"
       expect [desk, bay].all(tab => tab.has_text(css("main"), "You have no jobs under way."))
     } else {
-      shop.send_back(id, floor_step)
+      shop.send_back(job.floor)
       expect queue(desk) == ["report on Floor 2"] and going_ahead(bay).is_empty()
       expect bay.is_visible("Nothing can go ahead until mia has had a look.")
-      shop.answer(id, floor_step, 1, repair_first)
+      shop.answer(job.floor, 1, repair_first)
       expect going_ahead(bay) == ["Weld the pan"]
     }
   })
@@ -182,39 +178,39 @@ test "a report brings a finished job back, and reopening its step doesn't answer
 test "reports and work are in one order, by steps held up and then by the wait" {
   play(() => {
     shop = workshop()
-    id = shop.start_carpeting()
-    for (step_id, is_report) in [
-      (bolts, false),
-      (floor_step, true),
-      (wiring, true),
-      (labels, false),
+    job = shop.start_carpeting()
+    for (step, is_report) in [
+      (job.bolts, false),
+      (job.floor, true),
+      (job.wiring, true),
+      (job.labels, false),
     ] {
-      if is_report { shop.report(id, step_id) } else { shop.mark_done(id, step_id) }
+      if is_report { shop.report(step) } else { shop.mark_done(step) }
       wait(1m)
     }
 
     desk = shop.mia.open_tab("/")
     expect queue(desk) == ["report on Wiring 3", "Bolts 2", "report on Floor 2", "Labels 0"]
-    shop.approve(id, bolts)
-    shop.answer(id, wiring, 2)
-    shop.mark_done(id, wiring)
+    shop.approve(job.bolts)
+    shop.answer(job.wiring, 2)
+    shop.mark_done(job.wiring)
     expect queue(desk) == ["report on Floor 2", "Wiring 2", "Labels 0"]
     expect not desk.has_text(css(".queue"), "Frees")
-    shop.approve(id, wiring)
-    expect shop.stages(id)[2] is :held
+    shop.approve(job.wiring)
+    expect shop.stages(job.id)[2] is :held
   })
 }
 
 test "an answer is stopped if the step is taken back meanwhile, whether or not the news has come" {
   play(() => {
     shop = workshop()
-    id = shop.start_carpeting()
-    shop.mark_done(id, bolts)
-    shop.report(id, bolts)
+    job = shop.start_carpeting()
+    shop.mark_done(job.bolts)
+    shop.report(job.bolts)
     desk = shop.mia.open_tab("/")
     desk.click("Answer report 1 on Bolts")
     choose(desk, "Go ahead", "That's normal")
-    taking_back = Server.work.take_back(seen(shop.abe, id, bolts))
+    taking_back = Server.work.take_back(seen(shop.abe, job.bolts))
     if each(true, false) {
       desk.set_network(:late_request(5s))
       desk.click("Send answer")
@@ -227,19 +223,19 @@ test "an answer is stopped if the step is taken back meanwhile, whether or not t
     }
 
     wait(20s)
-    expect shop.stages(id)[0] is :held and desk.has_text(css(".report form"), "changed")
+    expect shop.stages(job.id)[0] is :held and desk.has_text(css(".report form"), "changed")
     expect desk.is_visible("Don't start this yet.") and desk.value("Reason") == "That's normal"
     desk.click("Send answer")
-    expect shop.stages(id)[0] is :ready
+    expect shop.stages(job.id)[0] is :ready
   })
 }
 
 test "an unsent answer is kept whole, and with its own report" {
   play(() => {
     shop = workshop()
-    id = shop.start_carpeting()
-    shop.report(id, bolts)
-    shop.report(id, wiring)
+    job = shop.start_carpeting()
+    shop.report(job.bolts)
+    shop.report(job.wiring)
     desk = shop.mia.open_tab("/")
     desk.click("Answer report 1 on Bolts")
     choose(desk, "Repair first", "Too thin")
@@ -248,7 +244,7 @@ test "an unsent answer is kept whole, and with its own report" {
     desk.reload()
     desk.click("Answer report 2 on Wiring")
     expect desk.value("Reason") == "" and not desk.is_checked("Repair first")
-    desk.visit("/jobs/{id}?step={bolts}")
+    desk.visit(panel_of(job.bolts))
     expect (desk.value("Reason"), desk.value("New step")) == ("Too thin", "Weld")
     desk.click("Send answer")
     expect desk.texts(css(".step-title"))[..2] == ["Weld", "Bolts"]
@@ -258,17 +254,17 @@ test "an unsent answer is kept whole, and with its own report" {
 test "nothing is sent until an answer is chosen, and only the mentor who didn't report is asked" {
   play(() => {
     (shop, admin) = (workshop(), signed_in("admin"))
-    id = shop.start_carpeting()
-    shop.report(id, bolts)
-    address = "/jobs/{id}?step={bolts}"
+    job = shop.start_carpeting()
+    shop.report(job.bolts)
+    address = panel_of(job.bolts)
     desk = shop.mia.open_tab(address)
     desk.type("Reason", "Hmm")
     desk.click("Send answer")
-    expect shop.stages(id)[0] is :held
+    expect shop.stages(job.id)[0] is :held
     expect [shop.abe, admin].all(other => not other.open_tab(address).is_visible("Send answer"))
 
     admin.send(Server.people.set_role(shop.abe_id, :mentor))
-    hand_over(admin, id, shop.abe_id, none)
+    hand_over(admin, job.id, shop.abe_id, none)
     own = shop.abe.open_tab(address)
     expect not own.is_visible("Send answer")
       and own.is_visible("You made this report yourself, so another mentor has to answer it.")
@@ -278,18 +274,18 @@ test "nothing is sent until an answer is chosen, and only the mentor who didn't 
 test "an unsent answer that no longer fits its step is refused, and keeps its reason" {
   play(() => {
     shop = workshop()
-    id = shop.start_carpeting()
-    shop.mark_done(id, bolts)
-    shop.report(id, bolts)
+    job = shop.start_carpeting()
+    shop.mark_done(job.bolts)
+    shop.report(job.bolts)
     desk = shop.mia.open_tab("/")
     desk.click("Answer report 1 on Bolts")
     choose(desk, "Rework", "Fit a new nut")
     desk.press("escape")
-    shop.take_back(id, bolts)
+    shop.take_back(job.bolts)
     wait(5s)
     desk.click("Answer report 1 on Bolts")
     desk.click("Send answer")
-    expect desk.has_text(css(".report form"), "nothing to redo") and shop.stages(id)[0] is :held
+    expect desk.has_text(css(".report form"), "nothing to redo") and shop.stages(job.id)[0] is :held
     desk.click("Go ahead")
     expect desk.value("Reason") == "Fit a new nut" and not desk.is_visible("Rework")
   })

@@ -8,13 +8,11 @@ import ./main { play }
 import ./people { invited }
 import ./photos { upload }
 import ./reports
-import ./sheet { bolts, wiring }
 import ./step { Plan }
 import ./steps
 import ./work
-import ./old_workshop {
-  Workshop, details, floor_step, go_ahead, hand_over, labels, no_photos, record_of, repair_first,
-  rework, seen, step_of, workshop,
+import ./workshop {
+  details, go_ahead, hand_over, no_photos, record_of, repair_first, rework, seen, step_of, workshop,
 }
 
 with scenarios
@@ -23,38 +21,41 @@ test "Repair first is refused whole on a job with 100 steps, and accepted on one
   set_time_limit(2m)
   play(() => {
     shop = workshop()
-    id = shop.start_carpeting()
-    for _ in 5..100 { shop.mia.send(Server.steps.add(id, Plan { title: "Trim" })) }
-    shop.complete(id, [bolts, wiring])
-    shop.report(id, floor_step, "Rust hole")
-    expect shop.answer(id, floor_step, 1, repair_first) fails e
-      and e.message == "A job can have up to 100 steps."
-    expect record_of(shop.mia, id).size == 5 and shop.stages(id)[2] is :held
+    job = shop.start_carpeting()
+    for _ in 5..100 {
+      shop.mia.send(Server.steps.add(job.id, Plan { title: "Trim" }))
+    }
 
-    shop.mia.send(Server.steps.remove(seen(shop.mia, id, labels)))
-    shop.answer(id, floor_step, 1, repair_first)
-    expect shop.stages(id).size == 100
+    shop.complete([job.bolts, job.wiring])
+    shop.report(job.floor, "Rust hole")
+    expect shop.answer(job.floor, 1, repair_first) fails e
+      and e.message == "A job can have up to 100 steps."
+    expect record_of(shop.mia, job.id).size == 5 and shop.stages(job.id)[2] is :held
+
+    shop.remove(job.labels)
+    shop.answer(job.floor, 1, repair_first)
+    expect shop.stages(job.id).size == 100
   })
 }
 
 test "each report needs its own answer, and both outlast their step" {
   play(() => {
     shop = workshop()
-    id = shop.start_carpeting()
-    shop.complete(id, [bolts, wiring])
-    shop.abe.send(Server.reports.add(id, floor_step, "Rust hole", upload()))
-    shop.report(id, floor_step, "Damp")
-    shop.answer(id, floor_step, 1)
-    expect shop.stages(id)[2] is :held
-    removal = Server.steps.remove(seen(shop.mia, id, floor_step))
+    job = shop.start_carpeting()
+    shop.complete([job.bolts, job.wiring])
+    shop.abe.send(Server.reports.add(job.id, job.floor.id, "Rust hole", upload()))
+    shop.report(job.floor, "Damp")
+    shop.answer(job.floor, 1)
+    expect shop.stages(job.id)[2] is :held
+    removal = Server.steps.remove(seen(shop.mia, job.floor))
     expect shop.mia.send(removal) fails e
       and e.message == "This step can't be removed while it has an unanswered report."
-    expect shop.answer(id, floor_step, 1) fails e
+    expect shop.answer(job.floor, 1) fails e
       and e.message == "That report has already been answered."
 
-    shop.answer(id, floor_step, 2)
+    shop.answer(job.floor, 2)
     shop.mia.send(removal)
-    told = record_of(shop.abe, id).filter_map(entry => match entry.change {
+    told = record_of(shop.abe, job.id).filter_map(entry => match entry.change {
       :report(it) => some("report {it.number} {it.title}: {it.words}")
       :answer(it) => some("answer {it.number} {it.title}: {it.answer.reason}")
       else => none
@@ -66,19 +67,19 @@ test "each report needs its own answer, and both outlast their step" {
       "answer 1 Floor: Only the sleeve",
       "answer 2 Floor: Only the sleeve",
     ]
-    expect shop.abe.get("/report_photos/{id}/1").status() == 200
-    expect joined("ada").get("/report_photos/{id}/1").status() == 404
+    expect shop.abe.get("/report_photos/{job.id}/1").status() == 200
+    expect joined("ada").get("/report_photos/{job.id}/1").status() == 404
   })
 }
 
 test "a job whose only report has been answered can't be deleted" {
   play(() => {
     shop = workshop()
-    id = shop.start_carpeting()
-    shop.report(id, labels)
-    shop.answer(id, labels, 1)
-    heading = Seen.of(Heading { id, details: details("Carpeting") })
-    expect not shop.mia.send(Server.jobs.may_delete(id))
+    job = shop.start_carpeting()
+    shop.report(job.labels)
+    shop.answer(job.labels, 1)
+    heading = Seen.of(Heading { id: job.id, details: details("Carpeting") })
+    expect not shop.mia.send(Server.jobs.may_delete(job.id))
     expect shop.mia.send(Server.jobs.delete(heading)) fails e
       and e.message.contains("has to be kept")
   })
@@ -87,26 +88,26 @@ test "a job whose only report has been answered can't be deleted" {
 test "an answer is refused if its step has changed since it was shown, or is another step" {
   play(() => {
     shop = workshop()
-    id = shop.start_carpeting()
-    shop.mark_done(id, bolts)
-    shop.report(id, bolts)
-    shown = seen(shop.mia, id, bolts)
+    job = shop.start_carpeting()
+    shop.mark_done(job.bolts)
+    shop.report(job.bolts)
+    shown = seen(shop.mia, job.bolts)
     shop.abe.send(Server.work.take_back(shown))
     expect shop.mia.send(Server.reports.answer(shown, 1, go_ahead)) fails e
       and e.code == "changed_elsewhere"
-    expect shop.answer(id, wiring, 1) fails e and e.kind is :invalid
-    expect shop.stages(id)[0] is :held
-    shop.answer(id, bolts, 1)
-    expect shop.stages(id)[0] is :ready
+    expect shop.answer(job.wiring, 1) fails e and e.kind is :invalid
+    expect shop.stages(job.id)[0] is :held
+    shop.answer(job.bolts, 1)
+    expect shop.stages(job.id)[0] is :ready
   })
 }
 
 test "only the job's mentor answers, and always with a reason" {
   play(() => {
     shop = workshop()
-    id = shop.start_carpeting()
-    shop.report(id, bolts)
-    answer = Server.reports.answer(seen(shop.mia, id, bolts), 1, go_ahead)
+    job = shop.start_carpeting()
+    shop.report(job.bolts)
+    answer = Server.reports.answer(seen(shop.mia, job.bolts), 1, go_ahead)
     for other in [copy shop.abe, signed_in("admin")] {
       expect other.send(answer) fails e
         and e.message == "Only this job's mentor can answer its reports."
@@ -122,7 +123,7 @@ test "only the job's mentor answers, and always with a reason" {
       ("é".repeat(2_001), 400),
       ("é".repeat(2_000), 200),
     ] {
-      expect record_of(shop.mia, id).size == 1
+      expect record_of(shop.mia, job.id).size == 1
       expect shop.mia.post("/_calls/reports/answer", body.replace(go_ahead.reason, reason)).status()
         == status
     }
@@ -132,19 +133,19 @@ test "only the job's mentor answers, and always with a reason" {
 test "a report outlasts a handover, and whoever made it can't answer it" {
   play(() => {
     (shop, admin, (ada, ada_id)) = (workshop(), signed_in("admin"), invited("ada"))
-    id = shop.start_carpeting()
-    shop.report(id, bolts)
+    job = shop.start_carpeting()
+    shop.report(job.bolts)
     admin.send(Server.people.set_role(shop.abe_id, :mentor))
-    hand_over(admin, id, shop.abe_id, ada_id)
+    hand_over(admin, job.id, shop.abe_id, ada_id)
 
-    shown = seen(ada, id, bolts)
+    shown = seen(ada, job.bolts)
     answer = Server.reports.answer(shown, 1, go_ahead)
     expect shop.abe.send(answer) fails e
       and e.message == "You made this report yourself, so another mentor has to answer it."
     expect shop.mia.send(answer) fails e and e.kind is :not_found
     expect ada.send(Server.work.mark_done(shown)) fails e and e.message.contains("reported")
 
-    hand_over(shop.abe, id, shop.mia_id, ada_id)
+    hand_over(shop.abe, job.id, shop.mia_id, ada_id)
     shop.mia.send(answer)
     ada.send(Server.work.mark_done(shown))
   })
@@ -153,14 +154,14 @@ test "a report outlasts a handover, and whoever made it can't answer it" {
 test "of answers that race, just one goes through" {
   play(() => {
     shop = workshop()
-    id = shop.start_carpeting()
-    shop.report(id, bolts)
-    shown = seen(shop.mia, id, bolts)
+    job = shop.start_carpeting()
+    shop.report(job.bolts)
+    shown = seen(shop.mia, job.bolts)
     racers = [go_ahead, repair_first, repair_first].map(it => Server.reports.answer(shown, 1, it))
     simulate(only: [], () => {
       statuses = tasks.map_index(3, i => shop.mia.post_call(racers[i]).status())
       expect statuses.sorted() == [200, 400, 400]
-      expect (shop.stages(id).size, record_of(shop.mia, id).size)
+      expect (shop.stages(job.id).size, record_of(shop.mia, job.id).size)
         == if statuses[0] == 200 { (5, 2) } else { (6, 3) }
     })
   })
@@ -169,18 +170,18 @@ test "of answers that race, just one goes through" {
 test "if an approval races a report on the work beneath, it's never recorded after it" {
   play(() => {
     shop = workshop()
-    id = shop.start_carpeting()
-    shop.complete(id, [bolts, wiring])
-    shop.mark_done(id, floor_step)
+    job = shop.start_carpeting()
+    shop.complete([job.bolts, job.wiring])
+    shop.mark_done(job.floor)
     racers = [
-      (copy shop.mia, Server.work.approve(seen(shop.mia, id, floor_step), no_photos())),
-      (copy shop.abe, Server.reports.add(id, wiring, "Nicked")),
+      (copy shop.mia, Server.work.approve(seen(shop.mia, job.floor), no_photos())),
+      (copy shop.abe, Server.reports.add(job.id, job.wiring.id, "Nicked")),
     ]
     simulate(only: [], () => {
       statuses = tasks.map_index(2, i => racers[i].0.post_call(racers[i].1).status())
       expect statuses[1] == 200
-      expect (shop.stages(id)[2] is :approved) == (statuses[0] == 200)
-      expect record_of(shop.mia, id).last()?.change is some(:report(_))
+      expect (shop.stages(job.id)[2] is :approved) == (statuses[0] == 200)
+      expect record_of(shop.mia, job.id).last()?.change is some(:report(_))
     })
   })
 }
@@ -189,16 +190,16 @@ test "a report and its answer are each saved whole and once, through crashes and
   set_time_limit(2m)
   play(() => {
     shop = workshop()
-    id = shop.start_carpeting()
-    shop.complete(id, [bolts, wiring, floor_step])
+    job = shop.start_carpeting()
+    shop.complete([job.bolts, job.wiring, job.floor])
     calls_in_turn = [
       (
         shop.abe.with_header("idempotency-key", "report"),
-        Server.reports.add(id, bolts, "Spins", upload()),
+        Server.reports.add(job.id, job.bolts.id, "Spins", upload()),
       ),
       (
         shop.mia.with_header("idempotency-key", "answer"),
-        Server.reports.answer(seen(shop.mia, id, bolts), 1, rework),
+        Server.reports.answer(seen(shop.mia, job.bolts), 1, rework),
       ),
     ]
 
@@ -208,8 +209,8 @@ test "a report and its answer are each saved whole and once, through crashes and
       person.send(call)
     }
 
-    expect shop.stages(id) == [:ready, :approved, :held, :held, :ready]
-    expect step_of(shop.mia, id, floor_step).attempt == 2 and record_of(shop.mia, id).size == 10
-    expect shop.mia.get("/report_photos/{id}/1").status() == 200
+    expect shop.stages(job.id) == [:ready, :approved, :held, :held, :ready]
+    expect step_of(shop.mia, job.floor).attempt == 2 and record_of(shop.mia, job.id).size == 10
+    expect shop.mia.get("/report_photos/{job.id}/1").status() == 200
   })
 }

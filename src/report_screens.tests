@@ -3,20 +3,19 @@ import test_tabs { BrowserTab, becomes_true, css }
 import server/scenarios { wait }
 import ./account { signed_in }
 import ./main { play }
-import ./sheet { bolts, wiring }
-import ./old_workshop { carpet, floor_step, labels, mirrors, workshop }
+import ./workshop { panel_of, workshop }
 
 with scenarios, test_tabs
 
 test "the sheet and the drawing mark a reported step, and each held step names its reports" {
   play(() => {
     shop = workshop()
-    id = shop.start_carpeting()
-    shop.complete(id, [bolts, wiring])
-    shop.mark_done(id, floor_step)
-    shop.report(id, wiring)
-    shop.report(id, carpet)
-    tab = each(shop.abe, shop.mia, signed_in("admin")).open_tab("/jobs/{id}")
+    job = shop.start_carpeting()
+    shop.complete([job.bolts, job.wiring])
+    shop.mark_done(job.floor)
+    shop.report(job.wiring)
+    shop.report(job.carpet)
+    tab = each(shop.abe, shop.mia, signed_in("admin")).open_tab("/jobs/{job.id}")
     expect tab.texts(css(".step-row:has(.stage-badge[data-look=reported]) .step-title"))
       == ["Wiring", "Carpet"]
     expect tab.count(css(".tile .flag")) == 2
@@ -36,14 +35,14 @@ test "the sheet and the drawing mark a reported step, and each held step names i
 test "the apprentice alone is offered the form, at every stage and on a finished job" {
   play(() => {
     shop = workshop()
-    id = shop.start_carpeting()
+    job = shop.start_carpeting()
     if each(true, false) {
-      shop.complete(id, [bolts, wiring, floor_step, carpet, labels])
+      shop.complete([job.bolts, job.wiring, job.floor, job.carpet, job.labels])
     } else {
-      shop.mark_done(id, bolts)
+      shop.mark_done(job.bolts)
     }
 
-    address = "/jobs/{id}?step={each(bolts, wiring, floor_step)}"
+    address = panel_of(each(job.bolts, job.wiring, job.floor))
     for other in [copy shop.mia, signed_in("admin")] {
       expect not other.open_tab(address).is_visible("Report a problem…")
     }
@@ -62,9 +61,9 @@ test "the apprentice alone is offered the form, at every stage and on a finished
 test "a report's words outlast a closed panel, a reload, rework and a refusal, until it's canceled" {
   play(() => {
     shop = workshop()
-    id = shop.start_carpeting()
-    shop.mark_done(id, bolts)
-    bay = shop.abe.open_tab("/jobs/{id}?step={bolts}")
+    job = shop.start_carpeting()
+    shop.mark_done(job.bolts)
+    bay = shop.abe.open_tab(panel_of(job.bolts))
     bay.click("Report a problem…")
     bay.type("What's wrong?", "One bolt spins")
     bay.add_file("bolt.png", "image/png", "<html>".bytes)
@@ -72,7 +71,7 @@ test "a report's words outlast a closed panel, a reload, rework and a refusal, u
     bay.click("Send report")
     expect bay.has_text(css("dialog"), "Choose a JPEG, PNG, GIF or WebP picture.")
     bay.press("escape")
-    shop.send_back(id, bolts)
+    shop.send_back(job.bolts)
     bay.visit("/")
     bay.reload()
 
@@ -90,14 +89,14 @@ test "a report's words outlast a closed panel, a reload, rework and a refusal, u
 test "a held step still takes photos, and the mentor is told why it can't be removed" {
   play(() => {
     shop = workshop()
-    id = shop.start_carpeting()
-    shop.report(id, labels)
-    expect shop.abe.open_tab("/jobs/{id}?step={labels}").is_visible("Add photos")
-    desk = shop.mia.open_tab("/jobs/{id}?tab=plan")
+    job = shop.start_carpeting()
+    shop.report(job.labels)
+    expect shop.abe.open_tab(panel_of(job.labels)).is_visible("Add photos")
+    desk = shop.mia.open_tab("/jobs/{job.id}?tab=plan")
     expect desk.is_visible("Edit Labels") and not desk.is_visible("Remove Labels")
     expect desk.texts(css(".kept"))
       == ["This step can't be removed while it has an unanswered report."]
-    shop.answer(id, labels, 1)
+    shop.answer(job.labels, 1)
     expect becomes_true(5s, () => desk.is_visible("Remove Labels"))
   })
 }
@@ -105,14 +104,14 @@ test "a held step still takes photos, and the mentor is told why it can't be rem
 test "a reported step's panel says nothing about removing it" {
   play(() => {
     shop = workshop()
-    id = shop.start_mirrors()
-    shop.report(id, mirrors, "Cracked glass")
-    desk = shop.mia.open_tab(each("/", "/jobs/{id}"))
+    job = shop.start_mirrors()
+    shop.report(job.mirrors, "Cracked glass")
+    desk = shop.mia.open_tab(each("/", "/jobs/{job.id}"))
     desk.click(css(".step-title", text: "Mirrors"))
     expect desk.has_text(css("dialog .report"), "Cracked glass")
     expect not desk.has_text(css("dialog"), "remove")
 
-    desk.visit("/jobs/{id}?tab=plan")
+    desk.visit("/jobs/{job.id}?tab=plan")
     expect desk.texts(css(".kept"))
       == ["This step can't be removed while it has an unanswered report."]
   })
