@@ -2,17 +2,16 @@
 import test_tabs { BrowserTab, css }
 import server/scenarios { wait }
 import ./main { play }
-import ./sheet { bolts, wiring }
-import ./old_workshop { record_of, workshop }
+import ./workshop { panel_of, record_of, rework, workshop }
 
 with scenarios, test_tabs
 
 test "the mentor's note is still there after a look at the form for rework" {
   play(() => {
     shop = workshop()
-    id = shop.start_floor()
-    shop.mark_done(id, bolts)
-    desk = shop.mia.open_tab("/jobs/{id}?step={bolts}")
+    job = shop.start_floor()
+    shop.mark_done(job.bolts)
+    desk = shop.mia.open_tab(panel_of(job.bolts))
     desk.type("Note for the record", "Checked all six.")
     desk.click("Ask for rework…")
     desk.click("Cancel")
@@ -23,7 +22,7 @@ test "the mentor's note is still there after a look at the form for rework" {
 test "the apprentice's note is still there if the panel is closed and opened again" {
   play(() => {
     shop = workshop()
-    bay = shop.abe.open_tab("/jobs/{shop.start_floor()}")
+    bay = shop.abe.open_tab("/jobs/{shop.start_floor().id}")
     bay.click("Bolts")
     bay.type("Note for your mentor", "Torqued to 40.")
     bay.press("escape")
@@ -49,9 +48,9 @@ test "each form's text outlasts any interruption, stays with its step, and goes 
   set_time_limit(2m)
   play(() => {
     (shop, form) = (workshop(), Form.all[each(0..Form.all.size)])
-    id = shop.start_floor()
+    job = shop.start_floor()
     if form is not :done {
-      for step_id in [bolts, wiring] { shop.mark_done(id, step_id) }
+      for step in [job.bolts, job.wiring] { shop.mark_done(step) }
     }
 
     tab = (if form is :done { copy shop.abe } else { copy shop.mia }).open_tab("/")
@@ -64,7 +63,7 @@ test "each form's text outlasts any interruption, stays with its step, and goes 
         tab.reload()
         tab.click("Close")
       }
-      :other_screen => tab.visit("/jobs/{id}")
+      :other_screen => tab.visit("/jobs/{job.id}")
     }
 
     open(tab, form, "Wiring")
@@ -73,12 +72,12 @@ test "each form's text outlasts any interruption, stays with its step, and goes 
     open(tab, form, "Bolts")
     expect tab.value(form.label) == "All six."
     tab.click(form.button)
-    expect record_of(shop.abe, id).last()?.change is some(:step(it))
-      and (it.step_id, it.note) == (bolts, "All six.")
+    expect record_of(shop.abe, job.id).last()?.change is some(:step(it))
+      and (it.step_id, it.note) == (job.bolts.id, "All six.")
 
     // The same form comes round again for the next attempt.
-    if form is not :rework { shop.send_back(id, bolts) }
-    if form is not :done { shop.mark_done(id, bolts) }
+    if form is not :rework { shop.send_back(job.bolts) }
+    if form is not :done { shop.mark_done(job.bolts) }
     wait(5s)
     open(tab, form, "Bolts")
     expect tab.value(form.label) == ""
@@ -88,7 +87,7 @@ test "each form's text outlasts any interruption, stays with its step, and goes 
 test "an edit of a step or a job outlasts closing its dialog, and goes if it's canceled" {
   play(() => {
     shop = workshop()
-    desk = shop.mia.open_tab("/jobs/{shop.start_floor()}?tab=plan")
+    desk = shop.mia.open_tab("/jobs/{shop.start_floor().id}?tab=plan")
     is_of_step = each(true, false)
     field = css("dialog textarea")
     open_editor(desk, is_of_step)

@@ -1,30 +1,26 @@
 // Undoing an approval from a step's panel.
-import calls { Edit }
 import test_tabs { becomes_true, css }
 import server/scenarios { move_clock, wait }
 import ./account { signed_in }
 import ./main { play }
 import ./people { invited }
-import ./photos { add_photo }
-import ./sheet { bolts }
-import ./work
-import ./old_workshop { flooring, hand_over, seen, step_of, van_labels, workshop }
+import ./workshop { add_photo, hand_over, panel_of, step_of, workshop }
 
 with scenarios, test_tabs
 
 test "the mentor undoes an approval from its panel, and the record says so" {
   play(() => {
     shop = workshop()
-    id = shop.start_mirrors()
-    shop.abe.send(Server.work.mark_done(seen(shop.abe, id, bolts), "45 Nm"))
+    job = shop.start_mirrors()
+    shop.mark_done(job.bolts, "45 Nm")
     wait(20m)
-    (desk, bay) = (shop.mia.open_tab("/jobs/{id}"), shop.abe.open_tab("/jobs/{id}"))
+    (desk, bay) = (shop.mia.open_tab("/jobs/{job.id}"), shop.abe.open_tab("/jobs/{job.id}"))
     desk.click("Inspect Bolts")
     desk.click("Approve")
     wait(2m)
     desk.click("Bolts")
     desk.click("Undo approval")
-    expect desk.address() == "/jobs/{id}"
+    expect desk.address() == "/jobs/{job.id}"
     wait(5s)
     expect bay.texts(css(".steps .step-side"))
       == ["To inspect", "Held back", "Mark done", "Mark done"]
@@ -47,14 +43,14 @@ test "the mentor undoes an approval from its panel, and the record says so" {
 test "the offer ends after ten minutes by the server's clock, even in a panel that's left open" {
   play(() => {
     shop = workshop()
-    id = shop.start_mirrors()
+    job = shop.start_mirrors()
     move_clock(each(0s, 1h, -1h))  // The tabs keep their own time.
-    shop.complete(id, [van_labels])
-    sheet = shop.mia.open_tab("/jobs/{id}")
+    shop.complete([job.labels])
+    sheet = shop.mia.open_tab("/jobs/{job.id}")
     sheet.click("Labels")
     sheet.click("Close")
     wait(4m)
-    panel = shop.mia.open_tab("/jobs/{id}?step={van_labels}")
+    panel = shop.mia.open_tab(panel_of(job.labels))
     wait(5m + 50s)
     expect panel.is_visible("Undo approval")
     wait(10s)
@@ -62,8 +58,8 @@ test "the offer ends after ten minutes by the server's clock, even in a panel th
     sheet.click("Labels")
     expect not sheet.is_visible("Undo approval") and sheet.is_visible("Reopen…")
 
-    shop.send_back(id, van_labels)
-    shop.complete(id, [van_labels])
+    shop.send_back(job.labels)
+    shop.complete([job.labels])
     expect becomes_true(5s, () => panel.is_visible("Undo approval"))
   })
 }
@@ -71,11 +67,11 @@ test "the offer ends after ten minutes by the server's clock, even in a panel th
 test "nobody is offered an undo but the mentor who gave the approval" {
   play(() => {
     (shop, (max, max_id)) = (workshop(), invited("max", :mentor))
-    id = shop.start_mirrors()
-    shop.complete(id, [van_labels])
-    hand_over(shop.mia, id, max_id, shop.abe_id)
+    job = shop.start_mirrors()
+    shop.complete([job.labels])
+    hand_over(shop.mia, job.id, max_id, shop.abe_id)
     for person in [max, copy shop.abe, signed_in("admin")] {
-      tab = person.open_tab("/jobs/{id}?step={van_labels}")
+      tab = person.open_tab(panel_of(job.labels))
       expect tab.has_text(css("dialog"), "Approved by mia") and not tab.is_visible("Undo approval")
     }
   })
@@ -84,27 +80,27 @@ test "nobody is offered an undo but the mentor who gave the approval" {
 test "a panel that missed an undo and a new approval has its own undo refused" {
   play(() => {
     shop = workshop()
-    id = shop.start_mirrors()
-    shop.complete(id, [van_labels])
-    desk = shop.mia.open_tab("/jobs/{id}?step={van_labels}")
+    job = shop.start_mirrors()
+    shop.complete([job.labels])
+    desk = shop.mia.open_tab(panel_of(job.labels))
     desk.set_network(:offline)
-    shop.undo(id, van_labels)
-    shop.approve(id, van_labels)
+    shop.undo(job.labels)
+    shop.approve(job.labels)
     desk.click("Undo approval")
     desk.set_network(:ok)
     wait(20s)
-    expect desk.has_text(css("body"), "has changed since") and shop.stages(id)[2] is :approved
+    expect desk.has_text(css("body"), "has changed since") and shop.stages(job.id)[2] is :approved
   })
 }
 
 test "an undo of redone work isn't shown as rework, and its old reason stays in its history" {
   play(() => {
     shop = workshop()
-    id = shop.start_mirrors()
-    shop.mark_done(id, van_labels)
-    shop.mia.send(Server.work.reopen(seen(shop.mia, id, van_labels), "Crooked"))
-    shop.complete(id, [van_labels])
-    (desk, phone) = (shop.mia.open_tab("/jobs/{id}"), shop.mia.open_tab("/jobs/{id}"))
+    job = shop.start_mirrors()
+    shop.mark_done(job.labels)
+    shop.send_back(job.labels, "Crooked")
+    shop.complete([job.labels])
+    (desk, phone) = (shop.mia.open_tab("/jobs/{job.id}"), shop.mia.open_tab("/jobs/{job.id}"))
     for tab in [copy desk, copy phone] { tab.click("Labels") }
     phone.click("Undo approval")
     wait(5s)
@@ -116,7 +112,7 @@ test "an undo of redone work isn't shown as rework, and its old reason stays in 
     phone.click("Ask for rework…")
     phone.type("What needs redoing?", "Wrong label")
     phone.click("Send back")
-    step = step_of(shop.abe, id, van_labels)
+    step = step_of(shop.abe, job.labels)
     expect (step.stage, step.attempt, step.setback) == (:ready, 3, some(:sent_back("Wrong label")))
   })
 }
@@ -124,19 +120,19 @@ test "an undo of redone work isn't shown as rework, and its old reason stays in 
 test "an undo isn't called rework by a panel whose address doesn't have the attempt" {
   play(() => {
     shop = workshop()
-    id = shop.start_mirrors()
-    shop.mark_done(id, van_labels)
-    (desk, old_tab) = (shop.mia.open_tab("/jobs/{id}"), shop.mia.open_tab("/jobs/{id}"))
+    job = shop.start_mirrors()
+    shop.mark_done(job.labels)
+    (desk, old_tab) = (shop.mia.open_tab("/jobs/{job.id}"), shop.mia.open_tab("/jobs/{job.id}"))
     for tab in [copy desk, copy old_tab] { tab.click("Inspect Labels") }
     desk.click("Ask for rework…")
     desk.type("What needs redoing?", "Crooked")
     desk.click("Send back")
-    shop.complete(id, [van_labels])
+    shop.complete([job.labels])
     wait(5s)
-    if each(true, false) { desk.forward() } else { desk.visit("/jobs/{id}?step={van_labels}") }
+    if each(true, false) { desk.forward() } else { desk.visit(panel_of(job.labels)) }
     expect desk.texts(css("dialog :is(.stage-badge, .badge)")) == ["Approved", "Attempt 2"]
 
-    shop.undo(id, van_labels)
+    shop.undo(job.labels)
     wait(5s)
     expect desk.texts(css("dialog .stage-badge")) == ["To inspect"]
     expect not desk.has_text(css("dialog"), "reworked")
@@ -145,39 +141,39 @@ test "an undo isn't called rework by a panel whose address doesn't have the atte
 
     desk.click("Inspect attempt 2")
     desk.click("Approve")
-    expect shop.stages(id)[2] is :approved
+    expect shop.stages(job.id)[2] is :approved
   })
 }
 
 test "a covered step's panel says why its approval can't be undone, until it's clear" {
   play(() => {
     shop = workshop()
-    id = shop.start_mirrors()
-    shop.complete(id, [bolts])
-    desk = shop.mia.open_tab("/jobs/{id}?step={bolts}")
-    shop.mark_done(id, flooring)
+    job = shop.start_mirrors()
+    shop.complete([job.bolts])
+    desk = shop.mia.open_tab(panel_of(job.bolts))
+    shop.mark_done(job.floor)
     wait(5s)
     expect desk.has_text(css("dialog"), "can't be undone while “Floor” covers the work")
     expect not desk.is_visible("Undo approval") and desk.is_visible("Reopen…")
-    shop.take_back(id, flooring)
+    shop.take_back(job.floor)
     wait(5s)
     desk.click("Undo approval")
-    expect shop.stages(id)[0] is :to_inspect
+    expect shop.stages(job.id)[0] is :to_inspect
   })
 }
 
 test "Edit steps says why a step whose photos were once approved can't be removed" {
   play(() => {
     shop = workshop()
-    id = shop.start_mirrors()
-    add_photo(shop.abe, id)
-    for step_id in [bolts, van_labels] {
-      shop.complete(id, [step_id])
-      shop.undo(id, step_id)
-      shop.take_back(id, step_id)
+    job = shop.start_mirrors()
+    add_photo(shop.abe, job.bolts)
+    for step in [job.bolts, job.labels] {
+      shop.complete([step])
+      shop.undo(step)
+      shop.take_back(step)
     }
 
-    desk = shop.mia.open_tab("/jobs/{id}?tab=plan")
+    desk = shop.mia.open_tab("/jobs/{job.id}?tab=plan")
     expect desk.is_visible("Edit Bolts") and not desk.is_visible("Remove Bolts")
     expect desk.texts(css(".kept")) == [
       "This step can't be removed, since its photos were once approved. You can still reword it.",
@@ -185,6 +181,6 @@ test "Edit steps says why a step whose photos were once approved can't be remove
 
     desk.click("Remove Labels")
     desk.click("Remove")
-    expect shop.stages(id).size == 3
+    expect shop.stages(job.id).size == 3
   })
 }

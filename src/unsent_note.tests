@@ -3,8 +3,7 @@ import random
 import test_tabs { BrowserTab, css }
 import server/scenarios { wait }
 import ./main { play }
-import ./sheet { bolts }
-import ./old_workshop { seen, step_of, workshop }
+import ./workshop { panel_of, step_of, workshop }
 
 with scenarios, test_tabs
 
@@ -13,8 +12,8 @@ const note_field = "Note for your mentor"
 test "a row's Mark done opens the panel if the step has an unsent note" {
   play(() => {
     shop = workshop()
-    id = shop.start_mirrors()
-    screens: List<Text> = ["/", "/jobs/{id}"]
+    job = shop.start_mirrors()
+    screens: List<Text> = ["/", "/jobs/{job.id}"]
     bay = shop.abe.open_tab(screens[each(0, 1)])
     bay.click(css(".step-title", text: "Bolts"))
     bay.type(note_field, "One bolt is stripped")
@@ -24,12 +23,12 @@ test "a row's Mark done opens the panel if the step has an unsent note" {
     bay.click("Mark Labels done")
     wait(1s)
     bay.click("Mark Bolts done")
-    expect shop.stages(id) == [:ready, :held, :to_inspect, :ready]
+    expect shop.stages(job.id) == [:ready, :held, :to_inspect, :ready]
     expect bay.value(note_field) == "One bolt is stripped"
 
     wait(1s)
     bay.click("Mark done")
-    desk = shop.mia.open_tab("/jobs/{id}?step={bolts}")
+    desk = shop.mia.open_tab(panel_of(job.bolts))
     expect desk.texts(css("dialog .callout")) == ["One bolt is stripped"]
   })
 }
@@ -37,8 +36,8 @@ test "a row's Mark done opens the panel if the step has an unsent note" {
 test "a row's Mark done takes one press once the note has been emptied or discarded" {
   play(() => {
     shop = workshop()
-    id = shop.start_mirrors()
-    bay = shop.abe.open_tab("/jobs/{id}?step={bolts}")
+    job = shop.start_mirrors()
+    bay = shop.abe.open_tab(panel_of(job.bolts))
     bay.type(note_field, "One bolt is stripped")
     if each(false, true) { bay.reload() }
     is_emptied = each(true, false)
@@ -47,21 +46,21 @@ test "a row's Mark done takes one press once the note has been emptied or discar
     if not is_emptied { bay.click("Discard") }
     wait(1s)
     bay.click("Mark Bolts done")
-    expect step_of(shop.mia, id, bolts).mark?.note == ""
+    expect step_of(shop.mia, job.bolts).mark?.note == ""
   })
 }
 
 test "a note isn't left out by a device that can't store it" {
   play(() => {
     shop = workshop()
-    id = shop.start_mirrors()
-    bay = shop.abe.open_tab("/jobs/{id}?step={bolts}")
+    job = shop.start_mirrors()
+    bay = shop.abe.open_tab(panel_of(job.bolts))
     bay.set_storage_full(true)
     bay.type(note_field, "One bolt is stripped")
     bay.click("Close")
     wait(1s)
     bay.click("Mark Bolts done")
-    expect shop.stages(id)[0] is :ready and bay.value(note_field) == "One bolt is stripped"
+    expect shop.stages(job.id)[0] is :ready and bay.value(note_field) == "One bolt is stripped"
   })
 }
 
@@ -81,8 +80,8 @@ test "whichever Mark done is pressed, the work has the note that's on the device
   play(() => {
     var rng = random.new(u64(each(0..24)))
     shop = workshop()
-    id = shop.start_mirrors()
-    screens: List<Text> = ["/", "/jobs/{id}"]
+    job = shop.start_mirrors()
+    screens: List<Text> = ["/", "/jobs/{job.id}"]
     tabs = screens.map(address => shop.abe.open_tab(address))
     var note = ""
     for turn in 0..24 {
@@ -103,12 +102,12 @@ test "whichever Mark done is pressed, the work has the note that's on the device
         else => {
           is_at_hand = note.is_blank() or (is_in_panel and tab.value(note_field) == note)
           tab.click(if is_in_panel { "Mark done" } else { "Mark Bolts done" })
-          mark = step_of(shop.mia, id, bolts).mark
+          mark = step_of(shop.mia, job.bolts).mark
           expect (mark is not none) == is_at_hand
           if mark is some(work) {
             expect work.note.trim() == note.trim()
             note = ""
-            if rng.below(2) == 0 { shop.send_back(id, bolts) } else { shop.take_back(id, bolts) }
+            if rng.below(2) == 0 { shop.send_back(job.bolts) } else { shop.take_back(job.bolts) }
 
             for each_tab in tabs { each_tab.reload() }
           } else {
