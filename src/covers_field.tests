@@ -4,8 +4,7 @@ import test_tabs { BrowserTab, css, role }
 import server/scenarios { wait }
 import ./main { play }
 import ./job_sheet
-import ./sheet { bolts }
-import ./old_workshop { flooring, mirrors, record_of, step_of, workshop }
+import ./workshop { record_of, step_of, workshop }
 
 with scenarios, test_tabs
 
@@ -14,8 +13,8 @@ const pick_or_clear = "Pick a step from the list, or clear this text."
 test "a step isn't added while Covers up has text that wasn't picked" {
   play(() => {
     shop = workshop()
-    id = shop.start_mirrors()
-    desk = shop.mia.open_tab("/jobs/{id}?tab=plan")
+    job = shop.start_mirrors()
+    desk = shop.mia.open_tab("/jobs/{job.id}?tab=plan")
     desk.type("Step", "Carpet")
     desk.type("Covers up", "Floor")
     if each(true, false) {
@@ -25,22 +24,23 @@ test "a step isn't added while Covers up has text that wasn't picked" {
       desk.press("enter")
     }
 
-    expect shop.stages(id).size == 4
+    expect shop.stages(job.id).size == 4
     expect (desk.value("Step"), desk.value("Covers up")) == ("Carpet", "Floor")
     expect desk.texts(css(".field .field-error")) == [pick_or_clear]
 
     desk.click("Covers up")
     desk.click(role(:option, "2. Floor"))
     desk.click("Add step")
-    carpet = step_of(shop.abe, id, 5)
-    expect (carpet.plan.title, carpet.plan.covers, carpet.stage) == ("Carpet", [flooring], :held)
+    carpet = step_of(shop.abe, shop.step_titled(job.id, "Carpet"))
+    expect (carpet.plan.title, carpet.plan.covers, carpet.stage)
+      == ("Carpet", [job.floor.id], :held)
     expect (desk.value("Step"), desk.value("Covers up")) == ("", "")
     expect desk.count(css(".chip, .field-error")) == 0
 
     desk.type("Step", "Wash")
     desk.type("Covers up", "  ")
     desk.click("Add step")
-    expect step_of(shop.abe, id, 6).plan.covers.is_empty()
+    expect step_of(shop.abe, shop.step_titled(job.id, "Wash")).plan.covers.is_empty()
     expect (desk.value("Step"), desk.value("Covers up")) == ("", "")
   })
 }
@@ -48,24 +48,24 @@ test "a step isn't added while Covers up has text that wasn't picked" {
 test "an edit isn't saved while Covers up has text that wasn't picked" {
   play(() => {
     shop = workshop()
-    id = shop.start_mirrors()
-    desk = shop.mia.open_tab("/jobs/{id}?tab=plan")
+    job = shop.start_mirrors()
+    desk = shop.mia.open_tab("/jobs/{job.id}?tab=plan")
     field = css("#edited-step-covers")
     desk.click("Edit Mirrors")
     desk.type(field, "Bolts")
     desk.press("enter")
     desk.type(field, "Floor, Labels")
     desk.press("enter")
-    expect record_of(shop.mia, id).is_empty()
+    expect record_of(shop.mia, job.id).is_empty()
     desk.click("Save")
-    expect record_of(shop.mia, id).is_empty()
+    expect record_of(shop.mia, job.id).is_empty()
     expect desk.texts(css("dialog .chip")) == ["1. Bolts ×"]
       and desk.value(field) == "Floor, Labels"
     expect desk.texts(css("dialog .field .field-error")) == [pick_or_clear]
 
     desk.type(field, "")
     desk.click("Save")
-    expect step_of(shop.abe, id, mirrors).plan.covers == [bolts]
+    expect step_of(shop.abe, job.mirrors).plan.covers == [job.bolts.id]
   })
 }
 
@@ -87,8 +87,8 @@ test "either form saves just what Covers up shows, or else nothing" {
   play(() => {
     var rng = random.new(each(1, 2, 3, 4, 5))
     shop = workshop()
-    (id, is_new) = (shop.start_mirrors(), each(true, false))
-    desk = shop.mia.open_tab("/jobs/{id}?tab=plan")
+    (job, is_new) = (shop.start_mirrors(), each(true, false))
+    desk = shop.mia.open_tab("/jobs/{job.id}?tab=plan")
     (form, prefix) = if is_new { ("form.card", "#new-step") } else { ("dialog", "#edited-step") }
     (title, field) = (css("{prefix}-title"), css("{prefix}-covers"))
     for turn in 0..16 {
@@ -104,7 +104,7 @@ test "either form saves just what Covers up shows, or else nothing" {
 
       wait(1s)
 
-      steps = shop.mia.send(Server.job_sheet.get(id)).steps
+      steps = shop.mia.send(Server.job_sheet.get(job.id)).steps
       if steps.first_where(it => it.plan.title == "Try {turn}") is some(saved) {
         expect typed.is_blank()
         expect saved.covers.map(number => "{number}. {steps[number - 1].plan.title} ×")

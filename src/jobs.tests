@@ -3,9 +3,7 @@ import server/scenarios { TestClient, anonymous }
 import ./account { joined, signed_in }
 import ./main { play }
 import ./people { invited }
-import ./sheet { bolts }
-import ./steps
-import ./old_workshop { details, record_of, seen, workshop }
+import ./workshop { details, record_of, workshop }
 import ./job_sheet
 
 with scenarios
@@ -73,36 +71,36 @@ test "a stranger can't tell someone else's job from one that doesn't exist" {
 test "a mentor corrects a job's details, and deletes it with its record" with test_tabs {
   play(() => {
     shop = workshop()
-    id = shop.start_floor()
-    shop.mia.send(Server.steps.remove(seen(shop.mia, id, bolts)))
-    desk = shop.mia.open_tab("/jobs/{id}")
+    job = shop.start_floor()
+    shop.remove(job.bolts)
+    desk = shop.mia.open_tab("/jobs/{job.id}")
     desk.click("Manage job")
     desk.click("Edit details")
     desk.type("Job", "Rear floor")
     desk.click("Save")
     expect titles(shop.abe) == ["Rear floor"]
-    expect not shop.abe.open_tab("/jobs/{id}").is_visible("Manage job")
+    expect not shop.abe.open_tab("/jobs/{job.id}").is_visible("Manage job")
 
     desk.click("Manage job")
     desk.click("Delete job")
     desk.click("Delete")
     expect desk.address() == "/jobs" and titles(shop.abe).is_empty()
-    expect record_of(shop.mia, id) fails e and e.kind is :not_found
+    expect record_of(shop.mia, job.id) fails e and e.kind is :not_found
   })
 }
 
 test "only its mentor renames or deletes a job, and it's kept once work has been done" {
   play(() => {
     shop = workshop()
-    id = shop.start_floor()
-    deletion = Server.jobs.delete(Seen.of(Heading { id, details: details("Floor") }))
-    renaming = Server.jobs.update(id, Edit.of(details("Floor"), details("Mine")))
+    job = shop.start_floor()
+    deletion = Server.jobs.delete(Seen.of(Heading { id: job.id, details: details("Floor") }))
+    renaming = Server.jobs.update(job.id, Edit.of(details("Floor"), details("Mine")))
     for other in [copy shop.abe, signed_in("admin")] {
       expect other.send(deletion) fails e and e.kind is :forbidden
       expect other.send(renaming) fails e and e.kind is :forbidden
     }
 
-    shop.mark_done(id, bolts)
+    shop.mark_done(job.bolts)
     expect shop.mia.send(deletion) fails e
       and e.message == "Some of this job's steps have been done, so it has to be kept."
   })
@@ -111,19 +109,16 @@ test "only its mentor renames or deletes a job, and it's kept once work has been
 test "a mentor can't erase a job's record by reopening its work" with test_tabs {
   play(() => {
     shop = workshop()
-    id = shop.start_floor()
-    shop.complete(id, [bolts])
-    shop.send_back(id, bolts)
-    deletion = Server.jobs.delete(Seen.of(Heading { id, details: details("Floor") }))
-    if each(false, true) {
-      expect shop.mia.send(Server.steps.remove(seen(shop.mia, id, bolts))) fails e
-        and e.kind is :invalid
-    }
+    job = shop.start_floor()
+    shop.complete([job.bolts])
+    shop.send_back(job.bolts)
+    deletion = Server.jobs.delete(Seen.of(Heading { id: job.id, details: details("Floor") }))
+    if each(false, true) { expect shop.remove(job.bolts) fails e and e.kind is :invalid }
 
     expect shop.mia.send(deletion) fails e
       and e.message == "Some of this job's steps have been done, so it has to be kept."
-    expect record_of(shop.abe, id)[1].change is :step(it) and it.event is :approved
-    desk = shop.mia.open_tab("/jobs/{id}")
+    expect record_of(shop.abe, job.id)[1].change is :step(it) and it.event is :approved
+    desk = shop.mia.open_tab("/jobs/{job.id}")
     desk.click("Manage job")
     expect desk.is_visible("Edit details") and not desk.is_visible("Delete job")
   })
@@ -132,12 +127,12 @@ test "a mentor can't erase a job's record by reopening its work" with test_tabs 
 test "nor by removing a step that was marked done and taken back" {
   play(() => {
     shop = workshop()
-    id = shop.start_floor()
-    shop.mark_done(id, bolts)
-    shop.take_back(id, bolts)
-    shop.mia.send(Server.steps.remove(seen(shop.mia, id, bolts)))
+    job = shop.start_floor()
+    shop.mark_done(job.bolts)
+    shop.take_back(job.bolts)
+    shop.remove(job.bolts)
     expect shop.mia.send(Server.jobs.delete(Seen.of(Heading {
-      id,
+      id: job.id,
       details: details("Floor"),
     }))) fails e and e.message == "Some of this job's steps have been done, so it has to be kept."
   })
@@ -146,11 +141,13 @@ test "nor by removing a step that was marked done and taken back" {
 test "the list shows where each job stands, and finds one by its van" with test_tabs {
   play(() => {
     shop = workshop()
-    shop.complete(shop.start_floor("First"), [1, 2, 3, 4, 5])
-    shop.complete(shop.start_floor("Second"), [1, 2])
+    first = shop.start_floor("First")
+    shop.complete([first.bolts, first.wiring, first.plywood, first.vinyl, first.decal])
+    second = shop.start_floor("Second")
+    shop.complete([second.bolts, second.wiring])
     third = shop.start_floor("Third")
-    shop.complete(third, [1])
-    shop.mark_done(third, 2)
+    shop.complete([third.bolts])
+    shop.mark_done(third.wiring)
     _ = shop.mia.send(Server.jobs.start(Details { title: "Fourth", van: "Transit" }, none))
 
     desk = shop.mia.open_tab("/jobs")

@@ -6,29 +6,28 @@ import ./job { Details }
 import ./jobs { Heading }
 import ./main { play }
 import ./people { invited }
-import ./sheet { bolts, decal, plywood, vinyl, wiring }
 import ./step { Plan }
 import ./steps
 import ./work
-import ./old_workshop { flooring, mirrors, no_photos, record_of, seen, sienna, step_of, workshop }
+import ./workshop { no_photos, panel_of, record_of, seen, sienna, step_of, workshop }
 
 with scenarios
 
 test "the record says who did what, in order, and lasts through a restart" with test_tabs {
   play(() => {
     shop = workshop()
-    id = shop.start_floor()
-    shop.mia.send(Server.steps.remove(seen(shop.mia, id, wiring)))
-    shop.abe.send(Server.work.mark_done(seen(shop.abe, id, bolts), "Torqued."))
-    shop.mia.send(Server.work.approve(seen(shop.mia, id, bolts), no_photos(), "Checked all six."))
-    shop.mark_done(id, plywood)
-    shop.send_back(id, bolts)
-    shop.mark_done(id, bolts)
-    shop.take_back(id, bolts)
+    job = shop.start_floor()
+    shop.remove(job.wiring)
+    shop.mark_done(job.bolts, "Torqued.")
+    shop.mia.send(Server.work.approve(seen(shop.mia, job.bolts), no_photos(), "Checked all six."))
+    shop.mark_done(job.plywood)
+    shop.send_back(job.bolts)
+    shop.mark_done(job.bolts)
+    shop.take_back(job.bolts)
     kill()
     start([])
 
-    bay = shop.abe.open_tab("/jobs/{id}")
+    bay = shop.abe.open_tab("/jobs/{job.id}")
     bay.click("Record")
     expect bay.texts(css(".timeline .what")) == [
       "mia removed “Wiring”",
@@ -43,7 +42,7 @@ test "the record says who did what, in order, and lasts through a restart" with 
     ]
     expect bay.texts(css(".timeline .note")) == ["Torqued.", "Checked all six.", "It's loose."]
 
-    bay.visit("/jobs/{id}?step={plywood}")
+    bay.visit(panel_of(job.plywood))
     expect bay.count(css("dialog .timeline li")) == 3
   })
 }
@@ -56,13 +55,13 @@ fn lines(tab: BrowserTab) -> List<Text> {
 test "removing a step is recorded with what the steps over it now cover" with test_tabs {
   play(() => {
     shop = workshop()
-    id = shop.start_short_job()
-    shop.mia.send(Server.steps.add(id, Plan { title: "Carpet", covers: [flooring] }))
-    shop.complete(id, [bolts])
-    shop.mark_done(id, flooring)
-    shop.take_back(id, flooring)
-    shop.mia.send(Server.steps.remove(seen(shop.mia, id, flooring)))
-    expect lines(shop.abe.open_tab("/jobs/{id}?tab=record"))[4..] == [
+    job = shop.start_short_job()
+    shop.mia.send(Server.steps.add(job.id, Plan { title: "Carpet", covers: [job.floor.id] }))
+    shop.complete([job.bolts])
+    shop.mark_done(job.floor)
+    shop.take_back(job.floor)
+    shop.remove(job.floor)
+    expect lines(shop.abe.open_tab("/jobs/{job.id}?tab=record"))[4..] == [
       "mia removed “Floor”",
       "mia changed the plan for “Carpet”",
       "No longer covers “Floor”",
@@ -74,26 +73,26 @@ test "removing a step is recorded with what the steps over it now cover" with te
 test "a change of plan names what's no longer covered, by its title at the time" with test_tabs {
   play(() => {
     shop = workshop()
-    id = shop.start_short_job()
-    shop.mark_done(id, bolts)
-    shop.send_back(id, bolts)
-    for (step_id, plan) in [
-      (flooring, Plan { title: "Floor" }),
-      (bolts, Plan { title: "Anchors" }),
+    job = shop.start_short_job()
+    shop.mark_done(job.bolts)
+    shop.send_back(job.bolts)
+    for (step, plan) in [
+      (job.floor, Plan { title: "Floor" }),
+      (job.bolts, Plan { title: "Anchors" }),
     ] {
       _ = shop.mia.send(
-        Server.steps.revise(id, step_id, Edit.of(step_of(shop.mia, id, step_id).plan, plan))
+        Server.steps.revise(job.id, step.id, Edit.of(step_of(shop.mia, step).plan, plan))
       )
-      expect shop.stages(id) == [:ready, :ready]
+      expect shop.stages(job.id) == [:ready, :ready]
     }
 
-    expect lines(shop.abe.open_tab("/jobs/{id}?tab=record"))[2..] == [
+    expect lines(shop.abe.open_tab("/jobs/{job.id}?tab=record"))[2..] == [
       "mia changed the plan for “Floor”",
       "No longer covers “Bolts”",
       "mia changed the plan for “Anchors”",
       "Renamed from “Bolts” to “Anchors”",
     ]
-    expect lines(shop.abe.open_tab("/jobs/{id}?step={flooring}"))
+    expect lines(shop.abe.open_tab(panel_of(job.floor)))
       == ["mia changed the plan for “Floor”", "No longer covers “Bolts”"]
   })
 }
@@ -101,16 +100,16 @@ test "a change of plan names what's no longer covered, by its title at the time"
 test "a change of a step's title is recorded with the old one and the new" with test_tabs {
   play(() => {
     shop = workshop()
-    id = shop.start_mirrors()
-    shop.mark_done(id, bolts)
-    shop.send_back(id, bolts)
-    for (step_id, plan) in [
-      (bolts, Plan { title: "Labels" }),
-      (flooring, Plan { title: "Plywood" }),
-      (mirrors, Plan { title: "Mirrors", instructions: "Fold them in." }),
+    job = shop.start_mirrors()
+    shop.mark_done(job.bolts)
+    shop.send_back(job.bolts)
+    for (step, plan) in [
+      (job.bolts, Plan { title: "Labels" }),
+      (job.floor, Plan { title: "Plywood" }),
+      (job.mirrors, Plan { title: "Mirrors", instructions: "Fold them in." }),
     ] {
       _ = shop.mia.send(
-        Server.steps.revise(id, step_id, Edit.of(step_of(shop.mia, id, step_id).plan, plan))
+        Server.steps.revise(job.id, step.id, Edit.of(step_of(shop.mia, step).plan, plan))
       )
     }
 
@@ -121,8 +120,8 @@ test "a change of a step's title is recorded with the old one and the new" with 
       "Renamed from “Bolts” to “Labels”",
     ]
 
-    expect lines(shop.abe.open_tab("/jobs/{id}?step={bolts}")) == of_bolts
-    desk = shop.mia.open_tab("/jobs/{id}?tab=record")
+    expect lines(shop.abe.open_tab(panel_of(job.bolts))) == of_bolts
+    desk = shop.mia.open_tab("/jobs/{job.id}?tab=record")
     desk.set_printing(each(false, true))
     expect desk.count(css(".timeline li")) == 5 and lines(desk)[..4] == of_bolts
     expect lines(desk)[4..] == [
@@ -137,25 +136,25 @@ test "a change of a step's title is recorded with the old one and the new" with 
 test "a change of van is recorded, and the same details or new notes aren't" with test_tabs {
   play(() => {
     shop = workshop()
-    id = shop.start_short_job()
-    shop.complete(id, [bolts, flooring])
+    job = shop.start_short_job()
+    shop.complete([job.bolts, job.floor])
     wait(3h)
-    desk = shop.mia.open_tab("/jobs/{id}?tab=record")
+    desk = shop.mia.open_tab("/jobs/{job.id}?tab=record")
     desk.click("Manage job")
     desk.click("Edit details")
     desk.type("Van", "Odyssey")
     desk.click("Save")
     expect lines(desk)[4..] == ["mia changed the van from “Sienna” to “Odyssey”"]
-    entries = record_of(shop.abe, id)
+    entries = record_of(shop.abe, job.id)
     expect entries[3].at + 3h <= entries[4].at < entries[3].at + 3h + 1m
-    expect shop.stages(id) == [:approved, :approved]
+    expect shop.stages(job.id) == [:approved, :approved]
 
     odyssey = Details { ..sienna, van: "Odyssey" }
     for saved in [copy odyssey, Details { ..odyssey, notes: "Blue." }] {
-      expect shop.mia.send(Server.jobs.update(id, Edit.of(odyssey, saved))) == saved
+      expect shop.mia.send(Server.jobs.update(job.id, Edit.of(odyssey, saved))) == saved
     }
 
-    expect record_of(shop.abe, id) == entries
+    expect record_of(shop.abe, job.id) == entries
   })
 }
 
@@ -163,13 +162,13 @@ test "a change of title is recorded too, and doesn't stop the job from being del
     with test_tabs {
   play(() => {
     shop = workshop()
-    id = shop.start_short_job()
+    job = shop.start_short_job()
     details = Details { ..sienna, title: "Rear floor" }
-    _ = shop.mia.send(Server.jobs.update(id, Edit.of(sienna, details)))
-    expect lines(shop.abe.open_tab("/jobs/{id}?tab=record"))
+    _ = shop.mia.send(Server.jobs.update(job.id, Edit.of(sienna, details)))
+    expect lines(shop.abe.open_tab("/jobs/{job.id}?tab=record"))
       == ["mia changed the job's title from “New floor” to “Rear floor”"]
-    expect shop.mia.send(Server.jobs.may_delete(id))
-    shop.mia.send(Server.jobs.delete(Seen.of(Heading { id, details })))
+    expect shop.mia.send(Server.jobs.may_delete(job.id))
+    shop.mia.send(Server.jobs.delete(Seen.of(Heading { id: job.id, details })))
     expect shop.mia.send(Server.jobs.list()).is_empty()
   })
 }
@@ -177,11 +176,11 @@ test "a change of title is recorded too, and doesn't stop the job from being del
 test "a refused call, a move and an edit that changes nothing leave no entry" {
   play(() => {
     shop = workshop()
-    (id, plan) = (shop.start_floor(), Plan { title: "Decal" })
-    expect shop.mark_done(id, vinyl) fails _
-    shop.mia.send(Server.steps.move(id, decal, bolts))
-    _ = shop.mia.send(Server.steps.revise(id, decal, Edit.of(plan, plan)))
-    expect record_of(shop.mia, id).is_empty()
+    (job, plan) = (shop.start_floor(), Plan { title: "Decal" })
+    expect shop.mark_done(job.vinyl) fails _
+    shop.mia.send(Server.steps.move(job.id, job.decal.id, job.bolts.id))
+    _ = shop.mia.send(Server.steps.revise(job.id, job.decal.id, Edit.of(plan, plan)))
+    expect record_of(shop.mia, job.id).is_empty()
   })
 }
 
@@ -189,13 +188,13 @@ test "a job's record has only its own entries, and only its own readers" {
   play(() => {
     shop = workshop()
     (first, second) = (shop.start_floor(), shop.start_floor())
-    shop.complete(first, [bolts])
+    shop.complete([first.bolts])
     wait(3h)
-    shop.mark_done(second, decal)
-    entries = record_of(shop.abe, second)
-    expect entries.size == 1 and entries[0].at > record_of(shop.abe, first)[1].at + 2h
+    shop.mark_done(second.decal)
+    entries = record_of(shop.abe, second.id)
+    expect entries.size == 1 and entries[0].at > record_of(shop.abe, first.id)[1].at + 2h
     for stranger in [joined("sam"), invited("max", :mentor).0] {
-      expect record_of(stranger, first) fails e and e.kind is :not_found
+      expect record_of(stranger, first.id) fails e and e.kind is :not_found
     }
   })
 }
@@ -203,13 +202,13 @@ test "a job's record has only its own entries, and only its own readers" {
 test "the record keeps the name that someone had at the time" with test_tabs {
   play(() => {
     shop = workshop()
-    id = shop.start_floor()
-    shop.mark_done(id, bolts)
+    job = shop.start_floor()
+    shop.mark_done(job.bolts)
     bay = shop.abe.open_tab("/account")
     bay.type("Your name", "Abe Novak")
     bay.click("Save name")
-    shop.mark_done(id, wiring)
-    expect record_of(shop.mia, id).map(it => it.name) == ["abe", "Abe Novak"]
+    shop.mark_done(job.wiring)
+    expect record_of(shop.mia, job.id).map(it => it.name) == ["abe", "Abe Novak"]
   })
 }
 
@@ -217,12 +216,12 @@ test "a mentor can't pass their approval off as a colleague's by borrowing their
     with test_tabs {
   play(() => {
     (shop, _) = (workshop(), invited("max", :mentor))
-    id = shop.start_floor()
-    shop.mark_done(id, bolts)
+    job = shop.start_floor()
+    shop.mark_done(job.bolts)
     _ = shop.mia.send(Server.account.rename(Edit.of("mia", "max")))
-    shop.approve(id, bolts)
+    shop.approve(job.bolts)
     _ = shop.mia.send(Server.account.rename(Edit.of("max", "mia")))
-    expect shop.abe.open_tab("/jobs/{id}?tab=record").texts(css(".timeline .what"))
+    expect shop.abe.open_tab("/jobs/{job.id}?tab=record").texts(css(".timeline .what"))
       == ["abe marked “Bolts” done", "max (now called mia) approved “Bolts”"]
   })
 }
@@ -236,14 +235,14 @@ test "whatever names people take, each line gives the one that its author has no
   set_time_limit(2m)
   play(() => {
     shop = workshop()
-    (id, authors) = (shop.start_floor(), [copy shop.abe, copy shop.mia])
+    (job, authors) = (shop.start_floor(), [copy shop.abe, copy shop.mia])
     for turn, alias in aliases {
       was = authors[turn % 2].send(Server.account.me()).name
       _ = authors[turn % 2].send(Server.account.rename(Edit.of(was, alias.name)))
-      if turn % 2 == 0 { shop.mark_done(id, bolts) } else { shop.send_back(id, bolts) }
+      if turn % 2 == 0 { shop.mark_done(job.bolts) } else { shop.send_back(job.bolts) }
     }
 
-    lines = shop.mia.open_tab("/jobs/{id}?tab=record").texts(css(".timeline .what"))
+    lines = shop.mia.open_tab("/jobs/{job.id}?tab=record").texts(css(".timeline .what"))
     expect lines.size == aliases.size
     for turn, alias in aliases {
       now = authors[turn % 2].send(Server.account.me()).name

@@ -4,11 +4,8 @@ import ./account { joined, signed_in }
 import ./job_sheet
 import ./main { play }
 import ./people { invited }
-import ./photos { add_photo, first_photo }
-import ./sheet { bolts, decal, plywood, vinyl, wiring }
-import ./old_workshop { details, flooring, seen, step_of, workshop }
+import ./workshop { add_photo, details, first_photo_address, panel_of, seen, step_of, workshop }
 import ./jobs
-import ./work
 
 with scenarios
 
@@ -21,11 +18,11 @@ fn outline(person: TestClient, job_id: Str) -> List<Text> {
 test "steps are numbered by their place, and keep what they cover when they're moved" {
   play(() => {
     shop = workshop()
-    id = shop.start_floor()
-    shop.mia.send(Server.steps.move(id, decal, bolts))
-    expect outline(shop.abe, id)
+    job = shop.start_floor()
+    shop.mia.send(Server.steps.move(job.id, job.decal.id, job.bolts.id))
+    expect outline(shop.abe, job.id)
       == ["1 Decal []", "2 Bolts []", "3 Wiring []", "4 Plywood [2 3]", "5 Vinyl [4]"]
-    expect shop.mia.send(Server.steps.move(id, vinyl, wiring)) fails e
+    expect shop.mia.send(Server.steps.move(job.id, job.vinyl.id, job.wiring.id)) fails e
       and e.message == "“Vinyl” covers “Plywood”, so it has to come later."
   })
 }
@@ -33,38 +30,45 @@ test "steps are numbered by their place, and keep what they cover when they're m
 test "only the job's mentor can change its steps" {
   play(() => {
     shop = workshop()
-    id = shop.start_floor()
-    (before, plan) = (outline(shop.mia, id), step_of(shop.mia, id, plywood).plan)
+    job = shop.start_floor()
+    (before, plan) = (outline(shop.mia, job.id), step_of(shop.mia, job.plywood).plan)
     uncovering = Edit.of(plan, Plan { title: "Plywood" })
     for i, other in [copy shop.abe, signed_in("admin"), invited("max", :mentor).0, joined("sam")] {
       kind: calls.CallErrorKind = if i < 2 { :forbidden } else { :not_found }
-      expect other.send(Server.steps.add(id, plan)) fails e and e.kind == kind
-      expect other.send(Server.steps.revise(id, plywood, uncovering)) fails e and e.kind == kind
-      expect other.send(Server.steps.remove(seen(shop.mia, id, bolts))) fails e and e.kind == kind
-      expect other.send(Server.steps.move(id, decal, bolts)) fails e and e.kind == kind
+      expect other.send(Server.steps.add(job.id, plan)) fails e and e.kind == kind
+      expect other.send(Server.steps.revise(job.id, job.plywood.id, uncovering)) fails e
+        and e.kind == kind
+      expect other.send(Server.steps.remove(seen(shop.mia, job.bolts))) fails e and e.kind == kind
+      expect other.send(Server.steps.move(job.id, job.decal.id, job.bolts.id)) fails e
+        and e.kind == kind
     }
 
-    expect outline(shop.mia, id) == before
+    expect outline(shop.mia, job.id) == before
   })
 }
 
 test "a screen that's behind can't overwrite a step, remove it, or cover one that has gone" {
   play(() => {
     shop = workshop()
-    id = shop.start_floor()
-    (old_screen, plan) = (seen(shop.mia, id, decal), step_of(shop.mia, id, decal).plan)
-    _ = shop.mia.send(Server.steps.revise(id, decal, Edit.of(plan, Plan { title: "Label" })))
-    expect shop.mia.send(Server.steps.revise(id, decal, Edit.of(plan, Plan {
+    job = shop.start_floor()
+    (old_screen, plan) = (seen(shop.mia, job.decal), step_of(shop.mia, job.decal).plan)
+    _ = shop.mia.send(Server.steps.revise(job.id, job.decal.id, Edit.of(plan, Plan {
+      title: "Label",
+    })))
+
+    expect shop.mia.send(Server.steps.revise(job.id, job.decal.id, Edit.of(plan, Plan {
       title: "Sign",
     }))) fails e and e.code == "changed_elsewhere"
 
     expect shop.mia.send(Server.steps.remove(old_screen)) fails e and e.code == "changed_elsewhere"
 
-    shop.mia.send(Server.steps.remove(seen(shop.mia, id, decal)))
+    shop.remove(job.decal)
     expect shop.mia.send(Server.steps.remove(old_screen)) fails e
       and e.message == "That step has been removed from the job."
-    expect shop.mia.send(Server.steps.add(id, Plan { title: "Trim", covers: [decal] })) fails e
-      and e.message == "A step can only cover steps that come before it on the sheet."
+    expect shop.mia.send(Server.steps.add(job.id, Plan {
+      title: "Trim",
+      covers: [job.decal.id],
+    })) fails e and e.message == "A step can only cover steps that come before it on the sheet."
   })
 }
 
@@ -74,29 +78,26 @@ const is_kept =
 test "a step that has been sent back or reopened is kept with its photos, and can be reworded" {
   play(() => {
     shop = workshop()
-    id = shop.start_short_job()
-    add_photo(shop.abe, id)
-    shop.complete(id, [bolts, flooring])
-    shop.mia.send(Server.work.reopen(seen(shop.mia, id, bolts), "Loose"))
-    for step_id in [bolts, flooring] {
-      expect shop.mia.send(Server.steps.remove(seen(shop.mia, id, step_id))) fails e
-        and e.message == is_kept
-    }
+    job = shop.start_short_job()
+    add_photo(shop.abe, job.bolts)
+    shop.complete([job.bolts, job.floor])
+    shop.send_back(job.bolts, "Loose")
+    for step in [job.bolts, job.floor] { expect shop.remove(step) fails e and e.message == is_kept }
 
-    expect shop.stages(id) == [:ready, :held]
-    expect shop.mia.get("/photos/{id}/{bolts}/{first_photo(shop.mia, id)}").status() == 200
+    expect shop.stages(job.id) == [:ready, :held]
+    expect shop.mia.get(first_photo_address(shop.mia, job.bolts)).status() == 200
 
-    for step_id in [bolts, flooring] {
-      plan = step_of(shop.mia, id, step_id).plan
-      _ = shop.mia.send(Server.steps.revise(id, step_id, Edit.of(plan, Plan {
+    for step in [job.bolts, job.floor] {
+      plan = step_of(shop.mia, step).plan
+      _ = shop.mia.send(Server.steps.revise(job.id, step.id, Edit.of(plan, Plan {
         ..plan,
         title: "Leave it out",
       })))
     }
 
-    shop.complete(id, [bolts, flooring])
-    expect outline(shop.mia, id) == ["1 Leave it out []", "2 Leave it out [1]"]
-    expect shop.stages(id) == [:approved, :approved]
+    shop.complete([job.bolts, job.floor])
+    expect outline(shop.mia, job.id) == ["1 Leave it out []", "2 Leave it out [1]"]
+    expect shop.stages(job.id) == [:approved, :approved]
   })
 }
 
@@ -117,7 +118,7 @@ test "a mentor can't copy the steps of a job that they can't see" {
   play(() => {
     (source, max) = (workshop().start_floor(), invited("max", :mentor).0)
     id = max.send(Server.jobs.start(details("Mine"), none))
-    expect max.send(Server.steps.copy_from(id, source)) fails e and e.kind is :not_found
+    expect max.send(Server.steps.copy_from(id, source.id)) fails e and e.kind is :not_found
   })
 }
 
@@ -157,14 +158,14 @@ test "a mentor lists steps, and the sheet shows what each is waiting for" with t
 test "a mentor changes what a step covers, removes one and moves one" with test_tabs {
   play(() => {
     shop = workshop()
-    id = shop.start_floor()
-    desk = shop.mia.open_tab("/jobs/{id}?tab=plan")
+    job = shop.start_floor()
+    desk = shop.mia.open_tab("/jobs/{job.id}?tab=plan")
     expect desk.texts(css(".plan .step-chips"))
       == ["Covers 1. Bolts 2. Wiring", "Covers 3. Plywood"]
     desk.click("Edit Plywood")
     desk.click(css("dialog .chip:first-of-type .chip-remove"))
     desk.click("Save")
-    expect outline(shop.mia, id)[2] == "3 Plywood [2]"
+    expect outline(shop.mia, job.id)[2] == "3 Plywood [2]"
 
     desk.click("Remove Plywood")
     expect desk.has_text(css("dialog"), "Any photos of it go too.")
@@ -172,7 +173,7 @@ test "a mentor changes what a step covers, removes one and moves one" with test_
     desk.press_in("Move Decal", "space")
     desk.press("up")
     desk.press("space")
-    expect outline(shop.mia, id) == ["1 Bolts []", "2 Wiring []", "3 Decal []", "4 Vinyl [2]"]
+    expect outline(shop.mia, job.id) == ["1 Bolts []", "2 Wiring []", "3 Decal []", "4 Vinyl [2]"]
   })
 }
 
@@ -180,20 +181,20 @@ test "the mentor is told why a reopened step can't be removed, and can still edi
     with test_tabs {
   play(() => {
     shop = workshop()
-    id = shop.start_floor()
-    shop.complete(id, [bolts, wiring, plywood])
-    shop.send_back(id, bolts)
-    shop.mark_done(id, decal)
-    shop.take_back(id, decal)
-    desk = shop.mia.open_tab("/jobs/{id}?tab=plan")
+    job = shop.start_floor()
+    shop.complete([job.bolts, job.wiring, job.plywood])
+    shop.send_back(job.bolts)
+    shop.mark_done(job.decal)
+    shop.take_back(job.decal)
+    desk = shop.mia.open_tab("/jobs/{job.id}?tab=plan")
     titles = ["Bolts", "Plywood", "Vinyl", "Decal"]
     expect titles.map(title => desk.is_visible("Remove {title}")) == [false, false, true, true]
     expect titles.all(title => desk.is_visible("Edit {title}"))
     expect desk.texts(css(".plan .kept")) == [is_kept, is_kept]
 
-    desk.visit("/jobs/{id}?step={plywood}")
+    desk.visit(panel_of(job.plywood))
     expect desk.texts(css("dialog .kept")) == [is_kept]
-    expect shop.abe.open_tab("/jobs/{id}?step={plywood}").count(css(".kept")) == 0
+    expect shop.abe.open_tab(panel_of(job.plywood)).count(css(".kept")) == 0
   })
 }
 
@@ -201,45 +202,43 @@ test "Edit steps gives one reason at a time for keeping a step, in the server's 
     with test_tabs {
   play(() => {
     shop = workshop()
-    id = shop.start_mirrors()
-    add_photo(shop.abe, id)
-    shop.complete(id, [bolts])
-    shop.undo(id, bolts)
-    shop.take_back(id, bolts)
-    shop.report(id, bolts)
-    desk = shop.mia.open_tab("/jobs/{id}?tab=plan")
+    job = shop.start_mirrors()
+    add_photo(shop.abe, job.bolts)
+    shop.complete([job.bolts])
+    shop.undo(job.bolts)
+    shop.take_back(job.bolts)
+    shop.report(job.bolts)
+    desk = shop.mia.open_tab("/jobs/{job.id}?tab=plan")
     has_final_photos =
       "This step can't be removed, since its photos were once approved. You can still reword it."
     expect desk.texts(css(".kept")) == [has_final_photos] and not desk.is_visible("Remove Bolts")
-    expect shop.mia.send(Server.steps.remove(seen(shop.mia, id, bolts))) fails e
-      and e.message == has_final_photos
+    expect shop.remove(job.bolts) fails e and e.message == has_final_photos
 
-    shop.answer(id, bolts, 1)
-    shop.mark_done(id, bolts)
+    shop.answer(job.bolts, 1)
+    shop.mark_done(job.bolts)
     wait(5s)
     expect desk.count(css(".kept")) == 0 and not desk.is_visible("Remove Bolts")
 
-    shop.send_back(id, bolts)
-    shop.report(id, bolts)
+    shop.send_back(job.bolts)
+    shop.report(job.bolts)
     wait(5s)
     expect desk.texts(css(".kept")) == [is_kept] and not desk.is_visible("Remove Bolts")
-    expect shop.mia.send(Server.steps.remove(seen(shop.mia, id, bolts))) fails e
-      and e.message == is_kept
+    expect shop.remove(job.bolts) fails e and e.message == is_kept
   })
 }
 
 test "Remove asks first, and speaks of covering steps only if there are some" with test_tabs {
   play(() => {
     shop = workshop()
-    id = shop.start_mirrors()
-    desk = shop.mia.open_tab("/jobs/{id}?tab=plan")
+    job = shop.start_mirrors()
+    desk = shop.mia.open_tab("/jobs/{job.id}?tab=plan")
     desk.click("Remove Bolts")
     expect desk.texts(css("dialog :is(h2, p)")) == [
       "Remove “Bolts”?",
       "The steps that cover it will stop waiting for it, but still wait for anything beneath it. Any photos of it go too.",
     ]
     desk.click("Cancel")
-    expect shop.stages(id).size == 4
+    expect shop.stages(job.id).size == 4
 
     desk.click("Remove Labels")
     expect desk.texts(css("dialog :is(h2, p)")) == ["Remove “Labels”?", "Any photos of it go too."]
@@ -250,12 +249,12 @@ test "a copied job has the same steps and layers, and none of the approvals" wit
   play(() => {
     shop = workshop()
     source = shop.start_floor()
-    shop.mia.send(Server.steps.move(source, decal, bolts))
-    shop.complete(source, [bolts, wiring, plywood])
+    shop.mia.send(Server.steps.move(source.id, source.decal.id, source.bolts.id))
+    shop.complete([source.bolts, source.wiring, source.plywood])
     id = shop.start_job("Second floor")
     desk = shop.mia.open_tab("/jobs/{id}?tab=plan")
     desk.click("Copy its steps")
-    expect outline(shop.mia, id) == outline(shop.mia, source)
+    expect outline(shop.mia, id) == outline(shop.mia, source.id)
     expect shop.stages(id) == [:ready, :ready, :ready, :held, :held]
   })
 }

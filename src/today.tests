@@ -3,10 +3,9 @@ import server/scenarios { wait }
 import ./account { signed_in }
 import ./main { play }
 import ./people { invited }
-import ./sheet { bolts, decal, plywood, vinyl, wiring }
 import ./step { Plan }
 import ./steps
-import ./old_workshop { titles_under, workshop }
+import ./workshop { titles_under, workshop }
 
 with scenarios, test_tabs
 
@@ -16,10 +15,14 @@ test "inspections are ordered across jobs by all that each holds up, and then by
     (first, second) = (shop.start_floor("First"), shop.start_floor("Second"))
 
     // The bolts now hold up three steps. The trim is reached in two ways, and counts once.
-    shop.mia.send(Server.steps.add(first, Plan { title: "Trim", covers: [bolts, vinyl] }))
-    shop.complete(second, [bolts, wiring])
-    for (job_id, step_id) in [(second, decal), (second, plywood), (first, wiring), (first, bolts)] {
-      shop.mark_done(job_id, step_id)
+    shop.mia.send(Server.steps.add(first.id, Plan {
+      title: "Trim",
+      covers: [first.bolts.id, first.vinyl.id],
+    }))
+
+    shop.complete([second.bolts, second.wiring])
+    for step in [second.decal, second.plywood, first.wiring, first.bolts] {
+      shop.mark_done(step)
       wait(1m)
     }
 
@@ -40,9 +43,9 @@ test "inspections are ordered across jobs by all that each holds up, and then by
 test "a step is in its own mentor's inspections, and nobody else's" {
   play(() => {
     shop = workshop()
-    id = shop.start_floor()
+    job = shop.start_floor()
     expect shop.mia.open_tab("/").has_text(css("main"), "Nobody is waiting on you.")
-    shop.mark_done(id, bolts)
+    shop.mark_done(job.bolts)
     expect shop.mia.send(Server.today.get()).inspections.size == 1
     for other in [copy shop.abe, signed_in("admin"), invited("max", :mentor).0] {
       expect other.send(Server.today.get()).inspections.is_empty()
@@ -53,9 +56,9 @@ test "a step is in its own mentor's inspections, and nobody else's" {
 test "the apprentice is told what can go ahead in the meantime, with rework first" {
   play(() => {
     shop = workshop()
-    id = shop.start_floor()
-    shop.mark_done(id, decal)
-    shop.send_back(id, decal)
+    job = shop.start_floor()
+    shop.mark_done(job.decal)
+    shop.send_back(job.decal)
     bay = shop.abe.open_tab("/")
     expect titles_under(bay, "Go ahead") == ["Decal", "Bolts", "Wiring"]
 
@@ -69,8 +72,8 @@ test "the apprentice is told what can go ahead in the meantime, with rework firs
     bay.click("Mark Wiring done")
     bay.click("Mark Decal done")
     expect bay.is_visible("Nothing can go ahead until mia has inspected your work.")
-    shop.approve(id, bolts)
-    shop.approve(id, wiring)
+    shop.approve(job.bolts)
+    shop.approve(job.wiring)
     expect becomes_true(5s, () => titles_under(bay, "Go ahead") == ["Plywood"])
   })
 }
@@ -78,7 +81,8 @@ test "the apprentice is told what can go ahead in the meantime, with rework firs
 test "of the steps that can go ahead, those with most waiting on them come first" {
   play(() => {
     shop = workshop()
-    shop.mia.send(Server.steps.add(shop.start_floor(), Plan { title: "Panel", covers: [wiring] }))
+    job = shop.start_floor()
+    shop.mia.send(Server.steps.add(job.id, Plan { title: "Panel", covers: [job.wiring.id] }))
     expect titles_under(shop.abe.open_tab("/"), "Go ahead") == ["Wiring", "Bolts", "Decal"]
   })
 }
@@ -86,11 +90,11 @@ test "of the steps that can go ahead, those with most waiting on them come first
 test "a finished job leaves both people's first screens, and comes back if it's reopened" {
   play(() => {
     shop = workshop()
-    id = shop.start_floor()
-    shop.complete(id, [bolts, wiring, plywood, vinyl, decal])
+    job = shop.start_floor()
+    shop.complete([job.bolts, job.wiring, job.plywood, job.vinyl, job.decal])
     (desk, bay) = (shop.mia.open_tab("/"), shop.abe.open_tab("/"))
     expect [desk, bay].all(tab => tab.has_text(css("main"), "You have no jobs under way."))
-    shop.send_back(id, vinyl)
+    shop.send_back(job.vinyl)
     expect becomes_true(5s, () => titles_under(bay, "Go ahead") == ["Vinyl"])
   })
 }
