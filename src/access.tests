@@ -5,18 +5,22 @@ import server/two_worlds
 import ./account { joined, signed_in }
 import ./main { play }
 import ./people { id_of, invited }
-import ./photos { add_photo, first_photo, upload }
-import ./sheet { bolts, decal, vinyl, wiring }
+import ./photos { upload }
 import ./crew
 import ./job { Crew, Target }
 import ./step { Plan, Version }
 import ./reports
 import ./steps
 import ./work
-import ./old_workshop { Workshop, details, go_ahead, no_photos, seen, workshop }
+import ./workshop {
+  JobStep, Workshop, add_photo, album_of, details, first_photo_address, go_ahead, no_photos,
+  photo_ids, seen, workshop,
+}
 import ./jobs { Heading }
 
 type Decision = approve | undo | reopen
+
+const made_up_step = JobStep { job_id: "no-such-job", id: 1 }
 
 // This fails if a crew can see or change another's job, or someone can go beyond their role. It
 // finds each export by itself.
@@ -58,7 +62,7 @@ test "only staff can tell what a member's email address is" with scenarios {
       () => admin.post_call(Server.people.invite("Ann", "ann@example.com", :apprentice)),
       () => admin.post_call(Server.people.invite("Ann", "amy@example.com", :apprentice)),
     )
-    try_every_change(bo, "no-such-job")
+    try_every_change(bo, made_up_step)
   })
 }
 
@@ -66,16 +70,16 @@ test "nobody outside a job can tell what its mentor thought of the work" with sc
   set_time_limit(5m)
   two_worlds.run(play, worlds => {
     (shop, (max, _), sam) = (workshop(), invited("max", :mentor), joined("sam"))
-    id = shop.start_floor()
-    shop.mark_done(id, bolts)
-    waiting = seen(shop.mia, id, bolts)
+    job = shop.start_floor()
+    shop.mark_done(job.bolts)
+    waiting = seen(shop.mia, job.bolts)
     _ = worlds.secretly_either(
       owner: shop.mia,
       outsiders: [copy max, copy sam, anonymous()],
       () => shop.mia.post_call(Server.work.approve(waiting, no_photos(), "Good.")),
       () => shop.mia.post_call(Server.work.reopen(waiting, "Careless.")),
     )
-    for outsider in [max, sam] { try_every_change(outsider, id) }
+    for outsider in [max, sam] { try_every_change(outsider, job.bolts) }
   })
 }
 
@@ -88,15 +92,16 @@ test "nobody outside a job can tell that it exists" with scenarios {
       outsiders: [copy max, copy sam, anonymous()],
       () => shop.mia.post_call(Server.jobs.start(details("Floor"), shop.abe_id)),
     )
-    for outsider in [max, sam] { try_every_change(outsider, "no-such-job") }
+    for outsider in [max, sam] { try_every_change(outsider, made_up_step) }
   })
 }
 
 // two_worlds can't make up these calls, so an outsider sends them in the scene.
-fn try_every_change(outsider: TestClient, job_id: Str) {
-  guess = calls.Seen.of(Target { job_id, version: Version { step_id: bolts, revision: 3 } })
+fn try_every_change(outsider: TestClient, step: JobStep) {
+  JobStep { job_id, id: step_id } = step
+  guess = calls.Seen.of(Target { job_id, version: Version { step_id, revision: 3 } })
   plan = Plan { title: "Bolts" }
-  _ = outsider.post_call(Server.steps.revise(job_id, bolts, calls.Edit.of(plan, plan)))
+  _ = outsider.post_call(Server.steps.revise(job_id, step_id, calls.Edit.of(plan, plan)))
   _ = outsider.post_call(Server.jobs.delete(calls.Seen.of(Heading {
     id: job_id,
     details: details("Floor"),
@@ -107,14 +112,14 @@ fn try_every_change(outsider: TestClient, job_id: Str) {
   )
   theirs = Crew { mentor_id: "someone", apprentice_id: none }
   _ = outsider.post_call(Server.crew.change(job_id, calls.Edit.of(theirs, theirs)))
-  _ = outsider.post_call(Server.steps.move(job_id, bolts, none))
+  _ = outsider.post_call(Server.steps.move(job_id, step_id, none))
   _ = outsider.post_call(Server.steps.remove(guess))
   _ = outsider.post_call(Server.work.mark_done(guess))
   _ = outsider.post_call(Server.work.take_back(guess))
-  _ = outsider.post_call(Server.photos.add(job_id, bolts, 1, upload()))
-  _ = outsider.post_call(Server.photos.remove(job_id, bolts, "a-photo"))
-  _ = outsider.get("/photos/{job_id}/{bolts}/a-photo")
-  _ = outsider.post_call(Server.reports.add(job_id, bolts, "Rust", upload()))
+  _ = outsider.post_call(Server.photos.add(job_id, step_id, 1, upload()))
+  _ = outsider.post_call(Server.photos.remove(job_id, step_id, "a-photo"))
+  _ = outsider.get("/photos/{job_id}/{step_id}/a-photo")
+  _ = outsider.post_call(Server.reports.add(job_id, step_id, "Rust", upload()))
   _ = outsider.post_call(Server.reports.answer(guess, 1, go_ahead))
   _ = outsider.get("/report_photos/{job_id}/1")
   _ = outsider.post_call(Server.account.rename(calls.Edit.of("Someone", "Someone else")))
@@ -170,36 +175,36 @@ fn change_accounts(admin: TestClient, name: Str) {
 
 // Most of these calls work only once, so the test has everyone else try each of them first.
 fn work_through_a_job(shop: Workshop, name: Str, decisions: [Decision]) {
-  id = shop.start_floor("{name}'s floor")
-  shop.mia.send(Server.steps.copy_from(shop.start_job("{name}'s copy"), id))
+  job = shop.start_floor("{name}'s floor")
+  shop.mia.send(Server.steps.copy_from(shop.start_job("{name}'s copy"), job.id))
   shop.mia.send(Server.steps.use_standard_plan(shop.start_job("{name}'s ramp"), :ramp))
   spare = Heading { id: shop.start_job("{name}'s spare"), details: details("{name}'s spare") }
   expect shop.mia.send(Server.jobs.may_delete(spare.id))
   shop.mia.send(Server.jobs.delete(calls.Seen.of(spare)))
   correction = calls.Edit.of(details("{name}'s floor"), details("{name}'s rear floor"))
-  _ = shop.mia.send(Server.jobs.update(id, correction))
-  shop.mia.send(Server.steps.add(id, Plan { title: "{name}'s trim" }))
-  shop.mia.send(Server.steps.move(id, decal, bolts))
+  _ = shop.mia.send(Server.jobs.update(job.id, correction))
+  shop.mia.send(Server.steps.add(job.id, Plan { title: "{name}'s trim" }))
+  shop.mia.send(Server.steps.move(job.id, job.decal.id, job.bolts.id))
   renaming = calls.Edit.of(Plan { title: "Decal" }, Plan { title: "{name}'s decal" })
-  _ = shop.mia.send(Server.steps.revise(id, decal, renaming))
-  shop.mia.send(Server.steps.remove(seen(shop.mia, id, vinyl)))
-  shop.abe.send(Server.reports.add(id, wiring, "{name}'s nick", upload()))
-  expect shop.abe.get("/report_photos/{id}/1").status() == 200
-  shop.answer(id, wiring, 1)
-  add_photo(shop.abe, id)
-  shop.abe.send(Server.photos.remove(id, bolts, first_photo(shop.abe, id)))
-  add_photo(shop.abe, id)
-  expect shop.abe.get("/photos/{id}/{bolts}/{first_photo(shop.abe, id)}").status() == 200
-  _ = shop.abe.send(Server.photos.of_step(id, bolts))
-  shop.mark_done(id, bolts)
-  shop.take_back(id, bolts)
-  for step_id in [bolts, wiring, decal] { shop.mark_done(id, step_id) }
-  _ = shop.mia.send(Server.work.time_to_undo(id, bolts))
+  _ = shop.mia.send(Server.steps.revise(job.id, job.decal.id, renaming))
+  shop.remove(job.vinyl)
+  shop.abe.send(Server.reports.add(job.id, job.wiring.id, "{name}'s nick", upload()))
+  expect shop.abe.get("/report_photos/{job.id}/1").status() == 200
+  shop.answer(job.wiring, 1)
+  add_photo(shop.abe, job.bolts)
+  shop.abe.send(Server.photos.remove(job.id, job.bolts.id, photo_ids(shop.abe, job.bolts)[0]))
+  add_photo(shop.abe, job.bolts)
+  expect shop.abe.get(first_photo_address(shop.abe, job.bolts)).status() == 200
+  _ = album_of(shop.abe, job.bolts)
+  shop.mark_done(job.bolts)
+  shop.take_back(job.bolts)
+  for step in [job.bolts, job.wiring, job.decal] { shop.mark_done(step) }
+  _ = shop.mia.send(Server.work.time_to_undo(job.id, job.bolts.id))
   for decision in decisions {
     match decision {
-      :approve => shop.approve(id, bolts)
-      :undo => shop.undo(id, bolts)
-      :reopen => shop.send_back(id, wiring)
+      :approve => shop.approve(job.bolts)
+      :undo => shop.undo(job.bolts)
+      :reopen => shop.send_back(job.wiring)
     }
   }
 }

@@ -1,7 +1,7 @@
 // The mentor's answers to reports, as the server takes them.
-import calls { Edit, Seen }
+import calls { Seen }
 import tasks
-import server/scenarios { kill, start }
+import server/scenarios
 import ./account { joined, signed_in }
 import ./jobs { Heading }
 import ./main { play }

@@ -18,7 +18,7 @@ import ./step { Plan, Title }
 import ./steps
 import ./today
 import ./work
-import ./old_workshop { details, no_photos, record_of, seen }
+import ./workshop { JobStep, details, no_photos, record_of, seen }
 
 with scenarios
 
@@ -75,7 +75,7 @@ fn Day.add(edit self, who: Person, job: Int, covers: [Int]) {
 
 fn Day.open_screen(self, job: Int, position: Int) -> Screen {
   step = @model.jobs[job].steps[position]
-  Screen { job, step, seen: seen(@client(:admin), @job_ids[job], step.id) }
+  Screen { job, step, seen: seen(@client(:admin), JobStep { job_id: @job_ids[job], id: step.id }) }
 }
 
 // `by` is none for whoever usually makes this move.

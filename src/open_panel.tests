@@ -1,29 +1,25 @@
 // Leaves a step's panel open on the mentor's tablet, while anything at all happens to the step.
-import calls { Edit }
 import sim
 import test_tabs { BrowserTab, css }
 import server/scenarios { wait }
 import ./account { signed_in }
 import ./main { play }
 import ./people { invited }
-import ./photos { upload }
-import ./step { Plan }
-import ./steps
-import ./old_workshop { Workshop, hand_over, workshop }
+import ./photos
+import ./workshop {
+  JobStep, ShortJob, Workshop, add_photo, album_of, hand_over, panel_of, workshop,
+}
 
 with scenarios, test_tabs
 
-// The panel is the plywood's, which covers the bolts and finishes the job.
-const bolts = 1
-const plywood = 2
-
 type Event = finish | approve | send_back | send_back_beneath | hand_over | reload | open | inspect
 
-// `has_chosen` is whether the mentor asked to see the very work that's waiting now, and
-// `has_missed_photos` whether the apprentice has added or removed one since she last chose to look.
+// The panel is the floor's, which covers the bolts and finishes the job. `has_chosen` is whether
+// the mentor asked to see the very work that's waiting now, and `has_missed_photos` whether the
+// apprentice has added or removed one since she last chose to look.
 type Bench {
   shop: Workshop,
-  job_id: Text,
+  job: ShortJob,
   tablet: BrowserTab,
   reworks: Int = 0,
   has_chosen: Bool = false,
@@ -32,24 +28,21 @@ type Bench {
 
 fn new_bench() -> Bench {
   shop = workshop()
-  job_id = shop.start_job("Floor")
-  shop.mia.send(Server.steps.add(job_id, Plan { title: "Bolts" }))
-  shop.mia.send(Server.steps.add(job_id, Plan { title: "Plywood", covers: [bolts] }))
-  var bench = Bench { shop, job_id, tablet: shop.mia.open_tab("/") }
+  var bench = Bench { shop, job: shop.start_short_job(), tablet: shop.mia.open_tab("/") }
   bench.open()
   bench
 }
 
-fn Bench.is_waiting(self) -> Bool { @shop.stages(@job_id)[1] is :to_inspect }
+fn Bench.is_waiting(self) -> Bool { @shop.stages(@job.id)[1] is :to_inspect }
 
 fn Bench.finish(self) {
-  if @shop.stages(@job_id)[0] is :ready { @shop.complete(@job_id, [bolts]) }
-  if @shop.stages(@job_id)[1] is :ready { @shop.mark_done(@job_id, plywood) }
+  if @shop.stages(@job.id)[0] is :ready { @shop.complete([@job.bolts]) }
+  if @shop.stages(@job.id)[1] is :ready { @shop.mark_done(@job.floor) }
 }
 
-fn Bench.send_back(edit self, step_id: Int) {
-  if @shop.stages(@job_id)[1] is :ready | :held { return }
-  @shop.send_back(@job_id, step_id)
+fn Bench.send_back(edit self, step: JobStep) {
+  if @shop.stages(@job.id)[1] is :ready | :held { return }
+  @shop.send_back(step)
   @reworks += 1
   @has_chosen = false
 }
@@ -57,9 +50,9 @@ fn Bench.send_back(edit self, step_id: Int) {
 // The screen loses the job for a while, and then has it back.
 fn Bench.hand_over_and_back(self, other_mentor_id: Text) {
   admin = signed_in("admin")
-  hand_over(admin, @job_id, other_mentor_id, @shop.abe_id)
+  hand_over(admin, @job.id, other_mentor_id, @shop.abe_id)
   wait(5s)
-  hand_over(admin, @job_id, @shop.mia_id, @shop.abe_id)
+  hand_over(admin, @job.id, @shop.mia_id, @shop.abe_id)
 }
 
 // Follows any of the links that lead to the panel.
@@ -67,13 +60,13 @@ fn Bench.open(edit self) {
   @has_chosen = @is_waiting()
   @has_missed_photos = false
   if @has_chosen and Sim.below(2) == 0 {
-    @tablet.visit(if Sim.below(2) == 0 { "/" } else { "/jobs/{@job_id}" })
-    @tablet.click("Inspect Plywood")
+    @tablet.visit(if Sim.below(2) == 0 { "/" } else { "/jobs/{@job.id}" })
+    @tablet.click("Inspect Floor")
   } else {
-    @tablet.visit("/jobs/{@job_id}")
+    @tablet.visit("/jobs/{@job.id}")
     @tablet.click(
       if Sim.below(2) == 0 {
-        css(".step-title", text: "Plywood")
+        css(".step-title", text: "Floor")
       } else {
         css(".tile[data-layer='1'] a")
       }
@@ -99,9 +92,9 @@ fn Bench.look_again(edit self) {
 fn Bench.anything_happens(edit self, other_mentor_id: Text) {
   match if Sim.below(3) == 0 { Event.finish } else { sim.one_of(Event.all) } {
     :finish => @finish()
-    :approve => if @is_waiting() { @shop.approve(@job_id, plywood) }
-    :send_back => @send_back(plywood)
-    :send_back_beneath => @send_back(bolts)
+    :approve => if @is_waiting() { @shop.approve(@job.floor) }
+    :send_back => @send_back(@job.floor)
+    :send_back_beneath => @send_back(@job.bolts)
     :hand_over => @hand_over_and_back(other_mentor_id)
     :reload => @tablet.reload()  // A tablet does this by itself to a tab that was idle.
     :open => @open()
@@ -111,14 +104,14 @@ fn Bench.anything_happens(edit self, other_mentor_id: Text) {
 
 // Either of the crew adds a photo or removes one, and the mentor does that on another device.
 fn Bench.change_photos(edit self) {
-  if @shop.stages(@job_id)[1] is :approved { return }
+  if @shop.stages(@job.id)[1] is :approved { return }
   is_abe = Sim.below(3) > 0
   person = if is_abe { copy @shop.abe } else { copy @shop.mia }
-  own = person.send(Server.photos.of_step(@job_id, plywood)).photos.filter(it => it.may_remove)
+  own = album_of(person, @job.floor).photos.filter(it => it.may_remove)
   if own.size > Sim.below(3) {
-    person.send(Server.photos.remove(@job_id, plywood, own[Sim.below(own.size)].id))
+    person.send(Server.photos.remove(@job.id, @job.floor.id, own[Sim.below(own.size)].id))
   } else {
-    person.send(Server.photos.add(@job_id, plywood, @reworks + 1, upload()))
+    add_photo(person, @job.floor, attempt: @reworks + 1)
   }
 
   if is_abe { @has_missed_photos = true }
@@ -156,7 +149,7 @@ test "a panel approves just when nobody else has changed the photos since the me
 
       if may_approve and Sim.below(4) == 0 {
         bench.tablet.click("Approve")
-        expect bench.shop.stages(bench.job_id)[1] is :approved
+        expect bench.shop.stages(bench.job.id)[1] is :approved
         bench.open()
       }
     }
@@ -170,11 +163,11 @@ test "a panel says that a step was reworked after it was opened only if it was" 
     var bench = new_bench(), reworks_when_opened = 0, was_linked = true, can_go_forward = false
     for _ in 0..16 {
       match Sim.below(6) {
-        0 => bench.send_back(sim.one_of([bolts, plywood]))
+        0 => bench.send_back(sim.one_of([bench.job.bolts, bench.job.floor]))
         1 | 2 => bench.finish()
-        3 => match bench.shop.stages(bench.job_id)[1] {
-          :to_inspect => bench.shop.approve(bench.job_id, plywood)
-          :approved => bench.shop.undo(bench.job_id, plywood)
+        3 => match bench.shop.stages(bench.job.id)[1] {
+          :to_inspect => bench.shop.approve(bench.job.floor)
+          :approved => bench.shop.undo(bench.job.floor)
           else => {}
         }
         4 if was_linked and not can_go_forward => {
@@ -188,7 +181,7 @@ test "a panel says that a step was reworked after it was opened only if it was" 
           } else if was_linked {
             bench.open()
           } else {
-            bench.tablet.visit("/jobs/{bench.job_id}?step={plywood}")
+            bench.tablet.visit(panel_of(bench.job.floor))
           }
 
           can_go_forward = false

@@ -1,6 +1,6 @@
 // Reports as the apprentice makes them, and as the page then shows them.
-import test_tabs { BrowserTab, becomes_true, css }
-import server/scenarios { wait }
+import test_tabs { becomes_true, css }
+import server/scenarios
 import ./account { signed_in }
 import ./main { play }
 import ./workshop { panel_of, workshop }

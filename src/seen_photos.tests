@@ -3,43 +3,39 @@ import tasks
 import test_tabs { css }
 import server/scenarios { TestClient, kill, start, wait }
 import ./main { play }
-import ./photos { add_photo, first_photo, png, upload }
-import ./sheet { bolts, wiring }
+import ./photos { png, upload }
 import ./today
 import ./work
-import ./old_workshop { flooring, photos_seen, record_of, seen, step_of, workshop }
+import ./workshop {
+  JobStep, add_photo, album_of, panel_of, photo_ids, photos_seen, record_of, seen, step_of,
+  workshop,
+}
 
 with scenarios, test_tabs
 
-fn photo_ids(person: TestClient, job_id: Str) -> List<Text> {
-  person.send(Server.photos.of_step(job_id, bolts)).photos.map(it => copy it.id)
-}
-
 type Meddling = swap | add | remove | add_and_remove
 
-fn meddle(person: TestClient, job_id: Str, meddling: Meddling) {
-  if meddling is not :remove { add_photo(person, job_id) }
+fn meddle(person: TestClient, step: JobStep, meddling: Meddling) {
+  if meddling is not :remove { add_photo(person, step) }
   if meddling is :add { return }
-  ids = photo_ids(person, job_id)
-  person.send(
-    Server.photos.remove(job_id, bolts, ids[if meddling is :add_and_remove { 1 } else { 0 }])
-  )
+  photo_id = photo_ids(person, step)[if meddling is :add_and_remove { 1 } else { 0 }]
+  person.send(Server.photos.remove(step.job_id, step.id, photo_id))
 }
 
 test "a mentor has to look again before she approves a step whose photos have changed" {
   set_time_limit(2m)
   play(() => {
     shop = workshop()
-    id = shop.start_short_job()
-    add_photo(shop.abe, id)
-    shop.mark_done(id, bolts)
+    job = shop.start_short_job()
+    add_photo(shop.abe, job.bolts)
+    shop.mark_done(job.bolts)
     desk = shop.mia.open_tab("/")
     desk.click("Inspect Bolts")
     desk.type("Note for the record", "Torque checked")
 
     keeps_up = each(false, true)
     if not keeps_up { desk.set_network(:offline) }
-    meddle(shop.abe, id, Meddling.all[each(0..Meddling.all.size)])
+    meddle(shop.abe, job.bolts, Meddling.all[each(0..Meddling.all.size)])
     wait(5s)
     if not keeps_up {
       desk.click("Approve")
@@ -47,35 +43,35 @@ test "a mentor has to look again before she approves a step whose photos have ch
       wait(20s)
     }
 
-    expect shop.stages(id) == [:to_inspect, :held] and step_of(shop.mia, id, bolts).attempt == 1
-    expect record_of(shop.mia, id).size == 1
+    expect shop.stages(job.id) == [:to_inspect, :held] and step_of(shop.mia, job.bolts).attempt == 1
+    expect record_of(shop.mia, job.id).size == 1
     expect desk.has_text(css("dialog"), "photos have changed") and desk.is_disabled("Approve")
 
-    shown = photo_ids(shop.mia, id)
+    shown = photo_ids(shop.mia, job.bolts)
     desk.click("Look again")
     expect desk.count(css(".photos img")) == shown.size
     desk.click("Approve")
-    expect shop.stages(id) == [:approved, :ready]
-    expect step_of(shop.mia, id, bolts).mark?.note == "Torque checked"
+    expect shop.stages(job.id) == [:approved, :ready]
+    expect step_of(shop.mia, job.bolts).mark?.note == "Torque checked"
     for photo_id in shown {
-      expect shop.abe.send(Server.photos.remove(id, bolts, photo_id)) fails e
+      expect shop.abe.send(Server.photos.remove(job.id, job.bolts.id, photo_id)) fails e
         and e.kind is :forbidden
     }
 
-    expect photo_ids(shop.mia, id) == shown
+    expect photo_ids(shop.mia, job.bolts) == shown
   })
 }
 
 test "rework with a new photo gets one warning, which outlasts a reload and takes one press" {
   play(() => {
     shop = workshop()
-    id = shop.start_mirrors()
-    shop.mark_done(id, bolts)
-    desk = shop.mia.open_tab("/jobs/{id}")
+    job = shop.start_mirrors()
+    shop.mark_done(job.bolts)
+    desk = shop.mia.open_tab("/jobs/{job.id}")
     desk.click("Inspect Bolts")
-    shop.send_back(id, bolts)
-    add_photo(shop.abe, id, attempt: 2)
-    shop.mark_done(id, bolts)
+    shop.send_back(job.bolts)
+    add_photo(shop.abe, job.bolts, attempt: 2)
+    shop.mark_done(job.bolts)
     wait(5s)
     warnings = css("dialog [role=alert] p")
     ending =
@@ -89,47 +85,46 @@ test "rework with a new photo gets one warning, which outlasts a reload and take
 
     desk.click("Inspect attempt 2")
     desk.click("Approve")
-    expect shop.stages(id)[0] is :approved
+    expect shop.stages(job.id)[0] is :approved
   })
 }
 
 test "one's own photos take no extra step, and nobody's get in the way of asking for rework" {
   play(() => {
     shop = workshop()
-    id = shop.start_short_job()
+    job = shop.start_short_job()
     for (person, button) in [(copy shop.abe, "Mark done"), (copy shop.mia, "Approve")] {
-      tab = person.open_tab("/jobs/{id}?step={bolts}")
+      tab = person.open_tab(panel_of(job.bolts))
       tab.add_file("bolts.png", "image/png", png())
       tab.drop_files(css(".photos"), ["bolts.png"])
       tab.click(button)
     }
 
-    expect shop.stages(id) == [:approved, :ready]
+    expect shop.stages(job.id) == [:approved, :ready]
     for person in [copy shop.abe, copy shop.mia] {
-      expect person.send(Server.photos.of_step(id, bolts)).photos.map(it => it.may_remove)
-        == [false, false]
+      expect album_of(person, job.bolts).photos.map(it => it.may_remove) == [false, false]
     }
 
-    shop.mark_done(id, flooring)
-    desk = shop.mia.open_tab("/jobs/{id}?step={flooring}")
-    shop.abe.send(Server.photos.add(id, flooring, 1, upload()))
+    shop.mark_done(job.floor)
+    desk = shop.mia.open_tab(panel_of(job.floor))
+    add_photo(shop.abe, job.floor)
     wait(5s)
     desk.click("Ask for rework…")
     desk.type("What needs redoing?", "It creaks.")
     desk.click("Send back")
-    expect shop.stages(id) == [:approved, :ready] and step_of(shop.mia, id, flooring).attempt == 2
+    expect shop.stages(job.id) == [:approved, :ready] and step_of(shop.mia, job.floor).attempt == 2
   })
 }
 
 test "looking again keeps the note, even on a device that can't store a draft" {
   play(() => {
     shop = workshop()
-    id = shop.start_short_job()
-    shop.mark_done(id, bolts)
-    desk = shop.mia.open_tab("/jobs/{id}")
+    job = shop.start_short_job()
+    shop.mark_done(job.bolts)
+    desk = shop.mia.open_tab("/jobs/{job.id}")
     desk.set_storage_full(true)
     desk.click("Inspect Bolts")
-    add_photo(shop.abe, id)
+    add_photo(shop.abe, job.bolts)
     wait(5s)
     desk.type("Note for the record", "Torque checked")
     desk.click("Look again")
@@ -140,9 +135,9 @@ test "looking again keeps the note, even on a device that can't store a draft" {
 test "a panel offers no approval until it has the photos to show" {
   play(() => {
     shop = workshop()
-    id = shop.start_short_job()
-    add_photo(shop.abe, id)
-    shop.mark_done(id, bolts)
+    job = shop.start_short_job()
+    add_photo(shop.abe, job.bolts)
+    shop.mark_done(job.bolts)
     desk = shop.mia.open_tab("/")
     desk.set_network(:offline)
     desk.click("Inspect Bolts")
@@ -156,18 +151,18 @@ test "a panel offers no approval until it has the photos to show" {
 test "a change of photos refuses only an approval, even after a restart, and the step keeps its place" {
   play(() => {
     shop = workshop()
-    id = shop.start_floor()
-    add_photo(shop.abe, id)
-    for step_id in [bolts, wiring] {
-      shop.mark_done(id, step_id)
+    job = shop.start_floor()
+    add_photo(shop.abe, job.bolts)
+    for step in [job.bolts, job.wiring] {
+      shop.mark_done(step)
       wait(1m)
     }
 
-    (waiting, queue) = (seen(shop.mia, id, bolts), shop.mia.send(Server.today.get()).inspections)
-    late_approval = Server.work.approve(waiting, photos_seen(shop.mia, id, bolts))
+    (waiting, queue) = (seen(shop.mia, job.bolts), shop.mia.send(Server.today.get()).inspections)
+    late_approval = Server.work.approve(waiting, photos_seen(shop.mia, job.bolts))
     other_approval =
-      Server.work.approve(seen(shop.mia, id, wiring), photos_seen(shop.mia, id, wiring))
-    meddle(shop.abe, id, Meddling.all[each(0..Meddling.all.size)])
+      Server.work.approve(seen(shop.mia, job.wiring), photos_seen(shop.mia, job.wiring))
+    meddle(shop.abe, job.bolts, Meddling.all[each(0..Meddling.all.size)])
     kill()
     start([])
     expect shop.mia.send(late_approval) fails e
@@ -181,23 +176,24 @@ test "a change of photos refuses only an approval, even after a restart, and the
 test "of an approval and a change of photos that race, just one goes through" {
   play(() => {
     shop = workshop()
-    id = shop.start_short_job()
-    add_photo(shop.abe, id)
-    shop.mark_done(id, bolts)
-    (shown, adds) = (photo_ids(shop.mia, id), each(false, true))
-    approval = Server.work.approve(seen(shop.mia, id, bolts), photos_seen(shop.mia, id, bolts))
+    job = shop.start_short_job()
+    add_photo(shop.abe, job.bolts)
+    shop.mark_done(job.bolts)
+    (shown, adds) = (photo_ids(shop.mia, job.bolts), each(false, true))
+    approval = Server.work.approve(seen(shop.mia, job.bolts), photos_seen(shop.mia, job.bolts))
     simulate(only: [], () => {
       statuses = tasks.map_index(2, i => {
         if i == 0 { return shop.mia.post_call(approval).status() }
         if adds {
-          return shop.abe.post_call(Server.photos.add(id, bolts, 1, upload())).status()
+          return shop.abe.post_call(Server.photos.add(job.id, job.bolts.id, 1, upload())).status()
         }
 
-        shop.abe.post_call(Server.photos.remove(id, bolts, shown[0])).status()
+        shop.abe.post_call(Server.photos.remove(job.id, job.bolts.id, shown[0])).status()
       })
 
-      if shop.stages(id)[0] is :approved {
-        expect statuses == [200, if adds { 400 } else { 403 }] and photo_ids(shop.mia, id) == shown
+      if shop.stages(job.id)[0] is :approved {
+        expect statuses == [200, if adds { 400 } else { 403 }]
+          and photo_ids(shop.mia, job.bolts) == shown
       } else {
         expect statuses == [400, 200]
       }

@@ -1,5 +1,5 @@
 // Undoing an approval, as the server takes it.
-import calls { Edit, Seen }
+import calls
 import tasks
 import server/scenarios { kill, start, wait }
 import ./account { signed_in }
