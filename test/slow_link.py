@@ -1,25 +1,14 @@
 #!/usr/bin/env python3
 # Opens the built server's page in Chromium, over plain HTTP at 8 Mbit/s. A browser has only six
 # connections to such a server, which no scene simulates, so this is where photos meet decisions.
-import contextlib, itertools, json, os, random, re, shutil, socket, struct, subprocess, sys
-import tempfile, threading, time, urllib.request, uuid, zlib
+import contextlib, itertools, json, os, random, shutil, socket, struct, subprocess, sys
+import tempfile, threading, time, zlib
+from built_server import Person, port, server, wait_for
 
 chromium = os.environ.get("CHROME_PATH") or shutil.which("chromium")
 if not chromium:
     open(os.environ["SKIP_FILE"], "w").write("Chromium isn't installed")
     sys.exit()
-
-port = int(os.environ["PORT"])
-site = f"http://127.0.0.1:{port}"
-log = tempfile.NamedTemporaryFile("a")  # SMTP=log has the server print its mail here.
-
-
-def wait_for(what, condition, seconds=30):
-    deadline = time.monotonic() + seconds
-    while not (found := condition()):
-        assert time.monotonic() < deadline, f"waited {seconds} seconds for {what}"
-        time.sleep(0.05)
-    return found
 
 
 def in_background(work, *arguments):
@@ -40,22 +29,22 @@ class Link:
 
     def accept(self):
         while True:
-            browser, server = self.listener.accept()[0], socket.create_connection(("127.0.0.1", port))
-            in_background(self.carry_requests, browser, server)
-            in_background(self.carry_replies, server, browser)
+            browser, upstream = self.listener.accept()[0], socket.create_connection(("127.0.0.1", port))
+            in_background(self.carry_requests, browser, upstream)
+            in_background(self.carry_replies, upstream, browser)
 
-    def carry_requests(self, browser, server):
-        with browser, server:
+    def carry_requests(self, browser, upstream):
+        with browser, upstream:
             while data := browser.recv(65536):
                 fault = next((it for id, it in self.faults.items() if id.encode() in data), None)
                 if fault == "broken":
                     return browser.sendall(b"HTTP/1.1 502 Bad Gateway\r\ncontent-length: 0\r\n\r\n")
                 while fault == "slow" and self.faults:
                     time.sleep(0.1)
-                server.sendall(data)
+                upstream.sendall(data)
 
-    def carry_replies(self, server, browser):
-        while data := server.recv(16384):
+    def carry_replies(self, upstream, browser):
+        while data := upstream.recv(16384):
             with self.wire:
                 time.sleep(len(data) / self.bytes_a_second)
             time.sleep(0.0001)  # Another connection gets its turn.
@@ -90,25 +79,7 @@ class Browser:
         self.process.wait()
 
 
-class Person:
-    def __init__(self):
-        self.cookie = ""
-
-    def call(self, name, /, photo=None, **arguments):
-        headers = {"content-type": "application/json", "origin": site, "cookie": self.cookie,
-                   "idempotency-key": str(uuid.uuid4())}
-        body = json.dumps({**arguments, "photo": 1} if photo else arguments).encode()
-        if photo:
-            headers["content-type"] = "multipart/form-data; boundary=part"
-            start = b"--part\r\ncontent-disposition: form-data; name="
-            body = (start + b'"arguments"\r\n\r\n' + body + b"\r\n"
-                    + start + b'"photo"; filename="a.png"\r\n\r\n' + photo + b"\r\n--part--\r\n")
-        request = urllib.request.Request(f"{site}/_calls/{name}", body, headers)
-        with urllib.request.urlopen(request, timeout=30) as reply:
-            given = reply.headers.get_all("set-cookie") or []
-            self.cookie = "; ".join(line.split(";")[0] for line in given) or self.cookie
-            return json.load(reply)
-
+class PersonWithDevice(Person):
     @contextlib.contextmanager
     def device(self):
         """Gives them a new link, and a browser with nothing in its cache."""
@@ -159,13 +130,12 @@ def png(size):
 
 
 def steps_of(job):
-    return mia.call("job_sheet/get", job_id=job)["steps"]
+    return mia.sheet(job)["steps"]
 
 
 def start_job(photo, titles):
     """Each step is done, and has 12 photos."""
-    apprentice = next(it["id"] for it in mia.call("people/list") if it["name"] == "abe")
-    job = mia.call("jobs/start", details={"title": "Floor", "van": "Sienna"}, apprentice_id=apprentice)
+    job = mia.call("jobs/start", details={"title": "Floor", "van": "Sienna"}, apprentice_id=mia.id_of(abe))
     for step_id, title in enumerate(titles, 1):
         mia.call("steps/add", job_id=job, plan={"title": title})
         for _ in range(12):
@@ -253,27 +223,11 @@ def a_call_gets_through_wherever_photos_are_loading():
         assert wait_for("the printing", lambda: record.run("window.printed")) == [800] * 8
 
 
-def is_up():
-    with contextlib.suppress(OSError), urllib.request.urlopen(f"{site}/healthz"):
-        return True
-
-
-with tempfile.TemporaryDirectory(ignore_cleanup_errors=True) as folder, contextlib.ExitStack() as ends:
-    admin = {"email": "mia@example.com", "password": "a-long-password"}
-    settings = {"PORT": str(port), "DATA": f"{folder}/data", "SMTP": "log",
-                "ADMIN_EMAIL": admin["email"], "ADMIN_PASSWORD": admin["password"]}
-    server = subprocess.Popen([os.environ["PROGRAM"]], env=settings, stdout=log, stderr=log)
-    ends.callback(lambda: (server.kill(), server.wait()))
-    browser = ends.enter_context(contextlib.closing(Browser(f"{folder}/profile")))
-    wait_for("the server", is_up)
-
-    mia, abe = Person(), Person()
-    mia.call("account/sign_in", **admin)
-    account = {"name": "abe", "email": "abe@example.com", "password": "a-long-password"}
-    with contextlib.suppress(urllib.error.HTTPError):
-        abe.call("account/join", **account)
-    code = wait_for("a code", lambda: re.search(r"Your code to join.*\n.* (\S+)\n", open(log.name).read()))
-    abe.call("account/join", **account, code=code[1])
+with (tempfile.TemporaryDirectory(ignore_cleanup_errors=True) as folder, server(f"{folder}/data"),
+      contextlib.closing(Browser(f"{folder}/profile")) as browser):
+    mia, abe = PersonWithDevice("mia"), PersonWithDevice("abe")
+    mia.sign_in()
+    abe.join()
 
     every_photo_appears(decisions_do_not_wait_for_photos(3_500_000))
     decisions_do_not_wait_for_photos(15_000_000)
