@@ -8,14 +8,13 @@ import ../../src/report { Answer }
 import ../../src/reports
 import ./layout { Field, TextArea }
 import ./stages { StepChips }
-import ./step_row { also_reopened }
+import ./step_facts { covering_work, is_open }
 
 // One form serves all three answers, so the reason stays if she changes her mind, or the step
 // changes under her.
 pub view AnswerForm(job: JobSheet, step: ShownStep, number: Int, on.finish) {
   live decision = calls.deciding_on(step.target)
   live draft_name = "/{job.id}/answer/{number}"
-  live is_open = step.stage is :ready | :held
   var answer = Draft<Answer>.blank()
   live chosen = Text(@answer.remedy.text())
 
@@ -35,11 +34,11 @@ pub view AnswerForm(job: JobSheet, step: ShownStep, number: Int, on.finish) {
       <small class="muted">"The steps stay as they are."</small>
 
       // A choice that no longer fits stays in view until it's changed, and the server refuses it.
-      if not @is_open or @chosen == "rework" {
+      if not is_open(step) or @chosen == "rework" {
         <label><input type="radio" value="rework" checked={edit @answer.remedy}/>"Rework"</label>
         <small class="muted">"Sends back a step that's done or approved."</small>
       }
-      if @is_open or @chosen == "repair_first" {
+      if is_open(step) or @chosen == "repair_first" {
         <label>
           <input type="radio" value="repair_first" checked={edit @answer.remedy}/>"Repair first"
         </label>
@@ -55,7 +54,7 @@ pub view AnswerForm(job: JobSheet, step: ShownStep, number: Int, on.finish) {
       />
       <TextArea label="Instructions" value={edit @answer.remedy.repair_first.instructions}/>
     } else if @chosen == "rework" {
-      <StepChips label="This also reopens" steps={job.steps} numbers={also_reopened(job, step)}/>
+      <StepChips label="This also reopens" steps={job.steps} numbers={covering_work(job, step)}/>
     }
     <TextArea label="Reason" value={edit @answer.reason} required/>
     <drafts.Autosave name={@draft_name}/>

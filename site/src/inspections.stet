@@ -5,7 +5,7 @@ import ../../src/today { Today }
 import ./panel_links
 import ./report_notes { HoldChips, ReportBadge, ReportLine }
 import ./stages { Look, ProgressBar, ProgressLegend }
-import ./step_row { MarkLine }
+import ./step_notes { MarkLine }
 
 pub view Inspections(agenda: Today) {
   live mentored = agenda.jobs.filter(job => job.allowed.has(:inspect))

@@ -3,13 +3,13 @@ import calls
 import icons { Icon }
 import extra/sortable { Sortable }
 import widgets/dialog
-import ../../share/wording
 import ../../src/job_sheet { JobSheet, ShownStep }
 import ../../src/steps
 import ./head_start { HeadStart }
 import ./plan_forms { NewStepForm, StepEditor }
 import ./stages { StageBadge, StepChips, StepNumber }
-import ./step_row { KeptNote }
+import ./step_facts { is_open }
+import ./step_notes { KeptNote }
 
 pub view PlanEditor(job: JobSheet) {
   var editing_id: Int? = none
@@ -61,6 +61,7 @@ fn moved(steps: [ShownStep], moves: [(Int, Int?)]) -> List<ShownStep> {
 view PlanRow(job: JobSheet, step: ShownStep, on.edit) {
   live decision = calls.deciding_on(step.target)
   live title = step.plan.title
+  live removal = step_facts.removal(step)
 
   fn remove() {
     photos = "Any photos of it go too."
@@ -83,14 +84,14 @@ view PlanRow(job: JobSheet, step: ShownStep, on.edit) {
     <div class="step-text">
       <strong class="step-title">{@title}</strong>
       <StepChips label="Covers" steps={job.steps} numbers={step.covers}/>
-      <WhyKept step={step}/>
+      if @removal is :refused(why) { <KeptNote why={why}/> }
     </div>
     <div class="step-side">
-      if step.stage is :ready | :held {
+      if is_open(step) {
         <button class="ghost icon" aria-label="Edit {@title}" on.click={on.edit()}>
           <Icon name={icons.pencil}/>
         </button>
-        if step.attempt == 1 and not step.has_final_photos and not step.is_reported {
+        if @removal is :offered {
           <button class="ghost icon" aria-label="Remove {@title}" on.click={await remove()}>
             <Icon name={icons.trash_2}/>
           </button>
@@ -100,15 +101,4 @@ view PlanRow(job: JobSheet, step: ShownStep, on.edit) {
       }
     </div>
   </div>
-}
-
-// Says why a step that can be edited has no button to remove it.
-view WhyKept(step: ShownStep) {
-  if step.attempt > 1 {
-    <KeptNote step={step}/>
-  } else if step.has_final_photos and step.stage is :ready | :held {
-    <p class="muted kept">{wording.step_has_final_photos}</p>
-  } else if step.is_reported and step.stage is :held {
-    <p class="muted kept">{wording.step_is_reported}</p>
-  }
 }

@@ -12,7 +12,7 @@ import ../../src/work
 import ./last_look { Approval }
 import ./layout { TextArea }
 import ./stages { StepChips }
-import ./step_row { also_reopened }
+import ./step_facts { covering_work }
 
 // A tap beside the panel closes it, so its forms keep drafts. A draft is about one attempt, and the
 // slash lets it follow the panel from one screen to another.
@@ -85,7 +85,7 @@ pub view UndoApproval(job: JobSheet, step: ShownStep, seen: Seen<Target>, on.fin
   if @time_left is none or @is_too_late { return }
 
   <div class="step-form">
-    if also_reopened(job, step).first() is some(number) {
+    if covering_work(job, step).first() is some(number) {
       <p class="muted">{wording.step_is_covered(job.steps[number - 1].plan.title)}</p>
     } else {
       <p class="muted">
@@ -195,7 +195,7 @@ view ReworkForm(job: JobSheet, step: ShownStep, seen: Seen<Target>, on.cancel, o
   >
     <TextArea label="What needs redoing?" value={edit @reason} required autofocus/>
     <drafts.Autosave name={draft_name(step, "rework")}/>
-    <StepChips label="This also reopens" steps={job.steps} numbers={also_reopened(job, step)}/>
+    <StepChips label="This also reopens" steps={job.steps} numbers={covering_work(job, step)}/>
     <footer>
       <button
         type="button"

@@ -9,10 +9,11 @@ import ./job_record { StepHistory }
 import ./last_look { Approval, LookAgain, Sight, last_look }
 import ./report_notes { HoldChips, reports_holding_up }
 import ./stages { StageBadge, StepChips, StepNumber, look_of }
+import ./step_facts { is_open, removal, waiting_for }
 import ./step_forms { DoneForm, InspectForm, TakeBackButton, UndoApproval }
+import ./step_notes { KeptNote, MarkLine, SetbackNote }
 import ./step_photos { StepPhotos }
 import ./step_reports { ReportAProblem, StepReports }
-import ./step_row { KeptNote, MarkLine, SetbackNote, waiting_for }
 
 // `attempt_seen` and `photos_seen` are the two parts of a `Sight`, as the screen's address has
 // them.
@@ -84,7 +85,11 @@ view Standing(job: JobSheet, step: ShownStep) {
       <p class="callout typed" data-look={look_of(step).name}>{mark.note}</p>
     }
     <SetbackNote job={job} step={step}/>
-    if job.allowed.has(:plan) { <KeptNote step={step}/> }
+
+    // The other reasons are given only under Edit steps.
+    if job.allowed.has(:plan) and removal(step) is :refused(:reopened) {
+      <KeptNote why={:reopened}/>
+    }
     if step.stage is :held {
       <div class="callout" data-look="held">
         <strong>"Don't start this yet."</strong>
@@ -107,7 +112,7 @@ view Forms(job: JobSheet, step: ShownStep, approval: Approval, on.finish) {
       :to_inspect => <TakeBackButton seen={@decision.seen}/>
       else => {}
     }
-  } else if job.allowed.has(:inspect) and step.stage is :to_inspect | :approved {
+  } else if job.allowed.has(:inspect) and not is_open(step) {
     if step.stage is :approved {
       <UndoApproval
         job={job}

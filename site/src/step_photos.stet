@@ -7,7 +7,7 @@ import widgets/dialog
 import ../../src/job_sheet { JobSheet, ShownStep }
 import ../../src/photos { ShownPhoto }
 import ./photo_queue { Photo }
-import ./step_row { waiting_for }
+import ./step_facts { waiting_for }
 
 pub view StepPhotos(job: JobSheet, step: ShownStep, all: [ShownPhoto]) {
   // A report holds back the work, and not its photos.
