@@ -3,7 +3,7 @@ import calls { Edit }
 import server/backend { Tx, User }
 import ./access
 import ./job { Crew, Job }
-import ./record
+import ./recording
 import ./roles { Role }
 import ./state { State }
 
@@ -21,7 +21,7 @@ export mutation change(
   // Someone who has left may stay on a job, so that one person can be replaced at a time.
   if chosen.mentor_id != job.crew.mentor_id { check_mentor(tx, chosen.mentor_id) }
   if chosen.apprentice_id != job.crew.apprentice_id { check_apprentice(tx, chosen.apprentice_id) }
-  record.save_crew(edit db, tx, job, chosen)
+  recording.save_crew(edit db, tx, job, chosen)
   chosen
 }
 

@@ -2,9 +2,9 @@
 import server/backend { User }
 import ./access { Action }
 import ./account
+import ./history
 import ./job { Crew, Details, Job, Target }
 import ./outlook { Stage, Tally }
-import ./record
 import ./report { Report }
 import ./state { State }
 import ./step { Mark, Plan, Setback, Step }
@@ -112,9 +112,10 @@ fn in_the_way(db: State, job: Job, position: Size) -> List<Int> {
     return []
   }
 
-  done = record.last_done(db, job.id, steps[position].id) else panic("it was done, to be sent back")
+  done =
+    history.last_done(db, job.id, steps[position].id) else panic("it was done, to be sent back")
   outlook.positions_over(job.sheet, position)
-    .filter(top => record.last_reopened(db, job.id, steps[top].id) is some(it) and it > done)
+    .filter(top => history.last_reopened(db, job.id, steps[top].id) is some(it) and it > done)
     .map(top => top + 1)
     .reversed()
 }

@@ -5,9 +5,10 @@ import server/backend { Staff, Tx, User }
 import ./access
 import ./account
 import ./crew { check_apprentice }
+import ./history
 import ./job { Crew, Details, Job }
 import ./outlook { Tally }
-import ./record
+import ./recording
 import ./sheet { Sheet }
 import ./state { State }
 
@@ -76,7 +77,7 @@ export mutation update(
 ) -> Details {
   job = access.job(db, user, job_id, :plan)
   details = change.over(job.details)
-  record.save_details(edit db, tx, job, details)
+  recording.save_details(edit db, tx, job, details)
   details
 }
 
@@ -105,11 +106,11 @@ export query may_delete(user: User, db: State, job_id: Text) -> Bool {
 fn has_had_work(db: State, user: User, job: Job) -> Bool {
   job.sheet.steps.any(
     step => not step.is_open() or step.was_ever_reopened() or not step.final_photos.is_empty()
-  ) or record.entries_of(db, user, job.id).any(it => it.is_about_work())
+  ) or history.entries_of(db, user, job.id).any(it => it.is_about_work())
 }
 
 // A report that has been answered is only in the record.
 fn has_had_a_report(db: State, user: User, job: Job) -> Bool {
   not job.sheet.unanswered.is_empty()
-    or record.entries_of(db, user, job.id).any(it => it.is_about_a_report())
+    or history.entries_of(db, user, job.id).any(it => it.is_about_a_report())
 }

@@ -249,7 +249,7 @@ fn is_true(added: Entry, actor: Actor, names: Names, was: Job, now: Job) -> Bool
   says_what_happened(added, actor, names, was, now)
 }
 
-// record.stet proves this of its entries. The store's proofs pass it on, and get lost inside it.
+// recording.stet proves this of its entries. The store's proofs pass it on, and get lost inside it.
 pub spec fn is_known_true(added: Entry, actor: Actor, names: Names, was: Job, now: Job) -> Bool {
   opaque
 

@@ -6,7 +6,7 @@ import server/http
 import ./access
 import ./entry { AnswerChange }
 import ./job { Target }
-import ./record
+import ./recording
 import ./refusals { explain }
 import ./report { Answer, Words }
 import ./state { database, State }
@@ -50,7 +50,7 @@ pub fn make(
     fail explain(refusal)
   }
 
-  record.save_report(edit db, tx, job, sheet, position, photo)
+  recording.save_report(edit db, tx, job, sheet, position, photo)
 }
 
 // `seen` is the reported step, as the mentor's screen showed it.
@@ -68,7 +68,7 @@ export mutation answer(
   sheet = job.sheet.answer(position, number, given) catch refusal { fail explain(refusal) }
   step = job.sheet.steps[position]
   change = AnswerChange { number, step_id: step.id, title: step.plan.title, answer: given }
-  record.save_answer(edit db, tx, job, sheet, change, seen)
+  recording.save_answer(edit db, tx, job, sheet, change, seen)
 }
 
 pub fn send_photo(

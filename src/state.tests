@@ -5,7 +5,7 @@ import ./entry {
   AnswerChange, Change, CrewChange, DetailChange, ReportChange, StepChange, StepEvent,
 }
 import ./job { Crew, Details }
-import ./record
+import ./recording
 import ./report { Answer, Remedy, Repair }
 import ./sheet {
   Sheet, approved, bolts, decal, done, floor, mark_by, plywood, reported, sent_back, undone, vinyl,
@@ -43,7 +43,7 @@ fn rule_against(actor: rules.Actor, was: Sheet, now: Sheet) -> Text? {
   broken_rule(
     actor,
     was,
-    db => record.save_sheet(edit db, tx_of(actor), sample_job(sheet: was), now),
+    db => recording.save_sheet(edit db, tx_of(actor), sample_job(sheet: was), now),
   )
 }
 
@@ -98,7 +98,11 @@ test "only its mentor or an admin says who is on a job" {
 const with_max = Crew { mentor_id: "max", apprentice_id: "abe" }
 
 fn rule_against_handover(actor: rules.Actor) -> Text? {
-  broken_rule(actor, Sheet(), db => record.save_crew(edit db, tx_of(actor), sample_job(), with_max))
+  broken_rule(
+    actor,
+    Sheet(),
+    db => recording.save_crew(edit db, tx_of(actor), sample_job(), with_max),
+  )
 }
 
 test "only its mentor changes a job's steps" {
@@ -170,7 +174,12 @@ test "nor what the record says they marked done, whoever marked it last" {
   var before = sample_state(waiting)
   before.record.put((job_id, 1), Private(job_id, entry_by(by, :step(change))))
   broken = broken_rule_from(before, mia, db => {
-    record.save_sheet(edit db, tx_of(mia), sample_job(sheet: waiting), approved(floor(), [bolts]))
+    recording.save_sheet(
+      edit db,
+      tx_of(mia),
+      sample_job(sheet: waiting),
+      approved(floor(), [bolts]),
+    )
   })
 
   is_her_own = (job_id, by, change) == ("1", "mia", bolts_done)
@@ -410,7 +419,7 @@ test "an entry isn't made up, slipped in before the others, or kept for another 
 
   (number, owner) = each((-1, "1"), (3, "1"), (2, "2"))
   misfiled = broken_rule(abe, floor(), db => {
-    record.save_sheet(edit db, tx_of(abe), sample_job(sheet: floor()), done(floor(), bolts))
+    recording.save_sheet(edit db, tx_of(abe), sample_job(sheet: floor()), done(floor(), bolts))
     db.record.put(("1", number), Private(owner, entry_by("abe")))
   })
 
@@ -450,7 +459,7 @@ fn rule_against_reporting(actor: rules.Actor, now: Sheet, entries: [Entry]) -> T
 fn rule_against_answering(actor: rules.Actor, was: Sheet, now: Sheet, told: AnswerChange) -> Text? {
   broken_rule(actor, was, db => {
     seen = Seen.of(Target { job_id: "1", version: was.steps[0].version() })
-    record.save_answer(edit db, tx_of(actor), sample_job(sheet: was), now, told, seen)
+    recording.save_answer(edit db, tx_of(actor), sample_job(sheet: was), now, told, seen)
   })
 }
 
@@ -643,7 +652,7 @@ test "a removed step takes its photos with it, and a deleted job takes its recor
   (rule, before) = ("what's removed takes its record and its photos with it", photographed(floor()))
   takes_photo = each(true, false)
   after_removal = broken_rule_from(before, mia, db => {
-    record.save_sheet(edit db, tx_of(mia), sample_job(sheet: floor()), floor().remove(0))
+    recording.save_sheet(edit db, tx_of(mia), sample_job(sheet: floor()), floor().remove(0))
     if takes_photo { db.photos.remove(bolts_photo) }
   })
 
@@ -676,7 +685,7 @@ fn rule_against_undoing(
 ) -> Text? {
   job = rules.opened(before.jobs.get("1")) else panic("that's the sample job")
   broken_rule_from(before, actor, db => {
-    record.save_sheet(edit db, tx_of(actor), job, job.sheet.undo_approval(0, work, photo_ids))
+    recording.save_sheet(edit db, tx_of(actor), job, job.sheet.undo_approval(0, work, photo_ids))
   })
 }
 

@@ -3,7 +3,7 @@ import calls { Edit, Seen }
 import server/backend { Tx, User }
 import ./access
 import ./job { Target }
-import ./record
+import ./recording
 import ./refusals { explain }
 import ./standard_plans { StandardPlan }
 import ./state { State }
@@ -12,7 +12,7 @@ import ./step { Plan, Step }
 export mutation add(user: User, edit db: State, edit tx: Tx, job_id: Text, plan: Plan) {
   job = access.job(db, user, job_id, :plan)
   sheet = job.sheet.add(plan) catch refusal { fail explain(refusal) }
-  record.save_sheet(edit db, tx, job, sheet)
+  recording.save_sheet(edit db, tx, job, sheet)
 }
 
 export mutation use_standard_plan(
@@ -33,7 +33,7 @@ export mutation copy_from(user: User, edit db: State, edit tx: Tx, job_id: Text,
 fn fill(user: User, edit db: State, tx: Tx, job_id: Str, source: [Step]) {
   job = access.job(db, user, job_id, :plan)
   sheet = job.sheet.filled_from(source) catch refusal { fail explain(refusal) }
-  record.save_sheet(edit db, tx, job, sheet)
+  recording.save_sheet(edit db, tx, job, sheet)
 }
 
 export mutation revise(
@@ -48,7 +48,7 @@ export mutation revise(
   position = job.sheet.position_of(step_id) catch refusal { fail explain(refusal) }
   plan = change.over(job.sheet.steps[position].plan)
   sheet = job.sheet.revise(position, plan) catch refusal { fail explain(refusal) }
-  record.save_sheet(edit db, tx, job, sheet)
+  recording.save_sheet(edit db, tx, job, sheet)
   copy sheet.steps[position].plan
 }
 
@@ -58,7 +58,7 @@ export mutation remove(user: User, edit db: State, edit tx: Tx, seen: Seen<Targe
   step_id = seen.value.version.step_id
   _ = db.photos.remove_range(:under((job.id, step_id)))
   _ = db.photo_changes.remove_range(:under((job.id, step_id)))
-  record.save_sheet(edit db, tx, job, sheet, seen: seen)
+  recording.save_sheet(edit db, tx, job, sheet, seen: seen)
 }
 
 // Puts a step just before the one whose id is `before`, or else last.
@@ -73,5 +73,5 @@ export mutation move(
   job = access.job(db, user, job_id, :plan)
   position = job.sheet.position_of(step_id) catch refusal { fail explain(refusal) }
   sheet = job.sheet.move(position, before) catch refusal { fail explain(refusal) }
-  record.save_sheet(edit db, tx, job, sheet)
+  recording.save_sheet(edit db, tx, job, sheet)
 }

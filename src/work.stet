@@ -4,8 +4,9 @@ import calls { Seen }
 import time
 import server/backend { Now, Tx, User }
 import ./access
+import ./history
 import ./job { PhotoVersion, Target }
-import ./record
+import ./recording
 import ./refusals { explain }
 import ./state { State }
 import ./step { Mark, Note, Reason }
@@ -20,14 +21,14 @@ export mutation mark_done(
   (job, position) = access.step(db, user, seen.value, :work)
   mark = Mark { by: user.id, at: tx.now, note }
   sheet = job.sheet.mark_done(position, mark) catch refusal { fail explain(refusal) }
-  record.save_sheet(edit db, tx, job, sheet, seen: seen)
+  recording.save_sheet(edit db, tx, job, sheet, seen: seen)
 }
 
 // For a step that was marked done by mistake, or too soon.
 export mutation take_back(user: User, edit db: State, edit tx: Tx, seen: Seen<Target>) {
   (job, position) = access.step(db, user, seen.value, :work)
   sheet = job.sheet.take_back(position) catch refusal { fail explain(refusal) }
-  record.save_sheet(edit db, tx, job, sheet, seen: seen)
+  recording.save_sheet(edit db, tx, job, sheet, seen: seen)
 }
 
 // This makes the step's photos final, so it's also refused if someone else has changed those.
@@ -48,7 +49,7 @@ export mutation approve(
     fail explain(:photos_changed)
   }
 
-  record.save_sheet(edit db, tx, job, sheet, seen: seen, photos_seen: photos_seen)
+  recording.save_sheet(edit db, tx, job, sheet, seen: seen, photos_seen: photos_seen)
 }
 
 // For an approval that was given by mistake. The step then waits to be inspected, as it did before.
@@ -56,10 +57,10 @@ export mutation undo_approval(user: User, edit db: State, edit tx: Tx, seen: See
   (job, position) = access.step(db, user, seen.value, :inspect)
   _ = job.sheet.time_to_undo(position, user.id, tx.now) catch refusal { fail explain(refusal) }
   step_id = job.sheet.steps[position].id
-  work = record.last_mark(db, user, job.id, step_id)
+  work = history.last_mark(db, user, job.id, step_id)
   photo_ids = db.photo_ids(job.id, step_id)
   sheet = job.sheet.undo_approval(position, work, photo_ids) catch refusal { fail explain(refusal) }
-  record.save_sheet(edit db, tx, job, sheet, seen: seen)
+  recording.save_sheet(edit db, tx, job, sheet, seen: seen)
 }
 
 // How much longer the user may undo this step's approval, if at all. The page counts this down,
@@ -85,5 +86,5 @@ export mutation reopen(
 ) {
   (job, position) = access.step(db, user, seen.value, :inspect)
   sheet = job.sheet.reopen(position, reason) catch refusal { fail explain(refusal) }
-  record.save_sheet(edit db, tx, job, sheet, seen: seen)
+  recording.save_sheet(edit db, tx, job, sheet, seen: seen)
 }
