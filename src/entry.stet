@@ -84,26 +84,35 @@ fn change_to(earlier: Step, old_steps: [Step], steps: [Step]) -> StepChange? {
 
   claim if result is some(it) and old_steps.has(earlier) { names_covers(it, old_steps, steps) }
 
-  step = steps.first_where(it => it.id == earlier.id) else return change(earlier, earlier, :removed)
-  if step.progress == earlier.progress {
-    if step.plan == earlier.plan { return none }
-    return StepChange {
-      ..change(earlier, step, :replanned),
+  step = steps.first_where(it => it.id == earlier.id) else return change(earlier, :removed)
+  if step.progress == earlier.progress and step.plan == earlier.plan { return none }
+  told = if step.progress == earlier.progress {
+    StepChange {
+      ..change(step, :replanned),
       no_longer_covers: titles_under(earlier, step, old_steps),
       now_covers: titles_under(step, earlier, steps),
     }
+  } else {
+    change_of_progress(earlier, step, steps)
   }
 
+  // Only an edit renames a step. The claims are about any two sheets, though, so they need the old
+  // title whatever the event.
+  if step.plan.title == earlier.plan.title { return told }
+  StepChange { ..told, old_title: Text(earlier.plan.title) }
+}
+
+fn change_of_progress(earlier: Step, step: Step, steps: [Step]) -> StepChange {
   match step.progress {
-    :done(_) if earlier.is_approved() => change(earlier, step, :approval_undone)
-    :done(mark) => change(earlier, step, :done, mark.note)
-    :approved(mark) => change(earlier, step, :approved, mark.note)
-    :open if step.attempt == earlier.attempt => change(earlier, step, :taken_back)
+    :done(_) if earlier.is_approved() => change(step, :approval_undone)
+    :done(mark) => change(step, :done, mark.note)
+    :approved(mark) => change(step, :approved, mark.note)
+    :open if step.attempt == earlier.attempt => change(step, :taken_back)
     // A step that's reopened along with the work beneath it may still have an earlier reason.
     :open if steps.any(below => earlier.covers(below) and below.is_open()) =>
-      change(earlier, step, :uncovered)
-    :open if step.setback is some(:sent_back(reason)) => change(earlier, step, :sent_back, reason)
-    :open => change(earlier, step, :uncovered)
+      change(step, :uncovered)
+    :open if step.setback is some(:sent_back(reason)) => change(step, :sent_back, reason)
+    :open => change(step, :uncovered)
   }
 }
 
@@ -116,12 +125,6 @@ fn titles_under(top: Step, other: Step, steps: [Step]) -> List<Text> {
     .map(below => Text(below.plan.title))
 }
 
-fn change(earlier: Step, step: Step, event: StepEvent, note: Str = "") -> StepChange {
-  old_title: Text? = if earlier.plan.title != step.plan.title {
-    Text(earlier.plan.title)
-  } else {
-    none
-  }
-
-  StepChange { step_id: step.id, title: step.plan.title, event, note, old_title }
+fn change(step: Step, event: StepEvent, note: Str = "") -> StepChange {
+  StepChange { step_id: step.id, title: step.plan.title, event, note }
 }
