@@ -60,54 +60,49 @@ view Timeline(job_id: Text, entries: [ShownEntry]) {
     for i, it in entries key i {
       match it.change {
         :step(change) => <Line
-          job_id={job_id}
           entry={it}
           look={look_of(change.event)}
           what={sentence(change.event, change.title)}
-          note={change.note}
-          no_longer_covers={change.no_longer_covers}
-          now_covers={change.now_covers}
-        />
+        >
+          if change.old_title is some(old_title) {
+            <p class="renamed">"Renamed from “{old_title}” to “{change.title}”"</p>
+          }
+          <Covers label="No longer covers" titles={change.no_longer_covers}/>
+          <Covers label="Now covers" titles={change.now_covers}/>
+          <Note text={change.note}/>
+        </Line>
         :crew(crew) => <Line
-          job_id={job_id}
           entry={it}
           look={:ready}
           what="made {crew.mentor} the mentor, and {crew.apprentice else "nobody"} the apprentice"
         />
         :detail(change) => <Line
-          job_id={job_id}
           entry={it}
           look={:ready}
           what="changed {name_of(change.detail)} from “{change.was}” to “{change.now}”"
         />
         :report(report) => <Line
-          job_id={job_id}
           entry={it}
           look={:reported}
           what="reported a problem with “{report.title}” (report {report.number})"
-          note={report.words}
-        />
+        >
+          <Note text={report.words}/>
+          if it.has_photo { <ReportPhoto job_id={job_id} number={report.number}/> }
+        </Line>
         :answer(change) => <Line
-          job_id={job_id}
           entry={it}
           look={if change.answer.remedy is :go_ahead { :ready } else { :redo }}
           what="answered report {change.number} on “{change.title}”: {words_for(change.answer.remedy)}"
-          note={change.answer.reason}
-        />
+        >
+          <Note text={change.answer.reason}/>
+        </Line>
       }
     }
   </ol>
 }
 
-view Line(
-  job_id: Text,
-  entry: ShownEntry,
-  look: Look,
-  what: Str,
-  note: Str = "",
-  no_longer_covers: [Text] = [],
-  now_covers: [Text] = [],
-) {
+// Says who did `what` and when. Its children are whatever else that kind of entry has to tell.
+view Line(entry: ShownEntry, look: Look, what: Str, children: view()) {
   <li data-look={look.name}>
     <span class="timeline-icon"><StageIcon look={look}/></span>
     <div>
@@ -116,18 +111,14 @@ view Line(
         if entry.name_now != entry.name { " (now called {entry.name_now})" }
         " {what}"
       </p>
-      if entry.change is :step(change) and change.old_title is some(old_title) {
-        <p class="renamed">"Renamed from “{old_title}” to “{change.title}”"</p>
-      }
-      <Covers label="No longer covers" titles={no_longer_covers}/>
-      <Covers label="Now covers" titles={now_covers}/>
-      if not note.is_blank() { <p class="typed note">{note}</p> }
-      if entry.has_photo and entry.change is :report(report) {
-        <ReportPhoto job_id={job_id} number={report.number}/>
-      }
+      children()
       <small class="muted">{locale.date_time(entry.at)}</small>
     </div>
   </li>
+}
+
+view Note(text: Str) {
+  if not text.is_blank() { <p class="typed note">{text}</p> }
 }
 
 view Covers(label: Str, titles: [Text]) {
