@@ -25,11 +25,12 @@ fn first_addresses(entries: [(Text, Bool)], count: Size) -> Set<Text> {
 }
 
 // Draw every saved photo with this. One that's `is_urgent` goes ahead of the rest.
-pub view Photo(address: Url, alt: Str = "", is_urgent: Bool = false) {
-  <QueuedImage address={address} alt={alt} is_urgent={is_urgent} key={Str(address)}/>
+pub view QueuedPhoto(address: Url, alt: Str = "", is_urgent: Bool = false) {
+  <Image address={address} alt={alt} is_urgent={is_urgent} key={Str(address)}/>
 }
 
-view QueuedImage(address: Url, alt: Str, is_urgent: Bool) {
+// This joins the queue as it appears, so it needs its address as its key.
+view Image(address: Url, alt: Str, is_urgent: Bool) {
   var is_finished = false
   live has_turn = @turns.has(Str(address))
 

@@ -1,9 +1,8 @@
 // How an unanswered report shows, on its own step and on those that it holds.
-import extra/zoomable { Zoomable }
-import widgets/dialog
 import widgets/relative_time { RelativeTime }
 import ../../src/job_sheet { JobSheet, ShownReport, ShownStep }
-import ./photo_queue { Photo }
+import ./photo_queue { QueuedPhoto }
+import ./photo_viewer { PhotoViewer }
 import ./stages { StageIcon }
 
 pub fn reports_holding_up(job: JobSheet, step: ShownStep) -> List<ShownReport> {
@@ -47,18 +46,19 @@ pub view ReportPhoto(job_id: Text, number: Int) {
 
   <div class="photos">
     <button class="plain" aria-label="Open the photo of report {number}" on.click={@is_open = true}>
-      <Photo address={address(job_id, number)}/>
+      <QueuedPhoto address={address(job_id, number)}/>
     </button>
   </div>
   if @is_open {
-    <dialog.Dialog class="photo-viewer" aria-label={@label} on.close={@is_open = false}>
-      <div class="photo-frame">
-        <Zoomable label={@label} fills={true}>
-          <Photo address={address(job_id, number)} alt={@label} is_urgent={true}/>
-        </Zoomable>
-      </div>
-      <div class="row"><button class="end" on.click={@is_open = false}>"Done"</button></div>
-    </dialog.Dialog>
+    <PhotoViewer
+      label={@label}
+      frame_label={@label}
+      address={address(job_id, number)}
+      alt={@label}
+      on.close={@is_open = false}
+    >
+      <button class="end" on.click={@is_open = false}>"Done"</button>
+    </PhotoViewer>
   }
 }
 

@@ -1,12 +1,12 @@
-// A step's photos, and the viewer that opens one.
+// A step's photos, in its panel.
 import icons { Icon }
 import locale
 import uploads
-import extra/zoomable { Zoomable }
 import widgets/dialog
 import ../../src/job_sheet { JobSheet, ShownStep }
 import ../../src/photos { ShownPhoto }
-import ./photo_queue { Photo }
+import ./photo_queue { QueuedPhoto }
+import ./photo_viewer { PhotoViewer }
 import ./step_facts { waiting_for }
 
 pub view StepPhotos(job: JobSheet, step: ShownStep, all: [ShownPhoto]) {
@@ -25,7 +25,7 @@ pub view StepPhotos(job: JobSheet, step: ShownStep, all: [ShownPhoto]) {
       <uploads.DropZone class="photos" on.files={add(value)}>
         for i, photo in all key photo.id {
           <button class="plain" aria-label="Open photo {i + 1}" on.click={@open_id = photo.id}>
-            <Photo address={address(job.id, step.id, photo)}/>
+            <QueuedPhoto address={address(job.id, step.id, photo)}/>
             // Nobody should take a photo of rejected work for the work that's there now.
             if photo.attempt < step.attempt { <span class="earlier">"Before rework"</span> }
           </button>
@@ -45,7 +45,7 @@ pub view StepPhotos(job: JobSheet, step: ShownStep, all: [ShownPhoto]) {
     </section>
   }
   if all.find_where(photo => photo.id == @open_id) is some(index) {
-    <Viewer
+    <OpenPhoto
       job_id={job.id}
       step={step}
       all={all}
@@ -71,7 +71,7 @@ fn address(job_id: Str, step_id: Int, photo: ShownPhoto) -> Url {
   "/photos/{job_id}/{step_id}/{photo.id}"
 }
 
-view Viewer(
+view OpenPhoto(
   job_id: Text,
   step: ShownStep,
   all: [ShownPhoto],
@@ -87,39 +87,25 @@ view Viewer(
     }
   }
 
-  <dialog.Dialog
-    class="photo-viewer"
-    aria-label="Photo {index + 1} of {all.size}"
+  <PhotoViewer
+    label="Photo {index + 1} of {all.size}"
+    frame_label="Photos"
+    address={address(job_id, step.id, @photo)}
+    alt="{step.plan.title}, photo {index + 1}"
+    index={index}
+    count={all.size}
+    on.swipe={on.show(value)}
     on.close={on.close()}
   >
-    <div class="photo-frame">
-      <Zoomable
-        label="Photos"
-        fills={true}
-        index={index}
-        count={all.size}
-        on.swipe={on.show(value)}
-      >
-        <Photo
-          address={address(job_id, step.id, @photo)}
-          alt="{step.plan.title}, photo {index + 1}"
-          is_urgent={true}
-        />
-      </Zoomable>
+    <p class="muted">"Attempt {@photo.attempt} · {@photo.name} · {locale.date_time(@photo.at)}"</p>
+    <div class="row end">
+      if @photo.may_remove {
+        <button class="ghost" on.click={await remove(@photo.id)}>"Remove photo"</button>
+      }
+      if all.size > 1 {
+        <button on.click={on.show((index + 1) % all.size)}>"Next photo"</button>
+      }
+      <button on.click={on.close()}>"Done"</button>
     </div>
-    <div class="row">
-      <p class="muted">
-        "Attempt {@photo.attempt} · {@photo.name} · {locale.date_time(@photo.at)}"
-      </p>
-      <div class="row end">
-        if @photo.may_remove {
-          <button class="ghost" on.click={await remove(@photo.id)}>"Remove photo"</button>
-        }
-        if all.size > 1 {
-          <button on.click={on.show((index + 1) % all.size)}>"Next photo"</button>
-        }
-        <button on.click={on.close()}>"Done"</button>
-      </div>
-    </div>
-  </dialog.Dialog>
+  </PhotoViewer>
 }
