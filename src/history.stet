@@ -28,7 +28,17 @@ pub fn last_mark(db: State, user: User, job_id: Str, step_id: Int) -> Mark {
 
   place = last_done(db, job_id, step_id) else panic("approved work was marked done")
   row = db.record.get((job_id, place)) else panic("an index has only saved rows")
-  saved = access.read_rows(db, user, job_id, [row])[0]
-  :step(change) = saved.change else panic("only a step is marked done")
-  Mark { by: saved.by, at: saved.at, note: Note.of(change.note) else panic("it was a Note") }
+
+  // There's just the one entry. A loop has the store's proofs go by the claim above, and without
+  // one they look inside this function, and get lost.
+  for saved in access.read_rows(db, user, job_id, [row]) {
+    :step(change) = saved.change else continue
+    return Mark {
+      by: saved.by,
+      at: saved.at,
+      note: Note.of(change.note) else panic("it was a Note"),
+    }
+  }
+
+  panic("only a step is marked done")
 }

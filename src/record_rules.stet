@@ -41,11 +41,16 @@ pub fn check(before: State, after: State, actor: Actor, edit tx: Tx) {
   )
   proved require no_change_is_missed
 
+  // With this in a function of its own, the proof about removing a step isn't found.
   entries_are_true = tx.keeps_rule(
     "a new entry goes last, and says what happened",
     after.record.all_changes(before.record, (key, _, now) => {
       now is none
-        or (is_new(before.record, after.record, key) and is_true_at(before, after, actor, key))
+        or (is_new(before.record, after.record, key)
+          and entry_at(after.record, key) is some(added)
+          and opened(before.jobs.get(key.0)) is some(earlier)
+          and opened(after.jobs.get(key.0)) is some(job)
+          and is_true(added, actor, before.names, earlier, job))
     }),
   )
   proved require entries_are_true
@@ -233,13 +238,6 @@ pub fn names_just(titles: [Text], steps: [Step], ids: [Int], other_ids: [Int]) -
   named = steps.filter(step => ids.has(step.id) and not other_ids.has(step.id))
   named.all(step => titles.has(step.plan.title))
     and titles.all(title => named.any(step => step.plan.title == title))
-}
-
-fn is_true_at(before: State, after: State, actor: Actor, key: Key) -> Bool {
-  entry_at(after.record, key) is some(added)
-    and opened(before.jobs.get(key.0)) is some(earlier)
-    and opened(after.jobs.get(key.0)) is some(job)
-    and is_true(added, actor, before.names, earlier, job)
 }
 
 // Whether a new entry says who made this change, when, and something that they did in it.
