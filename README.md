@@ -81,7 +81,7 @@ For a hosting service, run `stet release --verify --target x86_64-linux-gnu` and
 The server is in src/.
 - Begin with sheet.stet, which has the steps and what may happen to them. Its parts are planning.stet, and reporting.stet, which has the hold. access.stet says who may see and do what.
 - state.stet has the tables, and `State.rules`, which tests every change. The rules are in one file for each subject, such as work_rules.stet, and rules.stet says how to read them. Those about a request's version and a report's hold are never run, and are proved wherever `State.save_job` is called. So new code in state.stet could get round them, and so could code that set out to forge a `Seen`.
-- Every change to a job is saved through recording.stet, which adds its entries to the record. history.stet looks things up there, and record.stet sends it to the page.
+- Every change to a job's sheet, crew or details is saved through recording.stet, which adds its entries to the record. history.stet looks things up there, and record.stet sends it to the page.
 - work_proofs.stet and privacy_proofs.stet have the claims about whole calls.
 - workshop.tests has the tests' people, sample jobs and helpers. model.tests is the plain model, and first_job.tests plays the example above. The scripts in test/ share built_server.py.
 

@@ -1,5 +1,4 @@
 // Reports from start to finish, with the mentor and the apprentice each at their own screen.
-import calls
 import test_tabs { BrowserTab, becomes_true, css }
 import server/scenarios { kill, start, wait }
 import ./account { signed_in }

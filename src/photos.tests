@@ -63,6 +63,8 @@ test "the viewer goes round the photos, offers to remove only the new one, and l
     expect bay.has_text(viewer, "Attempt 2") and bay.is_visible("Remove photo")
     bay.click("Next photo")
     expect bay.has_text(viewer, "Attempt 1") and not bay.is_visible("Remove photo")
+    bay.press_in(css(".zoomable-frame"), "right")
+    expect bay.has_text(viewer, "Attempt 2")
     bay.click("Done")
     expect bay.count(viewer) == 0 and bay.count(css(".step-panel")) == 1
   })

@@ -1,5 +1,4 @@
 // Undoing an approval, as the server takes it.
-import calls
 import tasks
 import server/scenarios { kill, start, wait }
 import ./account { signed_in }
